@@ -1,0 +1,104 @@
+// The manager's outline of the kitchen: rooms, and the stations, machines and parts in them.
+import json { Json }
+import ./duties { Occasion, Rules }
+
+// Rooms and stations are places. Only the things in them are cleaned.
+pub table Kind | label: Str | is_thing: Bool {
+  room         | "Room"     | false
+  station      | "Station"  | false
+  surface      | "Surface"  | true
+  machine      | "Machine"  | true
+  part         | "Part"     | true
+}
+
+pub table can_hold(outer: Kind, inner: Kind) -> Bool {
+  :room             | :station             => true
+  :room or :station | :surface or :machine => true
+  :machine          | :part                => true
+  _                 | _                    => false
+}
+
+pub data Item is Json {
+  key id: Int,
+  parent: Int? = none,
+  kind: Kind,
+  name: Text,
+  rules: Rules = Rules {},
+  // Whoever uses anything in its parent uses this too, as with a floor or a mixer's guard.
+  is_communal: Bool = false,
+}
+
+// Items that share a parent are shown in the order that they have here.
+pub type Outline { pub readonly items: List<Item> = [] } where is_sound(items)
+pub Outline is Json
+
+// Since no kind can hold its own kind or a larger one, a sound outline has no loops.
+fn is_sound(items: [Item]) -> Bool {
+  items.all(item => items.count(other => other.id == item.id) == 1 and has_a_place(item, items))
+}
+
+fn has_a_place(item: Item, items: [Item]) -> Bool {
+  parent = item.parent else return item.kind == :room
+  items.any(outer => outer.id == parent and can_hold(outer.kind, item.kind))
+}
+
+// Returns none if an id is repeated, or an item is somewhere that it can't be.
+pub fn Outline.from(items: [Item]) -> Outline? {
+  if is_sound(items) { Outline { items } } else { none }
+}
+
+// An item, with all that follows from its place in the outline.
+pub data Entry {
+  key id: Int,
+  item: Item,
+  // The ids from its room down to the item itself.
+  path: List<Int>,
+  // Its own rules, with those from above filled in.
+  rules: Rules,
+}
+
+pub fn Entry.is_within(self, branch: Int) -> Bool { @path.has(branch) }
+
+// Returns every item in reading order, each followed by what's in it.
+pub fn Outline.entries(self) -> List<Entry> { entries_under(@items, [], Rules {}) }
+
+fn entries_under(items: [Item], path: [Int], above: Rules) -> List<Entry> {
+  var entries = List<Entry>()
+  for item in items {
+    if item.parent != path.last() { continue }
+    entry = Entry { id: item.id, item, path: path + [item.id], rules: item.rules.under(above) }
+    entries.push(entry)
+    entries.append(entries_under(items, entry.path, entry.rules))
+  }
+
+  entries
+}
+
+pub fn Outline.item(self, id: Int) -> Item? { @items.first_where(item => item.id == id) }
+
+// Returns the nearest item above this entry that has a rule of its own for the occasion.
+pub fn Outline.source(self, entry: Entry, occasion: Occasion) -> Item? {
+  above = entry.path.filter(id => id != entry.id).filter_map(id => @item(id))
+  above.last_where(item => item.rules.on(occasion) is not :inherit)
+}
+
+// Returns the outline with this item added, or in place of the one that has its id.
+pub fn Outline.including(self, item: Item) -> Outline? {
+  if @item(item.id) is none { return Outline.from(@items + [item]) }
+  Outline.from(@items.map(other => if other.id == item.id { item } else { other }))
+}
+
+// Returns the outline without this item and all that's in it.
+pub fn Outline.without(self, branch: Int) -> Outline {
+  kept = @entries().filter(entry => not entry.is_within(branch)).map(entry => entry.item)
+  Outline.from(kept) else panic("what's outside a branch doesn't depend on it")
+}
+
+// Returns the outline with an item moved into `parent`, ahead of `before` or else at the end.
+pub fn Outline.moved(self, id: Int, parent: Int?, before: Int?) -> Outline? {
+  item = try @item(id)
+  var items = @items.filter(other => other.id != id)
+  position = items.find_where(other => other.id == before) else items.size
+  items.insert(position, Item { ..item, parent })
+  Outline.from(items)
+}
