@@ -1,0 +1,136 @@
+// The jobs that fall due when a tenant leaves, by who used each thing and who comes next.
+import ./duties { Duty, Occasion }
+import ./hours { Hours }
+import ./outline { Entry }
+
+// A shift, with just the facts that the rules need. A visit is known by its position in a list.
+pub data Visit {
+  tenant: Int,
+  day: Int,
+  hours: Hours,
+  uses: List<Int>,
+  is_allergen_free: Bool = false,
+  // Once a shift is over or its cleaning has begun, these are the things that it deep cleans.
+  settled: List<Int>? = none,
+}
+
+pub data Job {
+  // The thing's position in the outline's entries.
+  thing: Size,
+  occasion: Occasion,
+  duty: Duty,
+  // The visit that made it fall due. For a deep clean, that's the last of the week to use it.
+  cause: Size,
+  // The visits that may be given it.
+  candidates: List<Size>,
+}
+
+pub fn Visit.uses_on(self, thing: Int, day: Int) -> Bool { @day == day and @uses.has(thing) }
+
+// Returns the visit that's last to finish with a thing on a day. Of two that finish together it's
+// the one that began later, and then the one that's later in the list.
+pub fn last_user(visits: [Visit], thing: Int, day: Int) -> Size? {
+  claim (result is none) == (every visit in visits { not visit.uses_on(thing, day) })
+  claim if result is some(last) {
+    last < visits.size and visits[last].uses_on(thing, day) and every visit in visits {
+      if visit.uses_on(thing, day) { visit.hours.to <= visits[last].hours.to }
+    }
+  }
+
+  var last: Size? = none
+  for at, visit in visits {
+    if not visit.uses_on(thing, day) { continue }
+    if last is some(found) and ends_before(visit.hours, visits[found].hours) { continue }
+    last = at
+  }
+
+  last
+}
+
+fn ends_before(a: Hours, b: Hours) -> Bool { a.to < b.to or (a.to == b.to and a.from < b.from) }
+
+// Whether `later` will still want the thing once `leaving` has gone.
+fn follows(later: Visit, leaving: Visit, thing: Int) -> Bool {
+  later.uses_on(thing, leaving.day) and later.hours.to > leaving.hours.to
+}
+
+// Returns the first to arrive of those who follow. Of two that arrive together it's the one who
+// needs the thing cleaner.
+pub fn next_user(visits: [Visit], thing: Int, leaving: Visit) -> Size? {
+  claim (result is none) == (every visit in visits { not follows(visit, leaving, thing) })
+  claim if result is some(next) {
+    next < visits.size and follows(visits[next], leaving, thing) and every visit in visits {
+      if follows(visit, leaving, thing) { not is_ahead(visit, visits[next], leaving.tenant) }
+    }
+  }
+
+  var next: Size? = none
+  for at, visit in visits {
+    if not follows(visit, leaving, thing) { continue }
+    if next is some(found) and not is_ahead(visit, visits[found], leaving.tenant) { continue }
+    next = at
+  }
+
+  next
+}
+
+fn is_ahead(a: Visit, b: Visit, leaver: Int) -> Bool {
+  if a.hours.from != b.hours.from { return a.hours.from < b.hours.from }
+  need(a, leaver) > need(b, leaver)
+}
+
+fn need(visit: Visit, leaver: Int) -> Int {
+  if visit.tenant == leaver { 0 } else if visit.is_allergen_free { 2 } else { 1 }
+}
+
+// Returns the kind of cleaning that a thing needs when this visit ends, if it needs any.
+pub fn occasion_on_leaving(visits: [Visit], at: Size, thing: Entry) -> Occasion? {
+  require at < visits.size
+
+  // The end-of-day job falls to the last user, and to nobody else.
+  claim (result == :closing) == (last_user(visits, thing.id, visits[at].day) == at)
+  claim if result is not none { visits[at].uses.has(thing.id) and result != :deep }
+
+  // Nobody arrives to find another tenant's mess.
+  claim every arriving in visits {
+    if visits[at].uses.has(thing.id) and is_first_after(arriving, visits[at], thing.id, visits) {
+      if arriving.tenant != visits[at].tenant { result == :handover or result == :allergen }
+    }
+  }
+
+  claim every arriving in visits {
+    if visits[at].uses.has(thing.id) and is_first_after(arriving, visits[at], thing.id, visits) {
+      if arriving.tenant != visits[at].tenant and arriving.is_allergen_free {
+        if thing.rules.duty(:allergen) is not none { result == :allergen }
+      }
+    }
+  }
+
+  leaving = visits[at]
+  if not leaving.uses.has(thing.id) { return none }
+  if last_user(visits, thing.id, leaving.day) == at { return :closing }
+  next = visits[try next_user(visits, thing.id, leaving)]
+  if next.tenant == leaving.tenant { return none }
+  if next.is_allergen_free and thing.rules.duty(:allergen) is not none { return :allergen }
+  :handover
+}
+
+spec fn is_first_after(arriving: Visit, leaving: Visit, thing: Int, visits: [Visit]) -> Bool {
+  arriving.day == leaving.day
+    and arriving.uses.has(thing)
+    and arriving.hours.to > leaving.hours.to
+    and every other in visits {
+      if other.day == leaving.day and other.uses.has(thing) and other.hours.to > leaving.hours.to {
+        arriving.hours.from <= other.hours.from
+      }
+    }
+}
+
+// Only the tenant who's leaving may be given this job.
+pub fn job_on_leaving(visits: [Visit], at: Size, entries: [Entry], thing: Size) -> Job? {
+  require at < visits.size and thing < entries.size
+
+  occasion = try occasion_on_leaving(visits, at, entries[thing])
+  duty = try entries[thing].rules.duty(occasion)
+  Job { thing, occasion, duty, cause: at, candidates: [at] }
+}
