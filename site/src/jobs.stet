@@ -129,6 +129,17 @@ spec fn is_first_after(arriving: Visit, leaving: Visit, thing: Int, visits: [Vis
 // Only the tenant who's leaving may be given this job.
 pub fn job_on_leaving(visits: [Visit], at: Size, entries: [Entry], thing: Size) -> Job? {
   require at < visits.size and thing < entries.size
+  claim if result is some(job) {
+    job.candidates == [at] and job.duty == entries[thing].rules.duty(job.occasion)
+  }
+
+  claim every occasion: Occasion {
+    if occasion_on_leaving(visits, at, entries[thing]) == occasion {
+      if entries[thing].rules.duty(occasion) is not none {
+        result is some(job) and job.occasion == occasion
+      }
+    }
+  }
 
   occasion = try occasion_on_leaving(visits, at, entries[thing])
   duty = try entries[thing].rules.duty(occasion)

@@ -38,12 +38,15 @@ pub fn Rota.new(hours: [Hours]) -> Rota {
   Rota { hours, spare: hours.map(it => Int(it.cleanup)), assignments: [] }
 }
 
-// Gives the job to the first of its candidates who has time for it, and returns who that was.
-pub fn Rota.assign(edit self, job: Job) -> ignorable Size? {
+// Gives the job to a candidate who has time for it, and returns who that was. If several have, it's
+// the one who owes the most, and then the one with the most time. `owed` has a place for each
+// visit.
+pub fn Rota.assign(edit self, job: Job, owed: [Int] = []) -> ignorable Size? {
   claim @assignments == old @assignments + [Assignment { job, owner: result }]
   claim @hours == old @hours
 
-  owner = job.candidates.first_where(visit => job.duty.minutes <= @spare[visit])
+  able = job.candidates.filter(visit => job.duty.minutes <= @spare[visit])
+  owner = able.max_by(visit => (owed.get(visit) else 0, @spare[visit]))
   if owner is some(visit) { @spare[visit] -= job.duty.minutes }
   @assignments.push(Assignment { job, owner })
   owner

@@ -8,7 +8,13 @@ fn two_visits() -> Rota {
   Rota([Hours { from: 360, to: 600, cleanup: 20 }, Hours { from: 700, to: 710, cleanup: 10 }])
 }
 
-test "a job goes to the first candidate with time, and an exact fit counts" {
+test "a job goes to whoever owes the most, and then to whoever has the most time" {
+  var rota = two_visits()
+  expect rota.assign(job(0, 1, [0, 1]), owed: [5, 6]) == 1
+  expect rota.assign(job(1, 1, [1, 0]), owed: [5, 5]) == 0
+}
+
+test "a job only goes to a candidate with time, and an exact fit counts" {
   var rota = two_visits()
   expect rota.assign(job(0, 11, [1, 0])) == 0
   expect rota.assign(job(1, 10, [0, 1])) == 1

@@ -1,0 +1,92 @@
+// Plans one week: every job that falls due in it, and who has each.
+import ./deep { Ledger, Share }
+import ./due
+import ./duties { Occasion }
+import ./jobs { Job, Visit }
+import ./outline { Entry }
+import ./rota { Rota }
+
+// When time is short, the jobs that someone is waiting for go in first.
+table urgency(occasion: Occasion) -> Int {
+  :allergen => 0
+  :handover => 1
+  :closing  => 2
+  :deep     => 3
+}
+
+// `carried` is what the tenants owed when the week began.
+pub fn assign(entries: [Entry], visits: [Visit], carried: Ledger) -> Rota {
+  claim result.hours == visits.map(visit => visit.hours)
+
+  // Every duty that falls due is in the rota exactly once, and nothing else is.
+  claim due.is_all_that_is_due(result.assignments.map(it => it.job), entries, visits)
+
+  // Nobody is given a thing that they didn't use in that shift.
+  claim every it in result.assignments {
+    if it.owner is some(owner) { visits[owner].uses.has(entries[it.job.thing].id) }
+  }
+
+  // Nobody uses a thing later in the day than the owner of its end-of-day job.
+  claim every it in result.assignments {
+    if it.job.occasion == :closing and it.owner is some(owner) {
+      every visit in visits {
+        if visit.day == visits[owner].day and visit.uses.has(entries[it.job.thing].id) {
+          visit.hours.to <= visits[owner].hours.to
+        }
+      }
+    }
+  }
+
+  var queue = due.all_jobs(entries, visits)
+  queue.sort_by(job => turn(job, entries, visits))
+  hand_out(queue, entries, visits, carried)
+}
+
+// Deep cleans with the fewest people to choose from go first, and then the longest, which leaves
+// the short ones to even things up.
+fn turn(job: Job, entries: [Entry], visits: [Visit]) -> (Int, Int, Int) {
+  length: Int = if job.occasion == :deep { job.duty.minutes } else { 0 }
+  (urgency(job.occasion), shares_of(job, entries, visits).size, -length)
+}
+
+fn hand_out(queue: [Job], entries: [Entry], visits: [Visit], carried: Ledger) -> Rota {
+  claim result.hours == visits.map(visit => visit.hours)
+  claim result.assignments.map(it => it.job) == queue
+
+  // The whole week's use is charged first, so that each deep clean goes to whoever would otherwise
+  // end the week furthest behind.
+  var ledger = copy carried
+  for job in queue { ledger.charge(shares_of(job, entries, visits)) }
+
+  var rota = Rota(visits.map(visit => visit.hours))
+  for done, job in queue {
+    invariant rota.assignments.map(it => it.job) == queue[..done]
+
+    owner = rota.assign(job, owed: visits.map(visit => ledger.owed_by(visit.tenant)))
+    if job.occasion == :deep and owner is some(at) {
+      ledger.credit(visits[at].tenant, job.duty.minutes)
+    }
+  }
+
+  rota
+}
+
+// Only deep cleans are shared, so any other job has no shares.
+pub fn shares_of(job: Job, entries: [Entry], visits: [Visit]) -> List<Share> {
+  if job.occasion != :deep { return [] }
+  deep.shares(visits, entries[job.thing].id, job.duty.minutes)
+}
+
+// Returns what the tenants owe once the week is over. A deep clean that nobody was given isn't
+// charged to anyone, so the ledger always adds up to zero.
+pub fn carried_on(entries: [Entry], visits: [Visit], carried: Ledger, rota: Rota) -> Ledger {
+  var ledger = carried
+  for it in rota.assignments {
+    if it.job.occasion == :deep and it.owner is some(owner) {
+      ledger.charge(shares_of(it.job, entries, visits))
+      ledger.credit(visits[owner].tenant, it.job.duty.minutes)
+    }
+  }
+
+  ledger
+}
