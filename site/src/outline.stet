@@ -42,6 +42,8 @@ fn has_a_place(item: Item, items: [Item]) -> Bool {
   items.any(outer => outer.id == parent and can_hold(outer.kind, item.kind))
 }
 
+pub fn Outline.empty() -> Outline { Outline {} }
+
 // Returns none if an id is repeated, or an item is somewhere that it can't be.
 pub fn Outline.from(items: [Item]) -> Outline? {
   if is_sound(items) { Outline { items } } else { none }
@@ -84,8 +86,9 @@ pub fn Outline.source(self, entry: Entry, occasion: Occasion) -> Item? {
 
 // Returns the outline with this item added, or in place of the one that has its id.
 pub fn Outline.including(self, item: Item) -> Outline? {
-  if @item(item.id) is none { return Outline.from(@items + [item]) }
-  Outline.from(@items.map(other => if other.id == item.id { item } else { other }))
+  var items = @items.map(other => if other.id == item.id { item } else { other })
+  if @item(item.id) is none { items.push(item) }
+  Outline.from(items)
 }
 
 // Returns the outline without this item and all that's in it.

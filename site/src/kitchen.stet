@@ -1,0 +1,177 @@
+// All that's saved about a kitchen, and the changes that people can make to it.
+import json { Json }
+import time { Date }
+import unicode
+import ./duties { Occasion }
+import ./hours { Hours }
+import ./marks { Mark }
+import ./outline { Item, Outline }
+
+pub const color_count = 8
+
+pub type Color = Int where 0 <= it < color_count
+
+pub data Tenant is Json {
+  key id: Int,
+  name: Text,
+  color: Color = 0,
+  is_allergen_free: Bool = false,
+}
+
+// What a tenant says about one stay in the kitchen.
+pub data Booking is Json { tenant: Int, day: Date, hours: Hours, marks: List<Mark> }
+
+pub data Tick is Json { thing: Int, occasion: Occasion }
+
+pub data Shift is Json {
+  key id: Int,
+  booking: Booking,
+  done: List<Tick> = [],
+  // Once it's over or its cleaning has begun, these are the things that it deep cleans.
+  settled: List<Int>? = none,
+}
+
+pub type Refusal = blank_name | name_taken | double_booked(Hours) | misplaced | gone
+
+pub type Kitchen {
+  pub readonly outline: Outline = Outline.empty(),
+  pub readonly tenants: Map<Int, Tenant> = Map(),
+  pub readonly shifts: Map<Int, Shift> = Map(),
+}
+  claim every id, tenant in @tenants { tenant.id == id }
+  claim every id, shift in @shifts { shift.id == id and @tenants.has(shift.booking.tenant) }
+  // No tenant has two shifts at once, so their checklists never overlap either.
+  // allow(slow-guard): A busy kitchen has about a thousand shifts in a year.
+  claim every i, a in @shifts {
+    every j, b in @shifts { i == j or are_apart(a.booking, b.booking) }
+  }
+
+pub Kitchen is Json
+
+fn are_apart(a: Booking, b: Booking) -> Bool {
+  a.tenant != b.tenant or a.day != b.day or a.hours.to <= b.hours.from or b.hours.to <= a.hours.from
+}
+
+pub fn Kitchen.new() -> Kitchen { Kitchen {} }
+
+pub fn Kitchen.tenant(self, id: Int) -> Tenant { @tenants.get(id) else panic("no such tenant") }
+
+fn unused_id(ids: [Int]) -> Int { (ids.max() else 0) + 1 }
+
+fn tidy_name(name: Str) -> Text {
+  trimmed = unicode.trim(name)
+  if trimmed.is_empty() { fail Refusal.blank_name }
+  trimmed
+}
+
+// Returns a tenant who isn't in the kitchen yet, in the color that's least used.
+pub fn Kitchen.blank_tenant(self) -> Tenant {
+  colors = List.filled_by(color_count, color => color)
+  color = colors.min_by(color => @tenants.count((_, tenant) => tenant.color == color)) else 0
+  Tenant { id: unused_id(@tenants.keys()), name: "", color }
+}
+
+// Adds a tenant, or changes the one who has this id.
+pub fn Kitchen.put_tenant(edit self, tenant: Tenant) {
+  name = tidy_name(tenant.name)
+  key = unicode.name_key(name)
+  if @tenants.any((id, other) => id != tenant.id and unicode.name_key(other.name) == key) {
+    fail Refusal.name_taken
+  }
+
+  @tenants[tenant.id] = Tenant { ..tenant, name }
+}
+
+pub fn Kitchen.remove_tenant(edit self, id: Int) {
+  @shifts.retain((_, shift) => shift.booking.tenant != id)
+  _ = @tenants.swap_remove(id)
+}
+
+// Adds a shift, and returns its id.
+pub fn Kitchen.book(edit self, booking: Booking, today: Date) -> ignorable Int {
+  id = unused_id(@shifts.keys())
+  @put_shift(fresh_shift(id, booking, today))
+  id
+}
+
+// A shift that goes to another tenant or another day starts over, with nothing done.
+pub fn Kitchen.rebook(edit self, id: Int, booking: Booking, today: Date) {
+  shift = @shifts.get(id) else fail Refusal.gone
+  is_same_stay = booking.tenant == shift.booking.tenant and booking.day == shift.booking.day
+  @put_shift(
+    if is_same_stay { Shift { ..shift, booking } } else { fresh_shift(id, booking, today) }
+  )
+}
+
+// It's too late to give a deep clean to a shift that's entered after its day.
+fn fresh_shift(id: Int, booking: Booking, today: Date) -> Shift {
+  Shift { id, booking, settled: if booking.day < today { some([]) } else { none } }
+}
+
+fn Kitchen.put_shift(edit self, shift: Shift) {
+  claim if fails { identical(self, old self) } else { @shifts.get(shift.id) == shift }
+
+  booking = shift.booking
+  if not @tenants.has(booking.tenant) { fail Refusal.gone }
+  for id, other in @shifts {
+    if id == shift.id or other.booking.tenant != booking.tenant { continue }
+    if other.booking.day == booking.day and other.booking.hours.overlaps(booking.hours) {
+      fail Refusal.double_booked(other.booking.hours)
+    }
+  }
+
+  @shifts[shift.id] = shift
+}
+
+pub fn Kitchen.cancel(edit self, id: Int) { _ = @shifts.swap_remove(id) }
+
+// Returns the shifts of the week that begins on `monday`, earliest first.
+pub fn Kitchen.week(self, monday: Date) -> List<Shift> {
+  var found = List<Shift>()
+  for _, shift in @shifts {
+    if shift.booking.day.monday() == monday { found.push(shift) }
+  }
+
+  found.sorted_by(shift => (shift.booking.day, shift.booking.hours.from, shift.id))
+}
+
+pub fn Kitchen.set_done(edit self, id: Int, tick: Tick, is_done: Bool, today: Date) {
+  var shift = copy @shifts.get(id) else fail Refusal.gone
+  shift.done.retain(other => other != tick)
+  if is_done { shift.done.push(tick) }
+  if not shift.has_begun(today) { shift.settled = none }
+  @shifts[id] = shift
+}
+
+pub fn Shift.has_begun(self, today: Date) -> Bool { @booking.day < today or not @done.is_empty() }
+
+pub fn Kitchen.settle(edit self, id: Int, deep_cleans: List<Int>) {
+  if edit @shifts.get(id) is some(shift) { shift.settled = deep_cleans }
+}
+
+pub fn Kitchen.unused_item_id(self) -> Int { unused_id(@outline.items.map(item => item.id)) }
+
+// Adds an item, or changes the one that has this id.
+pub fn Kitchen.put_item(edit self, item: Item) {
+  named = Item { ..item, name: tidy_name(item.name) }
+  @outline = @outline.including(named) else fail Refusal.misplaced
+}
+
+pub fn Kitchen.move_item(edit self, id: Int, parent: Int?, before: Int?) {
+  @outline = @outline.moved(id, parent, before) else fail Refusal.misplaced
+}
+
+// The shifts forget the branch too, since its ids may be used again.
+pub fn Kitchen.remove_branch(edit self, branch: Int) {
+  @outline = @outline.without(branch)
+  left = @outline.items.map(item => item.id)
+  for id in @shifts.keys() {
+    if edit @shifts.get(id) is some(shift) { shift.keep_only(left) }
+  }
+}
+
+fn Shift.keep_only(edit self, items: [Int]) {
+  @booking.marks.retain(mark => items.has(mark.item))
+  @done.retain(tick => items.has(tick.thing))
+  if edit @settled is some(things) { things.retain(thing => items.has(thing)) }
+}
