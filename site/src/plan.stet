@@ -1,0 +1,129 @@
+// Turns a saved kitchen into the plan for a week, in the form that the screens read.
+import time { Date }
+import ./deep { Ledger }
+import ./jobs { Job, Visit }
+import ./kitchen { Kitchen, Shift, Tenant, Tick }
+import ./marks
+import ./outline { Entry }
+import ./rota { Rota }
+import ./week
+
+// A shift in a plan. `at` is its position among the plan's visits.
+pub data Stay { key at: Size, shift: Shift, tenant: Tenant }
+
+pub data Plan {
+  monday: Date,
+  entries: List<Entry>,
+  stays: List<Stay>,
+  visits: List<Visit>,
+  rota: Rota,
+  carried_in: Ledger,
+  carried_on: Ledger,
+}
+
+// What's owed at the start of a week depends on all the weeks before, so those are planned too.
+pub fn for_week(kitchen: Kitchen, monday: Date) -> Plan {
+  entries = kitchen.outline.entries()
+  var ledger = Ledger()
+  for earlier in booked_weeks(kitchen) {
+    if earlier < monday {
+      ledger = plan_one(kitchen, entries, earlier, ledger).carried_on
+    }
+  }
+
+  plan_one(kitchen, entries, monday, ledger)
+}
+
+// Returns the Monday of each week that has a shift, earliest first.
+pub fn booked_weeks(kitchen: Kitchen) -> List<Date> {
+  mondays = Set.of(kitchen.shifts.map((_, shift) => shift.booking.day.monday()))
+  mondays.keys().sorted()
+}
+
+fn plan_one(kitchen: Kitchen, entries: [Entry], monday: Date, carried_in: Ledger) -> Plan {
+  var stays = List<Stay>()
+  for at, shift in kitchen.week(monday) {
+    stays.push(Stay { at, shift, tenant: kitchen.tenant(shift.booking.tenant) })
+  }
+
+  visits = stays.map(stay => stay.visit(entries))
+  rota = week.assign(entries, visits, carried_in)
+  carried_on = week.carried_on(entries, visits, carried_in, rota)
+  Plan { monday, entries, stays, visits, rota, carried_in, carried_on }
+}
+
+fn Stay.visit(self, entries: [Entry]) -> Visit {
+  booking = @shift.booking
+  Visit {
+    tenant: booking.tenant,
+    day: booking.day.day_number(),
+    hours: booking.hours,
+    uses: marks.things_used(booking.marks, entries),
+    is_allergen_free: @tenant.is_allergen_free,
+    settled: @shift.settled,
+  }
+}
+
+// Fixes the deep cleans of each shift that's over or whose cleaning has begun. Without this, a
+// booking made on Friday could move a deep clean to Monday, or take away one that's been done.
+pub fn settle(edit kitchen: Kitchen, today: Date) {
+  for monday in booked_weeks(kitchen) {
+    if not kitchen.week(monday).any(shift => needs_settling(shift, today)) { continue }
+    plan = for_week(kitchen, monday)
+    for stay in plan.stays {
+      if not needs_settling(stay.shift, today) { continue }
+      deep_cleans = plan.checklist(stay).filter(chore => chore.job.occasion == :deep)
+      kitchen.settle(stay.shift.id, deep_cleans.map(chore => chore.thing.id))
+    }
+  }
+}
+
+fn needs_settling(shift: Shift, today: Date) -> Bool {
+  shift.settled is none and shift.has_begun(today)
+}
+
+// A job, with all that a person needs to know about it. It has a slot unless it's unassigned.
+pub data Chore { job: Job, thing: Entry, cause: Stay, slot: Slot? }
+pub data Slot { owner: Stay, start: Int }
+
+pub fn Chore.id(self) -> Text { "{@job.occasion.name}-{@thing.id}-{@cause.shift.id}" }
+
+pub fn Chore.tick(self) -> Tick { Tick { thing: @thing.id, occasion: @job.occasion } }
+
+pub fn Chore.is_done(self) -> Bool { @slot is some(slot) and slot.owner.shift.done.has(@tick()) }
+
+// The stay that it's shown beside, which for an unassigned job is the one that made it fall due.
+pub fn Chore.stay(self) -> Stay { @slot?.owner else @cause }
+
+fn Plan.chore(self, job: Job, slot: Slot?) -> Chore {
+  Chore { job, thing: @entries[job.thing], cause: @stays[job.cause], slot }
+}
+
+pub fn Plan.checklist(self, stay: Stay) -> List<Chore> {
+  @rota.checklist(stay.at).map(step => @chore(step.job, Slot { owner: stay, start: step.start }))
+}
+
+pub fn Plan.unassigned(self) -> List<Chore> {
+  @rota.assignments.filter(it => it.owner is none).map(it => @chore(it.job, none))
+}
+
+// Returns every job of the week.
+pub fn Plan.chores(self) -> List<Chore> {
+  @stays.flat_map(stay => @checklist(stay)) + @unassigned()
+}
+
+pub fn Plan.stays_on(self, day: Date) -> List<Stay> {
+  @stays.filter(stay => stay.shift.booking.day == day)
+}
+
+pub fn Plan.uses(self, stay: Stay, thing: Int) -> Bool { @visits[stay.at].uses.has(thing) }
+
+pub fn Plan.days(self) -> List<Date> { List.filled_by(7, n => @monday.plus_days(n) else @monday) }
+
+pub fn Plan.entry(self, id: Int) -> Entry? { @entries.first_where(entry => entry.id == id) }
+
+// Returns the name of the item that this one is in, or "" for a room.
+pub fn Plan.place_of(self, entry: Entry) -> Text {
+  parent = entry.item.parent else return ""
+  @entry(parent)?.item.name else ""
+}
