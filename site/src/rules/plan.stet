@@ -40,7 +40,7 @@ pub fn booked_weeks(kitchen: Kitchen) -> List<Date> {
   mondays.keys().sorted()
 }
 
-fn plan_one(kitchen: Kitchen, entries: [Entry], monday: Date, carried_in: Ledger) -> Plan {
+fn plan_one(kitchen: Kitchen, entries: [Entry], monday: Date, take carried_in: Ledger) -> Plan {
   var stays = List<Stay>()
   for at, shift in kitchen.week(monday) {
     stays.push(Stay { at, shift, tenant: kitchen.tenant(shift.booking.tenant) })
@@ -100,7 +100,8 @@ fn Plan.chore(self, job: Job, slot: Slot?) -> Chore {
 }
 
 pub fn Plan.checklist(self, stay: Stay) -> List<Chore> {
-  @rota.checklist(stay.at).map(step => @chore(step.job, Slot { owner: stay, start: step.start }))
+  @rota.checklist(stay.at)
+    .map(step => @chore(step.job, Slot { owner: copy stay, start: step.start }))
 }
 
 pub fn Plan.unassigned(self) -> List<Chore> {

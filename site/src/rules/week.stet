@@ -80,7 +80,7 @@ pub fn shares_of(job: Job, entries: [Entry], visits: [Visit]) -> List<Share> {
 // Returns what the tenants owe once the week is over. A deep clean that nobody was given isn't
 // charged to anyone, so the ledger always adds up to zero.
 pub fn carried_on(entries: [Entry], visits: [Visit], carried: Ledger, rota: Rota) -> Ledger {
-  var ledger = carried
+  var ledger = copy carried
   for it in rota.assignments {
     if it.job.occasion == :deep and it.owner is some(owner) {
       ledger.charge(shares_of(it.job, entries, visits))

@@ -1,0 +1,95 @@
+// A kitchen that's small enough to plan by hand. A test's clock starts on Monday, March 1, 2027.
+//
+//   Bakery     wipe 2, allergen wash 6, wash 4     Rye    Mon 06-10, 45 min, all but the whisk
+//     Mixer    deep clean 20                       Crumb  Mon 11-13, 15 min, the mixer
+//       Guard  communal, soak 7 at the day's end   Owl    Mon 17-20, 15 min, the mixer but no whisk
+//       Whisk                                      Rye    Tue 06-08, 30 min, the bench
+//     Bench
+//     Floor    communal, only a mop of 10          Crumb is allergen-free.
+import json
+import test_tabs { BrowserTab, css, open_tab }
+import time { Date }
+import ./rules/duties { Duty, Rule, Rules }
+import ./rules/hours { Hours }
+import ./rules/kitchen { Booking, Kitchen, Tenant }
+import ./rules/marks { Mark }
+import ./rules/outline { Item }
+
+fn duty(task: Str, minutes: Int) -> Rule { :set(Duty { task, minutes }) }
+
+pub fn march(day: Int) -> Date { Date { year: 2027, month: 3, day } }
+
+pub fn booking(tenant: Int, day: Int, from: Int, to: Int, cleanup: Int, marks: [Mark]) -> Booking {
+  Booking { tenant, day: march(day), hours: Hours { from: from * 60, to: to * 60, cleanup }, marks }
+}
+
+pub fn bakery() -> Kitchen {
+  usual = Rules {
+    handover: duty("Wipe", 2),
+    allergen: duty("Hot wash", 6),
+    closing: duty("Wash", 4),
+  }
+
+  soak = Rules { closing: duty("Soak", 7), deep: :exempt }
+  mop = Rules { handover: :exempt, allergen: :exempt, closing: duty("Mop", 10) }
+  degrease = Rules { deep: duty("Degrease", 20) }
+
+  var kitchen = Kitchen()
+  kitchen.put_item(Item { id: 1, kind: :room, name: "Bakery", rules: usual })
+  kitchen.put_item(Item { id: 2, parent: 1, kind: :machine, name: "Mixer", rules: degrease })
+  kitchen.put_item(Item {
+    id: 3,
+    parent: 2,
+    kind: :part,
+    name: "Guard",
+    rules: soak,
+    is_communal: true,
+  })
+
+  kitchen.put_item(Item {
+    id: 4,
+    parent: 2,
+    kind: :part,
+    name: "Whisk",
+    rules: Rules { deep: :exempt },
+  })
+
+  kitchen.put_item(Item { id: 5, parent: 1, kind: :surface, name: "Bench" })
+  kitchen.put_item(Item {
+    id: 6,
+    parent: 1,
+    kind: :surface,
+    name: "Floor",
+    rules: mop,
+    is_communal: true,
+  })
+
+  kitchen.put_tenant(Tenant { id: 1, name: "Rye" })
+  kitchen.put_tenant(Tenant { id: 2, name: "Crumb", color: 1, is_allergen_free: true })
+  kitchen.put_tenant(Tenant { id: 3, name: "Owl", color: 2 })
+
+  no_whisk = Mark { item: 4, is_used: false }
+  kitchen.book(booking(3, 1, 17, 20, 15, [Mark { item: 2 }, no_whisk]), march(1))
+  kitchen.book(booking(1, 1, 6, 10, 45, [Mark { item: 1 }, no_whisk]), march(1))
+  kitchen.book(booking(2, 1, 11, 13, 15, [Mark { item: 2 }]), march(1))
+  kitchen.book(booking(1, 2, 6, 8, 30, [Mark { item: 5 }]), march(1))
+  kitchen
+}
+
+pub fn open_kitchen(kitchen: Kitchen, screen: Str) -> BrowserTab {
+  tab = open_tab("/?screen={screen}")
+  tab.store(:local, "kitchen", json.encode(kitchen))
+  tab.reload()
+  tab
+}
+
+pub fn open_bakery(screen: Str) -> BrowserTab { open_kitchen(bakery(), screen) }
+
+// Returns a tenant's checklist for the day that's showing, as times and things.
+pub fn checklist(tab: BrowserTab, tenant: Str) -> List<Text> {
+  tab.click(css(`nav a[href$="checklists"]`))
+  docket = ".docket[aria-label^='{tenant}'] li"
+  things = tab.texts(css("{docket} strong"))
+  times = tab.texts(css("{docket} time"))
+  List.filled_by(things.size, i => "{times[i]} {things[i]}")
+}

@@ -1,0 +1,75 @@
+// The saved kitchen, the day that's being looked at, and the plan that follows from the two.
+import locale
+import storage
+import time { Date }
+import extra/undo
+import ./rules/kitchen { Kitchen }
+import ./rules/plan { Chore }
+import ./rules/sample
+
+var now = Clock.now()
+
+task keep_time {
+  loop {
+    await sleep(30s)
+    @now = Clock.now()
+  }
+}
+
+fn date_at(moment: Moment) -> Date { locale.local_date(moment) else time.date(moment) }
+
+pub live today = date_at(@now)
+
+// Until someone picks another day the page follows the clock, as a tablet on the wall should.
+var picked_day: Date? = none
+
+pub live day = @picked_day else @today
+pub live monday = @day.monday()
+
+pub fn show_day(chosen: Date) {
+  @picked_day = if chosen == @today { none } else { chosen }
+}
+
+var history = undo.History<Kitchen>.new(max_steps: 50)
+
+live store = storage.slot("kitchen", sample.around(@today), on.outside_change: @history.clear())
+
+pub live current = settled(@store.value, @today)
+pub live week = plan.for_week(@current, @monday)
+pub live chores = @week.chores()
+
+pub live can_undo = @history.can_undo()
+pub live can_redo = @history.can_redo()
+
+fn settled(take saved: Kitchen, on_day: Date) -> Kitchen {
+  plan.settle(edit saved, on_day)
+  saved
+}
+
+// Every change goes through here, so that the past is settled before anything can disturb it.
+pub fn change<E>(make_change: pure fn(edit Kitchen) fails E) fails E {
+  on_day = @today
+  (before, is_changed) = @store.change(saved => {
+    plan.settle(edit saved, on_day)
+    was = copy saved
+    make_change(edit saved)
+    (was, was != saved)
+  })
+
+  if is_changed { @history.record(before) }
+}
+
+pub fn step_back() {
+  var saved = copy @store.value
+  if @history.undo(edit saved) { @store.set(saved) }
+}
+
+pub fn step_forward() {
+  var saved = copy @store.value
+  if @history.redo(edit saved) { @store.set(saved) }
+}
+
+pub fn set_done(chore: Chore, is_done: Bool) {
+  (id, tick, on_day) = (chore.stay().shift.id, chore.tick(), @today)
+  change(saved => saved.set_done(id, tick, is_done, on_day))
+}

@@ -1,0 +1,62 @@
+.dockets {
+  display: grid;
+  grid-template-columns: repeat(auto-fill, minmax(min(100%, 21rem), 1fr));
+  gap: 1.25rem;
+  align-items: start;
+}
+
+/* A docket has a torn edge along the bottom, like one from a kitchen's printer. */
+.docket {
+  display: block;
+  padding-bottom: 1.25rem;
+  border-top: 5px solid var(--fill);
+  border-radius: 8px 8px 0 0;
+  background: var(--card);
+  break-inside: avoid;
+  mask: conic-gradient(from -45deg at bottom, #0000, #000 1deg 89deg, #0000 90deg) 50% / 14px 100%;
+}
+
+.docket > header, .summary, .out, .left-over { display: flex; gap: 0.7rem; align-items: center }
+.docket > header { padding: 0.9rem 1rem; background: var(--tint) }
+.docket hgroup { flex: 1; min-width: 0; overflow-wrap: anywhere }
+.docket h2 { color: var(--ink); font: 700 1.25rem var(--font-heading) }
+.docket hgroup p { margin: 0; color: var(--ink); font-size: 0.85rem }
+
+.summary { justify-content: space-between; margin: 0; padding: 0.8rem 1rem 0.5rem }
+.tally { color: var(--muted-foreground); font-size: 0.85rem }
+.meter { height: 4px; margin: 0 1rem 0.4rem; border-radius: 2px; background: var(--secondary) }
+.meter div { height: 100%; border-radius: inherit; background: var(--fill); transition: width 0.25s }
+
+ol { margin: 0; padding: 0; list-style: none }
+li { margin: 0; border-bottom: 1px dashed var(--border) }
+
+label {
+  display: flex;
+  gap: 0.7rem;
+  align-items: center;
+  padding: 0.45rem 1rem;
+  cursor: pointer;
+}
+
+label:hover { background: var(--muted) }
+input { flex: none; width: 1.25rem; height: 1.25rem; margin: 0 }
+time { color: var(--ink); font: 600 0.85rem ui-monospace, "Liberation Mono", monospace }
+.what { display: grid; flex: 1; line-height: 1.3; overflow-wrap: anywhere }
+.what small { color: var(--muted-foreground); font-weight: 400 }
+.done strong { color: var(--muted-foreground); text-decoration: line-through }
+.out { margin: 0; padding: 0.6rem 1rem 0; color: var(--muted-foreground); font-size: 0.85rem }
+
+.left-over {
+  margin: 0.8rem 1rem 0;
+  padding: 0.6rem 0.75rem;
+  border-radius: 8px;
+  background: var(--destructive-soft);
+  color: var(--destructive);
+  font-size: 0.85rem;
+}
+
+@media print {
+  .dockets { grid-template-columns: 1fr 1fr }
+  .docket { border: 1px solid #999; mask: none }
+  .meter { display: none }
+}

@@ -1,0 +1,120 @@
+// Each tenant's timed closing checklist for the day.
+import icons { Icon }
+import widgets/toasts
+import ../rules/hours { clock, span }
+import ../rules/plan { Chore, Stay }
+import ../state
+import ./days { DayPicker, day_title }
+import ./parts { Empty, OccasionTag, TenantMark }
+
+pub view Checklists() {
+  live stays = state.week.stays_on(state.day)
+
+  <header>
+    <hgroup><h1>"Closing checklists"</h1><p>{day_title(state.day)}</p></hgroup>
+    <DayPicker/>
+  </header>
+  if @stays.is_empty() {
+    <Empty title="Nobody is booked on this day"><p>"Each shift gets its checklist here."</p></Empty>
+  } else {
+    <div class="dockets">
+      for stay in @stays key stay.shift.id { <Docket stay={stay}/> }
+    </div>
+    <div class="row screen-only">
+      <button on.click={Window.print()}>
+        <Icon name={icons.printer}/>"Print these checklists"
+      </button>
+    </div>
+  }
+}
+
+view Docket(stay: Stay) {
+  live chores = state.week.checklist(stay)
+  live done = @chores.count(chore => chore.is_done())
+  live left_over = state.week.unassigned().filter(chore => chore.cause.at == stay.at)
+
+  booked = stay.shift.booking.hours
+
+  <article
+    class="docket tenant-{stay.tenant.color}"
+    aria-label="{stay.tenant.name}, {booked.text()}"
+  >
+    <header>
+      <TenantMark tenant={stay.tenant}/>
+      <hgroup><h2>{stay.tenant.name}</h2><p>{booked.text()}</p></hgroup>
+      <button
+        class="ghost icon screen-only"
+        aria-label="Copy the checklist for {stay.tenant.name}"
+        on.click={copy_list(as_text(stay, @chores))}
+      >
+        <Icon name={icons.copy_icon}/>
+      </button>
+    </header>
+    if @chores.first()?.slot is some(first) {
+      <p class="summary">
+        <span>
+          "Start at " <strong>{clock(first.start)}</strong> " · {span(booked.to - first.start)}"
+        </span>
+        <span class="tally">
+          if @done == @chores.size { "All done" } else { "{@done} of {@chores.size} done" }
+        </span>
+      </p>
+      <div class="meter" aria-hidden="true">
+        <div style.width="{100 * @done / @chores.size}%"></div>
+      </div>
+      <ol>
+        for chore in @chores key chore.id() { <Line chore={chore}/> }
+      </ol>
+      <p class="out"><time>{clock(booked.to)}</time>"Out of the kitchen"</p>
+    } else {
+      <p class="summary">"No jobs on this checklist."</p>
+    }
+    if not @left_over.is_empty() {
+      <p class="left-over">
+        <Icon name={icons.triangle_alert}/>
+        "Unassigned, and reported to the manager: {@left_over.map(chore => chore.thing.item.name).join(", ")}"
+      </p>
+    }
+  </article>
+}
+
+view Line(chore: Chore) {
+  slot = chore.slot else return
+
+  <li class.done={chore.is_done()}>
+    <label>
+      <time>{clock(slot.start)}</time>
+      <span class="what">
+        <strong>{chore.thing.item.name}</strong>
+        <small>"{chore.job.duty.task} · {span(chore.job.duty.minutes)}"</small>
+      </span>
+      <OccasionTag occasion={chore.job.occasion}/>
+      <input type="checkbox" checked={chore.is_done()} on.change={state.set_done(chore, checked)}/>
+    </label>
+  </li>
+}
+
+fn as_text(stay: Stay, chores: [Chore]) -> Text {
+  booking = stay.shift.booking
+  var lines: List<Text> = ["{stay.tenant.name}, {day_title(booking.day)}, {booking.hours.text()}"]
+  for chore in chores {
+    slot = chore.slot else continue
+    duty = chore.job.duty
+    box = if chore.is_done() { "[x]" } else { "[ ]" }
+    lines.push(
+      "{box} {clock(slot.start)} {chore.thing.item.name}: {duty.task} ({span(duty.minutes)})"
+    )
+  }
+
+  lines.join("\n")
+}
+
+action copy_list(text: Text) {
+  skip if running
+
+  if await Clipboard.write(text) {
+    toasts.show("Copied, and ready to paste into a message.", kind: :success)
+  } else {
+    toasts.show("This browser wouldn't copy it.", kind: :error)
+  }
+}

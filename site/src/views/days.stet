@@ -1,0 +1,47 @@
+// The controls for choosing a week, and a day in it.
+import icons { Icon }
+import locale
+import time { Date }
+import ../state
+
+pub fn day_title(day: Date) -> Text {
+  "{locale.date(day, :weekday)}, {locale.date(day, :month_and_day)}"
+}
+
+fn step(days: Int) { state.show_day(state.day.plus_days(days) else state.day) }
+
+pub view WeekStepper(children: view()) {
+  <div class="stepper">
+    if state.day != state.today {
+      <button class="ghost small" on.click={state.show_day(state.today)}>"Back to today"</button>
+    }
+    <div class="steps">
+      <button class="ghost icon" aria-label="Previous week" on.click={step(-7)}>
+        <Icon name={icons.chevron_left}/>
+      </button>
+      children()
+      <button class="ghost icon" aria-label="Next week" on.click={step(7)}>
+        <Icon name={icons.chevron_right}/>
+      </button>
+    </div>
+  </div>
+}
+
+pub view DayPicker() {
+  <WeekStepper>
+    for day in state.week.days() key day.day_number() {
+      has_overflow = state.week.unassigned().any(chore => chore.cause.shift.booking.day == day)
+      <button
+        class="plain day"
+        class.today={day == state.today}
+        class.has-overflow={has_overflow}
+        aria-label={day_title(day)}
+        aria-pressed={day == state.day}
+        on.click={state.show_day(day)}
+      >
+        <small>{locale.date(day, :short_weekday)}</small>
+        "{day.day}"
+      </button>
+    }
+  </WeekStepper>
+}
