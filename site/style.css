@@ -23,7 +23,7 @@ time { font-variant-numeric: tabular-nums }
 .history { --gap: 0 }
 
 /* Each tenant has a hue. None is red, which is kept for what's unassigned. */
-.tenant-0 { --hue: 75 }
+.tenant-0 { --hue: 66 }
 .tenant-1 { --hue: 160 }
 .tenant-2 { --hue: 330 }
 .tenant-3 { --hue: 225 }

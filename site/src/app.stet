@@ -5,10 +5,12 @@ import widgets/shortcuts
 import widgets/toasts
 import ./state
 import ./views/checklists { Checklists }
+import ./views/tonight { Tonight }
 
 const config = site.Config { base: "./" }
 
 table Screen | label: Str {
+  tonight    | "Tonight"
   checklists | "Checklists"
 }
 
@@ -20,7 +22,7 @@ const commands = [
 ]
 
 // The screen is in the query string, so that any static host can serve every address.
-view Page(screen: Screen = :checklists) at "/" {
+view Page(screen: Screen = :tonight) at "/" {
   var listener = shortcuts.Listener()
 
   <title>"{screen.label} · Who Cleans What Tonight"</title>
@@ -34,6 +36,7 @@ view Page(screen: Screen = :checklists) at "/" {
     <Bar current={screen}/>
     <main class="flow">
       match screen {
+        :tonight => <Tonight/>
         :checklists => <Checklists/>
       }
     </main>
@@ -77,6 +80,7 @@ view Bar(current: Screen) {
 
 view ScreenIcon(screen: Screen) {
   match screen {
+    :tonight => <Icon name={icons.moon}/>
     :checklists => <Icon name={icons.list_checks}/>
   }
 }

@@ -20,6 +20,9 @@ fn date_at(moment: Moment) -> Date { locale.local_date(moment) else time.date(mo
 
 pub live today = date_at(@now)
 
+// This is in minutes since midnight, by the kitchen's clock.
+pub live time_now = ((@now + (locale.utc_offset(@now) else 0s)).ms() / 60_000).floor_mod(1440)
+
 // Until someone picks another day the page follows the clock, as a tablet on the wall should.
 var picked_day: Date? = none
 
@@ -37,6 +40,8 @@ live store = storage.slot("kitchen", sample.around(@today), on.outside_change: @
 pub live current = settled(@store.value, @today)
 pub live week = plan.for_week(@current, @monday)
 pub live chores = @week.chores()
+pub live days_chores = @chores.filter(chore => chore.stay().shift.booking.day == @day)
+pub live entries = @current.outline.entries()
 
 pub live can_undo = @history.can_undo()
 pub live can_redo = @history.can_redo()

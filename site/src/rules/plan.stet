@@ -123,8 +123,8 @@ pub fn Plan.days(self) -> List<Date> { List.filled_by(7, n => @monday.plus_days(
 
 pub fn Plan.entry(self, id: Int) -> Entry? { @entries.first_where(entry => entry.id == id) }
 
-// Returns the name of the item that this one is in, or "" for a room.
-pub fn Plan.place_of(self, entry: Entry) -> Text {
-  parent = entry.item.parent else return ""
-  @entry(parent)?.item.name else ""
+// Returns the names of all that an item is in, such as "Bakehouse › Spiral mixer".
+pub fn Plan.trail(self, entry: Entry) -> Text {
+  above = entry.path.filter(id => id != entry.id)
+  above.filter_map(id => @entry(id)?.item.name).join(" › ")
 }

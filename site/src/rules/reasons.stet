@@ -1,0 +1,45 @@
+// Says in words why a job went where it did, which is what settles an argument.
+import ./deep
+import ./hours { clock, span }
+import ./jobs
+import ./outline { Entry }
+import ./plan { Chore, Plan, Stay }
+
+fn next_stay(week: Plan, stay: Stay, thing: Int) -> Stay? {
+  week.stays[try jobs.next_user(week.visits, thing, week.visits[stay.at])]
+}
+
+// Says what happens to a thing once this stay ends.
+pub fn after_leaving(week: Plan, stay: Stay, thing: Entry) -> Text {
+  visit = week.visits[stay.at]
+  if jobs.last_user(week.visits, thing.id, visit.day) == stay.at { return "Last to use it." }
+  next = next_stay(week, stay, thing.id) else return "Leaves together with its last user."
+  (name, arrival) = (next.tenant.name, next.shift.booking.hours.from)
+  if next.tenant.id == stay.tenant.id { return "Uses it again at {clock(arrival)}." }
+  care = if next.tenant.is_allergen_free { ", and is allergen-free" } else { "" }
+  if arrival < visit.hours.to { return "{name} is still using it{care}." }
+  "{name} comes next, at {clock(arrival)}{care}."
+}
+
+// Says how a thing's use was divided this week, heaviest user first.
+pub fn use_this_week(week: Plan, thing: Int) -> Text {
+  shares = deep.shares(week.visits, thing, 0).sorted_by(share => -share.minutes_used)
+  shares.map(share => "{name_of(week, share.tenant)} {span(share.minutes_used)}").join(", ")
+}
+
+fn name_of(week: Plan, tenant: Int) -> Text {
+  week.stays.first_where(stay => stay.tenant.id == tenant)?.tenant.name else ""
+}
+
+pub fn why_unassigned(week: Plan, chore: Chore) -> Text {
+  if chore.job.candidates.is_empty() {
+    return "Each shift that used it is over, or has begun its cleaning."
+  }
+
+  if chore.job.occasion == :deep {
+    return "Nobody who can take it has enough cleaning time left."
+  }
+
+  left = week.rota.spare[chore.cause.at]
+  "{chore.cause.tenant.name} has {span(left)} of cleaning time left, and it takes {span(chore.job.duty.minutes)}."
+}

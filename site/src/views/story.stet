@@ -1,0 +1,82 @@
+// One thing's day: whose hands it passes through, what each has to do, and why.
+import icons { Icon }
+import locale
+import ../rules/hours { clock, span }
+import ../rules/outline { Entry }
+import ../rules/plan { Chore, Stay }
+import ../rules/reasons
+import ../state
+import ./parts { OccasionTag, TenantMark }
+
+pub view Story(thing: Entry) {
+  live users = state.week.stays_on(state.day).filter(stay => state.week.uses(stay, thing.id))
+  live chores = state.chores.filter(chore => chore.thing.id == thing.id)
+
+  <div class="story">
+    <hgroup>
+      <p>{state.week.trail(thing)}</p>
+      <h2>{thing.item.name}</h2>
+    </hgroup>
+    if not thing.item.kind.is_thing {
+      <p class="muted">
+        "Duties fall on the surfaces, machines and parts in here. Pick one of those."
+      </p>
+    } else if @users.is_empty() {
+      <p class="muted">"Nobody uses it on this day, so nothing falls due."</p>
+    } else {
+      <ol>
+        for stay in @users.sorted_by(it => it.shift.booking.hours.to) key stay.shift.id {
+          daily =
+            copy @chores.first_where(it => it.cause.at == stay.at and it.job.occasion != :deep)
+          <Turn stay={stay} thing={thing} chore={daily}/>
+        }
+      </ol>
+    }
+    if @chores.first_where(it => it.job.occasion == :deep) is some(deep) { <Weekly chore={deep}/> }
+  </div>
+}
+
+view Turn(stay: Stay, thing: Entry, chore: Chore?) {
+  <li class="tenant-{stay.tenant.color}">
+    <TenantMark tenant={stay.tenant}/>
+    <div>
+      <h3>{stay.tenant.name} " " <small>{stay.shift.booking.hours.text()}</small></h3>
+      <p class="why">
+        {reasons.after_leaving(state.week, stay, thing)}
+        if chore is none { " Nothing falls due." }
+      </p>
+      if chore is some(due) { <Task chore={due}/> }
+    </div>
+  </li>
+}
+
+view Weekly(chore: Chore) {
+  <div class="weekly tenant-{chore.stay().tenant.color}">
+    <h3>
+      "This week's deep clean"
+      if chore.slot is some(slot) {
+        ": {slot.owner.tenant.name}, {locale.date(slot.owner.shift.booking.day, :weekday)}"
+      }
+    </h3>
+    <p class="why">"Use this week: {reasons.use_this_week(state.week, chore.thing.id)}."</p>
+    <Task chore={chore}/>
+  </div>
+}
+
+view Task(chore: Chore) {
+  <div class="task" class.unassigned={chore.slot is none}>
+    <strong>{chore.job.duty.task}</strong>
+    <span class="details">
+      <OccasionTag occasion={chore.job.occasion}/>
+      if chore.slot is some(slot) {
+        <span class="when">"{clock(slot.start)} · {span(chore.job.duty.minutes)}"</span>
+      }
+      if chore.is_done() {
+        <span class="success"><Icon name={icons.check}/>"Done"</span>
+      }
+    </span>
+    if chore.slot is none {
+      <p>"Unassigned. {reasons.why_unassigned(state.week, chore)}"</p>
+    }
+  </div>
+}

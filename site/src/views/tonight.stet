@@ -1,0 +1,89 @@
+// The day at a glance: who's in, what they use, and who's left with each thing.
+import icons { Icon }
+import widgets/dialog
+import ../rules/duties { Occasion }
+import ../rules/hours { span }
+import ../rules/outline { Entry }
+import ../state
+import ./axis { Axis }
+import ./days { DayPicker, day_title }
+import ./lanes { Lanes }
+import ./parts { Empty, OccasionTag }
+import ./story { Story }
+import ./timeline { Timeline }
+
+pub view Tonight() {
+  var picked: Int? = none
+  var is_sheet_open = false
+  live thing = thing_to_show(@picked)
+  live axis = Axis.around(state.current.week(state.monday).map(shift => shift.booking.hours))
+
+  fn pick(id: Int) {
+    @picked = id
+    @is_sheet_open = Window.matches_media("(max-width: 68rem)")
+  }
+
+  <header>
+    <hgroup>
+      <h1>
+        if state.day == state.today { "Tonight" } else { {day_title(state.day)} }
+      </h1>
+      <p>{summary()}</p>
+    </hgroup>
+    <DayPicker/>
+  </header>
+  <Overflow/>
+  if @thing is some(shown) {
+    <div class="tonight">
+      <div class="panel board">
+        <Timeline axis={@axis}/>
+        <Lanes axis={@axis} selected={shown.id} on.select={pick(value)}/>
+        <p class="legend">
+          for occasion in Occasion.all { <OccasionTag occasion={occasion}/> }
+          <span class="key hatched">"Cleaning time"</span>
+          <span class="key red">"Unassigned"</span>
+        </p>
+      </div>
+      <aside class="panel"><Story thing={shown}/></aside>
+    </div>
+    if @is_sheet_open {
+      <dialog.Sheet side={:bottom} aria-label={shown.item.name} on.close={@is_sheet_open = false}>
+        <Story thing={shown}/>
+        <button on.click={@is_sheet_open = false}>"Close"</button>
+      </dialog.Sheet>
+    }
+  } else {
+    <Empty title="There's nothing to clean yet">
+      <p>"Outline a room, and the surfaces and machines in it."</p>
+    </Empty>
+  }
+}
+
+// Removable parts cause the most arguments, so one of those shows until a row is picked.
+fn thing_to_show(picked: Int?) -> Entry? {
+  if picked is some(id) and state.week.entry(id) is some(entry) { return entry }
+  things = state.week.entries.filter(entry => entry.item.kind.is_thing)
+  things.min_by(thing => thing.item.kind != :part)
+}
+
+fn summary() -> Text {
+  due = state.days_chores
+  day = if state.day == state.today { "{day_title(state.day)} · " } else { "" }
+  if due.is_empty() { return "{day}Nothing falls due" }
+  minutes = due.sum(chore => Int(chore.job.duty.minutes))
+  done = due.count(chore => chore.is_done())
+  "{day}{due.size.with_noun("job", "jobs")}, {span(minutes)} in all · {done} done"
+}
+
+view Overflow() {
+  left_over = state.days_chores.filter(chore => chore.slot is none)
+
+  if left_over.is_empty() { return }
+  <div class="overflow" role="status">
+    <Icon name={icons.triangle_alert}/>
+    <span>
+      <strong>"{left_over.size.with_noun("job is", "jobs are")} unassigned: "</strong>
+      {left_over.map(chore => chore.thing.item.name).join(", ")}
+    </span>
+  </div>
+}
