@@ -72,6 +72,9 @@ time { font-variant-numeric: tabular-nums }
   box-shadow: var(--shadow);
 }
 
+.controls { justify-content: end }
+.wide-dialog { width: min(48rem, 100vw - 1rem); max-width: none }
+
 .nothing {
   display: grid;
   gap: 0.6rem;
@@ -88,6 +91,7 @@ time { font-variant-numeric: tabular-nums }
 @media (max-width: 40rem) {
   h1 { font-size: 1.6rem }
   .panel { padding: 0.85rem }
+  .controls, .controls > button { width: 100% }
 }
 
 @media print {

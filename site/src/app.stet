@@ -4,6 +4,7 @@ import site
 import widgets/shortcuts
 import widgets/toasts
 import ./state
+import ./views/booking { BookingDialog }
 import ./views/checklists { Checklists }
 import ./views/tonight { Tonight }
 
@@ -40,6 +41,7 @@ view Page(screen: Screen = :tonight) at "/" {
         :checklists => <Checklists/>
       }
     </main>
+    <BookingDialog/>
     <toasts.ToastList/>
   </div>
 }

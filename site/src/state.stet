@@ -3,7 +3,7 @@ import locale
 import storage
 import time { Date }
 import extra/undo
-import ./rules/kitchen { Kitchen }
+import ./rules/kitchen { Kitchen, Tenant }
 import ./rules/plan { Chore }
 import ./rules/sample
 
@@ -41,6 +41,7 @@ pub live current = settled(@store.value, @today)
 pub live week = plan.for_week(@current, @monday)
 pub live chores = @week.chores()
 pub live days_chores = @chores.filter(chore => chore.stay().shift.booking.day == @day)
+pub live tenants = by_name(@current.tenants.values())
 pub live entries = @current.outline.entries()
 
 pub live can_undo = @history.can_undo()
@@ -49,6 +50,11 @@ pub live can_redo = @history.can_redo()
 fn settled(take saved: Kitchen, on_day: Date) -> Kitchen {
   plan.settle(edit saved, on_day)
   saved
+}
+
+fn by_name(take unsorted: List<Tenant>) -> List<Tenant> {
+  locale.sort_by(edit unsorted, tenant => tenant.name)
+  unsorted
 }
 
 // Every change goes through here, so that the past is settled before anything can disturb it.

@@ -128,3 +128,5 @@ pub fn Plan.trail(self, entry: Entry) -> Text {
   above = entry.path.filter(id => id != entry.id)
   above.filter_map(id => @entry(id)?.item.name).join(" › ")
 }
+
+pub fn total_minutes(chores: [Chore]) -> Int { chores.sum(chore => Int(chore.job.duty.minutes)) }

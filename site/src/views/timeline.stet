@@ -3,6 +3,7 @@ import ../rules/hours { clock }
 import ../rules/plan { Stay }
 import ../state
 import ./axis { Axis }
+import ./booking
 import ./parts { TenantMark }
 
 pub view Timeline(axis: Axis) {
@@ -35,8 +36,10 @@ view ShiftLine(stay: Stay, axis: Axis) {
   <div class="line shift tenant-{stay.tenant.color}">
     <span class="who"><TenantMark tenant={stay.tenant}/><span>{stay.tenant.name}</span></span>
     <div class="track ruled" style.--columns={axis.marks().size}>
-      <div
-        class="bar"
+      <button
+        class="plain bar"
+        aria-label="Change the shift of {stay.tenant.name}, {booked.text()}"
+        on.click={booking.reopen(stay.shift)}
         class.late={axis.left(booked.from) > 40.0}
         style.left="{axis.left(booked.from)}%"
         style.width="{axis.width(booked.length())}%"
@@ -46,7 +49,7 @@ view ShiftLine(stay: Stay, axis: Axis) {
           class="cleanup"
           style.width="{100.0 * F64(booked.cleanup) / F64(booked.length())}%"
         ></span>
-      </div>
+      </button>
     </div>
     <span class="last load">"{given} of {booked.cleanup} min"</span>
   </div>

@@ -4,8 +4,10 @@ import widgets/dialog
 import ../rules/duties { Occasion }
 import ../rules/hours { span }
 import ../rules/outline { Entry }
+import ../rules/plan
 import ../state
 import ./axis { Axis }
+import ./booking { BookButton }
 import ./days { DayPicker, day_title }
 import ./lanes { Lanes }
 import ./parts { Empty, OccasionTag }
@@ -30,7 +32,7 @@ pub view Tonight() {
       </h1>
       <p>{summary()}</p>
     </hgroup>
-    <DayPicker/>
+    <div class="row controls"><DayPicker/><BookButton/></div>
   </header>
   <Overflow/>
   if @thing is some(shown) {
@@ -70,7 +72,7 @@ fn summary() -> Text {
   due = state.days_chores
   day = if state.day == state.today { "{day_title(state.day)} · " } else { "" }
   if due.is_empty() { return "{day}Nothing falls due" }
-  minutes = due.sum(chore => Int(chore.job.duty.minutes))
+  minutes = plan.total_minutes(due)
   done = due.count(chore => chore.is_done())
   "{day}{due.size.with_noun("job", "jobs")}, {span(minutes)} in all · {done} done"
 }

@@ -1,0 +1,73 @@
+// A booking that's still being filled in, and what would come of it.
+import time { Date }
+import ./hours { Hours, Time }
+import ./kitchen { Booking, Kitchen, Shift }
+import ./marks { Mark }
+import ./outline { Entry }
+import ./plan
+
+pub data Draft {
+  // This is none until it has been booked.
+  shift: Int? = none,
+  tenant: Int,
+  day: Date?,
+  from: Time = 540,
+  to: Time = 780,
+  cleanup: Int? = 45,
+  marks: List<Mark> = [],
+}
+
+pub table Gap      | advice: Str {
+  no_day           | "Choose a day."
+  backward         | "The shift has to end after it starts. For one that runs past midnight, book each day."
+  no_cleanup       | "Say how many minutes to keep for cleaning."
+  too_much_cleanup | "The cleaning time has to fit inside the shift."
+  nothing_marked   | "Mark at least one thing to use."
+}
+
+pub fn Draft.of(shift: Shift) -> Draft {
+  Booking { tenant, day, hours, marks: marked } = copy shift.booking
+  Draft {
+    shift: shift.id,
+    tenant,
+    day,
+    from: hours.from,
+    to: hours.to,
+    cleanup: Int(hours.cleanup),
+    marks: marked,
+  }
+}
+
+pub fn Draft.booking(self, entries: [Entry]) -> Booking {
+  day = @day else fail Gap.no_day
+  if @to <= @from { fail Gap.backward }
+  cleanup = @cleanup else fail Gap.no_cleanup
+  if cleanup < 0 { fail Gap.no_cleanup }
+  if cleanup > @to - @from { fail Gap.too_much_cleanup }
+  if marks.things_used(@marks, entries).is_empty() { fail Gap.nothing_marked }
+  Booking { tenant: @tenant, day, hours: Hours { from: @from, to: @to, cleanup }, marks: @marks }
+}
+
+// Returns the shift's id.
+pub fn Draft.save(self, edit into: Kitchen, today: Date) -> ignorable Int {
+  booking = @booking(into.outline.entries())
+  id = @shift else return into.book(booking, today)
+  into.rebook(id, booking, today)
+  id
+}
+
+// The jobs that a shift would be given, and the minutes of its own jobs that wouldn't fit.
+pub data Forecast { jobs: Int, minutes: Int, minutes_over: Int }
+
+pub fn Draft.forecast(self, take trial: Kitchen, today: Date) -> Forecast {
+  id = @save(edit trial, today)
+  week = plan.for_week(trial, (@day else today).monday())
+  own = week.chores().filter(chore => chore.stay().shift.id == id)
+  given = own.filter(chore => chore.slot is not none)
+  over = own.filter(chore => chore.slot is none and chore.job.occasion != :deep)
+  Forecast {
+    jobs: given.size,
+    minutes: plan.total_minutes(given),
+    minutes_over: plan.total_minutes(over),
+  }
+}

@@ -1,0 +1,122 @@
+// The dialog for booking a shift or changing one, which any screen can open.
+import icons { Icon }
+import time { Date }
+import widgets/dialog
+import widgets/toasts
+import ../rules/draft { Draft, Gap }
+import ../rules/hours { Time, clock, span }
+import ../rules/kitchen { Refusal, Shift }
+import ../state
+import ./picker { BranchPicker }
+import ./refusals { explain }
+
+var opened: Draft? = none
+
+pub fn start(day: Date) {
+  tenant = state.tenants.first() else return toasts.show("Add a tenant first, on the Week screen.")
+  @opened = Draft { tenant: tenant.id, day }
+}
+
+pub fn reopen(shift: Shift) { @opened = Draft.of(shift) }
+
+pub view BookButton() {
+  <button class="primary" on.click={start(state.day)}>
+    <Icon name={icons.plus}/>"Book a shift"
+  </button>
+}
+
+// A click outside does nothing, so that a slip doesn't lose a half-marked outline.
+pub view BookingDialog() {
+  first = @opened else return
+
+  <dialog.AlertDialog class="wide-dialog" aria-labelledby="booking-title" on.close={@opened = none}>
+    <Form first={first} on.close={@opened = none}/>
+  </dialog.AlertDialog>
+}
+
+// What the form says about the shift as it stands.
+data Outlook { can_save: Bool, is_trouble: Bool, text: Text }
+
+fn outlook_for(entered: Draft) -> Outlook {
+  forecast = entered.forecast(state.current, state.today) catch problem {
+    return match problem {
+      Gap(gap) => Outlook { can_save: false, is_trouble: gap != :nothing_marked, text: gap.advice }
+      Refusal(refusal) => Outlook { can_save: false, is_trouble: true, text: explain(refusal) }
+    }
+  }
+
+  given = "{forecast.jobs.with_noun("job", "jobs")}, taking {span(forecast.minutes)}."
+  if forecast.minutes_over == 0 {
+    return Outlook { can_save: true, is_trouble: false, text: given }
+  }
+
+  over = "Another {span(forecast.minutes_over)} won't fit, and will be reported to the manager."
+  Outlook { can_save: true, is_trouble: true, text: "{given} {over}" }
+}
+
+view Form(first: Draft, on.close) {
+  var entered = first
+  live outlook = outlook_for(@entered)
+  live color = state.current.tenants.get(@entered.tenant)?.color else 0
+
+  fn save() {
+    (saving, today) = (@entered, state.today)
+    state.change(kitchen => { saving.save(edit kitchen, today) }) catch _ {
+      return toasts.show("The kitchen has changed meanwhile, so that wasn't saved.", kind: :error)
+    }
+
+    state.show_day(saving.day else today)
+    on.close()
+  }
+
+  fn remove(id: Int) {
+    state.change(kitchen => kitchen.cancel(id))
+    toasts.show("The shift is removed. Undo brings it back.")
+    on.close()
+  }
+
+  <form class="tenant-{@color}" on.submit={save()}>
+    <h2 id="booking-title">
+      if first.shift is none { "Book a shift" } else { "Change this shift" }
+    </h2>
+    <Fields entered={edit @entered}/>
+    <BranchPicker chosen={edit @entered.marks}/>
+    <footer>
+      <p class="outlook" class.danger={@outlook.is_trouble} role="status">{@outlook.text}</p>
+      if first.shift is some(id) {
+        <button type="button" class="ghost danger" on.click={remove(id)}>"Remove"</button>
+      }
+      <button type="button" on.click={on.close()}>"Cancel"</button>
+      <button class="primary" disabled={not @outlook.can_save}>"Save"</button>
+    </footer>
+  </form>
+}
+
+view Fields(edit entered: Draft) {
+  <div class="fields">
+    <label class="long">
+      "Tenant"
+      <select value={edit @entered.tenant}>
+        for tenant in state.tenants { <option value={tenant.id}>{tenant.name}</option> }
+      </select>
+    </label>
+    <label class="long">"Day" <input type="date" value={edit @entered.day}/></label>
+    <TimeField label="From" time={edit @entered.from}/>
+    <TimeField label="Until" time={edit @entered.to}/>
+    <label class="long">
+      "Minutes kept for cleaning"
+      <input type="number" min="0" value={edit @entered.cleanup}/>
+    </label>
+  </div>
+}
+
+view TimeField(label: Str, edit time: Time) {
+  <label>
+    {label}
+    <select value={edit @time}>
+      for choice in 0..=hours.minutes_in_day by 15 {
+        <option value={choice}>{clock(choice)}</option>
+      }
+    </select>
+  </label>
+}
