@@ -3,6 +3,7 @@ import locale
 import storage
 import time { Date }
 import extra/undo
+import ./rules/hours { Hours }
 import ./rules/kitchen { Kitchen, Tenant }
 import ./rules/plan { Chore }
 import ./rules/sample
@@ -37,8 +38,11 @@ var history = undo.History<Kitchen>.new(max_steps: 50)
 
 live store = storage.slot("kitchen", sample.around(@today), on.outside_change: @history.clear())
 
+// While a shift is dragged, these are its id and the hours that are being tried.
+var trial: (Int, Hours)? = none
+
 pub live current = settled(@store.value, @today)
-pub live week = plan.for_week(@current, @monday)
+pub live week = plan.for_week(with_trial(@current, @trial), @monday)
 pub live chores = @week.chores()
 pub live days_chores = @chores.filter(chore => chore.stay().shift.booking.day == @day)
 pub live tenants = by_name(@current.tenants.values())
@@ -83,4 +87,26 @@ pub fn step_forward() {
 pub fn set_done(chore: Chore, is_done: Bool) {
   (id, tick, on_day) = (chore.stay().shift.id, chore.tick(), @today)
   change(saved => saved.set_done(id, tick, is_done, on_day))
+}
+
+fn with_trial(take saved: Kitchen, tried: (Int, Hours)?) -> Kitchen {
+  // A refusal leaves the kitchen as it is.
+  if tried is some((id, hours)) {
+    saved.set_hours(id, hours) catch _ {}
+  }
+
+  saved
+}
+
+// Hours that the kitchen would refuse are passed over, so a bar stops short of its tenant's other
+// shift.
+pub fn try_hours(id: Int, hours: Hours) {
+  if with_trial(@current, (id, hours)).shifts.get(id)?.booking.hours == hours {
+    @trial = (id, hours)
+  }
+}
+
+pub fn end_trial(keeps: Bool) {
+  (id, hours) = replace(edit @trial, none) else return
+  if keeps { change(saved => saved.set_hours(id, hours)) }
 }

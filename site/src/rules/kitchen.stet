@@ -103,6 +103,11 @@ pub fn Kitchen.rebook(edit self, id: Int, booking: Booking, today: Date) {
   )
 }
 
+pub fn Kitchen.set_hours(edit self, id: Int, hours: Hours) {
+  shift = @shifts.get(id) else fail Refusal.gone
+  @put_shift(Shift { ..shift, booking: Booking { ..shift.booking, hours } })
+}
+
 // It's too late to give a deep clean to a shift that's entered after its day.
 fn fresh_shift(id: Int, booking: Booking, today: Date) -> Shift {
   Shift { id, booking, settled: if booking.day < today { some([]) } else { none } }

@@ -15,3 +15,8 @@ pub fn Axis.left(self, time: Int) -> F64 { @width(time - @from) }
 pub fn Axis.width(self, minutes: Int) -> F64 { 100.0 * F64(minutes) / F64(@to - @from) }
 
 pub fn Axis.marks(self) -> List<Int> { List.filled_by((@to - @from) / 120, n => @from + n * 120) }
+
+// Returns the length of time that's this fraction of the board's width.
+pub fn Axis.minutes(self, fraction: F64) -> Int {
+  (fraction * F64(@to - @from)).to_int_clamped(-minutes_in_day, minutes_in_day)
+}

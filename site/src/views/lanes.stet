@@ -18,7 +18,7 @@ pub view Lanes(axis: Axis, selected: Int, on.select: Int) {
 
   <div class="line heading" aria-hidden="true">
     <span class="caption">"What they use"</span>
-    <span class="caption hint">"Pick a row to see why"</span>
+    <span class="caption hint">"Drag a shift above, or pick a row to see why"</span>
     <span class="caption last">"End of day"</span>
   </div>
   <tree_view.Rows tree={@nested} label="Who cleans what" class="lanes">

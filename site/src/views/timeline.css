@@ -48,3 +48,10 @@
 @media (max-width: 40rem) {
   .scale .track span:nth-child(even) { display: none }
 }
+
+.bar { cursor: grab; touch-action: pan-y; user-select: none }
+.bar:hover { filter: brightness(1.08) }
+.bar.held { box-shadow: 0 3px 10px rgb(0 0 0 / 30%); cursor: grabbing }
+.bar::before, .bar::after { content: ""; position: absolute; inset-block: 0; width: min(9px, 25%); cursor: ew-resize }
+.bar::before { left: 0 }
+.bar::after { right: 0 }

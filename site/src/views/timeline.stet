@@ -1,5 +1,6 @@
 // The top of the board, which has a bar for each of the day's shifts.
-import ../rules/hours { clock }
+import ../rules/dragging { Grip, dragged }
+import ../rules/hours { Hours, clock }
 import ../rules/plan { Stay }
 import ../state
 import ./axis { Axis }
@@ -7,7 +8,11 @@ import ./booking
 import ./parts { TenantMark }
 
 pub view Timeline(axis: Axis) {
-  live stays = state.week.stays_on(state.day)
+  // The rows go by what's saved, so that they stay put while one of them is dragged.
+  live stays = state.week.stays_on(state.day).sorted_by(stay => {
+    saved = state.current.shifts.get(stay.shift.id) else stay.shift
+    (saved.booking.hours.from, saved.id)
+  })
 
   <div class="line scale" aria-hidden="true">
     <span class="caption">"Who's in"</span>
@@ -30,27 +35,81 @@ pub view Timeline(axis: Axis) {
 }
 
 view ShiftLine(stay: Stay, axis: Axis) {
-  booked = stay.shift.booking.hours
-  given = booked.cleanup - state.week.rota.spare[stay.at]
+  cleanup = stay.shift.booking.hours.cleanup
+  given = cleanup - state.week.rota.spare[stay.at]
 
   <div class="line shift tenant-{stay.tenant.color}">
     <span class="who"><TenantMark tenant={stay.tenant}/><span>{stay.tenant.name}</span></span>
-    <div class="track ruled" style.--columns={axis.marks().size}>
-      <button
-        class="plain bar"
-        aria-label="Change the shift of {stay.tenant.name}, {booked.text()}"
-        on.click={booking.reopen(stay.shift)}
-        class.late={axis.left(booked.from) > 40.0}
-        style.left="{axis.left(booked.from)}%"
-        style.width="{axis.width(booked.length())}%"
-      >
-        <span class="hours">{booked.text()}</span>
-        <span
-          class="cleanup"
-          style.width="{100.0 * F64(booked.cleanup) / F64(booked.length())}%"
-        ></span>
-      </button>
-    </div>
-    <span class="last load">"{given} of {booked.cleanup} min"</span>
+    <ShiftBar stay={stay} axis={axis}/>
+    <span class="last load">"{given} of {cleanup} min"</span>
+  </div>
+}
+
+// Where a bar was taken hold of, and its hours at the time.
+data Hold { grip: Grip, x: F64, hours: Hours }
+
+// These are in pixels. A press that strays less than `slop` is still a click.
+const edge = 9.0
+const slop = 4.0
+
+// A click opens the shift. A drag shows the plan that would follow, and saves it on release.
+view ShiftBar(stay: Stay, axis: Axis) {
+  var hold: Hold? = none
+  var has_moved = false
+
+  fn take_hold(event: PointerEvent) {
+    if event.button != 0 { return }
+    reach = min(edge, event.width / 4.0)
+    grip: Grip = if event.x < reach {
+      :start
+    } else if event.x > event.width - reach {
+      :finish
+    } else {
+      :middle
+    }
+
+    @hold = Hold { grip, x: event.client_x, hours: stay.shift.booking.hours }
+    @has_moved = false
+  }
+
+  fn drag(event: PointerEvent) {
+    held = @hold else return
+    pixels = event.client_x - held.x
+    if pixels.abs() > slop { @has_moved = true }
+    if not @has_moved { return }
+    state.try_hours(
+      stay.shift.id,
+      dragged(held.hours, held.grip, axis.minutes(pixels / event.width)),
+    )
+  }
+
+  fn let_go(keeps: Bool) {
+    @hold = none
+    state.end_trial(keeps)
+  }
+
+  booked = stay.shift.booking.hours
+
+  <div class="track ruled" style.--columns={axis.marks().size} on.pointermove={drag(event)}>
+    <button
+      class="plain bar"
+      class.late={axis.left(booked.from) > 40.0}
+      class.held={@hold is not none and @has_moved}
+      style.left="{axis.left(booked.from)}%"
+      style.width="{axis.width(booked.length())}%"
+      aria-label="Change the shift of {stay.tenant.name}, {booked.text()}"
+      on.pointerdown={take_hold(event)}
+      on.pointermove={}
+      on.pointerup={let_go(true)}
+      on.pointercancel={let_go(false)}
+      on.keydown.escape={let_go(false)}
+      on.click={if event.click_count == 0 or not @has_moved { booking.reopen(stay.shift) }}
+    >
+      <span class="hours">{booked.text()}</span>
+      <span
+        class="cleanup"
+        style.width="{100.0 * F64(booked.cleanup) / F64(booked.length())}%"
+      ></span>
+    </button>
   </div>
 }

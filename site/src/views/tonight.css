@@ -36,7 +36,8 @@ aside { position: sticky; top: 4.5rem; max-height: calc(100dvh - 5.5rem); overfl
   flex-wrap: wrap;
   gap: 0.4rem 0.7rem;
   align-items: center;
-  padding: 0.7rem 1rem;
+  margin-top: 0.75rem;
+  padding: 0.55rem 0.9rem;
   border: 1px solid color-mix(in srgb, var(--destructive) 25%, transparent);
   border-radius: 12px;
   background: var(--destructive-soft);

@@ -34,11 +34,11 @@ pub view Tonight() {
     </hgroup>
     <div class="row controls"><DayPicker/><BookButton/></div>
   </header>
-  <Overflow/>
   if @thing is some(shown) {
     <div class="tonight">
       <div class="panel board">
         <Timeline axis={@axis}/>
+        <Overflow/>
         <Lanes axis={@axis} selected={shown.id} on.select={pick(value)}/>
         <p class="legend">
           for occasion in Occasion.all { <OccasionTag occasion={occasion}/> }

@@ -1,0 +1,69 @@
+import test_tabs { BrowserTab, css }
+import ../helpers { bakery, booking, checklist, march, open_bakery, open_kitchen }
+
+with test_tabs
+
+// Points into the second row, which is Crumb's. The board runs from 04:00 to 24:00.
+fn point_at_hour(tab: BrowserTab, hour: F64) {
+  (board, scale) = (tab.bounding_box(css(".board")), tab.bounding_box(css(".scale .track")))
+  x = scale.x - board.x + scale.width * (hour - 4.0) / 20.0
+  tab.point_at(css(".board"), x, scale.y - board.y + 80.0)
+}
+
+fn start_drag(tab: BrowserTab, from: F64, to: F64) {
+  point_at_hour(tab, from)
+  tab.pointer_down()
+  point_at_hour(tab, to)
+}
+
+test "a drag shows the new plan as it goes, and is one step to undo" {
+  tab = open_bakery("tonight")
+  start_drag(tab, 12.0, 15.0)
+  point_at_hour(tab, 22.0)
+  expect tab.texts(css(".bar")) == ["06:00–10:00", "21:00–23:00", "17:00–20:00"]
+  expect tab.texts(css(".closer"))[..3] == ["Crumb", "Crumb", "Crumb"]
+  tab.pointer_up()
+  expect tab.count(css("dialog")) == 0
+  expect tab.texts(css(".bar")) == ["06:00–10:00", "17:00–20:00", "21:00–23:00"]
+  tab.click("Undo")
+  expect tab.texts(css(".bar"))[1] == "11:00–13:00" and tab.is_disabled("Undo")
+}
+
+test "dragging an end changes just that end" {
+  tab = open_bakery("tonight")
+  start_drag(tab, 12.95, 14.45)
+  tab.pointer_up()
+  start_drag(tab, 11.05, 10.05)
+  tab.pointer_up()
+  expect tab.texts(css(".bar"))[1] == "10:00–14:30"
+}
+
+test "Escape abandons a drag, and the bar still opens afterward" {
+  tab = open_bakery("tonight")
+  start_drag(tab, 12.0, 22.0)
+  tab.press("escape")
+  point_at_hour(tab, 20.0)
+  tab.pointer_up()
+  expect tab.count(css("dialog")) == 0 and tab.is_disabled("Undo")
+  tab.press_in("Change the shift of Crumb, 11:00–13:00", "enter")
+  expect tab.is_visible("Change this shift")
+}
+
+test "going Back in the middle of a drag abandons it" {
+  tab = open_bakery("checklists")
+  tab.click("Tonight")
+  start_drag(tab, 12.0, 22.0)
+  tab.back()
+  tab.pointer_up()
+  expect checklist(tab, "Crumb")[0] == "12:52 Mixer"
+}
+
+test "a bar can't be dropped on its own tenant's other shift" {
+  var kitchen = bakery()
+  kitchen.book(booking(2, 1, 15, 16, 15, []), march(1))
+  tab = open_kitchen(kitchen, "tonight")
+  start_drag(tab, 12.0, 14.0)
+  point_at_hour(tab, 15.0)
+  tab.pointer_up()
+  expect tab.texts(css(".bar"))[1..3] == ["13:00–15:00", "15:00–16:00"]
+}
