@@ -75,6 +75,11 @@ time { font-variant-numeric: tabular-nums }
 .controls { justify-content: end }
 .wide-dialog { width: min(48rem, 100vw - 1rem); max-width: none }
 
+.section-head { display: flex; flex-wrap: wrap; gap: 0.5rem 1rem; align-items: end; justify-content: space-between }
+.section-head h2 { font: 700 1.4rem var(--font-heading) }
+.section-head p { max-width: 46rem }
+main.flow > section { padding-top: 0.5rem; border: 0 }
+
 .nothing {
   display: grid;
   gap: 0.6rem;

@@ -1,18 +1,21 @@
 // The frame of the page, and which screen is in it.
 import icons { Icon }
 import site
+import widgets/dialog
 import widgets/shortcuts
 import widgets/toasts
 import ./state
 import ./views/booking { BookingDialog }
 import ./views/checklists { Checklists }
 import ./views/tonight { Tonight }
+import ./views/schedule { Week }
 
 const config = site.Config { base: "./" }
 
 table Screen | label: Str {
   tonight    | "Tonight"
   checklists | "Checklists"
+  week       | "Week"
 }
 
 type Shortcut = undo | redo
@@ -46,9 +49,11 @@ view Page(screen: Screen = :tonight) at "/" {
       match screen {
         :tonight => <Tonight/>
         :checklists => <Checklists/>
+        :week => <Week/>
       }
     </main>
     <BookingDialog/>
+    <dialog.ConfirmDialog/>
     <toasts.ToastList/>
   </div>
 }
@@ -91,5 +96,6 @@ view ScreenIcon(screen: Screen) {
   match screen {
     :tonight => <Icon name={icons.moon}/>
     :checklists => <Icon name={icons.list_checks}/>
+    :week => <Icon name={icons.calendar_days}/>
   }
 }

@@ -140,6 +140,15 @@ pub fn Kitchen.week(self, monday: Date) -> List<Shift> {
   found.sorted_by(shift => (shift.booking.day, shift.booking.hours.from, shift.id))
 }
 
+// Books one week's shifts again in another week, and passes over any whose tenant is already in
+// then.
+pub fn Kitchen.repeat_week(edit self, source: Date, target: Date, today: Date) {
+  for shift in @week(source) {
+    day = target.plus_days(shift.booking.day.weekday() - 1) else continue
+    _ = @book(Booking { ..shift.booking, day }, today) catch _ { continue }
+  }
+}
+
 pub fn Kitchen.set_done(edit self, id: Int, tick: Tick, is_done: Bool, today: Date) {
   var shift = copy @shifts.get(id) else fail Refusal.gone
   shift.done.retain(other => other != tick)

@@ -10,6 +10,8 @@
   background: var(--card);
 }
 
+.week-title { padding: 0.55rem 0.75rem; white-space: nowrap }
+
 .day {
   position: relative;
   display: grid;
@@ -42,7 +44,9 @@
 @media (max-width: 40rem) {
   .stepper, .steps { width: 100% }
   .steps { justify-content: space-between }
-  .day { flex: 1; width: auto }
+  .week-title { padding: 0.55rem 0.75rem; white-space: nowrap }
+
+.day { flex: 1; width: auto }
 }
 
 @media print {

@@ -10,9 +10,9 @@ pub fn day_title(day: Date) -> Text {
 
 fn step(days: Int) { state.show_day(state.day.plus_days(days) else state.day) }
 
-pub view WeekStepper(children: view()) {
+view WeekStepper(is_away: Bool, children: view()) {
   <div class="stepper">
-    if state.day != state.today {
+    if is_away {
       <button class="ghost small" on.click={state.show_day(state.today)}>"Back to today"</button>
     }
     <div class="steps">
@@ -28,7 +28,7 @@ pub view WeekStepper(children: view()) {
 }
 
 pub view DayPicker() {
-  <WeekStepper>
+  <WeekStepper is_away={state.day != state.today}>
     for day in state.week.days() key day.day_number() {
       has_overflow = state.week.unassigned().any(chore => chore.cause.shift.booking.day == day)
       <button
@@ -43,5 +43,16 @@ pub view DayPicker() {
         "{day.day}"
       </button>
     }
+  </WeekStepper>
+}
+
+pub fn week_title(monday: Date) -> Text {
+  sunday = monday.plus_days(6) else monday
+  "{locale.date(monday, :month_and_day)} – {locale.date(sunday)}"
+}
+
+pub view WeekPicker() {
+  <WeekStepper is_away={state.monday != state.today.monday()}>
+    <strong class="week-title">{week_title(state.monday)}</strong>
   </WeekStepper>
 }
