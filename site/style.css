@@ -78,7 +78,7 @@ time { font-variant-numeric: tabular-nums }
 .section-head { display: flex; flex-wrap: wrap; gap: 0.5rem 1rem; align-items: end; justify-content: space-between }
 .section-head h2 { font: 700 1.4rem var(--font-heading) }
 .section-head p { max-width: 46rem }
-main.flow > section { padding-top: 0.5rem; border: 0 }
+main.flow > section { padding-top: 0; border: 0 }
 
 .nothing {
   display: grid;

@@ -9,6 +9,7 @@ import ./views/booking { BookingDialog }
 import ./views/checklists { Checklists }
 import ./views/tonight { Tonight }
 import ./views/schedule { Week }
+import ./views/sharing { DeepCleans }
 
 const config = site.Config { base: "./" }
 
@@ -16,6 +17,7 @@ table Screen | label: Str {
   tonight    | "Tonight"
   checklists | "Checklists"
   week       | "Week"
+  deep       | "Deep cleans"
 }
 
 type Shortcut = undo | redo
@@ -50,6 +52,7 @@ view Page(screen: Screen = :tonight) at "/" {
         :tonight => <Tonight/>
         :checklists => <Checklists/>
         :week => <Week/>
+        :deep => <DeepCleans/>
       }
     </main>
     <BookingDialog/>
@@ -97,5 +100,6 @@ view ScreenIcon(screen: Screen) {
     :tonight => <Icon name={icons.moon}/>
     :checklists => <Icon name={icons.list_checks}/>
     :week => <Icon name={icons.calendar_days}/>
+    :deep => <Icon name={icons.sparkles}/>
   }
 }

@@ -1,0 +1,43 @@
+import test_tabs { css }
+import ../helpers { bakery, march, open_bakery, open_kitchen }
+
+with test_tabs
+
+// The mixer's 20 minutes are split 4 to 2 to 3, which is 8.9, 4.4 and 6.7.
+test "the accounts show each tenant's share of the deep cleans" {
+  tab = open_bakery("deep")
+  expect tab.is_visible("1 due this week, 20 min in all")
+  expect tab.texts(css(".accounts td")) == [
+    "Crumb", "2 h", "Even", "4 min", "0 min", "Owes 4 min",
+    "Owl", "3 h", "Even", "7 min", "0 min", "Owes 7 min",
+    "Rye", "6 h", "Even", "9 min", "20 min", "11 min ahead",
+  ]
+  expect tab.texts(css(".cleans td"))[2..] == ["20 min", "Rye", "Mon 09:30", "To do"]
+  expect tab.name_of(css(".use-bar")) == "Rye 4 h, Owl 3 h, Crumb 2 h"
+  widths = tab.bounding_boxes(css(".use-bar span")).map(box => box.width)
+  expect (widths[0] / widths[1] - 2.0).abs() < 0.05 and (widths[2] / widths[1] - 1.5).abs() < 0.05
+}
+
+test "next week it goes to whoever is furthest behind" {
+  var kitchen = bakery()
+  kitchen.repeat_week(march(1), march(8), march(1))
+  owl = kitchen.week(march(8))[2]
+  kitchen.set_hours(owl.id, hours.Hours { ..owl.booking.hours, cleanup: 41 })
+  tab = open_kitchen(kitchen, "deep")
+  tab.click("Next week")
+  expect tab.texts(css(".cleans td"))[3..5] == ["Owl", "Mon 19:23"]
+  expect tab.texts(css(".accounts td"))[6..] == [
+    "Owl", "3 h", "Owes 7 min", "7 min", "20 min", "7 min ahead",
+    "Rye", "6 h", "11 min ahead", "9 min", "0 min", "2 min ahead",
+  ]
+  tab.click("Next week")
+  expect tab.is_visible("None falls due this week.")
+}
+
+test "a deep clean that nobody has time for is shown as unassigned, and charged to nobody" {
+  var kitchen = bakery()
+  kitchen.set_hours(2, hours.Hours { from: 360, to: 600, cleanup: 35 })
+  tab = open_kitchen(kitchen, "deep")
+  expect tab.texts(css(".cleans .badge")) == ["Unassigned"]
+  expect tab.texts(css(".accounts td strong")) == ["Even", "Even", "Even"]
+}
