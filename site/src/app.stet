@@ -8,6 +8,7 @@ import ./state
 import ./views/booking { BookingDialog }
 import ./views/checklists { Checklists }
 import ./views/tonight { Tonight }
+import ./views/planner { Planner }
 import ./views/schedule { Week }
 import ./views/sharing { DeepCleans }
 
@@ -18,6 +19,7 @@ table Screen | label: Str {
   checklists | "Checklists"
   week       | "Week"
   deep       | "Deep cleans"
+  kitchen    | "Kitchen"
 }
 
 type Shortcut = undo | redo
@@ -53,6 +55,7 @@ view Page(screen: Screen = :tonight) at "/" {
         :checklists => <Checklists/>
         :week => <Week/>
         :deep => <DeepCleans/>
+        :kitchen => <Planner/>
       }
     </main>
     <BookingDialog/>
@@ -101,5 +104,6 @@ view ScreenIcon(screen: Screen) {
     :checklists => <Icon name={icons.list_checks}/>
     :week => <Icon name={icons.calendar_days}/>
     :deep => <Icon name={icons.sparkles}/>
+    :kitchen => <Icon name={icons.list_tree}/>
   }
 }

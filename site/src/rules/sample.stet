@@ -76,6 +76,10 @@ fn Spot.rules(self) -> Rules {
       handover: duty("Skim the oil", 3),
       closing: duty("Filter the oil and cover", 12),
     }
+    :baskets => Rules {
+      handover: duty("Shake out and rinse", 2),
+      closing: duty("Wash and hang to dry", 4),
+    }
     else => Rules {}
   }
 }
