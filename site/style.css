@@ -22,6 +22,20 @@ time { font-variant-numeric: tabular-nums }
 .brand { font-family: var(--font-heading); font-size: 1.15rem }
 .history { --gap: 0 }
 
+nav a { position: relative }
+
+.count {
+  min-width: 1.15rem;
+  padding: 0 0.3rem;
+  border-radius: 1rem;
+  background: var(--destructive-fill);
+  color: var(--destructive-foreground);
+  font-size: 0.7rem;
+  font-weight: 700;
+  line-height: 1.15rem;
+  text-align: center;
+}
+
 /* Each tenant has a hue. None is red, which is kept for what's unassigned. */
 .tenant-0 { --hue: 66 }
 .tenant-1 { --hue: 160 }
@@ -95,6 +109,7 @@ main.flow > section { padding-top: 0; border: 0 }
 
 @media (max-width: 40rem) {
   h1 { font-size: 1.6rem }
+  .count { position: absolute; top: 0.1rem; left: 55% }
   .panel { padding: 0.85rem }
   .controls, .controls > button { width: 100% }
 }

@@ -8,6 +8,7 @@ import ./state
 import ./views/booking { BookingDialog }
 import ./views/checklists { Checklists }
 import ./views/tonight { Tonight }
+import ./views/manager { Manager }
 import ./views/planner { Planner }
 import ./views/schedule { Week }
 import ./views/sharing { DeepCleans }
@@ -20,6 +21,7 @@ table Screen | label: Str {
   week       | "Week"
   deep       | "Deep cleans"
   kitchen    | "Kitchen"
+  manager    | "Manager"
 }
 
 type Shortcut = undo | redo
@@ -56,6 +58,7 @@ view Page(screen: Screen = :tonight) at "/" {
         :week => <Week/>
         :deep => <DeepCleans/>
         :kitchen => <Planner/>
+        :manager => <Manager/>
       }
     </main>
     <BookingDialog/>
@@ -65,6 +68,8 @@ view Page(screen: Screen = :tonight) at "/" {
 }
 
 view Bar(current: Screen) {
+  live problems = state.findings.unassigned_count() + state.findings.clashes.size
+
   <header>
     <a class="brand" href="?"><Icon name={icons.bubbles}/>"Who Cleans What Tonight"</a>
     <nav>
@@ -72,6 +77,7 @@ view Bar(current: Screen) {
         <a href="?screen={screen.name}" aria-current={if screen == current { "page" }}>
           <ScreenIcon screen={screen}/>
           {screen.label}
+          if screen == :manager and @problems > 0 { <span class="count">"{@problems}"</span> }
         </a>
       }
     </nav>
@@ -105,5 +111,6 @@ view ScreenIcon(screen: Screen) {
     :week => <Icon name={icons.calendar_days}/>
     :deep => <Icon name={icons.sparkles}/>
     :kitchen => <Icon name={icons.list_tree}/>
+    :manager => <Icon name={icons.clipboard_list}/>
   }
 }

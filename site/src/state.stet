@@ -6,6 +6,7 @@ import extra/undo
 import ./rules/hours { Hours }
 import ./rules/kitchen { Kitchen, Tenant }
 import ./rules/plan { Chore }
+import ./rules/report { Report }
 import ./rules/sample
 
 var now = Clock.now()
@@ -45,6 +46,7 @@ pub live current = settled(@store.value, @today)
 pub live week = plan.for_week(with_trial(@current, @trial), @monday)
 pub live chores = @week.chores()
 pub live days_chores = @chores.filter(chore => chore.stay().shift.booking.day == @day)
+pub live findings = Report.of(@week)
 pub live tenants = by_name(@current.tenants.values())
 pub live entries = @current.outline.entries()
 

@@ -72,7 +72,7 @@ view Docket(stay: Stay) {
     if not @left_over.is_empty() {
       <p class="left-over">
         <Icon name={icons.triangle_alert}/>
-        "Unassigned, and reported to the manager: {@left_over.map(chore => chore.thing.item.name).join(", ")}"
+        "Unassigned, and reported to the manager: {plan.thing_names(@left_over)}"
       </p>
     }
   </article>

@@ -44,6 +44,7 @@ aside { position: sticky; top: 4.5rem; max-height: calc(100dvh - 5.5rem); overfl
   color: var(--destructive);
 }
 
+.overflow a { color: inherit; font-weight: 600 }
 .overflow span { flex: 1 1 12rem }
 
 @media (max-width: 68rem) {

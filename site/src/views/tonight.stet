@@ -57,6 +57,7 @@ pub view Tonight() {
   } else {
     <Empty title="There's nothing to clean yet">
       <p>"Outline a room, and the surfaces and machines in it."</p>
+      <a class="button primary" href="?screen=kitchen">"Outline the kitchen"</a>
     </Empty>
   }
 }
@@ -85,7 +86,8 @@ view Overflow() {
     <Icon name={icons.triangle_alert}/>
     <span>
       <strong>"{left_over.size.with_noun("job is", "jobs are")} unassigned: "</strong>
-      {left_over.map(chore => chore.thing.item.name).join(", ")}
+      {plan.thing_names(left_over)}
     </span>
+    <a href="?screen=manager">"See the report"</a>
   </div>
 }

@@ -1,0 +1,139 @@
+// The manager's report on the week: overflow first, and then clashes and what wasn't ticked off.
+import icons { Icon }
+import ../rules/hours { Hours, clock, span }
+import ../rules/plan { Chore, Stay }
+import ../rules/reasons
+import ../rules/report { Clash, Overflow }
+import ../state
+import ./booking
+import ./days { WeekPicker, day_title }
+import ./parts { OccasionTag, TenantName }
+
+pub view Manager() {
+  live missed = report.unticked(state.week, state.today)
+
+  found = state.findings
+  count = found.unassigned_count()
+
+  <header>
+    <hgroup>
+      <h1>"Manager's report"</h1>
+      <p>
+        "{state.chores.size.with_noun("job", "jobs")} due: {state.chores.size - count} with an owner, {count} unassigned"
+      </p>
+    </hgroup>
+    <WeekPicker/>
+  </header>
+  <section>
+    <div class="section-head"><h2>"Overflow"</h2></div>
+    if count == 0 {
+      <p class="panel all-clear">
+        <Icon name={icons.circle_check}/>"Every job that falls due this week has an owner."
+      </p>
+    }
+    <div class="notes">
+      for it in found.overflows key it.stay.shift.id { <OverflowNote overflow={it}/> }
+      for chore in found.deep_cleans key chore.id() { <DeepCleanNote chore={chore}/> }
+    </div>
+  </section>
+  if not found.clashes.is_empty() {
+    <section>
+      <div class="section-head"><h2>"Booked twice"</h2></div>
+      <div class="notes">
+        for it in found.clashes key (it.first.shift.id, it.second.shift.id) {
+          <ClashNote clash={it}/>
+        }
+      </div>
+    </section>
+  }
+  if not @missed.is_empty() {
+    <section>
+      <div class="section-head"><h2>"Not ticked off"</h2></div>
+      <ul class="panel list missed">
+        for (stay, chores) in @missed key stay.shift.id {
+          <li><div><StayTitle stay={stay}/><small>{plan.thing_names(chores)}</small></div></li>
+        }
+      </ul>
+    </section>
+  }
+}
+
+view StayTitle(stay: Stay) {
+  booked = stay.shift.booking
+
+  <h3>
+    <TenantName tenant={stay.tenant}/> " "
+    <small>"{day_title(booked.day)}, {booked.hours.text()}"</small>
+  </h3>
+}
+
+view Unassigned(chore: Chore) {
+  <li>
+    <span>
+      <strong>{chore.thing.item.name}</strong>
+      " {chore.job.duty.task}, {span(chore.job.duty.minutes)}"
+    </span>
+    <OccasionTag occasion={chore.job.occasion}/>
+  </li>
+}
+
+view ChangeShift(stay: Stay) {
+  <button on.click={booking.reopen(stay.shift)}>"Change the shift of {stay.tenant.name}"</button>
+}
+
+view OverflowNote(overflow: Overflow) {
+  fn make_room() {
+    id = overflow.stay.shift.id
+    roomier = Hours { ..overflow.stay.shift.booking.hours, cleanup: overflow.needed }
+    state.change(kitchen => kitchen.set_hours(id, roomier))
+  }
+
+  booked = overflow.stay.shift.booking
+
+  <div class="panel note">
+    <StayTitle stay={overflow.stay}/>
+    <ul>
+      for chore in overflow.chores key chore.id() { <Unassigned chore={chore}/> }
+    </ul>
+    <p>
+      "They keep {span(booked.hours.cleanup)} for cleaning, and their jobs take {span(overflow.needed)}."
+    </p>
+    if booked.day >= state.today {
+      <div class="row">
+        if overflow.needed <= booked.hours.length() {
+          <button class="primary" on.click={make_room()}>
+            "Start cleaning at {clock(booked.hours.to - overflow.needed)}"
+          </button>
+        }
+        <ChangeShift stay={overflow.stay}/>
+      </div>
+    }
+  </div>
+}
+
+view DeepCleanNote(chore: Chore) {
+  <div class="panel note">
+    <h3>"A deep clean with no owner"</h3>
+    <ul><Unassigned chore={chore}/></ul>
+    <p>
+      {reasons.why_unassigned(state.week, chore)}
+      if report.nearest_fit(state.week, chore) is some(stay) {
+        " The nearest is {stay.tenant.name} on {day_title(stay.shift.booking.day)}, with {span(state.week.rota.spare[stay.at])}."
+      }
+    </p>
+    if report.nearest_fit(state.week, chore) is some(stay) {
+      <div class="row"><ChangeShift stay={stay}/></div>
+    }
+  </div>
+}
+
+view ClashNote(clash: Clash) {
+  <div class="panel note clash">
+    <StayTitle stay={clash.first}/>
+    <StayTitle stay={clash.second}/>
+    <p>
+      "Both have marked {clash.things.map(thing => thing.item.name).join(", ")}, so there's no gap to clean in."
+    </p>
+    <div class="row"><ChangeShift stay={clash.first}/><ChangeShift stay={clash.second}/></div>
+  </div>
+}

@@ -1,0 +1,61 @@
+import test_tabs { css, wait }
+import ../helpers { bakery, booking, checklist, march, open_bakery, open_kitchen }
+import ../rules/hours { Hours }
+import ../rules/marks { Mark }
+
+with test_tabs
+
+test "overflow is reported to the manager, who can make room for it" {
+  tab = open_bakery("tonight")
+  expect tab.texts(css("nav .count")) == ["1"]
+  tab.click("See the report")
+  expect tab.is_visible("12 jobs due: 11 with an owner, 1 unassigned")
+  expect tab.texts(css(".note h3")) == ["Owl Monday, Mar 1, 17:00–20:00"]
+  expect tab.texts(css(".note li > :first-child")) == ["Floor Mop, 10 min"]
+  expect tab.is_visible("They keep 15 min for cleaning, and their jobs take 21 min.")
+  tab.click("Start cleaning at 19:39")
+  expect tab.is_visible("Every job that falls due this week has an owner.")
+  expect tab.count(css("nav .count")) == 0
+  expect checklist(tab, "Owl") == ["19:39 Mixer", "19:43 Guard", "19:50 Floor"]
+}
+
+test "cleaning is never offered a start before the shift's" {
+  var kitchen = bakery()
+  kitchen.set_hours(1, Hours { from: 1185, to: 1200, cleanup: 15 })
+  tab = open_kitchen(kitchen, "manager")
+  expect tab.texts(css(".note button")) == ["Change the shift of Owl"]
+}
+
+test "a deep clean with no owner names the shift that's nearest to having time" {
+  var kitchen = bakery()
+  kitchen.set_hours(2, Hours { from: 360, to: 600, cleanup: 35 })
+  tab = open_kitchen(kitchen, "manager")
+  expect tab.is_visible("12 jobs due: 10 with an owner, 2 unassigned")
+  expect tab.has_text(css("main"), "The nearest is Rye on Monday, Mar 1, with 19 min.")
+  tab.click("Change the shift of Rye")
+  tab.type("Minutes kept for cleaning", "36")
+  tab.click("Save")
+  expect tab.is_visible("12 jobs due: 11 with an owner, 1 unassigned")
+}
+
+test "two tenants on one machine are a clash, but two in one room aren't" {
+  var kitchen = bakery()
+  kitchen.book(booking(3, 2, 7, 9, 60, [Mark { item: 2 }]), march(1))
+  kitchen.book(booking(2, 2, 8, 10, 60, [Mark { item: 1 }]), march(1))
+  tab = open_kitchen(kitchen, "manager")
+  expect tab.texts(css(".clash h3"))
+    == ["Owl Tuesday, Mar 2, 07:00–09:00", "Crumb Tuesday, Mar 2, 08:00–10:00"]
+  expect tab.texts(css(".clash p")) == ["Both have marked Mixer, so there's no gap to clean in."]
+  expect tab.texts(css("nav .count")) == ["2"]
+}
+
+test "the next morning, the report says who didn't tick what, and offers no remedy for the past" {
+  tab = open_bakery("checklists")
+  tab.click("19:49 Mixer Wash · 4 min End of day")
+  tab.click(css(`nav a[href$="manager"]`))
+  expect tab.count(css(".missed")) == 0
+  wait(20h)
+  expect tab.texts(css(".missed div > small"))
+    == ["Mixer, Mixer, Guard, Bench", "Mixer, Guard, Whisk", "Guard"]
+  expect tab.count(css(".note")) == 1 and tab.count(css(".note button")) == 0
+}
