@@ -4,7 +4,9 @@ import site
 import widgets/dialog
 import widgets/shortcuts
 import widgets/toasts
+import widgets/tooltips
 import ./state
+import ./views/backup { Welcome }
 import ./views/booking { BookingDialog }
 import ./views/checklists { Checklists }
 import ./views/tonight { Tonight }
@@ -52,6 +54,7 @@ view Page(screen: Screen = :tonight) at "/" {
   >
     <Bar current={screen}/>
     <main class="flow">
+      <Welcome is_first_screen={screen == :tonight}/>
       match screen {
         :tonight => <Tonight/>
         :checklists => <Checklists/>
@@ -64,6 +67,7 @@ view Page(screen: Screen = :tonight) at "/" {
     <BookingDialog/>
     <dialog.ConfirmDialog/>
     <toasts.ToastList/>
+    <tooltips.Tooltips/>
   </div>
 }
 
@@ -85,7 +89,7 @@ view Bar(current: Screen) {
       <button
         class="ghost icon"
         aria-label="Undo"
-        title="Undo"
+        data-tip="Undo"
         disabled={not state.can_undo}
         on.click={state.step_back()}
       >
@@ -94,7 +98,7 @@ view Bar(current: Screen) {
       <button
         class="ghost icon"
         aria-label="Redo"
-        title="Redo"
+        data-tip="Redo"
         disabled={not state.can_redo}
         on.click={state.step_forward()}
       >

@@ -50,6 +50,8 @@ pub live findings = Report.of(@week)
 pub live tenants = by_name(@current.tenants.values())
 pub live entries = @current.outline.entries()
 
+pub live is_sample = @store.found is none
+pub live is_unreadable = @store.is_unreadable
 pub live can_undo = @history.can_undo()
 pub live can_redo = @history.can_redo()
 

@@ -33,10 +33,11 @@ pub data Shift is Json {
 
 pub type Refusal = blank_name | name_taken | double_booked(Hours) | misplaced | gone
 
+// No field has a default, so that some other JSON file is never taken for an empty kitchen.
 pub type Kitchen {
-  pub readonly outline: Outline = Outline.empty(),
-  pub readonly tenants: Map<Int, Tenant> = Map(),
-  pub readonly shifts: Map<Int, Shift> = Map(),
+  pub readonly outline: Outline,
+  pub readonly tenants: Map<Int, Tenant>,
+  pub readonly shifts: Map<Int, Shift>,
 }
   claim every id, tenant in @tenants { tenant.id == id }
   claim every id, shift in @shifts { shift.id == id and @tenants.has(shift.booking.tenant) }
@@ -52,7 +53,9 @@ fn are_apart(a: Booking, b: Booking) -> Bool {
   a.tenant != b.tenant or a.day != b.day or a.hours.to <= b.hours.from or b.hours.to <= a.hours.from
 }
 
-pub fn Kitchen.new() -> Kitchen { Kitchen {} }
+pub fn Kitchen.new() -> Kitchen {
+  Kitchen { outline: Outline.empty(), tenants: Map(), shifts: Map() }
+}
 
 pub fn Kitchen.tenant(self, id: Int) -> Tenant { @tenants.get(id) else panic("no such tenant") }
 

@@ -44,6 +44,7 @@ view Docket(stay: Stay) {
       <hgroup><h2>{stay.tenant.name}</h2><p>{booked.text()}</p></hgroup>
       <button
         class="ghost icon screen-only"
+        data-tip="Copy as text"
         aria-label="Copy the checklist for {stay.tenant.name}"
         on.click={copy_list(as_text(stay, @chores))}
       >

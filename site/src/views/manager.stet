@@ -5,6 +5,7 @@ import ../rules/plan { Chore, Stay }
 import ../rules/reasons
 import ../rules/report { Clash, Overflow }
 import ../state
+import ./backup { Backup }
 import ./booking
 import ./days { WeekPicker, day_title }
 import ./parts { OccasionTag, TenantName }
@@ -56,6 +57,7 @@ pub view Manager() {
       </ul>
     </section>
   }
+  <Backup/>
 }
 
 view StayTitle(stay: Stay) {

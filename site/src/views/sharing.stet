@@ -148,7 +148,7 @@ view Cleans(chores: List<Chore>) {
 view UseBar(thing: Int) {
   words = reasons.use_this_week(state.week, thing)
 
-  <span class="use-bar" role="img" aria-label={words} title={words}>
+  <span class="use-bar" role="img" aria-label={words} data-tip={words}>
     for share in deep.shares(state.week.visits, thing, 0).sorted_by(it => it.tenant) {
       <span
         class="tenant-{state.current.tenant(share.tenant).color}"

@@ -24,7 +24,7 @@ pub view Timeline(axis: Axis) {
         <b
           class="now"
           style.left="{axis.left(state.time_now)}%"
-          title="It's {clock(state.time_now)}"
+          data-tip="It's {clock(state.time_now)}"
         ></b>
       }
     </div>
