@@ -19,7 +19,7 @@ main.flow { max-width: 84rem }
 h1 { font-size: 2rem; letter-spacing: -0.01em }
 time { font-variant-numeric: tabular-nums }
 
-.brand { font-family: var(--font-heading); font-size: 1.15rem }
+.brand { white-space: nowrap; font-family: var(--font-heading); font-size: 1.15rem }
 .history { --gap: 0 }
 
 nav a { position: relative }
@@ -107,6 +107,12 @@ main.flow > section { padding-top: 0; border: 0 }
 .nothing > svg { width: 2.5rem; height: 2.5rem; color: var(--muted-foreground) }
 .nothing p { max-width: 32rem; color: var(--muted-foreground) }
 
+/* On a tablet the six screens need the room that the name has. */
+@media (48rem <= width < 68rem) {
+  .brand span { display: none }
+  .shell > header { padding-inline: 1rem }
+}
+
 @media (max-width: 40rem) {
   h1 { font-size: 1.6rem }
   .count { position: absolute; top: 0.1rem; left: 55% }
@@ -116,5 +122,5 @@ main.flow > section { padding-top: 0; border: 0 }
 
 @media print {
   body { background: none }
-  .screen-only, .stepper, .history { display: none }
+  .screen-only, .history { display: none }
 }

@@ -75,7 +75,9 @@ view Bar(current: Screen) {
   live problems = state.findings.unassigned_count() + state.findings.clashes.size
 
   <header>
-    <a class="brand" href="?"><Icon name={icons.bubbles}/>"Who Cleans What Tonight"</a>
+    <a class="brand" href="?" aria-label="Who Cleans What Tonight">
+      <Icon name={icons.bubbles}/><span>"Who Cleans What Tonight"</span>
+    </a>
     <nav>
       for screen in Screen.all {
         <a href="?screen={screen.name}" aria-current={if screen == current { "page" }}>

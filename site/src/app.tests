@@ -57,3 +57,18 @@ test "two tabs keep each other's ticks, and Undo never erases the other's" {
   expect wall.texts(css(".tally")) == ["1 of 4 done", "0 of 3 done", "1 of 2 done"]
   expect wall.is_disabled("Undo")
 }
+
+test "no screen is wider than a phone or a tablet" {
+  set_time_limit(120s)
+  tab = open_tab("/")
+  tab.resize(each(360, 768), 740)
+  for screen in Screen.all {
+    tab.visit("/?screen={screen.name}")
+    expect not tab.overflows_horizontally(css("html"))
+  }
+}
+
+test "random use never panics" {
+  set_time_limit(5m)
+  open_bakery(each("tonight", "week", "kitchen", "manager")).run_random_steps(50)
+}

@@ -4,7 +4,7 @@
   gap: 0.5rem 1rem;
   align-items: center;
   max-width: none;
-  margin-top: -0.75rem;
+  margin-block: -0.75rem 1.25rem;
   padding: 0.55rem 0.6rem 0.55rem 1rem;
   border-radius: 12px;
   background: var(--primary);
@@ -12,7 +12,7 @@
 }
 
 .welcome span { flex: 1 1 18rem }
-.welcome button { background: var(--card); color: var(--foreground) }
+.welcome button { align-self: center; background: var(--card); color: var(--foreground) }
 
 @media print {
   .welcome { display: none }

@@ -17,7 +17,7 @@
 }
 
 .docket > header, .summary, .out, .left-over { display: flex; gap: 0.7rem; align-items: center }
-.docket > header { padding: 0.9rem 1rem; background: var(--tint) }
+.docket > header { margin: 0; padding: 0.9rem 1rem; background: var(--tint) }
 .docket hgroup { flex: 1; min-width: 0; overflow-wrap: anywhere }
 .docket h2 { color: var(--ink); font: 700 1.25rem var(--font-heading) }
 .docket hgroup p { margin: 0; color: var(--ink); font-size: 0.85rem }
@@ -31,18 +31,25 @@ ol { margin: 0; padding: 0; list-style: none }
 li { margin: 0; border-bottom: 1px dashed var(--border) }
 
 label {
-  display: flex;
-  gap: 0.7rem;
+  display: grid;
+  grid-template:
+    "time name occasion box"
+    "time task task box" / auto minmax(0, 1fr) auto auto;
+  gap: 0 0.7rem;
+  line-height: 1.3;
+  overflow-wrap: anywhere;
   align-items: center;
   padding: 0.45rem 1rem;
   cursor: pointer;
 }
 
 label:hover { background: var(--muted) }
-input { flex: none; width: 1.25rem; height: 1.25rem; margin: 0 }
+input { grid-area: box; width: 1.25rem; height: 1.25rem; margin: 0 }
 time { color: var(--ink); font: 600 0.85rem ui-monospace, "Liberation Mono", monospace }
-.what { display: grid; flex: 1; line-height: 1.3; overflow-wrap: anywhere }
-.what small { color: var(--muted-foreground); font-weight: 400 }
+label time { grid-area: time }
+label strong { grid-area: name }
+label :global(.occasion) { grid-area: occasion }
+label small { grid-area: task; color: var(--muted-foreground); font-weight: 400 }
 .done strong { color: var(--muted-foreground); text-decoration: line-through }
 .out { margin: 0; padding: 0.6rem 1rem 0; color: var(--muted-foreground); font-size: 0.85rem }
 

@@ -85,10 +85,8 @@ view Line(chore: Chore) {
   <li class.done={chore.is_done()}>
     <label>
       <time>{clock(slot.start)}</time>
-      <span class="what">
-        <strong>{chore.thing.item.name}</strong>
-        <small>"{chore.job.duty.task} · {span(chore.job.duty.minutes)}"</small>
-      </span>
+      <strong>{chore.thing.item.name}</strong>
+      <small>"{chore.job.duty.task} · {span(chore.job.duty.minutes)}"</small>
       <OccasionTag occasion={chore.job.occasion}/>
       <input type="checkbox" checked={chore.is_done()} on.change={state.set_done(chore, checked)}/>
     </label>

@@ -2,7 +2,8 @@
 .heading > .caption.hint { font-weight: 400; letter-spacing: 0; text-transform: none }
 .lanes { max-height: none; padding: 0; border: 0; background: none; overflow: visible }
 .lane { position: relative; padding-right: calc(100cqw - var(--names)) }
-.lane[aria-selected="true"] { background: var(--secondary); font-weight: 600 }
+.lane[aria-selected="true"] { background: var(--secondary) }
+.name { display: block; overflow: hidden; text-overflow: ellipsis; white-space: nowrap }
 .kind-room .name { font: 700 1.05rem var(--font-heading) }
 .kind-station .name { color: var(--muted-foreground); font-weight: 600 }
 
@@ -51,4 +52,5 @@
 
 @media (max-width: 40rem) {
   .closer { padding: 0 }
+  .name { font-size: 0.8rem }
 }

@@ -5,6 +5,7 @@ aside { position: sticky; top: 4.5rem; max-height: calc(100dvh - 5.5rem); overfl
 .rows { max-height: none; padding: 0; border: 0; background: none; overflow: visible }
 .rows :global([role="treeitem"]) { position: relative; padding-right: calc(4 * var(--cell)) }
 .rows :global([aria-selected="true"]) { background: var(--secondary) }
+.name { display: block; overflow: hidden; text-overflow: ellipsis; white-space: nowrap }
 .kind-room { font: 700 1.05rem var(--font-heading) }
 .kind-station { color: var(--muted-foreground); font-weight: 600 }
 
@@ -23,8 +24,9 @@ aside { position: sticky; top: 4.5rem; max-height: calc(100dvh - 5.5rem); overfl
 }
 
 @media (max-width: 40rem) {
-  .outline { --cell: 2.9rem }
-  .own, .passed { padding-inline: 0.2rem; font-size: 0.68rem }
+  .outline { --cell: 2.6rem }
+  .name { font-size: 0.8rem }
+  .own, .passed { padding-inline: 0.15rem; font-size: 0.64rem }
   .heads :global(.occasion) { flex-direction: column; align-self: start; font-size: 0.58rem; text-align: center; white-space: normal }
   .heads :global(svg) { width: 1rem; height: 1rem }
 }

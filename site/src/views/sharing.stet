@@ -54,7 +54,7 @@ view Accounts() {
     column("balance", "Into next week"),
   ]
   live rows = state.tenants.map(tenant => accounts.account(state.week, tenant))
-  live table = data_table.table(@rows, row => "{row.id}", @columns, is_paged: false)
+  live table = data_table.table(@rows, row => "{row.id}", @columns)
 
   <data_table.Table
     table={@table}
@@ -75,6 +75,7 @@ view Accounts() {
       }
     }
   </data_table.Table>
+  if @table.page_count > 1 { <data_table.Footer table={@table}/> }
 }
 
 // The fields are what the table sorts by. `when` counts minutes, and is none if it's unassigned.
@@ -102,14 +103,14 @@ fn status_of(chore: Chore) -> Str {
 
 view Cleans(chores: List<Chore>) {
   live columns = [
-    column("thing", "Thing", width: 280),
-    column("use", "Use this week", width: 280, has_data: false),
+    column("thing", "Thing"),
+    column("use", "Use this week", has_data: false),
     column("minutes", "Takes"),
     column("owner", "Goes to"),
     column("when", "When"),
     column("status", "Status"),
   ]
-  live table = data_table.table(chores.map(row_for), row => "{row.id}", @columns, is_paged: false)
+  live table = data_table.table(chores.map(row_for), row => "{row.id}", @columns)
 
   <data_table.Table
     table={@table}
@@ -143,6 +144,7 @@ view Cleans(chores: List<Chore>) {
       }
     }
   </data_table.Table>
+  if @table.page_count > 1 { <data_table.Footer table={@table}/> }
 }
 
 view UseBar(thing: Int) {

@@ -53,6 +53,6 @@ aside { position: sticky; top: 4.5rem; max-height: calc(100dvh - 5.5rem); overfl
 }
 
 @media (max-width: 40rem) {
-  .board { --names: 8.75rem; --last: 0rem }
+  .board { --names: 9.5rem; --last: 0rem }
   .board :global(.last), .board :global(.hint) { display: none }
 }
