@@ -1,5 +1,6 @@
 import test_tabs { css, open_tab, wait }
-import ./helpers { checklist, open_bakery }
+import ./helpers { checklist, march, open_bakery, open_kitchen }
+import ./rules/sample
 
 with test_tabs
 
@@ -71,4 +72,22 @@ test "no screen is wider than a phone or a tablet" {
 test "random use never panics" {
   set_time_limit(5m)
   open_bakery(each("tonight", "week", "kitchen", "manager")).run_random_steps(50)
+}
+
+test "a kitchen with a year behind it still plans and ticks" {
+  set_time_limit(5m)
+  first_monday = march(1).plus_days(-7) else panic("it's a date")
+  var kitchen = sample.around(march(1))
+  for weeks_ago in 1..=51 {
+    monday = first_monday.plus_days(-7 * weeks_ago) else break
+    kitchen.repeat_week(first_monday, monday, monday)
+  }
+
+  tab = open_kitchen(kitchen, "checklists")
+  tab.click(css(".docket:first-child li:first-child input"))
+  expect tab.count(css("li.done")) == 1
+  tab.click(css(".docket:first-child li:nth-child(2) input"))
+  expect tab.count(css("li.done")) == 2
+  tab.click(css(".docket:first-child li:nth-child(3) input"))
+  expect tab.count(css("li.done")) == 3
 }
