@@ -1,5 +1,6 @@
-import test_tabs { css, open_tab, wait }
+import test_tabs { css, open_blank_tab, open_tab, wait }
 import ./helpers { checklist, march, open_bakery, open_kitchen }
+import ./rules/hours { Now }
 import ./rules/sample
 
 with test_tabs
@@ -80,7 +81,7 @@ test "a kitchen with a year behind it still plans and ticks" {
   var kitchen = sample.around(march(1))
   for weeks_ago in 1..=51 {
     monday = first_monday.plus_days(-7 * weeks_ago) else break
-    kitchen.repeat_week(first_monday, monday, monday)
+    kitchen.repeat_week(first_monday, monday, Now { day: monday })
   }
 
   tab = open_kitchen(kitchen, "checklists")
@@ -90,4 +91,12 @@ test "a kitchen with a year behind it still plans and ticks" {
   expect tab.count(css("li.done")) == 2
   tab.click(css(".docket:first-child li:nth-child(3) input"))
   expect tab.count(css("li.done")) == 3
+}
+
+test "today is the kitchen's own, and not UTC's" {
+  tab = open_blank_tab()
+  tab.set_time_zone("Pacific/Honolulu")
+  tab.visit("/?screen=checklists")
+  expect tab.is_visible("Sunday, Feb 28")
+    and tab.attribute(css(".day.today"), "aria-label") == "Sunday, Feb 28"
 }

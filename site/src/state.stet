@@ -3,27 +3,28 @@ import locale
 import storage
 import time { Date }
 import extra/undo
-import ./rules/hours { Hours }
+import ./rules/hours { Hours, Now, minutes_in_day }
 import ./rules/kitchen { Kitchen, Tenant }
 import ./rules/plan { Chore }
 import ./rules/report { Report }
 import ./rules/sample
 
-var now = Clock.now()
+pub var now = read_clock()
+
+pub live today = @now.day
 
 task keep_time {
   loop {
     await sleep(30s)
-    @now = Clock.now()
+    @now = read_clock()
   }
 }
 
-fn date_at(moment: Moment) -> Date { locale.local_date(moment) else time.date(moment) }
-
-pub live today = date_at(@now)
-
-// This is in minutes since midnight, by the kitchen's clock.
-pub live time_now = ((@now + (locale.utc_offset(@now) else 0s)).ms() / 60_000).floor_mod(1440)
+fn read_clock() -> Now {
+  moment = Clock.now()
+  local = moment + (locale.utc_offset(moment) else 0s)
+  Now { day: time.date(local), time: (local.ms() / 60_000).floor_mod(minutes_in_day) }
+}
 
 // Until someone picks another day the page follows the clock, as a tablet on the wall should.
 var picked_day: Date? = none
@@ -42,7 +43,7 @@ live store = storage.slot("kitchen", sample.around(@today), on.outside_change: @
 // While a shift is dragged, these are its id and the hours that are being tried.
 var trial: (Int, Hours)? = none
 
-pub live current = settled(@store.value, @today)
+pub live current = settled(@store.value, @now)
 pub live week = plan.for_week(with_trial(@current, @trial), @monday)
 pub live chores = @week.chores()
 pub live days_chores = @chores.filter(chore => chore.stay().shift.booking.day == @day)
@@ -55,8 +56,8 @@ pub live is_unreadable = @store.is_unreadable
 pub live can_undo = @history.can_undo()
 pub live can_redo = @history.can_redo()
 
-fn settled(take saved: Kitchen, on_day: Date) -> Kitchen {
-  plan.settle(edit saved, on_day)
+fn settled(take saved: Kitchen, at: Now) -> Kitchen {
+  plan.settle(edit saved, at)
   saved
 }
 
@@ -67,9 +68,10 @@ fn by_name(take unsorted: List<Tenant>) -> List<Tenant> {
 
 // Every change goes through here, so that the past is settled before anything can disturb it.
 pub fn change<E>(make_change: pure fn(edit Kitchen) fails E) fails E {
-  on_day = @today
+  at = @now
+  @trial = none
   (before, is_changed) = @store.change(saved => {
-    plan.settle(edit saved, on_day)
+    plan.settle(edit saved, at)
     was = copy saved
     make_change(edit saved)
     (was, was != saved)
@@ -89,8 +91,8 @@ pub fn step_forward() {
 }
 
 pub fn set_done(chore: Chore, is_done: Bool) {
-  (id, tick, on_day) = (chore.stay().shift.id, chore.tick(), @today)
-  change(saved => saved.set_done(id, tick, is_done, on_day))
+  (id, tick) = (chore.stay().shift.id, chore.tick())
+  change(saved => saved.set_done(id, tick, is_done))
 }
 
 fn with_trial(take saved: Kitchen, tried: (Int, Hours)?) -> Kitchen {

@@ -1,6 +1,6 @@
 // A booking that's still being filled in, and what would come of it.
 import time { Date }
-import ./hours { Hours, Time }
+import ./hours { Hours, Now, Time }
 import ./kitchen { Booking, Kitchen, Shift }
 import ./marks { Mark }
 import ./outline { Entry }
@@ -49,19 +49,19 @@ pub fn Draft.booking(self, entries: [Entry]) -> Booking {
 }
 
 // Returns the shift's id.
-pub fn Draft.save(self, edit into: Kitchen, today: Date) -> ignorable Int {
+pub fn Draft.save(self, edit into: Kitchen, now: Now) -> ignorable Int {
   booking = @booking(into.outline.entries())
-  id = @shift else return into.book(booking, today)
-  into.rebook(id, booking, today)
+  id = @shift else return into.book(booking, now)
+  into.rebook(id, booking, now)
   id
 }
 
 // The jobs that a shift would be given, and the minutes of its own jobs that wouldn't fit.
 pub data Forecast { jobs: Int, minutes: Int, minutes_over: Int }
 
-pub fn Draft.forecast(self, take trial: Kitchen, today: Date) -> Forecast {
-  id = @save(edit trial, today)
-  week = plan.for_week(trial, (@day else today).monday())
+pub fn Draft.forecast(self, take trial: Kitchen, now: Now) -> Forecast {
+  id = @save(edit trial, now)
+  week = plan.for_week(trial, (@day else now.day).monday())
   own = week.chores().filter(chore => chore.stay().shift.id == id)
   given = own.filter(chore => chore.slot is not none)
   over = own.filter(chore => chore.slot is none and chore.job.occasion != :deep)

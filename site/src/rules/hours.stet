@@ -1,10 +1,14 @@
 // Times of day, and a tenant's hours.
 import json { Json }
+import time { Date }
 
 pub const minutes_in_day = 1440
 
 // Minutes since midnight. The last value is the midnight that ends the day.
 pub type Time = Int where 0 <= it <= minutes_in_day
+
+// The present, by the kitchen's clock.
+pub data Now { day: Date, time: Time = 0 }
 
 // The last `cleanup` minutes are kept for cleaning.
 pub data Hours is Json { from: Time, to: Time, cleanup: Time }
@@ -16,7 +20,7 @@ pub fn Hours.overlaps(self, other: Hours) -> Bool { @from < other.to and other.f
 
 pub fn Hours.text(self) -> Text { "{clock(@from)}–{clock(@to)}" }
 
-pub fn clock(time: Int) -> Text { "{(time / 60).zero_pad(2)}:{(time % 60).zero_pad(2)}" }
+pub fn clock(minutes: Int) -> Text { "{(minutes / 60).zero_pad(2)}:{(minutes % 60).zero_pad(2)}" }
 
 pub fn span(minutes: Int) -> Text {
   if minutes < 60 { return "{minutes} min" }

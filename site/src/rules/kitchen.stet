@@ -3,7 +3,7 @@ import json { Json }
 import time { Date }
 import unicode
 import ./duties { Occasion }
-import ./hours { Hours }
+import ./hours { Hours, Now }
 import ./marks { Mark }
 import ./outline { Item, Outline }
 
@@ -20,6 +20,10 @@ pub data Tenant is Json {
 
 // What a tenant says about one stay in the kitchen.
 pub data Booking is Json { tenant: Int, day: Date, hours: Hours, marks: List<Mark> }
+
+pub fn Booking.is_over(self, now: Now) -> Bool {
+  @day < now.day or (@day == now.day and @hours.to <= now.time)
+}
 
 pub data Tick is Json { thing: Int, occasion: Occasion }
 
@@ -91,19 +95,17 @@ pub fn Kitchen.remove_tenant(edit self, id: Int) {
 }
 
 // Adds a shift, and returns its id.
-pub fn Kitchen.book(edit self, booking: Booking, today: Date) -> ignorable Int {
+pub fn Kitchen.book(edit self, booking: Booking, now: Now) -> ignorable Int {
   id = unused_id(@shifts.keys())
-  @put_shift(fresh_shift(id, booking, today))
+  @put_shift(fresh_shift(id, booking, now))
   id
 }
 
 // A shift that goes to another tenant or another day starts over, with nothing done.
-pub fn Kitchen.rebook(edit self, id: Int, booking: Booking, today: Date) {
+pub fn Kitchen.rebook(edit self, id: Int, booking: Booking, now: Now) {
   shift = @shifts.get(id) else fail Refusal.gone
   is_same_stay = booking.tenant == shift.booking.tenant and booking.day == shift.booking.day
-  @put_shift(
-    if is_same_stay { Shift { ..shift, booking } } else { fresh_shift(id, booking, today) }
-  )
+  @put_shift(if is_same_stay { Shift { ..shift, booking } } else { fresh_shift(id, booking, now) })
 }
 
 pub fn Kitchen.set_hours(edit self, id: Int, hours: Hours) {
@@ -111,9 +113,9 @@ pub fn Kitchen.set_hours(edit self, id: Int, hours: Hours) {
   @put_shift(Shift { ..shift, booking: Booking { ..shift.booking, hours } })
 }
 
-// It's too late to give a deep clean to a shift that's entered after its day.
-fn fresh_shift(id: Int, booking: Booking, today: Date) -> Shift {
-  Shift { id, booking, settled: if booking.day < today { some([]) } else { none } }
+// It's too late to give a deep clean to a shift that's entered once it's over.
+fn fresh_shift(id: Int, booking: Booking, now: Now) -> Shift {
+  Shift { id, booking, settled: if booking.is_over(now) { some([]) } else { none } }
 }
 
 fn Kitchen.put_shift(edit self, shift: Shift) {
@@ -145,24 +147,23 @@ pub fn Kitchen.week(self, monday: Date) -> List<Shift> {
 
 // Books one week's shifts again in another week, and passes over any whose tenant is already in
 // then.
-pub fn Kitchen.repeat_week(edit self, source: Date, target: Date, today: Date) {
+pub fn Kitchen.repeat_week(edit self, source: Date, target: Date, now: Now) {
   for shift in @week(source) {
     day = target.plus_days(shift.booking.day.weekday() - 1) else continue
-    _ = @book(Booking { ..shift.booking, day }, today) catch _ { continue }
+    _ = @book(Booking { ..shift.booking, day }, now) catch _ { continue }
   }
 }
 
-pub fn Kitchen.set_done(edit self, id: Int, tick: Tick, is_done: Bool, today: Date) {
+pub fn Kitchen.set_done(edit self, id: Int, tick: Tick, is_done: Bool) {
   var shift = copy @shifts.get(id) else fail Refusal.gone
   shift.done.retain(other => other != tick)
   if is_done { shift.done.push(tick) }
-  if not shift.has_begun(today) { shift.settled = none }
   @shifts[id] = shift
 }
 
-pub fn Shift.has_begun(self, today: Date) -> Bool { @booking.day < today or not @done.is_empty() }
+pub fn Shift.has_begun(self, now: Now) -> Bool { @booking.is_over(now) or not @done.is_empty() }
 
-pub fn Kitchen.settle(edit self, id: Int, deep_cleans: List<Int>) {
+pub fn Kitchen.settle(edit self, id: Int, deep_cleans: List<Int>?) {
   if edit @shifts.get(id) is some(shift) { shift.settled = deep_cleans }
 }
 

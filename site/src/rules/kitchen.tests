@@ -1,5 +1,6 @@
 const friday = Date { year: 2027, month: 1, day: 8 }
 const saturday = Date { year: 2027, month: 1, day: 9 }
+const dawn = Now { day: friday }
 const washed = Tick { thing: 2, occasion: :closing }
 
 fn bakery() -> Kitchen {
@@ -27,40 +28,40 @@ test "a tenant needs a name of their own, and gets a color of their own" {
 
 test "a tenant can't be in two shifts at once, though two tenants can" {
   var kitchen = bakery()
-  first = kitchen.book(booking(1, 6, 10), friday)
-  expect kitchen.book(booking(1, 9, 12), friday) fails Refusal.double_booked(_)
-  kitchen.book(booking(1, 10, 12), friday)
-  kitchen.book(booking(2, 6, 10), friday)
-  kitchen.rebook(first, booking(1, 5, 10), friday)
-  expect kitchen.rebook(first, booking(1, 5, 11), friday) fails Refusal.double_booked(_)
+  first = kitchen.book(booking(1, 6, 10), dawn)
+  expect kitchen.book(booking(1, 9, 12), dawn) fails Refusal.double_booked(_)
+  kitchen.book(booking(1, 10, 12), dawn)
+  kitchen.book(booking(2, 6, 10), dawn)
+  kitchen.rebook(first, booking(1, 5, 10), dawn)
+  expect kitchen.rebook(first, booking(1, 5, 11), dawn) fails Refusal.double_booked(_)
   expect kitchen.week(friday.monday()).map(shift => shift.id) == [1, 3, 2]
 }
 
 test "a shift keeps its ticks when its hours change, but not when its day does" {
   var kitchen = bakery()
-  id = kitchen.book(booking(1, 6, 10), friday)
-  kitchen.set_done(id, washed, true, friday)
-  kitchen.set_done(id, washed, true, friday)
-  kitchen.rebook(id, booking(1, 6, 11), friday)
+  id = kitchen.book(booking(1, 6, 10), dawn)
+  kitchen.set_done(id, washed, true)
+  kitchen.set_done(id, washed, true)
+  kitchen.rebook(id, booking(1, 6, 11), dawn)
   expect kitchen.shifts.get(id)?.done == some([washed])
-  kitchen.rebook(id, booking(1, 6, 11, day: saturday), friday)
+  kitchen.rebook(id, booking(1, 6, 11, day: saturday), dawn)
   expect kitchen.shifts.get(id) is some(shift) and shift.done.is_empty()
 }
 
 test "a tenant's shifts go with them" {
   var kitchen = bakery()
-  id = kitchen.book(booking(1, 6, 10), friday)
-  kitchen.book(booking(2, 6, 10), friday)
+  id = kitchen.book(booking(1, 6, 10), dawn)
+  kitchen.book(booking(2, 6, 10), dawn)
   kitchen.remove_tenant(1)
   expect kitchen.shifts.keys() == [2]
-  expect kitchen.rebook(id, booking(2, 12, 13), friday) fails Refusal.gone
-  expect kitchen.book(booking(1, 6, 10), friday) fails Refusal.gone
+  expect kitchen.rebook(id, booking(2, 12, 13), dawn) fails Refusal.gone
+  expect kitchen.book(booking(1, 6, 10), dawn) fails Refusal.gone
 }
 
 test "a new item doesn't take over the marks and ticks of a removed one" {
   var kitchen = bakery()
-  id = kitchen.book(booking(1, 6, 10), friday)
-  kitchen.set_done(id, washed, true, friday)
+  id = kitchen.book(booking(1, 6, 10), dawn)
+  kitchen.set_done(id, washed, true)
   kitchen.settle(id, [2])
   kitchen.remove_branch(2)
   expect kitchen.unused_item_id() == 2
@@ -70,8 +71,8 @@ test "a new item doesn't take over the marks and ticks of a removed one" {
 
 test "a saved kitchen reads back, unless it has been changed to break a rule" {
   var kitchen = bakery()
-  kitchen.book(booking(1, 6, 10), friday)
-  kitchen.book(booking(2, 6, 10), friday)
+  kitchen.book(booking(1, 6, 10), dawn)
+  kitchen.book(booking(2, 6, 10), dawn)
   saved = json.encode(kitchen)
   expect json.try_decode<Kitchen>(saved) == kitchen
   expect json.try_decode<Kitchen>(saved.replace(`"tenant":2`, `"tenant":1`)) is none

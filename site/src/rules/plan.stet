@@ -1,6 +1,7 @@
 // Turns a saved kitchen into the plan for a week, in the form that the screens read.
 import time { Date }
 import ./deep { Ledger }
+import ./hours { Now }
 import ./jobs { Job, Visit }
 import ./kitchen { Kitchen, Shift, Tenant, Tick }
 import ./marks
@@ -66,21 +67,23 @@ fn Stay.visit(self, entries: [Entry]) -> Visit {
 
 // Fixes the deep cleans of each shift that's over or whose cleaning has begun. Without this, a
 // booking made on Friday could move a deep clean to Monday, or take away one that's been done.
-pub fn settle(edit kitchen: Kitchen, today: Date) {
+pub fn settle(edit kitchen: Kitchen, now: Now) {
+  // A shift opens again if its last tick is taken back, or it's moved later.
+  reopened = kitchen.shifts.values().filter(it => it.settled is not none and not it.has_begun(now))
+  for shift in reopened { kitchen.settle(shift.id, none) }
+
   for monday in booked_weeks(kitchen) {
-    if not kitchen.week(monday).any(shift => needs_settling(shift, today)) { continue }
+    if not kitchen.week(monday).any(shift => needs_settling(shift, now)) { continue }
     plan = for_week(kitchen, monday)
     for stay in plan.stays {
-      if not needs_settling(stay.shift, today) { continue }
+      if not needs_settling(stay.shift, now) { continue }
       deep_cleans = plan.checklist(stay).filter(chore => chore.job.occasion == :deep)
       kitchen.settle(stay.shift.id, deep_cleans.map(chore => chore.thing.id))
     }
   }
 }
 
-fn needs_settling(shift: Shift, today: Date) -> Bool {
-  shift.settled is none and shift.has_begun(today)
-}
+fn needs_settling(shift: Shift, now: Now) -> Bool { shift.settled is none and shift.has_begun(now) }
 
 // A job, with all that a person needs to know about it. It has a slot unless it's unassigned.
 pub data Chore { job: Job, thing: Entry, cause: Stay, slot: Slot? }
@@ -119,7 +122,7 @@ pub fn Plan.stays_on(self, day: Date) -> List<Stay> {
 
 pub fn Plan.uses(self, stay: Stay, thing: Int) -> Bool { @visits[stay.at].uses.has(thing) }
 
-pub fn Plan.days(self) -> List<Date> { List.filled_by(7, n => @monday.plus_days(n) else @monday) }
+pub fn Plan.days(self) -> List<Date> { [0, 1, 2, 3, 4, 5, 6].filter_map(n => @monday.plus_days(n)) }
 
 pub fn Plan.entry(self, id: Int) -> Entry? { @entries.first_where(entry => entry.id == id) }
 

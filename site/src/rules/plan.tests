@@ -7,6 +7,8 @@ import ./sample
 
 fn january(day: Int) -> Date { Date { year: 2027, month: 1, day } }
 
+fn dawn(day: Int) -> Now { Now { day: january(day) } }
+
 // It has an oven whose deep clean takes 30 minutes. January 4 is a Monday.
 fn bakery() -> Kitchen {
   var kitchen = Kitchen()
@@ -32,8 +34,8 @@ fn scrubbers(kitchen: Kitchen, monday: Int) -> List<Text> {
 test "what's owed is carried from week to week, across an empty one" {
   var kitchen = bakery()
   for monday in [18, 4] {
-    kitchen.book(booking(1, monday, 6), january(1))
-    kitchen.book(booking(2, monday + 1, 4), january(1))
+    kitchen.book(booking(1, monday, 6), dawn(1))
+    kitchen.book(booking(2, monday + 1, 4), dawn(1))
   }
 
   expect [4, 11, 18].map(monday => scrubbers(kitchen, monday).join("")) == ["Rye", "", "Fig"]
@@ -43,22 +45,22 @@ test "what's owed is carried from week to week, across an empty one" {
 test "a deep clean moves to a heavier user until its shift is over or ticked" {
   for (today, is_ticked, expected) in [(4, false, "Fig"), (4, true, "Rye"), (5, false, "Rye")] {
     var kitchen = bakery()
-    id = kitchen.book(booking(1, 4, 2), january(1))
-    kitchen.set_done(id, Tick { thing: 2, occasion: :deep }, is_ticked, january(4))
-    settle(edit kitchen, january(today))
-    kitchen.book(booking(2, 8, 9), january(today))
+    id = kitchen.book(booking(1, 4, 2), dawn(1))
+    kitchen.set_done(id, Tick { thing: 2, occasion: :deep }, is_ticked)
+    settle(edit kitchen, dawn(today))
+    kitchen.book(booking(2, 8, 9), dawn(today))
     expect scrubbers(kitchen, 4) == [expected]
   }
 }
 
 test "a deep clean is never moved to a day that has gone" {
   var kitchen = bakery()
-  kitchen.book(booking(1, 4, 2), january(1))
-  heavy = kitchen.book(booking(2, 8, 9), january(1))
-  settle(edit kitchen, january(6))
+  kitchen.book(booking(1, 4, 2), dawn(1))
+  heavy = kitchen.book(booking(2, 8, 9), dawn(1))
+  settle(edit kitchen, dawn(6))
   kitchen.cancel(heavy)
   expect scrubbers(kitchen, 4) == ["nobody"]
-  kitchen.book(booking(2, 5, 9), january(6))
+  kitchen.book(booking(2, 5, 9), dawn(6))
   expect scrubbers(kitchen, 4) == ["nobody"]
 }
 
@@ -69,4 +71,23 @@ test "the screens get each of the rota's jobs once, on whichever day the sample 
     expect Set.of(plan.chores().map(chore => chore.id())).size == plan.rota.assignments.size
     expect not plan.unassigned().is_empty()
   }
+}
+
+test "a shift is settled from the minute that it ends, and opens again if it's moved later" {
+  for (time, new_end, expected) in [(479, 480, "Fig"), (480, 480, "Rye"), (480, 540, "Fig")] {
+    var kitchen = bakery()
+    now = Now { day: january(4), time }
+    id = kitchen.book(booking(1, 4, 2), dawn(1))
+    settle(edit kitchen, now)
+    kitchen.book(booking(2, 8, 9), now)
+    kitchen.set_hours(id, Hours { from: 360, to: new_end, cleanup: 30 })
+    settle(edit kitchen, now)
+    expect scrubbers(kitchen, 4) == [expected]
+  }
+}
+
+test "the calendar's last week has only the days that exist" {
+  last_day = Date { year: 9999, month: 12, day: 31 }
+  expect for_week(bakery(), last_day.monday()).days().map(day => Int(day.day))
+    == [27, 28, 29, 30, 31]
 }

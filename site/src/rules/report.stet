@@ -1,5 +1,5 @@
 // What the manager needs to hear about a week.
-import time { Date }
+import ./hours { Now }
 import ./outline { Entry }
 import ./plan { Chore, Plan, Stay, total_minutes }
 
@@ -51,8 +51,8 @@ pub fn nearest_fit(week: Plan, chore: Chore) -> Stay? {
 }
 
 // Returns each shift that's over, with the jobs on its checklist that nobody ticked.
-pub fn unticked(week: Plan, today: Date) -> List<(Stay, List<Chore>)> {
-  over = week.stays.filter(stay => stay.shift.booking.day < today)
+pub fn unticked(week: Plan, now: Now) -> List<(Stay, List<Chore>)> {
+  over = week.stays.filter(stay => stay.shift.booking.is_over(now))
   missed = over.map(stay => (stay, week.checklist(stay).filter(chore => not chore.is_done())))
   missed.filter(((_, chores)) => not chores.is_empty())
 }

@@ -1,7 +1,7 @@
 // The kitchen that a first visit shows, with three weeks of shifts around today.
 import time { Date }
 import ./duties { Duty, Rule, Rules }
-import ./hours { Hours }
+import ./hours { Hours, Now }
 import ./kitchen { Booking, Kitchen, Tenant }
 import ./marks { Mark }
 import ./outline { Item, Kind }
@@ -186,7 +186,9 @@ fn build(today: Date) -> Kitchen {
   for n in 0..21 {
     day = first_day.plus_days(n) else break
     for habit in habits {
-      if habit.weekdays.has(day.weekday()) { kitchen.book(habit.booking(day), first_day) }
+      if habit.weekdays.has(day.weekday()) {
+        kitchen.book(habit.booking(day), Now { day: first_day })
+      }
     }
   }
 
@@ -201,11 +203,11 @@ fn Habit.booking(self, day: Date) -> Booking {
 }
 
 fn tick_off_the_past(edit kitchen: Kitchen, today: Date) {
-  plan.settle(edit kitchen, today)
+  plan.settle(edit kitchen, Now { day: today })
   for monday in plan.booked_weeks(kitchen) {
     for chore in plan.for_week(kitchen, monday).chores() {
       shift = chore.slot?.owner.shift else continue
-      if shift.booking.day < today { kitchen.set_done(shift.id, chore.tick(), true, today) }
+      if shift.booking.day < today { kitchen.set_done(shift.id, chore.tick(), true) }
     }
   }
 }

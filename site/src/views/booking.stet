@@ -38,7 +38,7 @@ pub view BookingDialog() {
 data Outlook { can_save: Bool, is_trouble: Bool, text: Text }
 
 fn outlook_for(entered: Draft) -> Outlook {
-  forecast = entered.forecast(state.current, state.today) catch problem {
+  forecast = entered.forecast(state.current, state.now) catch problem {
     return match problem {
       Gap(gap) => Outlook { can_save: false, is_trouble: gap != :nothing_marked, text: gap.advice }
       Refusal(refusal) => Outlook { can_save: false, is_trouble: true, text: explain(refusal) }
@@ -60,12 +60,12 @@ view Form(first: Draft, on.close) {
   live color = state.current.tenants.get(@entered.tenant)?.color else 0
 
   fn save() {
-    (saving, today) = (@entered, state.today)
-    state.change(kitchen => { saving.save(edit kitchen, today) }) catch _ {
+    (saving, now) = (@entered, state.now)
+    state.change(kitchen => { saving.save(edit kitchen, now) }) catch _ {
       return toasts.show("The kitchen has changed meanwhile, so that wasn't saved.", kind: :error)
     }
 
-    state.show_day(saving.day else today)
+    state.show_day(saving.day else now.day)
     on.close()
   }
 

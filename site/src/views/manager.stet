@@ -11,7 +11,7 @@ import ./days { WeekPicker, day_title }
 import ./parts { OccasionTag, TenantName }
 
 pub view Manager() {
-  live missed = report.unticked(state.week, state.today)
+  live missed = report.unticked(state.week, state.now)
 
   found = state.findings
   count = found.unassigned_count()
@@ -100,7 +100,7 @@ view OverflowNote(overflow: Overflow) {
     <p>
       "They keep {span(booked.hours.cleanup)} for cleaning, and their jobs take {span(overflow.needed)}."
     </p>
-    if booked.day >= state.today {
+    if not booked.is_over(state.now) {
       <div class="row">
         if overflow.needed <= booked.hours.length() {
           <button class="primary" on.click={make_room()}>

@@ -1,5 +1,5 @@
 import test_tabs { css, wait }
-import ../helpers { bakery, booking, checklist, march, open_bakery, open_kitchen }
+import ../helpers { bakery, booking, checklist, march, open_bakery, open_kitchen, opening }
 import ../rules/hours { Hours }
 import ../rules/marks { Mark }
 
@@ -40,8 +40,8 @@ test "a deep clean with no owner names the shift that's nearest to having time" 
 
 test "two tenants on one machine are a clash, but two in one room aren't" {
   var kitchen = bakery()
-  kitchen.book(booking(3, 2, 7, 9, 60, [Mark { item: 2 }]), march(1))
-  kitchen.book(booking(2, 2, 8, 10, 60, [Mark { item: 1 }]), march(1))
+  kitchen.book(booking(3, 2, 7, 9, 60, [Mark { item: 2 }]), opening)
+  kitchen.book(booking(2, 2, 8, 10, 60, [Mark { item: 1 }]), opening)
   tab = open_kitchen(kitchen, "manager")
   expect tab.texts(css(".clash h3"))
     == ["Owl Tuesday, Mar 2, 07:00–09:00", "Crumb Tuesday, Mar 2, 08:00–10:00"]
@@ -49,12 +49,14 @@ test "two tenants on one machine are a clash, but two in one room aren't" {
   expect tab.texts(css("nav .count")) == ["2"]
 }
 
-test "the next morning, the report says who didn't tick what, and offers no remedy for the past" {
+test "as shifts end, the report says who didn't tick what, and offers no remedy for the past" {
   tab = open_bakery("checklists")
   tab.click("19:49 Mixer Wash · 4 min End of day")
   tab.click(css(`nav a[href$="manager"]`))
   expect tab.count(css(".missed")) == 0
-  wait(20h)
+  wait(61m)
+  expect tab.texts(css(".missed div > small")) == ["Mixer, Mixer, Guard, Bench"]
+  wait(19h)
   expect tab.texts(css(".missed div > small"))
     == ["Mixer, Mixer, Guard, Bench", "Mixer, Guard, Whisk", "Guard"]
   expect tab.count(css(".note")) == 1 and tab.count(css(".note button")) == 0

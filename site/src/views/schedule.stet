@@ -37,8 +37,8 @@ view Repeat() {
 }
 
 fn repeat_from(source: Date) {
-  (target, today, before) = (state.monday, state.today, state.week.stays.size)
-  state.change(kitchen => kitchen.repeat_week(source, target, today))
+  (target, now, before) = (state.monday, state.now, state.week.stays.size)
+  state.change(kitchen => kitchen.repeat_week(source, target, now))
   toasts.show("Booked {(state.week.stays.size - before).with_noun("shift", "shifts")}.")
 }
 

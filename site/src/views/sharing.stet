@@ -98,7 +98,7 @@ fn row_for(chore: Chore) -> Clean {
 fn status_of(chore: Chore) -> Str {
   slot = chore.slot else return "Unassigned"
   if chore.is_done() { return "Done" }
-  if slot.owner.shift.booking.day < state.today { "Not ticked" } else { "To do" }
+  if slot.owner.shift.booking.is_over(state.now) { "Not ticked" } else { "To do" }
 }
 
 view Cleans(chores: List<Chore>) {

@@ -20,11 +20,11 @@ pub view Timeline(axis: Axis) {
       for time in axis.marks() {
         <span style.left="{axis.left(time)}%">"{(time / 60).zero_pad(2)}"</span>
       }
-      if state.day == state.today and state.time_now >= axis.from {
+      if state.day == state.today and state.now.time >= axis.from {
         <b
           class="now"
-          style.left="{axis.left(state.time_now)}%"
-          data-tip="It's {clock(state.time_now)}"
+          style.left="{axis.left(state.now.time)}%"
+          data-tip="It's {clock(state.now.time)}"
         ></b>
       }
     </div>

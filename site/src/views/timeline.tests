@@ -1,5 +1,5 @@
 import test_tabs { BrowserTab, css }
-import ../helpers { bakery, booking, checklist, march, open_bakery, open_kitchen }
+import ../helpers { bakery, booking, checklist, march, open_bakery, open_kitchen, opening }
 
 with test_tabs
 
@@ -60,7 +60,7 @@ test "going Back in the middle of a drag abandons it" {
 
 test "a bar can't be dropped on its own tenant's other shift" {
   var kitchen = bakery()
-  kitchen.book(booking(2, 1, 15, 16, 15, []), march(1))
+  kitchen.book(booking(2, 1, 15, 16, 15, []), opening)
   tab = open_kitchen(kitchen, "tonight")
   start_drag(tab, 12.0, 14.0)
   point_at_hour(tab, 15.0)
