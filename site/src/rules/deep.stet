@@ -15,6 +15,13 @@ pub fn deep_clean(visits: [Visit], entries: [Entry], thing: Size) -> Job? {
       and every at in job.candidates { at < visits.size and visits[at].uses.has(id) }
   }
 
+  // Unless a settled shift is keeping it, every open shift that used the thing may be given it.
+  claim if result is some(job) and not visits.any(it => it.settled is some(kept) and kept.has(id)) {
+    every at in 0..visits.size {
+      job.candidates.has(at) == (visits[at].uses.has(id) and visits[at].settled is none)
+    }
+  }
+
   entry = entries[thing]
   duty = try entry.rules.duty(:deep)
   users = users_of(visits, entry.id)
@@ -34,6 +41,10 @@ pub fn deep_clean(visits: [Visit], entries: [Entry], thing: Size) -> Job? {
 
 fn users_of(visits: [Visit], thing: Int) -> List<Size> {
   claim every at in result { at < visits.size and visits[at].uses.has(thing) }
+  claim every at in 0..visits.size {
+    if visits[at].uses.has(thing) { result.has(at) }
+  }
+
   claim result.is_empty() == not visits.any(it => it.uses.has(thing))
 
   var users = List<Size>()

@@ -91,6 +91,14 @@ pub fn occasion_on_leaving(visits: [Visit], at: Size, thing: Entry) -> Occasion?
   claim (result == :closing) == (last_user(visits, thing.id, visits[at].day) == at)
   claim if result is not none { visits[at].uses.has(thing.id) and result != :deep }
 
+  // Nobody cleans between users unless another tenant really does come next.
+  claim if result == :handover or result == :allergen {
+    any arriving in visits {
+      is_first_after(arriving, visits[at], thing.id, visits)
+        and arriving.tenant != visits[at].tenant
+    }
+  }
+
   // Nobody arrives to find another tenant's mess.
   claim every arriving in visits {
     if visits[at].uses.has(thing.id) and is_first_after(arriving, visits[at], thing.id, visits) {
