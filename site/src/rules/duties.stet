@@ -1,11 +1,11 @@
 // Cleaning duties, and how they pass down from a room to the things in it.
 import json { Json }
 
-pub table Occasion | label: Str             | short_label: Str {
-  handover         | "Between users"        | "Handover"
-  allergen         | "Before allergen-free" | "Allergen wash"
-  closing          | "End of day"           | "End of day"
-  deep             | "Weekly deep clean"    | "Deep clean"
+pub table Occasion | label: Str {
+  handover         | "Between users"
+  allergen         | "Allergen wash"
+  closing          | "End of day"
+  deep             | "Deep clean"
 }
 
 // A duty is done within one shift, and no shift is longer than a day.

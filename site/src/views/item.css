@@ -3,10 +3,11 @@
 .top label { flex: 1 }
 .top label input { font-weight: 600 }
 
-.rule { display: grid; gap: 0.45rem; padding-top: 0.8rem; border-top: 1px solid var(--border) }
+.rule { display: grid; gap: 0.3rem; padding-top: 0.8rem; border-top: 1px solid var(--border) }
 .rule .top { align-items: center }
 .rule h3 { display: flex; gap: 0.45rem; align-items: center; margin: 0; font-size: 0.9rem }
-.rule p { margin: 0; color: var(--muted-foreground); font-size: 0.85rem }
+.rule p { margin: 0; font-size: 0.9rem }
+.when { color: var(--muted-foreground); font-size: 0.78rem }
 .duty { display: grid; grid-template-columns: minmax(0, 1fr) 5.75rem; gap: 0.5rem }
 .duty .input { padding-right: 0.6rem }
 .duty input { width: 100%; min-width: 0 }

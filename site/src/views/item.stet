@@ -55,6 +55,15 @@ pub view ItemEditor(entry: Entry, on.remove) {
   </div>
 }
 
+table when_due(occasion: Occasion, has_duty: Bool) -> Str {
+  :handover | _     => "Due when another tenant uses it next on the same day."
+  :allergen | true  => "Takes the place of that when the next tenant is allergen-free."
+  :allergen | false => "An allergen-free tenant gets just the between-users duty."
+  :closing  | true  => "Due from the last tenant to use it each day."
+  :closing  | false => "It's left as it is overnight, whoever uses it next."
+  :deep     | _     => "Due once in each week that it's used, and shared by use."
+}
+
 view RuleEditor(entry: Entry, occasion: Occasion) {
   live source = state.current.outline.source(entry, occasion)
   live passed_down = @source?.rules.duty(occasion)
@@ -100,9 +109,7 @@ view RuleEditor(entry: Entry, occasion: Occasion) {
         <p>"No duty comes down from above."</p>
       }
     }
-    if occasion == :allergen and entry.rules.duty(:allergen) is none {
-      <p>"Any between-users duty is done in its place."</p>
-    }
+    <small class="when">{when_due(occasion, entry.rules.duty(occasion) is not none)}</small>
   </div>
 }
 

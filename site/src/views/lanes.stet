@@ -68,7 +68,7 @@ view Pin(chore: Chore) {
     class="pin pin-{chore.job.occasion.name}"
     class.unassigned={chore.slot is none}
     class.done={chore.is_done()}
-    data-tip="{chore.job.occasion.short_label}: {chore.slot?.owner.tenant.name else "unassigned"}"
+    data-tip="{chore.job.occasion.label}: {chore.slot?.owner.tenant.name else "unassigned"}"
   >
     <OccasionIcon occasion={chore.job.occasion}/>
   </span>

@@ -24,7 +24,7 @@ pub view OccasionIcon(occasion: Occasion) {
 pub view OccasionTag(occasion: Occasion) {
   <span class="occasion occasion-{occasion.name}">
     <OccasionIcon occasion={occasion}/>
-    {occasion.short_label}
+    {occasion.label}
   </span>
 }
 
