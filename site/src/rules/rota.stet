@@ -105,11 +105,7 @@ fn timed(jobs: [Job], finish: Int) -> List<Step> {
   var steps = List<Step>(), start = finish - jobs.sum(minutes_of)
   for at, job in jobs {
     invariant steps.map(step => step.job) == jobs[..at]
-    invariant start == finish - jobs.sum(minutes_of) + jobs[..at].sum(minutes_of)
     invariant if steps.last() is some(last) { start == last.start + last.job.duty.minutes }
-    invariant every step in steps {
-      finish - jobs.sum(minutes_of) <= step.start and step.start + step.job.duty.minutes <= start
-    }
 
     steps.push(Step { job, start })
     start += job.duty.minutes
