@@ -14,6 +14,10 @@ var opened: Draft? = none
 
 pub fn start(day: Date) {
   tenant = state.tenants.first() else return toasts.show("Add a tenant first, on the Week screen.")
+  if not state.entries.any(entry => entry.item.kind.is_thing) {
+    return toasts.show("Add a surface or a machine first, on the Kitchen screen.")
+  }
+
   @opened = Draft { tenant: tenant.id, day }
 }
 

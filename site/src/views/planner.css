@@ -1,5 +1,5 @@
 .planner { display: grid; grid-template-columns: minmax(0, 1fr) 28rem; gap: 1.25rem; align-items: start }
-.outline { --cell: 6.4rem; display: grid; grid-template-columns: minmax(0, 1fr); gap: 0.6rem }
+.outline { --cell: 6.9rem; display: grid; grid-template-columns: minmax(0, 1fr); gap: 0.6rem }
 aside { position: sticky; top: 4.5rem; max-height: calc(100dvh - 5.5rem); overflow-y: auto; scroll-margin-top: 4.5rem }
 
 .rows { max-height: none; padding: 0; border: 0; background: none; overflow: visible }

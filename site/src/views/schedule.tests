@@ -64,8 +64,13 @@ test "removing a tenant asks first, and takes their shifts" {
   expect tab.texts(css(".stay strong")) == ["Crumb", "Owl"] and tab.count(css("dialog")) == 0
 }
 
-test "nothing can be booked until there's a tenant" {
+test "nothing can be booked until there's a tenant, and something to use" {
   tab = open_kitchen(Kitchen(), "week")
   tab.click("Book a shift")
   expect tab.is_visible("Add a tenant first, on the Week screen.") and tab.count(css("dialog")) == 0
+  tab.click("Add a tenant")
+  tab.type("Name", "Fig")
+  tab.press("enter")
+  tab.click("Book a shift")
+  expect tab.is_visible("Add a surface or a machine first, on the Kitchen screen.")
 }

@@ -67,3 +67,14 @@ test "a bar can't be dropped on its own tenant's other shift" {
   tab.pointer_up()
   expect tab.texts(css(".bar"))[1..3] == ["13:00–15:00", "15:00–16:00"]
 }
+
+test "a touch that the browser takes over for scrolling changes nothing" {
+  tab = open_bakery("tonight")
+  lane = css(".shift.tenant-1 .track")
+  width = tab.bounding_box(lane).width
+  tab.finger_down(lane, width * 0.4, 18.0)
+  tab.finger_move(lane, width * 0.5, 18.0)
+  expect tab.texts(css(".bar"))[1] == "13:00–15:00"
+  tab.cancel_touch()
+  expect tab.texts(css(".bar"))[1] == "11:00–13:00" and tab.is_disabled("Undo")
+}
