@@ -1,4 +1,4 @@
-import test_tabs { css }
+import test_tabs { css, role, wait }
 import ../helpers { bakery, march, open_bakery, open_kitchen, opening }
 
 with test_tabs
@@ -40,4 +40,18 @@ test "a deep clean that nobody has time for is shown as unassigned, and charged 
   tab = open_kitchen(kitchen, "deep")
   expect tab.texts(css(".cleans .badge")) == ["Unassigned"]
   expect tab.texts(css(".accounts td strong")) == ["Even", "Even", "Even"]
+}
+
+test "a deep clean stays with a shift that's over, even if a heavier user books later" {
+  tab = open_bakery("deep")
+  wait(2h)
+  expect tab.texts(css(".cleans .badge")) == ["Not ticked"]
+  tab.click("Week")
+  tab.click("Book a shift on Friday, Mar 5")
+  tab.type("Until", "22:00")
+  tab.type("Minutes kept for cleaning", "90")
+  tab.click(role(:checkbox, "Mixer"))
+  tab.click("Save")
+  tab.click("Deep cleans")
+  expect tab.texts(css(".cleans td"))[3..] == ["Rye", "Mon 09:30", "Not ticked"]
 }

@@ -1,6 +1,6 @@
 import test_tabs { css, open_tab }
 import ../helpers { bakery, booking, march, open_bakery, open_kitchen, opening }
-import ../rules/kitchen { Kitchen }
+import ../rules/kitchen { Kitchen, Tick }
 import ../rules/marks { Mark }
 
 with test_tabs
@@ -82,4 +82,22 @@ test "on a phone the story opens in a sheet" {
 test "a first visit shows the sample, and an empty kitchen says what to do" {
   expect open_tab("/").texts(css(".story h2")) == ["Mixer guard"]
   expect open_kitchen(Kitchen(), "tonight").is_visible("There's nothing to clean yet")
+}
+
+test "each pin sits on the shift that has its job, and the hatching is the cleaning time" {
+  tab = open_bakery("tonight")
+  expect [0, 1, 2].map(color => Int(tab.count(css(".use.tenant-{color} .pin")))) == [4, 3, 3]
+  expect tab.count(css(".use.tenant-0 .pin-deep")) == 1
+  bar = tab.bounding_box(css(".shift.tenant-0 .bar"))
+  hatching = tab.bounding_box(css(".shift.tenant-0 .cleanup"))
+  expect (hatching.width - bar.width * 45.0 / 240.0).abs() < 1.0
+}
+
+test "a day counts only its own ticks" {
+  var kitchen = bakery()
+  kitchen.set_done(4, Tick { thing: 5, occasion: :closing }, true)
+  tab = open_kitchen(kitchen, "tonight")
+  expect tab.is_visible("Monday, Mar 1 · 10 jobs, 1 h 5 min in all · 0 done")
+  tab.click("Tuesday, Mar 2")
+  expect tab.is_visible("2 jobs, 14 min in all · 1 done") and tab.count(css(".pin.done")) == 1
 }
