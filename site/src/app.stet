@@ -1,6 +1,5 @@
 // The frame of the page, and which screen is in it.
 import icons { Icon }
-import site
 import widgets/dialog
 import widgets/shortcuts
 import widgets/toasts
@@ -14,8 +13,6 @@ import ./views/manager { Manager }
 import ./views/planner { Planner }
 import ./views/schedule { Week }
 import ./views/sharing { DeepCleans }
-
-const config = site.Config { base: "./" }
 
 table Screen | label: Str {
   tonight    | "Tonight"
