@@ -1,0 +1,187 @@
+// Plans change during the day, in the sample kitchen. A test's clock starts at 09:00 on a Monday.
+//
+//   Rye & Shine   05:00-10:30      Clear Crumb     11:00-15:00, allergen-free
+//   Fig & Fennel  08:30-14:00      Night Owl Pies  17:00-22:00
+import test_tabs { BrowserTab, css, open_tab, role, wait }
+import ../helpers { checklist }
+
+with test_tabs
+
+const rye = "Rye & Shine"
+const fig = "Fig & Fennel"
+const crumb = "Clear Crumb"
+const owl = "Night Owl Pies"
+
+fn show(tab: BrowserTab, screen: Str) { tab.click(css(`nav a[href$="` + screen + `"]`)) }
+
+fn texts_on(tab: BrowserTab, screen: Str, selector: Str) -> List<Text> {
+  show(tab, screen)
+  tab.texts(css(selector))
+}
+
+fn totals(tab: BrowserTab) -> Text { texts_on(tab, "manager", "main > header hgroup p").join("") }
+
+fn summary(tab: BrowserTab, tenant: Str) -> List<Text> {
+  texts_on(tab, "checklists", ".docket[aria-label^='{tenant}'] .summary > span")
+}
+
+// Returns the things on a tenant's checklist that have a job of this kind.
+fn things(tab: BrowserTab, tenant: Str, occasion: Str) -> List<Text> {
+  texts_on(tab, "checklists", ".docket[aria-label^='{tenant}'] li:has(.occasion-{occasion}) strong")
+}
+
+fn left_over(tab: BrowserTab) -> List<Text> {
+  texts_on(tab, "checklists", ".left-over")
+    .map(line => line.replace("Unassigned, and reported to the manager: ", ""))
+}
+
+// Everyone who has left by then has ticked everything.
+fn at_four_o_clock() -> BrowserTab {
+  tab = open_tab("/?screen=checklists")
+  wait(7h)
+  for tenant in [rye, fig, crumb] {
+    for line in 1..=checklist(tab, tenant).size {
+      tab.click(css(".docket[aria-label^='{tenant}'] li:nth-child({line}) input"))
+    }
+  }
+
+  tab
+}
+
+fn open_shift(tab: BrowserTab, tenant: Str) {
+  show(tab, "tonight")
+  tab.click(css(".bar[aria-label*='{tenant}']"))
+}
+
+fn remove_shift(tab: BrowserTab, tenant: Str) {
+  open_shift(tab, tenant)
+  tab.click("Remove")
+}
+
+fn book(tab: BrowserTab, tenant: Str, from: Str, until: Str, cleanup: Int, marks: [Str]) {
+  show(tab, "tonight")
+  tab.click("Book a shift")
+  tab.type("Tenant", tenant)
+  tab.type("From", from)
+  tab.type("Until", until)
+  tab.type("Minutes kept for cleaning", "{cleanup}")
+  for name in marks { tab.click(role(:checkbox, name)) }
+  tab.click("Save")
+}
+
+fn expect_nine_left_over(tab: BrowserTab) {
+  expect summary(tab, rye) == ["Start at 09:51 · 39 min", "All done"]
+  expect summary(tab, crumb) == ["Start at 14:33 · 27 min", "All done"]
+  expect left_over(tab) == [
+    "Dough hook, Maple bench, Dough sheeter, Rollers",
+    "Spiral mixer, Mixer guard, Mixer bowl, Deck oven, Bakehouse floor",
+  ]
+  expect totals(tab) == "211 jobs due: 200 with an owner, 11 unassigned"
+  expect not tab.is_visible("Not ticked off")
+}
+
+test "when the evening is canceled, those who have left stay done, even in a copy" {
+  set_time_limit(120s)
+  tab = at_four_o_clock()
+  remove_shift(tab, owl)
+  expect_nine_left_over(tab)
+  tab.reload()
+  expect_nine_left_over(tab)
+
+  tab.click("Download a copy")
+  phone = open_tab("/?screen=manager", browser: "phone")
+  phone.add_file("copy.json", "application/json", tab.downloads()[0].text().bytes)
+  phone.click("Open a copy")
+  phone.type(css("input[type=file]"), "copy.json")
+  phone.click("Replace it")
+  expect_nine_left_over(phone)
+}
+
+test "the jobs that were left over go when the evening is booked again, or Undo brings it back" {
+  set_time_limit(120s)
+  tab = at_four_o_clock()
+  before = checklist(tab, owl)
+  remove_shift(tab, owl)
+  if each(true, false) {
+    book(tab, owl, "17:00", "22:00", 75, ["Bakehouse", "Whisk"])
+  } else {
+    tab.click("Undo")
+  }
+
+  expect checklist(tab, owl) == before and things(tab, owl, "closing").size == 9
+  expect left_over(tab).is_empty()
+  expect totals(tab) == "211 jobs due: 209 with an owner, 2 unassigned"
+}
+
+test "an allergen wash that falls due after its tenant has left is unassigned" {
+  set_time_limit(120s)
+  tab = at_four_o_clock()
+  before = checklist(tab, fig)
+  book(tab, crumb, "18:00", "20:00", 45, ["Steel bench"])
+  expect checklist(tab, fig) == before and before.size == 8
+  expect summary(tab, fig) == ["Start at 13:17 · 43 min", "All done"]
+  expect left_over(tab) == ["Steel bench"]
+  expect things(tab, "{crumb}, 18:00", "closing") == ["Steel bench", "Kitchen floor"]
+  expect totals(tab) == "214 jobs due: 211 with an owner, 3 unassigned"
+}
+
+test "a finished end-of-day job stands in for a between-users one" {
+  set_time_limit(120s)
+  tab = at_four_o_clock()
+  book(tab, "Mama Tamal", "18:00", "20:00", 45, ["Steel bench"])
+  expect summary(tab, fig) == ["Start at 13:17 · 43 min", "All done"]
+  expect totals(tab) == "213 jobs due: 211 with an owner, 2 unassigned"
+}
+
+test "a tenant who's still in takes new jobs, and one who has left doesn't, ticks or no ticks" {
+  tab = open_tab("/")
+  wait(3h)
+  remove_shift(tab, owl)
+  expect summary(tab, rye) == ["Start at 09:51 · 39 min", "0 of 9 done"]
+  expect left_over(tab) == ["Dough hook, Maple bench, Dough sheeter, Rollers"]
+  expect things(tab, crumb, "closing")
+    == ["Spiral mixer", "Mixer guard", "Mixer bowl", "Whisk", "Deck oven", "Bakehouse floor"]
+  expect totals(tab) == "207 jobs due: 201 with an owner, 6 unassigned"
+}
+
+test "before anyone has left, a canceled evening's jobs go to the earlier users" {
+  tab = open_tab("/")
+  remove_shift(tab, owl)
+  expect things(tab, rye, "closing") == ["Dough hook", "Maple bench", "Dough sheeter", "Rollers"]
+  expect totals(tab) == "203 jobs due: 201 with an owner, 2 unassigned"
+}
+
+test "a finished allergen wash is kept, and stands in for a between-users job" {
+  tab = open_tab("/")
+  wait(100m)
+  remove_shift(tab, crumb)
+  expect summary(tab, rye) == ["Start at 09:51 · 39 min", "0 of 9 done"]
+  expect things(tab, rye, "allergen") == ["Spiral mixer", "Mixer guard", "Mixer bowl", "Deck oven"]
+  expect totals(tab).ends_with(", 2 unassigned")
+}
+
+// Returns the lines of every checklist in the week that's showing, apart from Night Owl's.
+fn others_lines(tab: BrowserTab) -> List<Text> {
+  show(tab, "checklists")
+  var lines = List<Text>()
+  for day in 22..=28 {
+    tab.click(css(".day[aria-label$='Feb {day}']"))
+    lines.append(tab.texts(css(".docket:not([aria-label^='{owl}']) li.done")))
+    expect tab.count(css(".docket li:not(.done)")) == 0
+  }
+
+  lines
+}
+
+test "removing a tenant leaves the others' past checklists as they were" {
+  tab = open_tab("/")
+  tab.click("Previous week")
+  before = others_lines(tab)
+  show(tab, "week")
+  tab.click("Change {owl}")
+  tab.click("Remove")
+  tab.click("Remove them")
+  expect others_lines(tab) == before and before.size > 100
+  show(tab, "manager")
+  expect not tab.is_visible("Not ticked off")
+}
