@@ -1,4 +1,5 @@
-import ./duties { Duty, Rules }
+import ../helpers { march }
+import ./duties { Duty, Occasion, Rules }
 import ./hours { Hours }
 import ./kitchen { Booking }
 import ./marks { Mark }
@@ -90,4 +91,124 @@ test "the calendar's last week has only the days that exist" {
   last_day = Date { year: 9999, month: 12, day: 31 }
   expect for_week(bakery(), last_day.monday()).days().map(day => Int(day.day))
     == [27, 28, 29, 30, 31]
+}
+
+type Few = Int where 0 <= it <= 2
+type Pick = Int where 0 <= it <= 7
+
+// A booking in the bakery that was planned by hand, on Monday, on Tuesday or a week earlier.
+type Wish { tenant: Few, day: Few, from: Pick, length: Few, cleanup: Pick, item: Pick }
+
+fn Wish.hours(self) -> Hours {
+  Hours {
+    from: (2 + 2 * @from) * 60,
+    to: (4 + 2 * @from + 2 * @length) * 60,
+    cleanup: @cleanup * 7,
+  }
+}
+
+fn Wish.booking(self) -> Booking {
+  day = [march(1), march(2), last_week][@day]
+  Booking { tenant: @tenant + 1, day, hours: @hours(), marks: [Mark { item: @item % 5 + 1 }] }
+}
+
+const last_week = Date { year: 2027, month: 2, day: 22 }
+
+type Change =
+  | book(Wish)
+  | rebook(Pick, Wish)
+  | drag(Pick, Wish)
+  | cancel(Pick)
+  | copy_week(is_forward: Bool)
+  | switch_allergens(Few)
+  | remove_tenant(Few)
+
+type Event { hours_later: Few, change: Change }
+
+fn Change.make(self, edit kitchen: Kitchen, now: Now) {
+  match self {
+    :book(wish) => kitchen.book(wish.booking(), now)
+    :rebook(id, wish) => kitchen.rebook(id + 1, wish.booking(), now)
+    :drag(id, wish) => kitchen.set_hours(id + 1, wish.hours())
+    :cancel(id) => kitchen.cancel(id + 1)
+    :copy_week(true) => kitchen.repeat_week(last_week, march(1), now)
+    :copy_week(false) => kitchen.repeat_week(march(1), last_week, now)
+    :switch_allergens(id) => if kitchen.tenants.get(id + 1) is some(was) {
+      kitchen.put_tenant(Tenant { ..was, is_allergen_free: not was.is_allergen_free })
+    }
+    :remove_tenant(id) => kitchen.remove_tenant(id + 1)
+  }
+}
+
+fn later(now: Now, hours: Int) -> Now {
+  minutes = now.time + hours * 60
+  Now { day: now.day.plus_days(minutes / 1440) else now.day, time: minutes % 1440 }
+}
+
+// What a shift's checklist shows: each job, and when it starts.
+type Shown { booking: Booking, lines: List<(Tick, Int?)> }
+
+fn both_weeks(kitchen: Kitchen) -> List<Plan> {
+  [last_week, march(1)].map(it => for_week(kitchen, it))
+}
+
+fn shown(kitchen: Kitchen) -> Map<Int, Shown> {
+  var lists = Map<Int, Shown>()
+  for plan in both_weeks(kitchen) {
+    for stay in plan.stays {
+      lines = plan.checklist(stay).map(chore => (chore.tick(), chore.slot?.start))
+      lists[stay.shift.id] = Shown { booking: stay.shift.booking, lines }
+    }
+  }
+
+  lists
+}
+
+fn expect_past_kept(before: Map<Int, Shown>, kitchen: Kitchen, now: Now) {
+  for id, after in shown(kitchen) {
+    if before.get(id) is some(was) and was.booking == after.booking and was.booking.is_over(now) {
+      expect after.lines == was.lines
+    }
+  }
+}
+
+// Whatever the bookings call for is on its shift's checklist or is unassigned, unless another job
+// on that checklist stands in for it. Nothing else is unassigned.
+fn expect_nothing_lost(plan: Plan) {
+  for stay in plan.stays {
+    for thing in plan.entries {
+      listed = plan.checklist(stay).filter(it => it.thing.id == thing.id).map(it => it.job.occasion)
+      var expected = List<Occasion>()
+      if jobs.occasion_on_leaving(plan.visits, stay.at, thing) is some(due) {
+        is_stood_in_for = due == :handover and (listed.has(:closing) or listed.has(:allergen))
+        is_met = listed.has(due) or is_stood_in_for
+        if thing.rules.duty(due) is not none and not is_met { expected.push(due) }
+      }
+
+      left = plan.unassigned().filter(it => it.cause.at == stay.at and it.thing.id == thing.id)
+      expect left.map(it => it.job.occasion).filter(it => it != :deep) == expected
+    }
+  }
+
+  // Only the mixer has a deep clean.
+  deep_cleans = plan.chores().count(it => it.job.occasion == :deep)
+  expect deep_cleans == min(1, plan.stays.count(stay => plan.uses(stay, 2)))
+}
+
+test "whatever changes and whenever, a finished checklist stays, and no duty is lost" (
+  events: List<Event>,
+) {
+  var kitchen = helpers.bakery(), now = Now { day: march(1), time: 540 }
+  for event in events {
+    var before = shown(kitchen)
+    now = later(now, event.hours_later * 2)
+    settle(edit kitchen, now)
+    expect_past_kept(before, kitchen, now)
+
+    before = shown(kitchen)
+    event.change.make(edit kitchen, now) catch _ {}
+    settle(edit kitchen, now)
+    expect_past_kept(before, kitchen, now)
+    for plan in both_weeks(kitchen) { expect_nothing_lost(plan) }
+  }
 }
