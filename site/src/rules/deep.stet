@@ -2,41 +2,42 @@
 import ./jobs { Job, Visit }
 import ./outline { Entry }
 
-// A thing's deep clean falls due in each week that it's used. `visits` are those of one week.
+// A thing's deep clean falls due in each week that it's used, unless a finished checklist has it
+// already. `visits` are those of one week.
 pub fn deep_clean(visits: [Visit], entries: [Entry], thing: Size) -> Job? {
   require thing < entries.size
 
   spec id = entries[thing].id
   claim (result is not none)
-    == (entries[thing].rules.duty(:deep) is not none and visits.any(it => it.uses.has(id)))
+    == (entries[thing].rules.duty(:deep) is not none
+      and visits.any(it => it.uses.has(id))
+      and not visits.any(it => it.covers(thing, :deep)))
   claim if result is some(job) {
-    job.thing == thing
-      and job.occasion == :deep
-      and every at in job.candidates { at < visits.size and visits[at].uses.has(id) }
+    job.thing == thing and job.occasion == :deep and every at in job.candidates {
+      at < visits.size and visits[at].uses.has(id) and visits[at].finished is none
+    }
   }
 
   // Unless a settled shift is keeping it, every open shift that used the thing may be given it.
   claim if result is some(job) and not visits.any(it => it.settled is some(kept) and kept.has(id)) {
     every at in 0..visits.size {
-      job.candidates.has(at) == (visits[at].uses.has(id) and visits[at].settled is none)
+      job.candidates.has(at)
+        == (visits[at].uses.has(id) and visits[at].settled is none and visits[at].finished is none)
     }
   }
 
   entry = entries[thing]
   duty = try entry.rules.duty(:deep)
+  if visits.any(it => it.covers(thing, :deep)) { return none }
   users = users_of(visits, entry.id)
   cause = try users.max_by(at => (visits[at].day, visits[at].hours.to))
 
   // A settled shift keeps the deep cleans that it had, and takes no others.
   keepers = users.filter(at => visits[at].settled is some(kept) and kept.has(entry.id))
   open = users.filter(at => visits[at].settled is none)
-  Job {
-    thing,
-    occasion: :deep,
-    duty,
-    cause,
-    candidates: if keepers.is_empty() { open } else { keepers },
-  }
+  willing = if keepers.is_empty() { open } else { keepers }
+  candidates = willing.filter(at => visits[at].finished is none)
+  Job { thing, occasion: :deep, duty, cause, candidates }
 }
 
 fn users_of(visits: [Visit], thing: Int) -> List<Size> {

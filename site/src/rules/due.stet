@@ -1,4 +1,5 @@
-// Lists every job that falls due in a week, exactly once.
+// Lists every job that falls due in a week, exactly once, apart from those that a finished
+// checklist covers.
 import ./deep
 import ./jobs { Job, Visit }
 import ./outline { Entry }

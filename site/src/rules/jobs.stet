@@ -12,7 +12,12 @@ pub data Visit {
   is_allergen_free: Bool = false,
   // Once a shift is over or its cleaning has begun, these are the things that it deep cleans.
   settled: List<Int>? = none,
+  // Once it's over, this is its checklist, which takes no more jobs and loses none.
+  finished: List<Line>? = none,
 }
+
+// One job on a finished checklist. `thing` is a position in the outline's entries.
+pub data Line { thing: Size, occasion: Occasion, duty: Duty }
 
 pub data Job {
   // The thing's position in the outline's entries.
@@ -23,9 +28,21 @@ pub data Job {
   cause: Size,
   // The visits that may be given it.
   candidates: List<Size>,
+  // It's on the finished checklist of `cause`, whether or not it's still needed.
+  is_kept: Bool = false,
 }
 
 pub fn Visit.uses_on(self, thing: Int, day: Int) -> Bool { @day == day and @uses.has(thing) }
+
+// Whether its finished checklist has this job, or one that stands in for it.
+pub fn Visit.covers(self, thing: Size, occasion: Occasion) -> Bool {
+  lines = @finished else return false
+  lines.any(line => line.thing == thing and does_for(line.occasion, occasion))
+}
+
+fn does_for(listed: Occasion, due: Occasion) -> Bool {
+  listed == due or (due == :handover and listed is :closing | :allergen)
+}
 
 // Returns the visit that's last to finish with a thing on a day. Of two that finish together it's
 // the one that began later, and then the one that's later in the list.
@@ -134,16 +151,23 @@ spec fn is_first_after(arriving: Visit, leaving: Visit, thing: Int, visits: [Vis
     }
 }
 
-// Only the tenant who's leaving may be given this job.
+// Only the tenant who's leaving may be given this job, and nobody may once they have left.
 pub fn job_on_leaving(visits: [Visit], at: Size, entries: [Entry], thing: Size) -> Job? {
   require at < visits.size and thing < entries.size
   claim if result is some(job) {
-    job.candidates == [at] and job.duty == entries[thing].rules.duty(job.occasion)
+    job.duty == entries[thing].rules.duty(job.occasion)
+      and not visits[at].covers(thing, job.occasion)
+      and if visits[at].finished is none {
+        job.candidates == [at]
+      } else {
+        job.candidates.is_empty()
+      }
   }
 
   claim every occasion: Occasion {
     if occasion_on_leaving(visits, at, entries[thing]) == occasion {
-      if entries[thing].rules.duty(occasion) is not none {
+      if entries[thing].rules.duty(occasion) is not none
+          and not visits[at].covers(thing, occasion) {
         result is some(job) and job.occasion == occasion
       }
     }
@@ -151,5 +175,33 @@ pub fn job_on_leaving(visits: [Visit], at: Size, entries: [Entry], thing: Size) 
 
   occasion = try occasion_on_leaving(visits, at, entries[thing])
   duty = try entries[thing].rules.duty(occasion)
-  Job { thing, occasion, duty, cause: at, candidates: [at] }
+  if visits[at].covers(thing, occasion) { return none }
+  Job {
+    thing,
+    occasion,
+    duty,
+    cause: at,
+    candidates: if visits[at].finished is none { [at] } else { [] },
+  }
+}
+
+// Returns the jobs on every finished checklist.
+pub fn kept_jobs(visits: [Visit]) -> List<Job> {
+  var kept = List<Job>()
+  for at, visit in visits {
+    if visit.finished is some(lines) { kept.append(lines.map(line => line.job(at))) }
+  }
+
+  kept
+}
+
+fn Line.job(self, at: Size) -> Job {
+  Job {
+    thing: @thing,
+    occasion: @occasion,
+    duty: @duty,
+    cause: at,
+    candidates: [at],
+    is_kept: true,
+  }
 }

@@ -27,12 +27,17 @@ pub fn Booking.is_over(self, now: Now) -> Bool {
 
 pub data Tick is Json { thing: Int, occasion: Occasion }
 
+// A shift's jobs as they stood when it ended: those that it had, and those that didn't fit.
+pub data Finished is Json { checklist: List<Tick>, overflow: List<Tick> }
+  where checklist.all(job => checklist.count(other => other == job) == 1)
+
 pub data Shift is Json {
   key id: Int,
   booking: Booking,
   done: List<Tick> = [],
   // Once it's over or its cleaning has begun, these are the things that it deep cleans.
   settled: List<Int>? = none,
+  finished: Finished? = none,
 }
 
 pub type Refusal = blank_name | name_taken | double_booked(Hours) | misplaced | gone
@@ -105,12 +110,17 @@ pub fn Kitchen.book(edit self, booking: Booking, now: Now) -> ignorable Int {
 pub fn Kitchen.rebook(edit self, id: Int, booking: Booking, now: Now) {
   shift = @shifts.get(id) else fail Refusal.gone
   is_same_stay = booking.tenant == shift.booking.tenant and booking.day == shift.booking.day
-  @put_shift(if is_same_stay { Shift { ..shift, booking } } else { fresh_shift(id, booking, now) })
+  @put_shift(if is_same_stay { shift.corrected(booking) } else { fresh_shift(id, booking, now) })
 }
 
 pub fn Kitchen.set_hours(edit self, id: Int, hours: Hours) {
   shift = @shifts.get(id) else fail Refusal.gone
-  @put_shift(Shift { ..shift, booking: Booking { ..shift.booking, hours } })
+  @put_shift(shift.corrected(Booking { ..shift.booking, hours }))
+}
+
+// A finished shift has its jobs worked out again, but only if its booking really changes.
+fn Shift.corrected(self, booking: Booking) -> Shift {
+  if booking == @booking { self } else { Shift { ..self, booking, finished: none } }
 }
 
 // It's too late to give a deep clean to a shift that's entered once it's over.
@@ -167,6 +177,10 @@ pub fn Kitchen.settle(edit self, id: Int, deep_cleans: List<Int>?) {
   if edit @shifts.get(id) is some(shift) { shift.settled = deep_cleans }
 }
 
+pub fn Kitchen.finish(edit self, id: Int, finished: Finished?) {
+  if edit @shifts.get(id) is some(shift) { shift.finished = finished }
+}
+
 pub fn Kitchen.unused_item_id(self) -> Int { unused_id(@outline.items.map(item => item.id)) }
 
 // Adds an item, or changes the one that has this id.
@@ -192,4 +206,8 @@ fn Shift.keep_only(edit self, items: [Int]) {
   @booking.marks.retain(mark => items.has(mark.item))
   @done.retain(tick => items.has(tick.thing))
   if edit @settled is some(things) { things.retain(thing => items.has(thing)) }
+  if edit @finished is some(finished) {
+    finished.checklist.retain(job => items.has(job.thing))
+    finished.overflow.retain(job => items.has(job.thing))
+  }
 }

@@ -63,20 +63,36 @@ test "a new item doesn't take over the marks and ticks of a removed one" {
   id = kitchen.book(booking(1, 6, 10), dawn)
   kitchen.set_done(id, washed, true)
   kitchen.settle(id, [2])
+  kitchen.finish(id, Finished {
+    checklist: [washed],
+    overflow: [Tick { ..washed, occasion: :handover }],
+  })
+
   kitchen.remove_branch(2)
   expect kitchen.unused_item_id() == 2
-  expect kitchen.shifts.get(id)
-    == Shift { id, booking: Booking { ..booking(1, 6, 10), marks: [] }, settled: some([]) }
+  expect kitchen.shifts.get(id) == Shift {
+    id,
+    booking: Booking { ..booking(1, 6, 10), marks: [] },
+    settled: some([]),
+    finished: Finished { checklist: [], overflow: [] },
+  }
 }
 
 test "a saved kitchen reads back, unless it has been changed to break a rule" {
   var kitchen = bakery()
   kitchen.book(booking(1, 6, 10), dawn)
   kitchen.book(booking(2, 6, 10), dawn)
+  kitchen.finish(1, Finished {
+    checklist: [washed, Tick { ..washed, occasion: :deep }],
+    overflow: [],
+  })
+
   saved = json.encode(kitchen)
   expect json.try_decode<Kitchen>(saved) == kitchen
   expect json.try_decode<Kitchen>(saved.replace(`"tenant":2`, `"tenant":1`)) is none
   expect json.try_decode<Kitchen>(saved.replace(`"tenant":2`, `"tenant":7`)) is none
   expect json.try_decode<Kitchen>(saved.replace(`"parent":1`, `"parent":2`)) is none
   expect json.try_decode<Kitchen>(saved.replace(`"cleanup":30`, `"cleanup":300`)) is none
+  expect json.try_decode<Kitchen>(saved.replace(`"occasion":"deep"`, `"occasion":"closing"`))
+    is none
 }

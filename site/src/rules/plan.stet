@@ -2,8 +2,8 @@
 import time { Date }
 import ./deep { Ledger }
 import ./hours { Now }
-import ./jobs { Job, Visit }
-import ./kitchen { Kitchen, Shift, Tenant, Tick }
+import ./jobs { Job, Line, Visit }
+import ./kitchen { Finished, Kitchen, Shift, Tenant, Tick }
 import ./marks
 import ./outline { Entry }
 import ./rota { Rota }
@@ -55,35 +55,84 @@ fn plan_one(kitchen: Kitchen, entries: [Entry], monday: Date, take carried_in: L
 
 fn Stay.visit(self, entries: [Entry]) -> Visit {
   booking = @shift.booking
+  uses = marks.things_used(booking.marks, entries)
   Visit {
     tenant: booking.tenant,
     day: booking.day.day_number(),
     hours: booking.hours,
-    uses: marks.things_used(booking.marks, entries),
+    uses,
     is_allergen_free: @tenant.is_allergen_free,
     settled: @shift.settled,
+    finished: @shift.finished.map(
+      it => lines_of(it.checklist, entries, uses, booking.hours.cleanup)
+    ),
   }
 }
 
-// Fixes the deep cleans of each shift that's over or whose cleaning has begun. Without this, a
-// booking made on Friday could move a deep clean to Monday, or take away one that's been done.
-pub fn settle(edit kitchen: Kitchen, now: Now) {
-  // A shift opens again if its last tick is taken back, or it's moved later.
-  reopened = kitchen.shifts.values().filter(it => it.settled is not none and not it.has_begun(now))
-  for shift in reopened { kitchen.settle(shift.id, none) }
+// Reads a finished checklist by today's outline. If that has been edited, a job may have lost its
+// duty, be of a thing that the shift doesn't use, or have grown too long, and it's then left out.
+fn lines_of(checklist: [Tick], entries: [Entry], uses: [Int], cleanup: Size) -> List<Line> {
+  var lines = List<Line>(), spare: Int = cleanup
+  for job in checklist {
+    thing = entries.find_where(entry => entry.id == job.thing) else continue
+    duty = entries[thing].rules.duty(job.occasion) else continue
+    if not uses.has(job.thing) or duty.minutes > spare { continue }
+    lines.push(Line { thing, occasion: job.occasion, duty })
+    spare -= duty.minutes
+  }
 
-  for monday in booked_weeks(kitchen) {
-    if not kitchen.week(monday).any(shift => needs_settling(shift, now)) { continue }
-    plan = for_week(kitchen, monday)
+  lines
+}
+
+// Fixes the checklist of each shift that's over, and the deep cleans of each whose cleaning has
+// begun. Without this, a change of plans could give a job to someone who has gone home, or take
+// away one that's been done.
+pub fn settle(edit kitchen: Kitchen, now: Now) {
+  // A shift opens again if its last tick is taken back, it's moved later, or the clock is put back.
+  for shift in kitchen.shifts.values().filter(it => not it.booking.is_over(now)) {
+    if shift.finished is not none { kitchen.finish(shift.id, none) }
+    if shift.settled is not none and not shift.has_begun(now) { kitchen.settle(shift.id, none) }
+  }
+
+  waiting =
+    kitchen.shifts.values().filter(it => needs_settling(it, now) or needs_finishing(it, now))
+  last_day = waiting.map(shift => shift.booking.day).max() else return
+  entries = kitchen.outline.entries()
+  var ledger = Ledger()
+  for monday in booked_weeks(kitchen).filter(it => it <= last_day) {
+    plan = plan_one(kitchen, entries, monday, ledger)
     for stay in plan.stays {
-      if not needs_settling(stay.shift, now) { continue }
-      deep_cleans = plan.checklist(stay).filter(chore => chore.job.occasion == :deep)
-      kitchen.settle(stay.shift.id, deep_cleans.map(chore => chore.thing.id))
+      if needs_settling(stay.shift, now) {
+        deep_cleans = plan.checklist(stay).filter(chore => chore.job.occasion == :deep)
+        kitchen.settle(stay.shift.id, deep_cleans.map(chore => chore.thing.id))
+      }
+
+      if needs_finishing(stay.shift, now) { kitchen.finish(stay.shift.id, plan.as_finished(stay)) }
     }
+
+    ledger = plan.carried_on
   }
 }
 
 fn needs_settling(shift: Shift, now: Now) -> Bool { shift.settled is none and shift.has_begun(now) }
+
+fn needs_finishing(shift: Shift, now: Now) -> Bool {
+  shift.finished is none and shift.booking.is_over(now)
+}
+
+// The checklist is kept in the order that its jobs were given time, which is the most urgent first.
+fn Plan.as_finished(self, stay: Stay) -> Finished {
+  var finished = Finished { checklist: [], overflow: [] }
+  for it in @rota.assignments {
+    job = Tick { thing: @entries[it.job.thing].id, occasion: it.job.occasion }
+    if it.owner == stay.at { finished.checklist.push(job) }
+    if it.owner is none and it.job.cause == stay.at and job.occasion != :deep {
+      finished.overflow.push(job)
+    }
+  }
+
+  finished
+}
 
 // A job, with all that a person needs to know about it. It has a slot unless it's unassigned.
 pub data Chore { job: Job, thing: Entry, cause: Stay, slot: Slot? }

@@ -1,5 +1,6 @@
+import json
 import ../helpers { march }
-import ./duties { Duty, Occasion, Rules }
+import ./duties { Duty, Occasion, Rule, Rules }
 import ./hours { Hours }
 import ./kitchen { Booking }
 import ./marks { Mark }
@@ -91,6 +92,103 @@ test "the calendar's last week has only the days that exist" {
   last_day = Date { year: 9999, month: 12, day: 31 }
   expect for_week(bakery(), last_day.monday()).days().map(day => Int(day.day))
     == [27, 28, 29, 30, 31]
+}
+
+// The rest use the bakery that was planned by hand, in which these are Monday's shifts.
+const owl = 1
+const rye = 2
+const crumb = 3
+
+const ryes_list =
+  "09:24 Mixer allergen, 09:30 Mixer deep, 09:50 Guard allergen, 09:56 Bench closing"
+
+fn o_clock(hour: Int) -> Now { Now { day: march(1), time: hour * 60 } }
+
+fn bakery_at(hour: Int) -> Kitchen {
+  var kitchen = helpers.bakery()
+  settle(edit kitchen, o_clock(hour))
+  kitchen
+}
+
+fn jobs_of(take kitchen: Kitchen, id: Int, hour: Int) -> Text {
+  settle(edit kitchen, o_clock(hour))
+  chores = for_week(kitchen, march(1)).chores().filter(chore => chore.stay().shift.id == id)
+  chores
+    .map(it => {
+      start = it.slot.map(slot => hours.clock(slot.start)) else "unassigned"
+      "{start} {it.thing.item.name} {it.job.occasion.name}"
+    })
+    .join(", ")
+}
+
+test "a finished shift is worked out again when its own booking changes, and only then" {
+  var kitchen = bakery_at(16)
+  kitchen.cancel(crumb)
+  was = copy kitchen.shifts.get(rye)?.booking else panic("it's booked")
+  kitchen.rebook(rye, was, o_clock(16))
+  kitchen.set_hours(rye, was.hours)
+  expect jobs_of(kitchen, rye, 16) == ryes_list
+
+  kitchen.set_hours(rye, Hours { ..was.hours, from: 300 })
+  settle(edit kitchen, o_clock(16))
+  corrected = "09:32 Mixer handover, 09:34 Mixer deep, 09:54 Guard handover, 09:56 Bench closing"
+  expect jobs_of(kitchen, rye, 16) == corrected
+  kitchen.cancel(owl)
+  expect jobs_of(kitchen, rye, 16)
+    == "{corrected}, unassigned Mixer closing, unassigned Guard closing, unassigned Floor closing"
+}
+
+test "a shift that's entered once it's over gets its jobs then, and keeps them" {
+  var kitchen = bakery_at(16)
+  id = kitchen.book(helpers.booking(3, 1, 14, 15, 30, [Mark { item: 5 }]), o_clock(16))
+  settle(edit kitchen, o_clock(16))
+  expect jobs_of(kitchen, id, 16) == "14:56 Bench closing"
+    and jobs_of(kitchen, rye, 16) == ryes_list
+  kitchen.book(helpers.booking(2, 1, 18, 19, 30, [Mark { item: 5 }]), o_clock(16))
+  expect jobs_of(kitchen, id, 16) == "14:56 Bench closing, unassigned Bench allergen"
+}
+
+test "a shift that's no longer over takes new jobs again" {
+  var kitchen = bakery_at(16)
+  kitchen.cancel(owl)
+  expect jobs_of(kitchen, crumb, 16).starts_with("12:52 Mixer handover")
+  expect jobs_of(kitchen, crumb, 12).starts_with("12:45 Mixer closing")
+  kitchen.set_hours(crumb, Hours { from: 660, to: 1020, cleanup: 15 })
+  expect jobs_of(kitchen, crumb, 16).starts_with("16:45 Mixer closing")
+}
+
+test "an edited duty changes how a finished checklist reads, but never overfills it" {
+  for (rule, expected) in [
+    (Rule.set(Duty { task: "Wash", minutes: 13 }), "09:41 Guard allergen, 09:47 Bench closing"),
+    (:set(Duty { task: "Wash", minutes: 34 }), "09:54 Guard allergen, unassigned Bench closing"),
+    (:exempt, "09:34 Mixer deep, 09:54 Guard allergen"),
+  ] {
+    var kitchen = bakery_at(16)
+    kitchen.put_item(Item {
+      id: 5,
+      parent: 1,
+      kind: :surface,
+      name: "Bench",
+      rules: Rules { closing: rule },
+    })
+
+    expect jobs_of(kitchen, rye, 16).ends_with(expected)
+  }
+}
+
+// The version that saved it had already rewritten Crumb's list, when Owl canceled.
+test "a kitchen that was saved with no finished checklists opens with those that it showed" {
+  var older = helpers.bakery()
+  older.settle(rye, [2])
+  older.settle(crumb, some([]))
+  older.cancel(owl)
+  saved = json.encode(older)
+  expect not saved.contains("finished")
+
+  kitchen = json.decode<Kitchen>(saved)
+  expect jobs_of(kitchen, rye, 16) == ryes_list
+  expect jobs_of(kitchen, crumb, 16)
+    == "12:45 Mixer closing, 12:49 Guard closing, 12:56 Whisk closing, unassigned Floor closing"
 }
 
 type Few = Int where 0 <= it <= 2
@@ -200,12 +298,11 @@ test "whatever changes and whenever, a finished checklist stays, and no duty is 
 ) {
   var kitchen = helpers.bakery(), now = Now { day: march(1), time: 540 }
   for event in events {
-    var before = shown(kitchen)
+    before = shown(kitchen)
     now = later(now, event.hours_later * 2)
     settle(edit kitchen, now)
-    expect_past_kept(before, kitchen, now)
+    expect shown(kitchen) == before
 
-    before = shown(kitchen)
     event.change.make(edit kitchen, now) catch _ {}
     settle(edit kitchen, now)
     expect_past_kept(before, kitchen, now)

@@ -18,17 +18,23 @@ table urgency(occasion: Occasion) -> Int {
 pub fn assign(entries: [Entry], visits: [Visit], carried: Ledger) -> Rota {
   claim result.hours == visits.map(visit => visit.hours)
 
-  // Every duty that falls due is in the rota exactly once, and nothing else is.
-  claim due.is_all_that_is_due(result.assignments.map(it => it.job), entries, visits)
+  // Beside the finished checklists, the rota has exactly once each duty that falls due and that
+  // they don't cover, and nothing else.
+  claim due.is_all_that_is_due(
+    result.assignments.map(it => it.job).filter(job => not job.is_kept),
+    entries,
+    visits,
+  )
 
   // Nobody is given a thing that they didn't use in that shift.
   claim every it in result.assignments {
     if it.owner is some(owner) { visits[owner].uses.has(entries[it.job.thing].id) }
   }
 
-  // Nobody uses a thing later in the day than the owner of its end-of-day job.
+  // Nobody uses a thing later in the day than the owner of its end-of-day job, unless that owner
+  // has left with it.
   claim every it in result.assignments {
-    if it.job.occasion == :closing and it.owner is some(owner) {
+    if it.job.occasion == :closing and not it.job.is_kept and it.owner is some(owner) {
       every visit in visits {
         if visit.day == visits[owner].day and visit.uses.has(entries[it.job.thing].id) {
           visit.hours.to <= visits[owner].hours.to
@@ -37,16 +43,17 @@ pub fn assign(entries: [Entry], visits: [Visit], carried: Ledger) -> Rota {
     }
   }
 
-  var queue = due.all_jobs(entries, visits)
+  var queue = due.all_jobs(entries, visits) + jobs.kept_jobs(visits)
   queue.sort_by(job => turn(job, entries, visits))
   hand_out(queue, entries, visits, carried)
 }
 
 // Deep cleans with the fewest people to choose from go first, and then the longest, which leaves
-// the short ones to even things up.
-fn turn(job: Job, entries: [Entry], visits: [Visit]) -> (Int, Int, Int) {
+// the short ones to even things up. A kept job takes the turn that it had before its shift ended,
+// so that the ledger, and with it the other shifts' deep cleans, stay as they were.
+fn turn(job: Job, entries: [Entry], visits: [Visit]) -> (Int, Int, Int, Int) {
   length: Int = if job.occasion == :deep { job.duty.minutes } else { 0 }
-  (urgency(job.occasion), shares_of(job, entries, visits).size, -length)
+  (urgency(job.occasion), shares_of(job, entries, visits).size, -length, job.thing)
 }
 
 fn hand_out(queue: [Job], entries: [Entry], visits: [Visit], carried: Ledger) -> Rota {

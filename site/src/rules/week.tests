@@ -111,6 +111,20 @@ test "settling some shifts changes nobody's jobs" (bookings: List<Booking>) {
     == before.assignments.map(it => (it.job.thing, it.owner))
 }
 
+test "finishing some shifts changes nobody's jobs" (bookings: List<Booking>) {
+  var visits = bookings.map(booking => booking.visit())
+  before = assign(three_things(), visits, Ledger())
+  for at, booking in bookings {
+    owned = before.assignments.filter(it => it.owner == at).map(it => it.job)
+    lines = owned.map(it => jobs.Line { thing: it.thing, occasion: it.occasion, duty: it.duty })
+    if booking.is_settled { visits[at].finished = lines }
+  }
+
+  after = assign(three_things(), visits, Ledger())
+  expect owners(after, visits).sorted() == owners(before, visits).sorted()
+  expect after.spare == before.spare
+}
+
 test "each thing is closed once on each day that it's used, and the ledger balances" (
   bookings: List<Booking>,
 ) {
