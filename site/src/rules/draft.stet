@@ -56,18 +56,22 @@ pub fn Draft.save(self, edit into: Kitchen, now: Now) -> ignorable Int {
   id
 }
 
-// The jobs that a shift would be given, and the minutes of its own jobs that wouldn't fit.
-pub data Forecast { jobs: Int, minutes: Int, minutes_over: Int }
+// The jobs that a shift would be given, and the minutes of its own jobs that wouldn't fit or that
+// fell due after it ended.
+pub data Forecast { jobs: Int, minutes: Int, minutes_over: Int, minutes_late: Int }
 
 pub fn Draft.forecast(self, take trial: Kitchen, now: Now) -> Forecast {
   id = @save(edit trial, now)
   week = plan.for_week(trial, (@day else now.day).monday())
   own = week.chores().filter(chore => chore.stay().shift.id == id)
   given = own.filter(chore => chore.slot is not none)
-  over = own.filter(chore => chore.slot is none and chore.job.occasion != :deep)
+  over = own.filter(
+    chore => chore.slot is none and chore.job.occasion != :deep and not week.is_late(chore)
+  )
   Forecast {
     jobs: given.size,
     minutes: plan.total_minutes(given),
     minutes_over: plan.total_minutes(over),
+    minutes_late: plan.total_minutes(own.filter(chore => week.is_late(chore))),
   }
 }

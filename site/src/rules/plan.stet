@@ -160,6 +160,15 @@ pub fn Plan.unassigned(self) -> List<Chore> {
   @rota.assignments.filter(it => it.owner is none).map(it => @chore(it.job, none))
 }
 
+// Whether a shift's own job is unassigned because its tenant had left. One that was already due as
+// they left, and still doesn't fit, is overflow.
+pub fn Plan.is_late(self, chore: Chore) -> Bool {
+  if chore.slot is not none or chore.job.occasion == :deep { return false }
+  finished = chore.cause.shift.finished else return false
+  was_due = finished.overflow.has(chore.tick()) or finished.checklist.has(chore.tick())
+  not was_due or chore.job.duty.minutes <= @rota.spare[chore.cause.at]
+}
+
 // Returns every job of the week.
 pub fn Plan.chores(self) -> List<Chore> {
   @stays.flat_map(stay => @checklist(stay)) + @unassigned()
@@ -170,6 +179,10 @@ pub fn Plan.stays_on(self, day: Date) -> List<Stay> {
 }
 
 pub fn Plan.uses(self, stay: Stay, thing: Int) -> Bool { @visits[stay.at].uses.has(thing) }
+
+pub fn Plan.is_last_user(self, stay: Stay, thing: Int) -> Bool {
+  jobs.last_user(@visits, thing, @visits[stay.at].day) == stay.at
+}
 
 pub fn Plan.days(self) -> List<Date> { [0, 1, 2, 3, 4, 5, 6].filter_map(n => @monday.plus_days(n)) }
 

@@ -12,13 +12,20 @@ fn next_stay(week: Plan, stay: Stay, thing: Int) -> Stay? {
 // Says what happens to a thing once this stay ends.
 pub fn after_leaving(week: Plan, stay: Stay, thing: Entry) -> Text {
   visit = week.visits[stay.at]
-  if jobs.last_user(week.visits, thing.id, visit.day) == stay.at { return "Last to use it." }
+  if week.is_last_user(stay, thing.id) { return "Last to use it." }
   next = next_stay(week, stay, thing.id) else return "Leaves together with its last user."
   (name, arrival) = (next.tenant.name, next.shift.booking.hours.from)
   if next.tenant.id == stay.tenant.id { return "Uses it again at {clock(arrival)}." }
   care = if next.tenant.is_allergen_free { ", and is allergen-free" } else { "" }
   if arrival < visit.hours.to { return "{name} is still using it{care}." }
   "{name} comes next, at {clock(arrival)}{care}."
+}
+
+// Whether a finished checklist has this job for a reason that no longer holds.
+pub fn is_outdated(week: Plan, chore: Chore) -> Bool {
+  chore.job.is_kept
+    and chore.job.occasion != :deep
+    and jobs.occasion_on_leaving(week.visits, chore.cause.at, chore.thing) != chore.job.occasion
 }
 
 // Says how a thing's use was divided this week, heaviest user first.
@@ -32,11 +39,16 @@ fn name_of(week: Plan, tenant: Int) -> Text {
 }
 
 pub fn why_unassigned(week: Plan, chore: Chore) -> Text {
-  if chore.job.candidates.is_empty() {
-    return "Each shift that used it is over, or has begun its cleaning."
+  if week.is_late(chore) {
+    return "{chore.cause.tenant.name} had already left when it fell due."
   }
 
   if chore.job.occasion == :deep {
+    has_open_user = week.visits.any(it => it.settled is none and it.uses.has(chore.thing.id))
+    if chore.job.candidates.is_empty() and not has_open_user {
+      return "Each shift that used it is over, or has begun its cleaning."
+    }
+
     return "Nobody who can take it has enough cleaning time left."
   }
 

@@ -6,15 +6,24 @@ import ./plan { Chore, Plan, Stay, total_minutes }
 // A shift's own jobs that don't fit. `needed` is the cleaning time that would hold all its jobs.
 pub data Overflow { stay: Stay, chores: List<Chore>, needed: Int }
 
+// The jobs that fell due from a shift after it had ended.
+pub data Late { stay: Stay, chores: List<Chore> }
+
 // Two tenants who have booked the same things for the same time.
 pub data Clash { first: Stay, second: Stay, things: List<Entry> }
 
-pub data Report { overflows: List<Overflow>, deep_cleans: List<Chore>, clashes: List<Clash> }
+pub data Report {
+  overflows: List<Overflow>,
+  late: List<Late>,
+  deep_cleans: List<Chore>,
+  clashes: List<Clash>,
+}
 
 pub fn Report.of(week: Plan) -> Report {
   unassigned = week.unassigned()
   Report {
     overflows: week.stays.filter_map(stay => overflow(week, stay, unassigned)),
+    late: week.stays.filter_map(stay => late(week, stay, unassigned)),
     deep_cleans: unassigned.filter(chore => chore.job.occasion == :deep),
     clashes: week.stays.flat_map(
       first => week.stays.filter_map(second => clash(week, first, second))
@@ -23,13 +32,22 @@ pub fn Report.of(week: Plan) -> Report {
 }
 
 pub fn Report.unassigned_count(self) -> Int {
-  @overflows.sum(it => Int(it.chores.size)) + @deep_cleans.size
+  @overflows.sum(it => Int(it.chores.size))
+    + @late.sum(it => Int(it.chores.size))
+    + @deep_cleans.size
 }
 
 fn overflow(week: Plan, stay: Stay, unassigned: [Chore]) -> Overflow? {
-  chores = unassigned.filter(chore => chore.cause.at == stay.at and chore.job.occasion != :deep)
+  chores = unassigned.filter(
+    chore => chore.cause.at == stay.at and chore.job.occasion != :deep and not week.is_late(chore)
+  )
   if chores.is_empty() { return none }
   Overflow { stay, chores, needed: total_minutes(week.checklist(stay)) + total_minutes(chores) }
+}
+
+fn late(week: Plan, stay: Stay, unassigned: [Chore]) -> Late? {
+  chores = unassigned.filter(chore => chore.cause.at == stay.at and week.is_late(chore))
+  if chores.is_empty() { none } else { Late { stay, chores } }
 }
 
 // A floor is meant to be shared, and a machine stands for its parts.

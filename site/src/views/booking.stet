@@ -49,13 +49,17 @@ fn outlook_for(entered: Draft) -> Outlook {
     }
   }
 
-  given = "{forecast.jobs.with_noun("job", "jobs")}, taking {span(forecast.minutes)}."
-  if forecast.minutes_over == 0 {
-    return Outlook { can_save: true, is_trouble: false, text: given }
+  var text = "{forecast.jobs.with_noun("job", "jobs")}, taking {span(forecast.minutes)}."
+  (over, late) = (forecast.minutes_over, forecast.minutes_late)
+  if over > 0 {
+    text += " Another {span(over)} won't fit, and will be reported to the manager."
   }
 
-  over = "Another {span(forecast.minutes_over)} won't fit, and will be reported to the manager."
-  Outlook { can_save: true, is_trouble: true, text: "{given} {over}" }
+  if late > 0 {
+    text += " Another {span(late)} fell due after they had left, and is unassigned."
+  }
+
+  Outlook { can_save: true, is_trouble: over > 0 or late > 0, text }
 }
 
 view Form(first: Draft, on.close) {

@@ -125,6 +125,34 @@ test "an allergen wash that falls due after its tenant has left is unassigned" {
   expect totals(tab) == "214 jobs due: 211 with an owner, 3 unassigned"
 }
 
+test "the report and the board say that the tenant had left, and who now closes" {
+  set_time_limit(120s)
+  tab = open_tab("/")
+  wait(7h)
+  book(tab, crumb, "18:00", "20:00", 45, ["Steel bench"])
+  tab.click(css(".name", text: "Steel bench"))
+  expect tab.texts(css(".lane[aria-selected=true] .closer")) == [crumb]
+  expect tab.has_text(css(".overflow"), "1 job is unassigned: Steel bench")
+  expect tab.texts(css(".story li .occasion")) == ["End of day", "Allergen wash", "End of day"]
+  expect tab.texts(css(".story li .task > :is(p, small)")) == [
+    "They left with this job, before plans changed.",
+    "Unassigned. Fig & Fennel had already left when it fell due.",
+  ]
+
+  open_shift(tab, fig)
+  expect tab.texts(css(".outlook"))
+    == ["8 jobs, taking 43 min. Another 4 min fell due after they had left, and is unassigned."]
+  tab.click("Save")
+  expect texts_on(tab, "week", ".today .badge") == ["1 unassigned"]
+  expect texts_on(tab, "manager", ".note:first-child :is(h3, li > span, p)") == [
+    "Fig & Fennel Monday, Mar 1, 08:30–14:00",
+    "Steel bench Hot wash and sanitize, 4 min",
+    "Allergen wash",
+    "They had already left when this fell due.",
+  ]
+  expect tab.texts(css("nav .count")) == ["3"]
+}
+
 test "a finished end-of-day job stands in for a between-users one" {
   set_time_limit(120s)
   tab = at_four_o_clock()

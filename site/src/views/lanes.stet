@@ -36,6 +36,11 @@ view Lane(thing: Entry, axis: Axis) {
   live users = state.week.stays_on(state.day).filter(stay => state.week.uses(stay, thing.id))
   live chores = state.days_chores.filter(chore => chore.thing.id == thing.id)
 
+  // An earlier user may have left with an end-of-day job too.
+  live last_job = @chores.first_where(
+    it => it.job.occasion == :closing and state.week.is_last_user(it.cause, thing.id)
+  )
+
   <span class="uses ruled" style.--columns={axis.marks().size} aria-hidden="true">
     for stay in @users key stay.shift.id {
       booked = stay.shift.booking.hours
@@ -49,7 +54,7 @@ view Lane(thing: Entry, axis: Axis) {
     }
   </span>
   <span class="closer">
-    if @chores.first_where(chore => chore.job.occasion == :closing) is some(closing) {
+    if @last_job is some(closing) {
       if closing.slot is some(slot) {
         <TenantName tenant={slot.owner.tenant}/>
       } else {

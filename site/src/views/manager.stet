@@ -3,7 +3,7 @@ import icons { Icon }
 import ../rules/hours { Hours, clock, span }
 import ../rules/plan { Chore, Stay }
 import ../rules/reasons
-import ../rules/report { Clash, Overflow }
+import ../rules/report { Clash, Late, Overflow }
 import ../state
 import ./backup { Backup }
 import ./booking
@@ -33,6 +33,7 @@ pub view Manager() {
       </p>
     }
     <div class="notes">
+      for it in found.late key it.stay.shift.id { <LateNote late={it}/> }
       for it in found.overflows key it.stay.shift.id { <OverflowNote overflow={it}/> }
       for chore in found.deep_cleans key chore.id() { <DeepCleanNote chore={chore}/> }
     </div>
@@ -110,6 +111,18 @@ view OverflowNote(overflow: Overflow) {
         <ChangeShift stay={overflow.stay}/>
       </div>
     }
+  </div>
+}
+
+view LateNote(late: Late) {
+  <div class="panel note">
+    <StayTitle stay={late.stay}/>
+    <ul>
+      for chore in late.chores key chore.id() { <Unassigned chore={chore}/> }
+    </ul>
+    <p>
+      "They had already left when {if late.chores.size == 1 { "this" } else { "these" }} fell due."
+    </p>
   </div>
 }
 

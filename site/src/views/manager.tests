@@ -1,7 +1,9 @@
+import json
 import test_tabs { css, wait }
 import ../helpers { bakery, booking, checklist, march, open_bakery, open_kitchen, opening }
-import ../rules/hours { Hours }
+import ../rules/hours { Hours, Now }
 import ../rules/marks { Mark }
+import ../rules/plan
 
 with test_tabs
 
@@ -17,6 +19,27 @@ test "overflow is reported to the manager, who can make room for it" {
   expect tab.is_visible("Every job that falls due this week has an owner.")
   expect tab.count(css("nav .count")) == 0
   expect checklist(tab, "Owl") == ["19:39 Mixer", "19:43 Guard", "19:50 Floor"]
+}
+
+// Crumb leaves with 1 minute to spare, so the later jobs wouldn't have fit either.
+test "what didn't fit is still overflow once its tenant has left, and what came later isn't" {
+  var kitchen = bakery()
+  kitchen.set_hours(3, Hours { from: 660, to: 780, cleanup: 5 })
+  afternoon = Now { day: march(1), time: 780 }
+  tab = open_kitchen(kitchen, "manager")
+  wait(4h)
+  plan.settle(edit kitchen, afternoon)
+  kitchen.cancel(1)
+  tab.store(:local, "kitchen", json.encode(kitchen))
+  expect tab.texts(css(".note :is(strong, p)")) == [
+    "Mixer",
+    "Guard",
+    "Floor",
+    "They had already left when these fell due.",
+    "Whisk",
+    "They keep 5 min for cleaning, and their jobs take 8 min.",
+  ]
+  expect tab.is_visible("12 jobs due: 8 with an owner, 4 unassigned")
 }
 
 test "cleaning is never offered a start before the shift's" {

@@ -26,9 +26,8 @@ pub view Story(thing: Entry) {
     } else {
       <ol>
         for stay in @users.sorted_by(it => it.shift.booking.hours.to) key stay.shift.id {
-          daily =
-            copy @chores.first_where(it => it.cause.at == stay.at and it.job.occasion != :deep)
-          <Turn stay={stay} thing={thing} chore={daily}/>
+          daily = @chores.filter(it => it.cause.at == stay.at and it.job.occasion != :deep)
+          <Turn stay={stay} thing={thing} chores={daily}/>
         }
       </ol>
     }
@@ -36,16 +35,16 @@ pub view Story(thing: Entry) {
   </div>
 }
 
-view Turn(stay: Stay, thing: Entry, chore: Chore?) {
+view Turn(stay: Stay, thing: Entry, chores: List<Chore>) {
   <li class="tenant-{stay.tenant.color}">
     <TenantMark tenant={stay.tenant}/>
     <div>
       <h3>{stay.tenant.name} " " <small>{stay.shift.booking.hours.text()}</small></h3>
       <p class="why">
         {reasons.after_leaving(state.week, stay, thing)}
-        if chore is none { " Nothing falls due." }
+        if chores.is_empty() { " Nothing falls due." }
       </p>
-      if chore is some(due) { <Task chore={due}/> }
+      for chore in chores key chore.id() { <Task chore={chore}/> }
     </div>
   </li>
 }
@@ -77,6 +76,8 @@ view Task(chore: Chore) {
     </span>
     if chore.slot is none {
       <p>"Unassigned. {reasons.why_unassigned(state.week, chore)}"</p>
+    } else if reasons.is_outdated(state.week, chore) {
+      <small class="muted">"They left with this job, before plans changed."</small>
     }
   </div>
 }
