@@ -1,6 +1,7 @@
 // In the bakery, Rye leaves at 10:00 and Crumb at 13:00. A test's clock starts at 09:00.
 import test_tabs { BrowserTab, css, open_tab, role, wait }
-import ./helpers { checklist, open_bakery }
+import ./helpers { bakery, checklist, open_bakery, open_kitchen }
+import ./rules/hours { Hours }
 
 with test_tabs
 
@@ -60,4 +61,69 @@ test "a change in the first seconds after a shift ends leaves its checklist alon
   remove_shift(office, "Owl")
   expect checklist(wall, "Crumb") == handing_over and checklist(office, "Crumb") == handing_over
   expect checklist(wall, "Owl").is_empty()
+}
+
+table Baker | title: Str | leaves_at: Int {
+  rye       | "Rye"      | 10
+  crumb     | "Crumb"    | 13
+  owl       | "Owl"      | 20
+}
+
+type Step = next_leaves | remove(Baker) | tick(Baker) | undo | redo
+type Steps = List<Step> where it.size <= 12
+
+fn Step.take_in(self, tab: BrowserTab) {
+  match self {
+    :next_leaves => {}
+    :remove(baker) => if tab.count(css(".docket h2", text: baker.title)) == 1 {
+      remove_shift(tab, baker.title)
+    }
+    :tick(baker) => click_if_there(tab, ".docket[aria-label^='{baker.title}'] li:first-child input")
+    :undo => click_if_there(tab, "[aria-label=Undo]:not(:disabled)")
+    :redo => click_if_there(tab, "[aria-label=Redo]:not(:disabled)")
+  }
+}
+
+fn click_if_there(tab: BrowserTab, selector: Str) {
+  if tab.count(css(selector)) == 1 { tab.click(css(selector)) }
+}
+
+// A list is none if its shift has been removed.
+fn lists(tab: BrowserTab) -> List<List<Text>?> {
+  Baker.all.map(baker => {
+    lines = checklist(tab, baker.title)
+    if tab.count(css(".docket h2", text: baker.title)) == 1 { some(lines) } else { none }
+  })
+}
+
+test "through any use of the page, a checklist stays as it showed when its shift ended" (
+  steps: Steps,
+) {
+  set_time_limit(5m)
+
+  // With an hour each, any of them has time for the deep clean.
+  var kitchen = bakery()
+  for shift in kitchen.shifts.values() {
+    kitchen.set_hours(shift.id, Hours { ..shift.booking.hours, cleanup: 60 })
+  }
+
+  tab = open_kitchen(kitchen, "checklists")
+  midnight = Clock.now() - 9h
+  wait(20s)
+  tab.reload()
+
+  var gone = 0
+  for step in steps {
+    before = lists(tab)
+    if step == :next_leaves and gone < 3 {
+      wait(midnight + 1h * Baker.all[gone].leaves_at - Clock.now())
+      gone += 1
+    }
+
+    step.take_in(tab)
+    after = lists(tab)
+    for at in 0..gone {
+      if before[at] is some(was) and after[at] is some(lines) { expect lines == was }
+    }
+  }
 }
