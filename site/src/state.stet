@@ -38,7 +38,13 @@ pub fn show_day(chosen: Date) {
 
 var history = undo.History<Kitchen>.new(max_steps: 50)
 
-live store = storage.slot("kitchen", sample.around(@today), on.outside_change: @history.clear())
+live store = storage.slot("kitchen", sample.around(@today), on.outside_change: follow_other_tab())
+
+// The other tab may have seen a shift end that this one's timer hasn't yet.
+fn follow_other_tab() {
+  @history.clear()
+  @now = read_clock()
+}
 
 // While a shift is dragged, these are its id and the hours that are being tried.
 var trial: (Int, Hours)? = none
@@ -66,28 +72,35 @@ fn by_name(take unsorted: List<Tenant>) -> List<Tenant> {
   unsorted
 }
 
-// Every change goes through here, so that the past is settled before anything can disturb it.
+// Every change goes through here, so that the past is settled before anything can disturb it. It's
+// settled afterward too, so that what's saved is what's shown.
 pub fn change<E>(make_change: pure fn(edit Kitchen) fails E) fails E {
+  @now = read_clock()
   at = @now
   @trial = none
   (before, is_changed) = @store.change(saved => {
     plan.settle(edit saved, at)
     was = copy saved
     make_change(edit saved)
+    plan.settle(edit saved, at)
     (was, was != saved)
   })
 
   if is_changed { @history.record(before) }
 }
 
-pub fn step_back() {
-  var saved = copy @store.value
-  if @history.undo(edit saved) { @store.set(saved) }
-}
+pub fn step_back() { step_through_history(is_back: true) }
 
-pub fn step_forward() {
-  var saved = copy @store.value
-  if @history.redo(edit saved) { @store.set(saved) }
+pub fn step_forward() { step_through_history(is_back: false) }
+
+fn step_through_history(is_back: Bool) {
+  @now = read_clock()
+  present = copy @current
+  var restored = copy present
+  has_moved = if is_back { @history.undo(edit restored) } else { @history.redo(edit restored) }
+  if not has_moved { return }
+  restored.keep_finished(present)
+  @store.set(restored)
 }
 
 pub fn set_done(chore: Chore, is_done: Bool) {
@@ -107,6 +120,7 @@ fn with_trial(take saved: Kitchen, tried: (Int, Hours)?) -> Kitchen {
 // Hours that the kitchen would refuse are passed over, so a bar stops short of its tenant's other
 // shift.
 pub fn try_hours(id: Int, hours: Hours) {
+  @now = read_clock()
   if with_trial(@current, (id, hours)).shifts.get(id)?.booking.hours == hours {
     @trial = (id, hours)
   }

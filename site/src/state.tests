@@ -33,6 +33,21 @@ test "redoing a change from before a shift ended leaves its checklist alone" {
   expect checklist(tab, "Owl").is_empty() and checklist(tab, "Crumb") == handing_over
 }
 
+test "a deep clean that two finished shifts were each given stays with both" {
+  var kitchen = bakery()
+  kitchen.set_hours(3, Hours { from: 660, to: 780, cleanup: 60 })
+  tab = open_kitchen(kitchen, "week")
+  wait(1h)
+  remove_shift(tab, "Rye")
+  wait(3h)
+  tab.click("Undo")
+  tab.click("Deep cleans")
+  expect tab.texts(css(".cleans .tenant-name")) == ["Rye", "Crumb"]
+  tab.click("Tonight")
+  tab.click(css(".name", text: "Mixer"))
+  expect tab.count(css(".weekly")) == 2
+}
+
 test "a shift ends with the deep cleans that it showed, after a tick was taken back" {
   tab = open_bakery("checklists")
   first_job = "09:24 Mixer Hot wash · 6 min Allergen wash"
@@ -63,10 +78,11 @@ test "a change in the first seconds after a shift ends leaves its checklist alon
   expect checklist(wall, "Owl").is_empty()
 }
 
-table Baker | title: Str | leaves_at: Int {
-  rye       | "Rye"      | 10
-  crumb     | "Crumb"    | 13
-  owl       | "Owl"      | 20
+// They leave by 09:45, so that there's little to wait for.
+table Baker | title: Str | shift: Int | leaves_at: Int {
+  rye       | "Rye"      | 2          | 555
+  crumb     | "Crumb"    | 3          | 570
+  owl       | "Owl"      | 1          | 585
 }
 
 type Step = next_leaves | remove(Baker) | tick(Baker) | undo | redo
@@ -90,21 +106,22 @@ fn click_if_there(tab: BrowserTab, selector: Str) {
 
 // A list is none if its shift has been removed.
 fn lists(tab: BrowserTab) -> List<List<Text>?> {
-  Baker.all.map(baker => {
-    lines = checklist(tab, baker.title)
-    if tab.count(css(".docket h2", text: baker.title)) == 1 { some(lines) } else { none }
+  click_if_there(tab, `nav a[href$="checklists"]:not([aria-current])`)
+  present = tab.texts(css(".docket h2"))
+  Baker.all.map(baker => if present.has(baker.title) {
+    some(tab.texts(css(".docket[aria-label^='{baker.title}'] li")))
+  } else {
+    none
   })
 }
 
 test "through any use of the page, a checklist stays as it showed when its shift ended" (
   steps: Steps,
 ) {
-  set_time_limit(5m)
-
   // With an hour each, any of them has time for the deep clean.
   var kitchen = bakery()
-  for shift in kitchen.shifts.values() {
-    kitchen.set_hours(shift.id, Hours { ..shift.booking.hours, cleanup: 60 })
+  for baker in Baker.all {
+    kitchen.set_hours(baker.shift, Hours { from: 360, to: baker.leaves_at, cleanup: 60 })
   }
 
   tab = open_kitchen(kitchen, "checklists")
@@ -112,11 +129,10 @@ test "through any use of the page, a checklist stays as it showed when its shift
   wait(20s)
   tab.reload()
 
-  var gone = 0
+  var gone = 0, before = lists(tab)
   for step in steps {
-    before = lists(tab)
     if step == :next_leaves and gone < 3 {
-      wait(midnight + 1h * Baker.all[gone].leaves_at - Clock.now())
+      wait(midnight + 1m * Baker.all[gone].leaves_at - Clock.now())
       gone += 1
     }
 
@@ -125,5 +141,7 @@ test "through any use of the page, a checklist stays as it showed when its shift
     for at in 0..gone {
       if before[at] is some(was) and after[at] is some(lines) { expect lines == was }
     }
+
+    before = after
   }
 }

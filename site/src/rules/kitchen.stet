@@ -181,6 +181,23 @@ pub fn Kitchen.finish(edit self, id: Int, finished: Finished?) {
   if edit @shifts.get(id) is some(shift) { shift.finished = finished }
 }
 
+// For a version that Undo or Redo brings back. A shift that has ended since it was put aside keeps
+// the checklist that it has in `present`, unless it's that shift's own booking that changes.
+pub fn Kitchen.keep_finished(edit self, present: Kitchen) {
+  items = @outline.items.map(item => item.id)
+  for id, ended in present.shifts {
+    if edit @shifts.get(id) is some(shift) {
+      if ended.finished is none or shift.finished is not none or shift.booking != ended.booking {
+        continue
+      }
+
+      shift.settled = ended.settled
+      shift.finished = ended.finished
+      shift.keep_only(items)
+    }
+  }
+}
+
 pub fn Kitchen.unused_item_id(self) -> Int { unused_id(@outline.items.map(item => item.id)) }
 
 // Adds an item, or changes the one that has this id.

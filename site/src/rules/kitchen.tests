@@ -78,6 +78,22 @@ test "a new item doesn't take over the marks and ticks of a removed one" {
   }
 }
 
+test "an earlier version takes a finished checklist only for the same booking, and its own items" {
+  var earlier = bakery()
+  same = earlier.book(booking(1, 6, 10), dawn)
+  moved = earlier.book(booking(2, 6, 10), dawn)
+  var present = copy earlier
+  present.put_item(Item { id: 3, parent: 1, kind: :machine, name: "Oven" })
+  present.rebook(moved, booking(2, 6, 11), dawn)
+  for id in [same, moved] {
+    present.finish(id, Finished { checklist: [washed, Tick { ..washed, thing: 3 }], overflow: [] })
+  }
+
+  earlier.keep_finished(present)
+  expect earlier.shifts.get(same)?.finished == Finished { checklist: [washed], overflow: [] }
+  expect earlier.shifts.get(moved)?.finished is none
+}
+
 test "a saved kitchen reads back, unless it has been changed to break a rule" {
   var kitchen = bakery()
   kitchen.book(booking(1, 6, 10), dawn)

@@ -79,12 +79,12 @@ view Accounts() {
 }
 
 // The fields are what the table sorts by. `when` counts minutes, and is none if it's unassigned.
-data Clean { id: Int, thing: Text, minutes: Int, owner: Text, when: Int?, status: Text }
+data Clean { id: Text, thing: Text, minutes: Int, owner: Text, when: Int?, status: Text }
 Clean is fields.Fields
 
 fn row_for(chore: Chore) -> Clean {
   Clean {
-    id: chore.thing.id,
+    id: chore.id(),
     thing: chore.thing.item.name,
     minutes: chore.job.duty.minutes,
     owner: chore.slot?.owner.tenant.name else "",
@@ -110,7 +110,7 @@ view Cleans(chores: List<Chore>) {
     column("when", "When"),
     column("status", "Status"),
   ]
-  live table = data_table.table(chores.map(row_for), row => "{row.id}", @columns)
+  live table = data_table.table(chores.map(row_for), row => row.id, @columns)
 
   <data_table.Table
     table={@table}
@@ -119,12 +119,12 @@ view Cleans(chores: List<Chore>) {
     class="sheet cleans"
   >
     view cell(row, field) {
-      chore = chores.first_where(it => it.thing.id == row.id) else return
+      chore = chores.first_where(it => it.id() == row.id) else return
       match field {
         "thing" => <span class="thing">
           <strong>{row.thing}</strong><small>{chore.job.duty.task}</small>
         </span>
-        "use" => <UseBar thing={row.id}/>
+        "use" => <UseBar thing={chore.thing.id}/>
         "minutes" => "{span(row.minutes)}"
         "owner" => if chore.slot is some(slot) {
           <TenantName tenant={slot.owner.tenant}/>

@@ -31,7 +31,7 @@ pub view Story(thing: Entry) {
         }
       </ol>
     }
-    if @chores.first_where(it => it.job.occasion == :deep) is some(deep) { <Weekly chore={deep}/> }
+    for chore in @chores if chore.job.occasion == :deep key chore.id() { <Weekly chore={chore}/> }
   </div>
 }
 
