@@ -19,6 +19,17 @@ pub data Visit {
 // One job on a finished checklist. `thing` is a position in the outline's entries.
 pub data Line { thing: Size, occasion: Occasion, duty: Duty }
 
+// A finished checklist fits its shift's cleaning time, and has only things that the shift used.
+pub spec fn Visit.is_sound(self, entries: [Entry]) -> Bool {
+  if @finished is some(lines) {
+    lines.sum(line => Int(line.duty.minutes)) <= @hours.cleanup and every line in lines {
+      line.thing < entries.size and @uses.has(entries[line.thing].id)
+    }
+  } else {
+    true
+  }
+}
+
 pub data Job {
   // The thing's position in the outline's entries.
   thing: Size,
@@ -32,12 +43,28 @@ pub data Job {
   is_kept: Bool = false,
 }
 
+// The time that a visit would need if it were given this job, which is none unless it may be.
+pub spec fn Job.minutes_asked_of(self, visit: Size) -> Int {
+  if @candidates.has(visit) { @duty.minutes } else { 0 }
+}
+
 pub fn Visit.uses_on(self, thing: Int, day: Int) -> Bool { @day == day and @uses.has(thing) }
 
 // Whether its finished checklist has this job, or one that stands in for it.
 pub fn Visit.covers(self, thing: Size, occasion: Occasion) -> Bool {
+  // An end-of-day job or an allergen wash stands in for a between-users job, and nothing else
+  // stands in for anything.
+  claim result
+    == (@lists(thing, occasion)
+      or (occasion == :handover and (@lists(thing, :closing) or @lists(thing, :allergen))))
+
   lines = @finished else return false
   lines.any(line => line.thing == thing and does_for(line.occasion, occasion))
+}
+
+spec fn Visit.lists(self, thing: Size, occasion: Occasion) -> Bool {
+  @finished is some(lines)
+    and any line in lines { line.thing == thing and line.occasion == occasion }
 }
 
 fn does_for(listed: Occasion, due: Occasion) -> Bool {
@@ -187,6 +214,26 @@ pub fn job_on_leaving(visits: [Visit], at: Size, entries: [Entry], thing: Size) 
 
 // Returns the jobs on every finished checklist.
 pub fn kept_jobs(visits: [Visit]) -> List<Job> {
+  claim every job in result {
+    job.is_kept
+      and job.cause < visits.size
+      and job.candidates == [job.cause]
+      and visits[job.cause].finished is some(lines)
+      and any line in lines { job == line.job(job.cause) }
+  }
+
+  claim every at in 0..visits.size {
+    if visits[at].finished is some(lines) {
+      result.filter(job => job.cause == at) == lines.map(line => line.job(at))
+    }
+  }
+
+  claim every at in 0..visits.size {
+    if visits[at].finished is some(lines) {
+      result.sum(job => job.minutes_asked_of(at)) == lines.sum(line => Int(line.duty.minutes))
+    }
+  }
+
   var kept = List<Job>()
   for at, visit in visits {
     if visit.finished is some(lines) { kept.append(lines.map(line => line.job(at))) }
@@ -195,7 +242,7 @@ pub fn kept_jobs(visits: [Visit]) -> List<Job> {
   kept
 }
 
-fn Line.job(self, at: Size) -> Job {
+pub fn Line.job(self, at: Size) -> Job {
   Job {
     thing: @thing,
     occasion: @occasion,

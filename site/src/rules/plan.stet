@@ -54,6 +54,8 @@ fn plan_one(kitchen: Kitchen, entries: [Entry], monday: Date, take carried_in: L
 }
 
 fn Stay.visit(self, entries: [Entry]) -> Visit {
+  claim result.is_sound(entries)
+
   booking = @shift.booking
   uses = marks.things_used(booking.marks, entries)
   Visit {
@@ -72,6 +74,11 @@ fn Stay.visit(self, entries: [Entry]) -> Visit {
 // Reads a finished checklist by today's outline. If that has been edited, a job may have lost its
 // duty, be of a thing that the shift doesn't use, or have grown too long, and it's then left out.
 fn lines_of(checklist: [Tick], entries: [Entry], uses: [Int], cleanup: Size) -> List<Line> {
+  claim result.sum(line => Int(line.duty.minutes)) <= cleanup
+  claim every line in result {
+    line.thing < entries.size and uses.has(entries[line.thing].id)
+  }
+
   var lines = List<Line>(), spare: Int = cleanup
   for job in checklist {
     thing = entries.find_where(entry => entry.id == job.thing) else continue

@@ -16,7 +16,28 @@ table urgency(occasion: Occasion) -> Int {
 
 // `carried` is what the tenants owed when the week began.
 pub fn assign(entries: [Entry], visits: [Visit], carried: Ledger) -> Rota {
+  proved require every visit in visits { visit.is_sound(entries) }
   claim result.hours == visits.map(visit => visit.hours)
+
+  // Someone who has gone home has each job that they left with, and no other, whatever the other
+  // shifts are.
+  claim every at in 0..visits.size {
+    if visits[at].finished is some(lines) {
+      is_permutation(
+        result.assignments.filter(it => it.owner == at).map(it => it.job),
+        lines.map(line => line.job(at)),
+      )
+    }
+  }
+
+  // A kept job is never unassigned, and what falls due from them later is never passed on.
+  claim every it in result.assignments {
+    if it.job.is_kept {
+      it.owner == it.job.cause and visits[it.job.cause].finished is not none
+    } else if it.job.occasion != :deep and visits[it.job.cause].finished is not none {
+      it.owner is none
+    }
+  }
 
   // Beside the finished checklists, the rota has exactly once each duty that falls due and that
   // they don't cover, and nothing else.
@@ -43,9 +64,95 @@ pub fn assign(entries: [Entry], visits: [Visit], carried: Ledger) -> Rota {
     }
   }
 
-  var queue = due.all_jobs(entries, visits) + jobs.kept_jobs(visits)
+  queue = queue_of(entries, visits)
+  rota = hand_out(queue, entries, visits, carried)
+  prove every it in rota.assignments { is_well_aimed(it.job, entries, visits) }
+  prove every it in rota.assignments {
+    if it.job.is_kept { it.owner == it.job.cause }
+  }
+
+  prove every at in 0..visits.size {
+    if visits[at].finished is not none {
+      every it in rota.assignments { (it.owner == at) == (it.job.is_kept and it.job.cause == at) }
+    }
+  }
+
+  prove every at in 0..visits.size {
+    if visits[at].finished is not none {
+      rota.assignments.filter(it => it.owner == at)
+        == rota.assignments.filter(it => it.job.is_kept and it.job.cause == at)
+    }
+  }
+
+  prove every at in 0..visits.size {
+    rota.assignments.filter(it => it.job.is_kept and it.job.cause == at).map(it => it.job)
+      == queue.filter(job => job.is_kept and job.cause == at)
+  }
+
+  rota
+}
+
+// Returns the week's jobs in the order that they're given time.
+fn queue_of(entries: [Entry], visits: [Visit]) -> List<Job> {
+  proved require every visit in visits { visit.is_sound(entries) }
+  claim due.is_all_that_is_due(result.filter(job => not job.is_kept), entries, visits)
+  claim every job in result { is_well_aimed(job, entries, visits) }
+  claim every at in 0..visits.size {
+    if visits[at].finished is some(lines) {
+      is_permutation(
+        result.filter(job => job.is_kept and job.cause == at),
+        lines.map(line => line.job(at)),
+      )
+    }
+  }
+
+  claim every at in 0..visits.size {
+    if visits[at].finished is not none {
+      result.sum(job => job.minutes_asked_of(at)) <= visits[at].hours.cleanup
+    }
+  }
+
+  (fresh, kept) = (due.all_jobs(entries, visits), jobs.kept_jobs(visits))
+  prove every job in fresh { not job.is_kept and is_well_aimed(job, entries, visits) }
+  prove every job in kept { is_well_aimed(job, entries, visits) }
+  prove every at in 0..visits.size {
+    if visits[at].finished is not none {
+      every job in fresh { job.minutes_asked_of(at) == 0 }
+    }
+  }
+
+  prove every at in 0..visits.size {
+    if visits[at].finished is not none { fresh.sum(job => job.minutes_asked_of(at)) == 0 }
+  }
+
+  spec due_jobs = fresh
+  var queue = fresh + kept
+  prove queue.filter(job => not job.is_kept) == due_jobs
+  prove every at in 0..visits.size {
+    if visits[at].finished is not none {
+      queue.sum(job => job.minutes_asked_of(at)) <= visits[at].hours.cleanup
+    }
+  }
+
   queue.sort_by(job => turn(job, entries, visits))
-  hand_out(queue, entries, visits, carried)
+  prove is_permutation(queue.filter(job => not job.is_kept), due_jobs)
+  queue
+}
+
+// What holds of each job and its candidates, whatever the rest of the queue is.
+spec fn is_well_aimed(job: Job, entries: [Entry], visits: [Visit]) -> Bool {
+  job.thing < entries.size
+    and job.cause < visits.size
+    and (if job.is_kept { job.candidates == [job.cause] })
+    and every at in job.candidates {
+      at < visits.size
+        and visits[at].uses.has(entries[job.thing].id)
+        and (visits[at].finished is not none) == job.is_kept
+        and (job.occasion == :deep or at == job.cause)
+        and if job.occasion == :closing and not job.is_kept {
+          jobs.last_user(visits, entries[job.thing].id, visits[at].day) == at
+        }
+    }
 }
 
 // Deep cleans with the fewest people to choose from go first, and then the longest, which leaves
@@ -59,6 +166,15 @@ fn turn(job: Job, entries: [Entry], visits: [Visit]) -> (Int, Int, Int, Int) {
 fn hand_out(queue: [Job], entries: [Entry], visits: [Visit], carried: Ledger) -> Rota {
   claim result.hours == visits.map(visit => visit.hours)
   claim result.assignments.map(it => it.job) == queue
+
+  // A job has an owner if one of its candidates has time for all that may be asked of them.
+  claim every at in 0..visits.size {
+    if queue.sum(job => job.minutes_asked_of(at)) <= visits[at].hours.cleanup {
+      every it in result.assignments {
+        if it.job.candidates.has(at) { it.owner is not none }
+      }
+    }
+  }
 
   // The whole week's use is charged first, so that each deep clean goes to whoever would otherwise
   // end the week furthest behind.
