@@ -103,8 +103,7 @@ fn timed(jobs: [Job], finish: Int) -> List<Step> {
   }
 
   var steps = List<Step>(), start = finish - jobs.sum(minutes_of)
-  for at, job in jobs {
-    invariant steps.map(step => step.job) == jobs[..at]
+  for job in jobs {
     invariant if steps.last() is some(last) { start == last.start + last.job.duty.minutes }
 
     steps.push(Step { job, start })

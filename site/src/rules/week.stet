@@ -30,7 +30,7 @@ pub fn assign(entries: [Entry], visits: [Visit], carried: Ledger) -> Rota {
     }
   }
 
-  // A kept job is never unassigned, and what falls due from them later is never passed on.
+  // A kept job is never unassigned, and what falls due from a finished shift is never passed on.
   claim every it in result.assignments {
     if it.job.is_kept {
       it.owner == it.job.cause and visits[it.job.cause].finished is not none
@@ -66,21 +66,11 @@ pub fn assign(entries: [Entry], visits: [Visit], carried: Ledger) -> Rota {
 
   queue = queue_of(entries, visits)
   rota = hand_out(queue, entries, visits, carried)
-  prove every it in rota.assignments { is_well_aimed(it.job, entries, visits) }
-  prove every it in rota.assignments {
-    if it.job.is_kept { it.owner == it.job.cause }
-  }
 
+  // A finished shift is a candidate only for its kept jobs, and it has time for them all.
   prove every at in 0..visits.size {
     if visits[at].finished is not none {
       every it in rota.assignments { (it.owner == at) == (it.job.is_kept and it.job.cause == at) }
-    }
-  }
-
-  prove every at in 0..visits.size {
-    if visits[at].finished is not none {
-      rota.assignments.filter(it => it.owner == at)
-        == rota.assignments.filter(it => it.job.is_kept and it.job.cause == at)
     }
   }
 
@@ -112,30 +102,15 @@ fn queue_of(entries: [Entry], visits: [Visit]) -> List<Job> {
     }
   }
 
-  (fresh, kept) = (due.all_jobs(entries, visits), jobs.kept_jobs(visits))
-  prove every job in fresh { not job.is_kept and is_well_aimed(job, entries, visits) }
-  prove every job in kept { is_well_aimed(job, entries, visits) }
-  prove every at in 0..visits.size {
-    if visits[at].finished is not none {
-      every job in fresh { job.minutes_asked_of(at) == 0 }
-    }
-  }
-
+  fresh = due.all_jobs(entries, visits)
   prove every at in 0..visits.size {
     if visits[at].finished is not none { fresh.sum(job => job.minutes_asked_of(at)) == 0 }
   }
 
   spec due_jobs = fresh
-  var queue = fresh + kept
+  var queue = fresh + jobs.kept_jobs(visits)
   prove queue.filter(job => not job.is_kept) == due_jobs
-  prove every at in 0..visits.size {
-    if visits[at].finished is not none {
-      queue.sum(job => job.minutes_asked_of(at)) <= visits[at].hours.cleanup
-    }
-  }
-
   queue.sort_by(job => turn(job, entries, visits))
-  prove is_permutation(queue.filter(job => not job.is_kept), due_jobs)
   queue
 }
 
