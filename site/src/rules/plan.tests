@@ -5,6 +5,7 @@ import ./hours { Hours }
 import ./kitchen { Booking }
 import ./marks { Mark }
 import ./outline { Item }
+import ./reasons
 import ./sample
 
 fn january(day: Int) -> Date { Date { year: 2027, month: 1, day } }
@@ -174,6 +175,30 @@ test "an edited duty changes how a finished checklist reads, but never overfills
 
     expect jobs_of(kitchen, rye, 16).ends_with(expected)
   }
+}
+
+fn excuses(kitchen: Kitchen) -> List<Text> {
+  plan = for_week(kitchen, march(1))
+  plan.unassigned().map(chore => reasons.why_unassigned(plan, chore))
+}
+
+test "a finished shift's overflow isn't put down to time once its duty is short enough to fit" {
+  var kitchen = bakery_at(20)
+  expect excuses(kitchen) == ["Owl has 4 min of cleaning time left, and it takes 10 min."]
+  floor = copy kitchen.outline.item(6) else panic("it has a floor")
+  quick = Rules { ..floor.rules, closing: :set(Duty { task: "Mop", minutes: 4 }) }
+  kitchen.put_item(Item { ..floor, rules: quick })
+  expect excuses(kitchen) == ["Owl had already left when it fell due."]
+}
+
+test "a deep clean that a correction squeezes out moves to nobody else, and says why" {
+  var kitchen = bakery_at(12)
+  kitchen.set_hours(owl, Hours { from: 1020, to: 1200, cleanup: 60 })
+  kitchen.set_hours(rye, Hours { from: 360, to: 600, cleanup: 20 })
+  settle(edit kitchen, o_clock(12))
+  expect excuses(kitchen) == ["Nobody who can take it has enough cleaning time left."]
+  settle(edit kitchen, o_clock(20))
+  expect excuses(kitchen) == ["Each shift that used it is over, or has begun its cleaning."]
 }
 
 // The version that saved it had already rewritten Crumb's list, when Owl canceled.
