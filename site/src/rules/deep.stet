@@ -1,29 +1,15 @@
 // Weekly deep cleans, and the ledger that shares them out by use.
 import ./jobs { Job, Visit }
 import ./outline { Entry }
+import ./rulebook
 
 // A thing's deep clean falls due in each week that it's used, unless a finished checklist has it
 // already. `visits` are those of one week.
 pub fn deep_clean(visits: [Visit], entries: [Entry], thing: Size) -> Job? {
   require thing < entries.size
-
-  spec id = entries[thing].id
-  claim (result is not none)
-    == (entries[thing].rules.duty(:deep) is not none
-      and visits.any(it => it.uses.has(id))
-      and not visits.any(it => it.covers(thing, :deep)))
+  claim (result is not none) == rulebook.is_deep_clean_due(thing, entries, visits)
   claim if result is some(job) {
-    job.thing == thing and job.occasion == :deep and every at in job.candidates {
-      at < visits.size and visits[at].uses.has(id) and visits[at].finished is none
-    }
-  }
-
-  // Unless a settled shift is keeping it, every open shift that used the thing may be given it.
-  claim if result is some(job) and not visits.any(it => it.settled is some(kept) and kept.has(id)) {
-    every at in 0..visits.size {
-      job.candidates.has(at)
-        == (visits[at].uses.has(id) and visits[at].settled is none and visits[at].finished is none)
-    }
+    job.thing == thing and job.occasion == :deep and rulebook.is_due(job, entries, visits)
   }
 
   entry = entries[thing]

@@ -3,41 +3,7 @@
 import ./deep
 import ./jobs { Job, Visit }
 import ./outline { Entry }
-
-pub spec fn is_all_that_is_due(listed: [Job], entries: [Entry], visits: [Visit]) -> Bool {
-  listed.all(job => is_due(job, entries, visits))
-    and every thing in 0..entries.size { has_each_once(listed, thing, entries, visits) }
-}
-
-spec fn has_each_once(listed: [Job], thing: Size, entries: [Entry], visits: [Visit]) -> Bool {
-  require thing < entries.size
-
-  listed.count(job => is_deep_clean(job, thing))
-      == how_many(deep.deep_clean(visits, entries, thing))
-    and every at in 0..visits.size {
-      listed.count(job => is_on_leaving(job, at, thing))
-        == how_many(jobs.job_on_leaving(visits, at, entries, thing))
-    }
-}
-
-spec fn how_many(job: Job?) -> Int {
-  if job is none { 0 } else { 1 }
-}
-
-spec fn is_on_leaving(job: Job, at: Int, thing: Int) -> Bool {
-  job.occasion != :deep and job.cause == at and job.thing == thing
-}
-
-spec fn is_deep_clean(job: Job, thing: Int) -> Bool { job.occasion == :deep and job.thing == thing }
-
-spec fn is_due(job: Job, entries: [Entry], visits: [Visit]) -> Bool {
-  job.thing < entries.size
-    and if job.occasion == :deep {
-      deep.deep_clean(visits, entries, job.thing) == job
-    } else {
-      job.cause < visits.size and jobs.job_on_leaving(visits, job.cause, entries, job.thing) == job
-    }
-}
+import ./rulebook { has_each_once, is_all_that_is_due, is_due, is_on_leaving }
 
 pub fn all_jobs(entries: [Entry], visits: [Visit]) -> List<Job> {
   claim is_all_that_is_due(result, entries, visits)
@@ -69,7 +35,7 @@ fn jobs_for(thing: Size, entries: [Entry], visits: [Visit]) -> List<Job> {
 
     invariant every earlier in 0..at {
       due.count(job => is_on_leaving(job, earlier, thing))
-        == how_many(jobs.job_on_leaving(visits, earlier, entries, thing))
+        == rulebook.how_many_on_leaving(earlier, thing, entries, visits)
     }
 
     if jobs.job_on_leaving(visits, at, entries, thing) is some(job) { due.push(job) }

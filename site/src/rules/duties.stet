@@ -54,5 +54,15 @@ fn Rule.or_else(self, above: Rule) -> Rule {
 }
 
 pub fn Rules.duty(self, occasion: Occasion) -> Duty? {
+  // Each occasion has the duty that's saved under its own name.
+  spec rule = match occasion {
+    :handover => @handover
+    :allergen => @allergen
+    :closing => @closing
+    :deep => @deep
+  }
+
+  claim if rule is :set(own) { result == own } else { result is none }
+
   if @on(occasion) is :set(duty) { duty } else { none }
 }

@@ -2,6 +2,7 @@
 import ./duties { Duty, Occasion }
 import ./hours { Hours }
 import ./outline { Entry }
+import ./rulebook { is_first_after }
 
 // A shift, with just the facts that the rules need. A visit is known by its position in a list.
 pub data Visit {
@@ -52,19 +53,10 @@ pub fn Visit.uses_on(self, thing: Int, day: Int) -> Bool { @day == day and @uses
 
 // Whether its finished checklist has this job, or one that stands in for it.
 pub fn Visit.covers(self, thing: Size, occasion: Occasion) -> Bool {
-  // An end-of-day job or an allergen wash stands in for a between-users job, and nothing else
-  // stands in for anything.
-  claim result
-    == (@lists(thing, occasion)
-      or (occasion == :handover and (@lists(thing, :closing) or @lists(thing, :allergen))))
+  claim result == rulebook.is_covered(self, thing, occasion)
 
   lines = @finished else return false
   lines.any(line => line.thing == thing and does_for(line.occasion, occasion))
-}
-
-spec fn Visit.lists(self, thing: Size, occasion: Occasion) -> Bool {
-  @finished is some(lines)
-    and any line in lines { line.thing == thing and line.occasion == occasion }
 }
 
 fn does_for(listed: Occasion, due: Occasion) -> Bool {
@@ -79,6 +71,10 @@ pub fn last_user(visits: [Visit], thing: Int, day: Int) -> Size? {
     last < visits.size and visits[last].uses_on(thing, day) and every visit in visits {
       if visit.uses_on(thing, day) { visit.hours.to <= visits[last].hours.to }
     }
+  }
+
+  claim every at in 0..visits.size {
+    if visits[at].day == day { (result == at) == rulebook.is_last_user(at, thing, visits) }
   }
 
   var last: Size? = none
@@ -131,6 +127,10 @@ fn need(visit: Visit, leaver: Int) -> Int {
 pub fn occasion_on_leaving(visits: [Visit], at: Size, thing: Entry) -> Occasion? {
   require at < visits.size
 
+  claim every occasion: Occasion {
+    (result == occasion) == rulebook.calls_for(occasion, at, thing, visits)
+  }
+
   // The end-of-day job falls to the last user, and to nobody else.
   claim (result == :closing) == (last_user(visits, thing.id, visits[at].day) == at)
   claim if result is not none { visits[at].uses.has(thing.id) and result != :deep }
@@ -140,6 +140,13 @@ pub fn occasion_on_leaving(visits: [Visit], at: Size, thing: Entry) -> Occasion?
     any arriving in visits {
       is_first_after(arriving, visits[at], thing.id, visits)
         and arriving.tenant != visits[at].tenant
+    }
+  }
+
+  // Nobody does an allergen wash unless the tenant who comes next is allergen-free.
+  claim if result == :allergen {
+    any arriving in visits {
+      is_first_after(arriving, visits[at], thing.id, visits) and arriving.is_allergen_free
     }
   }
 
@@ -167,38 +174,14 @@ pub fn occasion_on_leaving(visits: [Visit], at: Size, thing: Entry) -> Occasion?
   :handover
 }
 
-spec fn is_first_after(arriving: Visit, leaving: Visit, thing: Int, visits: [Visit]) -> Bool {
-  arriving.day == leaving.day
-    and arriving.uses.has(thing)
-    and arriving.hours.to > leaving.hours.to
-    and every other in visits {
-      if other.day == leaving.day and other.uses.has(thing) and other.hours.to > leaving.hours.to {
-        arriving.hours.from <= other.hours.from
-      }
-    }
-}
-
 // Only the tenant who's leaving may be given this job, and nobody may once they have left.
 pub fn job_on_leaving(visits: [Visit], at: Size, entries: [Entry], thing: Size) -> Job? {
   require at < visits.size and thing < entries.size
   claim if result is some(job) {
-    job.duty == entries[thing].rules.duty(job.occasion)
-      and not visits[at].covers(thing, job.occasion)
-      and if visits[at].finished is none {
-        job.candidates == [at]
-      } else {
-        job.candidates.is_empty()
-      }
+    rulebook.is_on_leaving(job, at, thing) and rulebook.is_due(job, entries, visits)
   }
 
-  claim every occasion: Occasion {
-    if occasion_on_leaving(visits, at, entries[thing]) == occasion {
-      if entries[thing].rules.duty(occasion) is not none
-          and not visits[at].covers(thing, occasion) {
-        result is some(job) and job.occasion == occasion
-      }
-    }
-  }
+  claim Int(result is not none) == rulebook.how_many_on_leaving(at, thing, entries, visits)
 
   occasion = try occasion_on_leaving(visits, at, entries[thing])
   duty = try entries[thing].rules.duty(occasion)

@@ -51,3 +51,9 @@ test "an allergen wash takes the place of a handover, where there's one to do" {
   expect due(visits, rules: Rules { handover: :set(wash) }) == "handover handover -"
   expect due(visits, rules: Rules { allergen: :set(wash), closing: :exempt }) == "allergen - -"
 }
+
+test "only whoever comes next counts for an allergen wash, and of two it's the allergen-free one" {
+  expect due([visit(1, 6, 9), visit(2, 10, 12), visit(9, 13, 15)]) == "handover allergen closing"
+  expect due([visit(1, 6, 9), visit(2, 10, 15), visit(9, 10, 12)]) == "allergen closing handover"
+  expect due([visit(9, 6, 9), visit(9, 10, 12), visit(2, 10, 15)]) == "handover handover closing"
+}

@@ -5,6 +5,7 @@ import ./duties { Occasion }
 import ./jobs { Job, Visit }
 import ./outline { Entry }
 import ./rota { Rota }
+import ./rulebook
 
 // When time is short, the jobs that someone is waiting for go in first.
 table urgency(occasion: Occasion) -> Int {
@@ -41,7 +42,7 @@ pub fn assign(entries: [Entry], visits: [Visit], carried: Ledger) -> Rota {
 
   // Beside the finished checklists, the rota has exactly once each duty that falls due and that
   // they don't cover, and nothing else.
-  claim due.is_all_that_is_due(
+  claim rulebook.is_all_that_is_due(
     result.assignments.map(it => it.job).filter(job => not job.is_kept),
     entries,
     visits,
@@ -85,7 +86,7 @@ pub fn assign(entries: [Entry], visits: [Visit], carried: Ledger) -> Rota {
 // Returns the week's jobs in the order that they're given time.
 fn queue_of(entries: [Entry], visits: [Visit]) -> List<Job> {
   proved require every visit in visits { visit.is_sound(entries) }
-  claim due.is_all_that_is_due(result.filter(job => not job.is_kept), entries, visits)
+  claim rulebook.is_all_that_is_due(result.filter(job => not job.is_kept), entries, visits)
   claim every job in result { is_well_aimed(job, entries, visits) }
   claim every at in 0..visits.size {
     if visits[at].finished is some(lines) {
@@ -125,7 +126,7 @@ spec fn is_well_aimed(job: Job, entries: [Entry], visits: [Visit]) -> Bool {
         and (visits[at].finished is not none) == job.is_kept
         and (job.occasion == :deep or at == job.cause)
         and if job.occasion == :closing and not job.is_kept {
-          jobs.last_user(visits, entries[job.thing].id, visits[at].day) == at
+          rulebook.is_last_user(at, entries[job.thing].id, visits)
         }
     }
 }

@@ -1,0 +1,163 @@
+// What falls due in a week, and who may be given it, in the README's terms. The claims judge the
+// planner by this file, so it never runs, and must never call the planner's own functions.
+import ./duties { Occasion }
+import ./jobs { Job, Visit }
+import ./outline { Entry }
+
+// The last user is the last to leave. Of two who leave together it's the one who came later, and
+// then the one who's later in the list.
+pub spec fn is_last_user(at: Size, thing: Int, visits: [Visit]) -> Bool {
+  require at < visits.size
+
+  last = visits[at]
+  last.uses.has(thing) and every other_at, other in visits {
+    if other.day == last.day and other.uses.has(thing) {
+      other.hours.to <= last.hours.to
+        and if other.hours.to == last.hours.to {
+          other.hours.from < last.hours.from
+            or (other.hours.from == last.hours.from and other_at <= at)
+        }
+    }
+  }
+}
+
+// Of those who want the thing after `leaving` has gone, nobody arrives before `arriving`.
+pub spec fn is_first_after(arriving: Visit, leaving: Visit, thing: Int, visits: [Visit]) -> Bool {
+  arriving.day == leaving.day
+    and arriving.uses.has(thing)
+    and arriving.hours.to > leaving.hours.to
+    and every other in visits {
+      if other.day == leaving.day and other.uses.has(thing) and other.hours.to > leaving.hours.to {
+        arriving.hours.from <= other.hours.from
+      }
+    }
+}
+
+// Whether a visit leaves a thing in need of this kind of cleaning.
+pub spec fn calls_for(occasion: Occasion, at: Size, thing: Entry, visits: [Visit]) -> Bool {
+  require at < visits.size
+
+  leaving = visits[at]
+  is_handed_over = any next in visits {
+    is_first_after(next, leaving, thing.id, visits) and next.tenant != leaving.tenant
+  }
+
+  needs_allergen_wash = thing.rules.duty(:allergen) is not none and any next in visits {
+    is_first_after(next, leaving, thing.id, visits)
+      and next.tenant != leaving.tenant
+      and next.is_allergen_free
+  }
+
+  leaving.uses.has(thing.id) and match occasion {
+    :closing => is_last_user(at, thing.id, visits)
+    :allergen => needs_allergen_wash
+    :handover => is_handed_over and not needs_allergen_wash
+    :deep => false
+  }
+}
+
+pub spec fn has_left_with(visit: Visit, thing: Size, occasion: Occasion) -> Bool {
+  visit.finished is some(lines)
+    and any line in lines { line.thing == thing and line.occasion == occasion }
+}
+
+// An end-of-day job or an allergen wash stands in for a between-users job, and nothing else stands
+// in for anything.
+pub spec fn is_covered(visit: Visit, thing: Size, occasion: Occasion) -> Bool {
+  has_left_with(visit, thing, occasion)
+    or (occasion == :handover
+      and (has_left_with(visit, thing, :closing) or has_left_with(visit, thing, :allergen)))
+}
+
+// Whether a duty falls due as a visit ends, and no finished checklist has it already.
+pub spec fn is_due_on_leaving(
+  occasion: Occasion,
+  at: Size,
+  thing: Size,
+  entries: [Entry],
+  visits: [Visit],
+) -> Bool {
+  require at < visits.size and thing < entries.size
+
+  entries[thing].rules.duty(occasion) is not none
+    and calls_for(occasion, at, entries[thing], visits)
+    and not is_covered(visits[at], thing, occasion)
+}
+
+// A deep clean falls due in each week that its thing is used, unless a finished checklist has it.
+pub spec fn is_deep_clean_due(thing: Size, entries: [Entry], visits: [Visit]) -> Bool {
+  require thing < entries.size
+
+  entries[thing].rules.duty(:deep) is not none
+    and (any visit in visits { visit.uses.has(entries[thing].id) })
+    and every visit in visits { not has_left_with(visit, thing, :deep) }
+}
+
+spec fn is_keeping(visit: Visit, thing: Int) -> Bool {
+  visit.uses.has(thing) and visit.settled is some(kept) and kept.has(thing)
+}
+
+// A deep clean stays with a settled shift that has it. Otherwise any of its users may take it, as
+// long as they aren't settled or over.
+pub spec fn may_deep_clean(visit: Visit, thing: Int, visits: [Visit]) -> Bool {
+  visit.uses.has(thing)
+    and visit.finished is none
+    and if any other in visits { is_keeping(other, thing) } {
+      is_keeping(visit, thing)
+    } else {
+      visit.settled is none
+    }
+}
+
+// A job is due, has its thing's own wording and minutes, and is open to just those who may take it.
+pub spec fn is_due(job: Job, entries: [Entry], visits: [Visit]) -> Bool {
+  job.thing < entries.size
+    and job.cause < visits.size
+    and not job.is_kept
+    and entries[job.thing].rules.duty(job.occasion) == job.duty
+    and visits[job.cause].uses.has(entries[job.thing].id)
+    and if job.occasion == :deep {
+      is_deep_clean_due(job.thing, entries, visits)
+        and (every at in job.candidates { at < visits.size })
+        and every at in 0..visits.size {
+          job.candidates.has(at) == may_deep_clean(visits[at], entries[job.thing].id, visits)
+        }
+    } else {
+      is_due_on_leaving(job.occasion, job.cause, job.thing, entries, visits)
+        and if visits[job.cause].finished is none {
+          job.candidates == [job.cause]
+        } else {
+          job.candidates.is_empty()
+        }
+    }
+}
+
+// The list has each duty that's due exactly once, and nothing else.
+pub spec fn is_all_that_is_due(listed: [Job], entries: [Entry], visits: [Visit]) -> Bool {
+  listed.all(job => is_due(job, entries, visits))
+    and every thing in 0..entries.size { has_each_once(listed, thing, entries, visits) }
+}
+
+pub spec fn has_each_once(listed: [Job], thing: Size, entries: [Entry], visits: [Visit]) -> Bool {
+  require thing < entries.size
+
+  listed.count(job => is_deep_clean(job, thing)) == Int(is_deep_clean_due(thing, entries, visits))
+    and every at in 0..visits.size {
+      listed.count(job => is_on_leaving(job, at, thing))
+        == how_many_on_leaving(at, thing, entries, visits)
+    }
+}
+
+pub spec fn how_many_on_leaving(at: Size, thing: Size, entries: [Entry], visits: [Visit]) -> Int {
+  require at < visits.size and thing < entries.size
+
+  Int(is_due_on_leaving(:handover, at, thing, entries, visits))
+    + Int(is_due_on_leaving(:allergen, at, thing, entries, visits))
+    + Int(is_due_on_leaving(:closing, at, thing, entries, visits))
+}
+
+pub spec fn is_on_leaving(job: Job, at: Int, thing: Int) -> Bool {
+  job.occasion != :deep and job.cause == at and job.thing == thing
+}
+
+spec fn is_deep_clean(job: Job, thing: Int) -> Bool { job.occasion == :deep and job.thing == thing }
