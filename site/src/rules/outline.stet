@@ -62,11 +62,63 @@ pub data Entry {
 pub fn Entry.is_within(self, branch: Int) -> Bool { @path.has(branch) }
 
 // Returns every item in reading order, each followed by what's in it.
-pub fn Outline.entries(self) -> List<Entry> { entries_under(@items, [], Rules {}) }
+pub fn Outline.entries(self) -> List<Entry> {
+  claim is_walk_of(result, @items)
+
+  entries = entries_under(@items, [], Rules {})
+  proof each_is_listed_once(entries, @items)
+  entries
+}
+
+// Each item has one entry, and there are no others. A duty passes down from a room to the
+// smallest part, unless something on the way overrides it.
+pub spec fn is_walk_of(entries: [Entry], items: [Item]) -> Bool {
+  (every item in items { entries.count(entry => entry.id == item.id) == 1 })
+    and every entry in entries {
+      items.has(entry.item)
+        and if entry.item.parent is none {
+          is_under(entry, [], Rules {})
+        } else {
+          any outer in entries {
+            is_under(entry, outer.path, outer.rules) and entry.item.parent == outer.id
+          }
+        }
+    }
+}
+
+spec fn is_under(entry: Entry, path: [Int], above: Rules) -> Bool {
+  entry.id == entry.item.id and entry.path == path + [entry.id] and every occasion: Occasion {
+    entry.rules.on(occasion)
+      == if entry.item.rules.on(occasion) is :inherit {
+        above.on(occasion)
+      } else {
+        entry.item.rules.on(occasion)
+      }
+  }
+}
 
 fn entries_under(items: [Item], path: [Int], above: Rules) -> List<Entry> {
+  proved require is_sound(items)
+  claim every entry in result { is_reached(entry, result, items, path, above) }
+
+  // An item is listed once for each time that its parent is.
+  claim every item in items {
+    times_listed(item.id, result)
+      == Int(item.parent == path.last()) + times_listed(item.parent, result)
+  }
+
   var entries = List<Entry>()
-  for item in items {
+  for at, item in items {
+    invariant every entry in entries { is_reached(entry, entries, items, path, above) }
+    invariant every other in items {
+      times_listed(other.id, entries)
+        == (if other.parent == path.last() {
+          items[..at].count(it => it.id == other.id)
+        } else {
+          0
+        }) + times_listed(other.parent, entries)
+    }
+
     if item.parent != path.last() { continue }
     entry = Entry { id: item.id, item, path: path + [item.id], rules: item.rules.under(above) }
     entries.push(entry)
@@ -74,6 +126,46 @@ fn entries_under(items: [Item], path: [Int], above: Rules) -> List<Entry> {
   }
 
   entries
+}
+
+spec fn is_reached(
+  entry: Entry,
+  entries: [Entry],
+  items: [Item],
+  path: [Int],
+  above: Rules,
+) -> Bool {
+  items.has(entry.item)
+    and ((entry.item.parent == path.last() and is_under(entry, path, above))
+      or any outer in entries {
+        is_under(entry, outer.path, outer.rules) and entry.item.parent == outer.id
+      })
+}
+
+spec fn times_listed(id: Int?, entries: [Entry]) -> Int {
+  if id is some(known) { entries.count(entry => entry.id == known) } else { 0 }
+}
+
+// The rooms are listed once, and so are the things in them, kind by kind.
+proof fn each_is_listed_once(entries: [Entry], items: [Item]) {
+  require is_sound(items)
+  require every item in items {
+    times_listed(item.id, entries) == Int(item.parent is none) + times_listed(item.parent, entries)
+  }
+
+  claim every item in items { times_listed(item.id, entries) == 1 }
+
+  prove every item in items {
+    if item.kind == :room { times_listed(item.id, entries) == 1 }
+  }
+
+  prove every item in items {
+    if item.kind == :station { times_listed(item.id, entries) == 1 }
+  }
+
+  prove every item in items {
+    if item.kind != :part { times_listed(item.id, entries) == 1 }
+  }
 }
 
 pub fn Outline.item(self, id: Int) -> Item? { @items.first_where(item => item.id == id) }
