@@ -5,8 +5,38 @@ import ./outline { Entry }
 // A mark passes down as a duty does, so "the mixer, but not its whisk" takes two.
 pub data Mark is Json { item: Int, is_used: Bool = true }
 
+// The nearest mark on the way down to an item decides, and with no mark it isn't used.
+spec fn is_marked_on(path: [Int], marks: [Mark]) -> Bool {
+  opaque
+
+  any depth in 0..path.size {
+    marks.first_where(mark => mark.item == path[depth]) is some(mark)
+      and mark.is_used
+      and every deeper in depth + 1..path.size { not marks.any(it => it.item == path[deeper]) }
+  }
+}
+
+// Whether this item, or anything in it, is a thing that's marked.
+spec fn holds_marked(item: Int, marks: [Mark], entries: [Entry]) -> Bool {
+  any inner in entries {
+    inner.item.kind.is_thing and inner.path.has(item) and is_marked_on(inner.path, marks)
+  }
+}
+
+pub spec fn is_used_by(marks: [Mark], thing: Entry, entries: [Entry]) -> Bool {
+  thing.item.kind is :surface | :machine | :part
+    and (holds_marked(thing.id, marks, entries)
+      or (thing.item.is_communal
+        and thing.item.parent is some(parent)
+        and holds_marked(parent, marks, entries)))
+}
+
 fn is_marked(path: [Int], marks: [Mark]) -> Bool {
-  for id in reverse path {
+  claim result == is_marked_on(path, marks)
+
+  for depth, id in reverse path {
+    invariant every deeper in depth..path.size { not marks.any(it => it.item == path[deeper]) }
+
     if marks.first_where(mark => mark.item == id) is some(mark) { return mark.is_used }
   }
 
@@ -16,12 +46,16 @@ fn is_marked(path: [Int], marks: [Mark]) -> Bool {
 // Returns the ids of the things that are used. Using a part means using its machine, and a communal
 // thing comes with anything else in its parent.
 pub fn things_used(marks: [Mark], entries: [Entry]) -> List<Int> {
+  claim result == entries.filter(entry => is_used_by(marks, entry, entries)).map(entry => entry.id)
+
   var touched = Set<Int>()
-  for entry in entries {
-    if not entry.item.kind.is_thing or not is_marked(entry.path, marks) { continue }
-    for id in entry.path { touched.add(id) }
+  for at, entry in entries {
+    invariant every id: Int { touched.has(id) == holds_marked(id, marks, entries[..at]) }
+
+    if entry.item.kind.is_thing and is_marked(entry.path, marks) { touched.extend(entry.path) }
   }
 
+  prove every entry in entries { is_used(entry, touched) == is_used_by(marks, entry, entries) }
   entries.filter(entry => is_used(entry, touched)).map(entry => entry.id)
 }
 
