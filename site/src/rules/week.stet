@@ -179,6 +179,21 @@ pub fn shares_of(job: Job, entries: [Entry], visits: [Visit]) -> List<Share> {
 // Returns what the tenants owe once the week is over. A deep clean that nobody was given isn't
 // charged to anyone, so the ledger always adds up to zero.
 pub fn carried_on(entries: [Entry], visits: [Visit], carried: Ledger, rota: Rota) -> Ledger {
+  proved require every it in rota.assignments {
+    if it.owner is some(owner) {
+      owner < visits.size
+        and it.job.thing < entries.size
+        and visits[owner].uses.has(entries[it.job.thing].id)
+    }
+  }
+
+  claim result.total() == carried.total()
+  claim every tenant: Int {
+    if result.has(tenant) {
+      carried.has(tenant) or visits.any(visit => visit.tenant == tenant)
+    }
+  }
+
   var ledger = copy carried
   for it in rota.assignments {
     if it.job.occasion == :deep and it.owner is some(owner) {
