@@ -147,6 +147,11 @@ pub fn Kitchen.cancel(edit self, id: Int) { _ = @shifts.swap_remove(id) }
 
 // Returns the shifts of the week that begins on `monday`, earliest first.
 pub fn Kitchen.week(self, monday: Date) -> List<Shift> {
+  claim is_permutation(
+    result,
+    @shifts.values().filter(shift => shift.booking.day.monday() == monday),
+  )
+
   var found = List<Shift>()
   for _, shift in @shifts {
     if shift.booking.day.monday() == monday { found.push(shift) }

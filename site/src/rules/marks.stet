@@ -23,7 +23,13 @@ spec fn holds_marked(item: Int, marks: [Mark], entries: [Entry]) -> Bool {
   }
 }
 
-pub spec fn is_used_by(marks: [Mark], thing: Entry, entries: [Entry]) -> Bool {
+pub spec fn used_by(marks: [Mark], entries: [Entry]) -> [Int] {
+  opaque
+
+  entries.filter(entry => is_used_by(marks, entry, entries)).map(entry => entry.id)
+}
+
+spec fn is_used_by(marks: [Mark], thing: Entry, entries: [Entry]) -> Bool {
   thing.item.kind is :surface | :machine | :part
     and (holds_marked(thing.id, marks, entries)
       or (thing.item.is_communal
@@ -46,7 +52,7 @@ fn is_marked(path: [Int], marks: [Mark]) -> Bool {
 // Returns the ids of the things that are used. Using a part means using its machine, and a communal
 // thing comes with anything else in its parent.
 pub fn things_used(marks: [Mark], entries: [Entry]) -> List<Int> {
-  claim result == entries.filter(entry => is_used_by(marks, entry, entries)).map(entry => entry.id)
+  claim result == used_by(marks, entries)
 
   var touched = Set<Int>()
   for at, entry in entries {

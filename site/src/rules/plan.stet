@@ -7,32 +7,81 @@ import ./kitchen { Finished, Kitchen, Shift, Tenant, Tick }
 import ./marks
 import ./outline { Entry }
 import ./rota { Rota }
+import ./rulebook
 import ./week
 
 // A shift in a plan. `at` is its position among the plan's visits.
 pub data Stay { key at: Size, shift: Shift, tenant: Tenant }
 
-pub data Plan {
-  monday: Date,
-  entries: List<Entry>,
-  stays: List<Stay>,
-  visits: List<Visit>,
-  rota: Rota,
-  carried_in: Ledger,
-  carried_on: Ledger,
+// Only this file can make a plan, so these claims hold of any that a screen reads.
+pub type Plan {
+  pub readonly monday: Date,
+  pub readonly entries: List<Entry>,
+  pub readonly stays: List<Stay>,
+  pub readonly visits: List<Visit>,
+  pub readonly rota: Rota,
+  pub readonly carried_in: Ledger,
+  pub readonly carried_on: Ledger,
+}
+  claim @visits.size == @stays.size
+  claim every at, stay in @stays { stay.at == at and is_visit_of(stay, @visits[at], @entries) }
+  claim rulebook.allows(@rota, @entries, @visits)
+
+// The rules see a shift just as it was booked.
+spec fn is_visit_of(stay: Stay, visit: Visit, entries: [Entry]) -> Bool {
+  booking = stay.shift.booking
+  visit.tenant == booking.tenant
+    and visit.day == booking.day.day_number()
+    and visit.hours == booking.hours
+    and visit.uses == marks.used_by(booking.marks, entries)
+    and visit.is_allergen_free == stay.tenant.is_allergen_free
+    and visit.settled == stay.shift.settled
+    and (visit.finished is none) == (stay.shift.finished is none)
+    and if visit.finished is some(lines) and stay.shift.finished is some(finished) {
+      lines == as_read(finished.checklist, entries, visit.uses, booking.hours.cleanup)
+    }
 }
 
 // What's owed at the start of a week depends on all the weeks before, so those are planned too.
 pub fn for_week(kitchen: Kitchen, monday: Date) -> Plan {
+  claim result.monday == monday and outline.is_walk_of(result.entries, kitchen.outline.items)
+  claim result.has_week_of(kitchen)
+
+  // What the tenants owe each other adds up to zero, at both ends of the week.
+  claim kitchen.tenants.keys().sum(tenant => result.carried_in.owed_by(tenant)) == 0
+  claim kitchen.tenants.keys().sum(tenant => result.carried_on.owed_by(tenant)) == 0
+
   entries = kitchen.outline.entries()
   var ledger = Ledger()
   for earlier in booked_weeks(kitchen) {
+    invariant is_balanced(ledger, kitchen)
+
     if earlier < monday {
       ledger = plan_one(kitchen, entries, earlier, ledger).carried_on
     }
   }
 
-  plan_one(kitchen, entries, monday, ledger)
+  plan = plan_one(kitchen, entries, monday, ledger)
+  proof deep.adds_up(plan.carried_in, kitchen.tenants.keys())
+  proof deep.adds_up(plan.carried_on, kitchen.tenants.keys())
+  plan
+}
+
+// It has each of the week's shifts once, with that shift's tenant, and no other shift.
+spec fn Plan.has_week_of(self, kitchen: Kitchen) -> Bool {
+  is_permutation(
+    @stays.map(stay => stay.shift),
+    kitchen.shifts.values().filter(shift => shift.booking.day.monday() == @monday),
+  )
+    and every stay in @stays {
+      kitchen.tenants.get(stay.shift.booking.tenant) == stay.tenant
+    }
+}
+
+spec fn is_balanced(ledger: Ledger, kitchen: Kitchen) -> Bool {
+  ledger.total() == 0 and every tenant: Int {
+    if ledger.has(tenant) { kitchen.tenants.has(tenant) }
+  }
 }
 
 // Returns the Monday of each week that has a shift, earliest first.
@@ -42,6 +91,10 @@ pub fn booked_weeks(kitchen: Kitchen) -> List<Date> {
 }
 
 fn plan_one(kitchen: Kitchen, entries: [Entry], monday: Date, take carried_in: Ledger) -> Plan {
+  claim result.monday == monday and result.entries == entries and result.has_week_of(kitchen)
+  claim identical(result.carried_in, carried_in)
+  claim if is_balanced(carried_in, kitchen) { is_balanced(result.carried_on, kitchen) }
+
   var stays = List<Stay>()
   for at, shift in kitchen.week(monday) {
     stays.push(Stay { at, shift, tenant: kitchen.tenant(shift.booking.tenant) })
@@ -54,7 +107,7 @@ fn plan_one(kitchen: Kitchen, entries: [Entry], monday: Date, take carried_in: L
 }
 
 fn Stay.visit(self, entries: [Entry]) -> Visit {
-  claim result.is_sound(entries)
+  claim result.is_sound(entries) and is_visit_of(self, result, entries)
 
   booking = @shift.booking
   uses = marks.things_used(booking.marks, entries)
@@ -74,13 +127,17 @@ fn Stay.visit(self, entries: [Entry]) -> Visit {
 // Reads a finished checklist by today's outline. If that has been edited, a job may have lost its
 // duty, be of a thing that the shift doesn't use, or have grown too long, and it's then left out.
 fn lines_of(checklist: [Tick], entries: [Entry], uses: [Int], cleanup: Size) -> List<Line> {
+  claim result == as_read(checklist, entries, uses, cleanup)
   claim result.sum(line => Int(line.duty.minutes)) <= cleanup
   claim every line in result {
     line.thing < entries.size and uses.has(entries[line.thing].id)
   }
 
   var lines = List<Line>(), spare: Int = cleanup
-  for job in checklist {
+  for at, job in checklist {
+    invariant lines == as_read(checklist[..at], entries, uses, cleanup)
+    invariant spare >= 0 and spare + lines.sum(line => Int(line.duty.minutes)) == cleanup
+
     thing = entries.find_where(entry => entry.id == job.thing) else continue
     duty = entries[thing].rules.duty(job.occasion) else continue
     if not uses.has(job.thing) or duty.minutes > spare { continue }
@@ -89,6 +146,47 @@ fn lines_of(checklist: [Tick], entries: [Entry], uses: [Int], cleanup: Size) -> 
   }
 
   lines
+}
+
+// Each job in turn stays if it still exists, and fits beside those that have stayed before it.
+spec fn as_read(checklist: [Tick], entries: [Entry], uses: [Int], cleanup: Int) -> [Line] {
+  job = checklist.last() else return []
+  earlier = as_read(checklist[..checklist.size - 1], entries, uses, cleanup)
+  line = line_for(job, entries, uses) else return earlier
+  if earlier.sum(it => Int(it.duty.minutes)) + line.duty.minutes <= cleanup {
+    earlier + [line]
+  } else {
+    earlier
+  }
+}
+
+// A finished checklist loses nothing while all its jobs exist and fit.
+pub proof fn no_job_is_dropped(
+  checklist: [Tick],
+  lines: [Line],
+  entries: [Entry],
+  uses: [Int],
+  cleanup: Int,
+) {
+  require lines.size == checklist.size
+  require every i, job in checklist { line_for(job, entries, uses) == lines[i] }
+  require lines.sum(line => Int(line.duty.minutes)) <= cleanup
+  claim as_read(checklist, entries, uses, cleanup) == lines
+
+  last = checklist.size - 1
+  if last >= 0 {
+    no_job_is_dropped(checklist[..last], lines[..last], entries, uses, cleanup)
+  }
+}
+
+spec fn line_for(job: Tick, entries: [Entry], uses: [Int]) -> Line? {
+  if not uses.has(job.thing) { return none }
+  thing = try entries.find_where(entry => entry.id == job.thing)
+  Line {
+    thing: try Size.of(thing),
+    occasion: job.occasion,
+    duty: try entries[thing].rules.duty(job.occasion),
+  }
 }
 
 // Fixes the checklist of each shift that's over, and the deep cleans of each whose cleaning has

@@ -3,6 +3,63 @@
 import ./duties { Occasion }
 import ./jobs { Job, Visit }
 import ./outline { Entry }
+import ./rota { Assignment, Rota }
+
+// All that a week's rota has to be, beside the claims on Rota itself.
+pub spec fn allows(rota: Rota, entries: [Entry], visits: [Visit]) -> Bool {
+  rota.hours == visits.map(visit => visit.hours)
+    and (every it in rota.assignments { is_fair(it, entries, visits) })
+    and keeps_finished_lists(rota, visits)
+    and is_all_that_is_due(
+      rota.assignments.map(it => it.job).filter(job => not job.is_kept),
+      entries,
+      visits,
+    )
+}
+
+// Someone who has gone home has each job that they left with, and no other, whatever the other
+// shifts are.
+spec fn keeps_finished_lists(rota: Rota, visits: [Visit]) -> Bool {
+  every at in 0..visits.size {
+    if visits[at].finished is some(lines) {
+      is_permutation(
+        rota.assignments.filter(it => it.owner == at).map(it => it.job),
+        lines.map(line => Job {
+          thing: line.thing,
+          occasion: line.occasion,
+          duty: line.duty,
+          cause: at,
+          candidates: [at],
+          is_kept: true,
+        }),
+      )
+    }
+  }
+}
+
+// The harms that one assignment must never do.
+spec fn is_fair(it: Assignment, entries: [Entry], visits: [Visit]) -> Bool {
+  job = it.job
+  if job.thing >= entries.size or job.cause >= visits.size { return false }
+  thing = entries[job.thing].id
+
+  // A kept job is never unassigned, and what falls due from a finished shift is never passed on.
+  has_left = visits[job.cause].finished is not none
+  if job.is_kept and not (has_left and it.owner == job.cause) { return false }
+  if not job.is_kept and job.occasion != :deep and has_left { return it.owner is none }
+
+  // Nobody is given a thing that they didn't use in that shift.
+  owner = it.owner else return true
+  if owner >= visits.size or not visits[owner].uses.has(thing) { return false }
+
+  // Nobody uses a thing later in the day than the owner of its end-of-day job, unless that owner
+  // has left with it.
+  job.occasion != :closing or job.is_kept or every visit in visits {
+    if visit.day == visits[owner].day and visit.uses.has(thing) {
+      visit.hours.to <= visits[owner].hours.to
+    }
+  }
+}
 
 // The last user is the last to leave. Of two who leave together it's the one who came later, and
 // then the one who's later in the list.

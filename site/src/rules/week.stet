@@ -18,52 +18,7 @@ table urgency(occasion: Occasion) -> Int {
 // `carried` is what the tenants owed when the week began.
 pub fn assign(entries: [Entry], visits: [Visit], carried: Ledger) -> Rota {
   proved require every visit in visits { visit.is_sound(entries) }
-  claim result.hours == visits.map(visit => visit.hours)
-
-  // Someone who has gone home has each job that they left with, and no other, whatever the other
-  // shifts are.
-  claim every at in 0..visits.size {
-    if visits[at].finished is some(lines) {
-      is_permutation(
-        result.assignments.filter(it => it.owner == at).map(it => it.job),
-        lines.map(line => line.job(at)),
-      )
-    }
-  }
-
-  // A kept job is never unassigned, and what falls due from a finished shift is never passed on.
-  claim every it in result.assignments {
-    if it.job.is_kept {
-      it.owner == it.job.cause and visits[it.job.cause].finished is not none
-    } else if it.job.occasion != :deep and visits[it.job.cause].finished is not none {
-      it.owner is none
-    }
-  }
-
-  // Beside the finished checklists, the rota has exactly once each duty that falls due and that
-  // they don't cover, and nothing else.
-  claim rulebook.is_all_that_is_due(
-    result.assignments.map(it => it.job).filter(job => not job.is_kept),
-    entries,
-    visits,
-  )
-
-  // Nobody is given a thing that they didn't use in that shift.
-  claim every it in result.assignments {
-    if it.owner is some(owner) { visits[owner].uses.has(entries[it.job.thing].id) }
-  }
-
-  // Nobody uses a thing later in the day than the owner of its end-of-day job, unless that owner
-  // has left with it.
-  claim every it in result.assignments {
-    if it.job.occasion == :closing and not it.job.is_kept and it.owner is some(owner) {
-      every visit in visits {
-        if visit.day == visits[owner].day and visit.uses.has(entries[it.job.thing].id) {
-          visit.hours.to <= visits[owner].hours.to
-        }
-      }
-    }
-  }
+  claim rulebook.allows(result, entries, visits)
 
   queue = queue_of(entries, visits)
   rota = hand_out(queue, entries, visits, carried)
@@ -179,14 +134,7 @@ pub fn shares_of(job: Job, entries: [Entry], visits: [Visit]) -> List<Share> {
 // Returns what the tenants owe once the week is over. A deep clean that nobody was given isn't
 // charged to anyone, so the ledger always adds up to zero.
 pub fn carried_on(entries: [Entry], visits: [Visit], carried: Ledger, rota: Rota) -> Ledger {
-  proved require every it in rota.assignments {
-    if it.owner is some(owner) {
-      owner < visits.size
-        and it.job.thing < entries.size
-        and visits[owner].uses.has(entries[it.job.thing].id)
-    }
-  }
-
+  proved require rulebook.allows(rota, entries, visits)
   claim result.total() == carried.total()
   claim every tenant: Int {
     if result.has(tenant) {
