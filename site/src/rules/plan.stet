@@ -6,7 +6,7 @@ import ./jobs { Job, Line, Visit }
 import ./kitchen { Finished, Kitchen, Shift, Tenant, Tick }
 import ./marks
 import ./outline { Entry }
-import ./rota { Rota }
+import ./rota { Assignment, Rota }
 import ./rulebook
 import ./week
 
@@ -256,12 +256,59 @@ fn Plan.chore(self, job: Job, slot: Slot?) -> Chore {
   Chore { job, thing: @entries[job.thing], cause: @stays[job.cause], slot }
 }
 
+// A chore names its job's own thing, and the shift that made it fall due.
+pub spec fn Plan.describes(self, chore: Chore) -> Bool {
+  @entries.get(chore.job.thing) == chore.thing and @stays.get(chore.job.cause) == chore.cause
+}
+
+pub spec fn Chore.assignment(self) -> Assignment {
+  Assignment { job: @job, owner: @slot?.owner.at }
+}
+
+// A chore is timed within the minutes that its owner keeps for cleaning, at the end of their hours.
+spec fn Chore.is_in_hours(self) -> Bool {
+  slot = @slot else return true
+  booked = slot.owner.shift.booking.hours
+  booked.from <= booked.to - booked.cleanup <= slot.start
+    and slot.start + @job.duty.minutes <= booked.to
+}
+
 pub fn Plan.checklist(self, stay: Stay) -> List<Chore> {
-  @rota.checklist(stay.at)
-    .map(step => @chore(step.job, Slot { owner: copy stay, start: step.start }))
+  // It has each job that the rota gives this shift, once, and no others.
+  claim is_permutation(
+    result.map(chore => chore.assignment()),
+    @rota.assignments.filter(it => it.owner == stay.at),
+  )
+  claim every chore in result { @describes(chore) and chore.slot?.owner == stay }
+
+  // They run one after another, within the hours that were booked.
+  claim if @stays.get(stay.at) == stay {
+    every chore in result { chore.is_in_hours() }
+  }
+
+  claim every i in 1..result.size {
+    result[i - 1].slot is some(slot)
+      and result[i].slot?.start == slot.start + result[i - 1].job.duty.minutes
+  }
+
+  steps = @rota.checklist(stay.at)
+  chores = steps.map(step => @chore(step.job, Slot { owner: copy stay, start: step.start }))
+  spec owned = @rota.assignments.filter(it => it.owner == stay.at)
+  proof permutation_map(steps.map(step => step.job), owned.map(it => it.job), job => Assignment {
+    job,
+    owner: stay.at,
+  })
+
+  prove chores.map(chore => chore.assignment())
+    == steps.map(step => step.job).map(job => Assignment { job, owner: stay.at })
+  prove owned == owned.map(it => it.job).map(job => Assignment { job, owner: stay.at })
+  chores
 }
 
 pub fn Plan.unassigned(self) -> List<Chore> {
+  claim result.map(chore => chore.assignment()) == @rota.assignments.filter(it => it.owner is none)
+  claim every chore in result { @describes(chore) and chore.slot is none }
+
   @rota.assignments.filter(it => it.owner is none).map(it => @chore(it.job, none))
 }
 
@@ -276,10 +323,29 @@ pub fn Plan.is_late(self, chore: Chore) -> Bool {
 
 // Returns every job of the week.
 pub fn Plan.chores(self) -> List<Chore> {
-  @stays.flat_map(stay => @checklist(stay)) + @unassigned()
+  claim is_permutation(result.map(chore => chore.assignment()), @rota.assignments)
+  claim every chore in result {
+    @describes(chore)
+      and chore.is_in_hours()
+      and if chore.slot is some(slot) { @stays.get(slot.owner.at) == slot.owner }
+  }
+
+  var chores = List<Chore>()
+  for at, stay in @stays {
+    invariant is_permutation(
+      chores.map(chore => chore.assignment()),
+      @rota.assignments.filter(it => it.owner is some(owner) and owner < at),
+    )
+
+    chores.append(@checklist(stay))
+  }
+
+  chores + @unassigned()
 }
 
 pub fn Plan.stays_on(self, day: Date) -> List<Stay> {
+  claim every stay in @stays { result.has(stay) == (stay.shift.booking.day == day) }
+
   @stays.filter(stay => stay.shift.booking.day == day)
 }
 
