@@ -281,6 +281,9 @@ pub fn Plan.checklist(self, stay: Stay) -> List<Chore> {
   )
   claim every chore in result { @describes(chore) and chore.slot?.owner == stay }
 
+  claim @rota.spare[stay.at] + result.sum(chore => Int(chore.job.duty.minutes))
+    == @rota.hours[stay.at].cleanup
+
   // They run one after another, within the hours that were booked.
   claim if @stays.get(stay.at) == stay {
     every chore in result { chore.is_in_hours() }
@@ -309,16 +312,39 @@ pub fn Plan.unassigned(self) -> List<Chore> {
   claim result.map(chore => chore.assignment()) == @rota.assignments.filter(it => it.owner is none)
   claim every chore in result { @describes(chore) and chore.slot is none }
 
+  // A job from a shift that isn't over is only unassigned if that shift has too little time left.
+  claim every chore in result {
+    if chore.job.occasion != :deep and chore.cause.shift.finished is none {
+      @rota.spare.get(chore.cause.at) is some(spare) and spare < chore.job.duty.minutes
+    }
+  }
+
+  prove every it in @rota.assignments {
+    if not it.job.is_kept { rulebook.is_due(it.job, @entries, @visits) }
+  }
+
   @rota.assignments.filter(it => it.owner is none).map(it => @chore(it.job, none))
 }
 
 // Whether a shift's own job is unassigned because its tenant had left. One that was already due as
 // they left, and still doesn't fit, is overflow.
 pub fn Plan.is_late(self, chore: Chore) -> Bool {
+  claim result == @came_late(chore)
+
   if chore.slot is not none or chore.job.occasion == :deep { return false }
   finished = chore.cause.shift.finished else return false
   was_due = finished.overflow.has(chore.tick()) or finished.checklist.has(chore.tick())
   not was_due or chore.job.duty.minutes <= @rota.spare[chore.cause.at]
+}
+
+pub spec fn Plan.came_late(self, chore: Chore) -> Bool {
+  job = Tick { thing: chore.thing.id, occasion: chore.job.occasion }
+  chore.slot is none
+    and chore.job.occasion != :deep
+    and chore.cause.shift.finished is some(finished)
+    and not ((finished.overflow.has(job) or finished.checklist.has(job))
+      and @rota.spare.get(chore.cause.at) is some(spare)
+      and chore.job.duty.minutes > spare)
 }
 
 // Returns every job of the week.

@@ -19,25 +19,97 @@ pub data Report {
   clashes: List<Clash>,
 }
 
+pub spec fn Report.chores(self) -> [Chore] {
+  @overflows.flat_map(it => it.chores) + @late.flat_map(it => it.chores) + @deep_cleans
+}
+
 pub fn Report.of(week: Plan) -> Report {
+  // Each unassigned job is reported exactly once, and nothing else is.
+  claim is_permutation(result.chores(), week.unassigned())
+
+  // A shift's own job is under that shift. It's only put down to time if it really doesn't fit, and
+  // to the tenant's having left if they really have.
+  claim every it in result.overflows { is_overflow(it, week) }
+  claim every it in result.late { is_after_leaving(it) }
+  claim every chore in result.deep_cleans { chore.job.occasion == :deep }
+
   unassigned = week.unassigned()
-  Report {
-    overflows: week.stays.filter_map(stay => overflow(week, stay, unassigned)),
-    late: week.stays.filter_map(stay => late(week, stay, unassigned)),
+  prove every chore in unassigned {
+    chore.cause.at < week.stays.size and week.stays[chore.cause.at] == chore.cause
+  }
+
+  var overflows = List<Overflow>(), late_jobs = List<Late>()
+  for at, stay in week.stays {
+    invariant every it in overflows { is_overflow(it, week) }
+    invariant every it in late_jobs { is_after_leaving(it) }
+    invariant is_permutation(
+      overflows.flat_map(it => it.chores),
+      unassigned.filter(
+        chore => chore.cause.at < at and chore.job.occasion != :deep and not week.came_late(chore)
+      ),
+    )
+    invariant is_permutation(
+      late_jobs.flat_map(it => it.chores),
+      unassigned.filter(chore => chore.cause.at < at and week.came_late(chore)),
+    )
+
+    if overflow(week, stay, unassigned) is some(it) { overflows.push(it) }
+    if late(week, stay, unassigned) is some(it) { late_jobs.push(it) }
+  }
+
+  report = Report {
+    overflows,
+    late: late_jobs,
     deep_cleans: unassigned.filter(chore => chore.job.occasion == :deep),
     clashes: week.stays.flat_map(
       first => week.stays.filter_map(second => clash(week, first, second))
     ),
   }
+
+  prove is_permutation(report.chores(), unassigned)
+  report
+}
+
+spec fn is_overflow(it: Overflow, week: Plan) -> Bool {
+  spare = week.rota.spare.get(it.stay.at) else return false
+  it.needed
+      == it.stay.shift.booking.hours.cleanup
+        - spare
+        + it.chores.sum(chore => Int(chore.job.duty.minutes))
+    and every chore in it.chores {
+      chore.cause == it.stay and chore.job.occasion != :deep and chore.job.duty.minutes > spare
+    }
+}
+
+spec fn is_after_leaving(it: Late) -> Bool {
+  it.stay.shift.finished is not none
+    and every chore in it.chores { chore.cause == it.stay and chore.job.occasion != :deep }
 }
 
 pub fn Report.unassigned_count(self) -> Int {
+  claim result == @chores().size
+
+  proof size_by_pieces(@overflows, it => it.chores)
+  proof size_by_pieces(@late, it => it.chores)
   @overflows.sum(it => Int(it.chores.size))
     + @late.sum(it => Int(it.chores.size))
     + @deep_cleans.size
 }
 
+proof fn size_by_pieces<T: Exact>(notes: [T], chores_of: fn(T) -> [Chore]) {
+  claim notes.flat_map(chores_of).size == notes.sum(it => Int(chores_of(it).size))
+
+  if notes.size > 0 { size_by_pieces(notes[..notes.size - 1], chores_of) }
+}
+
 fn overflow(week: Plan, stay: Stay, unassigned: [Chore]) -> Overflow? {
+  proved require week.stays.get(stay.at) == stay
+  proved require unassigned == week.unassigned()
+  spec own = unassigned.filter(
+    chore => chore.cause.at == stay.at and chore.job.occasion != :deep and not week.came_late(chore)
+  )
+  claim if result is some(it) { it.chores == own and is_overflow(it, week) } else { own.is_empty() }
+
   chores = unassigned.filter(
     chore => chore.cause.at == stay.at and chore.job.occasion != :deep and not week.is_late(chore)
   )
@@ -46,6 +118,13 @@ fn overflow(week: Plan, stay: Stay, unassigned: [Chore]) -> Overflow? {
 }
 
 fn late(week: Plan, stay: Stay, unassigned: [Chore]) -> Late? {
+  proved require every chore in unassigned {
+    if chore.cause.at == stay.at { chore.cause == stay }
+  }
+
+  spec own = unassigned.filter(chore => chore.cause.at == stay.at and week.came_late(chore))
+  claim if result is some(it) { it.chores == own and is_after_leaving(it) } else { own.is_empty() }
+
   chores = unassigned.filter(chore => chore.cause.at == stay.at and week.is_late(chore))
   if chores.is_empty() { none } else { Late { stay, chores } }
 }

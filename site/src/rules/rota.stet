@@ -68,6 +68,8 @@ pub fn Rota.checklist(self, visit: Size) -> List<Step> {
     @assignments.filter(it => it.owner == visit).map(it => it.job),
   )
 
+  claim @spare[visit] + result.sum(step => Int(step.job.duty.minutes)) == @hours[visit].cleanup
+
   // Nobody works outside their hours, or does two things at once.
   claim every step in result {
     @hours[visit].from <= @hours[visit].to - @hours[visit].cleanup <= step.start
