@@ -55,11 +55,30 @@ pub type Kitchen {
   claim every i, a in @shifts {
     every j, b in @shifts { i == j or are_apart(a.booking, b.booking) }
   }
+  // No change, even one that's added later, touches a finished checklist unless it changes that
+  // shift's own booking. The two that are left out have claims of their own.
+  claim every pub method except [finish, remove_branch] {
+    every id, was in old @shifts {
+      if was.finished is not none
+          and @shifts.get(id) is some(shift)
+          and shift.booking == was.booking {
+        shift.finished == was.finished
+      }
+    }
+  }
+  // A checklist is read by the outline, which a change to a shift or a tenant leaves alone.
+  claim every pub method except [put_item, move_item, remove_branch] {
+    identical(@outline, old @outline)
+  }
 
 pub Kitchen is Json
 
 fn are_apart(a: Booking, b: Booking) -> Bool {
   a.tenant != b.tenant or a.day != b.day or a.hours.to <= b.hours.from or b.hours.to <= a.hours.from
+}
+
+spec fn Kitchen.has_other_shifts_of(self, was: Kitchen, changed: Int) -> Bool {
+  every id: Int { id == changed or @shifts.get(id) == was.shifts.get(id) }
 }
 
 pub fn Kitchen.new() -> Kitchen {
@@ -85,6 +104,8 @@ pub fn Kitchen.blank_tenant(self) -> Tenant {
 
 // Adds a tenant, or changes the one who has this id.
 pub fn Kitchen.put_tenant(edit self, tenant: Tenant) {
+  claim identical(@shifts, old @shifts)
+
   name = tidy_name(tenant.name)
   key = unicode.name_key(name)
   if @tenants.any((id, other) => id != tenant.id and unicode.name_key(other.name) == key) {
@@ -95,12 +116,19 @@ pub fn Kitchen.put_tenant(edit self, tenant: Tenant) {
 }
 
 pub fn Kitchen.remove_tenant(edit self, id: Int) {
+  claim every shift_id, was in old @shifts {
+    if was.booking.tenant == id { not @shifts.has(shift_id) } else { @shifts.get(shift_id) == was }
+  }
+
   @shifts.retain((_, shift) => shift.booking.tenant != id)
   _ = @tenants.swap_remove(id)
 }
 
 // Adds a shift, and returns its id.
 pub fn Kitchen.book(edit self, booking: Booking, now: Now) -> ignorable Int {
+  claim every id, was in old @shifts { @shifts.get(id) == was }
+  claim if succeeds { @shifts.get(result)?.booking == booking }
+
   id = unused_id(@shifts.keys())
   @put_shift(fresh_shift(id, booking, now))
   id
@@ -108,12 +136,18 @@ pub fn Kitchen.book(edit self, booking: Booking, now: Now) -> ignorable Int {
 
 // A shift that goes to another tenant or another day starts over, with nothing done.
 pub fn Kitchen.rebook(edit self, id: Int, booking: Booking, now: Now) {
+  claim @has_other_shifts_of(old self, id)
+  claim if succeeds { @shifts.get(id)?.booking == booking }
+
   shift = @shifts.get(id) else fail Refusal.gone
   is_same_stay = booking.tenant == shift.booking.tenant and booking.day == shift.booking.day
   @put_shift(if is_same_stay { shift.corrected(booking) } else { fresh_shift(id, booking, now) })
 }
 
 pub fn Kitchen.set_hours(edit self, id: Int, hours: Hours) {
+  claim @has_other_shifts_of(old self, id)
+  claim if succeeds { @shifts.get(id)?.booking.hours == hours }
+
   shift = @shifts.get(id) else fail Refusal.gone
   @put_shift(shift.corrected(Booking { ..shift.booking, hours }))
 }
@@ -130,6 +164,13 @@ fn fresh_shift(id: Int, booking: Booking, now: Now) -> Shift {
 
 fn Kitchen.put_shift(edit self, shift: Shift) {
   claim if fails { identical(self, old self) } else { @shifts.get(shift.id) == shift }
+  claim @has_other_shifts_of(old self, shift.id) and identical(@outline, old @outline)
+
+  // A shift is only refused if its tenant has gone, or is already in at that time.
+  claim succeeds
+    == (old @tenants.has(shift.booking.tenant) and every id, other in old @shifts {
+      id == shift.id or are_apart(other.booking, shift.booking)
+    })
 
   booking = shift.booking
   if not @tenants.has(booking.tenant) { fail Refusal.gone }
@@ -143,7 +184,11 @@ fn Kitchen.put_shift(edit self, shift: Shift) {
   @shifts[shift.id] = shift
 }
 
-pub fn Kitchen.cancel(edit self, id: Int) { _ = @shifts.swap_remove(id) }
+pub fn Kitchen.cancel(edit self, id: Int) {
+  claim @has_other_shifts_of(old self, id) and not @shifts.has(id)
+
+  _ = @shifts.swap_remove(id)
+}
 
 // Returns the shifts of the week that begins on `monday`, earliest first.
 pub fn Kitchen.week(self, monday: Date) -> List<Shift> {
@@ -163,6 +208,8 @@ pub fn Kitchen.week(self, monday: Date) -> List<Shift> {
 // Books one week's shifts again in another week, and passes over any whose tenant is already in
 // then.
 pub fn Kitchen.repeat_week(edit self, source: Date, target: Date, now: Now) {
+  claim every id, was in old @shifts { @shifts.get(id) == was }
+
   for shift in @week(source) {
     day = target.plus_days(shift.booking.day.weekday() - 1) else continue
     _ = @book(Booking { ..shift.booking, day }, now) catch _ { continue }
@@ -170,6 +217,11 @@ pub fn Kitchen.repeat_week(edit self, source: Date, target: Date, now: Now) {
 }
 
 pub fn Kitchen.set_done(edit self, id: Int, tick: Tick, is_done: Bool) {
+  claim @has_other_shifts_of(old self, id)
+  claim if (old @shifts).get(id) is some(was) {
+    @shifts.get(id) is some(shift) and shift == Shift { ..was, done: shift.done }
+  }
+
   var shift = copy @shifts.get(id) else fail Refusal.gone
   shift.done.retain(other => other != tick)
   if is_done { shift.done.push(tick) }
@@ -179,18 +231,38 @@ pub fn Kitchen.set_done(edit self, id: Int, tick: Tick, is_done: Bool) {
 pub fn Shift.has_begun(self, now: Now) -> Bool { @booking.is_over(now) or not @done.is_empty() }
 
 pub fn Kitchen.settle(edit self, id: Int, deep_cleans: List<Int>?) {
+  claim @has_other_shifts_of(old self, id) and identical(@tenants, old @tenants)
+  claim @shifts.get(id) == (old @shifts).get(id).map(was => Shift { ..was, settled: deep_cleans })
+
   if edit @shifts.get(id) is some(shift) { shift.settled = deep_cleans }
 }
 
 pub fn Kitchen.finish(edit self, id: Int, finished: Finished?) {
+  claim @has_other_shifts_of(old self, id) and identical(@tenants, old @tenants)
+  claim @shifts.get(id) == (old @shifts).get(id).map(was => Shift { ..was, finished })
+
   if edit @shifts.get(id) is some(shift) { shift.finished = finished }
 }
 
 // For a version that Undo or Redo brings back. A shift that has ended since it was put aside keeps
 // the checklist that it has in `present`, unless it's that shift's own booking that changes.
 pub fn Kitchen.keep_finished(edit self, present: Kitchen) {
+  claim every id, was in old @shifts {
+    @shifts.get(id) is some(shift)
+      and is_restored(was, shift, present.shifts.get(id), @outline.items.map(item => item.id))
+  }
+
   items = @outline.items.map(item => item.id)
   for id, ended in present.shifts {
+    invariant every other, was in old @shifts {
+      @shifts.get(other) is some(shift)
+        and if _rest.has(other) {
+          shift == was
+        } else {
+          is_restored(was, shift, present.shifts.get(other), items)
+        }
+    }
+
     if edit @shifts.get(id) is some(shift) {
       if ended.finished is none or shift.finished is not none or shift.booking != ended.booking {
         continue
@@ -203,28 +275,62 @@ pub fn Kitchen.keep_finished(edit self, present: Kitchen) {
   }
 }
 
+spec fn is_restored(was: Shift, shift: Shift, present: Shift?, items: [Int]) -> Bool {
+  if present is some(ended) and was.finished is none and was.booking == ended.booking {
+    keeps_what_is_left(ended, shift, items)
+  } else {
+    shift == was
+  }
+}
+
 pub fn Kitchen.unused_item_id(self) -> Int { unused_id(@outline.items.map(item => item.id)) }
 
 // Adds an item, or changes the one that has this id.
 pub fn Kitchen.put_item(edit self, item: Item) {
+  claim identical(@shifts, old @shifts)
+
   named = Item { ..item, name: tidy_name(item.name) }
   @outline = @outline.including(named) else fail Refusal.misplaced
 }
 
 pub fn Kitchen.move_item(edit self, id: Int, parent: Int?, before: Int?) {
+  claim identical(@shifts, old @shifts)
+
   @outline = @outline.moved(id, parent, before) else fail Refusal.misplaced
 }
 
 // The shifts forget the branch too, since its ids may be used again.
 pub fn Kitchen.remove_branch(edit self, branch: Int) {
+  // A finished checklist loses the jobs of the items that have gone, and no others.
+  claim every id, was in old @shifts {
+    @shifts.get(id) is some(shift)
+      and keeps_what_is_left(was, shift, @outline.items.map(item => item.id))
+  }
+
   @outline = @outline.without(branch)
   left = @outline.items.map(item => item.id)
-  for id in @shifts.keys() {
+  ids = @shifts.keys()
+  for at, id in ids {
+    invariant every i, other in ids {
+      (old @shifts).get(other) is some(was)
+        and @shifts.get(other) is some(shift)
+        and if i < at { keeps_what_is_left(was, shift, left) } else { shift == was }
+    }
+
     if edit @shifts.get(id) is some(shift) { shift.keep_only(left) }
   }
 }
 
+spec fn keeps_what_is_left(was: Shift, shift: Shift, items: [Int]) -> Bool {
+  before = was.finished else return shift.finished is none
+  shift.finished is some(after)
+    and after.checklist == before.checklist.filter(job => items.has(job.thing))
+}
+
 fn Shift.keep_only(edit self, items: [Int]) {
+  claim keeps_what_is_left(old self, self, items)
+  claim @id == old @id and @booking == Booking { ..old @booking, marks: @booking.marks }
+
   @booking.marks.retain(mark => items.has(mark.item))
   @done.retain(tick => items.has(tick.thing))
   if edit @settled is some(things) { things.retain(thing => items.has(thing)) }
