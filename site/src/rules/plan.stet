@@ -86,6 +86,8 @@ spec fn is_balanced(ledger: Ledger, kitchen: Kitchen) -> Bool {
 
 // Returns the Monday of each week that has a shift, earliest first.
 pub fn booked_weeks(kitchen: Kitchen) -> List<Date> {
+  claim every _, shift in kitchen.shifts { result.has(shift.booking.day.monday()) }
+
   mondays = Set.of(kitchen.shifts.map((_, shift) => shift.booking.day.monday()))
   mondays.keys().sorted()
 }
@@ -193,8 +195,23 @@ spec fn line_for(job: Tick, entries: [Entry], uses: [Int]) -> Line? {
 // begun. Without this, a change of plans could give a job to someone who has gone home, or take
 // away one that's been done.
 pub fn settle(edit kitchen: Kitchen, now: Now) {
+  claim is_settling_of(old kitchen, kitchen, now)
+
+  // Every shift that's over has a kept checklist, and no other shift does.
+  claim every _, shift in kitchen.shifts {
+    (shift.finished is not none) == shift.booking.is_over(now)
+  }
+
   // A shift opens again if its last tick is taken back, it's moved later, or the clock is put back.
-  for shift in kitchen.shifts.values().filter(it => not it.booking.is_over(now)) {
+  running = kitchen.shifts.values().filter(it => not it.booking.is_over(now))
+  for at, shift in running {
+    invariant is_settling_of(old kitchen, kitchen, now)
+    invariant every id, it in kitchen.shifts {
+      if it.finished is not none { (old kitchen).shifts.get(id)?.finished is not none }
+    }
+
+    invariant every it in running[..at] { kitchen.shifts.get(it.id)?.finished is none }
+
     if shift.finished is not none { kitchen.finish(shift.id, none) }
     if shift.settled is not none and not shift.has_begun(now) { kitchen.settle(shift.id, none) }
   }
@@ -204,19 +221,73 @@ pub fn settle(edit kitchen: Kitchen, now: Now) {
   last_day = waiting.map(shift => shift.booking.day).max() else return
   entries = kitchen.outline.entries()
   var ledger = Ledger()
-  for monday in booked_weeks(kitchen).filter(it => it <= last_day) {
-    plan = plan_one(kitchen, entries, monday, ledger)
-    for stay in plan.stays {
-      if needs_settling(stay.shift, now) {
-        deep_cleans = plan.checklist(stay).filter(chore => chore.job.occasion == :deep)
-        kitchen.settle(stay.shift.id, deep_cleans.map(chore => chore.thing.id))
-      }
-
-      if needs_finishing(stay.shift, now) { kitchen.finish(stay.shift.id, plan.as_finished(stay)) }
+  mondays = booked_weeks(kitchen).filter(it => it <= last_day)
+  for at, monday in mondays {
+    invariant is_settling_of(old kitchen, kitchen, now) and finishes_none_early(kitchen, now)
+    invariant every _, shift in kitchen.shifts {
+      if needs_finishing(shift, now) { mondays[at..].has(shift.booking.day.monday()) }
     }
 
+    plan = plan_one(kitchen, entries, monday, ledger)
+    spec before = kitchen
+    settle_week(edit kitchen, plan, now)
+    proof settling_twice(old kitchen, before, kitchen, now)
     ledger = plan.carried_on
   }
+}
+
+fn settle_week(edit kitchen: Kitchen, plan: Plan, now: Now) {
+  proved require plan.has_week_of(kitchen) and finishes_none_early(kitchen, now)
+  claim is_settling_of(old kitchen, kitchen, now) and finishes_none_early(kitchen, now)
+  claim every _, shift in kitchen.shifts {
+    if shift.booking.day.monday() == plan.monday { not needs_finishing(shift, now) }
+  }
+
+  prove every stay in plan.stays { kitchen.shifts.get(stay.shift.id) == stay.shift }
+  prove every _, shift in kitchen.shifts {
+    if shift.booking.day.monday() == plan.monday {
+      any stay in plan.stays { stay.shift == shift }
+    }
+  }
+
+  for at, stay in plan.stays {
+    invariant is_settling_of(old kitchen, kitchen, now) and finishes_none_early(kitchen, now)
+    invariant every done in plan.stays[..at] {
+      kitchen.shifts.get(done.shift.id) is some(shift) and not needs_finishing(shift, now)
+    }
+
+    if needs_settling(stay.shift, now) {
+      deep_cleans = plan.checklist(stay).filter(chore => chore.job.occasion == :deep)
+      kitchen.settle(stay.shift.id, deep_cleans.map(chore => chore.thing.id))
+    }
+
+    if needs_finishing(stay.shift, now) { kitchen.finish(stay.shift.id, plan.as_finished(stay)) }
+  }
+}
+
+// Settling changes nothing that anyone entered, nor a checklist that was kept for a shift that's
+// still over.
+spec fn is_settling_of(before: Kitchen, after: Kitchen, now: Now) -> Bool {
+  identical(after.outline, before.outline)
+    and identical(after.tenants, before.tenants)
+    and (every id, _ in after.shifts { before.shifts.has(id) })
+    and every id, was in before.shifts {
+      after.shifts.get(id) is some(shift)
+        and shift.booking == was.booking
+        and shift.done == was.done
+        and if was.finished is not none and was.booking.is_over(now) {
+          shift.finished == was.finished
+        }
+    }
+}
+
+spec fn finishes_none_early(kitchen: Kitchen, now: Now) -> Bool {
+  every _, shift in kitchen.shifts { shift.finished is none or shift.booking.is_over(now) }
+}
+
+proof fn settling_twice(first: Kitchen, second: Kitchen, third: Kitchen, now: Now) {
+  require is_settling_of(first, second, now) and is_settling_of(second, third, now)
+  claim is_settling_of(first, third, now)
 }
 
 fn needs_settling(shift: Shift, now: Now) -> Bool { shift.settled is none and shift.has_begun(now) }
@@ -227,6 +298,13 @@ fn needs_finishing(shift: Shift, now: Now) -> Bool {
 
 // The checklist is kept in the order that its jobs were given time, which is the most urgent first.
 fn Plan.as_finished(self, stay: Stay) -> Finished {
+  claim result.checklist
+    == @rota.assignments.filter(it => it.owner == stay.at).map(it => @tick_for(it.job))
+  claim result.overflow
+    == @rota.assignments
+      .filter(it => it.owner is none and it.job.cause == stay.at and it.job.occasion != :deep)
+      .map(it => @tick_for(it.job))
+
   var finished = Finished { checklist: [], overflow: [] }
   for it in @rota.assignments {
     job = Tick { thing: @entries[it.job.thing].id, occasion: it.job.occasion }
@@ -237,6 +315,10 @@ fn Plan.as_finished(self, stay: Stay) -> Finished {
   }
 
   finished
+}
+
+spec fn Plan.tick_for(self, job: Job) -> Tick {
+  Tick { thing: @entries.get(job.thing)?.id else 0, occasion: job.occasion }
 }
 
 // A job, with all that a person needs to know about it. It has a slot unless it's unassigned.
