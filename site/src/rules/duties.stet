@@ -8,6 +8,14 @@ pub table Occasion | label: Str {
   deep             | "Deep clean"
 }
 
+// When time is short, the jobs that someone is waiting for go in first.
+pub table urgency(occasion: Occasion) -> Int {
+  :allergen => 0
+  :handover => 1
+  :closing  => 2
+  :deep     => 3
+}
+
 // A duty is done within one shift, and no shift is longer than a day.
 pub type Minutes = Int where 1 <= it <= 1440, "Give a whole number of minutes, from 1 to 1440."
 

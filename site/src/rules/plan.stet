@@ -45,6 +45,7 @@ spec fn is_visit_of(stay: Stay, visit: Visit, entries: [Entry]) -> Bool {
 // What's owed at the start of a week depends on all the weeks before, so those are planned too.
 pub fn for_week(kitchen: Kitchen, monday: Date) -> Plan {
   claim result.monday == monday and outline.is_walk_of(result.entries, kitchen.outline.items)
+  claim identical(result.entries, kitchen.outline.entries())
   claim result.has_week_of(kitchen)
 
   // What the tenants owe each other adds up to zero, at both ends of the week.
@@ -151,7 +152,11 @@ fn lines_of(checklist: [Tick], entries: [Entry], uses: [Int], cleanup: Size) -> 
 }
 
 // Each job in turn stays if it still exists, and fits beside those that have stayed before it.
-spec fn as_read(checklist: [Tick], entries: [Entry], uses: [Int], cleanup: Int) -> [Line] {
+pub spec fn as_read(checklist: [Tick], entries: [Entry], uses: [Int], cleanup: Int) -> [Line] {
+  claim every line in result {
+    entries.get(line.thing) is some(entry) and entry.rules.duty(line.occasion) == line.duty
+  }
+
   job = checklist.last() else return []
   earlier = as_read(checklist[..checklist.size - 1], entries, uses, cleanup)
   line = line_for(job, entries, uses) else return earlier
@@ -375,6 +380,13 @@ pub fn Plan.checklist(self, stay: Stay) -> List<Chore> {
     result[i - 1].slot is some(slot)
       and result[i].slot?.start == slot.start + result[i - 1].job.duty.minutes
   }
+
+  // The last ends as those hours do, and they're in the outline's order.
+  claim if result.last() is some(last) {
+    last.slot?.start == @rota.hours[stay.at].to - last.job.duty.minutes
+  }
+
+  claim every i in 1..result.size { rota.is_in_order(result[i - 1].job, result[i].job) }
 
   steps = @rota.checklist(stay.at)
   chores = steps.map(step => @chore(step.job, Slot { owner: copy stay, start: step.start }))

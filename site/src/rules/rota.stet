@@ -1,4 +1,5 @@
 // Hands out jobs without overfilling anyone's cleaning time, and times each checklist.
+import ./duties { urgency }
 import ./hours { Hours }
 import ./jobs { Job }
 
@@ -57,8 +58,8 @@ pub data Step { job: Job, start: Int }
 
 pub fn Step.end(self) -> Int { @start + @job.duty.minutes }
 
-// Returns a visit's jobs in the outline's order, so that the kitchen is walked once. They're timed
-// back to back, to finish as the tenant's hours end.
+// Returns a visit's jobs in the outline's order, so that the kitchen is walked once, with the most
+// urgent of each thing's first. They're timed back to back, to finish as the tenant's hours end.
 pub fn Rota.checklist(self, visit: Size) -> List<Step> {
   require visit < @hours.size
 
@@ -80,6 +81,9 @@ pub fn Rota.checklist(self, visit: Size) -> List<Step> {
     result[i].start == result[i - 1].start + result[i - 1].job.duty.minutes
   }
 
+  claim if result.last() is some(last) { last.start + last.job.duty.minutes == @hours[visit].to }
+  claim every i in 1..result.size { is_in_order(result[i - 1].job, result[i].job) }
+
   var jobs = List<Job>()
   for at, it in @assignments {
     invariant jobs == @assignments[..at].filter(a => a.owner == visit).map(a => a.job)
@@ -88,8 +92,13 @@ pub fn Rota.checklist(self, visit: Size) -> List<Step> {
     if it.owner == visit { jobs.push(it.job) }
   }
 
-  jobs.sort_by(job => job.thing)
+  jobs.sort_by(job => (job.thing, urgency(job.occasion)))
   timed(jobs, @hours[visit].to)
+}
+
+pub spec fn is_in_order(first: Job, second: Job) -> Bool {
+  first.thing < second.thing
+    or (first.thing == second.thing and urgency(first.occasion) <= urgency(second.occasion))
 }
 
 fn minutes_of(job: Job) -> Int { job.duty.minutes }
@@ -103,6 +112,8 @@ fn timed(jobs: [Job], finish: Int) -> List<Step> {
   claim every i in 1..result.size {
     result[i].start == result[i - 1].start + result[i - 1].job.duty.minutes
   }
+
+  claim if result.last() is some(last) { last.start + last.job.duty.minutes == finish }
 
   var steps = List<Step>(), start = finish - jobs.sum(minutes_of)
   for job in jobs {

@@ -1,4 +1,4 @@
-import ./duties { Duty }
+import ./duties { Duty, Occasion }
 
 fn job(thing: Size, minutes: Int, candidates: List<Size>) -> Job {
   Job { thing, occasion: :closing, duty: Duty { task: "Wash", minutes }, cause: 0, candidates }
@@ -35,4 +35,13 @@ test "a checklist is in the outline's order, and ends with the tenant's hours" {
   rota.assign(job(2, 7, [0]))
   expect rota.checklist(0).map(step => (step.job.thing, step.start)) == [(2, 589), (5, 596)]
   expect rota.checklist(1).is_empty()
+}
+
+test "a thing's jobs are listed with the most urgent first, whichever was given first" {
+  var rota = two_visits()
+  for occasion in [Occasion.deep, :closing, :allergen] {
+    rota.assign(Job { ..job(0, 1, [0]), occasion })
+  }
+
+  expect rota.checklist(0).map(step => step.job.occasion) == [:allergen, :closing, :deep]
 }

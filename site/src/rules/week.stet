@@ -1,19 +1,11 @@
 // Plans one week: every job that falls due in it, and who has each.
 import ./deep { Ledger, Share }
 import ./due
-import ./duties { Occasion }
+import ./duties { urgency }
 import ./jobs { Job, Visit }
 import ./outline { Entry }
 import ./rota { Rota }
 import ./rulebook
-
-// When time is short, the jobs that someone is waiting for go in first.
-table urgency(occasion: Occasion) -> Int {
-  :allergen => 0
-  :handover => 1
-  :closing  => 2
-  :deep     => 3
-}
 
 // `carried` is what the tenants owed when the week began.
 pub fn assign(entries: [Entry], visits: [Visit], carried: Ledger) -> Rota {
