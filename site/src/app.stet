@@ -4,6 +4,8 @@ import widgets/dialog
 import widgets/shortcuts
 import widgets/toasts
 import widgets/tooltips
+import ./rules/kitchen { Kitchen }
+import ./rules/plan
 import ./state
 import ./views/backup { Welcome }
 import ./views/booking { BookingDialog }
@@ -13,6 +15,10 @@ import ./views/manager { Manager }
 import ./views/planner { Planner }
 import ./views/schedule { Week }
 import ./views/sharing { DeepCleans }
+
+// Only `settle` may keep a checklist or reopen one, and the same goes for a shift's deep cleans.
+claim never uses Kitchen.finish except [plan.settle]
+claim never uses Kitchen.settle except [plan.settle]
 
 table Screen | label: Str {
   tonight    | "Tonight"

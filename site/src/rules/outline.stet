@@ -64,9 +64,11 @@ pub fn Entry.is_within(self, branch: Int) -> Bool { @path.has(branch) }
 // Returns every item in reading order, each followed by what's in it.
 pub fn Outline.entries(self) -> List<Entry> {
   claim is_walk_of(result, @items)
+  claim result.all_distinct(entry => entry.id)
 
   entries = entries_under(@items, [], Rules {})
   proof each_is_listed_once(entries, @items)
+  prove every entry in entries { entries.count(other => other.id == entry.id) == 1 }
   entries
 }
 

@@ -23,6 +23,7 @@ pub type Plan {
   pub readonly carried_in: Ledger,
   pub readonly carried_on: Ledger,
 }
+  claim @entries.all_distinct(entry => entry.id)
   claim @visits.size == @stays.size
   claim every at, stay in @stays { stay.at == at and is_visit_of(stay, @visits[at], @entries) }
   claim rulebook.allows(@rota, @entries, @visits)
@@ -94,6 +95,7 @@ pub fn booked_weeks(kitchen: Kitchen) -> List<Date> {
 }
 
 fn plan_one(kitchen: Kitchen, entries: [Entry], monday: Date, take carried_in: Ledger) -> Plan {
+  proved require entries.all_distinct(entry => entry.id)
   claim result.monday == monday and result.entries == entries and result.has_week_of(kitchen)
   claim identical(result.carried_in, carried_in)
   claim if is_balanced(carried_in, kitchen) { is_balanced(result.carried_on, kitchen) }
@@ -303,12 +305,31 @@ fn needs_finishing(shift: Shift, now: Now) -> Bool {
 
 // The checklist is kept in the order that its jobs were given time, which is the most urgent first.
 fn Plan.as_finished(self, stay: Stay) -> Finished {
+  proved require stay.at < @visits.size
   claim result.checklist
     == @rota.assignments.filter(it => it.owner == stay.at).map(it => @tick_for(it.job))
   claim result.overflow
     == @rota.assignments
       .filter(it => it.owner is none and it.job.cause == stay.at and it.job.occasion != :deep)
       .map(it => @tick_for(it.job))
+
+  // Read by the same outline, it gives back every job that the shift had, with the same duty.
+  spec owned = @rota.assignments.filter(it => it.owner == stay.at)
+  spec lines =
+    owned.map(it => Line { thing: it.job.thing, occasion: it.job.occasion, duty: it.job.duty })
+  spec visit = @visits[stay.at]
+  claim if visit.finished is none {
+    as_read(result.checklist, @entries, visit.uses, visit.hours.cleanup) == lines
+  } by {
+    prove every it in owned {
+      not it.job.is_kept and rulebook.is_due(it.job, @entries, @visits)
+    }
+
+    prove every i, job in result.checklist { line_for(job, @entries, visit.uses) == lines[i] }
+    prove lines.sum(line => Int(line.duty.minutes))
+      == @rota.assignments.sum(it => it.minutes_for(stay.at))
+    no_job_is_dropped(result.checklist, lines, @entries, visit.uses, visit.hours.cleanup)
+  }
 
   var finished = Finished { checklist: [], overflow: [] }
   for it in @rota.assignments {
