@@ -3,8 +3,119 @@
 // weakened.
 import ./duties { urgency }
 import ./jobs { Line }
+import ./marks
 import ./outline { Entry }
 import ./plan { Chore, Plan, Stay }
+import ./rota { Assignment }
+import ./rulebook
+
+spec fn uses(stay: Stay, thing: Entry, week: Plan) -> Bool {
+  marks.used_by(stay.shift.booking.marks, week.entries).has(thing.id)
+}
+
+spec fn is_last_with(thing: Entry, stay: Stay, week: Plan) -> Bool {
+  booking = stay.shift.booking
+  uses(stay, thing, week) and every other in week.stays {
+    if other.shift.booking.day == booking.day and uses(other, thing, week) {
+      other.shift.booking.hours.to <= booking.hours.to
+    }
+  }
+}
+
+// Nobody is given a thing that they didn't use, a job that isn't that thing's own, or an end-of-day
+// job for a thing that someone uses after them, unless they have already left with that one.
+pub proof fn nobody_cleans_for_another(week: Plan) {
+  claim if week.chores() returns chores {
+    every chore in chores { is_fair(chore, week) }
+  }
+
+  chores = week.chores()
+  prove every chore in chores { is_fair(chore, week) } by {
+    prove chores.map(it => it.assignment()).has(chore.assignment())
+    prove week.rota.assignments.has(chore.assignment())
+    has_own_duty(week, chore.assignment())
+  }
+}
+
+spec fn is_fair(chore: Chore, week: Plan) -> Bool {
+  chore.thing.rules.duty(chore.job.occasion) == chore.job.duty
+    and if chore.slot is some(slot) {
+      uses(slot.owner, chore.thing, week)
+        and if chore.job.occasion == :closing and slot.owner.shift.finished is none {
+          is_last_with(chore.thing, slot.owner, week)
+        }
+    }
+}
+
+proof fn has_own_duty(week: Plan, it: Assignment) {
+  require week.rota.assignments.has(it)
+  claim week.entries.get(it.job.thing) is some(entry)
+    and entry.rules.duty(it.job.occasion) == it.job.duty
+
+  if it.job.is_kept {
+    lines = week.visits[it.job.cause].finished else []
+    prove week.rota.assignments.filter(a => a.owner == it.job.cause).map(a => a.job).has(it.job)
+    prove any line in lines { it.job == line.job(it.job.cause) }
+  } else {
+    prove week.rota.assignments.map(a => a.job).filter(job => not job.is_kept).has(it.job)
+  }
+}
+
+// If anyone uses a thing that has an end-of-day duty, then the page shows that job for that day,
+// beside the thing's last user. It's on a checklist or it's unassigned, and is never forgotten.
+pub proof fn nothing_is_forgotten_overnight(week: Plan, stay: Stay, thing: Size) {
+  require week.stays.get(stay.at) == stay and thing < week.entries.size
+  require uses(stay, week.entries[thing], week)
+    and week.entries[thing].rules.duty(:closing) is not none
+  claim if week.chores() returns chores {
+    any chore in chores {
+      chore.job.occasion == :closing
+        and chore.thing == week.entries[thing]
+        and chore.cause.shift.booking.day == stay.shift.booking.day
+        and is_last_with(chore.thing, chore.cause, week)
+    }
+  }
+
+  chores = week.chores()
+  last = jobs.last_user(week.visits, week.entries[thing].id, week.visits[stay.at].day) else 0
+  prove rulebook.is_last_user(last, week.entries[thing].id, week.visits)
+  prove week.stays[last].shift.booking.day == stay.shift.booking.day
+  prove is_last_with(week.entries[thing], week.stays[last], week)
+  closing_is_planned(week, last, thing)
+  prove every it in week.rota.assignments {
+    any chore in chores { chore.job == it.job }
+  } by {
+    prove chores.map(chore => chore.assignment()).has(it)
+  }
+}
+
+proof fn closing_is_planned(week: Plan, last: Size, thing: Size) {
+  require last < week.visits.size and thing < week.entries.size
+  require rulebook.is_last_user(last, week.entries[thing].id, week.visits)
+    and week.entries[thing].rules.duty(:closing) is not none
+  claim any it in week.rota.assignments {
+    it.job.occasion == :closing and it.job.thing == thing and it.job.cause == last
+  }
+
+  if rulebook.has_left_with(week.visits[last], thing, :closing) {
+    lines = week.visits[last].finished else []
+    prove every line in lines {
+      any it in week.rota.assignments { it.job == line.job(last) }
+    } by {
+      prove lines.map(it => it.job(last)).has(line.job(last))
+      prove week.rota.assignments
+        .filter(it => it.owner == last)
+        .map(it => it.job)
+        .has(line.job(last))
+    }
+  } else {
+    fresh = week.rota.assignments.map(it => it.job).filter(job => not job.is_kept)
+    prove fresh.count(job => rulebook.is_on_leaving(job, last, thing)) >= 1
+    prove any job in fresh {
+      job.occasion == :closing and job.thing == thing and job.cause == last
+    }
+  }
+}
 
 // A finished shift's checklist depends only on the outline, its own booking and what was kept for
 // it. So whatever else differs between two plans, it has the same jobs at the same times.
