@@ -46,6 +46,13 @@ pub fn Rota.assign(edit self, job: Job, owed: [Int] = []) -> ignorable Size? {
   claim @assignments == old @assignments + [Assignment { job, owner: result }]
   claim @hours == old @hours
 
+  // Nobody who may take it, and has the time, owes more than its owner.
+  claim every visit in job.candidates {
+    if visit < @hours.size and job.duty.minutes <= (old @spare)[visit] {
+      result is some(owner) and (owed.get(visit) else 0) <= (owed.get(owner) else 0)
+    }
+  }
+
   able = job.candidates.filter(visit => job.duty.minutes <= @spare[visit])
   owner = able.max_by(visit => (owed.get(visit) else 0, @spare[visit]))
   if owner is some(visit) { @spare[visit] -= job.duty.minutes }

@@ -10,6 +10,7 @@ pub spec fn allows(rota: Rota, entries: [Entry], visits: [Visit]) -> Bool {
   rota.hours == visits.map(visit => visit.hours)
     and (every it in rota.assignments { is_fair(it, entries, visits) })
     and keeps_finished_lists(rota, visits)
+    and puts_urgent_jobs_first(rota)
     and is_all_that_is_due(
       rota.assignments.map(it => it.job).filter(job => not job.is_kept),
       entries,
@@ -35,6 +36,32 @@ spec fn keeps_finished_lists(rota: Rota, visits: [Visit]) -> Bool {
       )
     }
   }
+}
+
+// A job is never crowded out by less urgent ones. If it's unassigned, then each shift that may
+// take it would be too full even without those.
+pub spec fn puts_urgent_jobs_first(rota: Rota) -> Bool {
+  every it in rota.assignments {
+    every at in it.job.candidates {
+      if it.owner is none and at < rota.hours.size {
+        minutes_up_to(it.job.occasion, at, rota.assignments) + it.job.duty.minutes
+          > rota.hours[at].cleanup
+      }
+    }
+  }
+}
+
+pub spec fn minutes_up_to(occasion: Occasion, at: Int, assignments: [Assignment]) -> Int {
+  assignments.sum(it => if it.owner == at and is_as_urgent(it.job.occasion, occasion) {
+    Int(it.job.duty.minutes)
+  } else {
+    0
+  })
+}
+
+// Allergen washes come first, then other between-user jobs, then end-of-day jobs, then deep cleans.
+pub spec fn is_as_urgent(a: Occasion, b: Occasion) -> Bool {
+  a == b or a == :allergen or b == :deep or (a == :handover and b == :closing)
 }
 
 // The harms that one assignment must never do.

@@ -35,6 +35,7 @@ fn queue_of(entries: [Entry], visits: [Visit]) -> List<Job> {
   proved require every visit in visits { visit.is_sound(entries) }
   claim rulebook.is_all_that_is_due(result.filter(job => not job.is_kept), entries, visits)
   claim every job in result { is_well_aimed(job, entries, visits) }
+  claim is_by_urgency(result)
   claim every at in 0..visits.size {
     if visits[at].finished is some(lines) {
       is_permutation(
@@ -60,6 +61,14 @@ fn queue_of(entries: [Entry], visits: [Visit]) -> List<Job> {
   prove queue.filter(job => not job.is_kept) == due_jobs
   queue.sort_by(job => turn(job, entries, visits))
   queue
+}
+
+spec fn is_by_urgency(queue: [Job]) -> Bool {
+  every later in 0..queue.size {
+    every earlier in 0..later {
+      rulebook.is_as_urgent(queue[earlier].occasion, queue[later].occasion)
+    }
+  }
 }
 
 // What holds of each job and its candidates, whatever the rest of the queue is.
@@ -89,6 +98,7 @@ fn turn(job: Job, entries: [Entry], visits: [Visit]) -> (Int, Int, Int, Int) {
 fn hand_out(queue: [Job], entries: [Entry], visits: [Visit], carried: Ledger) -> Rota {
   claim result.hours == visits.map(visit => visit.hours)
   claim result.assignments.map(it => it.job) == queue
+  claim if is_by_urgency(queue) { rulebook.puts_urgent_jobs_first(result) }
 
   // A job has an owner if one of its candidates has time for all that may be asked of them.
   claim every at in 0..visits.size {
@@ -107,6 +117,18 @@ fn hand_out(queue: [Job], entries: [Entry], visits: [Visit], carried: Ledger) ->
   var rota = Rota(visits.map(visit => visit.hours))
   for done, job in queue {
     invariant rota.assignments.map(it => it.job) == queue[..done]
+    invariant if is_by_urgency(queue) { rulebook.puts_urgent_jobs_first(rota) }
+
+    prove if is_by_urgency(queue) {
+      every it in rota.assignments { rulebook.is_as_urgent(it.job.occasion, job.occasion) }
+    }
+
+    prove if is_by_urgency(queue) {
+      every at in 0..visits.size {
+        rulebook.minutes_up_to(job.occasion, at, rota.assignments)
+          == rota.assignments.sum(it => it.minutes_for(at))
+      }
+    }
 
     owner = rota.assign(job, owed: visits.map(visit => ledger.owed_by(visit.tenant)))
     if job.occasion == :deep and owner is some(at) {
