@@ -1,0 +1,153 @@
+// Compares the sharing of deep cleans with a plain model, which calls none of the planner's code.
+import ../helpers { booking, march, opening }
+import ./duties { Duty, Rules }
+import ./hours { Now }
+import ./kitchen { Kitchen }
+import ./marks { Mark }
+import ./outline { Item }
+
+// A machine's id is its position here.
+const deep_minutes: List<Int> = [10, 25, 10, 15]
+const closing_minutes = 5
+
+type Few = Int where 0 <= it <= 2
+type Machine = Int where 0 <= it <= 3
+
+// Each tenant comes on their own days, so every wish can be booked unless it's for the same day as
+// another, and each closes what they use.
+type Wish {
+  tenant: Few,
+  week: Few,
+  is_later: Bool,
+  length: Few,
+  cleanup: Few,
+  uses: (Machine, Machine),
+}
+
+fn Wish.day(self) -> Int {
+  1 + 7 * @week + @tenant + if @is_later { 3 } else { 0 }
+}
+
+fn Wish.hours(self) -> Int { [1, 2, 4][@length] }
+
+fn Wish.minutes_kept(self) -> Int { [15, 35, 60][@cleanup] }
+
+fn Wish.has(self, machine: Int) -> Bool { @uses.0 == machine or @uses.1 == machine }
+
+fn one_a_day(wishes: [Wish]) -> List<Wish> {
+  var kept = List<Wish>()
+  for wish in wishes {
+    if not kept.any(other => other.day() == wish.day()) { kept.push(wish) }
+  }
+
+  kept
+}
+
+fn kitchen_for(wishes: [Wish]) -> Kitchen {
+  var kitchen = Kitchen()
+  wash = Rules { closing: :set(Duty { task: "Wash", minutes: closing_minutes }) }
+  kitchen.put_item(Item { id: 9, kind: :room, name: "Bakery", rules: wash })
+  for id, minutes in deep_minutes {
+    rules = Rules { deep: :set(Duty { task: "Scrub", minutes }) }
+    kitchen.put_item(Item { id, parent: 9, kind: :machine, name: "Machine", rules })
+  }
+
+  for id in 0..3 { kitchen.put_tenant(Tenant { id, name: "Tenant {id}" }) }
+  for it in wishes {
+    marks = [Mark { item: it.uses.0 }, Mark { item: it.uses.1 }]
+    kitchen.book(booking(it.tenant, it.day(), 6, 6 + it.hours(), it.minutes_kept(), marks), opening)
+  }
+
+  kitchen
+}
+
+// Returns each tenant's seconds of a deep clean. They're rounded in the order that they first came.
+fn model_shares(shifts: [Wish], machine: Int) -> List<Int> {
+  users = shifts.filter(it => it.has(machine))
+  var seconds = List.filled(3, 0), hours_so_far = 0
+  for tenant in Set.of(users.map(it => it.tenant)) {
+    hours_so_far += users.filter(it => it.tenant == tenant).sum(it => it.hours())
+    so_far = deep_minutes[machine] * 60 * hours_so_far / users.sum(it => it.hours())
+    seconds[tenant] = so_far - seconds.sum()
+  }
+
+  seconds
+}
+
+// `days` has the day of each machine's deep clean, if it has an owner. The others are by tenant.
+type ModelWeek { days: List<Int?>, share: List<Int>, given: List<Int> }
+
+fn model_week(shifts: [Wish], brought_forward: [Int]) -> ModelWeek {
+  var week = ModelWeek { days: [none, none, none, none], share: [0, 0, 0], given: [0, 0, 0] }
+  var spare =
+    shifts.map(it => it.minutes_kept() - closing_minutes * [0, 1, 2, 3].count(id => it.has(id)))
+  use = [0, 1, 2].map(tenant => [0, 1, 2, 3].sum(id => model_shares(shifts, id)[tenant]))
+
+  // Those with the fewest users go first, and then the longest.
+  machines =
+    [0, 1, 2, 3].sorted_by(id => (model_shares(shifts, id).count(it => it > 0), -deep_minutes[id]))
+  for id in machines {
+    var best: (Int, Int, Int)? = none
+    for at, it in shifts {
+      if not it.has(id) or spare[at] < deep_minutes[id] { continue }
+      owed = brought_forward[it.tenant] + use[it.tenant] - week.given[it.tenant]
+
+      // It goes to whoever owes the most, then to whoever has the most time, and then to the first.
+      if best is some(found) and (owed, spare[at]) <= (found.0, found.1) { continue }
+      best = (owed, spare[at], at)
+    }
+
+    (_, _, at) = best else continue
+    spare[at] -= deep_minutes[id]
+    week.days[id] = shifts[at].day()
+    week.given[shifts[at].tenant] += deep_minutes[id] * 60
+    for tenant, seconds in model_shares(shifts, id) { week.share[tenant] += seconds }
+  }
+
+  week
+}
+
+fn expect_as_modeled(kitchen: Kitchen, wishes: [Wish], today: Int) {
+  var balances = List.filled(3, 0)
+  for week in 0..3 {
+    shifts = wishes.filter(it => it.week == week).sorted_by(it => it.day())
+    model = model_week(shifts, balances)
+    planned = plan.for_week(kitchen, march(1 + 7 * week))
+    for id, day in model.days {
+      found = planned.chores().filter(it => it.job.occasion == :deep and it.thing.id == id)
+      expect found.size <= 1 and found.first()?.slot?.owner.shift.booking.day == day.map(march)
+
+      // It falls due from its last user, until a shift has left with it.
+      last_use = shifts.last_where(it => it.has(id)).map(it => it.day())
+      cause = if day is some(done) and done < today { day } else { last_use }
+      expect found.first()?.cause.shift.booking.day == cause.map(march)
+    }
+
+    for id, tenant in kitchen.tenants {
+      brought_forward = balances[id]
+      balances[id] += model.share[id] - model.given[id]
+      expect account(planned, tenant) == Account {
+        id,
+        name: tenant.name,
+        minutes_in: shifts.filter(it => it.tenant == id).sum(it => it.hours() * 60),
+        brought_forward,
+        share: model.share[id],
+        given: model.given[id],
+        balance: balances[id],
+      }
+    }
+  }
+}
+
+test "deep cleans and accounts agree with a plain model, however many weeks have been settled" (
+  wishes: List<Wish>,
+) {
+  booked = one_a_day(wishes)
+  kitchen = kitchen_for(booked)
+  expect_as_modeled(kitchen, booked, 1)
+  for day in [4, 11, 22] {
+    var settled = copy kitchen
+    plan.settle(edit settled, Now { day: march(day) })
+    expect_as_modeled(settled, booked, day)
+  }
+}
