@@ -277,7 +277,7 @@ pub fn Kitchen.keep_finished(edit self, present: Kitchen) {
 
 spec fn is_restored(was: Shift, shift: Shift, present: Shift?, items: [Int]) -> Bool {
   if present is some(ended) and was.finished is none and was.booking == ended.booking {
-    keeps_what_is_left(ended, shift, items)
+    keeps_what_is_left(ended, shift, items) and if ended.finished is not none { keeps_deep_cleans(ended, shift, items) }
   } else {
     shift == was
   }
@@ -327,8 +327,13 @@ spec fn keeps_what_is_left(was: Shift, shift: Shift, items: [Int]) -> Bool {
     and after.checklist == before.checklist.filter(job => items.has(job.thing))
 }
 
+spec fn keeps_deep_cleans(was: Shift, shift: Shift, items: [Int]) -> Bool {
+  before = was.settled else return shift.settled is none
+  shift.settled is some(after) and after == before.filter(thing => items.has(thing))
+}
+
 fn Shift.keep_only(edit self, items: [Int]) {
-  claim keeps_what_is_left(old self, self, items)
+  claim keeps_what_is_left(old self, self, items) and keeps_deep_cleans(old self, self, items)
   claim @id == old @id and @booking == Booking { ..old @booking, marks: @booking.marks }
 
   @booking.marks.retain(mark => items.has(mark.item))
