@@ -277,7 +277,8 @@ pub fn Kitchen.keep_finished(edit self, present: Kitchen) {
 
 spec fn is_restored(was: Shift, shift: Shift, present: Shift?, items: [Int]) -> Bool {
   if present is some(ended) and was.finished is none and was.booking == ended.booking {
-    keeps_what_is_left(ended, shift, items) and if ended.finished is not none { keeps_deep_cleans(ended, shift, items) }
+    keeps_what_is_left(ended, shift, items)
+      and if ended.finished is not none { keeps_deep_cleans(ended, shift, items) }
   } else {
     shift == was
   }

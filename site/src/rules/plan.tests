@@ -149,6 +149,17 @@ test "a shift that's entered once it's over gets its jobs then, and keeps them" 
   expect jobs_of(kitchen, id, 16) == "14:56 Bench closing, unassigned Bench allergen"
 }
 
+test "of two with the very same hours, the one who booked later closes" {
+  for (first, second) in [(1, 3), (3, 1)] {
+    var kitchen = helpers.bakery()
+    ids = [first, second].map(
+      tenant => kitchen.book(helpers.booking(tenant, 3, 9, 12, 30, [Mark { item: 5 }]), o_clock(0))
+    )
+    expect ids.map(id => jobs_of(kitchen, id, 0))
+      == ["", "11:46 Bench closing, 11:50 Floor closing"]
+  }
+}
+
 test "a shift that's no longer over takes new jobs again" {
   var kitchen = bakery_at(16)
   kitchen.cancel(owl)
