@@ -197,14 +197,6 @@ pub proof fn adds_up(ledger: Ledger, tenants: [Int]) {
   claim tenants.sum(tenant => ledger.owed_by(tenant)) == ledger.total()
 
   rows = ledger.balances.entry_list()
-  prove every row in rows {
-    row.value == tenants.sum(tenant => if tenant == row.key { row.value } else { 0 })
-  }
-
-  prove every tenant in tenants {
-    ledger.owed_by(tenant) == rows.sum(row => if tenant == row.key { row.value } else { 0 })
-  }
-
   sum_by_rows_or_columns(
     rows,
     tenants,

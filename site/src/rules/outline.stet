@@ -68,7 +68,6 @@ pub fn Outline.entries(self) -> List<Entry> {
 
   entries = entries_under(@items, [], Rules {})
   proof each_is_listed_once(entries, @items)
-  prove every entry in entries { entries.count(other => other.id == entry.id) == 1 }
   entries
 }
 
@@ -111,7 +110,6 @@ fn entries_under(items: [Item], path: [Int], above: Rules) -> List<Entry> {
 
   var entries = List<Entry>()
   for at, item in items {
-    invariant every entry in entries { is_reached(entry, entries, items, path, above) }
     invariant every other in items {
       times_listed(other.id, entries)
         == (if other.parent == path.last() {
@@ -148,7 +146,6 @@ spec fn times_listed(id: Int?, entries: [Entry]) -> Int {
   if id is some(known) { entries.count(entry => entry.id == known) } else { 0 }
 }
 
-// The rooms are listed once, and so are the things in them, kind by kind.
 proof fn each_is_listed_once(entries: [Entry], items: [Item]) {
   require is_sound(items)
   require every item in items {
@@ -157,14 +154,17 @@ proof fn each_is_listed_once(entries: [Entry], items: [Item]) {
 
   claim every item in items { times_listed(item.id, entries) == 1 }
 
+  // A room has no parent, so it's listed once.
   prove every item in items {
     if item.kind == :room { times_listed(item.id, entries) == 1 }
   }
 
+  // A station is in a room.
   prove every item in items {
     if item.kind == :station { times_listed(item.id, entries) == 1 }
   }
 
+  // A surface or a machine is in one of those, which leaves the parts of a machine.
   prove every item in items {
     if item.kind != :part { times_listed(item.id, entries) == 1 }
   }

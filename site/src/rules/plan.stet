@@ -139,8 +139,7 @@ fn lines_of(checklist: [Tick], entries: [Entry], uses: [Int], cleanup: Size) -> 
   }
 
   var lines = List<Line>(), spare: Int = cleanup
-  for at, job in checklist {
-    invariant lines == as_read(checklist[..at], entries, uses, cleanup)
+  for job in checklist {
     invariant spare >= 0 and spare + lines.sum(line => Int(line.duty.minutes)) == cleanup
 
     thing = entries.find_where(entry => entry.id == job.thing) else continue

@@ -30,11 +30,7 @@ pub proof fn nobody_cleans_for_another(week: Plan) {
   }
 
   chores = week.chores()
-  prove every chore in chores { is_fair(chore, week) } by {
-    prove chores.map(it => it.assignment()).has(chore.assignment())
-    prove week.rota.assignments.has(chore.assignment())
-    has_own_duty(week, chore.assignment())
-  }
+  prove every chore in chores { is_fair(chore, week) } by { has_own_duty(week, chore.assignment()) }
 }
 
 spec fn is_fair(chore: Chore, week: Plan) -> Bool {
@@ -76,17 +72,10 @@ pub proof fn nothing_is_forgotten_overnight(week: Plan, stay: Stay, thing: Size)
     }
   }
 
-  chores = week.chores()
   last = jobs.last_user(week.visits, week.entries[thing].id, week.visits[stay.at].day) else 0
   prove rulebook.is_last_user(last, week.entries[thing].id, week.visits)
-  prove week.stays[last].shift.booking.day == stay.shift.booking.day
   prove is_last_with(week.entries[thing], week.stays[last], week)
   closing_is_planned(week, last, thing)
-  prove every it in week.rota.assignments {
-    any chore in chores { chore.job == it.job }
-  } by {
-    prove chores.map(chore => chore.assignment()).has(it)
-  }
 }
 
 proof fn closing_is_planned(week: Plan, last: Size, thing: Size) {
@@ -102,7 +91,6 @@ proof fn closing_is_planned(week: Plan, last: Size, thing: Size) {
     prove every line in lines {
       any it in week.rota.assignments { it.job == line.job(last) }
     } by {
-      prove lines.map(it => it.job(last)).has(line.job(last))
       prove week.rota.assignments
         .filter(it => it.owner == last)
         .map(it => it.job)
@@ -131,7 +119,6 @@ pub proof fn a_finished_checklist_reads_the_same(before: Plan, after: Plan, was:
   first = before.checklist(was)
   second = after.checklist(stay)
   lines = before.visits[was.at].finished else []
-  prove after.visits[stay.at].finished == lines
   has_lines(before, was, first, lines)
   has_lines(after, stay, second, lines)
   prove every line in lines {
@@ -140,7 +127,6 @@ pub proof fn a_finished_checklist_reads_the_same(before: Plan, after: Plan, was:
 
   one_order(first.map(line_of), second.map(line_of), before.entries)
   prove first.size == second.size
-  prove every i in 0..first.size { line_of(first[i]) == line_of(second[i]) }
   prove every back in 0..first.size {
     first[first.size - 1 - back].slot?.start == second[first.size - 1 - back].slot?.start
   }
