@@ -249,6 +249,18 @@ fn settle_week(edit kitchen: Kitchen, plan: Plan, now: Now) {
     if shift.booking.day.monday() == plan.monday { not needs_finishing(shift, now) }
   }
 
+  // A shift that has just ended keeps the jobs that the plan gives it.
+  claim every stay in plan.stays { has_kept_its_jobs(stay, plan, kitchen, now) }
+
+  proof permutation_distinct(
+    plan.stays.map(stay => stay.shift),
+    kitchen.shifts.values().filter(shift => shift.booking.day.monday() == plan.monday),
+    shift => shift.id,
+  )
+  prove every i, stay in plan.stays {
+    every other in plan.stays[..i] { other.shift.id != stay.shift.id }
+  }
+
   prove every stay in plan.stays { kitchen.shifts.get(stay.shift.id) == stay.shift }
   prove every _, shift in kitchen.shifts {
     if shift.booking.day.monday() == plan.monday {
@@ -262,6 +274,8 @@ fn settle_week(edit kitchen: Kitchen, plan: Plan, now: Now) {
       kitchen.shifts.get(done.shift.id) is some(shift) and not needs_finishing(shift, now)
     }
 
+    invariant every done in plan.stays[..at] { has_kept_its_jobs(done, plan, kitchen, now) }
+
     if needs_settling(stay.shift, now) {
       deep_cleans = plan.checklist(stay).filter(chore => chore.job.occasion == :deep)
       kitchen.settle(stay.shift.id, deep_cleans.map(chore => chore.thing.id))
@@ -269,6 +283,12 @@ fn settle_week(edit kitchen: Kitchen, plan: Plan, now: Now) {
 
     if needs_finishing(stay.shift, now) { kitchen.finish(stay.shift.id, plan.as_finished(stay)) }
   }
+}
+
+spec fn has_kept_its_jobs(stay: Stay, plan: Plan, kitchen: Kitchen, now: Now) -> Bool {
+  if stay.shift.finished is not none or not stay.shift.booking.is_over(now) { return true }
+  kitchen.shifts.get(stay.shift.id)?.finished is some(kept)
+    and kept.checklist == plan.ticks_for(stay)
 }
 
 // Settling changes nothing that anyone entered, nor a checklist that was kept for a shift that's
@@ -305,8 +325,7 @@ fn needs_finishing(shift: Shift, now: Now) -> Bool {
 // The checklist is kept in the order that its jobs were given time, which is the most urgent first.
 fn Plan.as_finished(self, stay: Stay) -> Finished {
   proved require stay.at < @visits.size
-  claim result.checklist
-    == @rota.assignments.filter(it => it.owner == stay.at).map(it => @tick_for(it.job))
+  claim result.checklist == @ticks_for(stay)
   claim result.overflow
     == @rota.assignments
       .filter(it => it.owner is none and it.job.cause == stay.at and it.job.occasion != :deep)
@@ -340,6 +359,10 @@ fn Plan.as_finished(self, stay: Stay) -> Finished {
   }
 
   finished
+}
+
+spec fn Plan.ticks_for(self, stay: Stay) -> [Tick] {
+  @rota.assignments.filter(it => it.owner == stay.at).map(it => @tick_for(it.job))
 }
 
 spec fn Plan.tick_for(self, job: Job) -> Tick {
@@ -388,6 +411,7 @@ pub fn Plan.checklist(self, stay: Stay) -> List<Chore> {
   )
   claim every chore in result { @describes(chore) and chore.slot?.owner == stay }
 
+  // Those jobs and the time that the rota calls spare add up to the time kept for cleaning.
   claim @rota.spare[stay.at] + result.sum(chore => Int(chore.job.duty.minutes))
     == @rota.hours[stay.at].cleanup
 
