@@ -235,9 +235,7 @@ pub fn settle(edit kitchen: Kitchen, now: Now) {
     }
 
     plan = plan_one(kitchen, entries, monday, ledger)
-    spec before = kitchen
     settle_week(edit kitchen, plan, now)
-    proof settling_twice(old kitchen, before, kitchen, now)
     ledger = plan.carried_on
   }
 }
@@ -309,11 +307,6 @@ spec fn is_settling_of(before: Kitchen, after: Kitchen, now: Now) -> Bool {
 
 spec fn finishes_none_early(kitchen: Kitchen, now: Now) -> Bool {
   every _, shift in kitchen.shifts { shift.finished is none or shift.booking.is_over(now) }
-}
-
-proof fn settling_twice(first: Kitchen, second: Kitchen, third: Kitchen, now: Now) {
-  require is_settling_of(first, second, now) and is_settling_of(second, third, now)
-  claim is_settling_of(first, third, now)
 }
 
 fn needs_settling(shift: Shift, now: Now) -> Bool { shift.settled is none and shift.has_begun(now) }
