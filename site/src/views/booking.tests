@@ -90,3 +90,18 @@ test "a shift that another tab has removed can't be saved" {
   other.click("Remove")
   expect outlook(tab) == "That has been removed meanwhile." and tab.is_disabled("Save")
 }
+
+// Rye's Tuesday has the highest id, which the next booking takes once it's free.
+test "a form that was left open can't touch the shift that has taken its id" {
+  tab = open_bakery("week")
+  other = open_tab("/?screen=week")
+  for it in [tab, other] { it.click(css(".column:nth-child(2) .stay")) }
+  other.click("Remove")
+  other.click("Book a shift on Friday, Mar 5")
+  other.click(role(:checkbox, "Mixer"))
+  other.click("Save")
+
+  tab.click("Remove")
+  expect other.texts(css(".stay strong")) == ["Rye", "Crumb", "Owl", "Crumb"]
+  expect tab.is_disabled("Save")
+}

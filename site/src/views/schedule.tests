@@ -1,4 +1,4 @@
-import test_tabs { css, role }
+import test_tabs { css, open_tab, role }
 import ../helpers { bakery, booking, checklist, march, open_bakery, open_kitchen, opening }
 import ../rules/kitchen { Kitchen }
 
@@ -53,6 +53,19 @@ test "a tenant who's no longer allergen-free gets an ordinary handover" {
   tab.click(role(:checkbox, "Allergen-free"))
   tab.click("Save")
   expect checklist(tab, "Rye") == ["09:32 Mixer", "09:34 Mixer", "09:54 Guard", "09:56 Bench"]
+}
+
+test "a form that was left open doesn't take back another tab's allergen warning" {
+  tab = open_bakery("week")
+  other = open_tab("/?screen=week")
+  for it in [tab, other] { it.click("Change Owl") }
+  other.click(role(:checkbox, "Allergen-free"))
+  other.click("Save")
+
+  tab.click("Teal")
+  tab.click("Save")
+  expect other.texts(css(".person span:has(small) strong")) == ["Crumb", "Owl"]
+  expect tab.has_text(css("dialog"), "That has been changed meanwhile.")
 }
 
 test "removing a tenant asks first, and takes their shifts" {
