@@ -1,7 +1,10 @@
 // In the bakery, Rye leaves at 10:00 and Crumb at 13:00. A test's clock starts at 09:00.
+import json
 import test_tabs { BrowserTab, css, open_tab, role, wait }
-import ./helpers { bakery, checklist, open_bakery, open_kitchen }
+import ./helpers { bakery, booking, checklist, open_bakery, open_kitchen, opening }
 import ./rules/hours { Hours }
+import ./rules/kitchen { Booking, Tick }
+import ./rules/marks { Mark }
 
 with test_tabs
 
@@ -144,4 +147,100 @@ test "through any use of the page, a checklist stays as it showed when its shift
 
     before = after
   }
+}
+
+// What another tab may do while a form is open on Owl, or on Rye's Tuesday. Both have the highest
+// id of their kind, so whatever's added once they've gone takes it.
+type Meanwhile =
+  | change_shift
+  | remove_shift
+  | add_shift
+  | tick
+  | change_tenant
+  | remove_tenant
+  | add_tenant
+  | remove_whisk
+
+const tuesday = 4
+const owl = 3
+const whisk = 4
+
+fn Meanwhile.make(self, edit kitchen: Kitchen) {
+  match self {
+    :change_shift => kitchen.set_hours(tuesday, Hours { from: 300, to: 480, cleanup: 30 })
+    :remove_shift => kitchen.cancel(tuesday)
+    :add_shift => kitchen.book(booking(2, 5, 9, 12, 30, [Mark { item: 2 }]), opening)
+    :tick => kitchen.set_done(tuesday, Tick { thing: 5, occasion: :closing }, true)
+    :change_tenant => kitchen.put_tenant(Tenant { id: owl, name: "Owl", is_allergen_free: true })
+    :remove_tenant => kitchen.remove_tenant(owl)
+    :add_tenant => kitchen.put_tenant(Tenant { ..kitchen.blank_tenant(), name: "Fig" })
+    :remove_whisk => kitchen.remove_branch(whisk)
+  }
+}
+
+type FewChanges = List<Meanwhile> where it.size <= 4
+
+fn change_elsewhere(tab: BrowserTab, changes: [Meanwhile]) -> Kitchen {
+  var kitchen = bakery()
+  for it in changes {
+    it.make(edit kitchen) catch _ {}
+  }
+
+  tab.store(:local, "kitchen", json.encode(kitchen))
+  kitchen
+}
+
+fn expect_saved(tab: BrowserTab, expected: Kitchen) {
+  saved = json.decode<Kitchen>(tab.stored(:local, "kitchen") else "")
+  expect saved.tenants == expected.tenants and saved.shifts.size == expected.shifts.size
+  for id, shift in expected.shifts {
+    expect saved.shifts.get(id).map(it => (it.booking, it.done))
+      == some((shift.booking, shift.done))
+  }
+}
+
+test "a shift's form takes effect just when that booking is still as it opened" (
+  changes: FewChanges,
+  removes: Bool,
+) {
+  tab = open_bakery("week")
+  tab.click(css(".column:nth-child(2) .stay"))
+  tab.click(role(:checkbox, "Whisk"))
+  var expected = change_elsewhere(tab, changes)
+  click_if_there(tab, if removes { "dialog button.danger" } else { "dialog .primary:enabled" })
+
+  was = copy bakery().shifts.get(tuesday)?.booking else panic("it's booked")
+  if expected.shifts.get(tuesday)?.booking == was {
+    marks = was.marks + [Mark { item: whisk }].filter(_ => expected.outline.item(whisk) is not none)
+    if removes {
+      expected.cancel(tuesday)
+    } else {
+      expected.rebook(tuesday, Booking { ..was, marks }, opening)
+    }
+  }
+
+  expect_saved(tab, expected)
+}
+
+test "a tenant's form takes effect just when that tenant is still as it opened" (
+  changes: FewChanges,
+  removes: Bool,
+) {
+  tab = open_bakery("week")
+  tab.click("Change Owl")
+  tab.type("Name", "Night Owl")
+  var expected = change_elsewhere(tab, changes)
+  tab.click(if removes { "Remove" } else { "Save" })
+  if tab.is_visible("Remove them") { tab.click("Remove them") }
+
+  was = bakery().tenant(owl)
+  if expected.tenants.get(owl) == was {
+    if removes {
+      expected.remove_tenant(owl)
+    } else {
+      expected.put_tenant(Tenant { ..was, name: "Night Owl" })
+    }
+  }
+
+  expect_saved(tab, expected)
 }
