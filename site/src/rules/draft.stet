@@ -7,8 +7,8 @@ import ./outline { Entry }
 import ./plan
 
 pub data Draft {
-  // This is none until it has been booked.
-  shift: Int? = none,
+  // The shift as it was when the form opened, which is none for a new booking.
+  shift: Shift? = none,
   tenant: Int,
   day: Date?,
   from: Time = 540,
@@ -28,7 +28,7 @@ pub table Gap      | advice: Str {
 pub fn Draft.of(shift: Shift) -> Draft {
   Booking { tenant, day, hours, marks: marked } = copy shift.booking
   Draft {
-    shift: shift.id,
+    shift,
     tenant,
     day,
     from: hours.from,
@@ -45,15 +45,19 @@ pub fn Draft.booking(self, entries: [Entry]) -> Booking {
   if cleanup < 0 { fail Gap.no_cleanup }
   if cleanup > @to - @from { fail Gap.too_much_cleanup }
   if marks.things_used(@marks, entries).is_empty() { fail Gap.nothing_marked }
-  Booking { tenant: @tenant, day, hours: Hours { from: @from, to: @to, cleanup }, marks: @marks }
+
+  // Another tab may have removed an item since it was marked, and its id may be used again.
+  marked = @marks.filter(mark => entries.any(entry => entry.id == mark.item))
+  Booking { tenant: @tenant, day, hours: Hours { from: @from, to: @to, cleanup }, marks: marked }
 }
 
 // Returns the shift's id.
 pub fn Draft.save(self, edit into: Kitchen, now: Now) -> ignorable Int {
   booking = @booking(into.outline.entries())
-  id = @shift else return into.book(booking, now)
-  into.rebook(id, booking, now)
-  id
+  opened = @shift else return into.book(booking, now)
+  into.check_booking(opened)
+  into.rebook(opened.id, booking, now)
+  opened.id
 }
 
 // The jobs that a shift would be given, and the minutes of its own jobs that wouldn't fit or that

@@ -40,7 +40,7 @@ pub data Shift is Json {
   finished: Finished? = none,
 }
 
-pub type Refusal = blank_name | name_taken | double_booked(Hours) | misplaced | gone
+pub type Refusal = blank_name | name_taken | double_booked(Hours) | misplaced | gone | changed
 
 // No field has a default, so that some other JSON file is never taken for an empty kitchen.
 pub type Kitchen {
@@ -86,6 +86,22 @@ pub fn Kitchen.new() -> Kitchen {
 }
 
 pub fn Kitchen.tenant(self, id: Int) -> Tenant { @tenants.get(id) else panic("no such tenant") }
+
+// A form makes one of these two checks before it saves or removes what it opened. Another tab may
+// have changed that meanwhile, or removed it and given its id to something else.
+pub fn Kitchen.check_tenant(self, opened: Tenant) {
+  claim succeeds == (@tenants.get(opened.id) == opened)
+
+  tenant = @tenants.get(opened.id) else fail Refusal.gone
+  if tenant != opened { fail Refusal.changed }
+}
+
+pub fn Kitchen.check_booking(self, opened: Shift) {
+  claim succeeds == (@shifts.get(opened.id)?.booking == opened.booking)
+
+  shift = @shifts.get(opened.id) else fail Refusal.gone
+  if shift.booking != opened.booking { fail Refusal.changed }
+}
 
 fn unused_id(ids: [Int]) -> Int { (ids.max() else 0) + 1 }
 

@@ -77,8 +77,14 @@ view Form(first: Draft, on.close) {
     on.close()
   }
 
-  fn remove(id: Int) {
-    state.change(kitchen => kitchen.cancel(id))
+  fn remove(shift: Shift) {
+    state.change(kitchen => {
+      kitchen.check_booking(shift)
+      kitchen.cancel(shift.id)
+    }) catch refusal {
+      return toasts.show(explain(refusal), kind: :error)
+    }
+
     toasts.show("The shift is removed. Undo brings it back.")
     on.close()
   }
@@ -91,8 +97,8 @@ view Form(first: Draft, on.close) {
     <BranchPicker chosen={edit @entered.marks}/>
     <footer>
       <p class="outlook" class.danger={@outlook.is_trouble} role="status">{@outlook.text}</p>
-      if first.shift is some(id) {
-        <button type="button" class="ghost danger" on.click={remove(id)}>"Remove"</button>
+      if first.shift is some(shift) {
+        <button type="button" class="ghost danger" on.click={remove(shift)}>"Remove"</button>
       }
       <button type="button" on.click={on.close()}>"Cancel"</button>
       <button class="primary" disabled={not @outlook.can_save}>"Save"</button>

@@ -48,11 +48,14 @@ view Form(first: Tenant, on.close) {
 
   // A new tenant's id is chosen as they're saved, since another tab may have added one meanwhile.
   fn save() {
-    (saving, adds) = (@entered, @is_new)
-    state.change(saved => saved.put_tenant(Tenant {
-      ..saving,
-      id: if adds { saved.blank_tenant().id } else { saving.id },
-    })) catch refusal {
+    (opened, saving, adds) = (copy first, @entered, @is_new)
+    state.change(saved => {
+      if not adds { saved.check_tenant(opened) }
+      saved.put_tenant(Tenant {
+        ..saving,
+        id: if adds { saved.blank_tenant().id } else { saving.id },
+      })
+    }) catch refusal {
       @problem = explain(refusal)
       return
     }
@@ -63,8 +66,8 @@ view Form(first: Tenant, on.close) {
   action remove() {
     skip if running
 
-    id = first.id
-    count = state.current.shifts.count((_, shift) => shift.booking.tenant == id)
+    opened = copy first
+    count = state.current.shifts.count((_, shift) => shift.booking.tenant == opened.id)
     detail = "This also removes their {count.with_noun("shift", "shifts")}, past and future."
     if count > 0
         and not await dialog.confirm(
@@ -76,7 +79,14 @@ view Form(first: Tenant, on.close) {
       return
     }
 
-    state.change(saved => saved.remove_tenant(id))
+    state.change(saved => {
+      saved.check_tenant(opened)
+      saved.remove_tenant(opened.id)
+    }) catch refusal {
+      @problem = explain(refusal)
+      return
+    }
+
     await on.close()
   }
 
