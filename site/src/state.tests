@@ -178,7 +178,12 @@ fn Meanwhile.make(self, edit kitchen: Kitchen) {
   }
 }
 
-type FewChanges = List<Meanwhile> where it.size <= 4
+// Returns the runs of one or two changes that begin with this one.
+fn runs_from(first: Meanwhile) -> List<List<Meanwhile>> {
+  var runs: List<List<Meanwhile>> = [[first]]
+  for second in Meanwhile.all { runs.push([first, second]) }
+  runs
+}
 
 fn change_elsewhere(tab: BrowserTab, changes: [Meanwhile]) -> Kitchen {
   var kitchen = bakery()
@@ -190,6 +195,7 @@ fn change_elsewhere(tab: BrowserTab, changes: [Meanwhile]) -> Kitchen {
   kitchen
 }
 
+// It then closes the form and puts the bakery back, which is quicker than loading the page again.
 fn expect_saved(tab: BrowserTab, expected: Kitchen) {
   saved = json.decode<Kitchen>(tab.stored(:local, "kitchen") else "")
   expect saved.tenants == expected.tenants and saved.shifts.size == expected.shifts.size
@@ -197,50 +203,54 @@ fn expect_saved(tab: BrowserTab, expected: Kitchen) {
     expect saved.shifts.get(id).map(it => (it.booking, it.done))
       == some((shift.booking, shift.done))
   }
+
+  if tab.is_visible(role(:button, "Cancel")) { tab.click("Cancel") }
+  _ = change_elsewhere(tab, [])
 }
 
-test "a shift's form takes effect just when that booking is still as it opened" (
-  changes: FewChanges,
-  removes: Bool,
-) {
-  tab = open_bakery("week")
-  tab.click(css(".column:nth-child(2) .stay"))
-  tab.click(role(:checkbox, "Whisk"))
-  var expected = change_elsewhere(tab, changes)
-  click_if_there(tab, if removes { "dialog button.danger" } else { "dialog .primary:enabled" })
-
+test "a shift's form takes effect just when that booking is still as it opened" {
   was = copy bakery().shifts.get(tuesday)?.booking else panic("it's booked")
-  if expected.shifts.get(tuesday)?.booking == was {
-    marks = was.marks + [Mark { item: whisk }].filter(_ => expected.outline.item(whisk) is not none)
-    if removes {
-      expected.cancel(tuesday)
-    } else {
-      expected.rebook(tuesday, Booking { ..was, marks }, opening)
-    }
-  }
+  removes = each(true, false)
+  tab = open_bakery("week")
+  for changes in runs_from(each(Meanwhile.all)) {
+    tab.click(css(".column:nth-child(2) .stay"))
+    tab.click(role(:checkbox, "Whisk"))
+    var expected = change_elsewhere(tab, changes)
+    click_if_there(tab, if removes { "dialog button.danger" } else { "dialog .primary:enabled" })
 
-  expect_saved(tab, expected)
+    if expected.shifts.get(tuesday)?.booking == was {
+      var marks = copy was.marks
+      if expected.outline.item(whisk) is not none { marks.push(Mark { item: whisk }) }
+      if removes {
+        expected.cancel(tuesday)
+      } else {
+        expected.rebook(tuesday, Booking { ..was, marks }, opening)
+      }
+    }
+
+    expect_saved(tab, expected)
+  }
 }
 
-test "a tenant's form takes effect just when that tenant is still as it opened" (
-  changes: FewChanges,
-  removes: Bool,
-) {
-  tab = open_bakery("week")
-  tab.click("Change Owl")
-  tab.type("Name", "Night Owl")
-  var expected = change_elsewhere(tab, changes)
-  tab.click(if removes { "Remove" } else { "Save" })
-  if tab.is_visible("Remove them") { tab.click("Remove them") }
-
+test "a tenant's form takes effect just when that tenant is still as it opened" {
   was = bakery().tenant(owl)
-  if expected.tenants.get(owl) == was {
-    if removes {
-      expected.remove_tenant(owl)
-    } else {
-      expected.put_tenant(Tenant { ..was, name: "Night Owl" })
-    }
-  }
+  removes = each(true, false)
+  tab = open_bakery("week")
+  for changes in runs_from(each(Meanwhile.all)) {
+    tab.click("Change Owl")
+    tab.type("Name", "Night Owl")
+    var expected = change_elsewhere(tab, changes)
+    tab.click(if removes { "Remove" } else { "Save" })
+    if tab.is_visible("Remove them") { tab.click("Remove them") }
 
-  expect_saved(tab, expected)
+    if expected.tenants.get(owl) == was {
+      if removes {
+        expected.remove_tenant(owl)
+      } else {
+        expected.put_tenant(Tenant { ..was, name: "Night Owl" })
+      }
+    }
+
+    expect_saved(tab, expected)
+  }
 }
