@@ -81,6 +81,38 @@ test "a change in the first seconds after a shift ends leaves its checklist alon
   expect checklist(wall, "Owl").is_empty()
 }
 
+// Rye has no time for the mixer's deep clean, so it's unassigned.
+fn bakery_short_of_time() -> Kitchen {
+  var kitchen = bakery()
+  kitchen.set_hours(2, Hours { from: 360, to: 600, cleanup: 20 })
+  kitchen
+}
+
+test "a shift that's corrected to hours that have gone takes no deep clean" {
+  tab = open_kitchen(bakery_short_of_time(), "tonight")
+  wait(7h)
+  tab.click("Change the shift of Owl, 17:00–20:00")
+  tab.type("From", "13:00")
+  tab.type("Until", "15:00")
+  tab.type("Minutes kept for cleaning", "45")
+  tab.click("Save")
+  expect checklist(tab, "Owl") == ["14:39 Mixer", "14:43 Guard", "14:50 Floor"]
+}
+
+test "nor does one that's booked in the first seconds after it has ended" {
+  tab = open_kitchen(bakery_short_of_time(), "tonight")
+  wait(20s)
+  tab.reload()
+  wait(7h - 15s)
+  tab.click("Book a shift")
+  tab.type("Tenant", "Rye")
+  tab.type("From", "14:00")
+  tab.type("Until", "16:00")
+  tab.click(role(:checkbox, "Mixer"))
+  tab.click("Save")
+  expect checklist(tab, "Rye, 14:00") == ["15:52 Mixer", "15:54 Guard", "15:56 Whisk"]
+}
+
 // They leave by 09:45, so that there's little to wait for.
 table Baker | title: Str | shift: Int | leaves_at: Int {
   rye       | "Rye"      | 2          | 555
