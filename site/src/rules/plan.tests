@@ -306,6 +306,19 @@ fn expect_past_kept(before: Map<Int, Shown>, kitchen: Kitchen, now: Now) {
   }
 }
 
+// Even if it's that shift's own booking that changes, or it has only just been booked.
+fn expect_no_deep_clean_too_late(before: Map<Int, Shown>, kitchen: Kitchen, now: Now) {
+  for id, after in shown(kitchen) {
+    if not after.booking.is_over(now) { continue }
+    for (job, _) in after.lines {
+      if job.occasion != :deep { continue }
+      expect before.get(id) is some(was)
+        and (was.booking.tenant, was.booking.day) == (after.booking.tenant, after.booking.day)
+        and was.lines.any(line => line.0 == job)
+    }
+  }
+}
+
 // Whatever the bookings call for is on its shift's checklist or is unassigned, unless another job
 // on that checklist stands in for it. Nothing else is unassigned.
 fn expect_nothing_lost(plan: Plan) {
@@ -331,8 +344,15 @@ fn expect_nothing_lost(plan: Plan) {
 
 test "whatever changes and whenever, a finished checklist stays, and no duty is lost" (
   events: List<Event>,
+  is_rye_rushed: Bool,
 ) {
   var kitchen = helpers.bakery(), now = Now { day: march(1), time: 540 }
+
+  // That leaves the deep clean for whoever first has time.
+  if is_rye_rushed {
+    kitchen.set_hours(rye, Hours { from: 360, to: 600, cleanup: 20 })
+  }
+
   for event in events {
     before = shown(kitchen)
     now = later(now, event.hours_later * 2)
@@ -342,6 +362,7 @@ test "whatever changes and whenever, a finished checklist stays, and no duty is 
     event.change.make(edit kitchen, now) catch _ {}
     settle(edit kitchen, now)
     expect_past_kept(before, kitchen, now)
+    expect_no_deep_clean_too_late(before, kitchen, now)
     for plan in both_weeks(kitchen) { expect_nothing_lost(plan) }
   }
 }
