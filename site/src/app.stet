@@ -16,9 +16,9 @@ import ./views/planner { Planner }
 import ./views/schedule { Week }
 import ./views/sharing { DeepCleans }
 
-// Only `settle` may keep a checklist or reopen one, and the same goes for a shift's deep cleans.
+// Only settling may keep a checklist or reopen one, and the same goes for a shift's deep cleans.
 claim never uses Kitchen.finish except [plan.settle]
-claim never uses Kitchen.settle except [plan.settle]
+claim never uses Kitchen.settle except [plan.settle, plan.hold_deep_cleans]
 
 table Screen | label: Str {
   tonight    | "Tonight"

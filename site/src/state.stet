@@ -72,17 +72,21 @@ fn by_name(take unsorted: List<Tenant>) -> List<Tenant> {
   unsorted
 }
 
-// Every change goes through here, so that the past is settled before anything can disturb it. It's
-// settled afterward too, so that what's saved is what's shown.
 pub fn change<E>(make_change: pure fn(edit Kitchen) fails E) fails E {
+  save((was, at) => plan.changed(was, at, make_change))
+}
+
+// Its shifts that have ended since it was copied get the jobs that they'd have left with.
+pub fn replace_kitchen(replacement: Kitchen) { save((_, at) => settled(replacement, at)) }
+
+// Every change goes through here, so that the past is settled before anything can disturb it.
+fn save<E>(successor: pure fn(Kitchen, Now) -> Kitchen fails E) fails E {
   @now = read_clock()
   at = @now
   @trial = none
   (before, is_changed) = @store.change(saved => {
-    plan.settle(edit saved, at)
-    was = copy saved
-    make_change(edit saved)
-    plan.settle(edit saved, at)
+    was = settled(saved, at)
+    saved = successor(was, at)
     (was, was != saved)
   })
 

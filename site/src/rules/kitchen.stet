@@ -25,6 +25,10 @@ pub fn Booking.is_over(self, now: Now) -> Bool {
   @day < now.day or (@day == now.day and @hours.to <= now.time)
 }
 
+pub fn Booking.is_same_stay(self, other: Booking) -> Bool {
+  @tenant == other.tenant and @day == other.day
+}
+
 pub data Tick is Json { thing: Int, occasion: Occasion }
 
 // A shift's jobs as they stood when it ended: those that it had, and those that didn't fit.
@@ -156,7 +160,7 @@ pub fn Kitchen.rebook(edit self, id: Int, booking: Booking, now: Now) {
   claim if succeeds { @shifts.get(id)?.booking == booking }
 
   shift = @shifts.get(id) else fail Refusal.gone
-  is_same_stay = booking.tenant == shift.booking.tenant and booking.day == shift.booking.day
+  is_same_stay = booking.is_same_stay(shift.booking)
   @put_shift(if is_same_stay { shift.corrected(booking) } else { fresh_shift(id, booking, now) })
 }
 

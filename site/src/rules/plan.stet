@@ -197,6 +197,41 @@ spec fn line_for(job: Tick, entries: [Entry], uses: [Int]) -> Line? {
   }
 }
 
+// Returns the kitchen as it is after a change, and settled. `before` has been settled already.
+pub fn changed<E>(before: Kitchen, now: Now, make_change: fn(edit Kitchen) fails E) -> Kitchen
+    fails E {
+  var after = copy before
+  make_change(edit after)
+  hold_deep_cleans(edit after, before, now)
+  settle(edit after, now)
+  after
+}
+
+// It's too late to give a deep clean to a shift that a change has put in the past, so it has just
+// those that it had before.
+pub fn hold_deep_cleans(edit after: Kitchen, before: Kitchen, now: Now) {
+  claim is_settling_of(old after, after, now)
+
+  ended = after.shifts.values().filter(it => it.settled is none and it.booking.is_over(now))
+  for shift in ended {
+    invariant is_settling_of(old after, after, now)
+
+    after.settle(shift.id, deep_cleans_in(before, shift))
+  }
+}
+
+// A shift has none in a kitchen where it's another tenant's, on another day or not there at all.
+fn deep_cleans_in(kitchen: Kitchen, shift: Shift) -> List<Int> {
+  was = kitchen.shifts.get(shift.id) else return []
+  if not was.booking.is_same_stay(shift.booking) { return [] }
+  plan = for_week(kitchen, was.booking.day.monday())
+  plan.deep_cleans(plan.stays.first_where(it => it.shift.id == shift.id) else panic("it's booked"))
+}
+
+fn Plan.deep_cleans(self, stay: Stay) -> List<Int> {
+  @checklist(stay).filter(chore => chore.job.occasion == :deep).map(chore => chore.thing.id)
+}
+
 // Fixes the checklist of each shift that's over, and the deep cleans of each whose cleaning has
 // begun. Without this, a change of plans could give a job to someone who has gone home, or take
 // away one that's been done.
@@ -274,11 +309,7 @@ fn settle_week(edit kitchen: Kitchen, plan: Plan, now: Now) {
 
     invariant every done in plan.stays[..at] { has_kept_its_jobs(done, plan, kitchen, now) }
 
-    if needs_settling(stay.shift, now) {
-      deep_cleans = plan.checklist(stay).filter(chore => chore.job.occasion == :deep)
-      kitchen.settle(stay.shift.id, deep_cleans.map(chore => chore.thing.id))
-    }
-
+    if needs_settling(stay.shift, now) { kitchen.settle(stay.shift.id, plan.deep_cleans(stay)) }
     if needs_finishing(stay.shift, now) { kitchen.finish(stay.shift.id, plan.as_finished(stay)) }
   }
 }

@@ -149,6 +149,15 @@ test "a shift that's entered once it's over gets its jobs then, and keeps them" 
   expect jobs_of(kitchen, id, 16) == "14:56 Bench closing, unassigned Bench allergen"
 }
 
+test "a shift that's cut short keeps its own deep clean, unless it becomes another tenant's" {
+  for (tenant, expected) in [(1, "Rye"), (3, "nobody")] {
+    early = helpers.booking(tenant, 1, 6, 8, 45, [Mark { item: 2 }])
+    kitchen = changed(bakery_at(9), o_clock(9), it => it.rebook(rye, early, o_clock(9)))
+    deep_cleans = for_week(kitchen, march(1)).chores().filter(it => it.job.occasion == :deep)
+    expect deep_cleans.map(it => it.slot?.owner.tenant.name else "nobody") == [expected]
+  }
+}
+
 test "of two with the very same hours, the one who booked later closes" {
   for (first, second) in [(1, 3), (3, 1)] {
     var kitchen = helpers.bakery()
@@ -359,8 +368,7 @@ test "whatever changes and whenever, a finished checklist stays, and no duty is 
     settle(edit kitchen, now)
     expect shown(kitchen) == before
 
-    event.change.make(edit kitchen, now) catch _ {}
-    settle(edit kitchen, now)
+    kitchen = changed(kitchen, now, it => event.change.make(edit it, now) catch _ {})
     expect_past_kept(before, kitchen, now)
     expect_no_deep_clean_too_late(before, kitchen, now)
     for plan in both_weeks(kitchen) { expect_nothing_lost(plan) }

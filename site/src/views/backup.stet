@@ -42,7 +42,7 @@ pub view Backup() {
 // Says why the sample is showing, until something has been saved.
 pub view Welcome(is_first_screen: Bool) {
   fn start_own() {
-    state.change(saved => saved = Kitchen())
+    state.replace_kitchen(Kitchen())
     router.push("?screen=kitchen")
   }
 
@@ -92,5 +92,5 @@ action replace_with(replacement: Kitchen, what: Text) {
     return
   }
 
-  state.change(saved => saved = replacement)
+  state.replace_kitchen(replacement)
 }

@@ -1,5 +1,6 @@
-import test_tabs { BrowserTab, css, open_tab }
-import ../helpers { checklist, open_bakery }
+import json
+import test_tabs { BrowserTab, css, open_tab, wait }
+import ../helpers { bakery, checklist, open_bakery }
 
 with test_tabs
 
@@ -18,6 +19,14 @@ test "a downloaded copy opens in another browser" {
   open_copy(phone, office.downloads()[0].text())
   phone.click("Replace it")
   expect checklist(phone, "Owl") == ["19:49 Mixer", "19:53 Guard"]
+}
+
+test "a copy that's opened after a shift has ended gives it the jobs that it left with" {
+  tab = open_tab("/?screen=manager")
+  wait(2h)
+  open_copy(tab, json.encode(bakery()))
+  tab.click("Replace it")
+  expect checklist(tab, "Rye") == ["09:24 Mixer", "09:30 Mixer", "09:50 Guard", "09:56 Bench"]
 }
 
 test "a file that isn't a kitchen changes nothing" {
