@@ -1,5 +1,6 @@
-import test_tabs { BrowserTab, css, open_tab, role }
-import ../helpers { checklist, open_bakery }
+import test_tabs { BrowserTab, css, open_tab, role, wait }
+import ../helpers { bakery, checklist, open_bakery, open_kitchen }
+import ../rules/hours { Hours }
 
 with test_tabs
 
@@ -37,6 +38,19 @@ test "the form warns of overflow before it's saved" {
   expect outlook(tab) == "3 jobs, taking 21 min."
   tab.click("Save")
   expect checklist(tab, "Owl") == ["19:39 Mixer", "19:43 Guard", "19:50 Floor"]
+}
+
+test "the form counts the deep clean that a finished shift takes once it's made longer" {
+  var kitchen = bakery()
+  kitchen.set_hours(2, Hours { from: 360, to: 600, cleanup: 20 })
+  tab = open_kitchen(kitchen, "tonight")
+  wait(5h)
+  tab.click("Change the shift of Crumb, 11:00–13:00")
+  tab.type("Until", "16:00")
+  tab.type("Minutes kept for cleaning", "45")
+  expect outlook(tab) == "4 jobs, taking 28 min."
+  tab.click("Save")
+  expect checklist(tab, "Crumb") == ["15:32 Mixer", "15:34 Mixer", "15:54 Guard", "15:56 Whisk"]
 }
 
 test "each mistake is explained, and can't be saved" {

@@ -1,5 +1,7 @@
-import test_tabs { BrowserTab, css }
+import json
+import test_tabs { BrowserTab, css, wait }
 import ../helpers { bakery, booking, checklist, march, open_bakery, open_kitchen, opening }
+import ../rules/hours { Hours }
 
 with test_tabs
 
@@ -27,6 +29,22 @@ test "a drag shows the new plan as it goes, and is one step to undo" {
   expect tab.texts(css(".bar")) == ["06:00–10:00", "17:00–20:00", "21:00–23:00"]
   tab.click("Undo")
   expect tab.texts(css(".bar"))[1] == "11:00–13:00" and tab.is_disabled("Undo")
+}
+
+// Crumb's shift was entered once it was over, and Rye had no time for the deep clean.
+test "a drag shows the deep clean that a finished shift takes once it's moved later" {
+  var kitchen = bakery()
+  kitchen.set_hours(2, Hours { from: 360, to: 600, cleanup: 20 })
+  kitchen.set_hours(3, Hours { from: 660, to: 780, cleanup: 45 })
+  kitchen.settle(3, some([]))
+  tab = open_bakery("tonight")
+  wait(5h)
+  tab.store(:local, "kitchen", json.encode(kitchen))
+  expect tab.texts(css(".load"))[1] == "8 of 45 min"
+  start_drag(tab, 12.0, 15.0)
+  expect tab.texts(css(".load"))[1] == "28 of 45 min"
+  tab.pointer_up()
+  expect tab.texts(css(".load"))[1] == "28 of 45 min"
 }
 
 test "dragging an end changes just that end" {
