@@ -1,5 +1,6 @@
 import json
 import ../helpers { march }
+import ./draft { Draft }
 import ./duties { Duty, Occasion, Rule, Rules }
 import ./hours { Hours }
 import ./kitchen { Booking }
@@ -373,4 +374,32 @@ test "whatever changes and whenever, a finished checklist stays, and no duty is 
     expect_no_deep_clean_too_late(before, kitchen, now)
     for plan in both_weeks(kitchen) { expect_nothing_lost(plan) }
   }
+}
+
+// `edited` is the id of the shift that the form is for, and any other id books a new one.
+test "whatever a form holds and whenever, it foretells the jobs that saving it gives" (
+  wish: Wish,
+  edited: Pick,
+  hours_later: Pick,
+) {
+  var kitchen = helpers.bakery(), now = o_clock(6 + 2 * hours_later)
+  kitchen.set_hours(rye, Hours { from: 360, to: 600, cleanup: 20 })
+  settle(edit kitchen, now)
+
+  // A form that's for a shift mostly keeps its tenant and its day.
+  var booked = wish.booking()
+  opened = copy kitchen.shifts.get(edited % 5)
+  if opened is some(was) and edited < 5 {
+    booked = Booking { ..booked, tenant: was.booking.tenant, day: was.booking.day }
+  }
+
+  form = Draft { ..Draft.of(Shift { id: 0, booking: booked }), shift: opened }
+  forecast = form.forecast(kitchen, now) catch _ { return }
+  saved = changed(kitchen, now, it => { form.save(edit it, now) })
+  plan = for_week(saved, booked.day.monday())
+  stay = plan.stays.first_where(it => it.shift.booking == booked) else panic("it's saved")
+  given = plan.checklist(stay)
+  expect forecast.jobs == given.size and forecast.minutes == total_minutes(given)
+  left = plan.unassigned().filter(it => it.cause == stay and it.job.occasion != :deep)
+  expect forecast.minutes_over + forecast.minutes_late == total_minutes(left)
 }
