@@ -50,7 +50,7 @@ fn follow_other_tab() {
 var trial: (Int, Hours)? = none
 
 pub live current = settled(@store.value, @now)
-pub live week = plan.for_week(with_trial(@current, @trial), @monday)
+pub live week = plan.for_week(with_trial(), @monday)
 pub live chores = @week.chores()
 pub live days_chores = @chores.filter(chore => chore.stay().shift.booking.day == @day)
 pub live findings = Report.of(@week)
@@ -112,22 +112,19 @@ pub fn set_done(chore: Chore, is_done: Bool) {
   change(saved => saved.set_done(id, tick, is_done))
 }
 
-fn with_trial(take saved: Kitchen, tried: (Int, Hours)?) -> Kitchen {
-  // A refusal leaves the kitchen as it is.
-  if tried is some((id, hours)) {
-    saved.set_hours(id, hours) catch _ {}
-  }
-
-  saved
+// Returns the kitchen that letting go would save.
+fn with_trial() -> Kitchen {
+  (id, hours) = @trial else return @current
+  plan.changed(@current, @now, it => it.set_hours(id, hours)) catch _ { return @current }
 }
 
 // Hours that the kitchen would refuse are passed over, so a bar stops short of its tenant's other
 // shift.
 pub fn try_hours(id: Int, hours: Hours) {
   @now = read_clock()
-  if with_trial(@current, (id, hours)).shifts.get(id)?.booking.hours == hours {
-    @trial = (id, hours)
-  }
+  var tried = copy @current
+  tried.set_hours(id, hours) catch _ { return }
+  @trial = (id, hours)
 }
 
 pub fn end_trial(keeps: Bool) {

@@ -64,8 +64,9 @@ pub fn Draft.save(self, edit into: Kitchen, now: Now) -> ignorable Int {
 // fell due after it ended.
 pub data Forecast { jobs: Int, minutes: Int, minutes_over: Int, minutes_late: Int }
 
-pub fn Draft.forecast(self, take trial: Kitchen, now: Now) -> Forecast {
-  id = @save(edit trial, now)
+pub fn Draft.forecast(self, before: Kitchen, now: Now) -> Forecast {
+  var id = 0
+  trial = plan.changed(before, now, it => id = @save(edit it, now))
   week = plan.for_week(trial, (@day else now.day).monday())
   own = week.chores().filter(chore => chore.stay().shift.id == id)
   given = own.filter(chore => chore.slot is not none)
