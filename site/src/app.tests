@@ -1,6 +1,5 @@
 import test_tabs { css, open_blank_tab, open_tab, wait }
 import ./helpers { checklist, march, open_bakery, open_kitchen }
-import ./rules/hours { Now }
 import ./rules/sample
 
 with test_tabs
@@ -81,7 +80,7 @@ test "a kitchen with a year behind it still plans and ticks" {
   var kitchen = sample.around(march(1))
   for weeks_ago in 1..=51 {
     monday = first_monday.plus_days(-7 * weeks_ago) else break
-    kitchen.repeat_week(first_monday, monday, Now { day: monday })
+    kitchen.repeat_week(first_monday, monday)
   }
 
   tab = open_kitchen(kitchen, "checklists")

@@ -10,7 +10,7 @@ import json
 import test_tabs { BrowserTab, css, open_tab }
 import time { Date }
 import ./rules/duties { Duty, Rule, Rules }
-import ./rules/hours { Hours, Now }
+import ./rules/hours { Hours }
 import ./rules/kitchen { Booking, Kitchen, Tenant }
 import ./rules/marks { Mark }
 import ./rules/outline { Item }
@@ -18,8 +18,6 @@ import ./rules/outline { Item }
 fn duty(task: Str, minutes: Int) -> Rule { :set(Duty { task, minutes }) }
 
 pub fn march(day: Int) -> Date { Date { year: 2027, month: 3, day } }
-
-pub const opening = Now { day: march(1) }
 
 pub fn booking(tenant: Int, day: Int, from: Int, to: Int, cleanup: Int, marks: [Mark]) -> Booking {
   Booking { tenant, day: march(day), hours: Hours { from: from * 60, to: to * 60, cleanup }, marks }
@@ -71,10 +69,10 @@ pub fn bakery() -> Kitchen {
   kitchen.put_tenant(Tenant { id: 3, name: "Owl", color: 2 })
 
   no_whisk = Mark { item: 4, is_used: false }
-  kitchen.book(booking(3, 1, 17, 20, 15, [Mark { item: 2 }, no_whisk]), opening)
-  kitchen.book(booking(1, 1, 6, 10, 45, [Mark { item: 1 }, no_whisk]), opening)
-  kitchen.book(booking(2, 1, 11, 13, 15, [Mark { item: 2 }]), opening)
-  kitchen.book(booking(1, 2, 6, 8, 30, [Mark { item: 5 }]), opening)
+  kitchen.book(booking(3, 1, 17, 20, 15, [Mark { item: 2 }, no_whisk]))
+  kitchen.book(booking(1, 1, 6, 10, 45, [Mark { item: 1 }, no_whisk]))
+  kitchen.book(booking(2, 1, 11, 13, 15, [Mark { item: 2 }]))
+  kitchen.book(booking(1, 2, 6, 8, 30, [Mark { item: 5 }]))
   kitchen
 }
 

@@ -85,8 +85,9 @@ fn save<E>(successor: pure fn(Kitchen, Now) -> Kitchen fails E) fails E {
   at = @now
   @trial = none
   (before, is_changed) = @store.change(saved => {
-    was = settled(saved, at)
-    saved = successor(was, at)
+    plan.settle(edit saved, at)
+    next = successor(saved, at)
+    was = replace(edit saved, next)
     (was, was != saved)
   })
 

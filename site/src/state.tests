@@ -1,7 +1,7 @@
 // In the bakery, Rye leaves at 10:00 and Crumb at 13:00. A test's clock starts at 09:00.
 import json
 import test_tabs { BrowserTab, css, open_tab, role, wait }
-import ./helpers { bakery, booking, checklist, open_bakery, open_kitchen, opening }
+import ./helpers { bakery, booking, checklist, open_bakery, open_kitchen }
 import ./rules/hours { Hours }
 import ./rules/kitchen { Booking, Tick }
 import ./rules/marks { Mark }
@@ -201,7 +201,7 @@ fn Meanwhile.make(self, edit kitchen: Kitchen) {
   match self {
     :change_shift => kitchen.set_hours(tuesday, Hours { from: 300, to: 480, cleanup: 30 })
     :remove_shift => kitchen.cancel(tuesday)
-    :add_shift => kitchen.book(booking(2, 5, 9, 12, 30, [Mark { item: 2 }]), opening)
+    :add_shift => kitchen.book(booking(2, 5, 9, 12, 30, [Mark { item: 2 }]))
     :tick => kitchen.set_done(tuesday, Tick { thing: 5, occasion: :closing }, true)
     :change_tenant => kitchen.put_tenant(Tenant { id: owl, name: "Owl", is_allergen_free: true })
     :remove_tenant => kitchen.remove_tenant(owl)
@@ -256,7 +256,7 @@ test "a shift's form takes effect just when that booking is still as it opened" 
       if removes {
         expected.cancel(tuesday)
       } else {
-        expected.rebook(tuesday, Booking { ..was, marks }, opening)
+        expected.rebook(tuesday, Booking { ..was, marks })
       }
     }
 

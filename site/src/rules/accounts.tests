@@ -1,5 +1,5 @@
 // Compares the sharing of deep cleans with a plain model, which calls none of the planner's code.
-import ../helpers { booking, march, opening }
+import ../helpers { booking, march }
 import ./duties { Duty, Rules }
 import ./hours { Now }
 import ./kitchen { Kitchen }
@@ -55,7 +55,7 @@ fn kitchen_for(wishes: [Wish]) -> Kitchen {
   for id in 0..3 { kitchen.put_tenant(Tenant { id, name: "Tenant {id}" }) }
   for it in wishes {
     marks = [Mark { item: it.uses.0 }, Mark { item: it.uses.1 }]
-    kitchen.book(booking(it.tenant, it.day(), 6, 6 + it.hours(), it.minutes_kept(), marks), opening)
+    kitchen.book(booking(it.tenant, it.day(), 6, 6 + it.hours(), it.minutes_kept(), marks))
   }
 
   kitchen

@@ -52,11 +52,11 @@ pub fn Draft.booking(self, entries: [Entry]) -> Booking {
 }
 
 // Returns the shift's id.
-pub fn Draft.save(self, edit into: Kitchen, now: Now) -> ignorable Int {
+pub fn Draft.save(self, edit into: Kitchen) -> ignorable Int {
   booking = @booking(into.outline.entries())
-  opened = @shift else return into.book(booking, now)
+  opened = @shift else return into.book(booking)
   into.check_booking(opened)
-  into.rebook(opened.id, booking, now)
+  into.rebook(opened.id, booking)
   opened.id
 }
 
@@ -66,7 +66,7 @@ pub data Forecast { jobs: Int, minutes: Int, minutes_over: Int, minutes_late: In
 
 pub fn Draft.forecast(self, before: Kitchen, now: Now) -> Forecast {
   var id = 0
-  trial = plan.changed(before, now, it => id = @save(edit it, now))
+  trial = plan.changed(before, now, it => id = @save(edit it))
   week = plan.for_week(trial, (@day else now.day).monday())
   own = week.chores().filter(chore => chore.stay().shift.id == id)
   given = own.filter(chore => chore.slot is not none)

@@ -145,23 +145,23 @@ pub fn Kitchen.remove_tenant(edit self, id: Int) {
 }
 
 // Adds a shift, and returns its id.
-pub fn Kitchen.book(edit self, booking: Booking, now: Now) -> ignorable Int {
+pub fn Kitchen.book(edit self, booking: Booking) -> ignorable Int {
   claim every id, was in old @shifts { @shifts.get(id) == was }
   claim if succeeds { @shifts.get(result)?.booking == booking }
 
   id = unused_id(@shifts.keys())
-  @put_shift(fresh_shift(id, booking, now))
+  @put_shift(Shift { id, booking })
   id
 }
 
 // A shift that goes to another tenant or another day starts over, with nothing done.
-pub fn Kitchen.rebook(edit self, id: Int, booking: Booking, now: Now) {
+pub fn Kitchen.rebook(edit self, id: Int, booking: Booking) {
   claim @has_other_shifts_of(old self, id)
   claim if succeeds { @shifts.get(id)?.booking == booking }
 
   shift = @shifts.get(id) else fail Refusal.gone
   is_same_stay = booking.is_same_stay(shift.booking)
-  @put_shift(if is_same_stay { shift.corrected(booking) } else { fresh_shift(id, booking, now) })
+  @put_shift(if is_same_stay { shift.corrected(booking) } else { Shift { id, booking } })
 }
 
 pub fn Kitchen.set_hours(edit self, id: Int, hours: Hours) {
@@ -175,11 +175,6 @@ pub fn Kitchen.set_hours(edit self, id: Int, hours: Hours) {
 // A finished shift has its jobs worked out again, but only if its booking really changes.
 fn Shift.corrected(self, booking: Booking) -> Shift {
   if booking == @booking { self } else { Shift { ..self, booking, finished: none } }
-}
-
-// It's too late to give a deep clean to a shift that's entered once it's over.
-fn fresh_shift(id: Int, booking: Booking, now: Now) -> Shift {
-  Shift { id, booking, settled: if booking.is_over(now) { some([]) } else { none } }
 }
 
 fn Kitchen.put_shift(edit self, shift: Shift) {
@@ -227,12 +222,12 @@ pub fn Kitchen.week(self, monday: Date) -> List<Shift> {
 
 // Books one week's shifts again in another week, and passes over any whose tenant is already in
 // then.
-pub fn Kitchen.repeat_week(edit self, source: Date, target: Date, now: Now) {
+pub fn Kitchen.repeat_week(edit self, source: Date, target: Date) {
   claim every id, was in old @shifts { @shifts.get(id) == was }
 
   for shift in @week(source) {
     day = target.plus_days(shift.booking.day.weekday() - 1) else continue
-    _ = @book(Booking { ..shift.booking, day }, now) catch _ { continue }
+    _ = @book(Booking { ..shift.booking, day }) catch _ { continue }
   }
 }
 

@@ -1,6 +1,5 @@
 const friday = Date { year: 2027, month: 1, day: 8 }
 const saturday = Date { year: 2027, month: 1, day: 9 }
-const dawn = Now { day: friday }
 const washed = Tick { thing: 2, occasion: :closing }
 
 fn bakery() -> Kitchen {
@@ -28,39 +27,39 @@ test "a tenant needs a name of their own, and gets a color of their own" {
 
 test "a tenant can't be in two shifts at once, though two tenants can" {
   var kitchen = bakery()
-  first = kitchen.book(booking(1, 6, 10), dawn)
-  expect kitchen.book(booking(1, 9, 12), dawn) fails Refusal.double_booked(_)
-  kitchen.book(booking(1, 10, 12), dawn)
-  kitchen.book(booking(2, 6, 10), dawn)
-  kitchen.rebook(first, booking(1, 5, 10), dawn)
-  expect kitchen.rebook(first, booking(1, 5, 11), dawn) fails Refusal.double_booked(_)
+  first = kitchen.book(booking(1, 6, 10))
+  expect kitchen.book(booking(1, 9, 12)) fails Refusal.double_booked(_)
+  kitchen.book(booking(1, 10, 12))
+  kitchen.book(booking(2, 6, 10))
+  kitchen.rebook(first, booking(1, 5, 10))
+  expect kitchen.rebook(first, booking(1, 5, 11)) fails Refusal.double_booked(_)
   expect kitchen.week(friday.monday()).map(shift => shift.id) == [1, 3, 2]
 }
 
 test "a shift keeps its ticks when its hours change, but not when its day does" {
   var kitchen = bakery()
-  id = kitchen.book(booking(1, 6, 10), dawn)
+  id = kitchen.book(booking(1, 6, 10))
   kitchen.set_done(id, washed, true)
   kitchen.set_done(id, washed, true)
-  kitchen.rebook(id, booking(1, 6, 11), dawn)
+  kitchen.rebook(id, booking(1, 6, 11))
   expect kitchen.shifts.get(id)?.done == some([washed])
-  kitchen.rebook(id, booking(1, 6, 11, day: saturday), dawn)
+  kitchen.rebook(id, booking(1, 6, 11, day: saturday))
   expect kitchen.shifts.get(id) is some(shift) and shift.done.is_empty()
 }
 
 test "a tenant's shifts go with them" {
   var kitchen = bakery()
-  id = kitchen.book(booking(1, 6, 10), dawn)
-  kitchen.book(booking(2, 6, 10), dawn)
+  id = kitchen.book(booking(1, 6, 10))
+  kitchen.book(booking(2, 6, 10))
   kitchen.remove_tenant(1)
   expect kitchen.shifts.keys() == [2]
-  expect kitchen.rebook(id, booking(2, 12, 13), dawn) fails Refusal.gone
-  expect kitchen.book(booking(1, 6, 10), dawn) fails Refusal.gone
+  expect kitchen.rebook(id, booking(2, 12, 13)) fails Refusal.gone
+  expect kitchen.book(booking(1, 6, 10)) fails Refusal.gone
 }
 
 test "a new item doesn't take over the marks and ticks of a removed one" {
   var kitchen = bakery()
-  id = kitchen.book(booking(1, 6, 10), dawn)
+  id = kitchen.book(booking(1, 6, 10))
   kitchen.set_done(id, washed, true)
   kitchen.settle(id, [2])
   kitchen.finish(id, Finished {
@@ -80,11 +79,11 @@ test "a new item doesn't take over the marks and ticks of a removed one" {
 
 test "an earlier version takes a finished checklist only for the same booking, and its own items" {
   var earlier = bakery()
-  same = earlier.book(booking(1, 6, 10), dawn)
-  moved = earlier.book(booking(2, 6, 10), dawn)
+  same = earlier.book(booking(1, 6, 10))
+  moved = earlier.book(booking(2, 6, 10))
   var present = copy earlier
   present.put_item(Item { id: 3, parent: 1, kind: :machine, name: "Oven" })
-  present.rebook(moved, booking(2, 6, 11), dawn)
+  present.rebook(moved, booking(2, 6, 11))
   for id in [same, moved] {
     present.finish(id, Finished { checklist: [washed, Tick { ..washed, thing: 3 }], overflow: [] })
   }
@@ -96,8 +95,8 @@ test "an earlier version takes a finished checklist only for the same booking, a
 
 test "a saved kitchen reads back, unless it has been changed to break a rule" {
   var kitchen = bakery()
-  kitchen.book(booking(1, 6, 10), dawn)
-  kitchen.book(booking(2, 6, 10), dawn)
+  kitchen.book(booking(1, 6, 10))
+  kitchen.book(booking(2, 6, 10))
   kitchen.finish(1, Finished {
     checklist: [washed, Tick { ..washed, occasion: :deep }],
     overflow: [],

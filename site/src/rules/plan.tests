@@ -38,8 +38,8 @@ fn scrubbers(kitchen: Kitchen, monday: Int) -> List<Text> {
 test "what's owed is carried from week to week, across an empty one" {
   var kitchen = bakery()
   for monday in [18, 4] {
-    kitchen.book(booking(1, monday, 6), dawn(1))
-    kitchen.book(booking(2, monday + 1, 4), dawn(1))
+    kitchen.book(booking(1, monday, 6))
+    kitchen.book(booking(2, monday + 1, 4))
   }
 
   expect [4, 11, 18].map(monday => scrubbers(kitchen, monday).join("")) == ["Rye", "", "Fig"]
@@ -49,22 +49,22 @@ test "what's owed is carried from week to week, across an empty one" {
 test "a deep clean moves to a heavier user until its shift is over or ticked" {
   for (today, is_ticked, expected) in [(4, false, "Fig"), (4, true, "Rye"), (5, false, "Rye")] {
     var kitchen = bakery()
-    id = kitchen.book(booking(1, 4, 2), dawn(1))
+    id = kitchen.book(booking(1, 4, 2))
     kitchen.set_done(id, Tick { thing: 2, occasion: :deep }, is_ticked)
     settle(edit kitchen, dawn(today))
-    kitchen.book(booking(2, 8, 9), dawn(today))
+    kitchen.book(booking(2, 8, 9))
     expect scrubbers(kitchen, 4) == [expected]
   }
 }
 
 test "a deep clean is never moved to a day that has gone" {
   var kitchen = bakery()
-  kitchen.book(booking(1, 4, 2), dawn(1))
-  heavy = kitchen.book(booking(2, 8, 9), dawn(1))
+  kitchen.book(booking(1, 4, 2))
+  heavy = kitchen.book(booking(2, 8, 9))
   settle(edit kitchen, dawn(6))
   kitchen.cancel(heavy)
   expect scrubbers(kitchen, 4) == ["nobody"]
-  kitchen.book(booking(2, 5, 9), dawn(6))
+  kitchen = changed(kitchen, dawn(6), it => { it.book(booking(2, 5, 9)) })
   expect scrubbers(kitchen, 4) == ["nobody"]
 }
 
@@ -81,9 +81,9 @@ test "a shift is settled from the minute that it ends, and opens again if it's m
   for (time, new_end, expected) in [(479, 480, "Fig"), (480, 480, "Rye"), (480, 540, "Fig")] {
     var kitchen = bakery()
     now = Now { day: january(4), time }
-    id = kitchen.book(booking(1, 4, 2), dawn(1))
+    id = kitchen.book(booking(1, 4, 2))
     settle(edit kitchen, now)
-    kitchen.book(booking(2, 8, 9), now)
+    kitchen.book(booking(2, 8, 9))
     kitchen.set_hours(id, Hours { from: 360, to: new_end, cleanup: 30 })
     settle(edit kitchen, now)
     expect scrubbers(kitchen, 4) == [expected]
@@ -127,7 +127,7 @@ test "a finished shift is worked out again when its own booking changes, and onl
   var kitchen = bakery_at(16)
   kitchen.cancel(crumb)
   was = copy kitchen.shifts.get(rye)?.booking else panic("it's booked")
-  kitchen.rebook(rye, was, o_clock(16))
+  kitchen.rebook(rye, was)
   kitchen.set_hours(rye, was.hours)
   expect jobs_of(kitchen, rye, 16) == ryes_list
 
@@ -142,18 +142,18 @@ test "a finished shift is worked out again when its own booking changes, and onl
 
 test "a shift that's entered once it's over gets its jobs then, and keeps them" {
   var kitchen = bakery_at(16)
-  id = kitchen.book(helpers.booking(3, 1, 14, 15, 30, [Mark { item: 5 }]), o_clock(16))
+  id = kitchen.book(helpers.booking(3, 1, 14, 15, 30, [Mark { item: 5 }]))
   settle(edit kitchen, o_clock(16))
   expect jobs_of(kitchen, id, 16) == "14:56 Bench closing"
     and jobs_of(kitchen, rye, 16) == ryes_list
-  kitchen.book(helpers.booking(2, 1, 18, 19, 30, [Mark { item: 5 }]), o_clock(16))
+  kitchen.book(helpers.booking(2, 1, 18, 19, 30, [Mark { item: 5 }]))
   expect jobs_of(kitchen, id, 16) == "14:56 Bench closing, unassigned Bench allergen"
 }
 
 test "a shift that's cut short keeps its own deep clean, unless it becomes another tenant's" {
   for (tenant, expected) in [(1, "Rye"), (3, "nobody")] {
     early = helpers.booking(tenant, 1, 6, 8, 45, [Mark { item: 2 }])
-    kitchen = changed(bakery_at(9), o_clock(9), it => it.rebook(rye, early, o_clock(9)))
+    kitchen = changed(bakery_at(9), o_clock(9), it => it.rebook(rye, early))
     deep_cleans = for_week(kitchen, march(1)).chores().filter(it => it.job.occasion == :deep)
     expect deep_cleans.map(it => it.slot?.owner.tenant.name else "nobody") == [expected]
   }
@@ -162,9 +162,9 @@ test "a shift that's cut short keeps its own deep clean, unless it becomes anoth
 test "of two with the very same hours, the one who booked later closes" {
   for (first, second) in [(1, 3), (3, 1)] {
     var kitchen = helpers.bakery()
-    ids = [first, second].map(
-      tenant => kitchen.book(helpers.booking(tenant, 3, 9, 12, 30, [Mark { item: 5 }]), o_clock(0))
-    )
+    ids = [first, second].map(tenant => kitchen.book(helpers.booking(tenant, 3, 9, 12, 30, [
+      Mark { item: 5 },
+    ])))
     expect ids.map(id => jobs_of(kitchen, id, 0))
       == ["", "11:46 Bench closing, 11:50 Floor closing"]
   }
@@ -269,14 +269,14 @@ type Change =
 
 type Event { hours_later: Few, change: Change }
 
-fn Change.make(self, edit kitchen: Kitchen, now: Now) {
+fn Change.make(self, edit kitchen: Kitchen) {
   match self {
-    :book(wish) => kitchen.book(wish.booking(), now)
-    :rebook(id, wish) => kitchen.rebook(id + 1, wish.booking(), now)
+    :book(wish) => kitchen.book(wish.booking())
+    :rebook(id, wish) => kitchen.rebook(id + 1, wish.booking())
     :drag(id, wish) => kitchen.set_hours(id + 1, wish.hours())
     :cancel(id) => kitchen.cancel(id + 1)
-    :copy_week(true) => kitchen.repeat_week(last_week, march(1), now)
-    :copy_week(false) => kitchen.repeat_week(march(1), last_week, now)
+    :copy_week(true) => kitchen.repeat_week(last_week, march(1))
+    :copy_week(false) => kitchen.repeat_week(march(1), last_week)
     :switch_allergens(id) => if kitchen.tenants.get(id + 1) is some(was) {
       kitchen.put_tenant(Tenant { ..was, is_allergen_free: not was.is_allergen_free })
     }
@@ -369,7 +369,7 @@ test "whatever changes and whenever, a finished checklist stays, and no duty is 
     settle(edit kitchen, now)
     expect shown(kitchen) == before
 
-    kitchen = changed(kitchen, now, it => event.change.make(edit it, now) catch _ {})
+    kitchen = changed(kitchen, now, it => event.change.make(edit it) catch _ {})
     expect_past_kept(before, kitchen, now)
     expect_no_deep_clean_too_late(before, kitchen, now)
     for plan in both_weeks(kitchen) { expect_nothing_lost(plan) }
@@ -395,7 +395,7 @@ test "whatever a form holds and whenever, it foretells the jobs that saving it g
 
   form = Draft { ..Draft.of(Shift { id: 0, booking: booked }), shift: opened }
   forecast = form.forecast(kitchen, now) catch _ { return }
-  saved = changed(kitchen, now, it => { form.save(edit it, now) })
+  saved = changed(kitchen, now, it => { form.save(edit it) })
   plan = for_week(saved, booked.day.monday())
   stay = plan.stays.first_where(it => it.shift.booking == booked) else panic("it's saved")
   given = plan.checklist(stay)

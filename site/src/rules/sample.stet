@@ -186,9 +186,7 @@ fn build(today: Date) -> Kitchen {
   for n in 0..21 {
     day = first_day.plus_days(n) else break
     for habit in habits {
-      if habit.weekdays.has(day.weekday()) {
-        kitchen.book(habit.booking(day), Now { day: first_day })
-      }
+      if habit.weekdays.has(day.weekday()) { kitchen.book(habit.booking(day)) }
     }
   }
 

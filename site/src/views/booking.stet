@@ -68,12 +68,12 @@ view Form(first: Draft, on.close) {
   live color = state.current.tenants.get(@entered.tenant)?.color else 0
 
   fn save() {
-    (saving, now) = (@entered, state.now)
-    state.change(kitchen => { saving.save(edit kitchen, now) }) catch _ {
+    saving = @entered
+    state.change(kitchen => { saving.save(edit kitchen) }) catch _ {
       return toasts.show("The kitchen has changed meanwhile, so that wasn't saved.", kind: :error)
     }
 
-    state.show_day(saving.day else now.day)
+    state.show_day(saving.day else state.today)
     on.close()
   }
 

@@ -1,6 +1,6 @@
 import json
 import test_tabs { css, wait }
-import ../helpers { bakery, booking, checklist, march, open_bakery, open_kitchen, opening }
+import ../helpers { bakery, booking, checklist, march, open_bakery, open_kitchen }
 import ../rules/hours { Hours, Now }
 import ../rules/marks { Mark }
 import ../rules/plan
@@ -63,8 +63,8 @@ test "a deep clean with no owner names the shift that's nearest to having time" 
 
 test "two tenants on one machine are a clash, but two in one room aren't" {
   var kitchen = bakery()
-  kitchen.book(booking(3, 2, 7, 9, 60, [Mark { item: 2 }]), opening)
-  kitchen.book(booking(2, 2, 8, 10, 60, [Mark { item: 1 }]), opening)
+  kitchen.book(booking(3, 2, 7, 9, 60, [Mark { item: 2 }]))
+  kitchen.book(booking(2, 2, 8, 10, 60, [Mark { item: 1 }]))
   tab = open_kitchen(kitchen, "manager")
   expect tab.texts(css(".clash h3"))
     == ["Owl Tuesday, Mar 2, 07:00–09:00", "Crumb Tuesday, Mar 2, 08:00–10:00"]

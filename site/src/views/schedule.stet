@@ -37,8 +37,8 @@ view Repeat() {
 }
 
 fn repeat_from(source: Date) {
-  (target, now, before) = (state.monday, state.now, state.week.stays.size)
-  state.change(kitchen => kitchen.repeat_week(source, target, now))
+  (target, before) = (state.monday, state.week.stays.size)
+  state.change(kitchen => kitchen.repeat_week(source, target))
   toasts.show("Booked {(state.week.stays.size - before).with_noun("shift", "shifts")}.")
 }
 

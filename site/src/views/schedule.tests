@@ -1,5 +1,5 @@
 import test_tabs { css, open_tab, role }
-import ../helpers { bakery, booking, checklist, march, open_bakery, open_kitchen, opening }
+import ../helpers { bakery, booking, checklist, march, open_bakery, open_kitchen }
 import ../rules/kitchen { Kitchen }
 
 with test_tabs
@@ -19,7 +19,7 @@ test "each shift's card says what it uses and how much it cleans" {
 
 test "a later week is filled from the last booked one, around what's there, and without its ticks" {
   var kitchen = bakery()
-  kitchen.book(booking(3, 15, 19, 22, 30, []), opening)
+  kitchen.book(booking(3, 15, 19, 22, 30, []))
   tab = open_kitchen(kitchen, "checklists")
   tab.click("09:56 Bench Wash · 4 min End of day")
   tab.click("Week")

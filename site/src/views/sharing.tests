@@ -1,5 +1,5 @@
 import test_tabs { css, role, wait }
-import ../helpers { bakery, march, open_bakery, open_kitchen, opening }
+import ../helpers { bakery, march, open_bakery, open_kitchen }
 
 with test_tabs
 
@@ -20,7 +20,7 @@ test "the accounts show each tenant's share of the deep cleans" {
 
 test "next week it goes to whoever is furthest behind" {
   var kitchen = bakery()
-  kitchen.repeat_week(march(1), march(8), opening)
+  kitchen.repeat_week(march(1), march(8))
   owl = kitchen.week(march(8))[2]
   kitchen.set_hours(owl.id, hours.Hours { ..owl.booking.hours, cleanup: 41 })
   tab = open_kitchen(kitchen, "deep")

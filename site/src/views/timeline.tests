@@ -1,6 +1,6 @@
 import json
 import test_tabs { BrowserTab, css, wait }
-import ../helpers { bakery, booking, checklist, march, open_bakery, open_kitchen, opening }
+import ../helpers { bakery, booking, checklist, march, open_bakery, open_kitchen }
 import ../rules/hours { Hours }
 
 with test_tabs
@@ -78,7 +78,7 @@ test "going Back in the middle of a drag abandons it" {
 
 test "a bar can't be dropped on its own tenant's other shift" {
   var kitchen = bakery()
-  kitchen.book(booking(2, 1, 15, 16, 15, []), opening)
+  kitchen.book(booking(2, 1, 15, 16, 15, []))
   tab = open_kitchen(kitchen, "tonight")
   start_drag(tab, 12.0, 14.0)
   point_at_hour(tab, 15.0)

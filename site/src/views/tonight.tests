@@ -1,5 +1,5 @@
 import test_tabs { css, open_tab }
-import ../helpers { bakery, booking, march, open_bakery, open_kitchen, opening }
+import ../helpers { bakery, booking, march, open_bakery, open_kitchen }
 import ../rules/kitchen { Kitchen, Tick }
 import ../rules/marks { Mark }
 
@@ -55,9 +55,9 @@ test "a thing's story says who has it, and why" {
 test "the story explains a return, an overlap and a tie" {
   var kitchen = bakery()
   bench = [Mark { item: 5 }]
-  kitchen.book(booking(1, 2, 9, 12, 30, bench), opening)
-  kitchen.book(booking(2, 2, 11, 18, 30, bench), opening)
-  kitchen.book(booking(3, 2, 16, 18, 30, bench), opening)
+  kitchen.book(booking(1, 2, 9, 12, 30, bench))
+  kitchen.book(booking(2, 2, 11, 18, 30, bench))
+  kitchen.book(booking(3, 2, 16, 18, 30, bench))
   tab = open_kitchen(kitchen, "tonight")
   tab.click("Tuesday, Mar 2")
   tab.click(css(".name", text: "Bench"))
