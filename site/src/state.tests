@@ -36,6 +36,18 @@ test "redoing a change from before a shift ended leaves its checklist alone" {
   expect checklist(tab, "Owl").is_empty() and checklist(tab, "Crumb") == handing_over
 }
 
+test "bringing back a removed machine gives no jobs to those who have left meanwhile" {
+  tab = open_bakery("kitchen")
+  tab.click(css(".rows .name", text: "Mixer"))
+  tab.click("Remove Mixer")
+  wait(5h)
+  tab.click("Undo")
+  expect checklist(tab, "Rye") == ["09:46 Bench", "09:50 Floor"]
+  expect checklist(tab, "Crumb").is_empty()
+  expect tab.texts(css(".left-over")).map(line => line.cut_last(':').1 else "")
+    == [" Mixer, Guard", " Mixer, Guard, Whisk", " Floor, Mixer"]
+}
+
 test "a deep clean that two finished shifts were each given stays with both" {
   var kitchen = bakery()
   kitchen.set_hours(3, Hours { from: 660, to: 780, cleanup: 60 })
