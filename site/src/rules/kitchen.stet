@@ -264,7 +264,7 @@ pub fn Kitchen.finish(edit self, id: Int, finished: Finished?) {
 pub fn Kitchen.keep_finished(edit self, present: Kitchen) {
   claim every id, was in old @shifts {
     @shifts.get(id) is some(shift)
-      and is_restored(was, shift, present.shifts.get(id), @outline.items.map(item => item.id))
+      and is_restored(was, shift, present, id, @outline.items.map(item => item.id))
   }
 
   items = @outline.items.map(item => item.id)
@@ -274,7 +274,7 @@ pub fn Kitchen.keep_finished(edit self, present: Kitchen) {
         and if _rest.has(other) {
           shift == was
         } else {
-          is_restored(was, shift, present.shifts.get(other), items)
+          is_restored(was, shift, present, other, items)
         }
     }
 
@@ -290,8 +290,25 @@ pub fn Kitchen.keep_finished(edit self, present: Kitchen) {
   }
 }
 
-spec fn is_restored(was: Shift, shift: Shift, present: Shift?, items: [Int]) -> Bool {
-  if present is some(ended) and was.finished is none and was.booking == ended.booking {
+// Removing an item takes its marks with it, but that isn't a change to anyone's booking. So only
+// the marks on items that both versions have can tell two bookings apart.
+spec fn is_same_booking(a: Booking, b: Booking, items: [Int], others: [Int]) -> Bool {
+  a.tenant == b.tenant
+    and a.day == b.day
+    and a.hours == b.hours
+    and a.marks.filter(mark => items.has(mark.item) and others.has(mark.item))
+      == b.marks.filter(mark => items.has(mark.item) and others.has(mark.item))
+}
+
+spec fn is_restored(was: Shift, shift: Shift, present: Kitchen, id: Int, items: [Int]) -> Bool {
+  if present.shifts.get(id) is some(ended)
+      and was.finished is none
+      and is_same_booking(
+        was.booking,
+        ended.booking,
+        items,
+        present.outline.items.map(it => it.id),
+      ) {
     keeps_what_is_left(ended, shift, items)
       and if ended.finished is not none { keeps_deep_cleans(ended, shift, items) }
   } else {
