@@ -268,6 +268,7 @@ pub fn Kitchen.keep_finished(edit self, present: Kitchen) {
   }
 
   items = @outline.items.map(item => item.id)
+  others = present.outline.items.map(item => item.id)
   for id, ended in present.shifts {
     invariant every other, was in old @shifts {
       @shifts.get(other) is some(shift)
@@ -279,15 +280,17 @@ pub fn Kitchen.keep_finished(edit self, present: Kitchen) {
     }
 
     if edit @shifts.get(id) is some(shift) {
-      if ended.finished is none or shift.finished is not none or shift.booking != ended.booking {
-        continue
-      }
-
+      if ended.finished is none or shift.finished is not none { continue }
+      if shift.booking.within(items, others) != ended.booking.within(items, others) { continue }
       shift.settled = ended.settled
       shift.finished = ended.finished
       shift.keep_only(items)
     }
   }
+}
+
+fn Booking.within(self, items: [Int], others: [Int]) -> Booking {
+  Booking { ..self, marks: @marks.filter(mark => items.has(mark.item) and others.has(mark.item)) }
 }
 
 // Removing an item takes its marks with it, but that isn't a change to anyone's booking. So only
