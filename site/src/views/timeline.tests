@@ -76,6 +76,26 @@ test "going Back in the middle of a drag abandons it" {
   expect checklist(tab, "Crumb")[0] == "12:52 Mixer"
 }
 
+// Crumb's bar is then there only because its removal was undone.
+fn open_after_undo() -> BrowserTab {
+  tab = open_bakery("tonight")
+  tab.click("Change the shift of Crumb, 11:00–13:00")
+  tab.click("Remove")
+  tab.click("Undo")
+  tab
+}
+
+test "a shift that's taken away in the middle of a drag comes back with its saved hours" {
+  tab = open_after_undo()
+  start_drag(tab, 12.0, 15.0)
+  expect tab.texts(css(".bar"))[1] == "14:00–16:00"
+  tab.press("ctrl+shift+z")
+  point_at_hour(tab, 5.0)
+  tab.pointer_up()
+  tab.click("Undo")
+  expect tab.texts(css(".bar"))[1] == "11:00–13:00"
+}
+
 test "a bar can't be dropped on its own tenant's other shift" {
   var kitchen = bakery()
   kitchen.book(booking(2, 1, 15, 16, 15, []))
