@@ -2,6 +2,7 @@ import json
 import test_tabs { BrowserTab, css, wait }
 import ../helpers { bakery, booking, checklist, march, open_bakery, open_kitchen }
 import ../rules/hours { Hours }
+import ../rules/kitchen { Kitchen }
 
 with test_tabs
 
@@ -94,6 +95,36 @@ test "a shift that's taken away in the middle of a drag comes back with its save
   tab.pointer_up()
   tab.click("Undo")
   expect tab.texts(css(".bar"))[1] == "11:00–13:00"
+}
+
+type Interruption = redo | other_tab | other_day | other_week | other_screen | midnight
+
+test "however a held bar goes from the board, the board then shows what's saved" {
+  tab = open_after_undo()
+  cause = each(Interruption.all)
+  if cause == :midnight { wait(15h - 1m) }
+  start_drag(tab, 12.0, 15.0)
+  expect tab.texts(css(".bar"))[1] == "14:00–16:00"
+  match cause {
+    :redo => tab.press("ctrl+shift+z")
+    :other_tab => tab.store(:local, "kitchen", json.encode(Kitchen()))
+    :other_day => tab.press_in("Tuesday, Mar 2", "enter")
+    :other_week => tab.press_in("Next week", "enter")
+    :other_screen => tab.press_in("Checklists", "enter")
+    :midnight => wait(2m)
+  }
+
+  tab.point_at(css("main h1"), 1.0, 1.0)
+  tab.pointer_up()
+  match cause {
+    :redo => tab.click("Undo")
+    :other_tab => tab.store(:local, "kitchen", json.encode(bakery()))
+    :other_day | :midnight => tab.click("Monday, Mar 1")
+    :other_week => tab.click("Previous week")
+    :other_screen => tab.back()
+  }
+
+  expect tab.texts(css(".bar")) == ["06:00–10:00", "11:00–13:00", "17:00–20:00"]
 }
 
 test "a bar can't be dropped on its own tenant's other shift" {
