@@ -40,13 +40,6 @@ const commands = [
 view Page(screen: Screen = :tonight) at "/" {
   var listener = shortcuts.Listener()
 
-  // Back can change the screen in the middle of a drag, which then never ends by itself.
-  task abandon_drag {
-    restart on screen
-
-    state.end_trial(false)
-  }
-
   <title>"{screen.label} · Who Cleans What Tonight"</title>
   <div
     class="shell"

@@ -128,7 +128,9 @@ pub fn try_hours(id: Int, hours: Hours) {
   @trial = (id, hours)
 }
 
-pub fn end_trial(keeps: Bool) {
+pub fn save_trial() {
   (id, hours) = replace(edit @trial, none) else return
-  if keeps { change(saved => saved.set_hours(id, hours)) }
+  change(saved => saved.set_hours(id, hours))
 }
+
+pub fn abandon_trial() { @trial = none }

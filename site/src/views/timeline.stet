@@ -57,6 +57,15 @@ view ShiftBar(stay: Stay, axis: Axis) {
   var hold: Hold? = none
   var has_moved = false
 
+  // What's being tried lasts only while the bar is held, even if the bar goes from the board and
+  // never hears the pointer let go.
+  task abandon_drag {
+    run while @hold is not none
+
+    on_exit(() => state.abandon_trial())
+    loop { await sleep(24h) }
+  }
+
   fn take_hold(event: PointerEvent) {
     if event.button != 0 { return }
     reach = min(edge, event.width / 4.0)
@@ -85,7 +94,7 @@ view ShiftBar(stay: Stay, axis: Axis) {
 
   fn let_go(keeps: Bool) {
     @hold = none
-    state.end_trial(keeps)
+    if keeps { state.save_trial() }
   }
 
   booked = stay.shift.booking.hours

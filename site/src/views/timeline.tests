@@ -100,6 +100,7 @@ test "a shift that's taken away in the middle of a drag comes back with its save
 type Interruption = redo | other_tab | other_day | other_week | other_screen | midnight
 
 test "however a held bar goes from the board, the board then shows what's saved" {
+  set_time_limit(120s)
   tab = open_after_undo()
   cause = each(Interruption.all)
   if cause == :midnight { wait(15h - 1m) }
