@@ -1,6 +1,7 @@
 import test_tabs { BrowserTab, css }
-import ../helpers { checklist, open_bakery, open_kitchen }
+import ../helpers { bakery, checklist, open_bakery, open_kitchen }
 import ../rules/kitchen { Kitchen }
+import ../rules/outline { Item }
 
 with test_tabs
 
@@ -96,6 +97,24 @@ test "moving a row reorders the checklists, and a move that makes no sense is re
   expect tab.has_text(css(".toasts"), "It can't go there.")
   tab.press("alt+shift+up")
   expect checklist(tab, "Rye") == ["09:24 Bench", "09:28 Mixer", "09:34 Mixer", "09:54 Guard"]
+}
+
+// The bakery with an oven in it, and a second room that has a station.
+fn two_rooms() -> Kitchen {
+  var kitchen = bakery()
+  kitchen.put_item(Item { id: 7, parent: 1, kind: :machine, name: "Oven" })
+  kitchen.put_item(Item { id: 8, kind: :room, name: "Scullery" })
+  kitchen.put_item(Item { id: 9, parent: 8, kind: :station, name: "Sinks" })
+  kitchen
+}
+
+test "a part moves to another machine without being dragged" {
+  tab = open_kitchen(two_rooms(), "kitchen")
+  pick(tab, "Whisk")
+  tab.type("Inside", "Bakery › Oven")
+  expect names(tab) == "Bakery Mixer Guard Bench Floor Oven Whisk Scullery Sinks"
+  tab.click("Undo")
+  expect tab.value("Inside") == "2"
 }
 
 test "a kitchen is outlined from nothing" {
