@@ -1,3 +1,4 @@
+import json
 import test_tabs { BrowserTab, css }
 import ../helpers { bakery, checklist, open_bakery, open_kitchen }
 import ../rules/kitchen { Kitchen }
@@ -115,6 +116,22 @@ test "a part moves to another machine without being dragged" {
   expect names(tab) == "Bakery Mixer Guard Bench Floor Oven Whisk Scullery Sinks"
   tab.click("Undo")
   expect tab.value("Inside") == "2"
+}
+
+test "the editor offers each move that the outline allows, and no other" {
+  kitchen = two_rooms()
+  tab = open_kitchen(kitchen, "kitchen")
+  for item in kitchen.outline.items {
+    pick(tab, item.name)
+    places =
+      kitchen.outline.items.filter(it => kitchen.outline.moved(item.id, it.id, none) is not none)
+    expect tab.count(css(".place option")) == places.size
+    for place in places {
+      tab.type("Inside", "{place.id}")
+      saved = json.decode<Kitchen>(tab.stored(:local, "kitchen") else "")
+      expect saved.outline.item(item.id) == Item { ..item, parent: place.id }
+    }
+  }
 }
 
 test "a kitchen is outlined from nothing" {
