@@ -2,6 +2,7 @@
 .top { display: flex; flex-wrap: wrap; gap: 0.5rem; align-items: end; justify-content: space-between }
 .top label { flex: 1 }
 .top label input { font-weight: 600 }
+.place select { width: 100%; min-width: 0 }
 
 .rule { display: grid; gap: 0.3rem; padding-top: 0.8rem; border-top: 1px solid var(--border) }
 .rule .top { align-items: center }

@@ -44,6 +44,7 @@ pub view ItemEditor(entry: Entry, on.remove) {
         <Icon name={icons.trash_2}/>"Remove"
       </button>
     </div>
+    <PlaceField item={entry.item}/>
     if entry.item.kind is :surface | :part and @parent is some(place) {
       <label>
         <input type="checkbox" checked={entry.item.is_communal} on.change={set_communal(checked)}/>
@@ -53,6 +54,30 @@ pub view ItemEditor(entry: Entry, on.remove) {
     for occasion in Occasion.all { <RuleEditor entry={entry} occasion={occasion}/> }
     <AddForm key={entry.id} parent={entry.item}/>
   </div>
+}
+
+// The tree's keys move a row one level at a time, which can't reach another machine or room.
+view PlaceField(item: Item) {
+  fn move_into(place: Int) {
+    id = item.id
+    state.change(saved => saved.move_item(id, place, none)) catch refusal {
+      toasts.show(explain(refusal), kind: :warning)
+    }
+  }
+
+  parent = item.parent else return
+
+  <label class="place">
+    "Inside"
+    <select value={parent} on.change={move_into(value)}>
+      for place in state.entries if outline.can_hold(place.item.kind, item.kind) {
+        trail = state.week.trail(place)
+        <option value={place.id}>
+          if trail.is_empty() { {place.item.name} } else { "{trail} › {place.item.name}" }
+        </option>
+      }
+    </select>
+  </label>
 }
 
 table when_due(occasion: Occasion, has_duty: Bool) -> Str {
