@@ -81,8 +81,7 @@ action replace_with(replacement: Kitchen, what: Text) {
   skip if running
 
   question = "Replace this kitchen with {what}?"
-  detail =
-    "Its outline, tenants and shifts will go. Undo brings them back until you leave this page."
+  detail = "Its outline, tenants and shifts will go. Undo goes back only 50 changes, and only until you leave this page, so download a copy to keep them."
   if not await dialog.confirm(
     question,
     detail: detail,
