@@ -159,6 +159,15 @@ test "a shift that's cut short keeps its own deep clean, unless it becomes anoth
   }
 }
 
+test "a deep clean that one correction squeezes out comes back with the next" {
+  var kitchen = bakery_at(9)
+  for (cleanup, has_it) in [(0, false), (42, true)] {
+    early = Hours { from: 120, to: 240, cleanup }
+    kitchen = changed(kitchen, o_clock(9), it => it.set_hours(rye, early))
+    expect jobs_of(kitchen, rye, 9).contains("Mixer deep") == has_it
+  }
+}
+
 test "of two with the very same hours, the one who booked later closes" {
   for (first, second) in [(1, 3), (3, 1)] {
     var kitchen = helpers.bakery()
@@ -316,15 +325,20 @@ fn expect_past_kept(before: Map<Int, Shown>, kitchen: Kitchen, now: Now) {
   }
 }
 
-// Even if it's that shift's own booking that changes, or it has only just been booked.
-fn expect_no_deep_clean_too_late(before: Map<Int, Shown>, kitchen: Kitchen, now: Now) {
-  for id, after in shown(kitchen) {
-    if not after.booking.is_over(now) { continue }
-    for (job, _) in after.lines {
+// A shift that's over has only deep cleans that it showed before it was, even if its own booking
+// changes. `last_open` has what each showed then, and this keeps that up to date.
+fn expect_no_deep_clean_too_late(edit last_open: Map<Int, Shown>, kitchen: Kitchen, now: Now) {
+  lists = shown(kitchen)
+  last_open.retain(
+    (id, was) => lists.get(id) is some(it)
+      and (it.booking.tenant, it.booking.day) == (was.booking.tenant, was.booking.day)
+  )
+
+  for id, list in lists {
+    if not list.booking.is_over(now) { last_open[id] = list }
+    for (job, _) in list.lines {
       if job.occasion != :deep { continue }
-      expect before.get(id) is some(was)
-        and (was.booking.tenant, was.booking.day) == (after.booking.tenant, after.booking.day)
-        and was.lines.any(line => line.0 == job)
+      expect last_open.get(id) is some(was) and was.lines.any(line => line.0 == job)
     }
   }
 }
@@ -363,6 +377,7 @@ test "whatever changes and whenever, a finished checklist stays, and no duty is 
     kitchen.set_hours(rye, Hours { from: 360, to: 600, cleanup: 20 })
   }
 
+  var last_open = shown(kitchen)
   for event in events {
     before = shown(kitchen)
     now = later(now, event.hours_later * 2)
@@ -371,7 +386,7 @@ test "whatever changes and whenever, a finished checklist stays, and no duty is 
 
     kitchen = changed(kitchen, now, it => event.change.make(edit it) catch _ {})
     expect_past_kept(before, kitchen, now)
-    expect_no_deep_clean_too_late(before, kitchen, now)
+    expect_no_deep_clean_too_late(edit last_open, kitchen, now)
     for plan in both_weeks(kitchen) { expect_nothing_lost(plan) }
   }
 }
