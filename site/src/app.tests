@@ -14,7 +14,8 @@ test "each tenant's checklist is timed to end with their hours" {
   expect checklist(tab, "Owl") == ["19:49 Mixer", "19:53 Guard"]
   expect tab.texts(css(".summary > :first-child"))
     == ["Start at 09:24 · 36 min", "Start at 12:52 · 8 min", "Start at 19:49 · 11 min"]
-  expect tab.texts(css(".left-over")) == ["Unassigned, and reported to the manager: Floor"]
+  expect tab.texts(css(".left-over"))
+    == ["Unassigned, and reported to the manager: Floor (End of day)"]
 }
 
 test "a tick is for one job, is saved, and can be undone" {

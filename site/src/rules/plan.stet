@@ -555,6 +555,7 @@ pub fn Plan.trail(self, entry: Entry) -> Text {
 
 pub fn total_minutes(chores: [Chore]) -> Int { chores.sum(chore => Int(chore.job.duty.minutes)) }
 
-pub fn thing_names(chores: [Chore]) -> Text {
-  chores.map(chore => chore.thing.item.name).join(", ")
+// A thing may have several jobs on one list, so each is named with its kind.
+pub fn job_names(chores: [Chore]) -> Text {
+  chores.map(chore => "{chore.thing.item.name} ({chore.job.occasion.label})").join(", ")
 }

@@ -73,7 +73,7 @@ view Docket(stay: Stay) {
     if not @left_over.is_empty() {
       <p class="left-over">
         <Icon name={icons.triangle_alert}/>
-        "Unassigned, and reported to the manager: {plan.thing_names(@left_over)}"
+        "Unassigned, and reported to the manager: {plan.job_names(@left_over)}"
       </p>
     }
   </article>

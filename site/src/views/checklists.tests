@@ -35,6 +35,8 @@ fn left_over(tab: BrowserTab) -> List<Text> {
     .map(line => line.replace("Unassigned, and reported to the manager: ", ""))
 }
 
+fn end_of_day(names: [Str]) -> Text { names.map(name => "{name} (End of day)").join(", ") }
+
 // Everyone who has left by then has ticked everything.
 fn at_four_o_clock() -> BrowserTab {
   tab = open_tab("/?screen=checklists")
@@ -73,8 +75,8 @@ fn expect_nine_left_over(tab: BrowserTab) {
   expect summary(tab, rye) == ["Start at 09:51 · 39 min", "All done"]
   expect summary(tab, crumb) == ["Start at 14:33 · 27 min", "All done"]
   expect left_over(tab) == [
-    "Dough hook, Maple bench, Dough sheeter, Rollers",
-    "Spiral mixer, Mixer guard, Mixer bowl, Deck oven, Bakehouse floor",
+    end_of_day(["Dough hook", "Maple bench", "Dough sheeter", "Rollers"]),
+    end_of_day(["Spiral mixer", "Mixer guard", "Mixer bowl", "Deck oven", "Bakehouse floor"]),
   ]
   expect totals(tab) == "211 jobs due: 200 with an owner, 11 unassigned"
   expect not tab.is_visible("Not ticked off")
@@ -120,7 +122,7 @@ test "an allergen wash that falls due after its tenant has left is unassigned" {
   book(tab, crumb, "18:00", "20:00", 45, ["Steel bench"])
   expect checklist(tab, fig) == before and before.size == 8
   expect summary(tab, fig) == ["Start at 13:17 · 43 min", "All done"]
-  expect left_over(tab) == ["Steel bench"]
+  expect left_over(tab) == ["Steel bench (Allergen wash)"]
   expect things(tab, "{crumb}, 18:00", "closing") == ["Steel bench", "Kitchen floor"]
   expect totals(tab) == "214 jobs due: 211 with an owner, 3 unassigned"
 }
@@ -132,7 +134,7 @@ test "the report and the board say that the tenant had left, and who now closes"
   book(tab, crumb, "18:00", "20:00", 45, ["Steel bench"])
   tab.click(css(".name", text: "Steel bench"))
   expect tab.texts(css(".lane[aria-selected=true] .closer")) == [crumb]
-  expect tab.has_text(css(".overflow"), "1 job is unassigned: Steel bench")
+  expect tab.has_text(css(".overflow"), "1 job is unassigned: Steel bench (Allergen wash)")
   expect tab.texts(css(".story li .occasion")) == ["End of day", "Allergen wash", "End of day"]
   expect tab.texts(css(".story li .task > :is(p, small)")) == [
     "They left with this job, before plans changed.",
@@ -166,7 +168,7 @@ test "a tenant who's still in takes new jobs, and one who has left doesn't, tick
   wait(3h)
   remove_shift(tab, owl)
   expect summary(tab, rye) == ["Start at 09:51 · 39 min", "0 of 9 done"]
-  expect left_over(tab) == ["Dough hook, Maple bench, Dough sheeter, Rollers"]
+  expect left_over(tab) == [end_of_day(["Dough hook", "Maple bench", "Dough sheeter", "Rollers"])]
   expect things(tab, crumb, "closing")
     == ["Spiral mixer", "Mixer guard", "Mixer bowl", "Whisk", "Deck oven", "Bakehouse floor"]
   expect totals(tab) == "207 jobs due: 201 with an owner, 6 unassigned"

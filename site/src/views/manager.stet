@@ -53,7 +53,7 @@ pub view Manager() {
       <div class="section-head"><h2>"Not ticked off"</h2></div>
       <ul class="panel list missed">
         for (stay, chores) in @missed key stay.shift.id {
-          <li><div><StayTitle stay={stay}/><small>{plan.thing_names(chores)}</small></div></li>
+          <li><div><StayTitle stay={stay}/><small>{plan.job_names(chores)}</small></div></li>
         }
       </ul>
     </section>

@@ -78,9 +78,13 @@ test "as shifts end, the report says who didn't tick what, and offers no remedy 
   tab.click(css(`nav a[href$="manager"]`))
   expect tab.count(css(".missed")) == 0
   wait(61m)
-  expect tab.texts(css(".missed div > small")) == ["Mixer, Mixer, Guard, Bench"]
+  ryes = "Mixer (Allergen wash), Mixer (Deep clean), Guard (Allergen wash), Bench (End of day)"
+  expect tab.texts(css(".missed div > small")) == [ryes]
   wait(19h)
-  expect tab.texts(css(".missed div > small"))
-    == ["Mixer, Mixer, Guard, Bench", "Mixer, Guard, Whisk", "Guard"]
+  expect tab.texts(css(".missed div > small")) == [
+    ryes,
+    "Mixer (Between users), Guard (Between users), Whisk (End of day)",
+    "Guard (End of day)",
+  ]
   expect tab.count(css(".note")) == 1 and tab.count(css(".note button")) == 0
 }

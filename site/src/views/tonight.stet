@@ -86,7 +86,7 @@ view Overflow() {
     <Icon name={icons.triangle_alert}/>
     <span>
       <strong>"{left_over.size.with_noun("job is", "jobs are")} unassigned: "</strong>
-      {plan.thing_names(left_over)}
+      {plan.job_names(left_over)}
     </span>
     <a href="?screen=manager">"See the report"</a>
   </div>

@@ -12,7 +12,7 @@ test "the board shows who's in, how full they are, and who closes each thing" {
   expect tab.texts(css(".load")) == ["36 of 45 min", "8 of 15 min", "11 of 15 min"]
   expect tab.texts(css(".lane .name")) == ["Bakery", "Mixer", "Guard", "Whisk", "Bench", "Floor"]
   expect tab.texts(css(".closer")) == ["Owl", "Owl", "Crumb", "Rye", "Unassigned"]
-  expect tab.has_text(css(".overflow"), "1 job is unassigned: Floor")
+  expect tab.has_text(css(".overflow"), "1 job is unassigned: Floor (End of day)")
   expect tab.count(css(".pin")) == 10 and tab.count(css(".pin.unassigned")) == 1
 
   tab.click("Tuesday, Mar 2")
