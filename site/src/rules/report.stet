@@ -129,17 +129,22 @@ fn late(week: Plan, stay: Stay, unassigned: [Chore]) -> Late? {
   if chores.is_empty() { none } else { Late { stay, chores } }
 }
 
-// A floor is meant to be shared, and a machine stands for its parts.
+// A machine stands for its parts. An automatic thing, such as a floor, is meant to be shared,
+// unless one of the two needs it free of allergens.
 fn clash(week: Plan, first: Stay, second: Stay) -> Clash? {
   (a, b) = (first.shift.booking, second.shift.booking)
   if first.at >= second.at or a.day != b.day or not a.hours.overlaps(b.hours) { return none }
-  things = week.entries.filter(
+  shared = week.entries.filter(entry => week.uses(first, entry.id) and week.uses(second, entry.id))
+  needs_care = first.tenant.is_allergen_free or second.tenant.is_allergen_free
+  things = shared.filter(
     entry => entry.item.kind != :part
-      and not entry.item.is_communal
-      and week.uses(first, entry.id)
-      and week.uses(second, entry.id)
+      and (not entry.item.is_communal or (needs_care and has_allergen_wash(entry, shared)))
   )
   if things.is_empty() { none } else { Clash { first, second, things } }
+}
+
+fn has_allergen_wash(thing: Entry, shared: [Entry]) -> Bool {
+  shared.any(entry => entry.is_within(thing.id) and entry.rules.duty(:allergen) is not none)
 }
 
 // Returns the shift that comes nearest to having time for an unassigned job.

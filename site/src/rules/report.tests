@@ -1,6 +1,7 @@
 import ../helpers { bakery, booking, march }
 import ./kitchen { Kitchen }
 import ./marks { Mark }
+import ./outline { Item }
 
 fn report_on(kitchen: Kitchen) -> Report { Report.of(plan.for_week(kitchen, march(1))) }
 
@@ -26,6 +27,23 @@ test "a clash names the machine, and not a part that both have marked" {
   var kitchen = bakery()
   kitchen.book(booking(1, 1, 12, 14, 30, [Mark { item: 4 }]))
   expect report_on(kitchen).clashes.map(it => it.things.map(thing => thing.id)) == [[2]]
+}
+
+// The sink has the room's allergen wash, and the floor has none. Tenant 2 is allergen-free.
+test "an automatic thing is a clash if it has an allergen wash, and either tenant needs that" {
+  for (first, second, from, expected) in [
+    (1, 2, 11, "Sink"),
+    (2, 1, 11, "Sink"),
+    (1, 3, 11, ""),
+    (1, 2, 12, ""),
+  ] {
+    var kitchen = bakery()
+    kitchen.put_item(Item { id: 7, parent: 1, kind: :surface, name: "Sink", is_communal: true })
+    kitchen.book(booking(first, 3, 9, 12, 30, [Mark { item: 2 }]))
+    kitchen.book(booking(second, 3, from, 14, 30, [Mark { item: 5 }]))
+    things = report_on(kitchen).clashes.flat_map(it => it.things.map(thing => thing.item.name))
+    expect things.join(", ") == expected
+  }
 }
 
 test "jobs that fell due from two tenants after they left are each under their own shift" {

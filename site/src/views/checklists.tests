@@ -10,9 +10,15 @@ with test_tabs
 const rye = "Rye & Shine"
 const fig = "Fig & Fennel"
 const crumb = "Clear Crumb"
+const tamal = "Mama Tamal"
 const owl = "Night Owl Pies"
 
 fn show(tab: BrowserTab, screen: Str) { tab.click(css(`nav a[href$="` + screen + `"]`)) }
+
+fn show_day(tab: BrowserTab, day: Int) {
+  show(tab, "checklists")
+  tab.click(css(".day[aria-label$=' {day}']"))
+}
 
 fn texts_on(tab: BrowserTab, screen: Str, selector: Str) -> List<Text> {
   show(tab, screen)
@@ -158,7 +164,7 @@ test "the report and the board say that the tenant had left, and who now closes"
 test "a finished end-of-day job stands in for a between-users one" {
   set_time_limit(120s)
   tab = at_four_o_clock()
-  book(tab, "Mama Tamal", "18:00", "20:00", 45, ["Steel bench"])
+  book(tab, tamal, "18:00", "20:00", 45, ["Steel bench"])
   expect summary(tab, fig) == ["Start at 13:17 · 43 min", "All done"]
   expect totals(tab) == "213 jobs due: 211 with an owner, 2 unassigned"
 }
@@ -214,4 +220,27 @@ test "removing a tenant leaves the others' past checklists as they were" {
   expect others_lines(tab) == before and before.size > 100
   show(tab, "manager")
   expect not tab.is_visible("Not ticked off")
+}
+
+test "sharing an automatic sink with an allergen-free tenant is a clash, but a floor isn't" {
+  tenant = each(crumb, fig)
+  tab = open_tab("/?screen=kitchen")
+  tab.click(css(".rows .name", text: "Hot kitchen"))
+  tab.type("Kind", "Surface")
+  tab.type("Add to Hot kitchen", "Sink")
+  tab.press("enter")
+  tab.click(css(".rows .name", text: "Sink"))
+  tab.click("Automatic for anyone who uses Hot kitchen")
+  show_day(tab, 3)
+  book(tab, tenant, "16:00", "18:00", 45, ["Slicer"])
+  clash = texts_on(tab, "manager", ".clash :is(h3, p)")
+  if tenant == fig {
+    expect clash.is_empty()
+  } else {
+    expect clash == [
+      "Mama Tamal Wednesday, Mar 3, 14:30–19:00",
+      "Clear Crumb Wednesday, Mar 3, 16:00–18:00",
+      "Both use Sink, so there's no gap to clean in.",
+    ]
+  }
 }

@@ -143,11 +143,14 @@ view DeepCleanNote(chore: Chore) {
 }
 
 view ClashNote(clash: Clash) {
+  // Nobody marks an automatic thing.
+  verb = if clash.things.any(thing => thing.item.is_communal) { "use" } else { "have marked" }
+
   <div class="panel note clash">
     <StayTitle stay={clash.first}/>
     <StayTitle stay={clash.second}/>
     <p>
-      "Both have marked {clash.things.map(thing => thing.item.name).join(", ")}, so there's no gap to clean in."
+      "Both {verb} {clash.things.map(thing => thing.item.name).join(", ")}, so there's no gap to clean in."
     </p>
     <div class="row"><ChangeShift stay={clash.first}/><ChangeShift stay={clash.second}/></div>
   </div>
