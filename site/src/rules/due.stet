@@ -3,7 +3,7 @@
 import ./deep
 import ./jobs { Job, Visit }
 import ./outline { Entry }
-import ./rulebook { has_each_once, is_all_that_is_due, is_due, is_on_leaving }
+import ./rulebook { has_each_on_leaving, has_each_once, is_all_that_is_due, is_due }
 
 pub fn all_jobs(entries: [Entry], visits: [Visit]) -> List<Job> {
   claim is_all_that_is_due(result, entries, visits)
@@ -33,12 +33,9 @@ fn jobs_for(thing: Size, entries: [Entry], visits: [Visit]) -> List<Job> {
         and is_due(job, entries, visits)
     }
 
-    invariant every earlier in 0..at {
-      due.count(job => is_on_leaving(job, earlier, thing))
-        == rulebook.how_many_on_leaving(earlier, thing, entries, visits)
-    }
+    invariant every earlier in 0..at { has_each_on_leaving(due, earlier, thing, entries, visits) }
 
-    if jobs.job_on_leaving(visits, at, entries, thing) is some(job) { due.push(job) }
+    due.append(jobs.jobs_on_leaving(visits, at, entries, thing))
   }
 
   if deep.deep_clean(visits, entries, thing) is some(job) { due.push(job) }

@@ -2,6 +2,7 @@
 import ./duties { Duty, Occasion }
 import ./hours { Hours }
 import ./outline { Entry }
+import ./overnight { Opener }
 import ./rulebook { is_first_after }
 
 // A shift, with just the facts that the rules need. A visit is known by its position in a list.
@@ -11,6 +12,8 @@ pub data Visit {
   hours: Hours,
   uses: List<Int>,
   is_allergen_free: Bool = false,
+  // Those who need one of its things washed overnight, if it's the day's last to use that.
+  openers: List<Opener> = [],
   // Once a shift is over or its cleaning has begun, these are the things that it deep cleans.
   settled: List<Int>? = none,
   // Once it's over, this is its checklist, which takes no more jobs and loses none.
@@ -123,20 +126,20 @@ fn need(visit: Visit, leaver: Int) -> Int {
   if visit.tenant == leaver { 0 } else if visit.is_allergen_free { 2 } else { 1 }
 }
 
-// Returns the kind of cleaning that a thing needs when this visit ends, if it needs any.
-pub fn occasion_on_leaving(visits: [Visit], at: Size, thing: Entry) -> Occasion? {
+// Returns the kinds of cleaning that a thing needs when this visit ends.
+pub fn occasions_on_leaving(visits: [Visit], at: Size, thing: Entry) -> List<Occasion> {
   require at < visits.size
 
   claim every occasion: Occasion {
-    (result == occasion) == rulebook.calls_for(occasion, at, thing, visits)
+    result.count(it => it == occasion) == Int(rulebook.calls_for(occasion, at, thing, visits))
   }
 
   // The end-of-day job falls to the last user, and to nobody else.
-  claim (result == :closing) == (last_user(visits, thing.id, visits[at].day) == at)
-  claim if result is not none { visits[at].uses.has(thing.id) and result != :deep }
+  claim result.has(:closing) == (last_user(visits, thing.id, visits[at].day) == at)
+  claim if not result.is_empty() { visits[at].uses.has(thing.id) and not result.has(:deep) }
 
-  // Nobody cleans between users unless another tenant really does come next.
-  claim if result == :handover or result == :allergen {
+  // Nobody cleans between users unless another tenant really does come next that day.
+  claim if result.has(:handover) or (result.has(:allergen) and not result.has(:closing)) {
     any arriving in visits {
       is_first_after(arriving, visits[at], thing.id, visits)
         and arriving.tenant != visits[at].tenant
@@ -144,55 +147,67 @@ pub fn occasion_on_leaving(visits: [Visit], at: Size, thing: Entry) -> Occasion?
   }
 
   // Nobody does an allergen wash unless the tenant who comes next is allergen-free.
-  claim if result == :allergen {
-    any arriving in visits {
-      is_first_after(arriving, visits[at], thing.id, visits) and arriving.is_allergen_free
+  claim if result.has(:allergen) {
+    if result.has(:closing) {
+      any opener in visits[at].openers { opener.thing == thing.id }
+    } else {
+      any arriving in visits {
+        is_first_after(arriving, visits[at], thing.id, visits) and arriving.is_allergen_free
+      }
     }
   }
 
   // Nobody arrives to find another tenant's mess.
   claim every arriving in visits {
     if visits[at].uses.has(thing.id) and is_first_after(arriving, visits[at], thing.id, visits) {
-      if arriving.tenant != visits[at].tenant { result == :handover or result == :allergen }
+      if arriving.tenant != visits[at].tenant { result.has(:handover) or result.has(:allergen) }
     }
   }
 
   claim every arriving in visits {
     if visits[at].uses.has(thing.id) and is_first_after(arriving, visits[at], thing.id, visits) {
       if arriving.tenant != visits[at].tenant and arriving.is_allergen_free {
-        if thing.rules.duty(:allergen) is not none { result == :allergen }
+        if thing.rules.duty(:allergen) is not none { result.has(:allergen) }
       }
     }
   }
 
   leaving = visits[at]
-  if not leaving.uses.has(thing.id) { return none }
-  if last_user(visits, thing.id, leaving.day) == at { return :closing }
-  next = visits[try next_user(visits, thing.id, leaving)]
-  if next.tenant == leaving.tenant { return none }
-  if next.is_allergen_free and thing.rules.duty(:allergen) is not none { return :allergen }
-  :handover
+  if not leaving.uses.has(thing.id) { return [] }
+  has_wash = thing.rules.duty(:allergen) is not none
+  if last_user(visits, thing.id, leaving.day) == at {
+    is_awaited = leaving.openers.any(opener => opener.thing == thing.id)
+    return if has_wash and is_awaited { [:allergen, :closing] } else { [:closing] }
+  }
+
+  next = visits[next_user(visits, thing.id, leaving) else return []]
+  if next.tenant == leaving.tenant { return [] }
+  if next.is_allergen_free and has_wash { [:allergen] } else { [:handover] }
 }
 
-// Only the tenant who's leaving may be given this job, and nobody may once they have left.
-pub fn job_on_leaving(visits: [Visit], at: Size, entries: [Entry], thing: Size) -> Job? {
+// Only the tenant who's leaving may be given these jobs, and nobody may once they have left.
+pub fn jobs_on_leaving(visits: [Visit], at: Size, entries: [Entry], thing: Size) -> List<Job> {
   require at < visits.size and thing < entries.size
-  claim if result is some(job) {
-    rulebook.is_on_leaving(job, at, thing) and rulebook.is_due(job, entries, visits)
+  claim every job in result {
+    rulebook.is_on_leaving(job, job.occasion, at, thing) and rulebook.is_due(job, entries, visits)
   }
 
-  claim Int(result is not none) == rulebook.how_many_on_leaving(at, thing, entries, visits)
+  claim rulebook.has_each_on_leaving(result, at, thing, entries, visits)
 
-  occasion = try occasion_on_leaving(visits, at, entries[thing])
-  duty = try entries[thing].rules.duty(occasion)
-  if visits[at].covers(thing, occasion) { return none }
-  Job {
-    thing,
-    occasion,
-    duty,
-    cause: at,
-    candidates: if visits[at].finished is none { [at] } else { [] },
+  var due = List<Job>()
+  for occasion in occasions_on_leaving(visits, at, entries[thing]) {
+    duty = entries[thing].rules.duty(occasion) else continue
+    if visits[at].covers(thing, occasion) { continue }
+    due.push(Job {
+      thing,
+      occasion,
+      duty,
+      cause: at,
+      candidates: if visits[at].finished is none { [at] } else { [] },
+    })
   }
+
+  due
 }
 
 // Returns the jobs on every finished checklist.

@@ -16,8 +16,10 @@ fn visit(tenant: Int, from: Int, to: Int, day: Int = 0, uses: List<Int> = [7]) -
 const every_duty = Rules { handover: :set(wash), allergen: :set(wash), closing: :set(wash) }
 
 fn due(visits: [Visit], rules: Rules = every_duty) -> Text {
-  jobs = List.filled_by(visits.size, at => job_on_leaving(visits, at, [guard(rules)], 0))
-  jobs.map(job => Text(job?.occasion.name else "-")).join(" ")
+  jobs = List.filled_by(visits.size, at => jobs_on_leaving(visits, at, [guard(rules)], 0))
+  jobs
+    .map(own => if own.is_empty() { "-" } else { own.map(job => job.occasion.name).join("+") })
+    .join(" ")
 }
 
 test "each tenant hands over to the next, and the last one closes, in whatever order they booked" {

@@ -6,6 +6,7 @@ import ./jobs { Job, Line, Visit }
 import ./kitchen { Finished, Kitchen, Shift, Tenant, Tick }
 import ./marks
 import ./outline { Entry }
+import ./overnight { Arrival }
 import ./rota { Assignment, Rota }
 import ./rulebook
 import ./week
@@ -54,16 +55,17 @@ pub fn for_week(kitchen: Kitchen, monday: Date) -> Plan {
   claim kitchen.tenants.keys().sum(tenant => result.carried_on.owed_by(tenant)) == 0
 
   entries = kitchen.outline.entries()
+  arrivals = overnight.arrivals(kitchen, entries)
   var ledger = Ledger()
   for earlier in booked_weeks(kitchen) {
     invariant is_balanced(ledger, kitchen)
 
     if earlier < monday {
-      ledger = plan_one(kitchen, entries, earlier, ledger).carried_on
+      ledger = plan_one(kitchen, entries, arrivals, earlier, ledger).carried_on
     }
   }
 
-  plan = plan_one(kitchen, entries, monday, ledger)
+  plan = plan_one(kitchen, entries, arrivals, monday, ledger)
   proof deep.adds_up(plan.carried_in, kitchen.tenants.keys())
   proof deep.adds_up(plan.carried_on, kitchen.tenants.keys())
   plan
@@ -94,7 +96,13 @@ pub fn booked_weeks(kitchen: Kitchen) -> List<Date> {
   mondays.keys().sorted()
 }
 
-fn plan_one(kitchen: Kitchen, entries: [Entry], monday: Date, take carried_in: Ledger) -> Plan {
+fn plan_one(
+  kitchen: Kitchen,
+  entries: [Entry],
+  arrivals: [Arrival],
+  monday: Date,
+  take carried_in: Ledger,
+) -> Plan {
   proved require entries.all_distinct(entry => entry.id)
   claim result.monday == monday and result.entries == entries and result.has_week_of(kitchen)
   claim identical(result.carried_in, carried_in)
@@ -105,13 +113,13 @@ fn plan_one(kitchen: Kitchen, entries: [Entry], monday: Date, take carried_in: L
     stays.push(Stay { at, shift, tenant: kitchen.tenant(shift.booking.tenant) })
   }
 
-  visits = stays.map(stay => stay.visit(entries))
+  visits = stays.map(stay => stay.visit(entries, arrivals))
   rota = week.assign(entries, visits, carried_in)
   carried_on = week.carried_on(entries, visits, carried_in, rota)
   Plan { monday, entries, stays, visits, rota, carried_in, carried_on }
 }
 
-fn Stay.visit(self, entries: [Entry]) -> Visit {
+fn Stay.visit(self, entries: [Entry], arrivals: [Arrival]) -> Visit {
   claim result.is_sound(entries) and is_visit_of(self, result, entries)
 
   booking = @shift.booking
@@ -122,6 +130,7 @@ fn Stay.visit(self, entries: [Entry]) -> Visit {
     hours: booking.hours,
     uses,
     is_allergen_free: @tenant.is_allergen_free,
+    openers: overnight.openers(booking, uses, arrivals),
     settled: @shift.settled,
     finished: @shift.finished.map(
       it => lines_of(it.checklist, entries, uses, booking.hours.cleanup)
@@ -261,6 +270,7 @@ pub fn settle(edit kitchen: Kitchen, now: Now) {
     kitchen.shifts.values().filter(it => needs_settling(it, now) or needs_finishing(it, now))
   last_day = waiting.map(shift => shift.booking.day).max() else return
   entries = kitchen.outline.entries()
+  arrivals = overnight.arrivals(kitchen, entries)
   var ledger = Ledger()
   mondays = booked_weeks(kitchen).filter(it => it <= last_day)
   for at, monday in mondays {
@@ -269,7 +279,7 @@ pub fn settle(edit kitchen: Kitchen, now: Now) {
       if needs_finishing(shift, now) { mondays[at..].has(shift.booking.day.monday()) }
     }
 
-    plan = plan_one(kitchen, entries, monday, ledger)
+    plan = plan_one(kitchen, entries, arrivals, monday, ledger)
     settle_week(edit kitchen, plan, now)
     ledger = plan.carried_on
   }

@@ -350,7 +350,7 @@ fn expect_nothing_lost(plan: Plan) {
     for thing in plan.entries {
       listed = plan.checklist(stay).filter(it => it.thing.id == thing.id).map(it => it.job.occasion)
       var expected = List<Occasion>()
-      if jobs.occasion_on_leaving(plan.visits, stay.at, thing) is some(due) {
+      for due in jobs.occasions_on_leaving(plan.visits, stay.at, thing) {
         is_stood_in_for = due == :handover and (listed.has(:closing) or listed.has(:allergen))
         is_met = listed.has(due) or is_stood_in_for
         if thing.rules.duty(due) is not none and not is_met { expected.push(due) }

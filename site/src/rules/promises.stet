@@ -98,7 +98,7 @@ proof fn closing_is_planned(week: Plan, last: Size, thing: Size) {
     }
   } else {
     fresh = week.rota.assignments.map(it => it.job).filter(job => not job.is_kept)
-    prove fresh.count(job => rulebook.is_on_leaving(job, last, thing)) >= 1
+    prove fresh.count(job => rulebook.is_on_leaving(job, :closing, last, thing)) >= 1
     prove any job in fresh {
       job.occasion == :closing and job.thing == thing and job.cause == last
     }

@@ -1,4 +1,5 @@
 // Says in words why a job went where it did, which is what settles an argument.
+import time { Date }
 import ./deep
 import ./hours { clock, span }
 import ./jobs
@@ -10,9 +11,17 @@ fn next_stay(week: Plan, stay: Stay, thing: Int) -> Stay? {
 }
 
 // Says what happens to a thing once this stay ends.
-pub fn after_leaving(week: Plan, stay: Stay, thing: Entry) -> Text {
+pub fn after_leaving(week: Plan, stay: Stay, thing: Entry, day_title: fn(Date) -> Text) -> Text {
   visit = week.visits[stay.at]
-  if week.is_last_user(stay, thing.id) { return "Last to use it." }
+  if week.is_last_user(stay, thing.id) {
+    if thing.rules.duty(:allergen) is not none
+        and visit.openers.first_where(it => it.thing == thing.id) is some(opener) {
+      return "Last to use it. {opener.name} comes next, on {day_title(opener.day)}, and is allergen-free."
+    }
+
+    return "Last to use it."
+  }
+
   next = next_stay(week, stay, thing.id) else return "Leaves together with its last user."
   (name, arrival) = (next.tenant.name, next.shift.booking.hours.from)
   if next.tenant.id == stay.tenant.id { return "Uses it again at {clock(arrival)}." }
@@ -25,7 +34,8 @@ pub fn after_leaving(week: Plan, stay: Stay, thing: Entry) -> Text {
 pub fn is_outdated(week: Plan, chore: Chore) -> Bool {
   chore.job.is_kept
     and chore.job.occasion != :deep
-    and jobs.occasion_on_leaving(week.visits, chore.cause.at, chore.thing) != chore.job.occasion
+    and not jobs.occasions_on_leaving(week.visits, chore.cause.at, chore.thing)
+      .has(chore.job.occasion)
 }
 
 // Says how a thing's use was divided this week, heaviest user first.

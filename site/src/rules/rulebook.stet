@@ -132,9 +132,13 @@ pub spec fn calls_for(occasion: Occasion, at: Size, thing: Entry, visits: [Visit
       and next.is_allergen_free
   }
 
+  needs_overnight_wash = thing.rules.duty(:allergen) is not none
+    and is_last_user(at, thing.id, visits)
+    and any opener in leaving.openers { opener.thing == thing.id }
+
   leaving.uses.has(thing.id) and match occasion {
     :closing => is_last_user(at, thing.id, visits)
-    :allergen => needs_allergen_wash
+    :allergen => needs_allergen_wash or needs_overnight_wash
     :handover => is_handed_over and not needs_allergen_wash
     :deep => false
   }
@@ -226,22 +230,26 @@ pub spec fn has_each_once(listed: [Job], thing: Size, entries: [Entry], visits: 
   require thing < entries.size
 
   listed.count(job => is_deep_clean(job, thing)) == Int(is_deep_clean_due(thing, entries, visits))
-    and every at in 0..visits.size {
-      listed.count(job => is_on_leaving(job, at, thing))
-        == how_many_on_leaving(at, thing, entries, visits)
-    }
+    and every at in 0..visits.size { has_each_on_leaving(listed, at, thing, entries, visits) }
 }
 
-pub spec fn how_many_on_leaving(at: Size, thing: Size, entries: [Entry], visits: [Visit]) -> Int {
+pub spec fn has_each_on_leaving(
+  listed: [Job],
+  at: Size,
+  thing: Size,
+  entries: [Entry],
+  visits: [Visit],
+) -> Bool {
   require at < visits.size and thing < entries.size
 
-  Int(is_due_on_leaving(:handover, at, thing, entries, visits))
-    + Int(is_due_on_leaving(:allergen, at, thing, entries, visits))
-    + Int(is_due_on_leaving(:closing, at, thing, entries, visits))
+  every occasion: Occasion {
+    listed.count(job => is_on_leaving(job, occasion, at, thing))
+      == Int(is_due_on_leaving(occasion, at, thing, entries, visits))
+  }
 }
 
-pub spec fn is_on_leaving(job: Job, at: Int, thing: Int) -> Bool {
-  job.occasion != :deep and job.cause == at and job.thing == thing
+pub spec fn is_on_leaving(job: Job, occasion: Occasion, at: Int, thing: Int) -> Bool {
+  job.occasion == occasion and occasion != :deep and job.cause == at and job.thing == thing
 }
 
 spec fn is_deep_clean(job: Job, thing: Int) -> Bool { job.occasion == :deep and job.thing == thing }

@@ -84,7 +84,7 @@ fn expect_nine_left_over(tab: BrowserTab) {
     end_of_day(["Dough hook", "Maple bench", "Dough sheeter", "Rollers"]),
     end_of_day(["Spiral mixer", "Mixer guard", "Mixer bowl", "Deck oven", "Bakehouse floor"]),
   ]
-  expect totals(tab) == "211 jobs due: 200 with an owner, 11 unassigned"
+  expect totals(tab) == "214 jobs due: 203 with an owner, 11 unassigned"
   expect not tab.is_visible("Not ticked off")
 }
 
@@ -118,7 +118,7 @@ test "the jobs that were left over go when the evening is booked again, or Undo 
 
   expect checklist(tab, owl) == before and things(tab, owl, "closing").size == 9
   expect left_over(tab).is_empty()
-  expect totals(tab) == "211 jobs due: 209 with an owner, 2 unassigned"
+  expect totals(tab) == "214 jobs due: 212 with an owner, 2 unassigned"
 }
 
 test "an allergen wash that falls due after its tenant has left is unassigned" {
@@ -130,7 +130,7 @@ test "an allergen wash that falls due after its tenant has left is unassigned" {
   expect summary(tab, fig) == ["Start at 13:17 · 43 min", "All done"]
   expect left_over(tab) == ["Steel bench (Allergen wash)"]
   expect things(tab, "{crumb}, 18:00", "closing") == ["Steel bench", "Kitchen floor"]
-  expect totals(tab) == "214 jobs due: 211 with an owner, 3 unassigned"
+  expect totals(tab) == "217 jobs due: 214 with an owner, 3 unassigned"
 }
 
 test "the report and the board say that the tenant had left, and who now closes" {
@@ -166,7 +166,7 @@ test "a finished end-of-day job stands in for a between-users one" {
   tab = at_four_o_clock()
   book(tab, tamal, "18:00", "20:00", 45, ["Steel bench"])
   expect summary(tab, fig) == ["Start at 13:17 · 43 min", "All done"]
-  expect totals(tab) == "213 jobs due: 211 with an owner, 2 unassigned"
+  expect totals(tab) == "216 jobs due: 214 with an owner, 2 unassigned"
 }
 
 test "a tenant who's still in takes new jobs, and one who has left doesn't, ticks or no ticks" {
@@ -177,14 +177,14 @@ test "a tenant who's still in takes new jobs, and one who has left doesn't, tick
   expect left_over(tab) == [end_of_day(["Dough hook", "Maple bench", "Dough sheeter", "Rollers"])]
   expect things(tab, crumb, "closing")
     == ["Spiral mixer", "Mixer guard", "Mixer bowl", "Whisk", "Deck oven", "Bakehouse floor"]
-  expect totals(tab) == "207 jobs due: 201 with an owner, 6 unassigned"
+  expect totals(tab) == "210 jobs due: 204 with an owner, 6 unassigned"
 }
 
 test "before anyone has left, a canceled evening's jobs go to the earlier users" {
   tab = open_tab("/")
   remove_shift(tab, owl)
   expect things(tab, rye, "closing") == ["Dough hook", "Maple bench", "Dough sheeter", "Rollers"]
-  expect totals(tab) == "203 jobs due: 201 with an owner, 2 unassigned"
+  expect totals(tab) == "206 jobs due: 204 with an owner, 2 unassigned"
 }
 
 test "a finished allergen wash is kept, and stands in for a between-users job" {
@@ -243,4 +243,61 @@ test "sharing an automatic sink with an allergen-free tenant is a clash, but a f
       "Both use Sink, so there's no gap to clean in.",
     ]
   }
+}
+
+// Returns the kinds of job that a tenant has for one thing.
+fn kinds(tab: BrowserTab, tenant: Str, thing: Str) -> List<Text> {
+  all = texts_on(tab, "checklists", ".docket[aria-label^='{tenant}'] li :is(strong, .occasion)")
+  all.chunks(2).filter(line => line[0] == thing).map(line => line[1])
+}
+
+fn whisks_story(tab: BrowserTab) -> List<Text> {
+  show(tab, "tonight")
+  tab.click(css(".name", text: "Whisk"))
+  tab.texts(css(".story li :is(.why, .task > small)"))
+}
+
+test "the whisk is washed overnight for Clear Crumb, even for next week" {
+  set_time_limit(120s)
+  tab = open_tab("/")
+  for (day, next) in [(2, "Wednesday, Mar 3"), (4, "Friday, Mar 5"), (7, "Monday, Mar 8")] {
+    show_day(tab, day)
+    expect kinds(tab, tamal, "Whisk") == ["Allergen wash", "End of day"]
+    expect whisks_story(tab)
+      == ["Last to use it. Clear Crumb comes next, on {next}, and is allergen-free."]
+  }
+
+  expect totals(tab) == "214 jobs due: 212 with an owner, 2 unassigned"
+  tab.click("Next week")
+  expect totals(tab).starts_with("213 jobs due")
+  expect whisks_story(tab) == ["Last to use it."]
+  tab.click("Previous week")
+  tab.click("Previous week")
+  expect whisks_story(tab)
+    == ["Last to use it. Clear Crumb comes next, on Monday, Mar 1, and is allergen-free."]
+}
+
+test "when time is short, an overnight wash stays and an end-of-day job is overflow" {
+  tab = open_tab("/")
+  show_day(tab, 2)
+  expect summary(tab, tamal)[0].starts_with("Start at 18:17")
+  open_shift(tab, tamal)
+  tab.type("Minutes kept for cleaning", "60")
+  tab.click("Save")
+  expect things(tab, tamal, "allergen") == ["Whisk"]
+  expect left_over(tab) == ["Kitchen floor (End of day)"]
+}
+
+test "an overnight wash falls to the last user, however many days before" {
+  tab = open_tab("/")
+  for day in [2, 3] {
+    show_day(tab, day)
+    remove_shift(tab, rye)
+  }
+
+  show_day(tab, 1)
+  expect things(tab, owl, "allergen") == ["Deck oven"]
+  show_day(tab, 2)
+  expect things(tab, tamal, "allergen") == ["Spiral mixer", "Mixer guard", "Mixer bowl", "Whisk"]
+  expect totals(tab).starts_with("202 jobs due")
 }

@@ -82,10 +82,10 @@ view PlaceField(item: Item) {
 
 table when_due(occasion: Occasion, has_duty: Bool) -> Str {
   :handover | _     => "Due when another tenant uses it next on the same day."
-  :allergen | true  => "Takes the place of that when the next tenant is allergen-free."
+  :allergen | true  => "Takes the place of that when the next tenant is allergen-free. It's due overnight too."
   :allergen | false => "An allergen-free tenant gets just the between-users duty."
   :closing  | true  => "Due from the last tenant to use it each day."
-  :closing  | false => "It's left as it is overnight, whoever uses it next."
+  :closing  | false => "It's left as it is overnight, apart from any allergen wash."
   :deep     | _     => "Due once in each week that it's used, and shared by use."
 }
 

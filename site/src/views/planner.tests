@@ -41,7 +41,7 @@ test "an override passes down, stops at a nearer one, and reaches the checklists
   expect closing_column(tab) == "4 min, 8 min, 7 min, 8 min, 4 min, 10 min"
   choose(tab, "closing", "None")
   expect closing_column(tab) == "4 min, None, 7 min, –, 4 min, 10 min"
-  expect tab.is_visible("It's left as it is overnight, whoever uses it next.")
+  expect tab.is_visible("It's left as it is overnight, apart from any allergen wash.")
   expect checklist(tab, "Owl") == ["19:53 Guard"]
 }
 

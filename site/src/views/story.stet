@@ -6,6 +6,7 @@ import ../rules/outline { Entry }
 import ../rules/plan { Chore, Stay }
 import ../rules/reasons
 import ../state
+import ./days { day_title }
 import ./parts { OccasionTag, TenantMark }
 
 pub view Story(thing: Entry) {
@@ -41,7 +42,7 @@ view Turn(stay: Stay, thing: Entry, chores: List<Chore>) {
     <div>
       <h3>{stay.tenant.name} " " <small>{stay.shift.booking.hours.text()}</small></h3>
       <p class="why">
-        {reasons.after_leaving(state.week, stay, thing)}
+        {reasons.after_leaving(state.week, stay, thing, day_title)}
         if chores.is_empty() { " Nothing falls due." }
       </p>
       for chore in chores key chore.id() { <Task chore={chore}/> }

@@ -118,7 +118,7 @@ view Form(first: Tenant, on.close) {
       "Allergen-free"
     </label>
     <small class="muted">
-      "Whoever uses a thing just before an allergen-free tenant on the same day gives it the allergen wash."
+      "Whoever uses a thing just before an allergen-free tenant gives it the allergen wash, even on an earlier day."
     </small>
     <footer>
       if not @is_new {
