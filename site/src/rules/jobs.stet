@@ -117,6 +117,22 @@ pub fn next_user(visits: [Visit], thing: Int, leaving: Visit) -> Size? {
   next
 }
 
+// Whether a visit is another tenant's, allergen-free, and the next user or arrives with them.
+pub fn awaits_wash(visits: [Visit], at: Size, thing: Int, leaving: Visit) -> Bool {
+  require at < visits.size
+  claim result
+    == (is_first_after(visits[at], leaving, thing, visits)
+      and visits[at].tenant != leaving.tenant
+      and visits[at].is_allergen_free)
+
+  visit = visits[at]
+  next = visits[next_user(visits, thing, leaving) else return false]
+  follows(visit, leaving, thing)
+    and visit.hours.from == next.hours.from
+    and visit.tenant != leaving.tenant
+    and visit.is_allergen_free
+}
+
 fn is_ahead(a: Visit, b: Visit, leaver: Int) -> Bool {
   if a.hours.from != b.hours.from { return a.hours.from < b.hours.from }
   need(a, leaver) > need(b, leaver)

@@ -9,6 +9,7 @@ import ./outline { Entry }
 import ./overnight { Arrival }
 import ./rota { Assignment, Rota }
 import ./rulebook
+import ./warnings { Warning }
 import ./week
 
 // A shift in a plan. `at` is its position among the plan's visits.
@@ -23,6 +24,8 @@ pub type Plan {
   pub readonly rota: Rota,
   pub readonly carried_in: Ledger,
   pub readonly carried_on: Ledger,
+  // The warnings that earlier weeks raised for this one's shifts.
+  pub readonly earlier_warnings: List<Warning> = [],
 }
   claim @entries.all_distinct(entry => entry.id)
   claim @visits.size == @stays.size
@@ -56,16 +59,19 @@ pub fn for_week(kitchen: Kitchen, monday: Date) -> Plan {
 
   entries = kitchen.outline.entries()
   arrivals = overnight.arrivals(kitchen, entries)
-  var ledger = Ledger()
+  var ledger = Ledger(), raised = List<Warning>()
   for earlier in booked_weeks(kitchen) {
     invariant is_balanced(ledger, kitchen)
 
     if earlier < monday {
-      ledger = plan_one(kitchen, entries, arrivals, earlier, ledger).carried_on
+      past = plan_one(kitchen, entries, arrivals, earlier, ledger)
+      raised.append(warnings.raised_in(past))
+      ledger = past.carried_on
     }
   }
 
-  plan = plan_one(kitchen, entries, arrivals, monday, ledger)
+  var plan = plan_one(kitchen, entries, arrivals, monday, ledger)
+  plan.earlier_warnings = raised.filter(it => plan.stays.any(stay => stay.shift.id == it.shift))
   proof deep.adds_up(plan.carried_in, kitchen.tenants.keys())
   proof deep.adds_up(plan.carried_on, kitchen.tenants.keys())
   plan

@@ -3,9 +3,10 @@ import icons { Icon }
 import widgets/toasts
 import ../rules/hours { clock, span }
 import ../rules/plan { Chore, Stay }
+import ../rules/warnings
 import ../state
 import ./days { DayPicker, day_title }
-import ./parts { Empty, OccasionTag, TenantMark }
+import ./parts { Empty, OccasionTag, TenantMark, warning_text }
 
 pub view Checklists() {
   live stays = state.week.stays_on(state.day)
@@ -32,6 +33,7 @@ view Docket(stay: Stay) {
   live chores = state.week.checklist(stay)
   live done = @chores.count(chore => chore.is_done())
   live left_over = state.week.unassigned().filter(chore => chore.cause.at == stay.at)
+  live unwashed = warnings.for_stay(state.week, stay)
 
   booked = stay.shift.booking.hours
 
@@ -46,11 +48,14 @@ view Docket(stay: Stay) {
         class="ghost icon screen-only"
         data-tip="Copy as text"
         aria-label="Copy the checklist for {stay.tenant.name}"
-        on.click={copy_list(as_text(stay, @chores))}
+        on.click={copy_list(as_text(stay, @chores, @unwashed))}
       >
         <Icon name={icons.copy_icon}/>
       </button>
     </header>
+    for wash in @unwashed key wash.id() {
+      <p class="unwashed"><Icon name={icons.triangle_alert}/>{warning_text(wash)}</p>
+    }
     if @chores.first()?.slot is some(first) {
       <p class="summary">
         <span>
@@ -93,9 +98,10 @@ view Line(chore: Chore) {
   </li>
 }
 
-fn as_text(stay: Stay, chores: [Chore]) -> Text {
+fn as_text(stay: Stay, chores: [Chore], unwashed: [Chore]) -> Text {
   booking = stay.shift.booking
   var lines: List<Text> = ["{stay.tenant.name}, {day_title(booking.day)}, {booking.hours.text()}"]
+  for wash in unwashed { lines.push("Warning: {warning_text(wash)}") }
   for chore in chores {
     slot = chore.slot else continue
     duty = chore.job.duty

@@ -129,6 +129,8 @@ test "an allergen wash that falls due after its tenant has left is unassigned" {
   expect checklist(tab, fig) == before and before.size == 8
   expect summary(tab, fig) == ["Start at 13:17 · 43 min", "All done"]
   expect left_over(tab) == ["Steel bench (Allergen wash)"]
+  expect tab.texts(css(".docket[aria-label^='{crumb}, 18:00'] .unwashed"))
+    == ["Steel bench has had no allergen wash since Fig & Fennel used it on Monday, Mar 1."]
   expect things(tab, "{crumb}, 18:00", "closing") == ["Steel bench", "Kitchen floor"]
   expect totals(tab) == "217 jobs due: 214 with an owner, 3 unassigned"
 }
@@ -300,4 +302,56 @@ test "an overnight wash falls to the last user, however many days before" {
   show_day(tab, 2)
   expect things(tab, tamal, "allergen") == ["Spiral mixer", "Mixer guard", "Mixer bowl", "Whisk"]
   expect totals(tab).starts_with("202 jobs due")
+}
+
+fn warnings_for(tab: BrowserTab, tenant: Str) -> List<Text> {
+  texts_on(tab, "checklists", ".docket[aria-label^='{tenant}'] .unwashed")
+}
+
+test "an allergen-free tenant is warned of the washes that fell due after the last user had left" {
+  tab = open_tab("/")
+  before = checklist(tab, fig)
+  wait(7h)
+  show_day(tab, 2)
+  book(tab, crumb, "06:00", "08:00", 45, ["Slicer"])
+  unwashed = ["Slicer", "Slicer blade"].map(
+    thing => "{thing} has had no allergen wash since Fig & Fennel used it on Monday, Mar 1."
+  )
+  expect warnings_for(tab, crumb) == unwashed and tab.count(css(".unwashed")) == 2
+  expect tab.count(css(".screen-only .unwashed, .unwashed.screen-only")) == 0
+  tab.click("Copy the checklist for {crumb}")
+  expect (tab.copied() else "").lines()[1..3].join("|")
+    == unwashed.map(it => "Warning: {it}").join("|")
+
+  show_day(tab, 1)
+  expect checklist(tab, fig) == before and before.size == 8 and before[0].starts_with("13:17")
+  expect left_over(tab) == ["Slicer (Allergen wash), Slicer blade (Allergen wash)"]
+  expect totals(tab) == "218 jobs due: 214 with an owner, 4 unassigned"
+  expect tab.count(css(".unwashed")) == 0
+}
+
+test "there's no warning if they book while the last user is still in" {
+  tab = open_tab("/")
+  show_day(tab, 2)
+  book(tab, crumb, "06:00", "08:00", 45, ["Slicer"])
+  expect warnings_for(tab, crumb).is_empty()
+  show_day(tab, 1)
+  expect things(tab, fig, "allergen") == ["Slicer", "Slicer blade"]
+  expect summary(tab, fig)[0].starts_with("Start at 13:09")
+}
+
+test "last week's unassigned wash is a warning in this week, but is counted only in its own" {
+  tab = open_tab("/")
+  remove_shift(tab, fig)
+  book(tab, crumb, "18:00", "20:00", 45, ["Steel bench"])
+  warning = "Steel bench has had no allergen wash since Mama Tamal used it on Sunday, Feb 28."
+  expect warnings_for(tab, "{crumb}, 18:00") == [warning] and tab.count(css(".unwashed")) == 1
+  expect totals(tab) == "208 jobs due: 206 with an owner, 2 unassigned"
+  expect tab.texts(css(".unwashed :is(h3, li)"))
+    == ["Clear Crumb Monday, Mar 1, 18:00–20:00", warning]
+
+  tab.click("Previous week")
+  expect totals(tab) == "215 jobs due: 212 with an owner, 3 unassigned"
+  expect tab.texts(css(".note li:has(.occasion-allergen) strong")) == ["Steel bench"]
+  expect tab.count(css(".unwashed")) == 0
 }

@@ -1,14 +1,15 @@
-// The manager's report on the week: overflow first, and then clashes and what wasn't ticked off.
+// The manager's report on the week: earlier weeks' warnings, overflow, clashes and unticked jobs.
 import icons { Icon }
 import ../rules/hours { Hours, clock, span }
 import ../rules/plan { Chore, Stay }
 import ../rules/reasons
 import ../rules/report { Clash, Late, Overflow }
+import ../rules/warnings
 import ../state
 import ./backup { Backup }
 import ./booking
 import ./days { WeekPicker, day_title }
-import ./parts { OccasionTag, TenantName }
+import ./parts { OccasionTag, TenantName, warning_text }
 
 pub view Manager() {
   live missed = report.unticked(state.week, state.now)
@@ -25,6 +26,14 @@ pub view Manager() {
     </hgroup>
     <WeekPicker/>
   </header>
+  if not state.week.earlier_warnings.is_empty() {
+    <section>
+      <div class="section-head"><h2>"Left unwashed in an earlier week"</h2></div>
+      <div class="notes">
+        for stay in state.week.stays key stay.shift.id { <UnwashedNote stay={stay}/> }
+      </div>
+    </section>
+  }
   <section>
     <div class="section-head"><h2>"Overflow"</h2></div>
     if count == 0 {
@@ -82,6 +91,18 @@ view Unassigned(chore: Chore) {
 
 view ChangeShift(stay: Stay) {
   <button on.click={booking.reopen(stay.shift)}>"Change the shift of {stay.tenant.name}"</button>
+}
+
+view UnwashedNote(stay: Stay) {
+  washes = warnings.washes_for(stay, state.week.earlier_warnings)
+
+  if washes.is_empty() { return }
+  <div class="panel note unwashed">
+    <StayTitle stay={stay}/>
+    <ul>
+      for wash in washes key wash.id() { <li>{warning_text(wash)}</li> }
+    </ul>
+  </div>
 }
 
 view OverflowNote(overflow: Overflow) {

@@ -3,6 +3,8 @@ import avatar
 import icons { Icon }
 import ../rules/duties { Occasion }
 import ../rules/kitchen { Tenant }
+import ../rules/plan { Chore }
+import ./days { day_title }
 
 pub view TenantMark(tenant: Tenant) {
   <avatar.Avatar name={tenant.name} class="mark tenant-{tenant.color}" aria-hidden="true"/>
@@ -26,6 +28,11 @@ pub view OccasionTag(occasion: Occasion) {
     <OccasionIcon occasion={occasion}/>
     {occasion.label}
   </span>
+}
+
+pub fn warning_text(wash: Chore) -> Text {
+  (name, day) = (wash.cause.tenant.name, day_title(wash.cause.shift.booking.day))
+  "{wash.thing.item.name} has had no allergen wash since {name} used it on {day}."
 }
 
 pub view Empty(title: Str, children: view()) {
