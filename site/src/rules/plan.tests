@@ -1,9 +1,10 @@
 import json
 import ../helpers { march }
+import ./accounts
 import ./draft { Draft }
 import ./duties { Duty, Occasion, Rule, Rules }
 import ./hours { Hours }
-import ./kitchen { Booking }
+import ./kitchen { Booking, Refusal }
 import ./marks { Mark }
 import ./outline { Item }
 import ./reasons
@@ -114,7 +115,10 @@ fn bakery_at(hour: Int) -> Kitchen {
 
 fn jobs_of(take kitchen: Kitchen, id: Int, hour: Int) -> Text {
   settle(edit kitchen, o_clock(hour))
-  chores = for_week(kitchen, march(1)).chores().filter(chore => chore.stay().shift.id == id)
+  listed(for_week(kitchen, march(1)).chores().filter(chore => chore.stay().shift.id == id))
+}
+
+fn listed(chores: [Chore]) -> Text {
   chores
     .map(it => {
       start = it.slot.map(slot => hours.clock(slot.start)) else "unassigned"
@@ -204,6 +208,51 @@ test "an edited duty changes how a finished checklist reads, but never overfills
     })
 
     expect jobs_of(kitchen, rye, 16).ends_with(expected)
+  }
+}
+
+fn change_at_nine(edit kitchen: Kitchen, make_change: fn(edit Kitchen) fails Refusal) {
+  kitchen = changed(kitchen, o_clock(9), make_change)
+}
+
+fn tick(edit kitchen: Kitchen, id: Int, thing: Int, occasion: Occasion) {
+  change_at_nine(edit kitchen, it => it.set_done(id, Tick { thing, occasion }, true))
+}
+
+test "a ticked job keeps its time, even from an allergen wash, and is still credited" {
+  var kitchen = helpers.bakery()
+  kitchen.cancel(crumb)
+  kitchen.set_hours(rye, Hours { from: 360, to: 600, cleanup: 28 })
+  tick(edit kitchen, rye, 2, :deep)
+  change_at_nine(edit kitchen, it => {
+    it.book(helpers.booking(2, 1, 11, 13, 15, [Mark { item: 2 }]))
+  })
+
+  for hour in [9, 10] {
+    expect jobs_of(kitchen, rye, hour)
+      == "09:34 Mixer allergen, 09:40 Mixer deep, unassigned Guard allergen, unassigned Bench closing"
+  }
+
+  expect accounts.account(for_week(kitchen, march(1)), kitchen.tenant(1)).given == 20 * 60
+}
+
+test "ticked jobs that don't all fit go by urgency, and come back ticked when there's time" {
+  var kitchen = helpers.bakery()
+  for (thing, occasion) in [(2, Occasion.deep), (5, :closing)] {
+    tick(edit kitchen, rye, thing, occasion)
+  }
+
+  for (cleanup, expected) in [
+    (23, "09:44 Mixer allergen, 09:50 Guard allergen, 09:56 Bench closing, unassigned Mixer deep"),
+    (
+      24,
+      "09:36 Mixer deep, 09:56 Bench closing, unassigned Mixer allergen, unassigned Guard allergen",
+    ),
+  ] {
+    change_at_nine(edit kitchen, it => it.set_hours(rye, Hours { from: 360, to: 600, cleanup }))
+    week = for_week(kitchen, march(1))
+    own = week.chores().filter(it => it.stay().shift.id == rye or it.job.occasion == :deep)
+    expect listed(own) == expected
   }
 }
 

@@ -355,3 +355,24 @@ test "last week's unassigned wash is a warning in this week, but is counted only
   expect tab.texts(css(".note li:has(.occasion-allergen) strong")) == ["Steel bench"]
   expect tab.count(css(".unwashed")) == 0
 }
+
+test "a deep clean that's been done stays when another tenant cancels, until it's unticked" {
+  set_time_limit(120s)
+  tab = open_tab("/?screen=checklists")
+  wait(28h + 30m)
+  deep_clean = css(".docket[aria-label^='{fig}'] li:last-of-type:has(.occasion-deep) input")
+  expect things(tab, fig, "deep").last() == "Kitchen floor"
+  tab.click(deep_clean)
+  remove_shift(tab, tamal)
+  expect things(tab, fig, "deep") == ["Kitchen floor"] and tab.is_checked(deep_clean)
+  expect things(tab, fig, "closing").size == 7
+  expect summary(tab, fig) == ["Start at 13:07 · 53 min", "1 of 8 done"]
+  expect left_over(tab).has("Kitchen floor (End of day)")
+  expect texts_on(tab, "deep", ".cleans tr:has(.success) :is(strong, .tenant-name)")
+    == ["Kitchen floor", fig]
+
+  show(tab, "checklists")
+  tab.click(deep_clean)
+  expect not things(tab, fig, "deep").has("Kitchen floor")
+  expect things(tab, fig, "closing").size == 8
+}
