@@ -440,6 +440,78 @@ test "whatever changes and whenever, a finished checklist stays, and no duty is 
   }
 }
 
+type Act = change(Change) | tick_all(Few) | switch_tick(Few, Pick) | toggle_booked(Few) | wait
+
+// Returns the ids of the shifts whose ticks it changed.
+fn Act.make(self, edit kitchen: Kitchen, edit now: Now) -> List<Int> {
+  chores = for_week(kitchen, march(1)).chores().filter(it => it.slot is not none)
+  var switched = List<Chore>()
+  match self {
+    :change(change) => kitchen = changed(kitchen, now, it => change.make(edit it) catch _ {})
+    :tick_all(tenant) =>
+      switched = chores.filter(it => it.stay().tenant.id == tenant + 1 and not it.is_done())
+    :switch_tick(tenant, line) => if chores
+          .filter(it => it.stay().tenant.id == tenant + 1)
+          .get(line)
+        is some(chore) {
+      switched.push(chore)
+    }
+    :toggle_booked(at) => {
+      wanted = copy helpers.bakery().shifts.values()[at].booking
+      found = kitchen.shifts.values().first_where(it => it.booking == wanted)?.id
+      kitchen = changed(kitchen, now, it => if found is some(id) {
+        it.cancel(id)
+      } else {
+        _ = it.book(wanted) catch _ { 0 }
+      })
+    }
+    :wait => {
+      now = later(now, 2)
+      settle(edit kitchen, now)
+    }
+  }
+
+  for chore in switched {
+    before = shown(kitchen)
+    kitchen = changed(
+      kitchen,
+      now,
+      it => it.set_done(chore.stay().shift.id, chore.tick(), not chore.is_done()),
+    )
+
+    // Ticking a job off moves nobody's work.
+    if not chore.is_done() { expect shown(kitchen) == before }
+  }
+
+  switched.map(chore => chore.stay().shift.id)
+}
+
+test "whatever others change, a ticked job that's still due stays ticked with its owner" (
+  acts: List<Act>,
+  ryes_cleanup: Pick,
+) {
+  var kitchen = helpers.bakery(), now = o_clock(5)
+  kitchen.set_hours(rye, Hours { from: 360, to: 600, cleanup: 6 + 5 * ryes_cleanup })
+  for act in acts {
+    done = for_week(kitchen, march(1)).chores().filter(chore => chore.is_done())
+    switched = act.make(edit kitchen, edit now)
+    chores = for_week(kitchen, march(1)).chores()
+    for was in done {
+      owner = was.stay().shift
+      if switched.has(owner.id) or kitchen.shifts.get(owner.id)?.booking != owner.booking {
+        continue
+      }
+
+      still_due = chores.filter(
+        it => it.tick() == was.tick()
+          and (it.job.occasion == :deep or it.cause.shift.id == owner.id)
+      )
+      expect still_due.is_empty()
+        or still_due.any(it => it.is_done() and it.stay().shift.id == owner.id)
+    }
+  }
+}
+
 // `edited` is the id of the shift that the form is for, and any other id books a new one.
 test "whatever a form holds and whenever, it foretells the jobs that saving it gives" (
   wish: Wish,
