@@ -22,8 +22,19 @@ pub fn deep_clean(visits: [Visit], entries: [Entry], thing: Size) -> Job? {
   keepers = users.filter(at => visits[at].settled is some(kept) and kept.has(entry.id))
   open = users.filter(at => visits[at].settled is none)
   willing = if keepers.is_empty() { open } else { keepers }
-  candidates = willing.filter(at => visits[at].finished is none)
-  Job { thing, occasion: :deep, duty, cause, candidates }
+  able = willing.filter(at => visits[at].finished is none)
+
+  // Once it's been done, it's only for whoever did it.
+  doers = able.filter(at => visits[at].has_ticked(entry.id, :deep))
+  is_ticked = not doers.is_empty()
+  Job {
+    thing,
+    occasion: :deep,
+    duty,
+    cause,
+    candidates: if is_ticked { doers } else { able },
+    is_ticked,
+  }
 }
 
 fn users_of(visits: [Visit], thing: Int) -> List<Size> {

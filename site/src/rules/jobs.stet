@@ -1,6 +1,7 @@
 // The jobs that fall due when a tenant leaves, by who used each thing and who comes next.
 import ./duties { Duty, Occasion }
 import ./hours { Hours }
+import ./kitchen { Tick }
 import ./outline { Entry }
 import ./overnight { Opener }
 import ./rulebook { is_first_after }
@@ -14,6 +15,7 @@ pub data Visit {
   is_allergen_free: Bool = false,
   // Those who need one of its things washed overnight, if it's the day's last to use that.
   openers: List<Opener> = [],
+  done: List<Tick> = [],
   // Once a shift is over or its cleaning has begun, these are the things that it deep cleans.
   settled: List<Int>? = none,
   // Once it's over, this is its checklist, which takes no more jobs and loses none.
@@ -45,6 +47,8 @@ pub data Job {
   candidates: List<Size>,
   // It's on the finished checklist of `cause`, whether or not it's still needed.
   is_kept: Bool = false,
+  // It has been done, so it gets time first. A kept job has its time already, and never says so.
+  is_ticked: Bool = false,
 }
 
 // The time that a visit would need if it were given this job, which is none unless it may be.
@@ -53,6 +57,10 @@ pub spec fn Job.minutes_asked_of(self, visit: Size) -> Int {
 }
 
 pub fn Visit.uses_on(self, thing: Int, day: Int) -> Bool { @day == day and @uses.has(thing) }
+
+pub fn Visit.has_ticked(self, thing: Int, occasion: Occasion) -> Bool {
+  @done.has(Tick { thing, occasion })
+}
 
 // Whether its finished checklist has this job, or one that stands in for it.
 pub fn Visit.covers(self, thing: Size, occasion: Occasion) -> Bool {
@@ -220,6 +228,7 @@ pub fn jobs_on_leaving(visits: [Visit], at: Size, entries: [Entry], thing: Size)
       duty,
       cause: at,
       candidates: if visits[at].finished is none { [at] } else { [] },
+      is_ticked: visits[at].has_ticked(entries[thing].id, occasion),
     })
   }
 

@@ -40,6 +40,7 @@ spec fn is_visit_of(stay: Stay, visit: Visit, entries: [Entry]) -> Bool {
     and visit.hours == booking.hours
     and visit.uses == marks.used_by(booking.marks, entries)
     and visit.is_allergen_free == stay.tenant.is_allergen_free
+    and visit.done == stay.shift.done
     and visit.settled == stay.shift.settled
     and (visit.finished is none) == (stay.shift.finished is none)
     and if visit.finished is some(lines) and stay.shift.finished is some(finished) {
@@ -137,6 +138,7 @@ fn Stay.visit(self, entries: [Entry], arrivals: [Arrival]) -> Visit {
     uses,
     is_allergen_free: @tenant.is_allergen_free,
     openers: overnight.openers(booking, uses, arrivals),
+    done: @shift.done,
     settled: @shift.settled,
     finished: @shift.finished.map(
       it => lines_of(it.checklist, entries, uses, booking.hours.cleanup)
@@ -222,13 +224,13 @@ pub fn changed<E>(before: Kitchen, now: Now, make_change: fn(edit Kitchen) fails
   after
 }
 
-// It's too late to give a deep clean to a shift that a change has put in the past, so it has just
-// those that it had before.
+// It's too late to give a deep clean to a shift that a change has put in the past, or has given its
+// first tick, so it has just those that it had before.
 pub fn hold_deep_cleans(edit after: Kitchen, before: Kitchen, now: Now) {
   claim is_settling_of(old after, after, now)
 
-  ended = after.shifts.values().filter(it => it.settled is none and it.booking.is_over(now))
-  for shift in ended {
+  begun = after.shifts.values().filter(it => needs_settling(it, now))
+  for shift in begun {
     invariant is_settling_of(old after, after, now)
 
     after.settle(shift.id, deep_cleans_in(before, shift))
@@ -362,7 +364,7 @@ fn needs_finishing(shift: Shift, now: Now) -> Bool {
   shift.finished is none and shift.booking.is_over(now)
 }
 
-// The checklist is kept in the order that its jobs were given time, which is the most urgent first.
+// The checklist is kept in the order that its jobs were given time.
 fn Plan.as_finished(self, stay: Stay) -> Finished {
   proved require stay.at < @visits.size
   claim result.checklist == @ticks_for(stay)

@@ -38,29 +38,33 @@ spec fn keeps_finished_lists(rota: Rota, visits: [Visit]) -> Bool {
   }
 }
 
-// A job is never crowded out by less urgent ones. If it's unassigned, then each shift that may
-// take it would be too full even without those.
+// A job is never crowded out by those that come after it. If it's unassigned, then each shift that
+// may take it would be too full even without those.
 pub spec fn puts_urgent_jobs_first(rota: Rota) -> Bool {
   every it in rota.assignments {
     every at in it.job.candidates {
       if it.owner is none and at < rota.hours.size {
-        minutes_up_to(it.job.occasion, at, rota.assignments) + it.job.duty.minutes
-          > rota.hours[at].cleanup
+        minutes_up_to(it.job, at, rota.assignments) + it.job.duty.minutes > rota.hours[at].cleanup
       }
     }
   }
 }
 
-pub spec fn minutes_up_to(occasion: Occasion, at: Int, assignments: [Assignment]) -> Int {
-  assignments.sum(it => if it.owner == at and is_as_urgent(it.job.occasion, occasion) {
+pub spec fn minutes_up_to(job: Job, at: Int, assignments: [Assignment]) -> Int {
+  assignments.sum(it => if it.owner == at and is_as_pressing(it.job, job) {
     Int(it.job.duty.minutes)
   } else {
     0
   })
 }
 
+// Ticked jobs come first, by urgency, and then the rest do.
+pub spec fn is_as_pressing(a: Job, b: Job) -> Bool {
+  if a.is_ticked == b.is_ticked { is_as_urgent(a.occasion, b.occasion) } else { a.is_ticked }
+}
+
 // Allergen washes come first, then other between-user jobs, then end-of-day jobs, then deep cleans.
-pub spec fn is_as_urgent(a: Occasion, b: Occasion) -> Bool {
+spec fn is_as_urgent(a: Occasion, b: Occasion) -> Bool {
   a == b or a == :allergen or b == :deep or (a == :handover and b == :closing)
 }
 
@@ -187,7 +191,7 @@ spec fn is_keeping(visit: Visit, thing: Int) -> Bool {
 
 // A deep clean stays with a settled shift that has it. Otherwise any of its users may take it, as
 // long as they aren't settled or over.
-pub spec fn may_deep_clean(visit: Visit, thing: Int, visits: [Visit]) -> Bool {
+spec fn is_open_to(visit: Visit, thing: Int, visits: [Visit]) -> Bool {
   visit.uses.has(thing)
     and visit.finished is none
     and if any other in visits { is_keeping(other, thing) } {
@@ -195,6 +199,22 @@ pub spec fn may_deep_clean(visit: Visit, thing: Int, visits: [Visit]) -> Bool {
     } else {
       visit.settled is none
     }
+}
+
+pub spec fn has_done(visit: Visit, thing: Int, occasion: Occasion) -> Bool {
+  any tick in visit.done { tick.thing == thing and tick.occasion == occasion }
+}
+
+spec fn is_deep_cleaned(thing: Int, visits: [Visit]) -> Bool {
+  any visit in visits {
+    is_open_to(visit, thing, visits) and has_done(visit, thing, :deep)
+  }
+}
+
+// Once one of those has ticked it, nobody may take it who hasn't.
+pub spec fn may_deep_clean(visit: Visit, thing: Int, visits: [Visit]) -> Bool {
+  is_open_to(visit, thing, visits)
+    and if is_deep_cleaned(thing, visits) { has_done(visit, thing, :deep) }
 }
 
 // A job is due, has its thing's own wording and minutes, and is open to just those who may take it.
@@ -206,12 +226,14 @@ pub spec fn is_due(job: Job, entries: [Entry], visits: [Visit]) -> Bool {
     and visits[job.cause].uses.has(entries[job.thing].id)
     and if job.occasion == :deep {
       is_deep_clean_due(job.thing, entries, visits)
+        and job.is_ticked == is_deep_cleaned(entries[job.thing].id, visits)
         and (every at in job.candidates { at < visits.size })
         and every at in 0..visits.size {
           job.candidates.has(at) == may_deep_clean(visits[at], entries[job.thing].id, visits)
         }
     } else {
       is_due_on_leaving(job.occasion, job.cause, job.thing, entries, visits)
+        and job.is_ticked == has_done(visits[job.cause], entries[job.thing].id, job.occasion)
         and if visits[job.cause].finished is none {
           job.candidates == [job.cause]
         } else {

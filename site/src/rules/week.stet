@@ -59,15 +59,13 @@ fn queue_of(entries: [Entry], visits: [Visit]) -> List<Job> {
   spec due_jobs = fresh
   var queue = fresh + jobs.kept_jobs(visits)
   prove queue.filter(job => not job.is_kept) == due_jobs
-  queue.sort_by(job => turn(job, entries, visits))
+  queue.sort_by(job => (not job.is_ticked, turn(job, entries, visits)))
   queue
 }
 
 spec fn is_by_urgency(queue: [Job]) -> Bool {
   every later in 0..queue.size {
-    every earlier in 0..later {
-      rulebook.is_as_urgent(queue[earlier].occasion, queue[later].occasion)
-    }
+    every earlier in 0..later { rulebook.is_as_pressing(queue[earlier], queue[later]) }
   }
 }
 
@@ -120,23 +118,38 @@ fn hand_out(queue: [Job], entries: [Entry], visits: [Visit], carried: Ledger) ->
     invariant if is_by_urgency(queue) { rulebook.puts_urgent_jobs_first(rota) }
 
     prove if is_by_urgency(queue) {
-      every it in rota.assignments { rulebook.is_as_urgent(it.job.occasion, job.occasion) }
+      every it in rota.assignments { rulebook.is_as_pressing(it.job, job) }
     }
 
     prove if is_by_urgency(queue) {
       every at in 0..visits.size {
-        rulebook.minutes_up_to(job.occasion, at, rota.assignments)
+        rulebook.minutes_up_to(job, at, rota.assignments)
           == rota.assignments.sum(it => it.minutes_for(at))
       }
     }
 
-    owner = rota.assign(job, owed: visits.map(visit => ledger.owed_by(visit.tenant)))
-    if job.occasion == :deep and owner is some(at) {
+    owner = rota.assign(job, owed: owed_at(job, ledger, rota, entries, visits))
+    if job.occasion == :deep and not job.is_ticked and owner is some(at) {
       ledger.credit(visits[at].tenant, job.duty.minutes)
     }
   }
 
   rota
+}
+
+// Returns what each visit's tenant owes as a deep clean is given out. One that's ticked got its
+// time early, but counts only from its usual turn, so that ticking it moves nobody else's.
+fn owed_at(job: Job, ledger: Ledger, rota: Rota, entries: [Entry], visits: [Visit]) -> List<Int> {
+  if job.occasion != :deep { return [] }
+  var counted = copy ledger
+  for it in rota.assignments {
+    if it.job.occasion != :deep or not it.job.is_ticked { continue }
+    if it.owner is some(at) and turn(it.job, entries, visits) < turn(job, entries, visits) {
+      counted.credit(visits[at].tenant, it.job.duty.minutes)
+    }
+  }
+
+  visits.map(visit => counted.owed_by(visit.tenant))
 }
 
 // Only deep cleans are shared, so any other job has no shares.

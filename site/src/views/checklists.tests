@@ -368,8 +368,8 @@ test "a deep clean that's been done stays when another tenant cancels, until it'
   expect things(tab, fig, "closing").size == 7
   expect summary(tab, fig) == ["Start at 13:07 · 53 min", "1 of 8 done"]
   expect left_over(tab).has("Kitchen floor (End of day)")
-  expect texts_on(tab, "deep", ".cleans tr:has(.success) :is(strong, .tenant-name)")
-    == ["Kitchen floor", fig]
+  expect texts_on(tab, "deep", ".cleans tbody tr:last-child :is(strong, .tenant-name, .badge)")
+    == ["Kitchen floor", fig, "Done"]
 
   show(tab, "checklists")
   tab.click(deep_clean)
