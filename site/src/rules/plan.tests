@@ -256,6 +256,63 @@ test "ticked jobs that don't all fit go by urgency, and come back ticked when th
   }
 }
 
+fn ticked_by(id: Int, kitchen: Kitchen) -> Text {
+  listed(
+    for_week(kitchen, march(1)).chores().filter(it => it.is_done() and it.stay().shift.id == id)
+  )
+}
+
+fn book_at_nine(edit kitchen: Kitchen, wanted: Booking) {
+  change_at_nine(edit kitchen, it => { it.book(wanted) })
+}
+
+test "a ticked job that's due again doesn't push out one that's been done since" {
+  for (cleanup, expected) in [
+    (6, "09:56 Bench closing"),
+    (10, "09:50 Mixer allergen, 09:56 Bench closing"),
+  ] {
+    var kitchen = helpers.bakery()
+    kitchen.set_hours(rye, Hours { from: 360, to: 600, cleanup })
+    tick(edit kitchen, rye, 2, :allergen)
+    change_at_nine(edit kitchen, it => it.cancel(crumb))
+    change_at_nine(edit kitchen, it => it.cancel(owl))
+    tick(edit kitchen, rye, 5, :closing)
+    book_at_nine(edit kitchen, helpers.booking(2, 1, 11, 13, 15, [Mark { item: 2 }]))
+    expect ticked_by(rye, kitchen) == expected
+  }
+}
+
+test "nor does one that had no time, when another's change frees some" {
+  var kitchen = helpers.bakery()
+  quick = Rules { deep: :set(Duty { task: "Degrease", minutes: 4 }) }
+  slow = Rules { closing: :set(Duty { task: "Wash", minutes: 9 }) }
+  kitchen.put_item(Item { ..kitchen.outline.items[1], rules: quick })
+  kitchen.put_item(Item { ..kitchen.outline.items[4], rules: slow })
+  for (thing, occasion) in [(2, Occasion.allergen), (5, :closing), (2, :deep)] {
+    tick(edit kitchen, rye, thing, occasion)
+  }
+
+  change_at_nine(edit kitchen, it => it.set_hours(rye, Hours { from: 360, to: 600, cleanup: 10 }))
+  expect ticked_by(rye, kitchen) == "09:50 Mixer allergen, 09:56 Mixer deep"
+  change_at_nine(edit kitchen, it => it.cancel(crumb))
+  expect ticked_by(rye, kitchen).ends_with("Mixer deep")
+}
+
+test "a deep clean stays with the last to tick it, when an earlier owner marks its thing again" {
+  var kitchen = helpers.bakery()
+  mixing = copy kitchen.shifts.get(rye)?.booking else panic("it's booked")
+  kitchen.set_hours(owl, Hours { from: 1020, to: 1200, cleanup: 60 })
+  tick(edit kitchen, rye, 2, :deep)
+  change_at_nine(edit kitchen, it => it.rebook(rye, Booking {
+    ..mixing,
+    marks: [Mark { item: 5 }],
+  }))
+
+  tick(edit kitchen, owl, 2, :deep)
+  change_at_nine(edit kitchen, it => it.rebook(rye, mixing))
+  expect ticked_by(owl, kitchen) == "19:23 Mixer deep" and ticked_by(rye, kitchen) == ""
+}
+
 fn excuses(kitchen: Kitchen) -> List<Text> {
   plan = for_week(kitchen, march(1))
   plan.unassigned().map(chore => reasons.why_unassigned(plan, chore))
