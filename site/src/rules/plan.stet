@@ -9,6 +9,7 @@ import ./outline { Entry }
 import ./overnight { Arrival }
 import ./rota { Assignment, Rota }
 import ./rulebook
+import ./ticks
 import ./warnings { Warning }
 import ./week
 
@@ -220,6 +221,7 @@ pub fn changed<E>(before: Kitchen, now: Now, make_change: fn(edit Kitchen) fails
   var after = copy before
   make_change(edit after)
   hold_deep_cleans(edit after, before, now)
+  ticks.drop_rivals(edit after, before)
   settle(edit after, now)
   after
 }
