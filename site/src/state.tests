@@ -5,6 +5,7 @@ import ./helpers { bakery, booking, checklist, open_bakery, open_kitchen }
 import ./rules/hours { Hours }
 import ./rules/kitchen { Booking, Tick }
 import ./rules/marks { Mark }
+import ./rules/outline { Item }
 
 with test_tabs
 
@@ -49,6 +50,23 @@ test "bringing back a removed machine gives no jobs to those who have left meanw
     " Mixer (Between users), Guard (Between users), Whisk (End of day)",
     " Floor (End of day), Mixer (Deep clean)",
   ]
+}
+
+// Crumb and Owl have marked the mixer, and Rye the room that it's in.
+test "undoing or redoing a move from before a shift ended leaves its checklist alone" {
+  var kitchen = bakery()
+  kitchen.put_item(Item { id: 7, kind: :room, name: "Scullery" })
+  tab = open_kitchen(kitchen, "kitchen")
+  tab.click(css(".rows .name", text: "Mixer"))
+  tab.type("Inside", "Scullery")
+  is_redone = each(true, false)
+  if is_redone { tab.click("Undo") }
+  wait(1h)
+  tab.click(if is_redone { "Redo" } else { "Undo" })
+
+  // The mixer has no allergen wash in the scullery, so Rye leaves with none or loses them.
+  expect checklist(tab, "Rye")
+    == if is_redone { ["09:36 Bench", "09:40 Mixer"] } else { ["09:36 Mixer", "09:56 Bench"] }
 }
 
 test "a deep clean that two finished shifts were each given stays with both" {

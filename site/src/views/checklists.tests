@@ -376,3 +376,54 @@ test "a deep clean that's been done stays when another tenant cancels, until it'
   expect not things(tab, fig, "deep").has("Kitchen floor")
   expect things(tab, fig, "closing").size == 8
 }
+
+fn move(tab: BrowserTab, item: Str, place: Str) {
+  show(tab, "kitchen")
+  tab.click(css(".rows .name", text: item))
+  tab.type("Inside", place)
+}
+
+// Returns which of these things a tenant's form shows as used.
+fn used(tab: BrowserTab, tenant: Str, names: [Str]) -> List<Text> {
+  open_shift(tab, tenant)
+  marked = tab.texts(css(".branch:not([aria-checked=false])"))
+  tab.click("Cancel")
+  marked.filter(name => names.has(name))
+}
+
+test "a mixer that's moved keeps its users, and Undo puts everything back" {
+  set_time_limit(120s)
+  tab = open_tab("/?screen=manager")
+  wait(7h)
+  tab.click("Download a copy")
+  if each(true, false) {
+    move(tab, "Spiral mixer", "Bakehouse › Shaping station")
+  } else {
+    show(tab, "kitchen")
+    tab.drag(css(".rows .name", text: "Spiral mixer"), css(".rows .name", text: "Shaping station"))
+  }
+
+  expect tab.texts(css(".rows .name"))[1..3] == ["Mixing station", "Shaping station"]
+  expect totals(tab) == "214 jobs due: 212 with an owner, 2 unassigned"
+  expect things(tab, rye, "allergen") == ["Spiral mixer", "Mixer guard", "Mixer bowl", "Deck oven"]
+  for (day, tenant) in [(1, crumb), (2, tamal)] {
+    show_day(tab, day)
+    expect used(tab, tenant, ["Spiral mixer", "Whisk", "Dough hook", "Maple bench"])
+      == ["Spiral mixer", "Whisk"]
+  }
+
+  tab.click("Undo")
+  show(tab, "manager")
+  tab.click("Download a copy")
+  expect tab.downloads()[1].text() == tab.downloads()[0].text()
+}
+
+test "a slicer that's moved gets its new station's duties, but not its users" {
+  tab = open_tab("/")
+  move(tab, "Slicer", "Hot kitchen › Stove line")
+  expect totals(tab).starts_with("216 jobs due")
+  show_day(tab, 2)
+  expect used(tab, tamal, ["Range", "Slicer", "Slicer blade · automatic"]) == ["Range"]
+  expect texts_on(tab, "deep", ".cleans .thing strong").filter(it => it.starts_with("Slicer"))
+    == ["Slicer", "Slicer blade"]
+}
