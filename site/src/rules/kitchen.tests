@@ -111,3 +111,82 @@ test "a saved kitchen reads back, unless it has been changed to break a rule" {
   expect json.try_decode<Kitchen>(saved.replace(`"occasion":"deep"`, `"occasion":"closing"`))
     is none
 }
+
+// Each has its parent, its kind and whether it's automatic. An item's id is its position here.
+const layout: List<(Int?, outline.Kind, Bool)> = [
+  (none, :room, false),
+  (none, :room, false),
+  (0, :station, false),
+  (1, :station, false),
+  (2, :machine, false),
+  (1, :machine, false),
+  (4, :part, false),
+  (4, :part, true),
+  (2, :surface, false),
+  (2, :surface, true),
+]
+
+type Id = Int where 0 <= it <= 9
+
+fn laid_out(marked: [(Id, Bool)]) -> Kitchen {
+  var kitchen = Kitchen()
+  for id, (parent, kind, is_communal) in layout {
+    kitchen.put_item(Item { id, parent, kind, name: "Item", is_communal })
+  }
+
+  kitchen.put_tenant(Tenant { id: 1, name: "Rye" })
+  chosen = marked.map(((item, is_used)) => Mark { item, is_used })
+  kitchen.book(Booking { ..booking(1, 6, 10), marks: chosen })
+  kitchen
+}
+
+fn only_shift(kitchen: Kitchen) -> Shift { kitchen.shifts.values()[0] }
+
+fn has_marked(kitchen: Kitchen, id: Int) -> Bool {
+  if only_shift(kitchen).booking.marks.first_where(it => it.item == id) is some(mark) {
+    return mark.is_used
+  }
+
+  kitchen.outline.item(id)?.parent is some(parent) and has_marked(kitchen, parent)
+}
+
+fn machines_used(kitchen: Kitchen) -> List<Int> {
+  used = marks.things_used(only_shift(kitchen).booking.marks, kitchen.outline.entries())
+  used.filter(id => layout[id].1 == :machine).sorted()
+}
+
+test "whatever is marked and wherever things move, a booking keeps what it had marked" (
+  marked: List<(Id, Bool)>,
+  moves: List<(Id, Id)>,
+) {
+  ended = Finished { checklist: [Tick { thing: 4, occasion: :closing }], overflow: [] }
+  var kitchen = laid_out(marked)
+  for (id, choice) in moves {
+    (_, kind, is_automatic) = layout[id]
+    places = kitchen.outline.items.filter(it => outline.can_hold(it.kind, kind))
+    place = if places.is_empty() { none } else { some(places[choice % places.size].id) }
+    before = copy kitchen
+    kitchen.move_item(id, place, none)
+    if is_automatic {
+      expect kitchen.shifts == before.shifts
+    } else {
+      for other in 0..layout.size {
+        expect has_marked(kitchen, other) == has_marked(before, other)
+      }
+    }
+
+    if kind != :part { expect machines_used(kitchen) == machines_used(before) }
+
+    // Neither the move, nor undoing or redoing it, reopens a finished checklist.
+    var over = copy before
+    over.finish(1, ended)
+    over.move_item(id, place, none)
+    expect only_shift(over).finished == ended
+    for (restored, present) in [(before, kitchen), (kitchen, before)] {
+      var back = copy restored, since = copy present
+      since.finish(1, ended)
+      back.keep_finished(since)
+      expect only_shift(back) == Shift { ..only_shift(restored), finished: ended }
+    }
+  }
+}
