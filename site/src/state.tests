@@ -64,9 +64,13 @@ test "undoing or redoing a move from before a shift ended leaves its checklist a
   wait(1h)
   tab.click(if is_redone { "Redo" } else { "Undo" })
 
-  // The mixer has no allergen wash in the scullery, so Rye leaves with none or loses them.
+  // With the mixer in the scullery, it has no allergen wash, and only Rye uses the bakery's floor.
   expect checklist(tab, "Rye")
-    == if is_redone { ["09:36 Bench", "09:40 Mixer"] } else { ["09:36 Mixer", "09:56 Bench"] }
+    == if is_redone {
+      ["09:36 Bench", "09:40 Mixer"]
+    } else {
+      ["09:26 Mixer", "09:46 Bench", "09:50 Floor"]
+    }
 }
 
 test "a deep clean that two finished shifts were each given stays with both" {

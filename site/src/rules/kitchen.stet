@@ -263,25 +263,26 @@ pub fn Kitchen.finish(edit self, id: Int, finished: Finished?) {
 // the checklist that it has in `present`, unless it's that shift's own booking that changes.
 pub fn Kitchen.keep_finished(edit self, present: Kitchen) {
   claim every id, was in old @shifts {
-    @shifts.get(id) is some(shift)
-      and is_restored(was, shift, present, id, @outline.items.map(item => item.id))
+    @shifts.get(id) is some(shift) and is_restored(was, shift, present, id, @outline)
   }
 
   items = @outline.items.map(item => item.id)
-  others = present.outline.items.map(item => item.id)
+  unmoved = @outline.items
+    .filter(item => present.outline.items.any(it => it.id == item.id and it.parent == item.parent))
+    .map(item => item.id)
   for id, ended in present.shifts {
     invariant every other, was in old @shifts {
       @shifts.get(other) is some(shift)
         and if _rest.has(other) {
           shift == was
         } else {
-          is_restored(was, shift, present, other, items)
+          is_restored(was, shift, present, other, @outline)
         }
     }
 
     if edit @shifts.get(id) is some(shift) {
       if ended.finished is none or shift.finished is not none { continue }
-      if shift.booking.within(items, others) != ended.booking.within(items, others) { continue }
+      if shift.booking.within(unmoved) != ended.booking.within(unmoved) { continue }
       shift.settled = ended.settled
       shift.finished = ended.finished
       shift.keep_only(items)
@@ -289,29 +290,38 @@ pub fn Kitchen.keep_finished(edit self, present: Kitchen) {
   }
 }
 
-fn Booking.within(self, items: [Int], others: [Int]) -> Booking {
-  Booking { ..self, marks: @marks.filter(mark => items.has(mark.item) and others.has(mark.item)) }
+fn Booking.within(self, items: [Int]) -> Booking {
+  Booking { ..self, marks: @marks.filter(mark => items.has(mark.item)) }
 }
 
-// Removing an item takes its marks with it, but that isn't a change to anyone's booking. So only
-// the marks on items that both versions have can tell two bookings apart.
-spec fn is_same_booking(a: Booking, b: Booking, items: [Int], others: [Int]) -> Bool {
+// Removing an item takes its marks with it, and moving one may give it a mark, but neither is a
+// change to anyone's booking. So only the marks on items that both versions have in the same place
+// can tell two bookings apart.
+spec fn is_same_booking(a: Booking, b: Booking, first: Outline, second: Outline) -> Bool {
   a.tenant == b.tenant
     and a.day == b.day
     and a.hours == b.hours
-    and a.marks.filter(mark => items.has(mark.item) and others.has(mark.item))
-      == b.marks.filter(mark => items.has(mark.item) and others.has(mark.item))
+    and a.marks.filter(mark => is_unmoved(mark.item, first, second))
+      == b.marks.filter(mark => is_unmoved(mark.item, first, second))
 }
 
-spec fn is_restored(was: Shift, shift: Shift, present: Kitchen, id: Int, items: [Int]) -> Bool {
+spec fn is_unmoved(id: Int, first: Outline, second: Outline) -> Bool {
+  any a in first.items {
+    a.id == id and any b in second.items { b.id == id and b.parent == a.parent }
+  }
+}
+
+spec fn is_restored(
+  was: Shift,
+  shift: Shift,
+  present: Kitchen,
+  id: Int,
+  restored: Outline,
+) -> Bool {
+  items = restored.items.map(item => item.id)
   if present.shifts.get(id) is some(ended)
       and was.finished is none
-      and is_same_booking(
-        was.booking,
-        ended.booking,
-        items,
-        present.outline.items.map(it => it.id),
-      ) {
+      and is_same_booking(was.booking, ended.booking, restored, present.outline) {
     keeps_what_is_left(ended, shift, items)
       and if ended.finished is not none { keeps_deep_cleans(ended, shift, items) }
   } else {
@@ -329,10 +339,24 @@ pub fn Kitchen.put_item(edit self, item: Item) {
   @outline = @outline.including(named) else fail Refusal.misplaced
 }
 
+// The bookings' marks go with the item, unless it's automatic and so goes with its new place.
 pub fn Kitchen.move_item(edit self, id: Int, parent: Int?, before: Int?) {
-  claim identical(@shifts, old @shifts)
+  // Nothing but its marks changes in any shift, so a finished checklist is kept.
+  claim @shifts.size == old @shifts.size and every shift_id, was in old @shifts {
+    @shifts.get(shift_id) is some(shift)
+      and shift == Shift { ..was, booking: Booking { ..was.booking, marks: shift.booking.marks } }
+  }
 
-  @outline = @outline.moved(id, parent, before) else fail Refusal.misplaced
+  moved = @outline.moved(id, parent, before) else fail Refusal.misplaced
+  from = @outline.entry(id) else panic("it was there to move")
+  to = moved.entry(id) else panic("a move loses nothing")
+  @outline = moved
+  if to.item.is_communal { return }
+  for shift_id in @shifts.keys() {
+    if edit @shifts.get(shift_id) is some(shift) {
+      shift.booking.marks = marks.after_move(shift.booking.marks, from, to)
+    }
+  }
 }
 
 // The shifts forget the branch too, since its ids may be used again.

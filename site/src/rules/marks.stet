@@ -79,6 +79,14 @@ pub fn with_branch(marks: [Mark], entries: [Entry], branch: Entry, is_on: Bool) 
   kept
 }
 
+// Returns the marks for when an item has moved, so that it's marked in its new place just if it was
+// in the old. All that's inside it follows from that.
+pub fn after_move(marks: [Mark], from: Entry, to: Entry) -> List<Mark> {
+  was_marked = is_marked(from.path, marks)
+  if is_marked(to.path, marks) == was_marked { return marks }
+  marks + [Mark { item: to.id, is_used: was_marked }]
+}
+
 pub type Coverage = nothing | partly | wholly
 
 // Says how much of a branch is among the things that are used.

@@ -172,6 +172,8 @@ proof fn each_is_listed_once(entries: [Entry], items: [Item]) {
 
 pub fn Outline.item(self, id: Int) -> Item? { @items.first_where(item => item.id == id) }
 
+pub fn Outline.entry(self, id: Int) -> Entry? { @entries().first_where(entry => entry.id == id) }
+
 // Returns the nearest item above this entry that has a rule of its own for the occasion.
 pub fn Outline.source(self, entry: Entry, occasion: Occasion) -> Item? {
   above = entry.path.filter(id => id != entry.id).filter_map(id => @item(id))
