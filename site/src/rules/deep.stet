@@ -27,6 +27,15 @@ pub fn deep_clean(visits: [Visit], entries: [Entry], thing: Size) -> Job? {
   // Once it's been done, it's only for whoever did it.
   doers = able.filter(at => visits[at].has_ticked(entry.id, :deep))
   is_ticked = not doers.is_empty()
+  prove every at in 0..visits.size {
+    able.has(at) == rulebook.is_open_to(visits[at], entry.id, visits)
+  }
+
+  prove every at in 0..visits.size {
+    doers.has(at) == (able.has(at) and rulebook.has_done(visits[at], entry.id, :deep))
+  }
+
+  prove is_ticked == rulebook.is_deep_cleaned(entry.id, visits)
   Job {
     thing,
     occasion: :deep,

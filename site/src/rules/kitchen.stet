@@ -267,9 +267,7 @@ pub fn Kitchen.keep_finished(edit self, present: Kitchen) {
   }
 
   items = @outline.items.map(item => item.id)
-  unmoved = @outline.items
-    .filter(item => present.outline.items.any(it => it.id == item.id and it.parent == item.parent))
-    .map(item => item.id)
+  unmoved = unmoved_items(@outline, present.outline)
   for id, ended in present.shifts {
     invariant every other, was in old @shifts {
       @shifts.get(other) is some(shift)
@@ -282,12 +280,23 @@ pub fn Kitchen.keep_finished(edit self, present: Kitchen) {
 
     if edit @shifts.get(id) is some(shift) {
       if ended.finished is none or shift.finished is not none { continue }
+      prove shift.booking.within(unmoved).marks
+        == shift.booking.marks.filter(mark => is_unmoved(mark.item, old @outline, present.outline))
+      prove ended.booking.within(unmoved).marks
+        == ended.booking.marks.filter(mark => is_unmoved(mark.item, old @outline, present.outline))
       if shift.booking.within(unmoved) != ended.booking.within(unmoved) { continue }
       shift.settled = ended.settled
       shift.finished = ended.finished
       shift.keep_only(items)
     }
   }
+}
+
+fn unmoved_items(first: Outline, second: Outline) -> List<Int> {
+  claim every id: Int { result.has(id) == is_unmoved(id, first, second) }
+
+  same = first.items.filter(a => second.items.any(b => b.id == a.id and b.parent == a.parent))
+  same.map(item => item.id)
 }
 
 fn Booking.within(self, items: [Int]) -> Booking {

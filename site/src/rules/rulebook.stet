@@ -191,7 +191,7 @@ spec fn is_keeping(visit: Visit, thing: Int) -> Bool {
 
 // A deep clean stays with a settled shift that has it. Otherwise any of its users may take it, as
 // long as they aren't settled or over.
-spec fn is_open_to(visit: Visit, thing: Int, visits: [Visit]) -> Bool {
+pub spec fn is_open_to(visit: Visit, thing: Int, visits: [Visit]) -> Bool {
   visit.uses.has(thing)
     and visit.finished is none
     and if any other in visits { is_keeping(other, thing) } {
@@ -205,7 +205,7 @@ pub spec fn has_done(visit: Visit, thing: Int, occasion: Occasion) -> Bool {
   any tick in visit.done { tick.thing == thing and tick.occasion == occasion }
 }
 
-spec fn is_deep_cleaned(thing: Int, visits: [Visit]) -> Bool {
+pub spec fn is_deep_cleaned(thing: Int, visits: [Visit]) -> Bool {
   any visit in visits {
     is_open_to(visit, thing, visits) and has_done(visit, thing, :deep)
   }
