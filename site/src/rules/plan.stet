@@ -55,6 +55,17 @@ pub fn for_week(kitchen: Kitchen, monday: Date) -> Plan {
   claim identical(result.entries, kitchen.outline.entries())
   claim result.has_week_of(kitchen)
 
+  // Each shift knows just who needs its things washed overnight, whatever week they come in.
+  claim every at, visit in result.visits {
+    overnight.are_as_booked(
+      visit.openers,
+      result.stays[at].shift.booking,
+      visit.uses,
+      kitchen,
+      result.entries,
+    )
+  }
+
   // What the tenants owe each other adds up to zero, at both ends of the week.
   claim kitchen.tenants.keys().sum(tenant => result.carried_in.owed_by(tenant)) == 0
   claim kitchen.tenants.keys().sum(tenant => result.carried_on.owed_by(tenant)) == 0
@@ -74,6 +85,25 @@ pub fn for_week(kitchen: Kitchen, monday: Date) -> Plan {
 
   var plan = plan_one(kitchen, entries, arrivals, monday, ledger)
   plan.earlier_warnings = raised.filter(it => plan.stays.any(stay => stay.shift.id == it.shift))
+  prove every at, visit in plan.visits {
+    overnight.are_as_booked(
+      visit.openers,
+      plan.stays[at].shift.booking,
+      visit.uses,
+      kitchen,
+      entries,
+    )
+  } by {
+    overnight.follows_the_bookings(
+      visit.openers,
+      plan.stays[at].shift.booking,
+      visit.uses,
+      arrivals,
+      kitchen,
+      entries,
+    )
+  }
+
   proof deep.adds_up(plan.carried_in, kitchen.tenants.keys())
   proof deep.adds_up(plan.carried_on, kitchen.tenants.keys())
   plan
@@ -111,8 +141,12 @@ fn plan_one(
   monday: Date,
   take carried_in: Ledger,
 ) -> Plan {
-  proved require entries.all_distinct(entry => entry.id)
+  proved require entries.all_distinct(entry => entry.id) and overnight.is_earliest_first(arrivals)
   claim result.monday == monday and result.entries == entries and result.has_week_of(kitchen)
+  claim every at, visit in result.visits {
+    overnight.are_openers(visit.openers, result.stays[at].shift.booking, visit.uses, arrivals)
+  }
+
   claim identical(result.carried_in, carried_in)
   claim if is_balanced(carried_in, kitchen) { is_balanced(result.carried_on, kitchen) }
 
@@ -128,7 +162,9 @@ fn plan_one(
 }
 
 fn Stay.visit(self, entries: [Entry], arrivals: [Arrival]) -> Visit {
+  proved require overnight.is_earliest_first(arrivals)
   claim result.is_sound(entries) and is_visit_of(self, result, entries)
+  claim overnight.are_openers(result.openers, @shift.booking, result.uses, arrivals)
 
   booking = @shift.booking
   uses = marks.things_used(booking.marks, entries)

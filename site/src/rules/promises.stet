@@ -1,13 +1,14 @@
 // What a tenant can rely on, in terms of the bookings and the lists that the screens read. Nothing
 // here runs. Each follows from the claims in the other files, and fails if one of those is
 // weakened.
-import ./duties { urgency }
-import ./jobs { Line }
+import ./duties { Occasion, urgency }
+import ./jobs { Job, Line }
 import ./marks
 import ./outline { Entry }
 import ./plan { Chore, Plan, Stay }
 import ./rota { Assignment }
 import ./rulebook
+import ./warnings
 
 spec fn uses(stay: Stay, thing: Entry, week: Plan) -> Bool {
   marks.used_by(stay.shift.booking.marks, week.entries).has(thing.id)
@@ -75,33 +76,50 @@ pub proof fn nothing_is_forgotten_overnight(week: Plan, stay: Stay, thing: Size)
   last = jobs.last_user(week.visits, week.entries[thing].id, week.visits[stay.at].day) else 0
   prove rulebook.is_last_user(last, week.entries[thing].id, week.visits)
   prove is_last_with(week.entries[thing], week.stays[last], week)
-  closing_is_planned(week, last, thing)
+  is_planned(week, :closing, last, thing)
 }
 
-proof fn closing_is_planned(week: Plan, last: Size, thing: Size) {
-  require last < week.visits.size and thing < week.entries.size
-  require rulebook.is_last_user(last, week.entries[thing].id, week.visits)
-    and week.entries[thing].rules.duty(:closing) is not none
-  claim any it in week.rota.assignments {
-    it.job.occasion == :closing and it.job.thing == thing and it.job.cause == last
+// If an allergen-free shift is the next to use a thing after another tenant, that day or on a later
+// one, then the thing's allergen wash has an owner. Or else it's unassigned, which puts it in the
+// manager's report, and it raises a warning for that shift.
+pub proof fn nothing_is_left_unwashed_in_silence(week: Plan, at: Size, thing: Size, shift: Int) {
+  require at < week.visits.size and thing < week.entries.size
+  require week.visits[at].uses.has(week.entries[thing].id)
+    and week.entries[thing].rules.duty(:allergen) is not none
+  require warnings.is_next_after(at, week.entries[thing].id, shift, week)
+  claim if warnings.raised_in(week) returns raised {
+    (any it in week.rota.assignments { is_job(it.job, :allergen, at, thing) and it.owner == at })
+      or any it in raised {
+        it.shift == shift and is_job(it.wash.job, :allergen, at, thing)
+      }
   }
 
-  if rulebook.has_left_with(week.visits[last], thing, :closing) {
-    lines = week.visits[last].finished else []
+  raised = warnings.raised_in(week)
+  unassigned = week.unassigned()
+  is_planned(week, :allergen, at, thing)
+}
+
+spec fn is_job(job: Job, occasion: Occasion, at: Size, thing: Size) -> Bool {
+  job.occasion == occasion and job.thing == thing and job.cause == at
+}
+
+proof fn is_planned(week: Plan, occasion: Occasion, at: Size, thing: Size) {
+  require at < week.visits.size and thing < week.entries.size and occasion is :closing | :allergen
+  require rulebook.calls_for(occasion, at, week.entries[thing], week.visits)
+    and week.entries[thing].rules.duty(occasion) is not none
+  claim any it in week.rota.assignments { is_job(it.job, occasion, at, thing) }
+
+  if rulebook.has_left_with(week.visits[at], thing, occasion) {
+    lines = week.visits[at].finished else []
     prove every line in lines {
-      any it in week.rota.assignments { it.job == line.job(last) }
+      any it in week.rota.assignments { it.job == line.job(at) }
     } by {
-      prove week.rota.assignments
-        .filter(it => it.owner == last)
-        .map(it => it.job)
-        .has(line.job(last))
+      prove week.rota.assignments.filter(it => it.owner == at).map(it => it.job).has(line.job(at))
     }
   } else {
     fresh = week.rota.assignments.map(it => it.job).filter(job => not job.is_kept)
-    prove fresh.count(job => rulebook.is_on_leaving(job, :closing, last, thing)) >= 1
-    prove any job in fresh {
-      job.occasion == :closing and job.thing == thing and job.cause == last
-    }
+    prove fresh.count(job => rulebook.is_on_leaving(job, occasion, at, thing)) >= 1
+    prove any job in fresh { is_job(job, occasion, at, thing) }
   }
 }
 
