@@ -5,6 +5,7 @@ import unicode
 import ./duties { Occasion }
 import ./hours { Hours, Now }
 import ./marks { Mark }
+import ./moving { Marking }
 import ./outline { Item, Outline }
 
 pub const color_count = 8
@@ -356,14 +357,52 @@ pub fn Kitchen.move_item(edit self, id: Int, parent: Int?, before: Int?) {
       and shift == Shift { ..was, booking: Booking { ..was.booking, marks: shift.booking.marks } }
   }
 
-  moved = @outline.moved(id, parent, before) else fail Refusal.misplaced
-  from = @outline.entry(id) else panic("it was there to move")
-  to = moved.entry(id) else panic("a move loses nothing")
-  @outline = moved
+  // Each booking has marked just what it had. It uses the same machines too, unless it's a part
+  // that has moved.
+  claim if succeeds and (old @outline).item(id) is some(item) and not item.is_communal {
+    every shift_id, was in old @shifts {
+      @shifts.get(shift_id) is some(shift)
+        and moving.keeps_use(
+          item,
+          Marking { entries: (old @outline).entries(), marks: was.booking.marks },
+          Marking { entries: @outline.entries(), marks: shift.booking.marks },
+        )
+    }
+  }
+
+  old_entries = @outline.entries()
+  @outline = @outline.moved(id, parent, before) else fail Refusal.misplaced
+  new_entries = @outline.entries()
+  from = old_entries.first_where(entry => entry.id == id) else panic("it was there to move")
+  to = new_entries.first_where(entry => entry.id == id) else panic("a move loses nothing")
   if to.item.is_communal { return }
-  for shift_id in @shifts.keys() {
+  ids = @shifts.keys()
+  for at, shift_id in ids {
+    invariant every i, other in ids {
+      (old @shifts).get(other) is some(was)
+        and @shifts.get(other) is some(shift)
+        and shift == Shift { ..was, booking: Booking { ..was.booking, marks: shift.booking.marks } }
+        and if i < at {
+          moving.keeps_use(
+            from.item,
+            Marking { entries: old_entries, marks: was.booking.marks },
+            Marking { entries: new_entries, marks: shift.booking.marks },
+          )
+        } else {
+          shift == was
+        }
+    }
+
     if edit @shifts.get(shift_id) is some(shift) {
-      shift.booking.marks = marks.after_move(shift.booking.marks, from, to)
+      kept = marks.after_move(shift.booking.marks, from, to)
+      proof moving.keeps_its_users(
+        old @outline,
+        @outline,
+        from.item,
+        Marking { entries: old_entries, marks: shift.booking.marks },
+        Marking { entries: new_entries, marks: kept },
+      )
+      shift.booking.marks = kept
     }
   }
 }

@@ -6,7 +6,7 @@ import ./outline { Entry }
 pub data Mark is Json { item: Int, is_used: Bool = true }
 
 // The nearest mark on the way down to an item decides, and with no mark it isn't used.
-spec fn is_marked_on(path: [Int], marks: [Mark]) -> Bool {
+pub spec fn is_marked_on(path: [Int], marks: [Mark]) -> Bool {
   opaque
 
   any depth in 0..path.size {
@@ -16,8 +16,18 @@ spec fn is_marked_on(path: [Int], marks: [Mark]) -> Bool {
   }
 }
 
+pub proof fn passes_down(path: [Int], item: Int, marks: [Mark]) {
+  claim not is_marked_on([], marks)
+  claim is_marked_on(path + [item], marks)
+    == if marks.first_where(mark => mark.item == item) is some(own) {
+      own.is_used
+    } else {
+      is_marked_on(path, marks)
+    }
+}
+
 // Whether this item, or anything in it, is a thing that's marked.
-spec fn holds_marked(item: Int, marks: [Mark], entries: [Entry]) -> Bool {
+pub spec fn holds_marked(item: Int, marks: [Mark], entries: [Entry]) -> Bool {
   any inner in entries {
     inner.item.kind.is_thing and inner.path.has(item) and is_marked_on(inner.path, marks)
   }
@@ -29,7 +39,7 @@ pub spec fn used_by(marks: [Mark], entries: [Entry]) -> [Int] {
   entries.filter(entry => is_used_by(marks, entry, entries)).map(entry => entry.id)
 }
 
-spec fn is_used_by(marks: [Mark], thing: Entry, entries: [Entry]) -> Bool {
+pub spec fn is_used_by(marks: [Mark], thing: Entry, entries: [Entry]) -> Bool {
   thing.item.kind is :surface | :machine | :part
     and (holds_marked(thing.id, marks, entries)
       or (thing.item.is_communal
@@ -82,9 +92,21 @@ pub fn with_branch(marks: [Mark], entries: [Entry], branch: Entry, is_on: Bool) 
 // Returns the marks for when an item has moved, so that it's marked in its new place just if it was
 // in the old. All that's inside it follows from that.
 pub fn after_move(marks: [Mark], from: Entry, to: Entry) -> List<Mark> {
+  proved require from.path.last() == to.id and to.path.last() == to.id
+  claim is_marked_on(to.path, result) == is_marked_on(from.path, marks)
+  claim differ_only_on(to.id, marks, result)
+
   was_marked = is_marked(from.path, marks)
   if is_marked(to.path, marks) == was_marked { return marks }
   marks + [Mark { item: to.id, is_used: was_marked }]
+}
+
+pub spec fn differ_only_on(item: Int, first: [Mark], second: [Mark]) -> Bool {
+  every other: Int {
+    other == item
+      or first.first_where(mark => mark.item == other)
+        == second.first_where(mark => mark.item == other)
+  }
 }
 
 pub type Coverage = nothing | partly | wholly

@@ -172,8 +172,6 @@ proof fn each_is_listed_once(entries: [Entry], items: [Item]) {
 
 pub fn Outline.item(self, id: Int) -> Item? { @items.first_where(item => item.id == id) }
 
-pub fn Outline.entry(self, id: Int) -> Entry? { @entries().first_where(entry => entry.id == id) }
-
 // Returns the nearest item above this entry that has a rule of its own for the occasion.
 pub fn Outline.source(self, entry: Entry, occasion: Occasion) -> Item? {
   above = entry.path.filter(id => id != entry.id).filter_map(id => @item(id))
@@ -195,9 +193,25 @@ pub fn Outline.without(self, branch: Int) -> Outline {
 
 // Returns the outline with an item moved into `parent`, ahead of `before` or else at the end.
 pub fn Outline.moved(self, id: Int, parent: Int?, before: Int?) -> Outline? {
+  claim if result is some(after) { is_move_of(self, after, id) }
+
   item = try @item(id)
   var items = @items.filter(other => other.id != id)
   position = items.find_where(other => other.id == before) else items.size
   items.insert(position, Item { ..item, parent })
   Outline.from(items)
+}
+
+// They have the same items, apart from their order and what the one with this id is in.
+pub spec fn is_move_of(first: Outline, second: Outline, id: Int) -> Bool {
+  (every a in first.items {
+    any b in second.items { is_same_item(a, b, id) }
+  })
+    and every b in second.items {
+      any a in first.items { is_same_item(a, b, id) }
+    }
+}
+
+spec fn is_same_item(a: Item, b: Item, moved: Int) -> Bool {
+  if a.id == moved { a == Item { ..b, parent: a.parent } } else { a == b }
 }
