@@ -375,6 +375,7 @@ pub fn Kitchen.move_item(edit self, id: Int, parent: Int?, before: Int?) {
   new_entries = @outline.entries()
   from = old_entries.first_where(entry => entry.id == id) else panic("it was there to move")
   to = new_entries.first_where(entry => entry.id == id) else panic("a move loses nothing")
+  prove (old @outline).item(id) == from.item and to.item.is_communal == from.item.is_communal
   if to.item.is_communal { return }
   ids = @shifts.keys()
   for at, shift_id in ids {

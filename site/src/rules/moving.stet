@@ -138,13 +138,11 @@ proof fn stays_marked(
   if a.item.parent is some(parent) {
     above_a = was.entries.first_where(it => it.id == parent) else a
     above_b = now.entries.first_where(it => it.id == parent) else b
-    prove a.path == above_a.path + [a.id] and b.path == above_b.path + [b.id]
     stays_marked(above_a, above_b, first, second, id, was, now)
     marks.passes_down(above_a.path, a.id, was.marks)
     marks.passes_down(above_b.path, b.id, now.marks)
   } else {
     marks.passes_down([], a.id, was.marks)
-    marks.passes_down([], b.id, now.marks)
   }
 }
 
@@ -167,7 +165,6 @@ proof fn only_parts_are_in_machines(inner: Entry, entries: [Entry], whole: Outli
 
   if inner.item.parent is some(parent) {
     above = entries.first_where(it => it.id == parent) else inner
-    prove inner.path == above.path + [inner.id]
     prove outline.can_hold(above.item.kind, inner.item.kind)
     only_parts_are_in_machines(above, entries, whole)
   }

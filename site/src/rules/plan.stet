@@ -268,11 +268,7 @@ pub fn hold_deep_cleans(edit after: Kitchen, before: Kitchen, now: Now) {
   claim is_settling_of(old after, after, now)
 
   begun = after.shifts.values().filter(it => needs_settling(it, now))
-  for shift in begun {
-    invariant is_settling_of(old after, after, now)
-
-    after.settle(shift.id, deep_cleans_in(before, shift))
-  }
+  for shift in begun { after.settle(shift.id, deep_cleans_in(before, shift)) }
 }
 
 // A shift has none in a kitchen where it's another tenant's, on another day or not there at all.
@@ -359,9 +355,6 @@ fn settle_week(edit kitchen: Kitchen, plan: Plan, now: Now) {
 
   for at, stay in plan.stays {
     invariant is_settling_of(old kitchen, kitchen, now) and finishes_none_early(kitchen, now)
-    invariant every done in plan.stays[..at] {
-      kitchen.shifts.get(done.shift.id) is some(shift) and not needs_finishing(shift, now)
-    }
 
     invariant every done in plan.stays[..at] { has_kept_its_jobs(done, plan, kitchen, now) }
 
