@@ -523,8 +523,10 @@ fn Act.make(self, edit kitchen: Kitchen, edit now: Now) -> List<Int> {
       })
     }
     :wait => {
+      before = shown(kitchen)
       now = later(now, 2)
       settle(edit kitchen, now)
+      expect shown(kitchen) == before
     }
   }
 
@@ -566,6 +568,19 @@ test "whatever others change, a ticked job that's still due stays ticked with it
       expect still_due.is_empty()
         or still_due.any(it => it.is_done() and it.stay().shift.id == owner.id)
     }
+  }
+}
+
+test "ticking any of the sample's deep cleans moves nobody else's" {
+  var kitchen = sample.around(march(1))
+  before = shown(kitchen)
+  deep_cleans = for_week(kitchen, march(1)).chores().filter(it => it.job.occasion == :deep)
+  expect deep_cleans.size > 10
+  for chore in deep_cleans {
+    var alone = sample.around(march(1))
+    tick(edit alone, chore.stay().shift.id, chore.thing.id, :deep)
+    tick(edit kitchen, chore.stay().shift.id, chore.thing.id, :deep)
+    expect shown(alone) == before and shown(kitchen) == before
   }
 }
 

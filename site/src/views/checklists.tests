@@ -318,7 +318,9 @@ test "an allergen-free tenant is warned of the washes that fell due after the la
     thing => "{thing} has had no allergen wash since Fig & Fennel used it on Monday, Mar 1."
   )
   expect warnings_for(tab, crumb) == unwashed and tab.count(css(".unwashed")) == 2
-  expect tab.count(css(".screen-only .unwashed, .unwashed.screen-only")) == 0
+  tab.set_printing(true)
+  expect unwashed.all(it => tab.is_visible(it)) and not tab.is_visible("Print these checklists")
+  tab.set_printing(false)
   tab.click("Copy the checklist for {crumb}")
   expect (tab.copied() else "").lines()[1..3].join("|")
     == unwashed.map(it => "Warning: {it}").join("|")
