@@ -68,7 +68,9 @@ view Page(screen: Screen = :tonight) at "/" {
 }
 
 view Bar(current: Screen) {
-  live problems = state.findings.unassigned_count() + state.findings.clashes.size
+  live problems = state.findings.unassigned_count()
+    + state.findings.clashes.size
+    + state.week.earlier_warnings.size
 
   <header>
     <a class="brand" href="?" aria-label="Who Cleans What Tonight">

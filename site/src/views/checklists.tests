@@ -351,6 +351,7 @@ test "last week's unassigned wash is a warning in this week, but is counted only
   expect totals(tab) == "208 jobs due: 206 with an owner, 2 unassigned"
   expect tab.texts(css(".unwashed :is(h3, li)"))
     == ["Clear Crumb Monday, Mar 1, 18:00–20:00", warning]
+  expect tab.texts(css("nav .count")) == ["3"]
 
   tab.click("Previous week")
   expect totals(tab) == "215 jobs due: 212 with an owner, 3 unassigned"
