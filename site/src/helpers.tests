@@ -7,7 +7,7 @@
 //     Bench
 //     Floor    communal, only a mop of 10          Crumb is allergen-free.
 import json
-import test_tabs { BrowserTab, css, open_tab }
+import test_tabs { BrowserTab, css, open_tab, role }
 import time { Date }
 import ./rules/duties { Duty, Rule, Rules }
 import ./rules/hours { Hours }
@@ -93,3 +93,52 @@ pub fn checklist(tab: BrowserTab, tenant: Str) -> List<Text> {
   times = tab.texts(css("{docket} time"))
   List.filled_by(things.size, i => "{times[i]} {things[i]}")
 }
+
+pub fn show(tab: BrowserTab, screen: Str) { tab.click(css(`nav a[href$="` + screen + `"]`)) }
+
+pub fn show_day(tab: BrowserTab, day: Int) {
+  show(tab, "checklists")
+  tab.click(css(".day[aria-label$=' {day}']"))
+}
+
+pub fn texts_on(tab: BrowserTab, screen: Str, selector: Str) -> List<Text> {
+  show(tab, screen)
+  tab.texts(css(selector))
+}
+
+pub fn totals(tab: BrowserTab) -> Text { texts_on(tab, "manager", "main > header hgroup p").join("") }
+
+pub fn summary(tab: BrowserTab, tenant: Str) -> List<Text> {
+  texts_on(tab, "checklists", ".docket[aria-label^='{tenant}'] .summary > span")
+}
+
+pub fn left_over(tab: BrowserTab) -> List<Text> {
+  texts_on(tab, "checklists", ".left-over")
+    .map(line => line.replace("Unassigned, and reported to the manager: ", ""))
+}
+
+pub fn warnings_for(tab: BrowserTab, tenant: Str) -> List<Text> {
+  texts_on(tab, "checklists", ".docket[aria-label^='{tenant}'] .unwashed")
+}
+
+pub fn open_shift(tab: BrowserTab, tenant: Str) {
+  show(tab, "tonight")
+  tab.click(css(".bar[aria-label*='{tenant}']"))
+}
+
+pub fn remove_shift(tab: BrowserTab, tenant: Str) {
+  open_shift(tab, tenant)
+  tab.click("Remove")
+}
+
+pub fn book(tab: BrowserTab, tenant: Str, from: Str, until: Str, cleanup: Int, marks: [Str]) {
+  show(tab, "tonight")
+  tab.click("Book a shift")
+  tab.type("Tenant", tenant)
+  tab.type("From", from)
+  tab.type("Until", until)
+  tab.type("Minutes kept for cleaning", "{cleanup}")
+  for name in marks { tab.click(role(:checkbox, name)) }
+  tab.click("Save")
+}
+

@@ -3,7 +3,10 @@
 //   Rye & Shine   05:00-10:30      Clear Crumb     11:00-15:00, allergen-free
 //   Fig & Fennel  08:30-14:00      Night Owl Pies  17:00-22:00
 import test_tabs { BrowserTab, css, open_tab, role, wait }
-import ../helpers { checklist }
+import ../helpers {
+  book, checklist, left_over, open_shift, remove_shift, show, show_day, summary, texts_on, totals,
+  warnings_for,
+}
 
 with test_tabs
 
@@ -13,32 +16,9 @@ const crumb = "Clear Crumb"
 const tamal = "Mama Tamal"
 const owl = "Night Owl Pies"
 
-fn show(tab: BrowserTab, screen: Str) { tab.click(css(`nav a[href$="` + screen + `"]`)) }
-
-fn show_day(tab: BrowserTab, day: Int) {
-  show(tab, "checklists")
-  tab.click(css(".day[aria-label$=' {day}']"))
-}
-
-fn texts_on(tab: BrowserTab, screen: Str, selector: Str) -> List<Text> {
-  show(tab, screen)
-  tab.texts(css(selector))
-}
-
-fn totals(tab: BrowserTab) -> Text { texts_on(tab, "manager", "main > header hgroup p").join("") }
-
-fn summary(tab: BrowserTab, tenant: Str) -> List<Text> {
-  texts_on(tab, "checklists", ".docket[aria-label^='{tenant}'] .summary > span")
-}
-
 // Returns the things on a tenant's checklist that have a job of this kind.
 fn things(tab: BrowserTab, tenant: Str, occasion: Str) -> List<Text> {
   texts_on(tab, "checklists", ".docket[aria-label^='{tenant}'] li:has(.occasion-{occasion}) strong")
-}
-
-fn left_over(tab: BrowserTab) -> List<Text> {
-  texts_on(tab, "checklists", ".left-over")
-    .map(line => line.replace("Unassigned, and reported to the manager: ", ""))
 }
 
 fn end_of_day(names: [Str]) -> Text { names.map(name => "{name} (End of day)").join(", ") }
@@ -54,27 +34,6 @@ fn at_four_o_clock() -> BrowserTab {
   }
 
   tab
-}
-
-fn open_shift(tab: BrowserTab, tenant: Str) {
-  show(tab, "tonight")
-  tab.click(css(".bar[aria-label*='{tenant}']"))
-}
-
-fn remove_shift(tab: BrowserTab, tenant: Str) {
-  open_shift(tab, tenant)
-  tab.click("Remove")
-}
-
-fn book(tab: BrowserTab, tenant: Str, from: Str, until: Str, cleanup: Int, marks: [Str]) {
-  show(tab, "tonight")
-  tab.click("Book a shift")
-  tab.type("Tenant", tenant)
-  tab.type("From", from)
-  tab.type("Until", until)
-  tab.type("Minutes kept for cleaning", "{cleanup}")
-  for name in marks { tab.click(role(:checkbox, name)) }
-  tab.click("Save")
 }
 
 fn expect_nine_left_over(tab: BrowserTab) {
@@ -302,10 +261,6 @@ test "an overnight wash falls to the last user, however many days before" {
   show_day(tab, 2)
   expect things(tab, tamal, "allergen") == ["Spiral mixer", "Mixer guard", "Mixer bowl", "Whisk"]
   expect totals(tab).starts_with("202 jobs due")
-}
-
-fn warnings_for(tab: BrowserTab, tenant: Str) -> List<Text> {
-  texts_on(tab, "checklists", ".docket[aria-label^='{tenant}'] .unwashed")
 }
 
 test "an allergen-free tenant is warned of the washes that fell due after the last user had left" {
