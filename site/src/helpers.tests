@@ -106,7 +106,9 @@ pub fn texts_on(tab: BrowserTab, screen: Str, selector: Str) -> List<Text> {
   tab.texts(css(selector))
 }
 
-pub fn totals(tab: BrowserTab) -> Text { texts_on(tab, "manager", "main > header hgroup p").join("") }
+pub fn totals(tab: BrowserTab) -> Text {
+  texts_on(tab, "manager", "main > header hgroup p").join("")
+}
 
 pub fn summary(tab: BrowserTab, tenant: Str) -> List<Text> {
   texts_on(tab, "checklists", ".docket[aria-label^='{tenant}'] .summary > span")
@@ -134,11 +136,10 @@ pub fn remove_shift(tab: BrowserTab, tenant: Str) {
 pub fn book(tab: BrowserTab, tenant: Str, from: Str, until: Str, cleanup: Int, marks: [Str]) {
   show(tab, "tonight")
   tab.click("Book a shift")
-  tab.type("Tenant", tenant)
+  tab.type(css(".fields > :first-child select"), tenant)
   tab.type("From", from)
   tab.type("Until", until)
   tab.type("Minutes kept for cleaning", "{cleanup}")
   for name in marks { tab.click(role(:checkbox, name)) }
   tab.click("Save")
 }
-

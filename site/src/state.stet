@@ -54,7 +54,8 @@ pub live week = plan.for_week(with_trial(), @monday)
 pub live chores = @week.chores()
 pub live days_chores = @chores.filter(chore => chore.stay().shift.booking.day == @day)
 pub live findings = Report.of(@week)
-pub live tenants = by_name(@current.tenants.values())
+pub live tenants = by_name(@current.tenants.values().filter(it => not it.is_staff))
+pub live staff = by_name(@current.tenants.values().filter(it => it.is_staff))
 pub live entries = @current.outline.entries()
 
 pub live is_sample = @store.found is none

@@ -1,9 +1,8 @@
 // A booking that's still being filled in, and what would come of it.
 import time { Date }
 import ./hours { Hours, Now, Time }
-import ./kitchen { Booking, Kitchen, Shift }
+import ./kitchen { Booking, Kitchen, Refusal, Shift }
 import ./marks { Mark }
-import ./outline { Entry }
 import ./plan
 
 pub data Draft {
@@ -38,9 +37,20 @@ pub fn Draft.of(shift: Shift) -> Draft {
   }
 }
 
-pub fn Draft.booking(self, entries: [Entry]) -> Booking {
+pub fn Draft.is_for_staff(self, within: Kitchen) -> Bool {
+  within.tenants.get(@tenant)?.is_staff else false
+}
+
+pub fn Draft.booking(self, within: Kitchen) -> Booking {
   day = @day else fail Gap.no_day
   if @to <= @from { fail Gap.backward }
+  person = within.tenants.get(@tenant) else fail Refusal.gone
+  if person.is_staff {
+    hours = Hours { from: @from, to: @to, cleanup: @to - @from }
+    return Booking { tenant: @tenant, day, hours, marks: [] }
+  }
+
+  entries = within.outline.entries()
   cleanup = @cleanup else fail Gap.no_cleanup
   if cleanup < 0 { fail Gap.no_cleanup }
   if cleanup > @to - @from { fail Gap.too_much_cleanup }
@@ -53,7 +63,7 @@ pub fn Draft.booking(self, entries: [Entry]) -> Booking {
 
 // Returns the shift's id.
 pub fn Draft.save(self, edit into: Kitchen) -> ignorable Int {
-  booking = @booking(into.outline.entries())
+  booking = @booking(into)
   opened = @shift else return into.book(booking)
   into.check_booking(opened)
   into.rebook(opened.id, booking)

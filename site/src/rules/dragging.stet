@@ -27,6 +27,14 @@ pub fn dragged(booked: Hours, grip: Grip, minutes: Distance) -> Hours {
   }
 }
 
+// A staff shift's cleaning time grows and shrinks with its hours.
+pub fn dragged_for_staff(booked: Hours, grip: Grip, minutes: Distance) -> Hours {
+  dragged(Hours { ..booked, cleanup: 0 }, grip, minutes).all_for_cleaning()
+}
+
+expect dragged_for_staff(Hours { from: 360, to: 600, cleanup: 240 }, :start, 999)
+  == Hours { from: 585, to: 600, cleanup: 15 }
+
 test "a drag snaps to the nearest step, and stops at its limits" {
   booked = Hours { from: 360, to: 600, cleanup: 50 }
   expect [7, 8, -8].map(it => dragged(booked, :middle, it).text())

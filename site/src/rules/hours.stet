@@ -16,6 +16,8 @@ pub data Hours is Json { from: Time, to: Time, cleanup: Time }
 
 pub fn Hours.length(self) -> Time { @to - @from }
 
+pub fn Hours.all_for_cleaning(self) -> Hours { Hours { ..self, cleanup: @length() } }
+
 pub fn Hours.overlaps(self, other: Hours) -> Bool { @from < other.to and other.from < @to }
 
 pub fn Hours.text(self) -> Text { "{clock(@from)}–{clock(@to)}" }

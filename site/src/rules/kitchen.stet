@@ -12,11 +12,13 @@ pub const color_count = 8
 
 pub type Color = Int where 0 <= it < color_count
 
+// Staff are kept among the tenants, since their names and shifts follow the same rules.
 pub data Tenant is Json {
   key id: Int,
   name: Text,
   color: Color = 0,
   is_allergen_free: Bool = false,
+  is_staff: Bool = false,
 }
 
 // What a tenant says about one stay in the kitchen.
@@ -28,6 +30,11 @@ pub fn Booking.is_over(self, now: Now) -> Bool {
 
 pub fn Booking.is_same_stay(self, other: Booking) -> Bool {
   @tenant == other.tenant and @day == other.day
+}
+
+// A staff shift is all for cleaning. It marks nothing, so staff are never a thing's users.
+fn Booking.suits(self, person: Tenant) -> Bool {
+  not person.is_staff or (@marks.is_empty() and @hours.cleanup == @hours.to - @hours.from)
 }
 
 pub data Tick is Json { thing: Int, occasion: Occasion }
@@ -45,7 +52,17 @@ pub data Shift is Json {
   finished: Finished? = none,
 }
 
-pub type Refusal = blank_name | name_taken | double_booked(Hours) | misplaced | gone | changed
+pub type Refusal =
+  | blank_name
+  | name_taken
+  | name_taken_by_staff
+  | role_switched
+  | double_booked(Hours)
+  | staff_double_booked(Hours)
+  | not_all_cleaning
+  | misplaced
+  | gone
+  | changed
 
 // No field has a default, so that some other JSON file is never taken for an empty kitchen.
 pub type Kitchen {
@@ -55,6 +72,9 @@ pub type Kitchen {
 }
   claim every id, tenant in @tenants { tenant.id == id }
   claim every id, shift in @shifts { shift.id == id and @tenants.has(shift.booking.tenant) }
+  claim every _, shift in @shifts {
+    if @tenants.get(shift.booking.tenant) is some(person) { shift.booking.suits(person) }
+  }
   // No tenant has two shifts at once, so their checklists never overlap either.
   // allow(slow-guard): A busy kitchen has about a thousand shifts in a year.
   claim every i, a in @shifts {
@@ -127,10 +147,18 @@ pub fn Kitchen.blank_tenant(self) -> Tenant {
 pub fn Kitchen.put_tenant(edit self, tenant: Tenant) {
   claim identical(@shifts, old @shifts)
 
+  // Neither staff nor tenants can be turned into the other.
+  claim every id, was in old @tenants { @tenants.get(id)?.is_staff == was.is_staff }
+
+  if @tenants.get(tenant.id) is some(was) and was.is_staff != tenant.is_staff {
+    fail Refusal.role_switched
+  }
+
   name = tidy_name(tenant.name)
   key = unicode.name_key(name)
-  if @tenants.any((id, other) => id != tenant.id and unicode.name_key(other.name) == key) {
-    fail Refusal.name_taken
+  for id, other in @tenants {
+    if id == tenant.id or unicode.name_key(other.name) != key { continue }
+    fail if other.is_staff { Refusal.name_taken_by_staff } else { Refusal.name_taken }
   }
 
   @tenants[tenant.id] = Tenant { ..tenant, name }
@@ -182,17 +210,22 @@ fn Kitchen.put_shift(edit self, shift: Shift) {
   claim if fails { identical(self, old self) } else { @shifts.get(shift.id) == shift }
   claim @has_other_shifts_of(old self, shift.id) and identical(@outline, old @outline)
 
-  // A shift is only refused if its tenant has gone, or is already in at that time.
+  // A shift is only refused if its tenant has gone, or is already in at that time, or if it's for
+  // staff and isn't all for cleaning.
   claim succeeds
-    == (old @tenants.has(shift.booking.tenant) and every id, other in old @shifts {
-      id == shift.id or are_apart(other.booking, shift.booking)
-    })
+    == ((old @tenants).get(shift.booking.tenant) is some(person)
+      and shift.booking.suits(person)
+      and every id, other in old @shifts {
+        id == shift.id or are_apart(other.booking, shift.booking)
+      })
 
   booking = shift.booking
-  if not @tenants.has(booking.tenant) { fail Refusal.gone }
+  person = @tenants.get(booking.tenant) else fail Refusal.gone
+  if not booking.suits(person) { fail Refusal.not_all_cleaning }
   for id, other in @shifts {
     if id == shift.id or other.booking.tenant != booking.tenant { continue }
     if other.booking.day == booking.day and other.booking.hours.overlaps(booking.hours) {
+      if person.is_staff { fail Refusal.staff_double_booked(other.booking.hours) }
       fail Refusal.double_booked(other.booking.hours)
     }
   }

@@ -190,3 +190,20 @@ test "whatever is marked and wherever things move, a booking keeps what it had m
     }
   }
 }
+
+test "staff and tenants aren't turned into each other, and a staff shift is all for cleaning" {
+  var kitchen = bakery()
+  kitchen.put_tenant(Tenant { id: 3, name: "Sam", is_staff: true })
+  expect kitchen.put_tenant(Tenant { id: 3, name: "Sam" }) fails Refusal.role_switched
+  expect kitchen.put_tenant(Tenant {
+    id: 1,
+    name: "Rye",
+    is_staff: true,
+  }) fails Refusal.role_switched
+
+  marked = booking(3, 6, 10)
+  cleaning = marked.hours.all_for_cleaning()
+  expect kitchen.book(Booking { ..marked, hours: cleaning }) fails Refusal.not_all_cleaning
+  expect kitchen.book(Booking { ..marked, marks: [] }) fails Refusal.not_all_cleaning
+  kitchen.book(Booking { ..marked, hours: cleaning, marks: [] })
+}

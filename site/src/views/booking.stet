@@ -13,7 +13,8 @@ import ./refusals { explain }
 var opened: Draft? = none
 
 pub fn start(day: Date) {
-  tenant = state.tenants.first() else return toasts.show("Add a tenant first, on the Week screen.")
+  people = state.tenants + state.staff
+  tenant = people.first() else return toasts.show("Add a tenant first, on the Week screen.")
   if not state.entries.any(entry => entry.item.kind.is_thing) {
     return toasts.show("Add a surface or a machine first, on the Kitchen screen.")
   }
@@ -94,7 +95,13 @@ view Form(first: Draft, on.close) {
       if first.shift is none { "Book a shift" } else { "Change this shift" }
     </h2>
     <Fields entered={edit @entered}/>
-    <BranchPicker chosen={edit @entered.marks}/>
+    if @entered.is_for_staff(state.current) {
+      <p class="muted">
+        "A staff shift is all for cleaning, and takes the jobs that no tenant can."
+      </p>
+    } else {
+      <BranchPicker chosen={edit @entered.marks}/>
+    }
     <footer>
       <p class="outlook" class.danger={@outlook.is_trouble} role="status">{@outlook.text}</p>
       if first.shift is some(shift) {
@@ -107,20 +114,41 @@ view Form(first: Draft, on.close) {
 }
 
 view Fields(edit entered: Draft) {
+  live is_for_staff = @entered.is_for_staff(state.current)
+
+  // A shift that's booked already stays a tenant's, or stays staff's.
+  live offers_tenants = @entered.shift is none or not @is_for_staff
+  live offers_staff = (@entered.shift is none or @is_for_staff) and not state.staff.is_empty()
+
   <div class="fields">
     <label class="long">
-      "Tenant"
+      if not @offers_staff {
+        "Tenant"
+      } else if @offers_tenants {
+        "Tenant or staff"
+      } else {
+        "Staff"
+      }
       <select value={edit @entered.tenant}>
-        for tenant in state.tenants { <option value={tenant.id}>{tenant.name}</option> }
+        if @offers_tenants {
+          for tenant in state.tenants { <option value={tenant.id}>{tenant.name}</option> }
+        }
+        if @offers_staff {
+          <optgroup label="Staff">
+            for member in state.staff { <option value={member.id}>{member.name}</option> }
+          </optgroup>
+        }
       </select>
     </label>
     <label class="long">"Day" <input type="date" value={edit @entered.day}/></label>
     <TimeField label="From" time={edit @entered.from}/>
     <TimeField label="Until" time={edit @entered.to}/>
-    <label class="long">
-      "Minutes kept for cleaning"
-      <input type="number" min="0" value={edit @entered.cleanup}/>
-    </label>
+    if not @is_for_staff {
+      <label class="long">
+        "Minutes kept for cleaning"
+        <input type="number" min="0" value={edit @entered.cleanup}/>
+      </label>
+    }
   </div>
 }
 

@@ -1,4 +1,4 @@
-// The week's bookings, and the tenants who make them.
+// The week's bookings, and the tenants and staff who make them.
 import icons { Icon }
 import locale
 import time { Date }
@@ -66,7 +66,9 @@ view Card(stay: Stay) {
   <button class="plain stay tenant-{stay.tenant.color}" on.click={booking.reopen(stay.shift)}>
     <strong>{stay.tenant.name}</strong>
     <span>{booked.hours.text()}</span>
-    <small class="marks">{marks.describe(booked.marks, state.entries)}</small>
+    <small class="marks">
+      if stay.tenant.is_staff { "Staff" } else { {marks.describe(booked.marks, state.entries)} }
+    </small>
     <small class="load">"Cleans {minutes} of {booked.hours.cleanup} min"</small>
     if left_over > 0 { <span class="badge danger">"{left_over} unassigned"</span> }
   </button>

@@ -1,4 +1,4 @@
-// The kitchen's tenants, and the dialog that adds or changes one.
+// The kitchen's tenants and staff, and the dialog that adds or changes one.
 import icons { Icon }
 import widgets/dialog
 import ../rules/kitchen { Tenant, color_count }
@@ -21,24 +21,43 @@ pub view Tenants() {
     if state.tenants.is_empty() {
       <p class="muted">"Add the bakers and caterers who share this kitchen."</p>
     }
-    <div class="tenants">
-      for tenant in state.tenants {
-        <button class="plain person" aria-label="Change {tenant.name}" on.click={@opened = tenant}>
-          <TenantMark tenant={tenant}/>
-          <span>
-            <strong>{tenant.name}</strong> if tenant.is_allergen_free {
-              <small>"Allergen-free"</small>
-            }
-          </span>
-        </button>
-      }
-    </div>
-    if @opened is some(tenant) {
-      <dialog.Dialog aria-label="Tenant" on.close={@opened = none}>
-        <Form key={tenant.id} first={tenant} on.close={@opened = none}/>
-      </dialog.Dialog>
-    }
+    <People people={state.tenants} on.open={@opened = value}/>
   </section>
+  <section>
+    <div class="section-head">
+      <hgroup><h2>"Staff"</h2></hgroup>
+      <button on.click={@opened = Tenant { ..state.current.blank_tenant(), is_staff: true }}>
+        <Icon name={icons.user_plus}/>"Add a member of staff"
+      </button>
+    </div>
+    if state.staff.is_empty() {
+      <p class="muted">"Add your own staff, and book them to take the jobs that no tenant can."</p>
+    }
+    <People people={state.staff} on.open={@opened = value}/>
+  </section>
+  if @opened is some(tenant) {
+    <dialog.Dialog
+      aria-label={if tenant.is_staff { "Member of staff" } else { "Tenant" }}
+      on.close={@opened = none}
+    >
+      <Form key={tenant.id} first={tenant} on.close={@opened = none}/>
+    </dialog.Dialog>
+  }
+}
+
+view People(people: List<Tenant>, on.open: Tenant) {
+  <div class="tenants">
+    for tenant in people {
+      <button class="plain person" aria-label="Change {tenant.name}" on.click={on.open(tenant)}>
+        <TenantMark tenant={tenant}/>
+        <span>
+          <strong>{tenant.name}</strong> if tenant.is_allergen_free {
+            <small>"Allergen-free"</small>
+          }
+        </span>
+      </button>
+    }
+  </div>
 }
 
 view Form(first: Tenant, on.close) {
@@ -92,7 +111,13 @@ view Form(first: Tenant, on.close) {
 
   <form on.submit={save()}>
     <h2>
-      if @is_new { "Add a tenant" } else { "Change {first.name}" }
+      if not @is_new {
+        "Change {first.name}"
+      } else if first.is_staff {
+        "Add a member of staff"
+      } else {
+        "Add a tenant"
+      }
     </h2>
     <label>
       "Name" <input autofocus maxlength="60" value={edit @entered.name} on.input={@problem = ""}/>
@@ -113,13 +138,15 @@ view Form(first: Tenant, on.close) {
         }
       </div>
     </fieldset>
-    <label>
-      <input type="checkbox" checked={edit @entered.is_allergen_free}/>
-      "Allergen-free"
-    </label>
-    <small class="muted">
-      "Whoever uses a thing just before an allergen-free tenant gives it the allergen wash, even on an earlier day."
-    </small>
+    if not first.is_staff {
+      <label>
+        <input type="checkbox" checked={edit @entered.is_allergen_free}/>
+        "Allergen-free"
+      </label>
+      <small class="muted">
+        "Whoever uses a thing just before an allergen-free tenant gives it the allergen wash, even on an earlier day."
+      </small>
+    }
     <footer>
       if not @is_new {
         <button type="button" class="ghost danger" on.click={remove()}>"Remove"</button>

@@ -37,6 +37,9 @@
   background: repeating-linear-gradient(-45deg, var(--tint) 0 2px, transparent 2px 5px);
 }
 
+/* A staff shift is all for cleaning, so it's hatched throughout, and faintly enough to read over. */
+.bar.staff { background: repeating-linear-gradient(-45deg, color-mix(in srgb, var(--tint) 35%, transparent) 0 2px, transparent 2px 5px) var(--fill) }
+
 /* A bar that's too short for its hours has them beside it, on the side with more room. */
 .bar { container-type: inline-size; justify-content: end }
 

@@ -1,5 +1,5 @@
 // The top of the board, which has a bar for each of the day's shifts.
-import ../rules/dragging { Grip, dragged }
+import ../rules/dragging { Grip, dragged, dragged_for_staff }
 import ../rules/hours { Hours, clock }
 import ../rules/plan { Stay }
 import ../state
@@ -86,10 +86,14 @@ view ShiftBar(stay: Stay, axis: Axis) {
     pixels = event.client_x - held.x
     if pixels.abs() > slop { @has_moved = true }
     if not @has_moved { return }
-    state.try_hours(
-      stay.shift.id,
-      dragged(held.hours, held.grip, axis.minutes(pixels / event.width)),
-    )
+    minutes = axis.minutes(pixels / event.width)
+    tried = if stay.tenant.is_staff {
+      dragged_for_staff(held.hours, held.grip, minutes)
+    } else {
+      dragged(held.hours, held.grip, minutes)
+    }
+
+    state.try_hours(stay.shift.id, tried)
   }
 
   fn let_go(keeps: Bool) {
@@ -103,6 +107,7 @@ view ShiftBar(stay: Stay, axis: Axis) {
     <button
       class="plain bar"
       class.late={axis.left(booked.from) > 40.0}
+      class.staff={stay.tenant.is_staff}
       class.held={@hold is not none and @has_moved}
       style.left="{axis.left(booked.from)}%"
       style.width="{axis.width(booked.length())}%"
@@ -115,10 +120,12 @@ view ShiftBar(stay: Stay, axis: Axis) {
       on.click={if event.click_count == 0 or not @has_moved { booking.reopen(stay.shift) }}
     >
       <span class="hours">{booked.text()}</span>
-      <span
-        class="cleanup"
-        style.width="{100.0 * F64(booked.cleanup) / F64(booked.length())}%"
-      ></span>
+      if not stay.tenant.is_staff {
+        <span
+          class="cleanup"
+          style.width="{100.0 * F64(booked.cleanup) / F64(booked.length())}%"
+        ></span>
+      }
     </button>
   </div>
 }

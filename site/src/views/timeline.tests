@@ -2,7 +2,7 @@ import json
 import test_tabs { BrowserTab, css, wait }
 import ../helpers { bakery, booking, checklist, march, open_bakery, open_kitchen }
 import ../rules/hours { Hours }
-import ../rules/kitchen { Kitchen }
+import ../rules/kitchen { Kitchen, Tenant }
 
 with test_tabs
 
@@ -147,4 +147,14 @@ test "a touch that the browser takes over for scrolling changes nothing" {
   expect tab.texts(css(".bar"))[1] == "13:00–15:00"
   tab.cancel_touch()
   expect tab.texts(css(".bar"))[1] == "11:00–13:00" and tab.is_disabled("Undo")
+}
+
+test "a staff shift is dragged like any other, and stays all for cleaning" {
+  var kitchen = bakery()
+  kitchen.put_tenant(Tenant { id: 4, name: "Sam", is_staff: true })
+  kitchen.book(booking(4, 1, 10, 13, 180, []))
+  tab = open_kitchen(kitchen, "tonight")
+  start_drag(tab, 12.95, 11.45)
+  tab.pointer_up()
+  expect tab.texts(css(".bar"))[1] == "10:00–11:30" and tab.texts(css(".load"))[1] == "0 of 90 min"
 }
