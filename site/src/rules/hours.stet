@@ -10,6 +10,9 @@ pub type Time = Int where 0 <= it <= minutes_in_day
 // The present, by the kitchen's clock.
 pub data Now { day: Date, time: Time = 0 }
 
+// Counts minutes across days, so that any two times can be compared.
+pub fn minute_of(day: Date, time: Int) -> Int { day.day_number() * minutes_in_day + time }
+
 // The last `cleanup` minutes are kept for cleaning.
 pub data Hours is Json { from: Time, to: Time, cleanup: Time }
   where from < to and cleanup <= to - from

@@ -1,12 +1,21 @@
 // Who is the first to use a thing on the next day that anyone does, in whatever week.
 import time { Date }
-import ./hours { minutes_in_day }
+import ./hours { Time, minutes_in_day }
 import ./kitchen { Booking, Kitchen, Shift, Tenant }
 import ./marks
 import ./outline { Entry }
 
 // `start` counts minutes across days, so that any two arrivals can be compared.
-pub data Arrival { shift: Int, tenant: Tenant, day: Date, start: Int, uses: List<Int> }
+pub data Arrival {
+  shift: Int,
+  tenant: Tenant,
+  day: Date,
+  start: Int,
+  length: Time,
+  uses: List<Int>,
+}
+
+pub fn Arrival.end(self) -> Int { @start + @length }
 
 // An allergen-free shift that's the first to use a thing after another tenant's day with it.
 pub data Opener { thing: Int, shift: Int, name: Text, day: Date }
@@ -42,6 +51,7 @@ spec fn is_arrival_of(it: Arrival, shift: Shift, kitchen: Kitchen, entries: [Ent
   it.shift == shift.id
     and kitchen.tenants.get(shift.booking.tenant) == it.tenant
     and it.start == shift.booking.day.day_number() * minutes_in_day + shift.booking.hours.from
+    and it.length == shift.booking.hours.to - shift.booking.hours.from
     and it.uses == marks.used_by(shift.booking.marks, entries)
 }
 
@@ -71,6 +81,7 @@ pub fn arrivals(kitchen: Kitchen, entries: [Entry]) -> List<Arrival> {
       tenant: kitchen.tenant(booking.tenant),
       day: booking.day,
       start: booking.day.day_number() * minutes_in_day + booking.hours.from,
+      length: booking.hours.length(),
       uses: marks.things_used(booking.marks, entries),
     })
   }

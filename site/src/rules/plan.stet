@@ -1,6 +1,7 @@
 // Turns a saved kitchen into the plan for a week, in the form that the screens read.
 import time { Date }
 import ./deep { Ledger }
+import ./gaps { Gap }
 import ./hours { Now }
 import ./jobs { Job, Line, Visit }
 import ./kitchen { Finished, Kitchen, Shift, Tenant, Tick }
@@ -27,6 +28,8 @@ pub type Plan {
   pub readonly carried_on: Ledger,
   // The warnings that earlier weeks raised for this one's shifts.
   pub readonly earlier_warnings: List<Warning> = [],
+  // The gaps of each unassigned job, by the chore's id.
+  unassigned_gaps: Map<Text, List<Gap>> = Map(),
 }
   claim @entries.all_distinct(entry => entry.id)
   claim @visits.size == @stays.size
@@ -85,6 +88,7 @@ pub fn for_week(kitchen: Kitchen, monday: Date) -> Plan {
 
   var plan = plan_one(kitchen, entries, arrivals, monday, ledger)
   plan.earlier_warnings = raised.filter(it => plan.stays.any(stay => stay.shift.id == it.shift))
+  plan.unassigned_gaps = Map.of(plan.unassigned(), chore => (chore.id(), gaps.of(chore, arrivals)))
   prove every at, visit in plan.visits {
     overnight.are_as_booked(
       visit.openers,
@@ -536,6 +540,9 @@ pub fn Plan.unassigned(self) -> List<Chore> {
 
   @rota.assignments.filter(it => it.owner is none).map(it => @chore(it.job, none))
 }
+
+// Returns none unless the job is one of the week's unassigned ones.
+pub fn Plan.gaps_of(self, chore: Chore) -> List<Gap>? { @unassigned_gaps.get(chore.id()) }
 
 // Whether a shift's own job is unassigned because its tenant had left. One that was already due as
 // they left, and still doesn't fit, is overflow.

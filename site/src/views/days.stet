@@ -8,6 +8,11 @@ pub fn day_title(day: Date) -> Text {
   "{locale.date(day, :weekday)}, {locale.date(day, :month_and_day)}"
 }
 
+// A weekday is enough, unless the day is in another week than the one that it's told beside.
+pub fn day_name(day: Date, beside: Date) -> Text {
+  if day.monday() == beside.monday() { locale.date(day, :weekday) } else { day_title(day) }
+}
+
 fn step(days: Int) { state.show_day(state.day.plus_days(days) else state.day) }
 
 view WeekStepper(is_away: Bool, children: view()) {

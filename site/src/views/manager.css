@@ -10,7 +10,8 @@ h3 small { display: inline; color: var(--muted-foreground); font-weight: 400 }
 
 .note li {
   display: flex;
-  gap: 0.75rem;
+  flex-wrap: wrap;
+  gap: 0.15rem 0.75rem;
   align-items: center;
   justify-content: space-between;
   margin: 0;
@@ -20,5 +21,7 @@ h3 small { display: inline; color: var(--muted-foreground); font-weight: 400 }
 }
 
 .note li strong { margin-right: 0.3rem; color: var(--destructive) }
+.note li > small { flex-basis: 100% }
+.note li > span:first-child { flex: 1 }
 .missed { padding-block: 0.25rem }
 .all-clear { display: flex; gap: 0.6rem; align-items: center; max-width: none; color: var(--success); font-weight: 500 }

@@ -1,6 +1,8 @@
 // The manager's report on the week: earlier weeks' warnings, overflow, clashes and unticked jobs.
 import icons { Icon }
-import ../rules/hours { Hours, clock, span }
+import time { Date }
+import ../rules/gaps { Gap }
+import ../rules/hours { Hours, clock, minute_of, minutes_in_day, span }
 import ../rules/plan { Chore, Stay }
 import ../rules/reasons
 import ../rules/report { Clash, Late, Overflow }
@@ -8,7 +10,7 @@ import ../rules/warnings
 import ../state
 import ./backup { Backup }
 import ./booking
-import ./days { WeekPicker, day_title }
+import ./days { WeekPicker, day_name, day_title }
 import ./parts { OccasionTag, TenantName, warning_text }
 
 pub view Manager() {
@@ -35,7 +37,7 @@ pub view Manager() {
     </section>
   }
   <section>
-    <div class="section-head"><h2>"Overflow"</h2></div>
+    <div class="section-head"><h2>"Unassigned"</h2></div>
     if count == 0 {
       <p class="panel all-clear">
         <Icon name={icons.circle_check}/>"Every job that falls due this week has an owner."
@@ -86,7 +88,41 @@ view Unassigned(chore: Chore) {
       " {chore.job.duty.task}, {span(chore.job.duty.minutes)}"
     </span>
     <OccasionTag occasion={chore.job.occasion}/>
+    if state.week.gaps_of(chore) is some(all) {
+      <small class="gaps">{gaps_text(chore, all)}</small>
+    }
   </li>
+}
+
+fn gaps_text(chore: Chore, all: [Gap]) -> Text {
+  if all.is_empty() { return "It has no gap for staff to do it in." }
+  roomy = all.filter(gap => gap.reaches(gap.from + chore.job.duty.minutes))
+  if roomy.is_empty() {
+    return "It has no gap that's long enough for staff to do it in."
+  }
+
+  "Staff could do it {roomy.map(gap => gap_text(chore, gap)).join(", or ")}."
+}
+
+// A shift's job is listed under its day, so that day goes without saying.
+fn gap_text(chore: Chore, gap: Gap) -> Text {
+  due = chore.cause.shift.booking.day
+  (first_day, from) = day_and_time(gap.from, due)
+  is_days_own = chore.job.occasion != :deep and first_day == due
+  start = if is_days_own { clock(from) } else { "{day_name(first_day, due)} at {clock(from)}" }
+
+  // The minute before a gap closes is its last, so one that closes at midnight ends at 24:00.
+  (last_day, last) = day_and_time((gap.to else return "from {start} on") - 1, due)
+  day = if last_day == first_day { "" } else { "{day_name(last_day, due)} at " }
+  "between {start} and {day}{clock(last + 1)}"
+}
+
+fn day_and_time(minute: Int, near: Date) -> (Date, Int) {
+  days = minute.floor_div(minutes_in_day) - near.day_number()
+
+  // Only the calendar's very last midnight has no day after it.
+  day = near.plus_days(days) else near
+  (day, minute - minute_of(day, 0))
 }
 
 view ChangeShift(stay: Stay) {

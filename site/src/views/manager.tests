@@ -1,5 +1,5 @@
 import json
-import test_tabs { css, wait }
+import test_tabs { BrowserTab, css, wait }
 import ../helpers { bakery, booking, checklist, march, open_bakery, open_kitchen }
 import ../rules/hours { Hours, Now }
 import ../rules/marks { Mark }
@@ -87,4 +87,49 @@ test "as shifts end, the report says who didn't tick what, and offers no remedy 
     "Guard (End of day)",
   ]
   expect tab.count(css(".note")) == 1 and tab.count(css(".note button")) == 0
+}
+
+fn gaps(tab: BrowserTab) -> List<Text> { tab.texts(css(".gaps")) }
+
+// Owl's floor is unassigned as they leave on Monday at 20:00. Rye's Tuesday is the next to use it.
+test "the report says when staff could do each unassigned job, or that it has no gap" {
+  (next, expected) = each(
+    (some(booking(1, 2, 6, 8, 30, [Mark { item: 5 }])), "between 20:00 and Tuesday at 06:00"),
+    (some(booking(3, 2, 0, 8, 60, [Mark { item: 5 }])), "between 20:00 and 24:00"),
+    (
+      some(booking(1, 16, 6, 8, 30, [Mark { item: 5 }])),
+      "between 20:00 and Tuesday, Mar 16 at 06:00",
+    ),
+    (none, "from 20:00 on"),
+  )
+
+  var kitchen = bakery()
+  kitchen.cancel(4)
+  if next is some(wanted) { kitchen.book(wanted) }
+  tab = open_kitchen(kitchen, "manager")
+  expect tab.texts(css("main h2"))[0] == "Unassigned"
+  expect gaps(tab) == ["Staff could do it {expected}."]
+}
+
+// Owl has no time to wash the mixer or its guard for Crumb. Each takes 6 minutes.
+test "a job has no gap if its next user overlaps, or comes straight after" {
+  (from, expected) = each(
+    (1140, "It has no gap for staff to do it in."),
+    (1200, "It has no gap for staff to do it in."),
+    (1205, "It has no gap that's long enough for staff to do it in."),
+    (1206, "Staff could do it between 20:00 and 20:06."),
+  )
+
+  var kitchen = bakery()
+  kitchen.set_hours(1, Hours { from: 1020, to: 1200, cleanup: 0 })
+  id = kitchen.book(booking(2, 1, 21, 23, 60, [Mark { item: 2 }]))
+  kitchen.set_hours(id, Hours { from, to: 1380, cleanup: 60 })
+  expect gaps(open_kitchen(kitchen, "manager")) == [expected, expected]
+}
+
+test "a deep clean could be done whenever in its week no tenant has the thing" {
+  var kitchen = bakery()
+  kitchen.set_hours(2, Hours { from: 360, to: 645, cleanup: 20 })
+  expect gaps(open_kitchen(kitchen, "manager")).last()
+    == "Staff could do it between Monday at 00:00 and 06:00, or between Monday at 13:00 and 17:00, or between Monday at 20:00 and Sunday at 24:00."
 }

@@ -1,0 +1,42 @@
+// When staff could do a job, which is while no tenant has its thing.
+import time { Date }
+import ./hours { minute_of, minutes_in_day }
+import ./overnight { Arrival }
+import ./plan { Chore }
+
+// These count minutes across days. `to` is none if it stays open.
+pub data Gap { from: Int, to: Int? }
+
+pub fn Gap.reaches(self, end: Int) -> Bool { end <= (@to else end) }
+
+// Returns a job's gaps, earliest first, whether or not they're long enough for it.
+pub fn of(chore: Chore, arrivals: [Arrival]) -> List<Gap> {
+  booking = chore.cause.shift.booking
+  if chore.job.occasion == :deep { return in_week(booking.day.monday(), chore.thing.id, arrivals) }
+  [after(minute_of(booking.day, booking.hours.to), chore.thing.id, arrivals) else return []]
+}
+
+// Returns the time from a shift's end until the thing's next user arrives.
+fn after(end: Int, thing: Int, arrivals: [Arrival]) -> Gap? {
+  next = since(end, arrivals).first_where(it => it.end() > end and it.uses.has(thing))?.start
+  if next is some(start) and start <= end { none } else { Gap { from: end, to: next } }
+}
+
+fn in_week(monday: Date, thing: Int, arrivals: [Arrival]) -> List<Gap> {
+  (start, end) = (minute_of(monday, 0), minute_of(monday, 7 * minutes_in_day))
+  var found = List<Gap>(), free_from = start
+  for it in since(start, arrivals) {
+    if it.start >= end { break }
+    if not it.uses.has(thing) { continue }
+    if free_from < it.start { found.push(Gap { from: free_from, to: it.start }) }
+    free_from = max(free_from, it.end())
+  }
+
+  if free_from < end { found.push(Gap { from: free_from, to: end }) }
+  found
+}
+
+// Passes over the shifts that began a day or more before, since none is that long.
+pub fn since(minute: Int, arrivals: [Arrival]) -> [Arrival] {
+  arrivals[arrivals.partition_point(it => it.start + minutes_in_day <= minute)..]
+}
