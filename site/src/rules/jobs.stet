@@ -51,6 +51,13 @@ pub data Job {
   is_ticked: Bool = false,
 }
 
+// A deep clean is the week's, so it's the same job whichever visit it's put down to.
+pub fn Job.is_same_as(self, other: Job) -> Bool {
+  @thing == other.thing
+    and @occasion == other.occasion
+    and (@occasion == :deep or @cause == other.cause)
+}
+
 // The time that a visit would need if it were given this job, which is none unless it may be.
 pub spec fn Job.minutes_asked_of(self, visit: Size) -> Int {
   if @candidates.has(visit) { @duty.minutes } else { 0 }

@@ -39,6 +39,9 @@ fn Booking.suits(self, person: Tenant) -> Bool {
 
 pub data Tick is Json { thing: Int, occasion: Occasion }
 
+// Names a job from any week. `shift` is the one that made it fall due, and none for a deep clean.
+pub data JobId is Json { monday: Date, shift: Int?, thing: Int, occasion: Occasion }
+
 // A shift's jobs as they stood when it ended: those that it had, and those that didn't fit.
 pub data Finished is Json { checklist: List<Tick>, overflow: List<Tick> }
   where checklist.all(job => checklist.count(other => other == job) == 1)

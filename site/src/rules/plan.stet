@@ -4,12 +4,14 @@ import ./deep { Ledger }
 import ./gaps { Gap }
 import ./hours { Now }
 import ./jobs { Job, Line, Visit }
-import ./kitchen { Finished, Kitchen, Shift, Tenant, Tick }
+import ./kitchen { Finished, JobId, Kitchen, Shift, Tenant, Tick }
 import ./marks
 import ./outline { Entry }
 import ./overnight { Arrival }
 import ./rota { Assignment, Rota }
+import ./rounds { Round }
 import ./rulebook
+import ./staffing
 import ./ticks
 import ./warnings { Warning }
 import ./week
@@ -23,7 +25,12 @@ pub type Plan {
   pub readonly entries: List<Entry>,
   pub readonly stays: List<Stay>,
   pub readonly visits: List<Visit>,
+  // The tenants' work, which is planned first. A job that staff have has no owner here.
   pub readonly rota: Rota,
+  // The week's jobs that staff have, in whichever week they do them.
+  pub readonly staffed: List<Chore>,
+  // The jobs from earlier weeks that this one's staff shifts have.
+  pub readonly earlier_staffed: List<Chore> = [],
   pub readonly carried_in: Ledger,
   pub readonly carried_on: Ledger,
   // The warnings that earlier weeks raised for this one's shifts.
@@ -75,18 +82,23 @@ pub fn for_week(kitchen: Kitchen, monday: Date) -> Plan {
 
   entries = kitchen.outline.entries()
   arrivals = overnight.arrivals(kitchen, entries)
-  var ledger = Ledger(), raised = List<Warning>()
+  var ledger = Ledger(), raised = List<Warning>(), earlier_staffed = List<Chore>()
+  var staff_rounds = rounds.all_in(kitchen, arrivals)
   for earlier in booked_weeks(kitchen) {
     invariant is_balanced(ledger, kitchen)
 
     if earlier < monday {
-      past = plan_one(kitchen, entries, arrivals, earlier, ledger)
+      past = plan_one(kitchen, entries, arrivals, earlier, ledger, edit staff_rounds)
+      earlier_staffed.append(
+        past.staffed.filter(it => it.slot?.owner.shift.booking.day.monday() == monday)
+      )
       raised.append(warnings.raised_in(past))
       ledger = past.carried_on
     }
   }
 
-  var plan = plan_one(kitchen, entries, arrivals, monday, ledger)
+  var plan = plan_one(kitchen, entries, arrivals, monday, ledger, edit staff_rounds)
+  plan.earlier_staffed = earlier_staffed
   plan.earlier_warnings = raised.filter(it => plan.stays.any(stay => stay.shift.id == it.shift))
   plan.unassigned_gaps = Map.of(plan.unassigned(), chore => (chore.id(), gaps.of(chore, arrivals)))
   prove every at, visit in plan.visits {
@@ -144,6 +156,7 @@ fn plan_one(
   arrivals: [Arrival],
   monday: Date,
   take carried_in: Ledger,
+  edit staff_rounds: List<Round>,
 ) -> Plan {
   proved require entries.all_distinct(entry => entry.id) and overnight.is_earliest_first(arrivals)
   claim result.monday == monday and result.entries == entries and result.has_week_of(kitchen)
@@ -162,7 +175,8 @@ fn plan_one(
   visits = stays.map(stay => stay.visit(entries, arrivals))
   rota = week.assign(entries, visits, carried_in)
   carried_on = week.carried_on(entries, visits, carried_in, rota)
-  Plan { monday, entries, stays, visits, rota, carried_in, carried_on }
+  staffed = staffing.assign(entries, stays, rota, arrivals, edit staff_rounds)
+  Plan { monday, entries, stays, visits, rota, staffed, carried_in, carried_on }
 }
 
 fn Stay.visit(self, entries: [Entry], arrivals: [Arrival]) -> Visit {
@@ -284,7 +298,7 @@ fn deep_cleans_in(kitchen: Kitchen, shift: Shift) -> List<Int> {
 }
 
 fn Plan.deep_cleans(self, stay: Stay) -> List<Int> {
-  @checklist(stay).filter(chore => chore.job.occasion == :deep).map(chore => chore.thing.id)
+  @rota_checklist(stay).filter(chore => chore.job.occasion == :deep).map(chore => chore.thing.id)
 }
 
 // Fixes the checklist of each shift that's over, and the deep cleans of each whose cleaning has
@@ -317,7 +331,7 @@ pub fn settle(edit kitchen: Kitchen, now: Now) {
   last_day = waiting.map(shift => shift.booking.day).max() else return
   entries = kitchen.outline.entries()
   arrivals = overnight.arrivals(kitchen, entries)
-  var ledger = Ledger()
+  var ledger = Ledger(), staff_rounds = rounds.all_in(kitchen, arrivals)
   mondays = booked_weeks(kitchen).filter(it => it <= last_day)
   for at, monday in mondays {
     invariant is_settling_of(old kitchen, kitchen, now) and finishes_none_early(kitchen, now)
@@ -325,7 +339,7 @@ pub fn settle(edit kitchen: Kitchen, now: Now) {
       if needs_finishing(shift, now) { mondays[at..].has(shift.booking.day.monday()) }
     }
 
-    plan = plan_one(kitchen, entries, arrivals, monday, ledger)
+    plan = plan_one(kitchen, entries, arrivals, monday, ledger, edit staff_rounds)
     settle_week(edit kitchen, plan, now)
     ledger = plan.carried_on
   }
@@ -454,10 +468,23 @@ pub fn Chore.id(self) -> Text { "{@job.occasion.name}-{@thing.id}-{@cause.shift.
 
 pub fn Chore.tick(self) -> Tick { Tick { thing: @thing.id, occasion: @job.occasion } }
 
+pub fn Chore.job_id(self) -> JobId {
+  JobId {
+    monday: @cause.shift.booking.day.monday(),
+    shift: if @job.occasion == :deep { none } else { @cause.shift.id },
+    thing: @thing.id,
+    occasion: @job.occasion,
+  }
+}
+
+pub fn Chore.is_with_staff(self) -> Bool { @slot is some(slot) and slot.owner.tenant.is_staff }
+
 pub fn Chore.is_done(self) -> Bool { @slot is some(slot) and slot.owner.shift.done.has(@tick()) }
 
-// The stay that it's shown beside, which for an unassigned job is the one that made it fall due.
-pub fn Chore.stay(self) -> Stay { @slot?.owner else @cause }
+// The stay that it's shown beside. If no tenant has it, that's the one that made it fall due.
+pub fn Chore.stay(self) -> Stay {
+  if @slot is some(slot) and not slot.owner.tenant.is_staff { slot.owner } else { @cause }
+}
 
 fn Plan.chore(self, job: Job, slot: Slot?) -> Chore {
   Chore { job, thing: @entries[job.thing], cause: @stays[job.cause], slot }
@@ -480,7 +507,14 @@ spec fn Chore.is_in_hours(self) -> Bool {
     and slot.start + @job.duty.minutes <= booked.to
 }
 
+// Returns a shift's jobs, in the order that they're done.
 pub fn Plan.checklist(self, stay: Stay) -> List<Chore> {
+  if not stay.tenant.is_staff { return @rota_checklist(stay) }
+  own = (@earlier_staffed + @staffed).filter(it => it.slot?.owner.shift.id == stay.shift.id)
+  own.sorted_by(chore => chore.slot?.start else 0)
+}
+
+pub fn Plan.rota_checklist(self, stay: Stay) -> List<Chore> {
   // It has each job that the rota gives this shift, once, and no others.
   claim is_permutation(
     result.map(chore => chore.assignment()),
@@ -523,7 +557,14 @@ pub fn Plan.checklist(self, stay: Stay) -> List<Chore> {
   chores
 }
 
+fn Plan.staff_have(self, job: Job) -> Bool { @staffed.any(chore => chore.job.is_same_as(job)) }
+
 pub fn Plan.unassigned(self) -> List<Chore> {
+  @left_by_tenants().filter(chore => not @staff_have(chore.job))
+}
+
+// Returns the jobs that no tenant has, as they were before staff took any.
+pub fn Plan.left_by_tenants(self) -> List<Chore> {
   claim result.map(chore => chore.assignment()) == @rota.assignments.filter(it => it.owner is none)
   claim every chore in result { @describes(chore) and chore.slot is none }
 
@@ -566,7 +607,10 @@ pub spec fn Plan.came_late(self, chore: Chore) -> Bool {
 }
 
 // Returns every job of the week.
-pub fn Plan.chores(self) -> List<Chore> {
+pub fn Plan.chores(self) -> List<Chore> { @tenants_chores() + @staffed + @unassigned() }
+
+// Returns the week's jobs as they were before staff took any.
+pub fn Plan.rota_chores(self) -> List<Chore> {
   claim is_permutation(result.map(chore => chore.assignment()), @rota.assignments)
   claim every chore in result {
     @describes(chore)
@@ -574,6 +618,10 @@ pub fn Plan.chores(self) -> List<Chore> {
       and if chore.slot is some(slot) { @stays.get(slot.owner.at) == slot.owner }
   }
 
+  @tenants_chores() + @left_by_tenants()
+}
+
+fn Plan.tenants_chores(self) -> List<Chore> {
   var chores = List<Chore>()
   for at, stay in @stays {
     invariant is_permutation(
@@ -581,10 +629,10 @@ pub fn Plan.chores(self) -> List<Chore> {
       @rota.assignments.filter(it => it.owner is some(owner) and owner < at),
     )
 
-    chores.append(@checklist(stay))
+    chores.append(@rota_checklist(stay))
   }
 
-  chores + @unassigned()
+  chores
 }
 
 pub fn Plan.stays_on(self, day: Date) -> List<Stay> {

@@ -15,8 +15,8 @@ pub fn drop_rivals(edit after: Kitchen, before: Kitchen) {
 
   for shift in contested {
     monday = shift.booking.day.monday()
-    done = plan.for_week(before, monday).chores().filter(chore => chore.is_done())
-    while rival_of(shift.id, done, plan.for_week(after, monday).chores()) is some(rival) {
+    done = plan.for_week(before, monday).rota_chores().filter(chore => chore.is_done())
+    while rival_of(shift.id, done, plan.for_week(after, monday).rota_chores()) is some(rival) {
       after.set_done(rival.stay().shift.id, rival.tick(), false) catch _ { panic("it's booked") }
     }
   }

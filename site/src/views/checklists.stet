@@ -1,4 +1,4 @@
-// Each tenant's timed closing checklist for the day.
+// Each shift's timed closing checklist for the day.
 import icons { Icon }
 import widgets/toasts
 import ../rules/hours { clock, span }
@@ -59,7 +59,7 @@ view Docket(stay: Stay) {
     if @chores.first()?.slot is some(first) {
       <p class="summary">
         <span>
-          "Start at " <strong>{clock(first.start)}</strong> " · {span(booked.to - first.start)}"
+          "Start at " <strong>{clock(first.start)}</strong> " · {span(plan.total_minutes(@chores))}"
         </span>
         <span class="tally">
           if @done == @chores.size { "All done" } else { "{@done} of {@chores.size} done" }
@@ -91,11 +91,17 @@ view Line(chore: Chore) {
     <label>
       <time>{clock(slot.start)}</time>
       <strong>{chore.thing.item.name}</strong>
-      <small>"{chore.job.duty.task} · {span(chore.job.duty.minutes)}"</small>
+      <small>"{chore.job.duty.task} · {span(chore.job.duty.minutes)}{origin(chore)}"</small>
       <OccasionTag occasion={chore.job.occasion}/>
       <input type="checkbox" checked={chore.is_done()} on.change={state.set_done(chore, checked)}/>
     </label>
   </li>
+}
+
+// A staff checklist may have the same job twice, from two shifts.
+fn origin(chore: Chore) -> Text {
+  if not chore.is_with_staff() or chore.job.occasion == :deep { return "" }
+  " · after {chore.cause.tenant.name}"
 }
 
 fn as_text(stay: Stay, chores: [Chore], unwashed: [Chore]) -> Text {
@@ -107,7 +113,7 @@ fn as_text(stay: Stay, chores: [Chore], unwashed: [Chore]) -> Text {
     duty = chore.job.duty
     box = if chore.is_done() { "[x]" } else { "[ ]" }
     lines.push(
-      "{box} {clock(slot.start)} {chore.thing.item.name}: {duty.task} ({span(duty.minutes)})"
+      "{box} {clock(slot.start)} {chore.thing.item.name}: {duty.task} ({span(duty.minutes)}{origin(chore)})"
     )
   }
 

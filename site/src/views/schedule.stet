@@ -61,7 +61,7 @@ view Card(stay: Stay) {
 
   booked = stay.shift.booking
   left_over = @own.count(chore => chore.slot is none)
-  minutes = plan.total_minutes(@own.filter(chore => chore.slot is not none))
+  minutes = plan.total_minutes(state.week.checklist(stay))
 
   <button class="plain stay tenant-{stay.tenant.color}" on.click={booking.reopen(stay.shift)}>
     <strong>{stay.tenant.name}</strong>

@@ -1,8 +1,10 @@
 // Staff in the sample kitchen, whose hours are in checklists.tests. It's Monday, March 1, at 09:00.
-import test_tabs { BrowserTab, css, open_tab, role }
-import ../helpers { open_shift, show, texts_on, totals }
+import test_tabs { BrowserTab, css, open_tab, role, wait }
+import ../helpers { checklist, open_shift, remove_shift, show, show_day, texts_on, totals }
 
 with test_tabs
+
+const owl = "Night Owl Pies"
 
 fn add_staff(tab: BrowserTab, name: Str) {
   show(tab, "week")
@@ -75,4 +77,103 @@ test "a staff shift has no marks or cleaning time to choose, and staff aren't us
   expect tab.texts(css(".shift.tenant-5 .load")) == ["0 of 30 min"]
   open_shift(tab, "Sam")
   expect tab.texts(css(".fields > :first-child option")) == ["Sam"]
+}
+
+fn jobs_on(tab: BrowserTab, day: Int, name: Str) -> List<Text> {
+  show_day(tab, day)
+  checklist(tab, name)
+}
+
+test "staff take a job in its gap, and its tenant takes it back once they have the time" {
+  set_time_limit(120s)
+  tab = open_with_sam()
+  expect texts_on(tab, "manager", ".gaps")[0]
+    == "Staff could do it between 22:00 and Saturday at 05:00."
+  book_staff(tab, "Sam", 5, "21:00", "23:00")
+  expect checklist(tab, "Sam") == ["22:00 Bakehouse floor"]
+  expect totals(tab) == "214 jobs due: 213 with an owner, 1 unassigned"
+
+  open_shift(tab, owl)
+  tab.type("Minutes kept for cleaning", "40")
+  tab.click("Save")
+  expect checklist(tab, owl).last() == "21:50 Bakehouse floor" and checklist(tab, "Sam").is_empty()
+}
+
+test "a job takes the earliest minutes in its gap, and in a tie the shift that was booked first" {
+  set_time_limit(120s)
+  tab = open_with_sam()
+  book_staff(tab, "Sam", 6, "05:00", "06:00")
+  expect checklist(tab, "Sam").is_empty()
+  change_hours(tab, "Sam", "04:00", "06:00")
+  expect checklist(tab, "Sam") == ["04:00 Bakehouse floor"]
+  add_staff(tab, "Ana")
+  book_staff(tab, "Ana", 6, "04:00", "06:00")
+  expect checklist(tab, "Sam") == ["04:00 Bakehouse floor"] and checklist(tab, "Ana").is_empty()
+  change_hours(tab, "Ana", "03:45", "06:00")
+  expect checklist(tab, "Ana") == ["03:45 Bakehouse floor"] and checklist(tab, "Sam").is_empty()
+}
+
+// Sam's color is the sixth.
+fn tenants_work(tab: BrowserTab) -> List<List<Text>> {
+  var work: List<List<Text>> = [balances(tab)]
+  for day in 1..=7 {
+    show_day(tab, day)
+    work.push(tab.texts(css(".docket:not(.tenant-5) li")))
+  }
+
+  work
+}
+
+test "staff take a late cancellation's jobs as far as they fit, and change no tenant's" {
+  set_time_limit(120s)
+  tab = open_with_sam()
+  wait(7h)
+  remove_shift(tab, owl)
+  before = tenants_work(tab)
+  book_staff(tab, "Sam", 1, "17:00", "17:30")
+  expect checklist(tab, "Sam") == [
+    "17:00 Spiral mixer",
+    "17:03 Mixer guard",
+    "17:08 Mixer bowl",
+    "17:11 Dough hook",
+    "17:14 Maple bench",
+    "17:18 Dough sheeter",
+    "17:21 Rollers",
+    "17:24 Deck oven",
+  ]
+  expect tab.count(css(".docket.tenant-5 .occasion-closing")) == 8
+  expect totals(tab) == "214 jobs due: 211 with an owner, 3 unassigned"
+
+  book_staff(tab, "Sam", 2, "04:30", "05:30")
+  expect checklist(tab, "Sam") == ["04:30 Bakehouse floor"]
+  expect tenants_work(tab) == before
+}
+
+test "staff take a deep clean that no tenant has time for, and it changes no balance" {
+  set_time_limit(120s)
+  tab = open_with_sam()
+  show(tab, "kitchen")
+  tab.click(css(".rows .name", text: "Kitchen floor"))
+  tab.type("Deep clean: minutes", "90")
+  tab.press("enter")
+  before = balances(tab)
+  floor = ".cleans tbody tr:last-child td:nth-child(n + 3)"
+  book_staff(tab, "Sam", 2, "13:00", "20:45")
+  expect texts_on(tab, "deep", floor) == ["1 h 30 min", "Nobody", "", "Unassigned"]
+  change_hours(tab, "Sam", "13:00", "21:00")
+  expect checklist(tab, "Sam") == ["19:30 Kitchen floor"]
+  expect texts_on(tab, "deep", floor) == ["1 h 30 min", "Sam", "Tue 19:30", "To do"]
+  expect balances(tab) == before
+}
+
+test "removing a member of staff leaves their jobs unassigned, and Undo gives them back" {
+  set_time_limit(120s)
+  tab = open_with_sam()
+  book_staff(tab, "Sam", 5, "21:00", "23:00")
+  tab.click("Change Sam")
+  tab.click("Remove")
+  tab.click("Remove them")
+  expect totals(tab) == "214 jobs due: 212 with an owner, 2 unassigned"
+  tab.click("Undo")
+  expect jobs_on(tab, 5, "Sam") == ["22:00 Bakehouse floor"]
 }

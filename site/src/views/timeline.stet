@@ -36,7 +36,7 @@ pub view Timeline(axis: Axis) {
 
 view ShiftLine(stay: Stay, axis: Axis) {
   cleanup = stay.shift.booking.hours.cleanup
-  given = cleanup - state.week.rota.spare[stay.at]
+  given = plan.total_minutes(state.week.checklist(stay))
 
   <div class="line shift tenant-{stay.tenant.color}">
     <span class="who"><TenantMark tenant={stay.tenant}/><span>{stay.tenant.name}</span></span>
