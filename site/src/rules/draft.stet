@@ -3,7 +3,7 @@ import time { Date }
 import ./hours { Hours, Now, Time }
 import ./kitchen { Booking, Kitchen, Refusal, Shift }
 import ./marks { Mark }
-import ./plan
+import ./plan { Chore }
 
 pub data Draft {
   // The shift as it was when the form opened, which is none for a new booking.
@@ -70,22 +70,23 @@ pub fn Draft.save(self, edit into: Kitchen) -> ignorable Int {
   opened.id
 }
 
-// The jobs that a shift would be given, and the minutes of its own jobs that wouldn't fit or that
-// fell due after it ended.
-pub data Forecast { jobs: Int, minutes: Int, minutes_over: Int, minutes_late: Int }
+// The jobs that a shift would be given, those of its own that staff would take, and the minutes of
+// the rest, which wouldn't fit or fell due after it ended.
+pub data Forecast { jobs: Int, minutes: Int, staffed: List<Chore>, minutes_over: Int, minutes_late: Int }
 
 pub fn Draft.forecast(self, before: Kitchen, now: Now) -> Forecast {
   var id = 0
   trial = plan.changed(before, now, it => id = @save(edit it))
   week = plan.for_week(trial, (@day else now.day).monday())
   own = week.chores().filter(chore => chore.stay().shift.id == id)
-  given = own.filter(chore => chore.slot is not none)
+  given = week.checklist(week.stays.first_where(it => it.shift.id == id) else panic("it's saved"))
   over = own.filter(
     chore => chore.slot is none and chore.job.occasion != :deep and not week.is_late(chore)
   )
   Forecast {
     jobs: given.size,
     minutes: plan.total_minutes(given),
+    staffed: own.filter(chore => chore.is_with_staff() and chore.job.occasion != :deep),
     minutes_over: plan.total_minutes(over),
     minutes_late: plan.total_minutes(own.filter(chore => week.is_late(chore))),
   }

@@ -477,6 +477,11 @@ pub fn Chore.job_id(self) -> JobId {
   }
 }
 
+// It counts minutes across days, and is none if the job is unassigned.
+pub fn Chore.start(self) -> Int? {
+  @slot.map(slot => hours.minute_of(slot.owner.shift.booking.day, slot.start))
+}
+
 pub fn Chore.is_with_staff(self) -> Bool { @slot is some(slot) and slot.owner.tenant.is_staff }
 
 pub fn Chore.is_done(self) -> Bool { @slot is some(slot) and slot.owner.shift.done.has(@tick()) }

@@ -7,6 +7,7 @@ import ../rules/draft { Draft, Gap }
 import ../rules/hours { Time, clock, span }
 import ../rules/kitchen { Refusal, Shift }
 import ../state
+import ./parts { staff_text }
 import ./picker { BranchPicker }
 import ./refusals { explain }
 
@@ -51,6 +52,7 @@ fn outlook_for(entered: Draft) -> Outlook {
   }
 
   var text = "{forecast.jobs.with_noun("job", "jobs")}, taking {span(forecast.minutes)}."
+  if not forecast.staffed.is_empty() { text += " {staff_text(forecast.staffed)}" }
   (over, late) = (forecast.minutes_over, forecast.minutes_late)
   if over > 0 {
     text += " Another {span(over)} won't fit, and will be reported to the manager."

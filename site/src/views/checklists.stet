@@ -6,7 +6,7 @@ import ../rules/plan { Chore, Stay }
 import ../rules/warnings
 import ../state
 import ./days { DayPicker, day_title }
-import ./parts { Empty, OccasionTag, TenantMark, warning_text }
+import ./parts { Empty, OccasionTag, TenantMark, staff_text, warning_text }
 
 pub view Checklists() {
   live stays = state.week.stays_on(state.day)
@@ -33,6 +33,7 @@ view Docket(stay: Stay) {
   live chores = state.week.checklist(stay)
   live done = @chores.count(chore => chore.is_done())
   live left_over = state.week.unassigned().filter(chore => chore.cause.at == stay.at)
+  live staffed = state.week.staffed.filter(chore => chore.cause.at == stay.at)
   live unwashed = warnings.for_stay(state.week, stay)
 
   booked = stay.shift.booking.hours
@@ -74,6 +75,9 @@ view Docket(stay: Stay) {
       <p class="out"><time>{clock(booked.to)}</time>"Out of the kitchen"</p>
     } else {
       <p class="summary">"No jobs on this checklist."</p>
+    }
+    if not @staffed.is_empty() {
+      <p class="with-staff"><Icon name={icons.hand_helping}/>{staff_text(@staffed)}</p>
     }
     if not @left_over.is_empty() {
       <p class="left-over">

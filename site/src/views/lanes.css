@@ -50,6 +50,10 @@
   white-space: nowrap;
 }
 
+/* A long name gives way to the time. */
+.staffed { display: flex; gap: 0.3rem; align-items: baseline }
+.staffed > :global(.tenant-name) { overflow: hidden; text-overflow: ellipsis }
+
 @media (max-width: 40rem) {
   .closer { padding: 0 }
   .name { font-size: 0.8rem }

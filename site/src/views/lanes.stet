@@ -1,10 +1,12 @@
 // The nested list, with a lane for each thing that shows who has it when, and who cleans it.
 import extra/tree_view
+import locale
+import ../rules/hours { clock }
 import ../rules/outline { Entry }
 import ../rules/plan { Chore }
 import ../state
 import ./axis { Axis }
-import ./parts { OccasionIcon, TenantName }
+import ./parts { OccasionIcon, TenantName, staff_time }
 import ./tree { id_of, tree_of }
 
 pub view Lanes(axis: Axis, selected: Int, on.select: Int) {
@@ -55,7 +57,16 @@ view Lane(thing: Entry, axis: Axis) {
   </span>
   <span class="closer">
     if @last_job is some(closing) {
-      if closing.slot is some(slot) {
+      if closing.slot is some(slot) and closing.is_with_staff() {
+        day = slot.owner.shift.booking.day
+        <span class="staffed" data-tip={owner_text(closing)}>
+          <TenantName tenant={slot.owner.tenant}/>
+          <small>
+            if day != state.day { "{locale.date(day, :short_weekday)} " }
+            {clock(slot.start)}
+          </small>
+        </span>
+      } else if closing.slot is some(slot) {
         <TenantName tenant={slot.owner.tenant}/>
       } else {
         <strong class="danger">"Unassigned"</strong>
@@ -70,11 +81,16 @@ view Lane(thing: Entry, axis: Axis) {
 
 view Pin(chore: Chore) {
   <span
-    class="pin pin-{chore.job.occasion.name}"
+    class="pin pin-{chore.job.occasion.name} tenant-{(chore.slot?.owner else chore.cause).tenant.color}"
     class.unassigned={chore.slot is none}
     class.done={chore.is_done()}
-    data-tip="{chore.job.occasion.label}: {chore.slot?.owner.tenant.name else "unassigned"}"
+    data-tip="{chore.job.occasion.label}: {owner_text(chore)}"
   >
     <OccasionIcon occasion={chore.job.occasion}/>
   </span>
+}
+
+fn owner_text(chore: Chore) -> Text {
+  name = chore.slot?.owner.tenant.name else return "unassigned"
+  if chore.is_with_staff() { "{name}, {staff_time(chore)}" } else { name }
 }

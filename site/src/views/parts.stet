@@ -2,9 +2,10 @@
 import avatar
 import icons { Icon }
 import ../rules/duties { Occasion }
+import ../rules/hours { clock }
 import ../rules/kitchen { Tenant }
-import ../rules/plan { Chore }
-import ./days { day_title }
+import ../rules/plan { Chore, Stay }
+import ./days { day_name, day_title }
 
 pub view TenantMark(tenant: Tenant) {
   <avatar.Avatar name={tenant.name} class="mark tenant-{tenant.color}" aria-hidden="true"/>
@@ -28,6 +29,40 @@ pub view OccasionTag(occasion: Occasion) {
     <OccasionIcon occasion={occasion}/>
     {occasion.label}
   </span>
+}
+
+// Says when a job that staff have is to be done, such as "on Friday at 22:00".
+pub fn staff_time(chore: Chore) -> Text {
+  slot = chore.slot else return ""
+  "on {staff_day(chore)} at {clock(slot.start)}"
+}
+
+fn staff_day(chore: Chore) -> Text {
+  due = chore.cause.shift.booking.day
+  day_name(chore.slot?.owner.shift.booking.day else due, due)
+}
+
+// Returns the jobs that staff have, with a list for each staff shift, all in the order of time.
+pub fn by_staff_shift(chores: [Chore]) -> List<(Stay, List<Chore>)> {
+  staffed = chores.filter(chore => chore.is_with_staff())
+  var lists = Map<Int, (Stay, List<Chore>)>()
+  for chore in staffed.sorted_by(it => it.start() else 0) {
+    slot = chore.slot else continue
+    lists.get_or_insert(slot.owner.shift.id, (slot.owner, [])).1.push(chore)
+  }
+
+  lists.values()
+}
+
+// Says who has each of the jobs that staff have, and when. It's empty if they have none.
+pub fn staff_text(chores: [Chore]) -> Text {
+  var sentences = List<Text>()
+  for (owner, own) in by_staff_shift(chores) {
+    timed = own.map(it => "{plan.job_names([it])} at {clock(it.slot?.start else 0)}")
+    sentences.push("On {staff_day(own[0])}, {owner.tenant.name} has {timed.join(", ")}.")
+  }
+
+  sentences.join(" ")
 }
 
 pub fn warning_text(wash: Chore) -> Text {

@@ -3,11 +3,13 @@ import icons { Icon }
 import locale
 import time { Date }
 import widgets/toasts
+import ../rules/hours { clock }
 import ../rules/marks
 import ../rules/plan { Stay }
 import ../state
 import ./booking { BookButton }
 import ./days { WeekPicker, day_title, week_title }
+import ./parts { by_staff_shift }
 import ./tenants { Tenants }
 
 pub view Week() {
@@ -70,6 +72,12 @@ view Card(stay: Stay) {
       if stay.tenant.is_staff { "Staff" } else { {marks.describe(booked.marks, state.entries)} }
     </small>
     <small class="load">"Cleans {minutes} of {booked.hours.cleanup} min"</small>
+    for (owner, chores) in by_staff_shift(@own) key owner.shift.id {
+      day = locale.date(owner.shift.booking.day, :short_weekday)
+      <small class="with-staff">
+        "{owner.tenant.name} has {chores.size.with_noun("job", "jobs")}, {day} {clock(chores[0].slot?.start else 0)}"
+      </small>
+    }
     if left_over > 0 { <span class="badge danger">"{left_over} unassigned"</span> }
   </button>
 }

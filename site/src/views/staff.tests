@@ -177,3 +177,33 @@ test "removing a member of staff leaves their jobs unassigned, and Undo gives th
   tab.click("Undo")
   expect jobs_on(tab, 5, "Sam") == ["22:00 Bakehouse floor"]
 }
+
+test "wherever a job would show as unassigned, the page says who of the staff has it, and when" {
+  set_time_limit(120s)
+  tab = open_with_sam()
+  book_staff(tab, "Sam", 6, "04:00", "06:00")
+  told = "On Saturday, Sam has Bakehouse floor (End of day) at 04:00."
+  expect tab.texts(css(".column:nth-child(5) .stay.tenant-4 > :nth-child(n + 4)"))
+    == ["Cleans 30 of 30 min", "Sam has 1 job, Sat 04:00"]
+  expect tab.texts(css(".stay.tenant-5 .load")) == ["Cleans 10 of 120 min"]
+
+  show_day(tab, 5)
+  expect tab.texts(css(".docket.tenant-4 .with-staff")) == [told]
+  expect tab.count(css(".left-over")) == 0 and tab.texts(css(".has-overflow")) == ["Sat 6"]
+
+  show(tab, "tonight")
+  tab.click(css(".name", text: "Bakehouse floor"))
+  expect tab.texts(css(".with-staff")) == [told] and tab.count(css(".overflow, .unassigned")) == 0
+  expect tab.texts(css(".closer .staffed > *")) == ["Sam", "Sat 04:00"]
+  expect tab.attribute(css(".pin.tenant-5"), "data-tip") == "End of day: Sam, on Saturday at 04:00"
+  expect tab.texts(css(".story .task > small")) == ["Sam has it, on Saturday at 04:00."]
+
+  open_shift(tab, owl)
+  expect tab.texts(css(".outlook")) == ["8 jobs, taking 30 min. {told}"]
+  tab.click("Cancel")
+  show_day(tab, 6)
+  expect tab.texts(css(".docket.tenant-5 :is(.summary > span, li small)"))
+    == ["Start at 04:00 · 10 min", "0 of 1 done", "Sweep and mop · 10 min · after {owl}"]
+  open_shift(tab, "Sam")
+  expect tab.texts(css(".outlook")) == ["1 job, taking 10 min."]
+}

@@ -7,7 +7,7 @@ import ../rules/plan { Chore, Stay }
 import ../rules/reasons
 import ../state
 import ./days { day_title }
-import ./parts { OccasionTag, TenantMark }
+import ./parts { OccasionTag, TenantMark, staff_time }
 
 pub view Story(thing: Entry) {
   live users = state.week.stays_on(state.day).filter(stay => state.week.uses(stay, thing.id))
@@ -51,7 +51,7 @@ view Turn(stay: Stay, thing: Entry, chores: List<Chore>) {
 }
 
 view Weekly(chore: Chore) {
-  <div class="weekly tenant-{chore.stay().tenant.color}">
+  <div class="weekly tenant-{(chore.slot?.owner else chore.cause).tenant.color}">
     <h3>
       "This week's deep clean"
       if chore.slot is some(slot) {
@@ -77,6 +77,8 @@ view Task(chore: Chore) {
     </span>
     if chore.slot is none {
       <p>"Unassigned. {reasons.why_unassigned(state.week, chore)}"</p>
+    } else if chore.slot is some(slot) and chore.is_with_staff() {
+      <small>"{slot.owner.tenant.name} has it, {staff_time(chore)}."</small>
     } else if reasons.is_outdated(state.week, chore) {
       <small class="muted">"They left with this job, before plans changed."</small>
     }

@@ -31,7 +31,7 @@ aside { position: sticky; top: 4.5rem; max-height: calc(100dvh - 5.5rem); overfl
 .hatched::before { background: repeating-linear-gradient(-45deg, currentColor 0 2px, transparent 2px 4px) }
 .red::before { border-radius: 50%; background: var(--destructive-fill) }
 
-.overflow {
+.overflow, .with-staff {
   display: flex;
   flex-wrap: wrap;
   gap: 0.4rem 0.7rem;
@@ -45,7 +45,8 @@ aside { position: sticky; top: 4.5rem; max-height: calc(100dvh - 5.5rem); overfl
 }
 
 .overflow a { color: inherit; font-weight: 600 }
-.overflow span { flex: 1 1 12rem }
+.with-staff { border-color: var(--border); background: var(--secondary); color: inherit }
+.overflow span, .with-staff span { flex: 1 1 12rem }
 
 @media (max-width: 68rem) {
   .tonight { grid-template-columns: minmax(0, 1fr) }

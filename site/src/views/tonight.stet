@@ -10,7 +10,7 @@ import ./axis { Axis }
 import ./booking { BookButton }
 import ./days { DayPicker, day_title }
 import ./lanes { Lanes }
-import ./parts { Empty, OccasionTag }
+import ./parts { Empty, OccasionTag, staff_text }
 import ./story { Story }
 import ./timeline { Timeline }
 
@@ -39,6 +39,7 @@ pub view Tonight() {
       <div class="panel board">
         <Timeline axis={@axis}/>
         <Overflow/>
+        <WithStaff/>
         <Lanes axis={@axis} selected={shown.id} on.select={pick(value)}/>
         <p class="legend">
           for occasion in Occasion.all { <OccasionTag occasion={occasion}/> }
@@ -90,4 +91,11 @@ view Overflow() {
     </span>
     <a href="?screen=manager">"See the report"</a>
   </div>
+}
+
+view WithStaff() {
+  text = staff_text(state.days_chores)
+
+  if text.is_empty() { return }
+  <div class="with-staff" role="status"><Icon name={icons.hand_helping}/><span>{text}</span></div>
 }
