@@ -462,7 +462,9 @@ spec fn Plan.tick_for(self, job: Job) -> Tick {
 
 // A job, with all that a person needs to know about it. It has a slot unless it's unassigned.
 pub data Chore { job: Job, thing: Entry, cause: Stay, slot: Slot? }
-pub data Slot { owner: Stay, start: Int }
+
+// A job is billed if staff have it, and it's overflow of the shift that made it fall due.
+pub data Slot { owner: Stay, start: Int, is_billed: Bool = false }
 
 pub fn Chore.id(self) -> Text { "{@job.occasion.name}-{@thing.id}-{@cause.shift.id}" }
 
@@ -483,6 +485,8 @@ pub fn Chore.start(self) -> Int? {
 }
 
 pub fn Chore.is_with_staff(self) -> Bool { @slot is some(slot) and slot.owner.tenant.is_staff }
+
+pub fn Chore.is_billed(self) -> Bool { @slot?.is_billed else false }
 
 pub fn Chore.is_done(self) -> Bool { @slot is some(slot) and slot.owner.shift.done.has(@tick()) }
 
@@ -595,10 +599,14 @@ pub fn Plan.gaps_of(self, chore: Chore) -> List<Gap>? { @unassigned_gaps.get(cho
 pub fn Plan.is_late(self, chore: Chore) -> Bool {
   claim result == @came_late(chore)
 
-  if chore.slot is not none or chore.job.occasion == :deep { return false }
-  finished = chore.cause.shift.finished else return false
-  was_due = finished.overflow.has(chore.tick()) or finished.checklist.has(chore.tick())
-  not was_due or chore.job.duty.minutes <= @rota.spare[chore.cause.at]
+  chore.is_late_in(@rota)
+}
+
+pub fn Chore.is_late_in(self, planned: Rota) -> Bool {
+  if @slot is not none or @job.occasion == :deep { return false }
+  finished = @cause.shift.finished else return false
+  was_due = finished.overflow.has(@tick()) or finished.checklist.has(@tick())
+  not was_due or @job.duty.minutes <= planned.spare[@cause.at]
 }
 
 pub spec fn Plan.came_late(self, chore: Chore) -> Bool {

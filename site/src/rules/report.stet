@@ -1,9 +1,11 @@
 // What the manager needs to hear about a week.
 import ./hours { Now }
+import ./kitchen { Tenant }
 import ./outline { Entry }
 import ./plan { Chore, Plan, Stay, total_minutes }
 
-// A shift's own jobs that don't fit. `needed` is the cleaning time that would hold all its jobs.
+// A shift's own jobs that don't fit, and are unassigned. `needed` is the cleaning time that would
+// hold all its jobs, counting the overflow that staff have.
 pub data Overflow { stay: Stay, chores: List<Chore>, needed: Int }
 
 // The jobs that fell due from a shift after it had ended.
@@ -76,6 +78,9 @@ spec fn is_overflow(it: Overflow, week: Plan) -> Bool {
       == it.stay.shift.booking.hours.cleanup
         - spare
         + it.chores.sum(chore => Int(chore.job.duty.minutes))
+        + week.staffed
+          .filter(chore => chore.is_billed() and chore.cause.at == it.stay.at)
+          .sum(chore => Int(chore.job.duty.minutes))
     and every chore in it.chores {
       chore.cause == it.stay and chore.job.occasion != :deep and chore.job.duty.minutes > spare
     }
@@ -114,7 +119,9 @@ fn overflow(week: Plan, stay: Stay, unassigned: [Chore]) -> Overflow? {
     chore => chore.cause.at == stay.at and chore.job.occasion != :deep and not week.is_late(chore)
   )
   if chores.is_empty() { return none }
-  Overflow { stay, chores, needed: total_minutes(week.checklist(stay)) + total_minutes(chores) }
+  staffed = week.staffed.filter(chore => chore.is_billed() and chore.cause.at == stay.at)
+  needed = total_minutes(week.rota_checklist(stay)) + total_minutes(chores) + total_minutes(staffed)
+  Overflow { stay, chores, needed }
 }
 
 fn late(week: Plan, stay: Stay, unassigned: [Chore]) -> Late? {
@@ -145,6 +152,11 @@ fn clash(week: Plan, first: Stay, second: Stay) -> Clash? {
 
 fn has_allergen_wash(thing: Entry, shared: [Entry]) -> Bool {
   shared.any(entry => entry.is_within(thing.id) and entry.rules.duty(:allergen) is not none)
+}
+
+// Returns the minutes of a tenant's overflow, from this week, that staff have taken.
+pub fn minutes_billed(week: Plan, tenant: Tenant) -> Int {
+  total_minutes(week.staffed.filter(it => it.is_billed() and it.cause.tenant.id == tenant.id))
 }
 
 // Returns the shift that comes nearest to having time for an unassigned job.

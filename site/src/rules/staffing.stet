@@ -33,7 +33,8 @@ pub fn assign(
     (at, start) = earliest(offer, all) else continue
     chore = offer.chore
     all[at].add(Post { job: chore.job_id(), start, minutes: chore.job.duty.minutes })
-    staffed.push(Chore { ..chore, slot: Slot { owner: all[at].stay, start } })
+    is_billed = chore.job.occasion != :deep and not chore.is_late_in(rota)
+    staffed.push(Chore { ..chore, slot: Slot { owner: all[at].stay, start, is_billed } })
   }
 
   staffed

@@ -21,6 +21,8 @@ h3 small { display: inline; color: var(--muted-foreground); font-weight: 400 }
 }
 
 .note li strong { margin-right: 0.3rem; color: var(--destructive) }
+:is(.staffed, .bills).note li { background: var(--secondary) }
+:is(.staffed, .bills).note li strong { color: inherit }
 .note li > small { flex-basis: 100% }
 .note li > span:first-child { flex: 1 }
 .missed { padding-block: 0.25rem }

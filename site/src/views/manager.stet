@@ -1,4 +1,5 @@
-// The manager's report on the week: earlier weeks' warnings, overflow, clashes and unticked jobs.
+// The manager's report on the week: earlier weeks' warnings, unassigned jobs, staff's jobs, clashes
+// and unticked jobs.
 import icons { Icon }
 import time { Date }
 import ../rules/gaps { Gap }
@@ -11,7 +12,7 @@ import ../state
 import ./backup { Backup }
 import ./booking
 import ./days { WeekPicker, day_name, day_title }
-import ./parts { OccasionTag, TenantName, warning_text }
+import ./parts { OccasionTag, TenantName, by_staff_shift, warning_text }
 
 pub view Manager() {
   live missed = report.unticked(state.week, state.now)
@@ -49,6 +50,7 @@ pub view Manager() {
       for chore in found.deep_cleans key chore.id() { <DeepCleanNote chore={chore}/> }
     </div>
   </section>
+  if not state.week.staffed.is_empty() { <StaffJobs/> }
   if not found.clashes.is_empty() {
     <section>
       <div class="section-head"><h2>"Booked twice"</h2></div>
@@ -197,6 +199,59 @@ view DeepCleanNote(chore: Chore) {
       <div class="row"><ChangeShift stay={stay}/></div>
     }
   </div>
+}
+
+view StaffJobs() {
+  live bills = state.tenants
+    .map(tenant => (tenant, report.minutes_billed(state.week, tenant)))
+    .filter(((_, minutes)) => minutes > 0)
+
+  <section>
+    <div class="section-head"><h2>"Taken by staff"</h2></div>
+    <div class="notes">
+      for (owner, chores) in by_staff_shift(state.week.staffed) key owner.shift.id {
+        <div class="panel note staffed">
+          <StayTitle stay={owner}/>
+          <ul>
+            for chore in chores key chore.id() { <StaffJob chore={chore}/> }
+          </ul>
+        </div>
+      }
+      <div class="panel note bills">
+        <h3>"To bill"</h3>
+        if @bills.is_empty() {
+          <p>"Nobody is billed."</p>
+        } else {
+          <ul>
+            for (tenant, minutes) in @bills key tenant.id {
+              <li><TenantName tenant={tenant}/><strong>"{minutes} min"</strong></li>
+            }
+          </ul>
+        }
+        <small class="muted">
+          "Each tenant is billed for their overflow that staff took. Deep cleans, and jobs that fell due after their tenant left, are billed to nobody."
+        </small>
+      </div>
+    </div>
+  </section>
+}
+
+view StaffJob(chore: Chore) {
+  slot = chore.slot else return
+  origin = "{chore.cause.tenant.name}, {day_title(chore.cause.shift.booking.day)}"
+
+  <li>
+    <span>
+      <strong>"{clock(slot.start)} {chore.thing.item.name}"</strong>
+      " {chore.job.duty.task}, {span(chore.job.duty.minutes)}"
+    </span>
+    <OccasionTag occasion={chore.job.occasion}/>
+    if slot.is_billed {
+      <small>"Overflow from {origin}"</small>
+    } else if chore.job.occasion != :deep {
+      <small>"From {origin}, after they had left"</small>
+    }
+  </li>
 }
 
 view ClashNote(clash: Clash) {

@@ -2,6 +2,7 @@ import json
 import test_tabs { BrowserTab, css, wait }
 import ../helpers { bakery, booking, checklist, march, open_bakery, open_kitchen }
 import ../rules/hours { Hours, Now }
+import ../rules/kitchen { Booking, Tenant }
 import ../rules/marks { Mark }
 import ../rules/plan
 
@@ -132,4 +133,19 @@ test "a deep clean could be done whenever in its week no tenant has the thing" {
   kitchen.set_hours(2, Hours { from: 360, to: 645, cleanup: 20 })
   expect gaps(open_kitchen(kitchen, "manager")).last()
     == "Staff could do it between Monday at 00:00 and 06:00, or between Monday at 13:00 and 17:00, or between Monday at 20:00 and Sunday at 24:00."
+}
+
+// Owl keeps no time. Sam has time for the floor, whose gap closes first, and then for the mixer.
+test "making room for what's unassigned makes room for what staff took, too" {
+  var kitchen = bakery()
+  kitchen.set_hours(1, Hours { from: 1020, to: 1200, cleanup: 0 })
+  kitchen.put_tenant(Tenant { id: 4, name: "Sam", is_staff: true })
+  hours = Hours { from: 1200, to: 1215, cleanup: 15 }
+  kitchen.book(Booking { tenant: 4, day: march(1), hours, marks: [] })
+  tab = open_kitchen(kitchen, "manager")
+  expect tab.texts(css(".bills li > *")) == ["Owl", "14 min"]
+  expect tab.is_visible("They keep 0 min for cleaning, and their jobs take 21 min.")
+  tab.click("Start cleaning at 19:39")
+  expect tab.is_visible("12 jobs due: 12 with an owner, 0 unassigned")
+  expect tab.count(css(".bills")) == 0
 }

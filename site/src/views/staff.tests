@@ -79,6 +79,8 @@ test "a staff shift has no marks or cleaning time to choose, and staff aren't us
   expect tab.texts(css(".fields > :first-child option")) == ["Sam"]
 }
 
+fn bills(tab: BrowserTab) -> List<Text> { texts_on(tab, "manager", ".bills :is(li > *, p)") }
+
 fn jobs_on(tab: BrowserTab, day: Int, name: Str) -> List<Text> {
   show_day(tab, day)
   checklist(tab, name)
@@ -92,11 +94,19 @@ test "staff take a job in its gap, and its tenant takes it back once they have t
   book_staff(tab, "Sam", 5, "21:00", "23:00")
   expect checklist(tab, "Sam") == ["22:00 Bakehouse floor"]
   expect totals(tab) == "214 jobs due: 213 with an owner, 1 unassigned"
+  expect bills(tab) == [owl, "10 min"] and tab.count(css(".gaps")) == 1
+  expect tab.texts(css(".staffed :is(h3, li > *)")) == [
+    "Sam Friday, Mar 5, 21:00–23:00",
+    "22:00 Bakehouse floor Sweep and mop, 10 min",
+    "End of day",
+    "Overflow from {owl}, Friday, Mar 5",
+  ]
 
   open_shift(tab, owl)
   tab.type("Minutes kept for cleaning", "40")
   tab.click("Save")
   expect checklist(tab, owl).last() == "21:50 Bakehouse floor" and checklist(tab, "Sam").is_empty()
+  expect bills(tab).is_empty()
 }
 
 test "a job takes the earliest minutes in its gap, and in a tie the shift that was booked first" {
@@ -146,7 +156,7 @@ test "staff take a late cancellation's jobs as far as they fit, and change no te
 
   book_staff(tab, "Sam", 2, "04:30", "05:30")
   expect checklist(tab, "Sam") == ["04:30 Bakehouse floor"]
-  expect tenants_work(tab) == before
+  expect tenants_work(tab) == before and bills(tab) == ["Nobody is billed."]
 }
 
 test "staff take a deep clean that no tenant has time for, and it changes no balance" {
@@ -163,7 +173,7 @@ test "staff take a deep clean that no tenant has time for, and it changes no bal
   change_hours(tab, "Sam", "13:00", "21:00")
   expect checklist(tab, "Sam") == ["19:30 Kitchen floor"]
   expect texts_on(tab, "deep", floor) == ["1 h 30 min", "Sam", "Tue 19:30", "To do"]
-  expect balances(tab) == before
+  expect balances(tab) == before and bills(tab) == ["Nobody is billed."]
 }
 
 test "removing a member of staff leaves their jobs unassigned, and Undo gives them back" {
