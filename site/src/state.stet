@@ -110,8 +110,7 @@ fn step_through_history(is_back: Bool) {
 }
 
 pub fn set_done(chore: Chore, is_done: Bool) {
-  (id, tick) = (chore.stay().shift.id, chore.tick())
-  change(saved => saved.set_done(id, tick, is_done))
+  change(saved => chore.set_done(edit saved, is_done))
 }
 
 // Returns the kitchen that letting go would save.

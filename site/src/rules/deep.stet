@@ -36,12 +36,15 @@ pub fn deep_clean(visits: [Visit], entries: [Entry], thing: Size) -> Job? {
   }
 
   prove is_ticked == rulebook.is_deep_cleaned(entry.id, visits)
+
+  // One that staff hold stays in the queue, so that the others are shared out just as they were.
+  takers = if is_ticked { doers } else { able }
   Job {
     thing,
     occasion: :deep,
     duty,
     cause,
-    candidates: if is_ticked { doers } else { able },
+    candidates: takers.filter(at => not visits[at].staff_hold(thing, :deep)),
     is_ticked,
   }
 }

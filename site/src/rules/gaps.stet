@@ -36,6 +36,16 @@ fn in_week(monday: Date, thing: Int, arrivals: [Arrival]) -> List<Gap> {
   found
 }
 
+// Whether no tenant has a thing at any time between these two minutes.
+pub fn is_free(thing: Int, from: Int, to: Int, arrivals: [Arrival]) -> Bool {
+  for it in since(from, arrivals) {
+    if it.start >= to { break }
+    if it.end() > from and it.uses.has(thing) { return false }
+  }
+
+  true
+}
+
 // Passes over the shifts that began a day or more before, since none is that long.
 pub fn since(minute: Int, arrivals: [Arrival]) -> [Arrival] {
   arrivals[arrivals.partition_point(it => it.start + minutes_in_day <= minute)..]

@@ -20,6 +20,8 @@ pub data Visit {
   settled: List<Int>? = none,
   // Once it's over, this is its checklist, which takes no more jobs and loses none.
   finished: List<Line>? = none,
+  // Its own jobs, and the week's deep cleans, that staff have begun or ticked.
+  with_staff: List<Job> = [],
 }
 
 // One job on a finished checklist. `thing` is a position in the outline's entries.
@@ -45,7 +47,8 @@ pub data Job {
   cause: Size,
   // The visits that may be given it.
   candidates: List<Size>,
-  // It's on the finished checklist of `cause`, whether or not it's still needed.
+  // It's on the finished checklist of `cause`, or staff have begun it, whether or not it's still
+  // needed.
   is_kept: Bool = false,
   // It has been done, so it gets time first. A kept job has its time already, and never says so.
   is_ticked: Bool = false,
@@ -69,16 +72,24 @@ pub fn Visit.has_ticked(self, thing: Int, occasion: Occasion) -> Bool {
   @done.has(Tick { thing, occasion })
 }
 
-// Whether its finished checklist has this job, or one that stands in for it.
+pub fn Visit.staff_hold(self, thing: Size, occasion: Occasion) -> Bool {
+  @with_staff.any(job => job.thing == thing and job.occasion == occasion)
+}
+
+// Whether its finished checklist has this job, or it or staff have kept one that stands in for it.
 pub fn Visit.covers(self, thing: Size, occasion: Occasion) -> Bool {
   claim result == rulebook.is_covered(self, thing, occasion)
 
+  if @with_staff.any(job => job.is_kept and job.thing == thing and stands_in(job.occasion, occasion)) {
+    return true
+  }
+
   lines = @finished else return false
-  lines.any(line => line.thing == thing and does_for(line.occasion, occasion))
+  lines.any(line => line.thing == thing and (line.occasion == occasion or stands_in(line.occasion, occasion)))
 }
 
-fn does_for(listed: Occasion, due: Occasion) -> Bool {
-  listed == due or (due == :handover and listed is :closing | :allergen)
+fn stands_in(listed: Occasion, due: Occasion) -> Bool {
+  due == :handover and listed is :closing | :allergen
 }
 
 // Returns the visit that's last to finish with a thing on a day. Of two that finish together it's
@@ -216,7 +227,8 @@ pub fn occasions_on_leaving(visits: [Visit], at: Size, thing: Entry) -> List<Occ
   if next.is_allergen_free and has_wash { [:allergen] } else { [:handover] }
 }
 
-// Only the tenant who's leaving may be given these jobs, and nobody may once they have left.
+// Only the tenant who's leaving may be given these jobs, and no tenant may once they have left, or
+// once staff hold the job.
 pub fn jobs_on_leaving(visits: [Visit], at: Size, entries: [Entry], thing: Size) -> List<Job> {
   require at < visits.size and thing < entries.size
   claim every job in result {
@@ -229,12 +241,13 @@ pub fn jobs_on_leaving(visits: [Visit], at: Size, entries: [Entry], thing: Size)
   for occasion in occasions_on_leaving(visits, at, entries[thing]) {
     duty = entries[thing].rules.duty(occasion) else continue
     if visits[at].covers(thing, occasion) { continue }
+    is_open = visits[at].finished is none and not visits[at].staff_hold(thing, occasion)
     due.push(Job {
       thing,
       occasion,
       duty,
       cause: at,
-      candidates: if visits[at].finished is none { [at] } else { [] },
+      candidates: if is_open { [at] } else { [] },
       is_ticked: visits[at].has_ticked(entries[thing].id, occasion),
     })
   }

@@ -3,7 +3,7 @@ import json { Json }
 import time { Date }
 import unicode
 import ./duties { Occasion }
-import ./hours { Hours, Now }
+import ./hours { Hours, Now, Time }
 import ./marks { Mark }
 import ./moving { Marking }
 import ./outline { Item, Outline }
@@ -46,6 +46,13 @@ pub data JobId is Json { monday: Date, shift: Int?, thing: Int, occasion: Occasi
 pub data Finished is Json { checklist: List<Tick>, overflow: List<Tick> }
   where checklist.all(job => checklist.count(other => other == job) == 1)
 
+// A job that stays at its time in a staff shift. It's kept once its start has passed, whether or
+// not it's still due. Until then it's only held because it's ticked.
+pub data Held is Json { job: JobId, start: Time, is_billed: Bool, is_kept: Bool }
+
+// What a staff shift has done so far. It takes no other job before `open_from`.
+pub data Logbook is Json { open_from: Time = 0, held: List<Held> = [], done: List<JobId> = [] }
+
 pub data Shift is Json {
   key id: Int,
   booking: Booking,
@@ -53,7 +60,11 @@ pub data Shift is Json {
   // Once it's over or its cleaning has begun, these are the things that it deep cleans.
   settled: List<Int>? = none,
   finished: Finished? = none,
+  // Only a staff shift has one, which takes the place of its ticks and its finished checklist.
+  logbook: Logbook? = none,
 }
+
+pub fn Shift.log(self) -> Logbook { @logbook else Logbook {} }
 
 pub type Refusal =
   | blank_name
@@ -278,6 +289,22 @@ pub fn Kitchen.set_done(edit self, id: Int, tick: Tick, is_done: Bool) {
   shift.done.retain(other => other != tick)
   if is_done { shift.done.push(tick) }
   @shifts[id] = shift
+}
+
+pub fn Kitchen.set_staff_done(edit self, id: Int, job: JobId, is_done: Bool) {
+  claim @has_other_shifts_of(old self, id)
+
+  var log = (@shifts.get(id) else fail Refusal.gone).log()
+  log.done.retain(other => other != job)
+  if is_done { log.done.push(job) }
+  @set_log(id, log)
+}
+
+pub fn Kitchen.set_log(edit self, id: Int, log: Logbook) {
+  claim @has_other_shifts_of(old self, id) and identical(@tenants, old @tenants)
+  claim @shifts.get(id) == (old @shifts).get(id).map(was => Shift { ..was, logbook: log })
+
+  if edit @shifts.get(id) is some(shift) { shift.logbook = log }
 }
 
 pub fn Shift.has_begun(self, now: Now) -> Bool { @booking.is_over(now) or not @done.is_empty() }

@@ -5,6 +5,7 @@ import ./gaps { Gap }
 import ./hours { Now }
 import ./jobs { Job, Line, Visit }
 import ./kitchen { Finished, JobId, Kitchen, Shift, Tenant, Tick }
+import ./logbooks
 import ./marks
 import ./outline { Entry }
 import ./overnight { Arrival }
@@ -83,7 +84,7 @@ pub fn for_week(kitchen: Kitchen, monday: Date) -> Plan {
   entries = kitchen.outline.entries()
   arrivals = overnight.arrivals(kitchen, entries)
   var ledger = Ledger(), raised = List<Warning>(), earlier_staffed = List<Chore>()
-  var staff_rounds = rounds.all_in(kitchen, arrivals)
+  var staff_rounds = rounds.all_in(kitchen, entries, arrivals)
   for earlier in booked_weeks(kitchen) {
     invariant is_balanced(ledger, kitchen)
 
@@ -172,14 +173,15 @@ fn plan_one(
     stays.push(Stay { at, shift, tenant: kitchen.tenant(shift.booking.tenant) })
   }
 
-  visits = stays.map(stay => stay.visit(entries, arrivals))
+  held = staffing.held_in(monday, entries, stays, staff_rounds)
+  visits = stays.map(stay => stay.visit(entries, arrivals, held))
   rota = week.assign(entries, visits, carried_in)
   carried_on = week.carried_on(entries, visits, carried_in, rota)
-  staffed = staffing.assign(entries, stays, rota, arrivals, edit staff_rounds)
+  staffed = staffing.assign(entries, stays, rota, held, arrivals, edit staff_rounds)
   Plan { monday, entries, stays, visits, rota, staffed, carried_in, carried_on }
 }
 
-fn Stay.visit(self, entries: [Entry], arrivals: [Arrival]) -> Visit {
+fn Stay.visit(self, entries: [Entry], arrivals: [Arrival], held: [Chore]) -> Visit {
   proved require overnight.is_earliest_first(arrivals)
   claim result.is_sound(entries) and is_visit_of(self, result, entries)
   claim overnight.are_openers(result.openers, @shift.booking, result.uses, arrivals)
@@ -198,6 +200,7 @@ fn Stay.visit(self, entries: [Entry], arrivals: [Arrival]) -> Visit {
     finished: @shift.finished.map(
       it => lines_of(it.checklist, entries, uses, booking.hours.cleanup)
     ),
+    with_staff: held.map(it => it.job).filter(job => job.occasion == :deep or job.cause == @at),
   }
 }
 
@@ -274,6 +277,7 @@ pub fn changed<E>(before: Kitchen, now: Now, make_change: fn(edit Kitchen) fails
     fails E {
   var after = copy before
   make_change(edit after)
+  logbooks.follow_change(edit after, before, now)
   hold_deep_cleans(edit after, before, now)
   ticks.drop_rivals(edit after, before)
   settle(edit after, now)
@@ -302,8 +306,8 @@ fn Plan.deep_cleans(self, stay: Stay) -> List<Int> {
 }
 
 // Fixes the checklist of each shift that's over, and the deep cleans of each whose cleaning has
-// begun. Without this, a change of plans could give a job to someone who has gone home, or take
-// away one that's been done.
+// begun, and the jobs that staff have begun or ticked. Without this, a change of plans could give a
+// job to someone who has gone home, or take away one that's been done.
 pub fn settle(edit kitchen: Kitchen, now: Now) {
   claim is_settling_of(old kitchen, kitchen, now)
 
@@ -328,10 +332,12 @@ pub fn settle(edit kitchen: Kitchen, now: Now) {
 
   waiting =
     kitchen.shifts.values().filter(it => needs_settling(it, now) or needs_finishing(it, now))
-  last_day = waiting.map(shift => shift.booking.day).max() else return
+  behind = kitchen.shifts.values().filter(it => logbooks.is_behind(it, kitchen, now))
+  last_day = (waiting + behind).map(shift => shift.booking.day).max() else return
   entries = kitchen.outline.entries()
   arrivals = overnight.arrivals(kitchen, entries)
-  var ledger = Ledger(), staff_rounds = rounds.all_in(kitchen, arrivals)
+  var ledger = Ledger(), staff_rounds = rounds.all_in(kitchen, entries, arrivals)
+  var staffed = List<Chore>()
   mondays = booked_weeks(kitchen).filter(it => it <= last_day)
   for at, monday in mondays {
     invariant is_settling_of(old kitchen, kitchen, now) and finishes_none_early(kitchen, now)
@@ -342,7 +348,10 @@ pub fn settle(edit kitchen: Kitchen, now: Now) {
     plan = plan_one(kitchen, entries, arrivals, monday, ledger, edit staff_rounds)
     settle_week(edit kitchen, plan, now)
     ledger = plan.carried_on
+    staffed.extend(plan.staffed)
   }
+
+  for shift in behind { logbooks.catch_up(edit kitchen, shift, staffed, now) }
 }
 
 fn settle_week(edit kitchen: Kitchen, plan: Plan, now: Now) {
@@ -488,7 +497,20 @@ pub fn Chore.is_with_staff(self) -> Bool { @slot is some(slot) and slot.owner.te
 
 pub fn Chore.is_billed(self) -> Bool { @slot?.is_billed else false }
 
-pub fn Chore.is_done(self) -> Bool { @slot is some(slot) and slot.owner.shift.done.has(@tick()) }
+pub fn Chore.is_done(self) -> Bool {
+  slot = @slot else return false
+  if not slot.owner.tenant.is_staff { return slot.owner.shift.done.has(@tick()) }
+  slot.owner.shift.logbook is some(log) and log.done.has(@job_id())
+}
+
+pub fn Chore.set_done(self, edit kitchen: Kitchen, is_done: Bool) {
+  owner = @slot?.owner else return
+  if owner.tenant.is_staff {
+    kitchen.set_staff_done(owner.shift.id, @job_id(), is_done)
+  } else {
+    kitchen.set_done(owner.shift.id, @tick(), is_done)
+  }
+}
 
 // The stay that it's shown beside. If no tenant has it, that's the one that made it fall due.
 pub fn Chore.stay(self) -> Stay {

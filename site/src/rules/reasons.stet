@@ -30,7 +30,7 @@ pub fn after_leaving(week: Plan, stay: Stay, thing: Entry, day_title: fn(Date) -
   "{name} comes next, at {clock(arrival)}{care}."
 }
 
-// Whether a finished checklist has this job for a reason that no longer holds.
+// Whether a finished checklist or staff have kept this job for a reason that no longer holds.
 pub fn is_outdated(week: Plan, chore: Chore) -> Bool {
   chore.job.is_kept
     and chore.job.occasion != :deep

@@ -153,12 +153,20 @@ pub spec fn has_left_with(visit: Visit, thing: Size, occasion: Occasion) -> Bool
     and any line in lines { line.thing == thing and line.occasion == occasion }
 }
 
+pub spec fn is_with_staff(visit: Visit, thing: Size, occasion: Occasion) -> Bool {
+  any job in visit.with_staff { job.thing == thing and job.occasion == occasion }
+}
+
+spec fn is_kept_by_staff(visit: Visit, thing: Size, occasion: Occasion) -> Bool {
+  any job in visit.with_staff { job.is_kept and job.thing == thing and job.occasion == occasion }
+}
+
 // An end-of-day job or an allergen wash stands in for a between-users job, and nothing else stands
-// in for anything.
+// in for anything. A job that staff hold is still due itself, though no tenant may take it.
 pub spec fn is_covered(visit: Visit, thing: Size, occasion: Occasion) -> Bool {
   has_left_with(visit, thing, occasion)
     or (occasion == :handover
-      and (has_left_with(visit, thing, :closing) or has_left_with(visit, thing, :allergen)))
+      and (has_left_with(visit, thing, :closing) or has_left_with(visit, thing, :allergen) or is_kept_by_staff(visit, thing, :closing) or is_kept_by_staff(visit, thing, :allergen)))
 }
 
 // Whether a duty falls due as a visit ends, and no finished checklist has it already.
@@ -229,12 +237,12 @@ pub spec fn is_due(job: Job, entries: [Entry], visits: [Visit]) -> Bool {
         and job.is_ticked == is_deep_cleaned(entries[job.thing].id, visits)
         and (every at in job.candidates { at < visits.size })
         and every at in 0..visits.size {
-          job.candidates.has(at) == may_deep_clean(visits[at], entries[job.thing].id, visits)
+          job.candidates.has(at) == (may_deep_clean(visits[at], entries[job.thing].id, visits) and not is_with_staff(visits[at], job.thing, :deep))
         }
     } else {
       is_due_on_leaving(job.occasion, job.cause, job.thing, entries, visits)
         and job.is_ticked == has_done(visits[job.cause], entries[job.thing].id, job.occasion)
-        and if visits[job.cause].finished is none {
+        and if visits[job.cause].finished is none and not is_with_staff(visits[job.cause], job.thing, job.occasion) {
           job.candidates == [job.cause]
         } else {
           job.candidates.is_empty()

@@ -59,7 +59,7 @@ view Column(day: Date) {
 }
 
 view Card(stay: Stay) {
-  live own = state.chores.filter(chore => chore.stay().at == stay.at)
+  live own = state.chores.filter(chore => chore.stay().at == stay.at and not stay.tenant.is_staff)
 
   booked = stay.shift.booking
   left_over = @own.count(chore => chore.slot is none)

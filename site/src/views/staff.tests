@@ -1,6 +1,6 @@
 // Staff in the sample kitchen, whose hours are in checklists.tests. It's Monday, March 1, at 09:00.
 import test_tabs { BrowserTab, css, open_tab, role, wait }
-import ../helpers { checklist, open_shift, remove_shift, show, show_day, texts_on, totals }
+import ../helpers { book, checklist, open_shift, remove_shift, show, show_day, texts_on, totals }
 
 with test_tabs
 
@@ -216,4 +216,69 @@ test "wherever a job would show as unassigned, the page says who of the staff ha
     == ["Start at 04:00 · 10 min", "0 of 1 done", "Sweep and mop · 10 min · after {owl}"]
   open_shift(tab, "Sam")
   expect tab.texts(css(".outlook")) == ["1 job, taking 10 min."]
+}
+
+const first_three: List<Text> = ["16:00 Spiral mixer", "16:03 Mixer guard", "16:08 Mixer bowl"]
+
+// Night Owl Pies cancel at 16:00, while Sam is in, and it's now 16:10.
+fn sam_is_cleaning() -> BrowserTab {
+  tab = open_with_sam()
+  book_staff(tab, "Sam", 1, "09:00", "17:00")
+  expect checklist(tab, "Sam").is_empty()
+  wait(7h)
+  remove_shift(tab, owl)
+  jobs = checklist(tab, "Sam")
+  expect jobs.size == 9 and jobs[..3] == first_three and jobs[8] == "16:30 Bakehouse floor"
+  wait(10m)
+  tab
+}
+
+fn book_crumb_with_the_slicer(tab: BrowserTab) {
+  show_day(tab, 2)
+  book(tab, "Clear Crumb", "06:00", "08:00", 45, ["Slicer"])
+}
+
+test "jobs that have begun stay where they are, and no other is put at a time that has passed" {
+  set_time_limit(120s)
+  tab = sam_is_cleaning()
+  book_crumb_with_the_slicer(tab)
+  for _ in 0..2 {
+    jobs = jobs_on(tab, 1, "Sam")
+    expect jobs[..3] == first_three
+    expect jobs[3..6] == ["16:11 Slicer", "16:15 Slicer blade", "16:19 Dough hook"]
+    expect jobs.size == 11 and jobs[10] == "16:38 Bakehouse floor"
+    expect totals(tab) == "218 jobs due: 216 with an owner, 2 unassigned"
+    tab.reload()
+  }
+}
+
+test "a staff shift that's entered once it's over records its jobs, which stand in for others" {
+  set_time_limit(120s)
+  tab = open_with_sam()
+  wait(7h)
+  remove_shift(tab, owl)
+  book_staff(tab, "Sam", 1, "14:00", "15:30")
+  recorded: List<Text> = [
+    "14:00 Dough hook",
+    "14:03 Maple bench",
+    "14:07 Dough sheeter",
+    "14:10 Rollers",
+    "15:00 Spiral mixer",
+    "15:03 Mixer guard",
+    "15:08 Mixer bowl",
+    "15:11 Deck oven",
+    "15:17 Bakehouse floor",
+  ]
+  expect checklist(tab, "Sam") == recorded
+  expect tab.texts(css(".docket.tenant-5 .summary > :first-child")) == ["Start at 14:00 · 40 min"]
+
+  book(tab, "Mama Tamal", "18:00", "20:00", 45, ["Deck oven"])
+  expect checklist(tab, "Sam") == recorded
+  expect tab.texts(css(".docket.tenant-3 li:has(.occasion-closing) strong"))
+    == ["Deck oven", "Bakehouse floor"]
+  expect totals(tab) == "216 jobs due: 214 with an owner, 2 unassigned"
+
+  // Sam has ticked none of them.
+  missed = tab.texts(css(".missed li:has(.tenant-5) div > small")).join("")
+  expect missed.starts_with("Dough hook (End of day), ") and missed.split(',').list().size == 9
 }

@@ -58,7 +58,8 @@ view Weekly(chore: Chore) {
         ": {slot.owner.tenant.name}, {locale.date(slot.owner.shift.booking.day, :weekday)}"
       }
     </h3>
-    <p class="why">"Use this week: {reasons.use_this_week(state.week, chore.thing.id)}."</p>
+    users = reasons.use_this_week(state.week, chore.thing.id)
+    <p class="why">"Use this week: {if users.is_empty() { "none" } else { users }}."</p>
     <Task chore={chore}/>
   </div>
 }
@@ -79,6 +80,9 @@ view Task(chore: Chore) {
       <p>"Unassigned. {reasons.why_unassigned(state.week, chore)}"</p>
     } else if chore.slot is some(slot) and chore.is_with_staff() {
       <small>"{slot.owner.tenant.name} has it, {staff_time(chore)}."</small>
+      if reasons.is_outdated(state.week, chore) {
+        <small class="muted">"It had begun before plans changed."</small>
+      }
     } else if reasons.is_outdated(state.week, chore) {
       <small class="muted">"They left with this job, before plans changed."</small>
     }
