@@ -1,4 +1,5 @@
-// Tells an allergen-free tenant of each wash that's for them and has no owner.
+// Tells an allergen-free tenant of each wash that's for them and that no tenant has, until staff
+// have ticked it off.
 import ./jobs
 import ./plan { Chore, Plan, Stay }
 import ./rulebook
@@ -26,11 +27,16 @@ spec fn is_for(wash: Chore, shift: Int, week: Plan) -> Bool {
   wash.job.occasion == :allergen and is_next_after(wash.cause.at, wash.thing.id, shift, week)
 }
 
-// Returns the warnings that a week's own unassigned washes call for.
+// Returns the jobs that are unassigned, or that staff have and haven't ticked off.
+pub fn outstanding(week: Plan) -> List<Chore> {
+  week.unassigned() + week.staffed.filter(chore => not chore.is_done())
+}
+
+// Returns the warnings that a week's own washes call for.
 pub fn raised_in(week: Plan) -> List<Warning> {
-  claim if week.unassigned() returns unassigned {
-    (every it in result { unassigned.has(it.wash) and is_for(it.wash, it.shift, week) })
-      and every wash in unassigned {
+  claim if outstanding(week) returns undone {
+    (every it in result { undone.has(it.wash) and is_for(it.wash, it.shift, week) })
+      and every wash in undone {
         every shift: Int {
           if is_for(wash, shift, week) { result.has(Warning { shift, wash }) }
         }
@@ -38,7 +44,7 @@ pub fn raised_in(week: Plan) -> List<Warning> {
   }
 
   var raised = List<Warning>()
-  for wash in week.unassigned() {
+  for wash in outstanding(week) {
     if wash.job.occasion != :allergen { continue }
     raised.append(waiting_for(wash, week).map(shift => Warning { shift, wash }))
   }
@@ -62,8 +68,8 @@ fn waiting_for(wash: Chore, week: Plan) -> List<Int> {
 
 // Returns the washes that a shift's checklist warns of.
 pub fn for_stay(week: Plan, stay: Stay) -> List<Chore> {
-  claim if week.unassigned() returns unassigned {
-    every wash in unassigned {
+  claim if outstanding(week) returns undone {
+    every wash in undone {
       if is_for(wash, stay.shift.id, week) { result.has(wash) }
     }
   }

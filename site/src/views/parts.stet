@@ -67,7 +67,10 @@ pub fn staff_text(chores: [Chore]) -> Text {
 
 pub fn warning_text(wash: Chore) -> Text {
   (name, day) = (wash.cause.tenant.name, day_title(wash.cause.shift.booking.day))
-  "{wash.thing.item.name} has had no allergen wash since {name} used it on {day}."
+  unwashed = "{wash.thing.item.name} has had no allergen wash since {name} used it on {day}."
+  slot = wash.slot else return unwashed
+  when = "{day_title(slot.owner.shift.booking.day)} at {clock(slot.start)}"
+  "{unwashed} {slot.owner.tenant.name} is to do it on {when}."
 }
 
 pub view Empty(title: Str, children: view()) {

@@ -1,6 +1,8 @@
 // Staff in the sample kitchen, whose hours are in checklists.tests. It's Monday, March 1, at 09:00.
 import test_tabs { BrowserTab, css, open_tab, role, wait }
-import ../helpers { book, checklist, open_shift, remove_shift, show, show_day, texts_on, totals }
+import ../helpers {
+  book, checklist, open_shift, remove_shift, show, show_day, texts_on, totals, warnings_for,
+}
 
 with test_tabs
 
@@ -281,4 +283,63 @@ test "a staff shift that's entered once it's over records its jobs, which stand 
   // Sam has ticked none of them.
   missed = tab.texts(css(".missed li:has(.tenant-5) div > small")).join("")
   expect missed.starts_with("Dough hook (End of day), ") and missed.split(',').list().size == 9
+}
+
+fn switch_tick(tab: BrowserTab, day: Int, line: Int) {
+  show_day(tab, day)
+  tab.click(css(".docket.tenant-5 li:nth-child({line}) input"))
+}
+
+fn crumbs_warnings(tab: BrowserTab, day: Int) -> List<Text> {
+  show_day(tab, day)
+  warnings_for(tab, "Clear Crumb")
+}
+
+test "an allergen wash that staff have goes on warning, and naming them, while it isn't ticked" {
+  set_time_limit(120s)
+  tab = sam_is_cleaning()
+  book_crumb_with_the_slicer(tab)
+  both = [("Slicer", "16:11"), ("Slicer blade", "16:15")].map(
+    ((
+      thing,
+      time,
+    )) => "{thing} has had no allergen wash since Fig & Fennel used it on Monday, Mar 1. Sam is to do it on Monday, Mar 1 at {time}."
+  )
+  expect crumbs_warnings(tab, 2) == both
+  switch_tick(tab, 1, 4)
+  expect crumbs_warnings(tab, 2) == both[1..]
+  switch_tick(tab, 1, 5)
+  tab.reload()
+  expect crumbs_warnings(tab, 2).is_empty()
+  switch_tick(tab, 1, 4)
+  expect crumbs_warnings(tab, 2) == both[..1]
+
+  // Sam leaves without ticking it.
+  wait(1h)
+  tab.reload()
+  expect crumbs_warnings(tab, 2) == both[..1]
+}
+
+test "staff take last week's wash, which is counted there, and warns here until it's ticked" {
+  set_time_limit(120s)
+  tab = open_with_sam()
+  remove_shift(tab, "Fig & Fennel")
+  book(tab, "Clear Crumb", "18:00", "20:00", 45, ["Steel bench"])
+  expect tab.texts(css("nav .count")) == ["3"]
+  book_staff(tab, "Sam", 1, "12:00", "13:00")
+  expect checklist(tab, "Sam") == ["12:00 Steel bench"] and tab.texts(css("nav .count")) == ["3"]
+  warning = "Steel bench has had no allergen wash since Mama Tamal used it on Sunday, Feb 28. Sam is to do it on Monday, Mar 1 at 12:00."
+  expect crumbs_warnings(tab, 1) == [warning]
+  expect totals(tab) == "208 jobs due: 206 with an owner, 2 unassigned"
+  expect tab.texts(css(".unwashed li")) == [warning]
+
+  tab.click("Previous week")
+  expect totals(tab) == "215 jobs due: 213 with an owner, 2 unassigned"
+  expect tab.texts(css(".staffed :is(h3, li strong)"))
+    == ["Sam Monday, Mar 1, 12:00–13:00", "12:00 Steel bench"]
+  tab.click("Back to today")
+
+  switch_tick(tab, 1, 1)
+  expect crumbs_warnings(tab, 1).is_empty() and texts_on(tab, "manager", ".unwashed").is_empty()
+  expect tab.texts(css("nav .count")) == ["2"]
 }
