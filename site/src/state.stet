@@ -5,6 +5,7 @@ import time { Date }
 import extra/undo
 import ./rules/hours { Hours, Now, minutes_in_day }
 import ./rules/kitchen { Kitchen, Tenant }
+import ./rules/logbooks
 import ./rules/plan { Chore }
 import ./rules/report { Report }
 import ./rules/sample
@@ -106,6 +107,7 @@ fn step_through_history(is_back: Bool) {
   has_moved = if is_back { @history.undo(edit restored) } else { @history.redo(edit restored) }
   if not has_moved { return }
   restored.keep_finished(present)
+  logbooks.keep_begun(edit restored, present, @now)
   @store.set(restored)
 }
 

@@ -63,6 +63,31 @@ pub fn follow_change(edit after: Kitchen, before: Kitchen, now: Now) {
   drop_lost(edit after, before)
 }
 
+// For a version that Undo or Redo brings back. Its staff shifts keep the jobs that have begun since it
+// was put aside. One that's brought back into the past also gets those that it would have had.
+pub fn keep_begun(edit restored: Kitchen, present: Kitchen, now: Now) {
+  for shift in staff_shifts(restored) {
+    var log = shift.log()
+    current = present.shifts.get(shift.id)
+    if current is some(same) and same.booking.is_same_stay(shift.booking) {
+      (from, to) = (max(shift.booking.hours.from, log.open_from), shift.booking.hours.to)
+      begun = same.log().held.filter(
+        it => it.is_kept and from <= it.start < to and is_in_both(it.job, present, restored)
+      )
+      others = log.held.filter(held => not begun.any(it => it.job == held.job))
+      log.held = begun + others
+    }
+
+    if current?.booking == shift.booking or not shift.booking.is_over(now) {
+      log.open_from = passed(shift.booking, now)
+    }
+
+    if log != shift.log() { restored.set_log(shift.id, log) }
+  }
+
+  drop_lost(edit restored, present)
+}
+
 // A job goes with its thing and with the shift that it came from, whose ids may be used again.
 fn is_in_both(job: JobId, first: Kitchen, second: Kitchen) -> Bool {
   if first.outline.item(job.thing) is none or second.outline.item(job.thing) is none {

@@ -343,3 +343,37 @@ test "staff take last week's wash, which is counted there, and warns here until 
   expect crumbs_warnings(tab, 1).is_empty() and texts_on(tab, "manager", ".unwashed").is_empty()
   expect tab.texts(css("nav .count")) == ["2"]
 }
+
+test "Undo and Redo leave the jobs that staff have begun, and put no other in the past" {
+  set_time_limit(120s)
+  tab = sam_is_cleaning()
+  tab.click("Undo")
+  expect checklist(tab, "Sam") == first_three and not checklist(tab, owl).is_empty()
+  expect totals(tab) == "217 jobs due: 215 with an owner, 2 unassigned"
+  wait(10m)
+  tab.click("Redo")
+  expect checklist(tab, "Sam")[..4] == first_three + ["16:20 Dough hook"]
+}
+
+test "a staff shift that Undo brings back goes on from now, unless it's over" {
+  set_time_limit(120s)
+  (delay, next) = each((10m, "16:20 Dough hook"), (1h, "16:11 Dough hook"))
+  tab = sam_is_cleaning()
+  remove_shift(tab, "Sam")
+  wait(delay)
+  tab.click("Undo")
+  expect checklist(tab, "Sam")[..4] == first_three + [next]
+}
+
+test "undoing a correction to a staff shift that's over brings back what it had recorded" {
+  set_time_limit(120s)
+  tab = open_with_sam()
+  wait(7h + 30m)
+  remove_shift(tab, owl)
+  book_staff(tab, "Sam", 1, "14:00", "14:15")
+  recorded = checklist(tab, "Sam")
+  change_hours(tab, "Sam", "15:00", "16:00")
+  expect recorded.size == 4 and checklist(tab, "Sam").size == 9
+  tab.click("Undo")
+  expect checklist(tab, "Sam") == recorded
+}
