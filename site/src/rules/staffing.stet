@@ -12,8 +12,8 @@ import ./rounds { Post, Round }
 
 data Offer { chore: Chore, gaps: List<Gap> }
 
-// Returns the week's jobs that staff have begun or ticked. Undo can leave two shifts holding the same
-// one, and it then stays where it's ticked, or else where it's earliest.
+// Returns the week's jobs that staff have begun or ticked. Undo can leave two shifts holding the
+// same one, and it then stays where it's ticked, or else where it's earliest.
 pub fn held_in(monday: Date, entries: [Entry], stays: [Stay], all: [Round]) -> List<Chore> {
   var found = List<Chore>()
   for round in all {
@@ -26,7 +26,14 @@ pub fn held_in(monday: Date, entries: [Entry], stays: [Stay], all: [Round]) -> L
       shift = held.job.shift else round.stay.shift.id
       cause = stays.find_where(stay => stay.shift.id == shift) else panic("it stands")
       found.push(Chore {
-        job: Job { thing, occasion: held.job.occasion, duty, cause, candidates: [], is_kept: held.is_kept },
+        job: Job {
+          thing,
+          occasion: held.job.occasion,
+          duty,
+          cause,
+          candidates: [],
+          is_kept: held.is_kept,
+        },
         thing: entries[thing],
         cause: stays[cause],
         slot: Slot { owner: round.stay, start: held.start, is_billed: held.is_billed },
@@ -60,8 +67,13 @@ pub fn assign(
   var offers = List<Offer>()
   for it in rota.assignments {
     if it.owner is not none { continue }
-    chore =
-      Chore { job: it.job, thing: entries[it.job.thing], cause: stays[it.job.cause], slot: none }
+    chore = Chore {
+      job: it.job,
+      thing: entries[it.job.thing],
+      cause: stays[it.job.cause],
+      slot: none,
+    }
+
     if held.first_where(other => other.job.is_same_as(it.job)) is some(own) {
       staffed.push(Chore { ..chore, slot: own.slot })
     } else {
