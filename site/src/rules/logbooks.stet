@@ -25,7 +25,8 @@ pub fn is_behind(shift: Shift, kitchen: Kitchen, now: Now) -> Bool {
       and log.done.any(job => not log.held.any(held => held.job == job)))
 }
 
-// Holds each job of this shift whose start has passed, or that's ticked. `staffed` has all its jobs.
+// Holds each job of this shift whose start has passed, or that's ticked. `staffed` has all its
+// jobs.
 pub fn catch_up(edit kitchen: Kitchen, shift: Shift, staffed: [Chore], now: Now) {
   open_from = passed(shift.booking, now)
   own = staffed.filter(chore => chore.slot?.owner.shift.id == shift.id)
@@ -63,12 +64,12 @@ pub fn follow_change(edit after: Kitchen, before: Kitchen, now: Now) {
   drop_lost(edit after, before)
 }
 
-// For a version that Undo or Redo brings back. Its staff shifts keep the jobs that have begun since it
-// was put aside. One that's brought back into the past also gets those that it would have had.
+// For a version that Undo or Redo brings back. Its staff shifts keep the jobs that have begun since
+// it was put aside. One that's brought back into the past also gets those that it would have had.
 pub fn keep_begun(edit restored: Kitchen, present: Kitchen, now: Now) {
   for shift in staff_shifts(restored) {
     var log = shift.log()
-    current = present.shifts.get(shift.id)
+    current: read Shift? = present.shifts.get(shift.id)
     if current is some(same) and same.booking.is_same_stay(shift.booking) {
       (from, to) = (max(shift.booking.hours.from, log.open_from), shift.booking.hours.to)
       begun = same.log().held.filter(
@@ -100,8 +101,8 @@ fn is_in_both(job: JobId, first: Kitchen, second: Kitchen) -> Bool {
     and a.booking.is_same_stay(b.booking)
 }
 
-// Drops for good each job that a change to the bookings has displaced. If that wasn't a change to its
-// staff shift, then a tenant has used the thing after all, so it loses its tick too.
+// Drops for good each job that a change to the bookings has displaced. If that wasn't a change to
+// its staff shift, then a tenant has used the thing after all, so it loses its tick too.
 fn drop_lost(edit after: Kitchen, before: Kitchen) {
   holders = staff_shifts(after).filter(shift => not shift.log().held.is_empty())
   if holders.is_empty() or after.outline != before.outline { return }
