@@ -31,7 +31,7 @@ pub fn catch_up(edit kitchen: Kitchen, shift: Shift, staffed: [Chore], now: Now)
   open_from = passed(shift.booking, now)
   own = staffed.filter(chore => chore.slot?.owner.shift.id == shift.id)
   var held = List<Held>()
-  for chore in own {
+  for chore in own.sorted_by(it => it.start() else 0) {
     slot = chore.slot else continue
     is_kept = slot.start < open_from
     if not is_kept and not chore.is_done() { continue }
@@ -65,15 +65,24 @@ pub fn follow_change(edit after: Kitchen, before: Kitchen, now: Now) {
 }
 
 // For a version that Undo or Redo brings back. Its staff shifts keep the jobs that have begun since
-// it was put aside. One that's brought back into the past also gets those that it would have had.
+// it was put aside, apart from any that another of them held first. One that's brought back into
+// the past also gets those that it would have had.
 pub fn keep_begun(edit restored: Kitchen, present: Kitchen, now: Now) {
-  for shift in staff_shifts(restored) {
+  shifts = staff_shifts(restored)
+  if shifts.is_empty() { return }
+  held_before = standing(restored)
+  for shift in shifts {
     var log = shift.log()
     current: read Shift? = present.shifts.get(shift.id)
     if current is some(same) and same.booking.is_same_stay(shift.booking) {
       (from, to) = (max(shift.booking.hours.from, log.open_from), shift.booking.hours.to)
       begun = same.log().held.filter(
-        it => it.is_kept and from <= it.start < to and is_in_both(it.job, present, restored)
+        it => it.is_kept
+          and from <= it.start < to
+          and is_in_both(it.job, present, restored)
+          and not held_before.any(
+            (id, held) => id != shift.id and held.any(other => other.job == it.job)
+          )
       )
       others = log.held.filter(held => not begun.any(it => it.job == held.job))
       log.held = begun + others

@@ -154,6 +154,20 @@ test "a kept job that an edited duty pushes out comes back with the old duty" {
   expect jobs_of(sams_shift, kitchen, at(22)) == ["20:00 Floor"]
 }
 
+test "a job that Undo gives back to the shift that began it first leaves the other for good" {
+  var kitchen = with_sam(20, 21)
+  kitchen.put_tenant(Tenant { id: 5, name: "Ana", is_staff: true })
+  change(edit kitchen, at(20, 5), it => { it.book(booking(5, 1, 20, 21, 60, [])) })
+  var undone = copy kitchen
+  change(edit kitchen, at(20, 5), it => it.cancel(sams_shift))
+  plan.settle(edit kitchen, at(20, 10))
+  expect jobs_of(6, kitchen, at(20, 10)) == ["20:05 Floor"]
+  keep_begun(edit undone, kitchen, at(20, 10))
+  expect jobs_of(sams_shift, undone, at(20, 10)) == ["20:00 Floor"]
+  change(edit undone, at(20, 10), it => it.cancel(sams_shift))
+  expect jobs_of(6, undone, at(20, 10)) == ["20:10 Floor"]
+}
+
 test "a staff shift opens again if the clock is put back" {
   var kitchen = with_sam(20, 21)
   plan.settle(edit kitchen, at(22))

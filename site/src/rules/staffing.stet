@@ -12,8 +12,8 @@ import ./rounds { Post, Round }
 
 data Offer { chore: Chore, gaps: List<Gap> }
 
-// Returns the week's jobs that staff have begun or ticked. Undo can leave two shifts holding the
-// same one, and it then stays where it's ticked, or else where it's earliest.
+// Returns the week's jobs that staff have begun or ticked. Two shifts may hold the same one, if an
+// edited duty pushed it out of the first for a while. It's then where it's ticked, or else earliest.
 pub fn held_in(monday: Date, entries: [Entry], stays: [Stay], all: [Round]) -> List<Chore> {
   var found = List<Chore>()
   for round in all {

@@ -1,12 +1,16 @@
-// Compares the jobs that staff are given with a plain model, which tries every minute in turn.
+// Compares the jobs that staff are given with a plain model, which tries every minute in turn, and
+// then draws runs of changes as the clock goes on.
 import time { Date }
 import ../helpers { bakery, march }
 import ./duties { Duty, Occasion, Rules }
-import ./hours { Hours }
+import ./hours { Hours, Now }
+import ./jobs
 import ./kitchen { Booking, Kitchen, Shift, Tenant }
+import ./logbooks
 import ./marks { Mark }
 import ./outline { Item }
 import ./report
+import ./warnings
 
 type Few = Int where 0 <= it <= 2
 type Pick = Int where 0 <= it <= 4
@@ -143,4 +147,209 @@ test "staff get just what a plain model gives them, and tenants what they'd have
   }
 
   expect listed.sorted() == model(kitchen, without_staff).sorted()
+}
+
+type Line = Int where 0 <= it <= 9
+
+type Act =
+  | book(Wish)
+  | book_staff(Wish)
+  | drag(Line, Wish)
+  | cancel(Line)
+  | switch_tick(Line)
+  | set_minutes(Pick)
+  | undo_or_redo
+
+type Event { minutes_later: Line, act: Act }
+type Events = List<Event> where it.size <= 16
+
+// Most of a run is on the Sunday, where its clock is.
+fn Wish.near_now(self, person: Pick) -> Wish {
+  Wish { ..self, person, day: if @day == 2 and @item == 0 { 2 } else { 1 } }
+}
+
+fn both_weeks(kitchen: Kitchen) -> List<plan.Plan> {
+  mondays.map(monday => plan.for_week(kitchen, march(monday)))
+}
+
+fn staffed_in(kitchen: Kitchen) -> List<Chore> { both_weeks(kitchen).flat_map(it => it.staffed) }
+
+fn Act.make(self, edit kitchen: Kitchen) {
+  ids = kitchen.shifts.keys().sorted()
+  match self {
+    :book(wish) => kitchen.book(wish.near_now(wish.person % 3).booking())
+    :book_staff(wish) => kitchen.book(wish.near_now(3 + wish.person % 2).booking())
+    :drag(line, wish) => if ids.get(line) is some(id) {
+      person = (kitchen.shifts.get(id)?.booking.tenant else panic("it's booked")) - 1
+      kitchen.set_hours(id, wish.near_now(person).booking().hours)
+    }
+    :cancel(line) => kitchen.cancel(ids.get(line) else return)
+    :switch_tick(line) => if staffed_in(kitchen).get(line) is some(chore) {
+      chore.set_done(edit kitchen, not chore.is_done())
+    }
+    :set_minutes(pick) => {
+      rules = Rules { closing: :set(Duty { task: "Wash", minutes: 2 + 2 * pick }) }
+      kitchen.put_item(Item { ..kitchen.outline.items[3], rules })
+    }
+    :undo_or_redo => {}
+  }
+}
+
+// Each job, who has it and when, and whether it's billed.
+fn lines_of(chores: [Chore]) -> List<(Text, Int, Int, Bool)> {
+  chores
+    .map(it => (name_of(it), it.slot?.owner.shift.id else 0, it.start() else 0, it.is_billed()))
+    .sorted()
+}
+
+fn name_of(chore: Chore) -> Text {
+  job = chore.job_id()
+  "{job.monday} {job.shift else 0} {job.thing} {job.occasion.name}"
+}
+
+fn shown(kitchen: Kitchen) -> List<(Text, Int, Int, Bool)> {
+  lines_of(both_weeks(kitchen).flat_map(week => week.chores()))
+}
+
+fn tenants_lines(kitchen: Kitchen) -> List<(Text, Int, Int, Bool)> {
+  chores = both_weeks(kitchen).flat_map(week => week.chores())
+  lines_of(chores.filter(it => it.slot is not none and not it.is_with_staff()))
+}
+
+fn span_of(chore: Chore) -> (Int, Int) {
+  slot = chore.slot else panic("staff have it")
+  start = model_minute(slot.owner.shift.booking.day, slot.start)
+  (start, start + chore.job.duty.minutes)
+}
+
+// Whether a job's minutes are in its staff shift, after its own shift, and free of tenants.
+fn could_stand(chore: Chore, kitchen: Kitchen) -> Bool {
+  (from, to) = span_of(chore)
+  shift = kitchen.shifts.get(chore.slot?.owner.shift.id else 0) else return false
+  starts(shift) <= from
+    and to <= ends(shift)
+    and not model_users(chore.thing.id, kitchen).any(it => starts(it) < to and from < ends(it))
+    and (chore.job.occasion == :deep
+      or (kitchen.shifts.get(chore.cause.shift.id) is some(cause) and ends(cause) <= from))
+}
+
+fn expect_what_must_hold(kitchen: Kitchen) {
+  staffed = staffed_in(kitchen)
+  for at, chore in staffed {
+    expect could_stand(chore, kitchen)
+    for other in staffed[..at] {
+      if other.slot?.owner.shift.id != chore.slot?.owner.shift.id { continue }
+      expect span_of(other).1 <= span_of(chore).0 or span_of(chore).1 <= span_of(other).0
+    }
+  }
+
+  weeks = both_weeks(kitchen)
+  on_lists = weeks.flat_map(week => week.stays.flat_map(stay => week.checklist(stay)))
+  expect lines_of(on_lists.filter(it => it.is_with_staff())) == lines_of(staffed)
+  for week in weeks {
+    chores = week.chores()
+    for chore in week.staffed {
+      expect chores.count(it => name_of(it) == name_of(chore)) == 1
+    }
+
+    for stay in week.stays {
+      for thing in week.entries { expect_nothing_lost(week, stay, thing, chores) }
+    }
+  }
+}
+
+fn expect_nothing_lost(week: plan.Plan, stay: Stay, thing: Entry, chores: [Chore]) {
+  own = chores.filter(it => it.cause.at == stay.at and it.thing.id == thing.id)
+  for due in jobs.occasions_on_leaving(week.visits, stay.at, thing) {
+    if thing.rules.duty(due) is none { continue }
+    listed = own.filter(it => it.job.occasion == due)
+    is_stood_in_for = due == :handover and own.any(it => it.job.occasion is :closing | :allergen)
+    expect listed.size == 1 or (listed.is_empty() and is_stood_in_for)
+    if due == :allergen and (listed[0].slot is none or listed[0].is_with_staff()) {
+      expect warnings.raised_in(week).any(it => it.wash == listed[0]) == not listed[0].is_done()
+    }
+  }
+}
+
+// After a change to the bookings, what had begun or was ticked is still there if it can be, and
+// nothing else is in the past.
+fn expect_past_kept(before: Kitchen, after: Kitchen, now: Now) {
+  minute = model_minute(now.day, now.time)
+  (had, has) = (staffed_in(before), staffed_in(after))
+  all = both_weeks(after).flat_map(week => week.chores())
+  for chore in had {
+    is_due = all.any(it => name_of(it) == name_of(chore))
+    if could_stand(chore, after) and (span_of(chore).0 < minute or (chore.is_done() and is_due)) {
+      expect has.any(it => lines_of([it]) == lines_of([chore]) and it.is_done() == chore.is_done())
+    }
+  }
+
+  for chore in has {
+    shift = chore.slot?.owner.shift else panic("staff have it")
+    if ends(shift) <= minute and before.shifts.get(shift.id)?.booking != shift.booking { continue }
+    expect span_of(chore).0 >= minute or lines_of(had).has(lines_of([chore])[0])
+  }
+}
+
+fn restored(take version: Kitchen, present: Kitchen, now: Now) -> Kitchen {
+  version.keep_finished(present)
+  logbooks.keep_begun(edit version, present, now)
+  plan.settle(edit version, now)
+  version
+}
+
+// Rye and then Owl use everything, with no time to clean it, before Crumb comes on the Monday.
+const opening = [
+  Wish { person: 0, day: 1, from: 0, length: 0, cleanup: 0, item: 0 },
+  Wish { person: 2, day: 1, from: 2, length: 0, cleanup: 0, item: 0 },
+  Wish { person: 3, day: 1, from: 1, length: 2, cleanup: 0, item: 0 },
+  Wish { person: 4, day: 1, from: 3, length: 2, cleanup: 0, item: 0 },
+  Wish { person: 1, day: 2, from: 2, length: 0, cleanup: 2, item: 0 },
+]
+
+test "whatever changes and whenever, staff's jobs are safe, and those that have begun are kept" (
+  events: Events,
+  first_minute: Line,
+) {
+  var kitchen = kitchen_with(opening), now = Now { day: march(7), time: 6 * first_minute }
+  var put_aside = copy kitchen, has_edited = false
+  for event in events {
+    // Time moves nothing, and it makes no difference how often the page has looked at the clock.
+    plan.settle(edit kitchen, now)
+    var watched = copy kitchen
+    showed = shown(kitchen)
+    for _ in 0..event.minutes_later {
+      now.time += 1
+      plan.settle(edit watched, now)
+    }
+
+    plan.settle(edit kitchen, now)
+    expect shown(kitchen) == showed and watched == kitchen
+
+    before = copy kitchen
+    kitchen = if event.act is :undo_or_redo {
+      restored(put_aside, before, now)
+    } else {
+      plan.changed(before, now, it => event.act.make(edit it) catch _ {})
+    }
+
+    put_aside = before
+    expect_what_must_hold(kitchen)
+    match event.act {
+      :set_minutes(_) => has_edited = true
+      :undo_or_redo => {}
+      :switch_tick(line) => if staffed_in(before).get(line) is some(chore) and not chore.is_done() {
+        expect shown(kitchen) == showed
+      }
+      else => if not has_edited { expect_past_kept(before, kitchen, now) }
+    }
+
+    if event.act is :book_staff(_) {
+      expect tenants_lines(kitchen) == tenants_lines(before)
+      expect both_weeks(kitchen)[1].carried_on == both_weeks(before)[1].carried_on
+    }
+
+    // Undoing it at once puts everything back.
+    if event.act is not :undo_or_redo { expect shown(restored(before, kitchen, now)) == showed }
+  }
 }
