@@ -136,5 +136,5 @@ fn drop_lost(edit after: Kitchen, before: Kitchen) {
 fn standing(kitchen: Kitchen) -> Map<Int, List<Held>> {
   entries = kitchen.outline.entries()
   all = rounds.all_in(kitchen, entries, overnight.arrivals(kitchen, entries))
-  Map.of(all, round => (round.stay.shift.id, round.held))
+  Map.of(all.values(), round => (round.stay.shift.id, round.posts.filter_map(post => post.held)))
 }

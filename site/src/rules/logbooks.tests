@@ -47,7 +47,7 @@ fn jobs_of(id: Int, kitchen: Kitchen, now: Now) -> List<Text> {
 }
 
 fn tick_all(edit kitchen: Kitchen, now: Now, is_done: Bool = true) {
-  for chore in week_at(kitchen, now).staffed {
+  for chore in week_at(kitchen, now).staffed() {
     change(edit kitchen, now, it => chore.set_done(edit it, is_done))
   }
 }

@@ -28,8 +28,10 @@ pub type Plan {
   pub readonly visits: List<Visit>,
   // The tenants' work, which is planned first. A job that staff have has no owner here.
   pub readonly rota: Rota,
-  // The week's jobs that staff have, in whichever week they do them.
-  pub readonly staffed: List<Chore>,
+  // Each job that has no owner in the rota. Staff have it, in whichever week, or it's unassigned.
+  pub readonly left: List<Chore>,
+  // The jobs that staff had begun, and that are no longer due.
+  pub readonly outdated: List<Chore>,
   // The jobs from earlier weeks that this one's staff shifts have.
   pub readonly earlier_staffed: List<Chore> = [],
   pub readonly carried_in: Ledger,
@@ -91,7 +93,7 @@ pub fn for_week(kitchen: Kitchen, monday: Date) -> Plan {
     if earlier < monday {
       past = plan_one(kitchen, entries, arrivals, earlier, ledger, edit staff_rounds)
       earlier_staffed.append(
-        past.staffed.filter(it => it.slot?.owner.shift.booking.day.monday() == monday)
+        past.staffed().filter(it => it.slot?.owner.shift.booking.day.monday() == monday)
       )
       raised.append(warnings.raised_in(past))
       ledger = past.carried_on
@@ -157,7 +159,7 @@ fn plan_one(
   arrivals: [Arrival],
   monday: Date,
   take carried_in: Ledger,
-  edit staff_rounds: List<Round>,
+  edit staff_rounds: Map<Int, Round>,
 ) -> Plan {
   proved require entries.all_distinct(entry => entry.id) and overnight.is_earliest_first(arrivals)
   claim result.monday == monday and result.entries == entries and result.has_week_of(kitchen)
@@ -177,8 +179,10 @@ fn plan_one(
   visits = stays.map(stay => stay.visit(entries, arrivals, held))
   rota = week.assign(entries, visits, carried_in)
   carried_on = week.carried_on(entries, visits, carried_in, rota)
-  staffed = staffing.assign(entries, stays, rota, held, arrivals, edit staff_rounds)
-  Plan { monday, entries, stays, visits, rota, staffed, carried_in, carried_on }
+  var left = staffing.left_by(rota, entries, stays, held)
+  staffing.assign(edit left, rota, arrivals, edit staff_rounds)
+  outdated = staffing.outdated(held, rota)
+  Plan { monday, entries, stays, visits, rota, left, outdated, carried_in, carried_on }
 }
 
 fn Stay.visit(self, entries: [Entry], arrivals: [Arrival], held: [Chore]) -> Visit {
@@ -348,7 +352,7 @@ pub fn settle(edit kitchen: Kitchen, now: Now) {
     plan = plan_one(kitchen, entries, arrivals, monday, ledger, edit staff_rounds)
     settle_week(edit kitchen, plan, now)
     ledger = plan.carried_on
-    staffed.extend(plan.staffed)
+    staffed.append(plan.staffed())
   }
 
   for shift in behind { logbooks.catch_up(edit kitchen, shift, staffed, now) }
@@ -541,7 +545,7 @@ spec fn Chore.is_in_hours(self) -> Bool {
 // Returns a shift's jobs, in the order that they're done.
 pub fn Plan.checklist(self, stay: Stay) -> List<Chore> {
   if not stay.tenant.is_staff { return @rota_checklist(stay) }
-  own = (@earlier_staffed + @staffed).filter(it => it.slot?.owner.shift.id == stay.shift.id)
+  own = (@earlier_staffed + @staffed()).filter(it => it.slot?.owner.shift.id == stay.shift.id)
   own.sorted_by(chore => chore.slot?.start else 0)
 }
 
@@ -588,15 +592,12 @@ pub fn Plan.rota_checklist(self, stay: Stay) -> List<Chore> {
   chores
 }
 
-fn Plan.staff_have(self, job: Job) -> Bool { @staffed.any(chore => chore.job.is_same_as(job)) }
-
-pub fn Plan.unassigned(self) -> List<Chore> {
-  @left_by_tenants().filter(chore => not @staff_have(chore.job))
+// Returns the week's jobs that staff have, in whichever week they do them.
+pub fn Plan.staffed(self) -> List<Chore> {
+  @left.filter(chore => chore.slot is not none) + @outdated
 }
 
-// Returns the jobs that no tenant has, as they were before staff took any.
-pub fn Plan.left_by_tenants(self) -> List<Chore> {
-  claim result.map(chore => chore.assignment()) == @rota.assignments.filter(it => it.owner is none)
+pub fn Plan.unassigned(self) -> List<Chore> {
   claim every chore in result { @describes(chore) and chore.slot is none }
 
   // A job from a shift that isn't over is only unassigned if that shift has too little time left.
@@ -610,7 +611,7 @@ pub fn Plan.left_by_tenants(self) -> List<Chore> {
     if not it.job.is_kept { rulebook.is_due(it.job, @entries, @visits) }
   }
 
-  @rota.assignments.filter(it => it.owner is none).map(it => @chore(it.job, none))
+  @left.filter(chore => chore.slot is none)
 }
 
 // Returns none unless the job is one of the week's unassigned ones.
@@ -642,10 +643,7 @@ pub spec fn Plan.came_late(self, chore: Chore) -> Bool {
 }
 
 // Returns every job of the week.
-pub fn Plan.chores(self) -> List<Chore> { @tenants_chores() + @staffed + @unassigned() }
-
-// Returns the week's jobs as they were before staff took any.
-pub fn Plan.rota_chores(self) -> List<Chore> {
+pub fn Plan.chores(self) -> List<Chore> {
   claim is_permutation(result.map(chore => chore.assignment()), @rota.assignments)
   claim every chore in result {
     @describes(chore)
@@ -653,10 +651,6 @@ pub fn Plan.rota_chores(self) -> List<Chore> {
       and if chore.slot is some(slot) { @stays.get(slot.owner.at) == slot.owner }
   }
 
-  @tenants_chores() + @left_by_tenants()
-}
-
-fn Plan.tenants_chores(self) -> List<Chore> {
   var chores = List<Chore>()
   for at, stay in @stays {
     invariant is_permutation(
@@ -667,7 +661,7 @@ fn Plan.tenants_chores(self) -> List<Chore> {
     chores.append(@rota_checklist(stay))
   }
 
-  chores
+  chores + @left + @outdated
 }
 
 pub fn Plan.stays_on(self, day: Date) -> List<Stay> {

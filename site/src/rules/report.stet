@@ -78,7 +78,7 @@ spec fn is_overflow(it: Overflow, week: Plan) -> Bool {
       == it.stay.shift.booking.hours.cleanup
         - spare
         + it.chores.sum(chore => Int(chore.job.duty.minutes))
-        + week.staffed
+        + week.staffed()
           .filter(chore => chore.is_billed() and chore.cause.at == it.stay.at)
           .sum(chore => Int(chore.job.duty.minutes))
     and every chore in it.chores {
@@ -119,7 +119,7 @@ fn overflow(week: Plan, stay: Stay, unassigned: [Chore]) -> Overflow? {
     chore => chore.cause.at == stay.at and chore.job.occasion != :deep and not week.is_late(chore)
   )
   if chores.is_empty() { return none }
-  staffed = week.staffed.filter(chore => chore.is_billed() and chore.cause.at == stay.at)
+  staffed = week.staffed().filter(chore => chore.is_billed() and chore.cause.at == stay.at)
   needed = total_minutes(week.rota_checklist(stay)) + total_minutes(chores) + total_minutes(staffed)
   Overflow { stay, chores, needed }
 }
@@ -156,7 +156,7 @@ fn has_allergen_wash(thing: Entry, shared: [Entry]) -> Bool {
 
 // Returns the minutes of a tenant's overflow, from this week, that staff have taken.
 pub fn minutes_billed(week: Plan, tenant: Tenant) -> Int {
-  total_minutes(week.staffed.filter(it => it.is_billed() and it.cause.tenant.id == tenant.id))
+  total_minutes(week.staffed().filter(it => it.is_billed() and it.cause.tenant.id == tenant.id))
 }
 
 // Returns the shift that comes nearest to having time for an unassigned job.

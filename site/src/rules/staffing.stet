@@ -1,43 +1,25 @@
 // Gives staff the jobs of one week that no tenant could take.
 import time { Date }
-import ./duties { urgency }
+import ./duties { Minutes, urgency }
 import ./gaps { Gap }
 import ./hours { minute_of }
 import ./jobs { Job }
+import ./kitchen { Held }
 import ./outline { Entry }
 import ./overnight { Arrival }
 import ./plan { Chore, Slot, Stay }
 import ./rota { Rota }
 import ./rounds { Post, Round }
 
-data Offer { chore: Chore, gaps: List<Gap> }
-
 // Returns the week's jobs that staff have begun or ticked. Two shifts may hold the same one, if an
 // edited duty pushed it out of the first for a while. It's then where it's ticked, or else earliest.
-pub fn held_in(monday: Date, entries: [Entry], stays: [Stay], all: [Round]) -> List<Chore> {
+pub fn held_in(monday: Date, entries: [Entry], stays: [Stay], all: Map<Int, Round>) -> List<Chore> {
   var found = List<Chore>()
-  for round in all {
-    for held in round.held {
-      if held.job.monday != monday { continue }
-      thing = entries.find_where(entry => entry.id == held.job.thing) else panic("it stands")
-      duty = entries[thing].rules.duty(held.job.occasion) else panic("it stands")
-
-      // A deep clean may have no users left, so it's put down to the staff shift for now.
-      shift = held.job.shift else round.stay.shift.id
-      cause = stays.find_where(stay => stay.shift.id == shift) else panic("it stands")
-      found.push(Chore {
-        job: Job {
-          thing,
-          occasion: held.job.occasion,
-          duty,
-          cause,
-          candidates: [],
-          is_kept: held.is_kept,
-        },
-        thing: entries[thing],
-        cause: stays[cause],
-        slot: Slot { owner: round.stay, start: held.start, is_billed: held.is_billed },
-      })
+  for _, round in all {
+    for post in round.posts {
+      if post.job.monday == monday and post.held is some(held) {
+        found.push(chore_for(post, held, round.stay, entries, stays))
+      }
     }
   }
 
@@ -49,68 +31,73 @@ pub fn held_in(monday: Date, entries: [Entry], stays: [Stay], all: [Round]) -> L
   distinct
 }
 
-// Returns the jobs that staff have. Earlier weeks' jobs have taken their minutes in `all` already.
-pub fn assign(
-  entries: [Entry],
-  stays: [Stay],
-  rota: Rota,
-  held: [Chore],
-  arrivals: [Arrival],
-  edit all: List<Round>,
-) -> List<Chore> {
-  if all.is_empty() { return [] }
+// A deep clean may have no users left, so it's put down to the staff shift that holds it.
+fn chore_for(post: Post, held: Held, owner: Stay, entries: [Entry], stays: [Stay]) -> Chore {
+  (occasion, duty, shift) = (post.job.occasion, post.duty, post.job.shift else owner.shift.id)
+  thing = entries.find_where(it => it.id == post.job.thing and it.rules.duty(occasion) == duty)
+    else panic("a job is only posted if it exists")
+  cause = stays.find_where(it => it.shift.id == shift) else panic("that's a shift in its week")
+  Chore {
+    job: Job { thing, occasion, duty, cause, candidates: [], is_kept: held.is_kept },
+    thing: entries[thing],
+    cause: stays[cause],
+    slot: Slot { owner, start: post.start, is_billed: held.is_billed },
+  }
+}
 
-  // A kept job stays though it's no longer due, unless a tenant has left with that very job.
-  var staffed = held.filter(
+// Returns the kept jobs that are no longer due, apart from any that a tenant has left with too.
+pub fn outdated(held: [Chore], rota: Rota) -> List<Chore> {
+  held.filter(
     chore => chore.job.is_kept and not rota.assignments.any(it => it.job.is_same_as(chore.job))
   )
-  var offers = List<Offer>()
-  for it in rota.assignments {
-    if it.owner is not none { continue }
-    chore = Chore {
-      job: it.job,
-      thing: entries[it.job.thing],
-      cause: stays[it.job.cause],
-      slot: none,
-    }
+}
 
-    if held.first_where(other => other.job.is_same_as(it.job)) is some(own) {
-      staffed.push(Chore { ..chore, slot: own.slot })
-    } else {
-      offers.push(Offer { chore, gaps: gaps.of(chore, arrivals) })
-    }
+// Returns the jobs that no tenant has, each with its slot if staff hold it.
+pub fn left_by(rota: Rota, entries: [Entry], stays: [Stay], held: [Chore]) -> List<Chore> {
+  rota.assignments.filter(it => it.owner is none).map(it => Chore {
+    job: it.job,
+    thing: entries[it.job.thing],
+    cause: stays[it.job.cause],
+    slot: held.first_where(chore => chore.job.is_same_as(it.job))?.slot,
+  })
+}
+
+// Gives a slot to each job that has none, and fits. Earlier weeks' jobs have taken theirs already.
+pub fn assign(edit left: List<Chore>, rota: Rota, arrivals: [Arrival], edit all: Map<Int, Round>) {
+  if all.size == 0 { return }
+  job_gaps = left.map(chore => gaps.of(chore, arrivals))
+  turns = List.filled_by(left.size, at => at).sorted_by(at => turn(left[at].job, job_gaps[at]))
+  for at in turns {
+    if left[at].slot is none { place(edit left[at], job_gaps[at], rota, edit all) }
   }
-
-  offers.sort_by(turn)
-  for offer in offers {
-    (at, start) = earliest(offer, all) else continue
-    chore = offer.chore
-    all[at].add(Post { job: chore.job_id(), start, minutes: chore.job.duty.minutes })
-    is_billed = chore.job.occasion != :deep and not chore.is_late_in(rota)
-    staffed.push(Chore { ..chore, slot: Slot { owner: all[at].stay, start, is_billed } })
-  }
-
-  staffed
 }
 
 // Jobs choose by urgency, then as their last gaps close, and then in the outline's order.
-fn turn(offer: Offer) -> (Int, Bool, Int, Int, Int) {
-  (job, closes) = (offer.chore.job, offer.gaps.last()?.to)
+fn turn(job: Job, own_gaps: [Gap]) -> (Int, Bool, Int, Int, Int) {
+  closes = own_gaps.last()?.to
   (urgency(job.occasion), closes is none, closes else 0, job.thing, job.cause)
 }
 
-// Returns the round that can begin a job soonest, and when. A tie goes to the one booked first.
-fn earliest(offer: Offer, all: [Round]) -> (Size, Int)? {
-  var openings = List<(Size, Int)>()
-  for at, round in all {
-    for gap in offer.gaps {
-      if round.earliest(gap, offer.chore.job.duty.minutes) is some(start) {
-        openings.push((at, start))
-      }
+fn place(edit chore: Chore, own_gaps: [Gap], rota: Rota, edit all: Map<Int, Round>) {
+  Opening { shift, start, .. } = earliest(own_gaps, chore.job.duty.minutes, all) else return
+  is_billed = chore.job.occasion != :deep and not chore.is_late_in(rota)
+  edit round = all.get(shift) else panic("it has the opening")
+  round.add(Post { job: chore.job_id(), duty: chore.job.duty, start })
+  chore.slot = Slot { owner: round.stay, start, is_billed }
+}
+
+// `start` is a time of day, and `minute` is the same time counted across days.
+data Opening { shift: Int, start: Int, minute: Int }
+
+// A tie goes to the shift that was booked first, which has the lower id.
+fn earliest(own_gaps: [Gap], minutes: Minutes, all: Map<Int, Round>) -> Opening? {
+  var openings = List<Opening>()
+  for shift, round in all {
+    for gap in own_gaps {
+      start = round.earliest(gap, minutes) else continue
+      openings.push(Opening { shift, start, minute: minute_of(round.stay.shift.booking.day, start) })
     }
   }
 
-  openings.min_by(
-    ((at, start)) => (minute_of(all[at].stay.shift.booking.day, start), all[at].stay.shift.id)
-  )
+  openings.min_by(it => (it.minute, it.shift))
 }

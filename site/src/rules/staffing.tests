@@ -122,7 +122,7 @@ test "staff get just what a plain model gives them, and tenants what they'd have
     (week, bare) =
       (plan.for_week(kitchen, march(monday)), plan.for_week(without_staff, march(monday)))
     expect week.chores().map(it => it.id()).sorted() == bare.chores().map(it => it.id()).sorted()
-    expect week.unassigned().size + week.staffed.size == bare.unassigned().size
+    expect week.unassigned().size + week.staffed().size == bare.unassigned().size
     expect week.carried_on == bare.carried_on
     expect report.Report.of(week).clashes.size == report.Report.of(bare).clashes.size
     for stay in week.stays {
@@ -172,7 +172,7 @@ fn both_weeks(kitchen: Kitchen) -> List<plan.Plan> {
   mondays.map(monday => plan.for_week(kitchen, march(monday)))
 }
 
-fn staffed_in(kitchen: Kitchen) -> List<Chore> { both_weeks(kitchen).flat_map(it => it.staffed) }
+fn staffed_in(kitchen: Kitchen) -> List<Chore> { both_weeks(kitchen).flat_map(it => it.staffed()) }
 
 fn Act.make(self, edit kitchen: Kitchen) {
   ids = kitchen.shifts.keys().sorted()
@@ -248,7 +248,7 @@ fn expect_what_must_hold(kitchen: Kitchen) {
   expect lines_of(on_lists.filter(it => it.is_with_staff())) == lines_of(staffed)
   for week in weeks {
     chores = week.chores()
-    for chore in week.staffed {
+    for chore in week.staffed() {
       expect chores.count(it => name_of(it) == name_of(chore)) == 1
     }
 

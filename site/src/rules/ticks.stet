@@ -15,12 +15,14 @@ pub fn drop_rivals(edit after: Kitchen, before: Kitchen) {
 
   for shift in contested {
     monday = shift.booking.day.monday()
-    done = plan.for_week(before, monday).rota_chores().filter(chore => chore.is_done())
-    while rival_of(shift.id, done, plan.for_week(after, monday).rota_chores()) is some(rival) {
+    done = plan.for_week(before, monday).chores().filter(is_ticked_by_tenant)
+    while rival_of(shift.id, done, plan.for_week(after, monday).chores()) is some(rival) {
       after.set_done(rival.stay().shift.id, rival.tick(), false) catch _ { panic("it's booked") }
     }
   }
 }
+
+fn is_ticked_by_tenant(chore: Chore) -> Bool { chore.is_done() and not chore.is_with_staff() }
 
 // Planning is slow, and isn't needed if all the shift's ticks fit, and none is for a deep clean
 // that another shift has ticked too.
@@ -42,7 +44,7 @@ fn minutes_for(tick: Tick, entries: [Entry]) -> Int {
 fn rival_of(shift: Int, done: [Chore], chores: [Chore]) -> Chore? {
   lost = chores.filter(chore => is_taken_from(shift, chore, done))
   if lost.is_empty() { return none }
-  returned = chores.filter(it => it.is_done() and not has_job(done, it.stay().shift.id, it.tick()))
+  returned = chores.filter(it => is_ticked_by_tenant(it) and not has_job(done, it.stay().shift.id, it.tick()))
   rivals = returned.filter(it => it.stay().shift.id == shift or lost.has(it))
   rivals.max_by(it => it.job.duty.minutes)
 }

@@ -29,7 +29,7 @@ spec fn is_for(wash: Chore, shift: Int, week: Plan) -> Bool {
 
 // Returns the jobs that are unassigned, or that staff have and haven't ticked off.
 pub fn outstanding(week: Plan) -> List<Chore> {
-  week.unassigned() + week.staffed.filter(chore => not chore.is_done())
+  week.unassigned() + week.staffed().filter(chore => not chore.is_done())
 }
 
 // Returns the warnings that a week's own washes call for.

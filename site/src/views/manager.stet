@@ -50,7 +50,7 @@ pub view Manager() {
       for chore in found.deep_cleans key chore.id() { <DeepCleanNote chore={chore}/> }
     </div>
   </section>
-  if not state.week.staffed.is_empty() { <StaffJobs/> }
+  if not state.week.staffed().is_empty() { <StaffJobs/> }
   if not found.clashes.is_empty() {
     <section>
       <div class="section-head"><h2>"Booked twice"</h2></div>
@@ -209,7 +209,7 @@ view StaffJobs() {
   <section>
     <div class="section-head"><h2>"Taken by staff"</h2></div>
     <div class="notes">
-      for (owner, chores) in by_staff_shift(state.week.staffed) key owner.shift.id {
+      for (owner, chores) in by_staff_shift(state.week.staffed()) key owner.shift.id {
         <div class="panel note staffed">
           <StayTitle stay={owner}/>
           <ul>
