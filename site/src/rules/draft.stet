@@ -72,7 +72,13 @@ pub fn Draft.save(self, edit into: Kitchen) -> ignorable Int {
 
 // The jobs that a shift would be given, those of its own that staff would take, and the minutes of
 // the rest, which wouldn't fit or fell due after it ended.
-pub data Forecast { jobs: Int, minutes: Int, staffed: List<Chore>, minutes_over: Int, minutes_late: Int }
+pub data Forecast {
+  jobs: Int,
+  minutes: Int,
+  staffed: List<Chore>,
+  minutes_over: Int,
+  minutes_late: Int,
+}
 
 pub fn Draft.forecast(self, before: Kitchen, now: Now) -> Forecast {
   var id = 0

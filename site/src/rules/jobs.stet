@@ -80,12 +80,17 @@ pub fn Visit.staff_hold(self, thing: Size, occasion: Occasion) -> Bool {
 pub fn Visit.covers(self, thing: Size, occasion: Occasion) -> Bool {
   claim result == rulebook.is_covered(self, thing, occasion)
 
-  if @with_staff.any(job => job.is_kept and job.thing == thing and stands_in(job.occasion, occasion)) {
+  if @with_staff.any(
+    job => job.is_kept and job.thing == thing and stands_in(job.occasion, occasion)
+  ) {
     return true
   }
 
   lines = @finished else return false
-  lines.any(line => line.thing == thing and (line.occasion == occasion or stands_in(line.occasion, occasion)))
+  lines.any(
+    line => line.thing == thing
+      and (line.occasion == occasion or stands_in(line.occasion, occasion))
+  )
 }
 
 fn stands_in(listed: Occasion, due: Occasion) -> Bool {

@@ -25,9 +25,20 @@ pub fn is_behind(shift: Shift, kitchen: Kitchen, now: Now) -> Bool {
       and log.done.any(job => not log.held.any(held => held.job == job)))
 }
 
+pub spec fn changes_only_logbooks(before: Kitchen, after: Kitchen) -> Bool {
+  identical(after.outline, before.outline)
+    and identical(after.tenants, before.tenants)
+    and (every id, _ in after.shifts { before.shifts.has(id) })
+    and every id, was in before.shifts {
+      after.shifts.get(id) is some(shift) and shift == Shift { ..was, logbook: shift.logbook }
+    }
+}
+
 // Holds each job of this shift whose start has passed, or that's ticked. `staffed` has all its
 // jobs.
 pub fn catch_up(edit kitchen: Kitchen, shift: Shift, staffed: [Chore], now: Now) {
+  claim changes_only_logbooks(old kitchen, kitchen)
+
   open_from = passed(shift.booking, now)
   own = staffed.filter(chore => chore.slot?.owner.shift.id == shift.id)
   var held = List<Held>()
@@ -48,6 +59,8 @@ pub fn catch_up(edit kitchen: Kitchen, shift: Shift, staffed: [Chore], now: Now)
 
 // For a kitchen that has just been changed. `before` has been settled.
 pub fn follow_change(edit after: Kitchen, before: Kitchen, now: Now) {
+  claim changes_only_logbooks(old after, after)
+
   for shift in staff_shifts(after) {
     var log = shift.log()
     log.held.retain(held => is_in_both(held.job, before, after))
@@ -68,6 +81,8 @@ pub fn follow_change(edit after: Kitchen, before: Kitchen, now: Now) {
 // it was put aside, apart from any that another of them held first. One that's brought back into
 // the past also gets those that it would have had.
 pub fn keep_begun(edit restored: Kitchen, present: Kitchen, now: Now) {
+  claim changes_only_logbooks(old restored, restored)
+
   shifts = staff_shifts(restored)
   if shifts.is_empty() { return }
   held_before = standing(restored)
@@ -113,6 +128,8 @@ fn is_in_both(job: JobId, first: Kitchen, second: Kitchen) -> Bool {
 // Drops for good each job that a change to the bookings has displaced. If that wasn't a change to
 // its staff shift, then a tenant has used the thing after all, so it loses its tick too.
 fn drop_lost(edit after: Kitchen, before: Kitchen) {
+  claim changes_only_logbooks(old after, after)
+
   holders = staff_shifts(after).filter(shift => not shift.log().held.is_empty())
   if holders.is_empty() or after.outline != before.outline { return }
   if after.shifts.all((id, shift) => before.shifts.get(id)?.booking == shift.booking) { return }

@@ -47,6 +47,8 @@ pub spec fn is_used_by(marks: [Mark], thing: Entry, entries: [Entry]) -> Bool {
         and holds_marked(parent, marks, entries)))
 }
 
+pub proof fn no_marks_use_nothing(entries: [Entry]) { claim used_by([], entries).is_empty() }
+
 fn is_marked(path: [Int], marks: [Mark]) -> Bool {
   claim result == is_marked_on(path, marks)
 
@@ -95,6 +97,7 @@ pub fn after_move(marks: [Mark], from: Entry, to: Entry) -> List<Mark> {
   proved require from.path.last() == to.id and to.path.last() == to.id
   claim is_marked_on(to.path, result) == is_marked_on(from.path, marks)
   claim differ_only_on(to.id, marks, result)
+  claim if marks.is_empty() { result.is_empty() }
 
   was_marked = is_marked(from.path, marks)
   if is_marked(to.path, marks) == was_marked { return marks }

@@ -45,6 +45,17 @@ pub type Plan {
   claim @visits.size == @stays.size
   claim every at, stay in @stays { stay.at == at and is_visit_of(stay, @visits[at], @entries) }
   claim rulebook.allows(@rota, @entries, @visits)
+  claim staffing.is_all_that_is_left(@left, @rota, @entries, @stays)
+  claim staffing.are_outdated(@outdated, @rota, @entries, @stays)
+  // A job that's withheld from the tenants is one that staff really have.
+  claim every chore in @left {
+    if chore.slot is none and @visits.get(chore.job.cause) is some(visit) {
+      not rulebook.is_with_staff(visit, chore.job.thing, chore.job.occasion)
+    }
+  }
+  claim every stay in @stays {
+    if stay.tenant.is_staff { stay.shift.booking.marks.is_empty() }
+  }
 
 // The rules see a shift just as it was booked.
 spec fn is_visit_of(stay: Stay, visit: Visit, entries: [Entry]) -> Bool {
@@ -79,6 +90,13 @@ pub fn for_week(kitchen: Kitchen, monday: Date) -> Plan {
     )
   }
 
+  // Staff are never given a job outside their hours, two at once, or a thing that a tenant has.
+  spec staff_jobs = result.earlier_staffed + result.left + result.outdated
+  claim every chore in staff_jobs { staffing.is_safe(chore, kitchen, result.entries) }
+  claim every a in staff_jobs {
+    every b in staff_jobs { staffing.are_apart(a, b) }
+  }
+
   // What the tenants owe each other adds up to zero, at both ends of the week.
   claim kitchen.tenants.keys().sum(tenant => result.carried_in.owed_by(tenant)) == 0
   claim kitchen.tenants.keys().sum(tenant => result.carried_on.owed_by(tenant)) == 0
@@ -89,6 +107,8 @@ pub fn for_week(kitchen: Kitchen, monday: Date) -> Plan {
   var staff_rounds = rounds.all_in(kitchen, entries, arrivals)
   for earlier in booked_weeks(kitchen) {
     invariant is_balanced(ledger, kitchen)
+    invariant rounds.are_sound(staff_rounds, arrivals) and rounds.are_booked(staff_rounds, kitchen)
+    invariant every chore in earlier_staffed { staffing.is_posted(chore, staff_rounds) }
 
     if earlier < monday {
       past = plan_one(kitchen, entries, arrivals, earlier, ledger, edit staff_rounds)
@@ -122,6 +142,14 @@ pub fn for_week(kitchen: Kitchen, monday: Date) -> Plan {
       entries,
     )
   }
+
+  proof staffing.posted_jobs_are_safe(
+    plan.earlier_staffed + plan.left + plan.outdated,
+    staff_rounds,
+    kitchen,
+    entries,
+    arrivals,
+  )
 
   proof deep.adds_up(plan.carried_in, kitchen.tenants.keys())
   proof deep.adds_up(plan.carried_on, kitchen.tenants.keys())
@@ -167,28 +195,61 @@ fn plan_one(
     overnight.are_openers(visit.openers, result.stays[at].shift.booking, visit.uses, arrivals)
   }
 
+  claim rounds.keeps_posts(old staff_rounds, staff_rounds)
+  claim if rounds.are_sound(old staff_rounds, arrivals) {
+    rounds.are_sound(staff_rounds, arrivals) and result.is_posted_in(staff_rounds)
+  }
+
   claim identical(result.carried_in, carried_in)
   claim if is_balanced(carried_in, kitchen) { is_balanced(result.carried_on, kitchen) }
+
+  stays = stays_of(kitchen, monday)
+  held = staffing.held_in(monday, entries, stays, staff_rounds)
+  held_jobs = held.map(chore => chore.job)
+  visits = stays.map(stay => stay.visit(entries, arrivals, held_jobs))
+  rota = week.assign(entries, visits, carried_in)
+  carried_on = week.carried_on(entries, visits, carried_in, rota)
+  prove every it in rota.assignments {
+    if it.owner is none { rulebook.is_due(it.job, entries, visits) }
+  }
+
+  (left, outdated) = staffing.take_over(rota, entries, stays, held, arrivals, edit staff_rounds)
+  Plan { monday, entries, stays, visits, rota, left, outdated, carried_in, carried_on }
+}
+
+fn stays_of(kitchen: Kitchen, monday: Date) -> List<Stay> {
+  claim is_permutation(
+    result.map(stay => stay.shift),
+    kitchen.shifts.values().filter(shift => shift.booking.day.monday() == monday),
+  )
+  claim every at, stay in result {
+    stay.at == at
+      and stay.shift.booking.day.monday() == monday
+      and kitchen.tenants.get(stay.shift.booking.tenant) == stay.tenant
+      and if stay.tenant.is_staff { stay.shift.booking.marks.is_empty() }
+  }
 
   var stays = List<Stay>()
   for at, shift in kitchen.week(monday) {
     stays.push(Stay { at, shift, tenant: kitchen.tenant(shift.booking.tenant) })
   }
 
-  held = staffing.held_in(monday, entries, stays, staff_rounds)
-  visits = stays.map(stay => stay.visit(entries, arrivals, held))
-  rota = week.assign(entries, visits, carried_in)
-  carried_on = week.carried_on(entries, visits, carried_in, rota)
-  var left = staffing.left_by(rota, entries, stays, held)
-  staffing.assign(edit left, rota, arrivals, edit staff_rounds)
-  outdated = staffing.outdated(held, rota)
-  Plan { monday, entries, stays, visits, rota, left, outdated, carried_in, carried_on }
+  stays
 }
 
-fn Stay.visit(self, entries: [Entry], arrivals: [Arrival], held: [Chore]) -> Visit {
+spec fn Plan.is_posted_in(self, all: Map<Int, Round>) -> Bool {
+  (every chore in @left { staffing.is_posted(chore, all) })
+    and (every chore in @outdated { staffing.is_posted(chore, all) })
+    and every chore in @earlier_staffed { staffing.is_posted(chore, all) }
+}
+
+fn Stay.visit(self, entries: [Entry], arrivals: [Arrival], held: [Job]) -> Visit {
   proved require overnight.is_earliest_first(arrivals)
   claim result.is_sound(entries) and is_visit_of(self, result, entries)
   claim overnight.are_openers(result.openers, @shift.booking, result.uses, arrivals)
+  claim every job in result.with_staff {
+    (job.occasion == :deep or job.cause == @at) and held.has(job)
+  }
 
   booking = @shift.booking
   uses = marks.things_used(booking.marks, entries)
@@ -204,7 +265,7 @@ fn Stay.visit(self, entries: [Entry], arrivals: [Arrival], held: [Chore]) -> Vis
     finished: @shift.finished.map(
       it => lines_of(it.checklist, entries, uses, booking.hours.cleanup)
     ),
-    with_staff: held.map(it => it.job).filter(job => job.occasion == :deep or job.cause == @at),
+    with_staff: held.filter(job => job.occasion == :deep or job.cause == @at),
   }
 }
 
@@ -499,12 +560,28 @@ pub fn Chore.start(self) -> Int? {
 
 pub fn Chore.is_with_staff(self) -> Bool { @slot is some(slot) and slot.owner.tenant.is_staff }
 
+// If it has a slot, then that's within the hours of a staff shift.
+pub spec fn Chore.is_in_staff_hours(self) -> Bool {
+  slot = @slot else return true
+  booked = slot.owner.shift.booking.hours
+  slot.owner.tenant.is_staff
+    and booked.from <= slot.start
+    and slot.start + @job.duty.minutes <= booked.to
+}
+
 pub fn Chore.is_billed(self) -> Bool { @slot?.is_billed else false }
 
 pub fn Chore.is_done(self) -> Bool {
   slot = @slot else return false
   if not slot.owner.tenant.is_staff { return slot.owner.shift.done.has(@tick()) }
   slot.owner.shift.logbook is some(log) and log.done.has(@job_id())
+}
+
+pub spec fn Chore.is_ticked_by_staff(self) -> Bool {
+  @slot is some(slot)
+    and slot.owner.tenant.is_staff
+    and slot.owner.shift.logbook is some(log)
+    and log.done.has(@job_id())
 }
 
 pub fn Chore.set_done(self, edit kitchen: Kitchen, is_done: Bool) {
@@ -534,6 +611,11 @@ pub spec fn Chore.assignment(self) -> Assignment {
   Assignment { job: @job, owner: @slot?.owner.at }
 }
 
+// The rota is the tenants', so a job that staff have has no owner there.
+pub spec fn Chore.as_in_rota(self) -> Assignment {
+  if @is_with_staff() { Assignment { job: @job, owner: none } } else { @assignment() }
+}
+
 // A chore is timed within the minutes that its owner keeps for cleaning, at the end of their hours.
 spec fn Chore.is_in_hours(self) -> Bool {
   slot = @slot else return true
@@ -544,6 +626,18 @@ spec fn Chore.is_in_hours(self) -> Bool {
 
 // Returns a shift's jobs, in the order that they're done.
 pub fn Plan.checklist(self, stay: Stay) -> List<Chore> {
+  claim if stay.tenant.is_staff {
+    is_permutation(
+      result,
+      (@earlier_staffed + @staffed()).filter(it => it.slot?.owner.shift.id == stay.shift.id),
+    )
+      and every i in 1..result.size {
+        (result[i - 1].slot?.start else 0) <= (result[i].slot?.start else 0)
+      }
+  } else {
+    if @rota_checklist(stay) returns own { result == own }
+  }
+
   if not stay.tenant.is_staff { return @rota_checklist(stay) }
   own = (@earlier_staffed + @staffed()).filter(it => it.slot?.owner.shift.id == stay.shift.id)
   own.sorted_by(chore => chore.slot?.start else 0)
@@ -598,6 +692,11 @@ pub fn Plan.staffed(self) -> List<Chore> {
 }
 
 pub fn Plan.unassigned(self) -> List<Chore> {
+  // With those that staff have, they're the jobs that no tenant has, each once.
+  claim is_permutation(
+    (result + @left.filter(chore => chore.is_with_staff())).map(chore => chore.as_in_rota()),
+    @rota.assignments.filter(it => it.owner is none),
+  )
   claim every chore in result { @describes(chore) and chore.slot is none }
 
   // A job from a shift that isn't over is only unassigned if that shift has too little time left.
@@ -610,6 +709,13 @@ pub fn Plan.unassigned(self) -> List<Chore> {
   prove every it in @rota.assignments {
     if not it.job.is_kept { rulebook.is_due(it.job, @entries, @visits) }
   }
+
+  prove @left.map(chore => chore.as_in_rota()) == @rota.assignments.filter(it => it.owner is none)
+  proof permutation_map(
+    @left.filter(chore => chore.slot is none) + @left.filter(chore => chore.is_with_staff()),
+    @left,
+    chore => chore.as_in_rota(),
+  )
 
   @left.filter(chore => chore.slot is none)
 }
@@ -644,11 +750,42 @@ pub spec fn Plan.came_late(self, chore: Chore) -> Bool {
 
 // Returns every job of the week.
 pub fn Plan.chores(self) -> List<Chore> {
-  claim is_permutation(result.map(chore => chore.assignment()), @rota.assignments)
+  claim is_permutation(
+    result.map(chore => chore.as_in_rota()),
+    @rota.assignments + @outdated.map(chore => chore.as_in_rota()),
+  )
+  claim every chore in result {
+    @describes(chore)
+      and if chore.is_with_staff() {
+        chore.is_in_staff_hours() and (@left.has(chore) or @outdated.has(chore))
+      } else {
+        chore.is_in_hours()
+          and if chore.slot is some(slot) { @stays.get(slot.owner.at) == slot.owner }
+      }
+  }
+
+  owned = @tenants_chores()
+  proof staff_own_nothing(self)
+  prove every chore in owned { not chore.is_with_staff() } by {
+    prove owned.map(it => it.assignment()).has(chore.assignment())
+  }
+
+  prove owned.map(chore => chore.as_in_rota()) == owned.map(chore => chore.assignment())
+  prove @left.map(chore => chore.as_in_rota()) == @rota.assignments.filter(it => it.owner is none)
+  prove is_permutation((owned + @left).map(chore => chore.as_in_rota()), @rota.assignments)
+  owned + @left + @outdated
+}
+
+fn Plan.tenants_chores(self) -> List<Chore> {
+  claim is_permutation(
+    result.map(chore => chore.assignment()),
+    @rota.assignments.filter(it => it.owner is not none),
+  )
   claim every chore in result {
     @describes(chore)
       and chore.is_in_hours()
-      and if chore.slot is some(slot) { @stays.get(slot.owner.at) == slot.owner }
+      and chore.slot is some(slot)
+      and @stays.get(slot.owner.at) == slot.owner
   }
 
   var chores = List<Chore>()
@@ -661,7 +798,18 @@ pub fn Plan.chores(self) -> List<Chore> {
     chores.append(@rota_checklist(stay))
   }
 
-  chores + @left + @outdated
+  chores
+}
+
+// Staff are never a thing's users, so no job falls due from them and the rota gives them none.
+pub proof fn staff_own_nothing(week: Plan) {
+  claim every at, stay in week.stays {
+    if stay.tenant.is_staff {
+      week.visits[at].uses.is_empty() and every it in week.rota.assignments { it.owner != at }
+    }
+  }
+
+  marks.no_marks_use_nothing(week.entries)
 }
 
 pub fn Plan.stays_on(self, day: Date) -> List<Stay> {

@@ -23,20 +23,23 @@ spec fn is_last_with(thing: Entry, stay: Stay, week: Plan) -> Bool {
   }
 }
 
-// Nobody is given a thing that they didn't use, a job that isn't that thing's own, or an end-of-day
-// job for a thing that someone uses after them, unless they have already left with that one.
+// Nobody is given a job that isn't its thing's own. No tenant is given a thing that they didn't
+// use, or an end-of-day job for one that someone uses after them, unless they have already left
+// with it.
 pub proof fn nobody_cleans_for_another(week: Plan) {
   claim if week.chores() returns chores {
     every chore in chores { is_fair(chore, week) }
   }
 
   chores = week.chores()
-  prove every chore in chores { is_fair(chore, week) } by { has_own_duty(week, chore.assignment()) }
+  prove every chore in chores { is_fair(chore, week) } by {
+    if not week.outdated.has(chore) { has_own_duty(week, chore.as_in_rota()) }
+  }
 }
 
 spec fn is_fair(chore: Chore, week: Plan) -> Bool {
   chore.thing.rules.duty(chore.job.occasion) == chore.job.duty
-    and if chore.slot is some(slot) {
+    and if chore.slot is some(slot) and not slot.owner.tenant.is_staff {
       uses(slot.owner, chore.thing, week)
         and if chore.job.occasion == :closing and slot.owner.shift.finished is none {
           is_last_with(chore.thing, slot.owner, week)
@@ -80,8 +83,8 @@ pub proof fn nothing_is_forgotten_overnight(week: Plan, stay: Stay, thing: Size)
 }
 
 // If an allergen-free shift is the next to use a thing after another tenant, that day or on a later
-// one, then the thing's allergen wash has an owner. Or else it's unassigned, which puts it in the
-// manager's report, and it raises a warning for that shift.
+// one, then the one who's leaving has its allergen wash, or staff have ticked that off. Or else it
+// raises a warning for that shift.
 pub proof fn nothing_is_left_unwashed_in_silence(week: Plan, at: Size, thing: Size, shift: Int) {
   require at < week.visits.size and thing < week.entries.size
   require week.visits[at].uses.has(week.entries[thing].id)
@@ -89,14 +92,33 @@ pub proof fn nothing_is_left_unwashed_in_silence(week: Plan, at: Size, thing: Si
   require warnings.is_next_after(at, week.entries[thing].id, shift, week)
   claim if warnings.raised_in(week) returns raised {
     (any it in week.rota.assignments { is_job(it.job, :allergen, at, thing) and it.owner == at })
+      or (any it in week.left {
+        is_job(it.job, :allergen, at, thing) and it.is_ticked_by_staff()
+      })
       or any it in raised {
         it.shift == shift and is_job(it.wash.job, :allergen, at, thing)
       }
   }
 
   raised = warnings.raised_in(week)
-  unassigned = week.unassigned()
   is_planned(week, :allergen, at, thing)
+  found = week.rota.assignments.first_where(it => is_job(it.job, :allergen, at, thing)) else return
+  prove found.owner is none or found.owner == at by { goes_to_nobody_else(week, found) }
+  if found.owner is not none { return }
+  prove week.rota.assignments.filter(it => it.owner is none).map(it => it.job).has(found.job)
+  prove week.left.map(it => it.job).has(found.job)
+  wash = week.left.first_where(it => it.job == found.job) else return
+  if wash.is_ticked_by_staff() { return }
+  prove raised.has(warnings.Warning { shift, wash })
+}
+
+proof fn goes_to_nobody_else(week: Plan, it: Assignment) {
+  require week.rota.assignments.has(it) and it.job.occasion != :deep
+  claim it.owner is none or it.owner == it.job.cause
+
+  if not it.job.is_kept {
+    prove week.rota.assignments.map(a => a.job).filter(job => not job.is_kept).has(it.job)
+  }
 }
 
 spec fn is_job(job: Job, occasion: Occasion, at: Size, thing: Size) -> Bool {
@@ -123,19 +145,19 @@ proof fn is_planned(week: Plan, occasion: Occasion, at: Size, thing: Size) {
   }
 }
 
-// A finished shift's checklist depends only on the outline, its own booking and what was kept for
+// A tenant's finished checklist depends only on the outline, its own booking and what was kept for
 // it. So whatever else differs between two plans, it has the same jobs at the same times.
 pub proof fn a_finished_checklist_reads_the_same(before: Plan, after: Plan, was: Stay, stay: Stay) {
   require before.stays.get(was.at) == was and after.stays.get(stay.at) == stay
   require identical(before.entries, after.entries)
     and identical(was.shift.booking, stay.shift.booking)
   require was.shift.finished is not none and identical(was.shift.finished, stay.shift.finished)
-  claim if before.checklist(was) returns first {
-    if after.checklist(stay) returns second { read_alike(first, second) }
+  claim if before.rota_checklist(was) returns first {
+    if after.rota_checklist(stay) returns second { read_alike(first, second) }
   }
 
-  first = before.checklist(was)
-  second = after.checklist(stay)
+  first = before.rota_checklist(was)
+  second = after.rota_checklist(stay)
   lines = before.visits[was.at].finished else []
   has_lines(before, was, first, lines)
   has_lines(after, stay, second, lines)

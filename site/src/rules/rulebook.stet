@@ -158,7 +158,9 @@ pub spec fn is_with_staff(visit: Visit, thing: Size, occasion: Occasion) -> Bool
 }
 
 spec fn is_kept_by_staff(visit: Visit, thing: Size, occasion: Occasion) -> Bool {
-  any job in visit.with_staff { job.is_kept and job.thing == thing and job.occasion == occasion }
+  any job in visit.with_staff {
+    job.is_kept and job.thing == thing and job.occasion == occasion
+  }
 }
 
 // An end-of-day job or an allergen wash stands in for a between-users job, and nothing else stands
@@ -166,7 +168,10 @@ spec fn is_kept_by_staff(visit: Visit, thing: Size, occasion: Occasion) -> Bool 
 pub spec fn is_covered(visit: Visit, thing: Size, occasion: Occasion) -> Bool {
   has_left_with(visit, thing, occasion)
     or (occasion == :handover
-      and (has_left_with(visit, thing, :closing) or has_left_with(visit, thing, :allergen) or is_kept_by_staff(visit, thing, :closing) or is_kept_by_staff(visit, thing, :allergen)))
+      and (has_left_with(visit, thing, :closing)
+        or has_left_with(visit, thing, :allergen)
+        or is_kept_by_staff(visit, thing, :closing)
+        or is_kept_by_staff(visit, thing, :allergen)))
 }
 
 // Whether a duty falls due as a visit ends, and no finished checklist has it already.
@@ -237,16 +242,19 @@ pub spec fn is_due(job: Job, entries: [Entry], visits: [Visit]) -> Bool {
         and job.is_ticked == is_deep_cleaned(entries[job.thing].id, visits)
         and (every at in job.candidates { at < visits.size })
         and every at in 0..visits.size {
-          job.candidates.has(at) == (may_deep_clean(visits[at], entries[job.thing].id, visits) and not is_with_staff(visits[at], job.thing, :deep))
+          job.candidates.has(at)
+            == (may_deep_clean(visits[at], entries[job.thing].id, visits)
+              and not is_with_staff(visits[at], job.thing, :deep))
         }
     } else {
       is_due_on_leaving(job.occasion, job.cause, job.thing, entries, visits)
         and job.is_ticked == has_done(visits[job.cause], entries[job.thing].id, job.occasion)
-        and if visits[job.cause].finished is none and not is_with_staff(visits[job.cause], job.thing, job.occasion) {
-          job.candidates == [job.cause]
-        } else {
-          job.candidates.is_empty()
-        }
+        and if visits[job.cause].finished is none
+            and not is_with_staff(visits[job.cause], job.thing, job.occasion) {
+              job.candidates == [job.cause]
+            } else {
+              job.candidates.is_empty()
+            }
     }
 }
 

@@ -44,7 +44,9 @@ fn minutes_for(tick: Tick, entries: [Entry]) -> Int {
 fn rival_of(shift: Int, done: [Chore], chores: [Chore]) -> Chore? {
   lost = chores.filter(chore => is_taken_from(shift, chore, done))
   if lost.is_empty() { return none }
-  returned = chores.filter(it => is_ticked_by_tenant(it) and not has_job(done, it.stay().shift.id, it.tick()))
+  returned = chores.filter(
+    it => is_ticked_by_tenant(it) and not has_job(done, it.stay().shift.id, it.tick())
+  )
   rivals = returned.filter(it => it.stay().shift.id == shift or lost.has(it))
   rivals.max_by(it => it.job.duty.minutes)
 }

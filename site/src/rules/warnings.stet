@@ -27,25 +27,24 @@ spec fn is_for(wash: Chore, shift: Int, week: Plan) -> Bool {
   wash.job.occasion == :allergen and is_next_after(wash.cause.at, wash.thing.id, shift, week)
 }
 
-// Returns the jobs that are unassigned, or that staff have and haven't ticked off.
-pub fn outstanding(week: Plan) -> List<Chore> {
-  week.unassigned() + week.staffed().filter(chore => not chore.is_done())
-}
-
-// Returns the warnings that a week's own washes call for.
+// Returns the warnings that a week's own washes call for. Those are the ones that are unassigned,
+// or that staff have and haven't ticked off.
 pub fn raised_in(week: Plan) -> List<Warning> {
-  claim if outstanding(week) returns undone {
-    (every it in result { undone.has(it.wash) and is_for(it.wash, it.shift, week) })
-      and every wash in undone {
-        every shift: Int {
-          if is_for(wash, shift, week) { result.has(Warning { shift, wash }) }
-        }
+  claim every it in result {
+    week.left.has(it.wash) and not it.wash.is_ticked_by_staff() and is_for(it.wash, it.shift, week)
+  }
+
+  claim every wash in week.left {
+    every shift: Int {
+      if not wash.is_ticked_by_staff() and is_for(wash, shift, week) {
+        result.has(Warning { shift, wash })
       }
+    }
   }
 
   var raised = List<Warning>()
-  for wash in outstanding(week) {
-    if wash.job.occasion != :allergen { continue }
+  for wash in week.left {
+    if wash.job.occasion != :allergen or wash.is_done() { continue }
     raised.append(waiting_for(wash, week).map(shift => Warning { shift, wash }))
   }
 
@@ -68,10 +67,8 @@ fn waiting_for(wash: Chore, week: Plan) -> List<Int> {
 
 // Returns the washes that a shift's checklist warns of.
 pub fn for_stay(week: Plan, stay: Stay) -> List<Chore> {
-  claim if outstanding(week) returns undone {
-    every wash in undone {
-      if is_for(wash, stay.shift.id, week) { result.has(wash) }
-    }
+  claim every wash in week.left {
+    if not wash.is_ticked_by_staff() and is_for(wash, stay.shift.id, week) { result.has(wash) }
   }
 
   washes_for(stay, week.earlier_warnings + raised_in(week))

@@ -33,7 +33,8 @@ view Docket(stay: Stay) {
   live chores = state.week.checklist(stay)
   live done = @chores.count(chore => chore.is_done())
   live left_over = state.week.unassigned().filter(chore => chore.cause.at == stay.at)
-  live staffed = state.week.staffed().filter(chore => chore.cause.at == stay.at and not stay.tenant.is_staff)
+  live staffed =
+    state.week.staffed().filter(chore => chore.cause.at == stay.at and not stay.tenant.is_staff)
   live unwashed = warnings.for_stay(state.week, stay)
 
   booked = stay.shift.booking.hours

@@ -1,6 +1,6 @@
 // The nested list, with a lane for each thing that shows who has it when, and who cleans it.
-import extra/tree_view
 import locale
+import extra/tree_view
 import ../rules/hours { clock }
 import ../rules/outline { Entry }
 import ../rules/plan { Chore }
