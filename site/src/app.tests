@@ -1,5 +1,7 @@
 import test_tabs { css, open_blank_tab, open_tab, wait }
 import ./helpers { checklist, march, open_bakery, open_kitchen }
+import ./rules/hours { Hours }
+import ./rules/kitchen { Booking, Tenant }
 import ./rules/sample
 
 with test_tabs
@@ -75,6 +77,15 @@ test "random use never panics" {
   open_bakery(each("tonight", "week", "kitchen", "manager")).run_random_steps(50)
 }
 
+test "random use never panics with staff in" {
+  set_time_limit(5m)
+  var kitchen = helpers.bakery()
+  kitchen.put_tenant(Tenant { id: 4, name: "Sam", is_staff: true })
+  kitchen.book(helpers.booking(4, 1, 5, 22, 17 * 60, []))
+  kitchen.set_hours(2, Hours { from: 360, to: 480, cleanup: 0 })
+  open_kitchen(kitchen, each("tonight", "checklists", "week")).run_random_steps(50)
+}
+
 test "a kitchen with a year behind it still plans and ticks" {
   set_time_limit(5m)
   first_monday = march(1).plus_days(-7) else panic("it's a date")
@@ -91,6 +102,34 @@ test "a kitchen with a year behind it still plans and ticks" {
   expect tab.count(css("li.done")) == 2
   tab.click(css(".docket:first-child li:nth-child(3) input"))
   expect tab.count(css("li.done")) == 3
+}
+
+// Night Owl Pies keep no time for cleaning, so Sam has all their jobs.
+test "a kitchen whose staff have been in every evening for a year still plans and ticks" {
+  set_time_limit(5m)
+  first_monday = march(1).plus_days(-7) else panic("it's a date")
+  var kitchen = sample.around(march(1))
+  kitchen.put_tenant(Tenant { id: 6, name: "Sam", color: 5, is_staff: true })
+  for shift in kitchen.shifts.values().filter(it => it.booking.tenant == 5) {
+    kitchen.set_hours(shift.id, Hours { ..shift.booking.hours, cleanup: 0 })
+  }
+
+  for n in 0..14 {
+    day = first_monday.plus_days(n) else break
+    hours = Hours { from: 1320, to: 1380, cleanup: 60 }
+    kitchen.book(Booking { tenant: 6, day, hours, marks: [] })
+  }
+
+  for weeks_ago in 1..=51 {
+    kitchen.repeat_week(first_monday, first_monday.plus_days(-7 * weeks_ago) else break)
+  }
+
+  tab = open_kitchen(kitchen, "checklists")
+  for line in 1..=3 {
+    tab.click(css(".docket.tenant-5 li:nth-child({line}) input"))
+  }
+
+  expect tab.texts(css(".docket.tenant-5 .tally")) == ["3 of 9 done"]
 }
 
 test "today is the kitchen's own, and not UTC's" {

@@ -377,3 +377,28 @@ test "undoing a correction to a staff shift that's over brings back what it had 
   tab.click("Undo")
   expect checklist(tab, "Sam") == recorded
 }
+
+test "two tabs keep each other's ticks on a staff checklist, which is copied as text" {
+  set_time_limit(120s)
+  wall = sam_is_cleaning()
+  office = open_tab("/")
+  switch_tick(wall, 1, 1)
+  switch_tick(office, 1, 5)
+  wall.click("Copy the checklist for Sam")
+  expect (wall.copied() else "").lines().filter(line => line.starts_with("[x]")) == [
+    "[x] 16:00 Spiral mixer: Wash, rinse and sanitize (3 min · after Clear Crumb)",
+    "[x] 16:14 Maple bench: Scrape, wipe and dry (4 min · after Rye & Shine)",
+  ]
+}
+
+test "a staff shift is copied with its week, and without its ticks" {
+  set_time_limit(120s)
+  tab = open_with_sam()
+  tab.click("Next week")
+  book_staff(tab, "Sam", 12, "21:00", "23:00")
+  switch_tick(tab, 12, 1)
+  show(tab, "week")
+  tab.click("Next week")
+  tab.click("Copy the shifts of Mar 8 – Mar 14, 2027")
+  expect jobs_on(tab, 19, "Sam") == ["22:00 Bakehouse floor"] and tab.count(css("li.done")) == 0
+}
