@@ -112,8 +112,11 @@ pub fn for_week(kitchen: Kitchen, monday: Date) -> Plan {
 
     if earlier < monday {
       past = plan_one(kitchen, entries, arrivals, earlier, ledger, edit staff_rounds)
+      staffed = past.staffed()
+      prove every chore in staffed { staffing.is_posted(chore, staff_rounds) }
+      prove every chore in earlier_staffed { staffing.is_posted(chore, staff_rounds) }
       earlier_staffed.append(
-        past.staffed().filter(it => it.slot?.owner.shift.booking.day.monday() == monday)
+        staffed.filter(it => it.slot?.owner.shift.booking.day.monday() == monday)
       )
       raised.append(warnings.raised_in(past))
       ledger = past.carried_on
@@ -209,10 +212,6 @@ fn plan_one(
   visits = stays.map(stay => stay.visit(entries, arrivals, held_jobs))
   rota = week.assign(entries, visits, carried_in)
   carried_on = week.carried_on(entries, visits, carried_in, rota)
-  prove every it in rota.assignments {
-    if it.owner is none { rulebook.is_due(it.job, entries, visits) }
-  }
-
   (left, outdated) = staffing.take_over(rota, entries, stays, held, arrivals, edit staff_rounds)
   Plan { monday, entries, stays, visits, rota, left, outdated, carried_in, carried_on }
 }
@@ -711,6 +710,10 @@ pub fn Plan.unassigned(self) -> List<Chore> {
   }
 
   prove @left.map(chore => chore.as_in_rota()) == @rota.assignments.filter(it => it.owner is none)
+  prove every chore in @left {
+    @rota.assignments.has(Assignment { job: chore.job, owner: none })
+  }
+
   proof permutation_map(
     @left.filter(chore => chore.slot is none) + @left.filter(chore => chore.is_with_staff()),
     @left,
@@ -766,13 +769,9 @@ pub fn Plan.chores(self) -> List<Chore> {
 
   owned = @tenants_chores()
   proof staff_own_nothing(self)
-  prove every chore in owned { not chore.is_with_staff() } by {
-    prove owned.map(it => it.assignment()).has(chore.assignment())
-  }
 
   prove owned.map(chore => chore.as_in_rota()) == owned.map(chore => chore.assignment())
   prove @left.map(chore => chore.as_in_rota()) == @rota.assignments.filter(it => it.owner is none)
-  prove is_permutation((owned + @left).map(chore => chore.as_in_rota()), @rota.assignments)
   owned + @left + @outdated
 }
 

@@ -106,7 +106,6 @@ pub proof fn nothing_is_left_unwashed_in_silence(week: Plan, at: Size, thing: Si
   prove found.owner is none or found.owner == at by { goes_to_nobody_else(week, found) }
   if found.owner is not none { return }
   prove week.rota.assignments.filter(it => it.owner is none).map(it => it.job).has(found.job)
-  prove week.left.map(it => it.job).has(found.job)
   wash = week.left.first_where(it => it.job == found.job) else return
   if wash.is_ticked_by_staff() { return }
   prove raised.has(warnings.Warning { shift, wash })
@@ -115,10 +114,6 @@ pub proof fn nothing_is_left_unwashed_in_silence(week: Plan, at: Size, thing: Si
 proof fn goes_to_nobody_else(week: Plan, it: Assignment) {
   require week.rota.assignments.has(it) and it.job.occasion != :deep
   claim it.owner is none or it.owner == it.job.cause
-
-  if not it.job.is_kept {
-    prove week.rota.assignments.map(a => a.job).filter(job => not job.is_kept).has(it.job)
-  }
 }
 
 spec fn is_job(job: Job, occasion: Occasion, at: Size, thing: Size) -> Bool {

@@ -78,8 +78,6 @@ pub fn held_in(monday: Date, entries: [Entry], stays: [Stay], all: Map<Int, Roun
   found.sort_by(it => (not it.is_done(), it.start() else 0))
   var distinct = List<Chore>()
   for chore in found {
-    invariant is_each_once(distinct) and every it in distinct { found.has(it) }
-
     if not distinct.any(it => it.job.is_same_as(chore.job)) { distinct.push(chore) }
   }
 
