@@ -26,4 +26,7 @@ h3 small { display: inline; color: var(--muted-foreground); font-weight: 400 }
 .note li > small { flex-basis: 100% }
 .note li > span:first-child { flex: 1 }
 .missed { padding-block: 0.25rem }
+
+/* The look cuts a list's rows short, but each of these jobs has to be read. */
+.missed div, .missed div > * { white-space: normal; overflow-wrap: anywhere }
 .all-clear { display: flex; gap: 0.6rem; align-items: center; max-width: none; color: var(--success); font-weight: 500 }

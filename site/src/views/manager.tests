@@ -1,5 +1,5 @@
 import json
-import test_tabs { BrowserTab, css, wait }
+import test_tabs { BrowserTab, css, open_tab, wait }
 import ../helpers { bakery, booking, checklist, march, open_bakery, open_kitchen }
 import ../rules/hours { Hours, Now }
 import ../rules/kitchen { Booking, Tenant }
@@ -88,6 +88,20 @@ test "as shifts end, the report says who didn't tick what, and offers no remedy 
     "Guard (End of day)",
   ]
   expect tab.count(css(".note")) == 1 and tab.count(css(".note button")) == 0
+}
+
+test "a long list of unticked jobs is shown whole, on a desktop and on a phone" {
+  set_time_limit(120s)
+  tab = open_tab("/?screen=manager")
+  tab.resize(each(1280, 360), 740)
+  wait(7h)
+  ryes = css(".missed li:first-child div > small")
+  listed = tab.texts(ryes).join("")
+  expect listed.split(',').list().size == 9 and listed.ends_with(", Deck oven (Allergen wash)")
+  expect not tab.overflows_horizontally(ryes) and not tab.overflows_horizontally(css("html"))
+
+  // It takes more lines than one.
+  expect tab.bounding_box(ryes).height > 30.0
 }
 
 fn gaps(tab: BrowserTab) -> List<Text> { tab.texts(css(".gaps")) }
