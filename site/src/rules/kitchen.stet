@@ -78,11 +78,14 @@ pub type Refusal =
   | gone
   | changed
 
-// No field has a default, so that some other JSON file is never taken for an empty kitchen.
+// The first three fields have no default, so that some other JSON file is never taken for an empty
+// kitchen.
 pub type Kitchen {
   pub readonly outline: Outline,
   pub readonly tenants: Map<Int, Tenant>,
   pub readonly shifts: Map<Int, Shift>,
+  // The jobs that the manager has let go. Each stays here while a tenant has it, or it isn't due.
+  pub readonly let_go: Set<JobId> = Set(),
 }
   claim every id, tenant in @tenants { tenant.id == id }
   claim every id, shift in @shifts { shift.id == id and @tenants.has(shift.booking.tenant) }
@@ -305,6 +308,10 @@ pub fn Kitchen.set_log(edit self, id: Int, log: Logbook) {
   claim @shifts.get(id) == (old @shifts).get(id).map(was => Shift { ..was, logbook: log })
 
   if edit @shifts.get(id) is some(shift) { shift.logbook = log }
+}
+
+pub fn Kitchen.set_let_go(edit self, jobs: [JobId], is_let_go: Bool) {
+  if is_let_go { @let_go.extend(jobs) } else { @let_go.retain(job => not jobs.has(job)) }
 }
 
 pub fn Shift.has_begun(self, now: Now) -> Bool { @booking.is_over(now) or not @done.is_empty() }

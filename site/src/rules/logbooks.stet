@@ -114,7 +114,7 @@ pub fn keep_begun(edit restored: Kitchen, present: Kitchen, now: Now) {
 }
 
 // A job goes with its thing and with the shift that it came from, whose ids may be used again.
-fn is_in_both(job: JobId, first: Kitchen, second: Kitchen) -> Bool {
+pub fn is_in_both(job: JobId, first: Kitchen, second: Kitchen) -> Bool {
   if first.outline.item(job.thing) is none or second.outline.item(job.thing) is none {
     return false
   }

@@ -180,3 +180,65 @@ test "a kitchen that was saved before there were staff opens with none" {
   expect not saved.contains("staff") and not saved.contains("logbook")
   expect json.decode<Kitchen>(saved) == bakery()
 }
+
+fn let_go_at(kitchen: Kitchen, now: Now) -> List<Text> {
+  week_at(kitchen, now).chores().filter(it => it.is_let_go).map(it => it.thing.item.name)
+}
+
+fn set_all_let_go(edit kitchen: Kitchen, now: Now, is_let_go: Bool) {
+  jobs = week_at(kitchen, now).unassigned().map(it => it.job_id())
+  change(edit kitchen, now, it => it.set_let_go(jobs, is_let_go))
+}
+
+test "a kept job that's let go while it's pushed out only comes back once it's brought back" {
+  var kitchen = with_sam(20, 21)
+  floor = copy kitchen.outline.item(6) else panic("it has a floor")
+  slow = Rules { ..floor.rules, closing: :set(Duty { task: "Mop", minutes: 61 }) }
+  change(edit kitchen, at(20, 30), it => it.put_item(Item { ..floor, rules: slow }))
+  set_all_let_go(edit kitchen, at(20, 30), true)
+  change(edit kitchen, at(22), it => it.put_item(floor))
+  expect jobs_of(sams_shift, kitchen, at(22)).is_empty() and owls_bill(kitchen, at(22)) == 0
+  expect let_go_at(kitchen, at(22)) == ["Floor"]
+  set_all_let_go(edit kitchen, at(22), false)
+  expect jobs_of(sams_shift, kitchen, at(22)) == ["20:00 Floor"]
+}
+
+test "a job that's brought back isn't put at a time that has passed" {
+  var kitchen = with_sam(14, 15)
+  set_all_let_go(edit kitchen, at(9), true)
+  change(edit kitchen, at(9), it => it.set_hours(sams_shift, between(20, 21, 60)))
+  set_all_let_go(edit kitchen, at(20, 30), false)
+  expect jobs_of(sams_shift, kitchen, at(20, 30)) == ["20:30 Floor"]
+}
+
+// In each case Owl ends up just as they were booked, and with the same id.
+test "the choice goes with its shift, its day, its tenant or its thing, as a tick does" {
+  var kitchen = bakery()
+  booked = copy kitchen.shifts.get(owl)?.booking else panic("it's booked")
+  floor = copy kitchen.outline.item(6) else panic("it has a floor")
+  kitchen.cancel(owl)
+  id = kitchen.book(booked)
+  set_all_let_go(edit kitchen, at(9), true)
+  change(edit kitchen, at(9), it => it.set_hours(id, between(16, 20, 15)))
+  expect let_go_at(kitchen, at(9)) == ["Floor"]
+
+  match each("shift", "day", "tenant", "thing") {
+    "shift" => change(edit kitchen, at(9), it => it.cancel(id))
+    "day" => change(edit kitchen, at(9), it => it.rebook(id, Booking { ..booked, day: march(3) }))
+    "tenant" => change(edit kitchen, at(9), it => it.rebook(id, Booking { ..booked, tenant: 1 }))
+    else => change(edit kitchen, at(9), it => it.remove_branch(floor.id))
+  }
+
+  change(edit kitchen, at(9), it => {
+    it.put_item(floor)
+    if it.shifts.has(id) { it.rebook(id, booked) } else { it.book(booked) }
+  })
+
+  expect week_at(kitchen, at(9)).unassigned().map(it => it.id()) == ["closing-6-{id}"]
+  expect kitchen.let_go.is_empty()
+}
+
+test "a kitchen that was saved before jobs could be let go opens with none" {
+  saved = json.encode(bakery()).replace(`,"let_go":[]`, "")
+  expect not saved.contains("let_go") and json.decode<Kitchen>(saved) == bakery()
+}

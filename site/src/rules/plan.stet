@@ -207,12 +207,13 @@ fn plan_one(
   claim if is_balanced(carried_in, kitchen) { is_balanced(result.carried_on, kitchen) }
 
   stays = stays_of(kitchen, monday)
-  held = staffing.held_in(monday, entries, stays, staff_rounds)
+  held = staffing.held_in(monday, entries, stays, staff_rounds, kitchen.let_go)
   held_jobs = held.map(chore => chore.job)
   visits = stays.map(stay => stay.visit(entries, arrivals, held_jobs))
   rota = week.assign(entries, visits, carried_in)
   carried_on = week.carried_on(entries, visits, carried_in, rota)
-  (left, outdated) = staffing.take_over(rota, entries, stays, held, arrivals, edit staff_rounds)
+  (left, outdated) =
+    staffing.take_over(rota, entries, stays, held, kitchen.let_go, arrivals, edit staff_rounds)
   Plan { monday, entries, stays, visits, rota, left, outdated, carried_in, carried_on }
 }
 
@@ -341,11 +342,18 @@ pub fn changed<E>(before: Kitchen, now: Now, make_change: fn(edit Kitchen) fails
     fails E {
   var after = copy before
   make_change(edit after)
+  forget_lost_choices(edit after, before)
   logbooks.follow_change(edit after, before, now)
   hold_deep_cleans(edit after, before, now)
   ticks.drop_rivals(edit after, before)
   settle(edit after, now)
   after
+}
+
+// Like a tick, the choice to let a job go is dropped with that job's thing or its shift.
+fn forget_lost_choices(edit after: Kitchen, before: Kitchen) {
+  lost = after.let_go.keys().filter(job => not logbooks.is_in_both(job, before, after))
+  after.set_let_go(lost, false)
 }
 
 // It's too late to give a deep clean to a shift that a change has put in the past, or has given its
@@ -533,8 +541,9 @@ spec fn Plan.tick_for(self, job: Job) -> Tick {
   Tick { thing: @entries.get(job.thing)?.id else 0, occasion: job.occasion }
 }
 
-// A job, with all that a person needs to know about it. It has a slot unless it's unassigned.
-pub data Chore { job: Job, thing: Entry, cause: Stay, slot: Slot? }
+// A job, with all that a person needs to know about it. It has a slot unless it's unassigned, and
+// only then can it be let go.
+pub data Chore { job: Job, thing: Entry, cause: Stay, slot: Slot?, is_let_go: Bool = false }
 
 // A job is billed if staff have it, and it's overflow of the shift that made it fall due.
 pub data Slot { owner: Stay, start: Int, is_billed: Bool = false }
@@ -567,6 +576,8 @@ pub spec fn Chore.is_in_staff_hours(self) -> Bool {
     and booked.from <= slot.start
     and slot.start + @job.duty.minutes <= booked.to
 }
+
+pub fn Chore.needs_chasing(self) -> Bool { @slot is none and not @is_let_go }
 
 pub fn Chore.is_billed(self) -> Bool { @slot?.is_billed else false }
 

@@ -4,7 +4,7 @@ import ./duties { Minutes, urgency }
 import ./gaps { Gap }
 import ./hours { minute_of }
 import ./jobs { Job }
-import ./kitchen { Held, Kitchen }
+import ./kitchen { Held, JobId, Kitchen }
 import ./outline { Entry }
 import ./overnight { Arrival }
 import ./plan { Chore, Slot, Stay }
@@ -47,8 +47,14 @@ pub spec fn are_outdated(chores: [Chore], rota: Rota, entries: [Entry], stays: [
 
 // Returns the week's jobs that staff have begun or ticked. Two shifts may hold the same one, if an
 // edited duty pushed it out of the first for a while. It's then where it's ticked, or else
-// earliest.
-pub fn held_in(monday: Date, entries: [Entry], stays: [Stay], all: Map<Int, Round>) -> List<Chore> {
+// earliest. One that was let go while it was pushed out only returns once it's brought back.
+pub fn held_in(
+  monday: Date,
+  entries: [Entry],
+  stays: [Stay],
+  all: Map<Int, Round>,
+  let_go: Set<JobId>,
+) -> List<Chore> {
   proved require every stay in stays { stay.shift.booking.day.monday() == monday }
   claim every chore in result { is_held(chore, entries, stays) }
   claim if every id, round in all { round.stay.shift.id == id } {
@@ -78,6 +84,7 @@ pub fn held_in(monday: Date, entries: [Entry], stays: [Stay], all: Map<Int, Roun
   found.sort_by(it => (not it.is_done(), it.start() else 0))
   var distinct = List<Chore>()
   for chore in found {
+    if let_go.has(chore.job_id()) { continue }
     if not distinct.any(it => it.job.is_same_as(chore.job)) { distinct.push(chore) }
   }
 
@@ -120,6 +127,7 @@ pub fn take_over(
   entries: [Entry],
   stays: [Stay],
   held: [Chore],
+  let_go: Set<JobId>,
   arrivals: [Arrival],
   edit all: Map<Int, Round>,
 ) -> (List<Chore>, List<Chore>) {
@@ -140,7 +148,7 @@ pub fn take_over(
       and every chore in result.1 { is_posted(chore, all) }
   }
 
-  var left = left_by(rota, entries, stays, held)
+  var left = left_by(rota, entries, stays, held, let_go)
   assign(edit left, rota, arrivals, edit all)
   (left, outdated(held, rota))
 }
@@ -172,7 +180,13 @@ fn outdated(held: [Chore], rota: Rota) -> List<Chore> {
 }
 
 // Returns the jobs that no tenant has, each with its slot if staff hold it.
-fn left_by(rota: Rota, entries: [Entry], stays: [Stay], held: [Chore]) -> List<Chore> {
+fn left_by(
+  rota: Rota,
+  entries: [Entry],
+  stays: [Stay],
+  held: [Chore],
+  let_go: Set<JobId>,
+) -> List<Chore> {
   proved require goes_with(held, rota, entries, stays)
   claim is_all_that_is_left(result, rota, entries, stays)
   claim every chore in result {
@@ -185,15 +199,21 @@ fn left_by(rota: Rota, entries: [Entry], stays: [Stay], held: [Chore]) -> List<C
     }
   }
 
-  rota.assignments.filter(it => it.owner is none).map(it => Chore {
-    job: it.job,
-    thing: entries[it.job.thing],
-    cause: stays[it.job.cause],
-    slot: held.first_where(chore => chore.job.is_same_as(it.job))?.slot,
+  rota.assignments.filter(it => it.owner is none).map(it => {
+    var left = Chore {
+      job: it.job,
+      thing: entries[it.job.thing],
+      cause: stays[it.job.cause],
+      slot: held.first_where(chore => chore.job.is_same_as(it.job))?.slot,
+    }
+
+    left.is_let_go = let_go.has(left.job_id())
+    left
   })
 }
 
-// Gives a slot to each job that has none, and fits. Earlier weeks' jobs have taken theirs already.
+// Gives a slot to each job that has none, isn't let go, and fits. Earlier weeks' jobs have taken
+// theirs already.
 fn assign(edit left: List<Chore>, rota: Rota, arrivals: [Arrival], edit all: Map<Int, Round>) {
   proved require overnight.is_earliest_first(arrivals)
   claim left.size == (old left).size
@@ -209,7 +229,7 @@ fn assign(edit left: List<Chore>, rota: Rota, arrivals: [Arrival], edit all: Map
   job_gaps = left.map(chore => gaps.of(chore, arrivals))
   turns = List.filled_by(left.size, at => at).sorted_by(at => turn(left[at].job, job_gaps[at]))
   for at in turns {
-    if left[at].slot is none { place(edit left[at], job_gaps[at], rota, edit all) }
+    if left[at].needs_chasing() { place(edit left[at], job_gaps[at], rota, edit all) }
   }
 }
 

@@ -19,6 +19,9 @@ type Pick = Int where 0 <= it <= 4
 type Wish { person: Pick, day: Few, from: Pick, length: Few, cleanup: Few, item: Few }
 type Wishes = List<Wish> where it.size <= 14
 
+// These pick the jobs that are let go.
+type Choices = List<Line> where it.size <= 3
+
 // A Saturday, a Sunday and the Monday after.
 const days = [6, 7, 8]
 const mondays = [1, 8]
@@ -83,12 +86,13 @@ fn model_turn(chore: Chore, users: [Shift]) -> (Int, Int, Int, Int) {
 }
 
 // Each is a job, the staff shift that has it, and its start.
-fn model(kitchen: Kitchen, without_staff: Kitchen) -> List<(Text, Int, Int)> {
+fn model(kitchen: Kitchen, without_staff: Kitchen, let_go: [Text]) -> List<(Text, Int, Int)> {
   staff = kitchen.shifts.values().filter(shift => shift.booking.tenant > 3)
   var busy = Set<(Int, Int)>(), given = List<(Text, Int, Int)>()
   for monday in mondays {
     left = plan.for_week(without_staff, march(monday)).unassigned()
     for chore in left.sorted_by(it => model_turn(it, model_users(it.thing.id, kitchen))) {
+      if let_go.has(chore.id()) { continue }
       users = model_users(chore.thing.id, kitchen)
       var fits = List<(Int, Int)>()
       for shift in staff {
@@ -113,16 +117,24 @@ fn model(kitchen: Kitchen, without_staff: Kitchen) -> List<(Text, Int, Int)> {
 
 test "staff get just what a plain model gives them, and tenants what they'd have without staff" (
   wishes: Wishes,
+  choices: Choices,
 ) {
-  kitchen = kitchen_with(wishes)
+  var kitchen = kitchen_with(wishes)
   var without_staff = copy kitchen
   for id in [4, 5] { without_staff.remove_tenant(id) }
+
+  // Nothing is let go in the kitchen without staff, so tenants are compared with that too.
+  spare = both_weeks(without_staff).flat_map(week => week.unassigned())
+  chosen = choices.filter_map(line => spare.get(line))
+  kitchen.set_let_go(chosen.map(it => it.job_id()), true)
+  let_go = chosen.map(it => it.id())
   var listed = List<(Text, Int, Int)>()
   for monday in mondays {
     (week, bare) =
       (plan.for_week(kitchen, march(monday)), plan.for_week(without_staff, march(monday)))
     expect week.chores().map(it => it.id()).sorted() == bare.chores().map(it => it.id()).sorted()
     expect week.unassigned().size + week.staffed().size == bare.unassigned().size
+    expect week.chores().all(it => it.is_let_go == let_go.has(it.id()))
     expect week.carried_on == bare.carried_on
     expect report.Report.of(week).clashes.size == report.Report.of(bare).clashes.size
     for stay in week.stays {
@@ -146,7 +158,7 @@ test "staff get just what a plain model gives them, and tenants what they'd have
     }
   }
 
-  expect listed.sorted() == model(kitchen, without_staff).sorted()
+  expect listed.sorted() == model(kitchen, without_staff, let_go).sorted()
 }
 
 type Line = Int where 0 <= it <= 9
