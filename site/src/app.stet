@@ -6,6 +6,7 @@ import widgets/toasts
 import widgets/tooltips
 import ./rules/kitchen { Kitchen }
 import ./rules/plan
+import ./rules/report
 import ./state
 import ./views/backup { Welcome }
 import ./views/booking { BookingDialog }
@@ -68,9 +69,7 @@ view Page(screen: Screen = :tonight) at "/" {
 }
 
 view Bar(current: Screen) {
-  live problems = state.findings.unassigned_count()
-    + state.findings.clashes.size
-    + state.week.earlier_warnings.size
+  live problems = report.alarm_count(state.week, state.findings)
 
   <header>
     <a class="brand" href="?" aria-label="Who Cleans What Tonight">

@@ -143,3 +143,27 @@ pub fn book(tab: BrowserTab, tenant: Str, from: Str, until: Str, cleanup: Int, m
   for name in marks { tab.click(role(:checkbox, name)) }
   tab.click("Save")
 }
+
+pub fn add_staff(tab: BrowserTab, name: Str) {
+  show(tab, "week")
+  tab.click("Add a member of staff")
+  tab.type("Name", name)
+  tab.click("Save")
+}
+
+pub fn fill_in(tab: BrowserTab, name: Str, day: Int, from: Str, until: Str) {
+  show(tab, "week")
+  tab.click(css(".add[aria-label$=' {day}']"))
+  tab.type("Tenant or staff", name)
+  tab.type("From", from)
+  tab.type("Until", until)
+}
+
+pub fn book_staff(tab: BrowserTab, name: Str, day: Int, from: Str, until: Str) {
+  fill_in(tab, name, day, from, until)
+  tab.click("Save")
+}
+
+pub fn balances(tab: BrowserTab) -> List<Text> { texts_on(tab, "deep", ".accounts tbody tr") }
+
+pub fn bills(tab: BrowserTab) -> List<Text> { texts_on(tab, "manager", ".bills :is(li > *, p)") }

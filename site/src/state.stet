@@ -115,7 +115,12 @@ pub fn set_done(chore: Chore, is_done: Bool) {
   change(saved => chore.set_done(edit saved, is_done))
 }
 
-// Returns the kitchen that letting go would save.
+pub fn set_let_go(chosen: [Chore], is_let_go: Bool) {
+  jobs = chosen.map(chore => chore.job_id())
+  change(saved => saved.set_let_go(jobs, is_let_go))
+}
+
+// Returns the kitchen that dropping the dragged shift would save.
 fn with_trial() -> Kitchen {
   (id, hours) = @trial else return @current
   plan.changed(@current, @now, it => it.set_hours(id, hours)) catch _ { return @current }

@@ -154,6 +154,13 @@ fn has_allergen_wash(thing: Entry, shared: [Entry]) -> Bool {
   shared.any(entry => entry.is_within(thing.id) and entry.rules.duty(:allergen) is not none)
 }
 
+// Returns the number beside "Manager", which leaves out what has been let go.
+pub fn alarm_count(week: Plan, found: Report) -> Int {
+  week.unassigned().count(chore => chore.needs_chasing())
+    + found.clashes.size
+    + week.earlier_warnings.count(it => not it.wash.is_let_go)
+}
+
 // Returns the minutes of a tenant's overflow, from this week, that staff have taken.
 pub fn minutes_billed(week: Plan, tenant: Tenant) -> Int {
   total_minutes(week.staffed().filter(it => it.is_billed() and it.cause.tenant.id == tenant.id))

@@ -12,19 +12,21 @@ import ../state
 import ./backup { Backup }
 import ./booking
 import ./days { WeekPicker, day_name, day_title }
-import ./parts { OccasionTag, TenantName, by_staff_shift, warning_text }
+import ./parts { LetGo, OccasionTag, TenantName, by_staff_shift, warning_text }
 
 pub view Manager() {
   live missed = report.unticked(state.week, state.now)
 
   found = state.findings
   count = found.unassigned_count()
+  let_go = state.week.unassigned().count(chore => chore.is_let_go)
 
   <header>
     <hgroup>
       <h1>"Manager's report"</h1>
       <p>
         "{state.chores.size.with_noun("job", "jobs")} due: {state.chores.size - count} with an owner, {count} unassigned"
+        if let_go > 0 { " ({let_go} let go)" }
       </p>
     </hgroup>
     <WeekPicker/>
@@ -84,7 +86,9 @@ view StayTitle(stay: Stay) {
 }
 
 view Unassigned(chore: Chore) {
-  <li>
+  label = if chore.is_let_go { "Bring it back" } else { "Let it go" }
+
+  <li class.let-go={chore.is_let_go}>
     <span>
       <strong>{chore.thing.item.name}</strong>
       " {chore.job.duty.task}, {span(chore.job.duty.minutes)}"
@@ -93,7 +97,29 @@ view Unassigned(chore: Chore) {
     if state.week.gaps_of(chore) is some(all) {
       <small class="gaps">{gaps_text(chore, all)}</small>
     }
+    if chore.is_let_go and chore.job.occasion == :allergen {
+      <small class="still-warns">"The allergen-free tenant who comes next is still warned."</small>
+    }
+    <div class="choice">
+      if chore.is_let_go { <LetGo/> }
+      <button
+        class="small"
+        aria-label="{label}: {plan.job_names([chore])}"
+        on.click={state.set_let_go([chore], not chore.is_let_go)}
+      >
+        {label}
+      </button>
+    </div>
   </li>
+}
+
+view UnassignedList(chores: List<Chore>) {
+  <ul>
+    for chore in chores key chore.id() { <Unassigned chore={chore}/> }
+  </ul>
+  if chores.size > 1 and chores.any(chore => chore.needs_chasing()) {
+    <button class="small all" on.click={state.set_let_go(chores, true)}>"Let them all go"</button>
+  }
 }
 
 fn gaps_text(chore: Chore, all: [Gap]) -> Text {
@@ -138,7 +164,12 @@ view UnwashedNote(stay: Stay) {
   <div class="panel note unwashed">
     <StayTitle stay={stay}/>
     <ul>
-      for wash in washes key wash.id() { <li>{warning_text(wash)}</li> }
+      for wash in washes key wash.id() {
+        <li>
+          <span>{warning_text(wash)}</span>
+          if wash.is_let_go { <LetGo/> }
+        </li>
+      }
     </ul>
   </div>
 }
@@ -154,9 +185,7 @@ view OverflowNote(overflow: Overflow) {
 
   <div class="panel note">
     <StayTitle stay={overflow.stay}/>
-    <ul>
-      for chore in overflow.chores key chore.id() { <Unassigned chore={chore}/> }
-    </ul>
+    <UnassignedList chores={overflow.chores}/>
     <p>
       "They keep {span(booked.hours.cleanup)} for cleaning, and their jobs take {span(overflow.needed)}."
     </p>
@@ -176,9 +205,7 @@ view OverflowNote(overflow: Overflow) {
 view LateNote(late: Late) {
   <div class="panel note">
     <StayTitle stay={late.stay}/>
-    <ul>
-      for chore in late.chores key chore.id() { <Unassigned chore={chore}/> }
-    </ul>
+    <UnassignedList chores={late.chores}/>
     <p>
       "They had already left when {if late.chores.size == 1 { "this" } else { "these" }} fell due."
     </p>

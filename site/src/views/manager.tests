@@ -47,7 +47,7 @@ test "cleaning is never offered a start before the shift's" {
   var kitchen = bakery()
   kitchen.set_hours(1, Hours { from: 1185, to: 1200, cleanup: 15 })
   tab = open_kitchen(kitchen, "manager")
-  expect tab.texts(css(".note button")) == ["Change the shift of Owl"]
+  expect tab.texts(css(".note button")) == ["Let it go", "Change the shift of Owl"]
 }
 
 test "a deep clean with no owner names the shift that's nearest to having time" {
@@ -87,7 +87,7 @@ test "as shifts end, the report says who didn't tick what, and offers no remedy 
     "Mixer (Between users), Guard (Between users), Whisk (End of day)",
     "Guard (End of day)",
   ]
-  expect tab.count(css(".note")) == 1 and tab.count(css(".note button")) == 0
+  expect tab.count(css(".note")) == 1 and tab.texts(css(".note button")) == ["Let it go"]
 }
 
 test "a long list of unticked jobs is shown whole, on a desktop and on a phone" {

@@ -31,6 +31,8 @@ pub view OccasionTag(occasion: Occasion) {
   </span>
 }
 
+pub view LetGo() { <span class="badge">"Let go"</span> }
+
 // Says when a job that staff have is to be done, such as "on Friday at 22:00".
 pub fn staff_time(chore: Chore) -> Text {
   slot = chore.slot else return ""

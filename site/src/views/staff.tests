@@ -1,37 +1,18 @@
 // Staff in the sample kitchen, whose hours are in checklists.tests. It's Monday, March 1, at 09:00.
 import test_tabs { BrowserTab, css, open_tab, role, wait }
 import ../helpers {
-  book, checklist, open_shift, remove_shift, show, show_day, texts_on, totals, warnings_for,
+  add_staff, balances, bills, book, book_staff, checklist, fill_in, open_shift, remove_shift, show,
+  show_day, texts_on, totals, warnings_for,
 }
 
 with test_tabs
 
 const owl = "Night Owl Pies"
 
-fn add_staff(tab: BrowserTab, name: Str) {
-  show(tab, "week")
-  tab.click("Add a member of staff")
-  tab.type("Name", name)
-  tab.click("Save")
-}
-
 fn open_with_sam() -> BrowserTab {
   tab = open_tab("/?screen=week")
   add_staff(tab, "Sam")
   tab
-}
-
-fn fill_in(tab: BrowserTab, name: Str, day: Int, from: Str, until: Str) {
-  show(tab, "week")
-  tab.click(css(".add[aria-label$=' {day}']"))
-  tab.type("Tenant or staff", name)
-  tab.type("From", from)
-  tab.type("Until", until)
-}
-
-fn book_staff(tab: BrowserTab, name: Str, day: Int, from: Str, until: Str) {
-  fill_in(tab, name, day, from, until)
-  tab.click("Save")
 }
 
 fn change_hours(tab: BrowserTab, name: Str, from: Str, until: Str) {
@@ -40,8 +21,6 @@ fn change_hours(tab: BrowserTab, name: Str, from: Str, until: Str) {
   tab.type("Until", until)
   tab.click("Save")
 }
-
-fn balances(tab: BrowserTab) -> List<Text> { texts_on(tab, "deep", ".accounts tbody tr") }
 
 test "staff need a name that nobody else has, and can't be in two shifts at once" {
   tab = open_with_sam()
@@ -80,8 +59,6 @@ test "a staff shift has no marks or cleaning time to choose, and staff aren't us
   open_shift(tab, "Sam")
   expect tab.texts(css(".fields > :first-child option")) == ["Sam"]
 }
-
-fn bills(tab: BrowserTab) -> List<Text> { texts_on(tab, "manager", ".bills :is(li > *, p)") }
 
 fn jobs_on(tab: BrowserTab, day: Int, name: Str) -> List<Text> {
   show_day(tab, day)

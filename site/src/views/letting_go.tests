@@ -1,0 +1,157 @@
+// Letting jobs go in the sample kitchen. It's Monday, March 1, at 09:00.
+import test_tabs { BrowserTab, css, open_tab, wait }
+import ../helpers {
+  add_staff, balances, bills, book, book_staff, checklist, open_shift, remove_shift, show, show_day,
+  texts_on, totals, warnings_for,
+}
+
+with test_tabs
+
+const owl = "Night Owl Pies"
+
+fn number(tab: BrowserTab) -> Text { tab.texts(css("nav .count")).join("") }
+
+// Presses the button of the only job on one of the report's cards.
+fn press(tab: BrowserTab, label: Str, card: Int = 1) {
+  show(tab, "manager")
+  tab.click(css(".note:nth-child({card}) li button", text: label))
+}
+
+fn with_fridays_floor_let_go() -> BrowserTab {
+  tab = open_tab("/?screen=manager")
+  expect number(tab) == "2" and tab.count(css(".all")) == 0
+  press(tab, "Let it go")
+  tab
+}
+
+fn let_go_in_report(tab: BrowserTab) -> List<Text> {
+  texts_on(tab, "manager", ".let-go :is(strong, .badge, button)")
+}
+
+const floor_is_let_go: List<Text> = ["Bakehouse floor", "Let go", "Bring it back"]
+
+test "a job that's let go stays on its card and leaves the number, until it's brought back" {
+  set_time_limit(120s)
+  tab = with_fridays_floor_let_go()
+  for _ in 0..2 {
+    expect number(tab) == "1" and let_go_in_report(tab) == floor_is_let_go
+    expect totals(tab) == "214 jobs due: 212 with an owner, 2 unassigned (1 let go)"
+    expect tab.texts(css(".note:has(.let-go) h3")) == ["{owl} Friday, Mar 5, 17:00–22:00"]
+    tab.reload()
+  }
+
+  press(tab, "Bring it back")
+  expect number(tab) == "2" and totals(tab) == "214 jobs due: 212 with an owner, 2 unassigned"
+  tab.click("Undo")
+  expect number(tab) == "1"
+}
+
+test "staff take a job, and its tenant is billed, only once it's brought back" {
+  set_time_limit(120s)
+  tab = with_fridays_floor_let_go()
+  add_staff(tab, "Sam")
+  book_staff(tab, "Sam", 5, "21:00", "23:00")
+  expect checklist(tab, "Sam").is_empty() and bills(tab).is_empty()
+  press(tab, "Bring it back")
+  expect checklist(tab, "Sam") == ["22:00 Bakehouse floor"] and bills(tab) == [owl, "10 min"]
+  expect totals(tab) == "214 jobs due: 213 with an owner, 1 unassigned"
+}
+
+fn keep_for_cleaning(tab: BrowserTab, tenant: Str, minutes: Int) {
+  open_shift(tab, tenant)
+  tab.type("Minutes kept for cleaning", "{minutes}")
+  tab.click("Save")
+}
+
+test "a tenant who gets the time takes the job, and it's let go again once they haven't" {
+  set_time_limit(120s)
+  tab = with_fridays_floor_let_go()
+  show_day(tab, 5)
+  keep_for_cleaning(tab, owl, 40)
+  expect checklist(tab, owl).last() == "21:50 Bakehouse floor"
+  expect totals(tab) == "214 jobs due: 213 with an owner, 1 unassigned"
+  keep_for_cleaning(tab, owl, 30)
+  expect let_go_in_report(tab) == floor_is_let_go
+}
+
+test "a card's jobs are all let go in one step, and staff take the others" {
+  set_time_limit(120s)
+  tab = open_tab("/")
+  wait(7h)
+  remove_shift(tab, owl)
+  expect number(tab) == "11"
+  show(tab, "manager")
+  tab.click(css(".note:has(.tenant-0) button", text: "Let them all go"))
+  expect number(tab) == "7" and tab.count(css(".note:has(.tenant-0) .all")) == 0
+  expect totals(tab) == "214 jobs due: 203 with an owner, 11 unassigned (4 let go)"
+  tab.click("Undo")
+  expect number(tab) == "11"
+  tab.click("Redo")
+  expect number(tab) == "7"
+
+  add_staff(tab, "Sam")
+  book_staff(tab, "Sam", 1, "17:00", "17:30")
+  expect checklist(tab, "Sam") == [
+    "17:00 Spiral mixer",
+    "17:03 Mixer guard",
+    "17:08 Mixer bowl",
+    "17:11 Deck oven",
+    "17:17 Bakehouse floor",
+  ]
+  expect number(tab) == "2"
+}
+
+test "a deep clean is let go for its own week, and that changes no balance" {
+  set_time_limit(120s)
+  tab = open_tab("/?screen=kitchen")
+  tab.click(css(".rows .name", text: "Kitchen floor"))
+  tab.type("Deep clean: minutes", "90")
+  tab.press("enter")
+  before = balances(tab)
+  press(tab, "Let it go", card: 3)
+  expect totals(tab) == "214 jobs due: 211 with an owner, 3 unassigned (1 let go)"
+  expect balances(tab) == before and number(tab) == "2"
+  tab.click("Next week")
+  expect number(tab) == "3"
+}
+
+test "the choice isn't copied with a week" {
+  set_time_limit(120s)
+  tab = open_tab("/?screen=manager")
+  tab.click("Next week")
+  press(tab, "Let it go")
+  show(tab, "week")
+  tab.click("Next week")
+  tab.click("Copy the shifts of Mar 8 – Mar 14, 2027")
+  expect number(tab) == "2"
+  tab.click("Previous week")
+  expect number(tab) == "1"
+}
+
+test "an allergen wash that's let go leaves the number, but still warns the shift that it's for" {
+  set_time_limit(120s)
+  tab = open_tab("/")
+  remove_shift(tab, "Fig & Fennel")
+  book(tab, "Clear Crumb", "18:00", "20:00", 45, ["Steel bench"])
+  expect number(tab) == "3"
+  show(tab, "manager")
+  tab.click("Previous week")
+  tab.click("Let it go: Steel bench (Allergen wash)")
+  expect number(tab) == "2"
+  expect tab.is_visible("The allergen-free tenant who comes next is still warned.")
+
+  tab.click("Back to today")
+  warning = "Steel bench has had no allergen wash since Mama Tamal used it on Sunday, Feb 28."
+  expect tab.texts(css(".unwashed li > *")) == [warning, "Let go"]
+  expect warnings_for(tab, "Clear Crumb") == [warning] and number(tab) == "2"
+}
+
+test "two tabs keep each other's choices" {
+  set_time_limit(120s)
+  wall = with_fridays_floor_let_go()
+  office = open_tab("/")
+  press(office, "Let it go", card: 2)
+  expect number(wall) == "" and totals(wall).ends_with("2 unassigned (2 let go)")
+  press(wall, "Bring it back")
+  expect office.texts(css(".note li button")) == ["Let it go", "Bring it back"]
+}
