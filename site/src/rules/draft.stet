@@ -70,12 +70,13 @@ pub fn Draft.save(self, edit into: Kitchen) -> ignorable Int {
   opened.id
 }
 
-// The jobs that a shift would be given, those of its own that staff would take, and the minutes of
-// the rest, which wouldn't fit or fell due after it ended.
+// The jobs that a shift would be given, those of its own that staff would take or that are let go,
+// and the minutes of the rest, which wouldn't fit or fell due after it ended.
 pub data Forecast {
   jobs: Int,
   minutes: Int,
   staffed: List<Chore>,
+  let_go: List<Chore>,
   minutes_over: Int,
   minutes_late: Int,
 }
@@ -86,14 +87,13 @@ pub fn Draft.forecast(self, before: Kitchen, now: Now) -> Forecast {
   week = plan.for_week(trial, (@day else now.day).monday())
   own = week.chores().filter(chore => chore.stay().shift.id == id)
   given = week.checklist(week.stays.first_where(it => it.shift.id == id) else panic("it's saved"))
-  over = own.filter(
-    chore => chore.slot is none and chore.job.occasion != :deep and not week.is_late(chore)
-  )
+  chased = own.filter(chore => chore.needs_chasing() and chore.job.occasion != :deep)
   Forecast {
     jobs: given.size,
     minutes: plan.total_minutes(given),
     staffed: own.filter(chore => chore.is_with_staff() and chore.job.occasion != :deep),
-    minutes_over: plan.total_minutes(over),
-    minutes_late: plan.total_minutes(own.filter(chore => week.is_late(chore))),
+    let_go: own.filter(chore => chore.is_let_go and chore.job.occasion != :deep),
+    minutes_over: plan.total_minutes(chased.filter(chore => not week.is_late(chore))),
+    minutes_late: plan.total_minutes(chased.filter(chore => week.is_late(chore))),
   }
 }

@@ -6,6 +6,7 @@ import widgets/toasts
 import ../rules/draft { Draft, Gap }
 import ../rules/hours { Time, clock, span }
 import ../rules/kitchen { Refusal, Shift }
+import ../rules/plan { Chore }
 import ../state
 import ./parts { staff_text }
 import ./picker { BranchPicker }
@@ -41,7 +42,7 @@ pub view BookingDialog() {
 }
 
 // What the form says about the shift as it stands.
-data Outlook { can_save: Bool, is_trouble: Bool, text: Text }
+data Outlook { can_save: Bool, is_trouble: Bool, text: Text, let_go: List<Chore> = [] }
 
 fn outlook_for(entered: Draft) -> Outlook {
   forecast = entered.forecast(state.current, state.now) catch problem {
@@ -62,7 +63,7 @@ fn outlook_for(entered: Draft) -> Outlook {
     text += " Another {span(late)} fell due after they had left, and is unassigned."
   }
 
-  Outlook { can_save: true, is_trouble: over > 0 or late > 0, text }
+  Outlook { can_save: true, is_trouble: over > 0 or late > 0, text, let_go: forecast.let_go }
 }
 
 view Form(first: Draft, on.close) {
@@ -105,7 +106,12 @@ view Form(first: Draft, on.close) {
       <BranchPicker chosen={edit @entered.marks}/>
     }
     <footer>
-      <p class="outlook" class.danger={@outlook.is_trouble} role="status">{@outlook.text}</p>
+      <p class="outlook" class.danger={@outlook.is_trouble} role="status">
+        {@outlook.text}
+        if not @outlook.let_go.is_empty() {
+          " " <span class="muted">"Let go: {plan.job_names(@outlook.let_go)}."</span>
+        }
+      </p>
       if first.shift is some(shift) {
         <button type="button" class="ghost danger" on.click={remove(shift)}>"Remove"</button>
       }

@@ -36,6 +36,7 @@
 .pin :global(svg) { width: 0.8rem; height: 0.8rem; stroke-width: 2.4 }
 .pin.done { background: var(--card); color: var(--fill); box-shadow: inset 0 0 0 1px var(--fill) }
 .pin.unassigned { background: var(--destructive-fill); color: var(--destructive-foreground); outline: 2px solid var(--destructive-fill); outline-offset: 1px }
+.pin.let-go { background: var(--muted-foreground) }
 
 .closer {
   position: absolute;

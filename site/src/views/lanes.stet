@@ -68,6 +68,8 @@ view Lane(thing: Entry, axis: Axis) {
         </span>
       } else if closing.slot is some(slot) {
         <TenantName tenant={slot.owner.tenant}/>
+      } else if closing.is_let_go {
+        <span class="muted">"Let go"</span>
       } else {
         <strong class="danger">"Unassigned"</strong>
       }
@@ -82,7 +84,8 @@ view Lane(thing: Entry, axis: Axis) {
 view Pin(chore: Chore) {
   <span
     class="pin pin-{chore.job.occasion.name} tenant-{(chore.slot?.owner else chore.cause).tenant.color}"
-    class.unassigned={chore.slot is none}
+    class.unassigned={chore.needs_chasing()}
+    class.let-go={chore.is_let_go}
     class.done={chore.is_done()}
     data-tip="{chore.job.occasion.label}: {owner_text(chore)}"
   >
@@ -91,6 +94,7 @@ view Pin(chore: Chore) {
 }
 
 fn owner_text(chore: Chore) -> Text {
+  if chore.is_let_go { return "Let go" }
   name = chore.slot?.owner.tenant.name else return "unassigned"
   if chore.is_with_staff() { "{name}, {staff_time(chore)}" } else { name }
 }

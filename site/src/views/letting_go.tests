@@ -46,6 +46,57 @@ test "a job that's let go stays on its card and leaves the number, until it's br
   expect number(tab) == "1"
 }
 
+test "a job that's let go leaves the red dots, the banner, the badges and the red notes" {
+  set_time_limit(120s)
+  tab = open_tab("/")
+  show_day(tab, 5)
+  jobs = checklist(tab, owl)
+  expect jobs.size == 8 and jobs[0].starts_with("21:30")
+  expect alarms(tab) == ["Fri 5", "Sat 6", "note", "banner", "Fri badge", "Sat badge"]
+  press(tab, "Let it go")
+  for _ in 0..2 {
+    show_day(tab, 5)
+    expect alarms(tab) == ["Sat 6", "Sat badge"] and checklist(tab, owl) == jobs
+    tab.reload()
+  }
+}
+
+// Names what's red in the week, and on the day that's showing.
+fn alarms(tab: BrowserTab) -> List<Text> {
+  var found = texts_on(tab, "checklists", ".has-overflow")
+  for (screen, selector, name) in [
+    ("checklists", ".left-over", "note"),
+    ("tonight", ".overflow", "banner"),
+    ("week", ".column:nth-child(5) .badge", "Fri badge"),
+    ("week", ".column:nth-child(6) .badge", "Sat badge"),
+  ] {
+    if not texts_on(tab, screen, selector).is_empty() { found.push(name) }
+  }
+
+  found
+}
+
+test "wherever else a job would show as unassigned, it reads Let go, and isn't red" {
+  set_time_limit(120s)
+  tab = with_fridays_floor_let_go()
+  show_day(tab, 5)
+  show(tab, "tonight")
+  tab.click(css(".name", text: "Bakehouse floor"))
+  expect tab.texts(css(".lane[aria-selected=true] .closer .muted")) == ["Let go"]
+  expect tab.attribute(css(".pin.let-go"), "data-tip") == "End of day: Let go"
+  expect tab.texts(css(".story .let-go p"))
+    == ["Let go. {owl} has 0 min of cleaning time left, and it takes 10 min."]
+  expect tab.texts(css(".key.grey")) == ["Let go"] and tab.count(css(".unassigned, .danger")) == 0
+
+  open_shift(tab, owl)
+  let_go = "Let go: Bakehouse floor (End of day)."
+  expect tab.texts(css(".outlook:not(.danger)")) == ["8 jobs, taking 30 min. {let_go}"]
+  tab.type("Minutes kept for cleaning", "24")
+  expect tab.texts(css(".outlook.danger")) == [
+    "7 jobs, taking 24 min. Another 6 min won't fit, and will be reported to the manager. {let_go}",
+  ]
+}
+
 test "staff take a job, and its tenant is billed, only once it's brought back" {
   set_time_limit(120s)
   tab = with_fridays_floor_let_go()
@@ -84,6 +135,9 @@ test "a card's jobs are all let go in one step, and staff take the others" {
   tab.click(css(".note:has(.tenant-0) button", text: "Let them all go"))
   expect number(tab) == "7" and tab.count(css(".note:has(.tenant-0) .all")) == 0
   expect totals(tab) == "214 jobs due: 203 with an owner, 11 unassigned (4 let go)"
+  expect texts_on(tab, "tonight", ".overflow span") == [
+    "5 jobs are unassigned: Spiral mixer (End of day), Mixer guard (End of day), Mixer bowl (End of day), Deck oven (End of day), Bakehouse floor (End of day)",
+  ]
   tab.click("Undo")
   expect number(tab) == "11"
   tab.click("Redo")
@@ -111,8 +165,10 @@ test "a deep clean is let go for its own week, and that changes no balance" {
   press(tab, "Let it go", card: 3)
   expect totals(tab) == "214 jobs due: 211 with an owner, 3 unassigned (1 let go)"
   expect balances(tab) == before and number(tab) == "2"
+  status = css(".cleans tbody tr:last-child .badge")
+  expect tab.texts(status) == ["Let go"] and tab.count(css(".badge.danger")) == 0
   tab.click("Next week")
-  expect number(tab) == "3"
+  expect number(tab) == "3" and tab.texts(css(".badge.danger")) == ["Unassigned"]
 }
 
 test "the choice isn't copied with a week" {

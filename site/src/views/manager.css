@@ -25,8 +25,8 @@ h3 small { display: inline; color: var(--muted-foreground); font-weight: 400 }
 :is(.staffed, .bills).note li strong { color: inherit }
 .note .let-go { background: var(--muted); color: var(--muted-foreground) }
 .note .let-go strong, .let-go :global(.occasion) { color: inherit }
-.choice { display: flex; flex-basis: 100%; gap: 0.75rem; align-items: center; justify-content: end }
-.choice button { border: 1px solid var(--border); background: var(--card) }
+.choice { display: flex; flex-basis: 100%; gap: 0.75rem; align-items: center }
+.choice button { margin-inline-start: auto; border: 1px solid var(--border); background: var(--card) }
 .all { justify-self: end }
 .note li > small { flex-basis: 100% }
 .note li > span:first-child { flex: 1 }

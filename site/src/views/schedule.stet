@@ -62,7 +62,7 @@ view Card(stay: Stay) {
   live own = state.chores.filter(chore => chore.stay().at == stay.at and not stay.tenant.is_staff)
 
   booked = stay.shift.booking
-  left_over = @own.count(chore => chore.slot is none)
+  left_over = @own.count(chore => chore.needs_chasing())
   minutes = plan.total_minutes(state.week.checklist(stay))
 
   <button class="plain stay tenant-{stay.tenant.color}" on.click={booking.reopen(stay.shift)}>

@@ -96,6 +96,7 @@ fn row_for(chore: Chore) -> Clean {
 }
 
 fn status_of(chore: Chore) -> Str {
+  if chore.is_let_go { return "Let go" }
   slot = chore.slot else return "Unassigned"
   if chore.is_done() { return "Done" }
   if slot.owner.shift.booking.is_over(state.now) { "Not ticked" } else { "To do" }
@@ -137,7 +138,7 @@ view Cleans(chores: List<Chore>) {
         else => <span
           class="badge"
           class.success={chore.is_done()}
-          class.danger={chore.slot is none}
+          class.danger={chore.needs_chasing()}
         >
           {row.status}
         </span>

@@ -34,3 +34,5 @@ li:not(:last-child)::before {
 .details { display: flex; flex-wrap: wrap; gap: 0 0.75rem; align-items: center; font-size: 0.75rem }
 .details > :global(.occasion), .when { color: var(--ink) }
 .success { display: inline-flex; gap: 0.2rem; align-items: center }
+.task.let-go { background: var(--muted); color: var(--muted-foreground) }
+.task.let-go p, .let-go .details > :global(.occasion) { color: inherit }

@@ -65,7 +65,7 @@ view Weekly(chore: Chore) {
 }
 
 view Task(chore: Chore) {
-  <div class="task" class.unassigned={chore.slot is none}>
+  <div class="task" class.unassigned={chore.needs_chasing()} class.let-go={chore.is_let_go}>
     <strong>{chore.job.duty.task}</strong>
     <span class="details">
       <OccasionTag occasion={chore.job.occasion}/>
@@ -77,7 +77,7 @@ view Task(chore: Chore) {
       }
     </span>
     if chore.slot is none {
-      <p>"Unassigned. {reasons.why_unassigned(state.week, chore)}"</p>
+      <p>"{if chore.is_let_go { "Let go" } else { "Unassigned" }}. {reasons.why_unassigned(state.week, chore)}"</p>
     } else if chore.slot is some(slot) and chore.is_with_staff() {
       <small>"{slot.owner.tenant.name} has it, {staff_time(chore)}."</small>
       if reasons.is_outdated(state.week, chore) {

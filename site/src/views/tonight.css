@@ -30,6 +30,7 @@ aside { position: sticky; top: 4.5rem; max-height: calc(100dvh - 5.5rem); overfl
 .key::before { content: ""; width: 1em; height: 1em; border-radius: 3px }
 .hatched::before { background: repeating-linear-gradient(-45deg, currentColor 0 2px, transparent 2px 4px) }
 .red::before { border-radius: 50%; background: var(--destructive-fill) }
+.grey::before { border-radius: 50%; background: var(--muted-foreground) }
 
 .overflow, .with-staff {
   display: flex;

@@ -45,6 +45,7 @@ pub view Tonight() {
           for occasion in Occasion.all { <OccasionTag occasion={occasion}/> }
           <span class="key hatched">"Cleaning time"</span>
           <span class="key red">"Unassigned"</span>
+          if state.days_chores.any(chore => chore.is_let_go) { <span class="key grey">"Let go"</span> }
         </p>
       </div>
       <aside class="panel"><Story thing={shown}/></aside>
@@ -80,7 +81,7 @@ fn summary() -> Text {
 }
 
 view Overflow() {
-  left_over = state.days_chores.filter(chore => chore.slot is none)
+  left_over = state.days_chores.filter(chore => chore.needs_chasing())
 
   if left_over.is_empty() { return }
   <div class="overflow" role="status">
