@@ -25,6 +25,7 @@ pub fn is_behind(shift: Shift, kitchen: Kitchen, now: Now) -> Bool {
       and log.done.any(job => not log.held.any(held => held.job == job)))
 }
 
+// Of the outline, the tenants and the shifts, only logbooks differ.
 pub spec fn changes_only_logbooks(before: Kitchen, after: Kitchen) -> Bool {
   identical(after.outline, before.outline)
     and identical(after.tenants, before.tenants)
@@ -111,6 +112,18 @@ pub fn keep_begun(edit restored: Kitchen, present: Kitchen, now: Now) {
   }
 
   drop_lost(edit restored, present)
+  bring_back_begun(edit restored, present, held_before)
+}
+
+// It's too late to let go a job that was brought back, and that staff have begun since.
+fn bring_back_begun(edit restored: Kitchen, present: Kitchen, held_before: Map<Int, List<Held>>) {
+  claim changes_only_logbooks(old restored, restored)
+
+  chosen = restored.let_go.difference(present.let_go)
+  if chosen.is_empty() { return }
+  had = held_before.values().flat_map(held => held)
+  begun = standing(restored).values().flat_map(held => held).filter(it => not had.has(it))
+  restored.set_let_go(begun.map(it => it.job).filter(job => chosen.has(job)), false)
 }
 
 // A job goes with its thing and with the shift that it came from, whose ids may be used again.

@@ -199,8 +199,11 @@ test "a kept job that's let go while it's pushed out only comes back once it's b
   change(edit kitchen, at(22), it => it.put_item(floor))
   expect jobs_of(sams_shift, kitchen, at(22)).is_empty() and owls_bill(kitchen, at(22)) == 0
   expect let_go_at(kitchen, at(22)) == ["Floor"]
+  var undone = copy kitchen
   set_all_let_go(edit kitchen, at(22), false)
   expect jobs_of(sams_shift, kitchen, at(22)) == ["20:00 Floor"]
+  keep_begun(edit undone, kitchen, at(22))
+  expect let_go_at(undone, at(22)) == ["Floor"]
 }
 
 test "a job that's brought back isn't put at a time that has passed" {

@@ -169,6 +169,7 @@ type Act =
   | drag(Line, Wish)
   | cancel(Line)
   | switch_tick(Line)
+  | switch_let_go(Line)
   | set_minutes(Pick)
   | undo_or_redo
 
@@ -186,6 +187,10 @@ fn both_weeks(kitchen: Kitchen) -> List<plan.Plan> {
 
 fn staffed_in(kitchen: Kitchen) -> List<Chore> { both_weeks(kitchen).flat_map(it => it.staffed()) }
 
+fn unassigned_in(kitchen: Kitchen) -> List<Chore> {
+  both_weeks(kitchen).flat_map(it => it.unassigned())
+}
+
 fn Act.make(self, edit kitchen: Kitchen) {
   ids = kitchen.shifts.keys().sorted()
   match self {
@@ -198,6 +203,11 @@ fn Act.make(self, edit kitchen: Kitchen) {
     :cancel(line) => kitchen.cancel(ids.get(line) else return)
     :switch_tick(line) => if staffed_in(kitchen).get(line) is some(chore) {
       chore.set_done(edit kitchen, not chore.is_done())
+    }
+    :switch_let_go(line) => {
+      unassigned = unassigned_in(kitchen)
+      chore = unassigned.get(line % max(1, unassigned.size)) else return
+      kitchen.set_let_go([chore.job_id()], not chore.is_let_go)
     }
     :set_minutes(pick) => {
       rules = Rules { closing: :set(Duty { task: "Wash", minutes: 2 + 2 * pick }) }
@@ -248,7 +258,7 @@ fn could_stand(chore: Chore, kitchen: Kitchen) -> Bool {
 fn expect_what_must_hold(kitchen: Kitchen) {
   staffed = staffed_in(kitchen)
   for at, chore in staffed {
-    expect could_stand(chore, kitchen)
+    expect could_stand(chore, kitchen) and not kitchen.let_go.has(chore.job_id())
     for other in staffed[..at] {
       if other.slot?.owner.shift.id != chore.slot?.owner.shift.id { continue }
       expect span_of(other).1 <= span_of(chore).0 or span_of(chore).1 <= span_of(other).0
@@ -322,8 +332,10 @@ const opening = [
 test "whatever changes and whenever, staff's jobs are safe, and those that have begun are kept" (
   events: Events,
   first_minute: Line,
+  choices: Choices,
 ) {
   var kitchen = kitchen_with(opening), now = Now { day: march(7), time: 6 * first_minute }
+  for line in choices { Act.switch_let_go(line).make(edit kitchen) }
   var put_aside = copy kitchen, has_edited = false
   for event in events {
     // Time moves nothing, and it makes no difference how often the page has looked at the clock.
@@ -356,12 +368,15 @@ test "whatever changes and whenever, staff's jobs are safe, and those that have 
       else => if not has_edited { expect_past_kept(before, kitchen, now) }
     }
 
-    if event.act is :book_staff(_) {
+    if event.act is :book_staff(_) | :switch_let_go(_) {
       expect tenants_lines(kitchen) == tenants_lines(before)
       expect both_weeks(kitchen)[1].carried_on == both_weeks(before)[1].carried_on
     }
 
     // Undoing it at once puts everything back.
-    if event.act is not :undo_or_redo { expect shown(restored(before, kitchen, now)) == showed }
+    if event.act is not :undo_or_redo {
+      undone = restored(before, kitchen, now)
+      expect shown(undone) == showed and undone.let_go == before.let_go
+    }
   }
 }

@@ -108,6 +108,29 @@ test "staff take a job, and its tenant is billed, only once it's brought back" {
   expect totals(tab) == "214 jobs due: 213 with an owner, 1 unassigned"
 }
 
+test "Undo lets a job go again, unless staff have begun it since it was brought back" {
+  set_time_limit(120s)
+  (delay, is_begun) = each((59m, false), (61m, true))
+  tab = open_tab("/")
+  wait(7h)
+  remove_shift(tab, owl)
+  show(tab, "manager")
+  tab.click("Let it go: Spiral mixer (End of day)")
+  add_staff(tab, "Sam")
+  book_staff(tab, "Sam", 1, "17:00", "18:00")
+  show(tab, "manager")
+  tab.click("Bring it back: Spiral mixer (End of day)")
+  wait(delay)
+  tab.click("Undo")
+  expect checklist(tab, "Sam")[0]
+    == if is_begun { "17:00 Spiral mixer" } else { "17:00 Mixer guard" }
+  expect let_go_in_report(tab).is_empty() == is_begun
+
+  // Without Sam's shift, nobody has begun it.
+  tab.click("Undo")
+  expect let_go_in_report(tab).first() == "Spiral mixer"
+}
+
 fn keep_for_cleaning(tab: BrowserTab, tenant: Str, minutes: Int) {
   open_shift(tab, tenant)
   tab.type("Minutes kept for cleaning", "{minutes}")
