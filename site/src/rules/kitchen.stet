@@ -112,6 +112,8 @@ pub type Kitchen {
   claim every pub method except [put_item, move_item, remove_branch] {
     identical(@outline, old @outline)
   }
+  // No other change lets a job go or brings one back, so copying a week copies no choice.
+  claim every pub method except [set_let_go] { identical(@let_go, old @let_go) }
 
 pub Kitchen is Json
 
@@ -311,6 +313,11 @@ pub fn Kitchen.set_log(edit self, id: Int, log: Logbook) {
 }
 
 pub fn Kitchen.set_let_go(edit self, jobs: [JobId], is_let_go: Bool) {
+  claim identical(@shifts, old @shifts) and identical(@tenants, old @tenants)
+  claim every job: JobId {
+    @let_go.has(job) == if jobs.has(job) { is_let_go } else { (old @let_go).has(job) }
+  }
+
   if is_let_go { @let_go.extend(jobs) } else { @let_go.retain(job => not jobs.has(job)) }
 }
 

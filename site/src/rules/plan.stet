@@ -97,6 +97,9 @@ pub fn for_week(kitchen: Kitchen, monday: Date) -> Plan {
     every b in staff_jobs { staffing.are_apart(a, b) }
   }
 
+  // Staff are never given a job while it's let go, and no other job is passed off as let go.
+  claim every chore in staff_jobs { staffing.follows_choice(chore, kitchen.let_go) }
+
   // What the tenants owe each other adds up to zero, at both ends of the week.
   claim kitchen.tenants.keys().sum(tenant => result.carried_in.owed_by(tenant)) == 0
   claim kitchen.tenants.keys().sum(tenant => result.carried_on.owed_by(tenant)) == 0
@@ -109,6 +112,7 @@ pub fn for_week(kitchen: Kitchen, monday: Date) -> Plan {
     invariant is_balanced(ledger, kitchen)
     invariant rounds.are_sound(staff_rounds, arrivals) and rounds.are_booked(staff_rounds, kitchen)
     invariant every chore in earlier_staffed { staffing.is_posted(chore, staff_rounds) }
+    invariant every chore in earlier_staffed { staffing.follows_choice(chore, kitchen.let_go) }
 
     if earlier < monday {
       past = plan_one(kitchen, entries, arrivals, earlier, ledger, edit staff_rounds)
@@ -203,6 +207,8 @@ fn plan_one(
     rounds.are_sound(staff_rounds, arrivals) and result.is_posted_in(staff_rounds)
   }
 
+  claim every chore in result.left { staffing.follows_choice(chore, kitchen.let_go) }
+  claim every chore in result.outdated { staffing.follows_choice(chore, kitchen.let_go) }
   claim identical(result.carried_in, carried_in)
   claim if is_balanced(carried_in, kitchen) { is_balanced(result.carried_on, kitchen) }
 

@@ -22,6 +22,11 @@ pub spec fn is_posted(chore: Chore, all: Map<Int, Round>) -> Bool {
     }
 }
 
+// A chore says that it's let go just when the manager chose so, and then nobody has it.
+pub spec fn follows_choice(chore: Chore, let_go: Set<JobId>) -> Bool {
+  chore.is_let_go == let_go.has(chore.job_id()) and if chore.is_let_go { chore.slot is none }
+}
+
 // Each job that the rota gives to no tenant is in `left` once, with a slot if staff have it.
 pub spec fn is_all_that_is_left(
   left: [Chore],
@@ -62,6 +67,7 @@ pub fn held_in(
   }
 
   claim is_each_once(result)
+  claim every chore in result { follows_choice(chore, let_go) }
 
   var found = List<Chore>()
   spec is_keyed = every id, round in all { round.stay.shift.id == id }
@@ -97,6 +103,7 @@ pub spec fn is_held(chore: Chore, entries: [Entry], stays: [Stay]) -> Bool {
     and stays.get(chore.job.cause) == chore.cause
     and chore.thing.rules.duty(chore.job.occasion) == chore.job.duty
     and chore.slot is not none
+    and not chore.is_let_go
     and chore.is_in_staff_hours()
 }
 
@@ -133,6 +140,9 @@ pub fn take_over(
 ) -> (List<Chore>, List<Chore>) {
   proved require overnight.is_earliest_first(arrivals) and is_each_once(held)
   proved require goes_with(held, rota, entries, stays)
+  proved require every chore in held { follows_choice(chore, let_go) }
+  claim every chore in result.0 { follows_choice(chore, let_go) }
+  claim every chore in result.1 { follows_choice(chore, let_go) }
   claim is_all_that_is_left(result.0, rota, entries, stays)
   claim are_outdated(result.1, rota, entries, stays)
   claim every chore in result.0 {
@@ -189,6 +199,7 @@ fn left_by(
 ) -> List<Chore> {
   proved require goes_with(held, rota, entries, stays)
   claim is_all_that_is_left(result, rota, entries, stays)
+  claim every chore in result { chore.is_let_go == let_go.has(chore.job_id()) }
   claim every chore in result {
     if chore.slot is none {
       every it in held { not it.job.is_same_as(chore.job) }
@@ -233,10 +244,11 @@ fn assign(edit left: List<Chore>, rota: Rota, arrivals: [Arrival], edit all: Map
   }
 }
 
-// Only a job that had no slot is given one, and that's within the hours of a staff shift.
+// Only a job that had no slot and isn't let go is given one, within the hours of a staff shift.
 spec fn is_placing_of(was: Chore, chore: Chore) -> Bool {
   chore == was
     or (was.slot is none
+      and not was.is_let_go
       and chore == Chore { ..was, slot: chore.slot }
       and chore.is_in_staff_hours())
 }
@@ -248,7 +260,7 @@ fn turn(job: Job, own_gaps: [Gap]) -> (Int, Bool, Int, Int, Int) {
 }
 
 fn place(edit chore: Chore, own_gaps: [Gap], rota: Rota, edit all: Map<Int, Round>) {
-  proved require chore.slot is none
+  proved require chore.slot is none and not chore.is_let_go
   claim is_placing_of(old chore, chore) and rounds.keeps_posts(old all, all)
   claim if every id, round in old all { round.stay.shift.id == id } { is_posted(chore, all) }
   claim every arrivals: [Arrival] {

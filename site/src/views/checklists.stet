@@ -32,7 +32,8 @@ pub view Checklists() {
 view Docket(stay: Stay) {
   live chores = state.week.checklist(stay)
   live done = @chores.count(chore => chore.is_done())
-  live left_over = state.week.unassigned().filter(chore => chore.needs_chasing() and chore.cause.at == stay.at)
+  live left_over =
+    state.week.unassigned().filter(chore => chore.needs_chasing() and chore.cause.at == stay.at)
   live staffed =
     state.week.staffed().filter(chore => chore.cause.at == stay.at and not stay.tenant.is_staff)
   live unwashed = warnings.for_stay(state.week, stay)

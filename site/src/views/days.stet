@@ -35,7 +35,8 @@ view WeekStepper(is_away: Bool, children: view()) {
 pub view DayPicker() {
   <WeekStepper is_away={state.day != state.today}>
     for day in state.week.days() key day.day_number() {
-      has_overflow = state.week.unassigned().any(chore => chore.needs_chasing() and chore.cause.shift.booking.day == day)
+      has_overflow = state.week.unassigned()
+        .any(chore => chore.needs_chasing() and chore.cause.shift.booking.day == day)
       <button
         class="plain day"
         class.today={day == state.today}

@@ -77,7 +77,8 @@ view Task(chore: Chore) {
       }
     </span>
     if chore.slot is none {
-      <p>"{if chore.is_let_go { "Let go" } else { "Unassigned" }}. {reasons.why_unassigned(state.week, chore)}"</p>
+      status = if chore.is_let_go { "Let go" } else { "Unassigned" }
+      <p>"{status}. {reasons.why_unassigned(state.week, chore)}"</p>
     } else if chore.slot is some(slot) and chore.is_with_staff() {
       <small>"{slot.owner.tenant.name} has it, {staff_time(chore)}."</small>
       if reasons.is_outdated(state.week, chore) {

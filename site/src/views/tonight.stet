@@ -45,7 +45,9 @@ pub view Tonight() {
           for occasion in Occasion.all { <OccasionTag occasion={occasion}/> }
           <span class="key hatched">"Cleaning time"</span>
           <span class="key red">"Unassigned"</span>
-          if state.days_chores.any(chore => chore.is_let_go) { <span class="key grey">"Let go"</span> }
+          if state.days_chores.any(chore => chore.is_let_go) {
+            <span class="key grey">"Let go"</span>
+          }
         </p>
       </div>
       <aside class="panel"><Story thing={shown}/></aside>
