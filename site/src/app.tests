@@ -1,7 +1,7 @@
 import test_tabs { css, open_blank_tab, open_tab, wait }
 import ./helpers { checklist, march, open_bakery, open_kitchen }
 import ./rules/hours { Hours }
-import ./rules/kitchen { Booking, Tenant }
+import ./rules/kitchen { Booking, JobId, Tenant }
 import ./rules/sample
 
 with test_tabs
@@ -130,6 +130,33 @@ test "a kitchen whose staff have been in every evening for a year still plans an
   }
 
   expect tab.texts(css(".docket.tenant-5 .tally")) == ["3 of 9 done"]
+}
+
+// Night Owl Pies keep no time for cleaning, so they leave 36 jobs a week.
+test "a kitchen with a year of jobs that were let go still plans, and brings one back" {
+  set_time_limit(5m)
+  first_monday = march(1).plus_days(-7) else panic("it's a date")
+  var kitchen = sample.around(march(1))
+  for shift in kitchen.shifts.values().filter(it => it.booking.tenant == 5) {
+    kitchen.set_hours(shift.id, Hours { ..shift.booking.hours, cleanup: 0 })
+  }
+
+  for weeks_ago in 1..=51 {
+    kitchen.repeat_week(first_monday, first_monday.plus_days(-7 * weeks_ago) else break)
+  }
+
+  left = plan.for_week(kitchen, march(1)).unassigned()
+  mondays_jobs = left.filter(it => it.cause.shift.booking.day == march(1)).map(it => it.job_id())
+  for id, shift in copy kitchen.shifts {
+    if shift.booking.tenant != 5 { continue }
+    monday = shift.booking.day.monday()
+    kitchen.set_let_go(mondays_jobs.map(job => JobId { ..job, monday, shift: id }), true)
+  }
+
+  tab = open_kitchen(kitchen, "manager")
+  expect tab.count(css(".let-go")) == 36 and tab.count(css("nav .count")) == 0
+  tab.click(css(".note:first-child li:first-child button"))
+  expect tab.count(css(".let-go")) == 35 and tab.texts(css("nav .count")) == ["1"]
 }
 
 test "today is the kitchen's own, and not UTC's" {
