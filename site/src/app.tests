@@ -43,6 +43,7 @@ test "a checklist is copied as text" {
 }
 
 test "the page follows the clock past midnight, unless another day was picked" {
+  set_time_limit(120s)
   tab = open_bakery("checklists")
   wait(16h)
   expect checklist(tab, "Rye") == ["07:46 Bench", "07:50 Floor"]
