@@ -69,3 +69,70 @@ These look deliberate, or follow from a limit that README.md names. Each could h
 7. **May a deep clean have two owners?** At 11:00, remove Monday's shift of Rye & Shine. On
    Thursday, press Undo. The Maple bench's deep clean is on both Monday's and Wednesday's
    checklists. README.md lists that as decided, but SPEC.md says "exactly one owner".
+
+## 2027-01-09, at 668a33e
+
+I looked where the review above didn't, in Chromium: how deep cleans are shared over months of
+copied weeks, turning clicks into marks, and changes late in a shift. I found no bug in downloading
+and opening copies, replacing a kitchen and undoing that, two tabs, the Back button, Ctrl+Z in a
+form, printing, or three other time zones. With two years of shifts, and staff in every evening, no
+load, edit or step of a drag took over 0.8 s. No code has changed since that review, so its two bugs
+are still open.
+
+Each case below starts from a first visit's sample kitchen, on Monday, March 1, 2027, at 09:00.
+
+### Bugs
+
+**1. While one deep clean has no tenant, the others go to the wrong tenant, week after week.**
+
+- *Input:* Make the Kitchen floor's deep clean take 90 minutes, as in the ticket's case 5, so that
+  no tenant has time for it. Open Deep cleans for March 8–14. Then copy each week to the next.
+- *Right answer:* Clear Crumb have the Spiral mixer's deep clean, as they do if the floor has none.
+  SPEC.md shares deep cleans "by accumulated use", and README.md gives each "to the one who owes the
+  most and has time". The accounts charge nobody for the floor. Clear Crumb owe 10 minutes, and have
+  33 to spare in each of their four shifts.
+- *What it did:* Mama Tamal have it, and end the week "26 min ahead", while Clear Crumb are given
+  nothing. Mama Tamal have both the mixer and its guard in all 12 weeks that I tried. Letting the
+  floor go doesn't help, and nor does having staff take it.
+- *A plainer case:* Start an empty kitchen, with a Mixer whose deep clean takes 20 minutes, and a
+  Hood whose deep clean takes 240. Ann uses both on Tuesdays, and Bob uses the Mixer on Wednesdays,
+  each for 09:00–13:00 with 45 minutes for cleaning. They should take turns with the Mixer. Ann has
+  it 13 weeks running, until she's "130 min ahead" and Bob "Owes 130 min". The model in
+  accounts.tests chooses the same way, so the fix will have to change it too.
+
+**2. A tenant who unmarks all that they can in a room still has to mop its floor.**
+
+- *Input:* Open Monday's shift of Night Owl Pies. Unmark the Mixing station (two clicks), the
+  Shaping station and the Deck oven, which leaves nothing in the Bakehouse but its automatic floor.
+  Mark the Steel bench, in the Hot kitchen, and save.
+- *Right answer:* Clear Crumb mop the Bakehouse floor, since they're the last to use that room, and
+  SPEC.md gives an end-of-day job to "the last person who used that item". They do get it if Night
+  Owl clear the room by clicking "Bakehouse" twice.
+- *What it did:* The floor's box stayed checked, and it's disabled. Night Owl have "21:17 Bakehouse
+  floor", in a room where they use nothing, and Clear Crumb don't have it.
+
+### For the owner to decide
+
+These look deliberate, or follow from a limit that README.md names. Each could hurt someone.
+
+1. **Should a wash that falls due too late to be done warn?** At 21:59, with all ten of Night Owl's
+   jobs ticked, book Clear Crumb on the Deck oven for Tuesday, 03:00–04:00. The 4-minute wash goes
+   onto Night Owl's list at 21:15, and they leave at 22:00. Clear Crumb get no warning, and the
+   number beside "Manager" stays 2. Booked at 22:30, they're warned.
+2. **Should a wrong clock end that warning for good?** Make that booking at 22:30, put the device's
+   clock back an hour, and tick any job. Once the clock is right again, the warning has gone.
+3. **Should ticks outlast a longer shift?** At 21:50, tick all of Night Owl's jobs, and make their
+   shift end at 24:00. The list reads "Start at 22:55" and "All done", so nobody is asked to clean
+   after two more hours of baking. A staff job would lose its tick.
+4. **Should a deep clean that's pushed off a ticked list go to someone else?** At 21:00, tick one of
+   Night Owl's jobs, and book Clear Crumb on the Mixing station and the Deck oven for Tuesday,
+   03:00–04:00. The new washes push out the oven's 25-minute deep clean. It's unassigned, since
+   "Nobody who can take it has enough cleaning time left", though Rye & Shine use the oven and have
+   at least 26 minutes to spare on each of the next six days.
+5. **Should a change apply to the days before it was made?** On Thursday at 16:00, add a machine to
+   the Bakehouse. The number goes from 2 to 10, and six of those jobs are from before it existed.
+   Or make Night Owl allergen-free, and it goes from 2 to 18. Removing the Deck oven on Monday wipes
+   out last week's deep clean of it, so Night Owl go from "6 min ahead" to "Owes 12 min".
+6. **Should a tablet on the wall go back to today by itself?** Book any shift for Tuesday, and leave
+   the page open. On Wednesday it still shows Tuesday's checklists, under Tuesday's date, until
+   someone presses "Back to today".
