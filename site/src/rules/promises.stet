@@ -83,15 +83,17 @@ pub proof fn nothing_is_forgotten_overnight(week: Plan, stay: Stay, thing: Size)
 }
 
 // If an allergen-free shift is the next to use a thing after another tenant, that day or on a later
-// one, then the one who's leaving has its allergen wash, or staff have ticked that off. Or else it
-// raises a warning for that shift.
+// one, then its allergen wash has been ticked off, or raises a warning for that shift. The only
+// other case is that the one who's leaving has it, and their shift isn't over yet.
 pub proof fn nothing_is_left_unwashed_in_silence(week: Plan, at: Size, thing: Size, shift: Int) {
   require at < week.visits.size and thing < week.entries.size
   require week.visits[at].uses.has(week.entries[thing].id)
     and week.entries[thing].rules.duty(:allergen) is not none
   require warnings.is_next_after(at, week.entries[thing].id, shift, week)
   claim if warnings.raised_in(week) returns raised {
-    (any it in week.rota.assignments { is_job(it.job, :allergen, at, thing) and it.owner == at })
+    ((any it in week.rota.assignments { is_job(it.job, :allergen, at, thing) and it.owner == at })
+      and (week.stays[at].shift.finished is none
+        or rulebook.has_done(week.visits[at], week.entries[thing].id, :allergen)))
       or (any it in week.left {
         is_job(it.job, :allergen, at, thing) and it.is_ticked_by_staff()
       })

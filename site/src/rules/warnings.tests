@@ -56,10 +56,20 @@ fn model_waiting(leaving: Shift, thing: Int, kitchen: Kitchen) -> List<Int> {
 
 fn arrival(shift: Shift) -> (Date, Int) { (shift.booking.day, shift.booking.hours.from) }
 
-test "each wash that an allergen-free tenant needs has an owner, or they and the manager hear" (
+// Ticks off every wash of these things that a tenant has.
+fn tick_washes(edit kitchen: Kitchen, things: [Int]) {
+  for chore in mondays.flat_map(it => plan.for_week(kitchen, march(it)).chores()) {
+    if chore.job.occasion == :allergen and things.has(chore.thing.id) {
+      chore.set_done(edit kitchen, true)
+    }
+  }
+}
+
+test "each wash that an allergen-free tenant needs is ticked or still to come, or they hear" (
   early: Wishes,
   late: Wishes,
   today: Pick,
+  ticked: (Pick, Pick),
 ) {
   var kitchen = bakery()
   kitchen.put_tenant(Tenant { id: 4, name: "Oat", is_allergen_free: true })
@@ -68,6 +78,8 @@ test "each wash that an allergen-free tenant needs has an owner, or they and the
   now = Now { day: march(days[today]), time: 8 * 60 }
   plan.settle(edit kitchen, now)
   kitchen = plan.changed(kitchen, now, it => book_all(edit it, late))
+  things = [washable[ticked.0], washable[ticked.1]]
+  kitchen = plan.changed(kitchen, now, it => tick_washes(edit it, things) catch _ {})
 
   // Each of these is the shift that's warned, the shift that left the thing, and the thing.
   var expected = List<(Int, Int, Int)>(), told = List<(Int, Int, Int)>()
@@ -85,10 +97,10 @@ test "each wash that an allergen-free tenant needs has an owner, or they and the
         }
 
         own = washes.filter(it => it.cause == stay and it.thing.id == thing)
-        if own.any(it => it.job.is_kept) { continue }
-        expect own.size == min(1, waiting.size)
-        if own.first() is some(wash) and wash.slot is none {
-          expect reported.has(wash)
+        expect own.size == if own.any(it => it.job.is_kept) { 1 } else { min(1, waiting.size) }
+        wash = own.first() else continue
+        expect reported.has(wash) == (wash.slot is none)
+        if wash.slot is none or (stay.shift.booking.is_over(now) and not things.has(thing)) {
           for id in waiting { expected.push((id, stay.shift.id, thing)) }
         }
       }
