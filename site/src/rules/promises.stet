@@ -92,8 +92,8 @@ pub proof fn nothing_is_left_unwashed_in_silence(week: Plan, at: Size, thing: Si
   require warnings.is_next_after(at, week.entries[thing].id, shift, week)
   claim if warnings.raised_in(week) returns raised {
     ((any it in week.rota.assignments { is_job(it.job, :allergen, at, thing) and it.owner == at })
-      and (week.stays[at].shift.finished is none
-        or rulebook.has_done(week.visits[at], week.entries[thing].id, :allergen)))
+        and (week.stays[at].shift.finished is none
+          or rulebook.has_done(week.visits[at], week.entries[thing].id, :allergen)))
       or (any it in week.left {
         is_job(it.job, :allergen, at, thing) and it.is_ticked_by_staff()
       })

@@ -71,6 +71,10 @@ pub fn warning_text(wash: Chore) -> Text {
   (name, day) = (wash.cause.tenant.name, day_title(wash.cause.shift.booking.day))
   unwashed = "{wash.thing.item.name} has had no allergen wash since {name} used it on {day}."
   slot = wash.slot else return unwashed
+  if not wash.is_with_staff() {
+    return "{name} left on {day} without ticking off the allergen wash of {wash.thing.item.name}."
+  }
+
   when = "{day_title(slot.owner.shift.booking.day)} at {clock(slot.start)}"
   "{unwashed} {slot.owner.tenant.name} is to do it on {when}."
 }
