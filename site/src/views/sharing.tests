@@ -1,5 +1,11 @@
-import test_tabs { css, role, wait }
-import ../helpers { bakery, march, open_bakery, open_kitchen }
+import test_tabs { BrowserTab, css, role, wait }
+import ../helpers {
+  add_staff, bakery, book_staff, booking, march, open_bakery, open_kitchen, show, texts_on,
+}
+import ../rules/duties { Duty, Rules }
+import ../rules/kitchen { Kitchen, Tenant }
+import ../rules/marks { Mark }
+import ../rules/outline { Item }
 
 with test_tabs
 
@@ -54,4 +60,49 @@ test "a deep clean stays with a shift that's over, even if a heavier user books 
   tab.click("Save")
   tab.click("Deep cleans")
   expect tab.texts(css(".cleans td"))[3..] == ["Rye", "Mon 09:30", "Not ticked"]
+}
+
+// Ann and Bob use the mixer equally, and Ann hasn't the time for her hood.
+fn mixer_and_hood() -> Kitchen {
+  var kitchen = Kitchen()
+  kitchen.put_item(Item { id: 1, kind: :room, name: "Kitchen" })
+  for (id, name, minutes) in [(2, "Mixer", 20), (3, "Hood", 240)] {
+    rules = Rules { deep: :set(Duty { task: "Scrub", minutes }) }
+    kitchen.put_item(Item { id, parent: 1, kind: :machine, name, rules })
+  }
+
+  kitchen.put_tenant(Tenant { id: 1, name: "Ann" })
+  kitchen.put_tenant(Tenant { id: 2, name: "Bob" })
+  for monday in [1, 8, 15, 22] {
+    kitchen.book(booking(1, monday + 1, 9, 13, 45, [Mark { item: 2 }, Mark { item: 3 }]))
+    kitchen.book(booking(2, monday + 2, 9, 13, 45, [Mark { item: 2 }]))
+  }
+
+  kitchen
+}
+
+fn owners_and_balances(tab: BrowserTab) -> Text {
+  owners = texts_on(tab, "deep", ".cleans td:nth-child(4)")
+  (owners + tab.texts(css(".accounts td strong"))).join(", ")
+}
+
+test "a deep clean that's unassigned, let go or staff's doesn't stop the others from alternating" {
+  set_time_limit(120s)
+  fate = each("unassigned", "let go", "staff's")
+  tab = open_kitchen(mixer_and_hood(), "deep")
+  add_staff(tab, "Sam")
+  hood = if fate == "staff's" { "Sam" } else { "Nobody" }
+  for monday in [1, 8, 15, 22] {
+    if fate == "staff's" { book_staff(tab, "Sam", monday + 3, "09:00", "13:00") }
+    show(tab, "manager")
+    if fate == "let go" { tab.click("Let it go: Hood (Deep clean)") }
+    expect owners_and_balances(tab)
+      == if monday % 2 == 1 {
+        "Ann, {hood}, 10 min ahead, Owes 10 min"
+      } else {
+        "Bob, {hood}, Even, Even"
+      }
+
+    tab.click("Next week")
+  }
 }
