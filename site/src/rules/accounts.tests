@@ -1,6 +1,6 @@
 // Compares the sharing of deep cleans with a plain model, which calls none of the planner's code.
 import ../helpers { booking, march }
-import ./duties { Duty, Rules }
+import ./duties { Duty, Rule, Rules }
 import ./hours { Now }
 import ./kitchen { Kitchen }
 import ./marks { Mark }
@@ -77,11 +77,28 @@ fn model_shares(shifts: [Wish], machine: Int) -> List<Int> {
 // `days` has the day of each machine's deep clean, if it has an owner. The others are by tenant.
 type ModelWeek { days: List<Int?>, share: List<Int>, given: List<Int> }
 
+fn Wish.minutes_spare(self) -> Int {
+  @minutes_kept() - closing_minutes * [0, 1, 2, 3].count(id => @has(id))
+}
+
+// Only those that fit in some shift count at first, and any that's crowded out stops counting.
 fn model_week(shifts: [Wish], brought_forward: [Int]) -> ModelWeek {
+  var counted = [0, 1, 2, 3].filter(
+    id => shifts.any(it => it.has(id) and it.minutes_spare() >= deep_minutes[id])
+  )
+  loop {
+    week = model_sharing(shifts, brought_forward, counted)
+    if counted.all(id => week.days[id] is not none) { return week }
+    counted.retain(id => week.days[id] is not none)
+  }
+}
+
+fn model_sharing(shifts: [Wish], brought_forward: [Int], counted: [Int]) -> ModelWeek {
   var week = ModelWeek { days: [none, none, none, none], share: [0, 0, 0], given: [0, 0, 0] }
-  var spare =
-    shifts.map(it => it.minutes_kept() - closing_minutes * [0, 1, 2, 3].count(id => it.has(id)))
-  use = [0, 1, 2].map(tenant => [0, 1, 2, 3].sum(id => model_shares(shifts, id)[tenant]))
+  var spare = shifts.map(it => it.minutes_spare())
+  var owes = [0, 1, 2].map(
+    tenant => brought_forward[tenant] + counted.sum(id => model_shares(shifts, id)[tenant])
+  )
 
   // Those with the fewest users go first, and then the longest.
   machines =
@@ -90,7 +107,7 @@ fn model_week(shifts: [Wish], brought_forward: [Int]) -> ModelWeek {
     var best: (Int, Int, Int)? = none
     for at, it in shifts {
       if not it.has(id) or spare[at] < deep_minutes[id] { continue }
-      owed = brought_forward[it.tenant] + use[it.tenant] - week.given[it.tenant]
+      owed = owes[it.tenant]
 
       // It goes to whoever owes the most, then to whoever has the most time, and then to the first.
       if best is some(found) and (owed, spare[at]) <= (found.0, found.1) { continue }
@@ -101,6 +118,7 @@ fn model_week(shifts: [Wish], brought_forward: [Int]) -> ModelWeek {
     spare[at] -= deep_minutes[id]
     week.days[id] = shifts[at].day()
     week.given[shifts[at].tenant] += deep_minutes[id] * 60
+    if counted.has(id) { owes[shifts[at].tenant] -= deep_minutes[id] * 60 }
     for tenant, seconds in model_shares(shifts, id) { week.share[tenant] += seconds }
   }
 
@@ -150,4 +168,27 @@ test "deep cleans and accounts agree with a plain model, however many weeks have
     plan.settle(edit settled, Now { day: march(day) })
     expect_as_modeled(settled, booked, day)
   }
+}
+
+fn with_deep_clean(take kitchen: Kitchen, machine: Int, rule: Rule) -> Kitchen {
+  item = copy kitchen.outline.item(machine) else panic("it's a machine")
+  kitchen.put_item(Item { ..item, rules: Rules { deep: rule } }) catch _ { panic("it has a place") }
+  kitchen
+}
+
+// Each is a deep clean's machine, the shift of the tenant who has it, and its start.
+fn tenants_deep_cleans(kitchen: Kitchen) -> List<(Int, Int, Int)> {
+  chores = [1, 8, 15].flat_map(monday => plan.for_week(kitchen, march(monday)).chores())
+  given = chores.filter(it => it.job.occasion == :deep and not it.is_with_staff())
+  given.filter_map(it => it.slot.map(slot => (it.thing.id, slot.owner.shift.id, slot.start)))
+}
+
+test "while nobody has time for a deep clean, the others go just where they would without it" (
+  wishes: List<Wish>,
+  machine: Machine,
+) {
+  kitchen = kitchen_for(one_a_day(wishes))
+  too_long = with_deep_clean(kitchen, machine, :set(Duty { task: "Scrub", minutes: 56 }))
+  without = with_deep_clean(kitchen, machine, :exempt)
+  expect tenants_deep_cleans(too_long) == tenants_deep_cleans(without)
 }
