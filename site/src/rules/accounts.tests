@@ -2,7 +2,8 @@
 import ../helpers { booking, march }
 import ./duties { Duty, Rule, Rules }
 import ./hours { Now }
-import ./kitchen { Kitchen }
+import ./kitchen { Booking, Kitchen }
+import ./logbooks
 import ./marks { Mark }
 import ./outline { Item }
 
@@ -191,4 +192,82 @@ test "while nobody has time for a deep clean, the others go just where they woul
   too_long = with_deep_clean(kitchen, machine, :set(Duty { task: "Scrub", minutes: 56 }))
   without = with_deep_clean(kitchen, machine, :exempt)
   expect tenants_deep_cleans(too_long) == tenants_deep_cleans(without)
+}
+
+// Tenants 0 and 1 have 20 minutes each, and take 10 apiece before machine 3's turn, which needs 15.
+// If that counted, tenant 0 would owe the most, and would have machine 0.
+test "a deep clean that the others crowd out counts for nobody either" {
+  var kitchen = kitchen_for([])
+  all = [0, 2, 3].map(item => Mark { item })
+  kitchen.book(booking(0, 1, 6, 8, 35, all))
+  kitchen.book(booking(1, 2, 6, 9, 35, all))
+  kitchen.book(booking(0, 3, 6, 12, 5, [Mark { item: 3 }]))
+  kitchen.book(booking(2, 4, 6, 7, 5, [Mark { item: 3 }]))
+  expect tenants_deep_cleans(kitchen) == [(2, 1, 465), (0, 2, 520)]
+}
+
+type Day = Int where 1 <= it <= 7
+
+// It uses three of the machines, and has time for only one or two of their deep cleans.
+type Rush { tenant: Few, day: Day, length: Machine, spare: Machine, skips: Machine }
+
+fn Rush.booking(self) -> Booking {
+  marks = [Mark { item: 9 }, Mark { item: @skips, is_used: false }]
+  booking(@tenant, @day, 6, 7 + @length, 25 + 5 * @spare, marks)
+}
+
+type Act = book(Rush) | tick(Machine) | let_go(Machine) | book_staff(Few) | wait | wait_and_undo
+type Rushes = List<Rush> where it.size <= 8
+type Acts = List<Act> where it.size <= 8
+
+fn Act.make(self, edit kitchen: Kitchen, today: Int) {
+  chores = plan.for_week(kitchen, march(1)).chores().filter(it => it.job.occasion == :deep)
+  match self {
+    :book(rush) => kitchen.book(rush.booking())
+    :tick(line) => if chores.get(line) is some(it) { it.set_done(edit kitchen, true) }
+    :let_go(line) => if chores.get(line) is some(it) { kitchen.set_let_go([it.job_id()], true) }
+    :book_staff(later) => kitchen.book(booking(3, today + later, 12, 13, 60, []))
+    :wait | :wait_and_undo => {}
+  }
+}
+
+fn expect_only_bookings_to_move_them(rushes: [Rush], acts: [Act]) {
+  var kitchen = kitchen_for([]), day = 1
+  kitchen.put_tenant(Tenant { id: 3, name: "Sam", is_staff: true })
+  for rush in rushes {
+    _ = kitchen.book(rush.booking()) catch _ { continue }
+  }
+
+  for act in acts {
+    before = copy kitchen
+    if act is :wait | :wait_and_undo { day += 1 }
+    now = Now { day: march(day) }
+    plan.settle(edit kitchen, now)
+    kitchen = plan.changed(kitchen, now, it => act.make(edit it, day) catch _ {})
+    if act is :wait_and_undo {
+      present = replace(edit kitchen, before)
+      kitchen.keep_finished(present)
+      logbooks.keep_begun(edit kitchen, present, now)
+      plan.settle(edit kitchen, now)
+    }
+
+    if act is not :book(_) {
+      expect tenants_deep_cleans(kitchen) == tenants_deep_cleans(before)
+    }
+  }
+}
+
+test "neither the clock, a tick, staff nor letting a job go moves a tenant's deep clean" (
+  rushes: Rushes,
+  acts: Acts,
+) {
+  expect_only_bookings_to_move_them(rushes, acts)
+}
+
+// Shared afresh once Monday's shift is settled, this week would move Tuesday's to Thursday.
+test "nor do they in a week where the sharing decides which deep cleans fit" {
+  rushes = [
+    (0, 1, 1, 2, 0), (2, 2, 1, 0, 0), (1, 3, 0, 0, 2), (0, 4, 0, 0, 0), (0, 5, 1, 2, 2),
+  ].map(((tenant, day, length, spare, skips)) => Rush { tenant, day, length, spare, skips })
+  expect_only_bookings_to_move_them(rushes, [each(Act.wait, Act.tick(0), Act.wait_and_undo)])
 }

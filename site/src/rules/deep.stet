@@ -37,7 +37,7 @@ pub fn deep_clean(visits: [Visit], entries: [Entry], thing: Size) -> Job? {
 
   prove is_ticked == rulebook.is_deep_cleaned(entry.id, visits)
 
-  // One that staff hold stays in the queue, so that the others are shared out just as they were.
+  // One that staff hold is still due, though no tenant may take it.
   takers = if is_ticked { doers } else { able }
   Job {
     thing,

@@ -66,6 +66,10 @@ pub data Shift is Json {
 
 pub fn Shift.log(self) -> Logbook { @logbook else Logbook {} }
 
+// The things whose deep cleans count for nobody as a week's are given out, and those of them that
+// no tenant has. It holds until a change leaves others without a tenant, or gives one of these one.
+pub data Sharing is Json { uncounted: Set<Int> = Set(), left_out: Set<Int> = Set() }
+
 pub type Refusal =
   | blank_name
   | name_taken
@@ -86,6 +90,9 @@ pub type Kitchen {
   pub readonly shifts: Map<Int, Shift>,
   // The jobs that the manager has let go. Each stays here while a tenant has it, or it isn't due.
   pub readonly let_go: Set<JobId> = Set(),
+  // By each week's Monday. It's saved as shifts are settled, since working it out again with fewer
+  // shifts to choose from could move a deep clean, though only the clock or a tick had changed.
+  pub readonly sharings: Map<Date, Sharing> = Map(),
 }
   claim every id, tenant in @tenants { tenant.id == id }
   claim every id, shift in @shifts { shift.id == id and @tenants.has(shift.booking.tenant) }
@@ -337,6 +344,14 @@ pub fn Kitchen.finish(edit self, id: Int, finished: Finished?) {
   if edit @shifts.get(id) is some(shift) { shift.finished = finished }
 }
 
+pub fn Kitchen.sharing(self, monday: Date) -> Sharing { @sharings.get(monday) else Sharing {} }
+
+pub fn Kitchen.keep_sharing(edit self, monday: Date, sharing: Sharing) {
+  claim identical(@shifts, old @shifts) and identical(@tenants, old @tenants)
+
+  if sharing != @sharing(monday) { @sharings[monday] = sharing }
+}
+
 // For a version that Undo or Redo brings back. A shift that has ended since it was put aside keeps
 // the checklist that it has in `present`, unless it's that shift's own booking that changes.
 pub fn Kitchen.keep_finished(edit self, present: Kitchen) {
@@ -366,6 +381,8 @@ pub fn Kitchen.keep_finished(edit self, present: Kitchen) {
       shift.settled = ended.settled
       shift.finished = ended.finished
       shift.keep_only(items)
+      monday = ended.booking.day.monday()
+      @keep_sharing(monday, present.sharing(monday))
     }
   }
 }

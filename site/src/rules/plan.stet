@@ -4,7 +4,7 @@ import ./deep { Ledger }
 import ./gaps { Gap }
 import ./hours { Now }
 import ./jobs { Job, Line, Visit }
-import ./kitchen { Finished, JobId, Kitchen, Shift, Tenant, Tick }
+import ./kitchen { Finished, JobId, Kitchen, Sharing, Shift, Tenant, Tick }
 import ./logbooks
 import ./marks
 import ./outline { Entry }
@@ -36,6 +36,7 @@ pub type Plan {
   pub readonly earlier_staffed: List<Chore> = [],
   pub readonly carried_in: Ledger,
   pub readonly carried_on: Ledger,
+  sharing: Sharing,
   // The warnings that earlier weeks raised for this one's shifts.
   pub readonly earlier_warnings: List<Warning> = [],
   // The gaps of each unassigned job, by the chore's id.
@@ -216,11 +217,12 @@ fn plan_one(
   held = staffing.held_in(monday, entries, stays, staff_rounds, kitchen.let_go)
   held_jobs = held.map(chore => chore.job)
   visits = stays.map(stay => stay.visit(entries, arrivals, held_jobs))
-  rota = week.assign(entries, visits, carried_in)
+  var sharing = kitchen.sharing(monday)
+  rota = week.assign(entries, visits, carried_in, edit sharing)
   carried_on = week.carried_on(entries, visits, carried_in, rota)
   (left, outdated) =
     staffing.take_over(rota, entries, stays, held, kitchen.let_go, arrivals, edit staff_rounds)
-  Plan { monday, entries, stays, visits, rota, left, outdated, carried_in, carried_on }
+  Plan { monday, entries, stays, visits, rota, left, outdated, carried_in, carried_on, sharing }
 }
 
 fn stays_of(kitchen: Kitchen, monday: Date) -> List<Stay> {
@@ -368,15 +370,17 @@ pub fn hold_deep_cleans(edit after: Kitchen, before: Kitchen, now: Now) {
   claim is_settling_of(old after, after, now)
 
   begun = after.shifts.values().filter(it => needs_settling(it, now))
-  for shift in begun { after.settle(shift.id, deep_cleans_in(before, shift)) }
-}
-
-// A shift has none in a kitchen where it's another tenant's, on another day or not there at all.
-fn deep_cleans_in(kitchen: Kitchen, shift: Shift) -> List<Int> {
-  was = kitchen.shifts.get(shift.id) else return []
-  if not was.booking.is_same_stay(shift.booking) { return [] }
-  plan = for_week(kitchen, was.booking.day.monday())
-  plan.deep_cleans(plan.stays.first_where(it => it.shift.id == shift.id) else panic("it's booked"))
+  for shift in begun {
+    // It had none if it was another tenant's, on another day or not there at all.
+    if before.shifts.get(shift.id) is some(was) and was.booking.is_same_stay(shift.booking) {
+      plan = for_week(before, was.booking.day.monday())
+      stay = plan.stays.first_where(it => it.shift.id == shift.id) else panic("it's booked")
+      after.settle(shift.id, plan.deep_cleans(stay))
+      after.keep_sharing(plan.monday, plan.sharing)
+    } else {
+      after.settle(shift.id, some([]))
+    }
+  }
 }
 
 fn Plan.deep_cleans(self, stay: Stay) -> List<Int> {
@@ -425,6 +429,7 @@ pub fn settle(edit kitchen: Kitchen, now: Now) {
 
     plan = plan_one(kitchen, entries, arrivals, monday, ledger, edit staff_rounds)
     settle_week(edit kitchen, plan, now)
+    kitchen.keep_sharing(monday, plan.sharing)
     ledger = plan.carried_on
     staffed.append(plan.staffed())
   }

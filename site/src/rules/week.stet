@@ -3,31 +3,80 @@ import ./deep { Ledger, Share }
 import ./due
 import ./duties { urgency }
 import ./jobs { Job, Visit }
+import ./kitchen { Sharing }
 import ./outline { Entry }
 import ./rota { Rota }
 import ./rulebook
 
-// `carried` is what the tenants owed when the week began.
-pub fn assign(entries: [Entry], visits: [Visit], carried: Ledger) -> Rota {
+// `carried` is what the tenants owed when the week began. `sharing` is what was saved of this week,
+// and is brought up to date.
+pub fn assign(entries: [Entry], visits: [Visit], carried: Ledger, edit sharing: Sharing) -> Rota {
   proved require every visit in visits { visit.is_sound(entries) }
   claim rulebook.allows(result, entries, visits)
 
-  queue = queue_of(entries, visits)
-  rota = hand_out(queue, entries, visits, carried)
-
-  // A finished shift is a candidate only for its kept jobs, and it has time for them all.
-  prove every at in 0..visits.size {
-    if visits[at].finished is not none {
-      every it in rota.assignments { (it.owner == at) == (it.job.is_kept and it.job.cause == at) }
+  // A deep clean that no tenant has counts for nobody.
+  claim every it in result.assignments {
+    if it.job.occasion == :deep and it.owner is none {
+      sharing.uncounted.has(entries[it.job.thing].id)
     }
   }
 
-  prove every at in 0..visits.size {
-    rota.assignments.filter(it => it.job.is_kept and it.job.cause == at).map(it => it.job)
-      == queue.filter(job => job.is_kept and job.cause == at)
+  queue = queue_of(entries, visits)
+  var uncounted = copy sharing.uncounted
+  loop {
+    rota = hand_out(queue, entries, visits, carried, uncounted)
+
+    // What was saved no longer holds, so the sharing starts afresh.
+    if not sharing.uncounted.is_empty() and left_out(rota, entries) != sharing.left_out {
+      sharing = Sharing {}
+      uncounted.clear()
+      continue
+    }
+
+    if stop_counting(rota, entries, edit uncounted) { continue }
+
+    // A finished shift is a candidate only for its kept jobs, and it has time for them all.
+    prove every at in 0..visits.size {
+      if visits[at].finished is not none {
+        every it in rota.assignments { (it.owner == at) == (it.job.is_kept and it.job.cause == at) }
+      }
+    }
+
+    prove every at in 0..visits.size {
+      rota.assignments.filter(it => it.job.is_kept and it.job.cause == at).map(it => it.job)
+        == queue.filter(job => job.is_kept and job.cause == at)
+    }
+
+    sharing = Sharing { uncounted, left_out: left_out(rota, entries) }
+    return rota
+  }
+}
+
+fn left_out(rota: Rota, entries: [Entry]) -> Set<Int> {
+  left = rota.assignments.filter(it => it.owner is none and it.job.occasion == :deep)
+  Set.of(left.map(it => entries[it.job.thing].id))
+}
+
+fn counts(job: Job, entries: [Entry], uncounted: Set<Int>) -> Bool {
+  job.occasion == :deep and not uncounted.has(entries[job.thing].id)
+}
+
+// Returns false if tenants have every deep clean that counts. Those that fit in no shift stop
+// counting first, since the others may only have been crowded out because those counted.
+fn stop_counting(rota: Rota, entries: [Entry], edit uncounted: Set<Int>) -> Bool {
+  left = rota.assignments.filter(it => it.owner is none and counts(it.job, entries, uncounted))
+  too_long = left.filter(it => not it.job.candidates.any(at => fits_alone(it.job, at, rota)))
+  for it in if too_long.is_empty() { left } else { too_long } {
+    uncounted.add(entries[it.job.thing].id)
   }
 
-  rota
+  not left.is_empty()
+}
+
+// Whether a visit would have time for a deep clean if it had no others.
+fn fits_alone(job: Job, at: Size, rota: Rota) -> Bool {
+  others = rota.assignments.sum(it => if it.job.occasion == :deep { it.minutes_for(at) } else { 0 })
+  job.duty.minutes <= rota.spare[at] + others
 }
 
 // Returns the week's jobs in the order that they're given time.
@@ -93,7 +142,13 @@ fn turn(job: Job, entries: [Entry], visits: [Visit]) -> (Int, Int, Int, Int) {
   (urgency(job.occasion), shares_of(job, entries, visits).size, -length, job.thing)
 }
 
-fn hand_out(queue: [Job], entries: [Entry], visits: [Visit], carried: Ledger) -> Rota {
+fn hand_out(
+  queue: [Job],
+  entries: [Entry],
+  visits: [Visit],
+  carried: Ledger,
+  uncounted: Set<Int>,
+) -> Rota {
   claim result.hours == visits.map(visit => visit.hours)
   claim result.assignments.map(it => it.job) == queue
   claim if is_by_urgency(queue) { rulebook.puts_urgent_jobs_first(result) }
@@ -110,7 +165,9 @@ fn hand_out(queue: [Job], entries: [Entry], visits: [Visit], carried: Ledger) ->
   // The whole week's use is charged first, so that each deep clean goes to whoever would otherwise
   // end the week furthest behind.
   var ledger = copy carried
-  for job in queue { ledger.charge(shares_of(job, entries, visits)) }
+  for job in queue {
+    if counts(job, entries, uncounted) { ledger.charge(shares_of(job, entries, visits)) }
+  }
 
   var rota = Rota(visits.map(visit => visit.hours))
   for done, job in queue {
@@ -128,8 +185,8 @@ fn hand_out(queue: [Job], entries: [Entry], visits: [Visit], carried: Ledger) ->
       }
     }
 
-    owner = rota.assign(job, owed: owed_at(job, ledger, rota, entries, visits))
-    if job.occasion == :deep and not job.is_ticked and owner is some(at) {
+    owner = rota.assign(job, owed: owed_at(job, ledger, rota, entries, visits, uncounted))
+    if counts(job, entries, uncounted) and not job.is_ticked and owner is some(at) {
       ledger.credit(visits[at].tenant, job.duty.minutes)
     }
   }
@@ -139,11 +196,18 @@ fn hand_out(queue: [Job], entries: [Entry], visits: [Visit], carried: Ledger) ->
 
 // Returns what each visit's tenant owes as a deep clean is given out. One that's ticked got its
 // time early, but counts only from its usual turn, so that ticking it moves nobody else's.
-fn owed_at(job: Job, ledger: Ledger, rota: Rota, entries: [Entry], visits: [Visit]) -> List<Int> {
+fn owed_at(
+  job: Job,
+  ledger: Ledger,
+  rota: Rota,
+  entries: [Entry],
+  visits: [Visit],
+  uncounted: Set<Int>,
+) -> List<Int> {
   if job.occasion != :deep { return [] }
   var counted = copy ledger
   for it in rota.assignments {
-    if it.job.occasion != :deep or not it.job.is_ticked { continue }
+    if not it.job.is_ticked or not counts(it.job, entries, uncounted) { continue }
     if it.owner is some(at) and turn(it.job, entries, visits) < turn(job, entries, visits) {
       counted.credit(visits[at].tenant, it.job.duty.minutes)
     }

@@ -19,6 +19,11 @@ fn visit(
   Visit { tenant, day, hours: Hours { from: from * 60, to: to * 60, cleanup }, uses }
 }
 
+fn afresh(entries: [Entry], visits: [Visit], carried: Ledger) -> Rota {
+  var sharing = Sharing {}
+  assign(entries, visits, carried, edit sharing)
+}
+
 fn owners(rota: Rota, visits: [Visit]) -> List<Text> {
   rota.assignments.map(it => {
     owner = it.owner.map(at => "{visits[at].tenant}") else "nobody"
@@ -32,22 +37,22 @@ test "when time is short, a handover comes before closing, and closing before a 
     thing(1, Rules { handover: taking(10) }),
   ]
   visits = [visit(1, 0, 6, 9, cleanup: 10), visit(2, 0, 9, 12, uses: [1])]
-  expect owners(assign(entries, visits, Ledger()), visits)
+  expect owners(afresh(entries, visits, Ledger()), visits)
     == ["handover 1: 1", "closing 0: nobody", "deep 0: nobody"]
 }
 
 test "an end-of-day job that doesn't fit isn't passed to an earlier user" {
   visits = [visit(1, 0, 6, 9), visit(2, 0, 9, 12, cleanup: 9)]
-  expect owners(assign([thing(0, Rules { closing: taking(10) })], visits, Ledger()), visits)
+  expect owners(afresh([thing(0, Rules { closing: taking(10) })], visits, Ledger()), visits)
     == ["closing 0: nobody"]
 }
 
 test "a deep clean goes to the heaviest user with time, and isn't due if the thing is unused" {
   entries = [thing(0, Rules { deep: taking(30) }), thing(3, Rules { deep: taking(30) })]
   roomy = [visit(1, 0, 6, 10), visit(2, 1, 6, 9), visit(2, 2, 6, 9)]
-  expect owners(assign(entries, roomy, Ledger()), roomy) == ["deep 0: 2"]
+  expect owners(afresh(entries, roomy, Ledger()), roomy) == ["deep 0: 2"]
   tight = [visit(1, 0, 6, 10), visit(2, 1, 6, 16, cleanup: 29)]
-  expect owners(assign(entries, tight, Ledger()), tight) == ["deep 0: 1"]
+  expect owners(afresh(entries, tight, Ledger()), tight) == ["deep 0: 1"]
 }
 
 test "someone with a quarter of the use does a quarter of the deep cleans, over the weeks" {
@@ -55,7 +60,7 @@ test "someone with a quarter of the use does a quarter of the deep cleans, over 
   visits = [visit(1, 0, 6, 15), visit(2, 1, 6, 9)]
   var ledger = Ledger(), turns = List<Text>()
   for _ in 0..8 {
-    rota = assign(entries, visits, ledger)
+    rota = afresh(entries, visits, ledger)
     turns.append(owners(rota, visits))
     ledger = carried_on(entries, visits, ledger, rota)
     expect ledger.owed_by(1) + ledger.owed_by(2) == 0 and ledger.owed_by(1).abs() <= 20 * 60
@@ -68,7 +73,7 @@ test "a settled shift keeps its deep clean, and takes no more" {
   entries = [thing(0, Rules { deep: taking(10) }), thing(1, Rules { deep: taking(10) })]
   light = Visit { ..visit(1, 0, 6, 7), settled: [1] }
   heavy = Visit { ..visit(2, 1, 6, 20), settled: [] }
-  expect owners(assign(entries, [light, heavy], Ledger()), [light, heavy])
+  expect owners(afresh(entries, [light, heavy], Ledger()), [light, heavy])
     == ["deep 0: nobody", "deep 1: 1"]
 }
 
@@ -99,28 +104,28 @@ fn three_things() -> List<Entry> {
 }
 
 test "settling some shifts changes nobody's jobs" (bookings: List<Booking>) {
-  var visits = bookings.map(booking => booking.visit())
-  before = assign(three_things(), visits, Ledger())
+  var visits = bookings.map(booking => booking.visit()), sharing = Sharing {}
+  before = assign(three_things(), visits, Ledger(), edit sharing)
   for at, booking in bookings {
     owned = before.assignments.filter(it => it.owner == at and it.job.occasion == :deep)
     if booking.is_settled { visits[at].settled = owned.map(it => Int(it.job.thing)) }
   }
 
-  after = assign(three_things(), visits, Ledger())
+  after = assign(three_things(), visits, Ledger(), edit sharing)
   expect after.assignments.map(it => (it.job.thing, it.owner))
     == before.assignments.map(it => (it.job.thing, it.owner))
 }
 
 test "finishing some shifts changes nobody's jobs" (bookings: List<Booking>) {
-  var visits = bookings.map(booking => booking.visit())
-  before = assign(three_things(), visits, Ledger())
+  var visits = bookings.map(booking => booking.visit()), sharing = Sharing {}
+  before = assign(three_things(), visits, Ledger(), edit sharing)
   for at, booking in bookings {
     owned = before.assignments.filter(it => it.owner == at).map(it => it.job)
     lines = owned.map(it => jobs.Line { thing: it.thing, occasion: it.occasion, duty: it.duty })
     if booking.is_settled { visits[at].finished = lines }
   }
 
-  after = assign(three_things(), visits, Ledger())
+  after = assign(three_things(), visits, Ledger(), edit sharing)
   expect owners(after, visits).sorted() == owners(before, visits).sorted()
   expect after.spare == before.spare
 }
@@ -129,7 +134,7 @@ test "each thing is closed once on each day that it's used, and the ledger balan
   bookings: List<Booking>,
 ) {
   visits = bookings.map(booking => booking.visit())
-  rota = assign(three_things(), visits, Ledger())
+  rota = afresh(three_things(), visits, Ledger())
   for day in 0..3 {
     for id in 0..3 {
       closings = rota.assignments.count(
