@@ -7,7 +7,7 @@
 //     Bench
 //     Floor    communal, only a mop of 10          Crumb is allergen-free.
 import json
-import test_tabs { BrowserTab, css, open_tab, role }
+import test_tabs { BrowserTab, css, open_tab, role, wait }
 import time { Date }
 import ./rules/duties { Duty, Rule, Rules }
 import ./rules/hours { Hours }
@@ -84,6 +84,13 @@ pub fn open_kitchen(kitchen: Kitchen, screen: Str) -> BrowserTab {
 }
 
 pub fn open_bakery(screen: Str) -> BrowserTab { open_kitchen(bakery(), screen) }
+
+// The page is closed meanwhile, which is quicker than drawing it each minute.
+pub fn reopened_after(tab: BrowserTab, delay: Duration) -> BrowserTab {
+  tab.close()
+  wait(delay)
+  open_tab("/")
+}
 
 // Returns a tenant's checklist for the day that's showing, as times and things.
 pub fn checklist(tab: BrowserTab, tenant: Str) -> List<Text> {

@@ -2,7 +2,7 @@
 // 09:00.
 import test_tabs { BrowserTab, css, open_tab, wait }
 import ../helpers {
-  add_staff, book, checklist, open_shift, show_day, texts_on, totals, warnings_for,
+  add_staff, book, checklist, open_shift, reopened_after, show_day, texts_on, totals, warnings_for,
 }
 
 with test_tabs
@@ -15,13 +15,6 @@ fn number(tab: BrowserTab) -> Text { tab.texts(css("nav .count")).join("") }
 fn switch_wash(tab: BrowserTab, tenant: Str, thing: Str) {
   washes = ".docket[aria-label^='{tenant}'] li:has(.occasion-allergen)"
   tab.click(css("{washes} strong", text: thing))
-}
-
-// The page is closed meanwhile, which is quicker than drawing it each minute.
-fn reopened_after(tab: BrowserTab, delay: Duration) -> BrowserTab {
-  tab.close()
-  wait(delay)
-  open_tab("/")
 }
 
 test "a tenant's unticked washes warn from the minute that they leave, until they're ticked" {
