@@ -142,12 +142,15 @@ proof fn is_planned(week: Plan, occasion: Occasion, at: Size, thing: Size) {
   }
 }
 
-// A tenant's finished checklist depends only on the outline, its own booking and what was kept for
-// it. So whatever else differs between two plans, it has the same jobs at the same times.
+// A tenant's finished checklist depends only on its own booking, what was kept for it, and the
+// outline apart from its minutes. So whatever else differs between two plans, it has the same jobs,
+// with the same minutes, at the same times.
 pub proof fn a_finished_checklist_reads_the_same(before: Plan, after: Plan, was: Stay, stay: Stay) {
   require before.stays.get(was.at) == was and after.stays.get(stay.at) == stay
+  require identical(was.shift.booking, stay.shift.booking)
   require identical(before.entries, after.entries)
-    and identical(was.shift.booking, stay.shift.booking)
+    or (differ_only_in_minutes(before.entries, after.entries)
+      and before.visits[was.at].uses == after.visits[stay.at].uses)
   require was.shift.finished is not none and identical(was.shift.finished, stay.shift.finished)
   claim if before.rota_checklist(was) returns first {
     if after.rota_checklist(stay) returns second { read_alike(first, second) }
@@ -169,9 +172,17 @@ pub proof fn a_finished_checklist_reads_the_same(before: Plan, after: Plan, was:
   }
 }
 
+spec fn differ_only_in_minutes(first: [Entry], second: [Entry]) -> Bool {
+  first.size == second.size and every i, entry in first {
+    entry.id == second[i].id and every occasion: Occasion {
+      entry.rules.duty(occasion)?.task == second[i].rules.duty(occasion)?.task
+    }
+  }
+}
+
 spec fn read_alike(first: [Chore], second: [Chore]) -> Bool {
   first.size == second.size and every i, chore in first {
-    chore.thing == second[i].thing
+    chore.thing.id == second[i].thing.id
       and line_of(chore) == line_of(second[i])
       and chore.slot?.start == second[i].slot?.start
   }

@@ -1,0 +1,121 @@
+// Draws runs of edits as the clock goes on, and judges the bills by how each shift really ended.
+import ../helpers { bakery, booking, march }
+import ./duties { Duty, Occasion, Rule }
+import ./hours { Hours, Now }
+import ./kitchen { Kitchen, Tenant, Tick }
+import ./logbooks
+import ./marks { Mark }
+import ./plan { Chore, Plan, Stay }
+
+type Pick = Int where 0 <= it <= 4
+
+type Act =
+  | set_minutes(Pick, Occasion, Pick)
+  | drop_duty(Pick, Occasion)
+  | remove_thing(Pick)
+  | book(Pick, Pick)
+  | cancel(Pick)
+  | book_staff
+  | undo_or_redo
+
+type Event { hours_later: Pick, act: Act }
+type Events = List<Event> where it.size <= 10
+
+const sam = 4
+
+// The bakery's things have the ids from 2 to 6.
+fn set_rule(edit kitchen: Kitchen, thing: Pick, occasion: Occasion, rule: Rule) {
+  var item = copy kitchen.outline.item(thing + 2) else return
+  item.rules.on(occasion) = rule
+  kitchen.put_item(item)
+}
+
+fn duty_of(thing: Pick, occasion: Occasion, kitchen: Kitchen) -> Duty? {
+  kitchen.outline.entries().first_where(it => it.id == thing + 2)?.rules.duty(occasion)
+}
+
+// No act corrects a shift that's over.
+fn Act.make(self, edit kitchen: Kitchen, now: Now) {
+  hour = now.time / 60
+  match self {
+    :set_minutes(thing, occasion, pick) =>
+      set_rule(edit kitchen, thing, occasion, :set(Duty { task: "Clean", minutes: 1 + 5 * pick }))
+    :drop_duty(thing, occasion) => set_rule(edit kitchen, thing, occasion, :exempt)
+    :remove_thing(thing) => kitchen.remove_branch(thing + 2)
+    :book(tenant, thing) =>
+      kitchen.book(booking(tenant % 3 + 1, 1, hour, hour + 1, 10, [Mark { item: thing + 1 }]))
+    :cancel(id) => if kitchen.shifts.get(id + 1) is some(it) and not it.booking.is_over(now) {
+      kitchen.cancel(id + 1)
+    }
+    :book_staff => kitchen.book(booking(sam, 1, hour, hour + 1, 60, []))
+    :undo_or_redo => {}
+  }
+}
+
+fn week_of(kitchen: Kitchen) -> Plan { plan.for_week(kitchen, march(1)) }
+
+// Each is a job, its minutes, its start and whether it's ticked.
+fn lines_of(week: Plan, stay: Stay) -> List<(Tick, Int, Int?, Bool)> {
+  week.checklist(stay).map(it => (it.tick(), Int(it.job.duty.minutes), it.start(), it.is_done()))
+}
+
+fn expect_finished_lists_kept(before: Plan, after: Plan, now: Now) {
+  for at, stay in before.stays {
+    if stay.tenant.is_staff or not stay.shift.booking.is_over(now) { continue }
+    expect lines_of(after, after.stays[at]) == lines_of(before, stay)
+  }
+}
+
+// What a shift showed in its last minute.
+type Ending { checklist: List<Tick> }
+
+fn ending_of(week: Plan, stay: Stay) -> Ending {
+  Ending { checklist: week.checklist(stay).map(it => it.tick()) }
+}
+
+fn expect_true_to(ending: Ending, chore: Chore) {
+  if ending.checklist.has(chore.tick()) { expect chore.slot?.owner == chore.cause }
+}
+
+test "whatever is edited once a tenant has left, they're billed by how their shift ended" (
+  events: Events,
+  ryes_cleanup: Pick,
+) {
+  var kitchen = bakery(), now = Now { day: march(1), time: 9 * 60 }
+  kitchen.put_tenant(Tenant { id: sam, name: "Sam", is_staff: true })
+  kitchen.set_hours(2, Hours { from: 360, to: 600, cleanup: 8 + 7 * ryes_cleanup })
+  kitchen.book(booking(sam, 1, 22, 23, 60, []))
+  var put_aside = copy kitchen, endings = Map<Int, Ending>()
+  for event in events {
+    showed = week_of(kitchen)
+    now.time = min(now.time + 60 * event.hours_later, 23 * 60)
+    for stay in showed.stays {
+      if stay.shift.finished is none and stay.shift.booking.is_over(now) {
+        endings[stay.shift.id] = ending_of(showed, stay)
+      }
+    }
+
+    plan.settle(edit kitchen, now)
+    before = copy kitchen
+    if event.act is :undo_or_redo {
+      kitchen = put_aside
+      kitchen.keep_finished(before)
+      logbooks.keep_begun(edit kitchen, before, now)
+      plan.settle(edit kitchen, now)
+    } else {
+      kitchen = plan.changed(before, now, it => event.act.make(edit it, now) catch _ {})
+    }
+
+    week = week_of(kitchen)
+    if event.act is :set_minutes(thing, occasion, _)
+        and duty_of(thing, occasion, before) is not none {
+      expect_finished_lists_kept(week_of(before), week, now)
+    }
+
+    put_aside = before
+    endings.retain((id, _) => kitchen.shifts.has(id))
+    for chore in week.chores() {
+      if endings.get(chore.cause.shift.id) is some(ending) { expect_true_to(ending, chore) }
+    }
+  }
+}
