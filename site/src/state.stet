@@ -65,8 +65,13 @@ pub live can_undo = @history.can_undo()
 pub live can_redo = @history.can_redo()
 
 fn settled(take saved: Kitchen, at: Now) -> Kitchen {
-  plan.settle(edit saved, at)
+  settle(edit saved, at)
   saved
+}
+
+fn settle(edit saved: Kitchen, at: Now) {
+  saved.record_minutes()
+  plan.settle(edit saved, at)
 }
 
 fn by_name(take unsorted: List<Tenant>) -> List<Tenant> {
@@ -87,7 +92,7 @@ fn save<E>(successor: pure fn(Kitchen, Now) -> Kitchen fails E) fails E {
   at = @now
   @trial = none
   (before, is_changed) = @store.change(saved => {
-    plan.settle(edit saved, at)
+    settle(edit saved, at)
     next = successor(saved, at)
     was = replace(edit saved, next)
     (was, was != saved)

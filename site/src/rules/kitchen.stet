@@ -2,11 +2,11 @@
 import json { Json }
 import time { Date }
 import unicode
-import ./duties { Occasion }
+import ./duties { Minutes, Occasion }
 import ./hours { Hours, Now, Time }
 import ./marks { Mark }
 import ./moving { Marking }
-import ./outline { Item, Outline }
+import ./outline { Entry, Item, Outline }
 
 pub const color_count = 8
 
@@ -42,9 +42,15 @@ pub data Tick is Json { thing: Int, occasion: Occasion }
 // Names a job from any week. `shift` is the one that made it fall due, and none for a deep clean.
 pub data JobId is Json { monday: Date, shift: Int?, thing: Int, occasion: Occasion }
 
+// A job on a finished checklist, with the minutes that it had as its shift ended. A kitchen that
+// was saved before those were kept has none, until `record_minutes` fills them in.
+pub data Listed is Json { thing: Int, occasion: Occasion, minutes: Minutes? = none }
+
+pub fn Listed.tick(self) -> Tick { Tick { thing: @thing, occasion: @occasion } }
+
 // A shift's jobs as they stood when it ended: those that it had, and those that didn't fit.
-pub data Finished is Json { checklist: List<Tick>, overflow: List<Tick> }
-  where checklist.all(job => checklist.count(other => other == job) == 1)
+pub data Finished is Json { checklist: List<Listed>, overflow: List<Tick> }
+  where checklist.all(job => checklist.count(other => other.tick() == job.tick()) == 1)
 
 // A job that stays at its time in a staff shift. It's kept once its start has passed, whether or
 // not it's still due. Until then it's only held because it's ticked.
@@ -105,8 +111,8 @@ pub type Kitchen {
     every j, b in @shifts { i == j or are_apart(a.booking, b.booking) }
   }
   // No change, even one that's added later, touches a finished checklist unless it changes that
-  // shift's own booking. The two that are left out have claims of their own.
-  claim every pub method except [finish, remove_branch] {
+  // shift's own booking. The three that are left out have claims of their own.
+  claim every pub method except [finish, record_minutes, remove_branch] {
     every id, was in old @shifts {
       if was.finished is not none
           and @shifts.get(id) is some(shift)
@@ -342,6 +348,47 @@ pub fn Kitchen.finish(edit self, id: Int, finished: Finished?) {
   claim @shifts.get(id) == (old @shifts).get(id).map(was => Shift { ..was, finished })
 
   if edit @shifts.get(id) is some(shift) { shift.finished = finished }
+}
+
+// Gives each job on a finished checklist that has no minutes those of today's outline.
+pub fn Kitchen.record_minutes(edit self) {
+  claim every id, was in old @shifts {
+    @shifts.get(id) is some(shift) and gains_only_minutes(was, shift)
+  }
+
+  entries = @outline.entries()
+  ids = @shifts.keys()
+  for at, id in ids {
+    invariant every i, other in ids {
+      (old @shifts).get(other) is some(was)
+        and @shifts.get(other) is some(shift)
+        and if i < at { gains_only_minutes(was, shift) } else { shift == was }
+    }
+
+    if edit @shifts.get(id) is some(shift) { shift.record_minutes(entries) }
+  }
+}
+
+fn Shift.record_minutes(edit self, entries: [Entry]) {
+  claim gains_only_minutes(old self, self)
+
+  if edit @finished is some(finished) and finished.checklist.any(job => job.minutes is none) {
+    finished.checklist = finished.checklist.map(job => {
+      duty = entries.first_where(entry => entry.id == job.thing)?.rules.duty(job.occasion)
+      Listed { ..job, minutes: if job.minutes is none { duty?.minutes } else { job.minutes } }
+    })
+  }
+}
+
+spec fn gains_only_minutes(was: Shift, shift: Shift) -> Bool {
+  before = was.finished else return shift == was
+  shift == Shift { ..was, finished: shift.finished }
+    and shift.finished is some(after)
+    and after.overflow == before.overflow
+    and after.checklist.size == before.checklist.size
+    and every i, job in before.checklist {
+      after.checklist[i] == job or (job.minutes is none and after.checklist[i].tick() == job.tick())
+    }
 }
 
 pub fn Kitchen.sharing(self, monday: Date) -> Sharing { @sharings.get(monday) else Sharing {} }

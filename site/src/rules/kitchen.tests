@@ -1,6 +1,7 @@
 const friday = Date { year: 2027, month: 1, day: 8 }
 const saturday = Date { year: 2027, month: 1, day: 9 }
 const washed = Tick { thing: 2, occasion: :closing }
+const listed = Listed { thing: 2, occasion: :closing, minutes: 4 }
 
 fn bakery() -> Kitchen {
   var kitchen = Kitchen()
@@ -63,7 +64,7 @@ test "a new item doesn't take over the marks and ticks of a removed one" {
   kitchen.set_done(id, washed, true)
   kitchen.settle(id, [2])
   kitchen.finish(id, Finished {
-    checklist: [washed],
+    checklist: [listed],
     overflow: [Tick { ..washed, occasion: :handover }],
   })
 
@@ -85,11 +86,14 @@ test "an earlier version takes a finished checklist only for the same booking, a
   present.put_item(Item { id: 3, parent: 1, kind: :machine, name: "Oven" })
   present.rebook(moved, booking(2, 6, 11))
   for id in [same, moved] {
-    present.finish(id, Finished { checklist: [washed, Tick { ..washed, thing: 3 }], overflow: [] })
+    present.finish(id, Finished {
+      checklist: [listed, Listed { ..listed, thing: 3 }],
+      overflow: [],
+    })
   }
 
   earlier.keep_finished(present)
-  expect earlier.shifts.get(same)?.finished == Finished { checklist: [washed], overflow: [] }
+  expect earlier.shifts.get(same)?.finished == Finished { checklist: [listed], overflow: [] }
   expect earlier.shifts.get(moved)?.finished is none
 }
 
@@ -98,7 +102,7 @@ test "a saved kitchen reads back, unless it has been changed to break a rule" {
   kitchen.book(booking(1, 6, 10))
   kitchen.book(booking(2, 6, 10))
   kitchen.finish(1, Finished {
-    checklist: [washed, Tick { ..washed, occasion: :deep }],
+    checklist: [listed, Listed { ..listed, occasion: :deep, minutes: 20 }],
     overflow: [],
   })
 
@@ -159,7 +163,7 @@ test "whatever is marked and wherever things move, a booking keeps what it had m
   marked: List<(Id, Bool)>,
   moves: List<(Id, Id)>,
 ) {
-  ended = Finished { checklist: [Tick { thing: 4, occasion: :closing }], overflow: [] }
+  ended = Finished { checklist: [Listed { ..listed, thing: 4 }], overflow: [] }
   var kitchen = laid_out(marked)
   for (id, choice) in moves {
     (_, kind, is_automatic) = layout[id]

@@ -3,7 +3,7 @@ import json
 import ../helpers { bakery, booking, march }
 import ./duties { Rules }
 import ./hours { Now }
-import ./kitchen { Finished, Tick }
+import ./kitchen { Finished, Listed }
 import ./marks { Mark }
 import ./outline { Item }
 import ./plan
@@ -76,7 +76,7 @@ test "an overnight wash gets time before the end-of-day job, and is unassigned i
 test "a kitchen that was saved earlier keeps its finished checklists, without the washes" {
   var older = bakery()
   older.book(booking(crumb, 3, 9, 12, 30, bench))
-  closed_up = [5, 6].map(thing => Tick { thing, occasion: :closing })
+  closed_up = [5, 6].map(thing => Listed { thing, occasion: :closing })
   older.finish(tuesday, Finished { checklist: closed_up, overflow: [] })
 
   var kitchen = json.decode<Kitchen>(json.encode(older))

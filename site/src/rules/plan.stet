@@ -1,10 +1,11 @@
 // Turns a saved kitchen into the plan for a week, in the form that the screens read.
 import time { Date }
 import ./deep { Ledger }
+import ./duties { Duty }
 import ./gaps { Gap }
 import ./hours { Now }
 import ./jobs { Job, Line, Visit }
-import ./kitchen { Finished, JobId, Kitchen, Sharing, Shift, Tenant, Tick }
+import ./kitchen { Finished, JobId, Kitchen, Listed, Sharing, Shift, Tenant, Tick }
 import ./logbooks
 import ./marks
 import ./outline { Entry }
@@ -48,6 +49,8 @@ pub type Plan {
   claim rulebook.allows(@rota, @entries, @visits)
   claim staffing.is_all_that_is_left(@left, @rota, @entries, @stays)
   claim staffing.are_outdated(@outdated, @rota, @entries, @stays)
+  // No tenant is billed for a job that was on their checklist when their shift ended.
+  claim every chore in @left + @outdated { staffing.is_billed_fairly(chore) }
   // A job that's withheld from the tenants is one that staff really have.
   claim every chore in @left {
     if chore.slot is none and @visits.get(chore.job.cause) is some(visit) {
@@ -277,9 +280,10 @@ fn Stay.visit(self, entries: [Entry], arrivals: [Arrival], held: [Job]) -> Visit
   }
 }
 
-// Reads a finished checklist by today's outline. If that has been edited, a job may have lost its
-// duty, be of a thing that the shift doesn't use, or have grown too long, and it's then left out.
-fn lines_of(checklist: [Tick], entries: [Entry], uses: [Int], cleanup: Size) -> List<Line> {
+// Reads a finished checklist with today's wording and its own minutes. A job is left out if it has
+// lost its duty, or is of a thing that the shift doesn't use. Only one whose minutes were recorded
+// late can fail to fit.
+fn lines_of(checklist: [Listed], entries: [Entry], uses: [Int], cleanup: Size) -> List<Line> {
   claim result == as_read(checklist, entries, uses, cleanup)
   claim result.sum(line => Int(line.duty.minutes)) <= cleanup
   claim every line in result {
@@ -291,7 +295,8 @@ fn lines_of(checklist: [Tick], entries: [Entry], uses: [Int], cleanup: Size) -> 
     invariant spare >= 0 and spare + lines.sum(line => Int(line.duty.minutes)) == cleanup
 
     thing = entries.find_where(entry => entry.id == job.thing) else continue
-    duty = entries[thing].rules.duty(job.occasion) else continue
+    today = entries[thing].rules.duty(job.occasion) else continue
+    duty = Duty { ..today, minutes: job.minutes else today.minutes }
     if not uses.has(job.thing) or duty.minutes > spare { continue }
     lines.push(Line { thing, occasion: job.occasion, duty })
     spare -= duty.minutes
@@ -301,9 +306,14 @@ fn lines_of(checklist: [Tick], entries: [Entry], uses: [Int], cleanup: Size) -> 
 }
 
 // Each job in turn stays if it still exists, and fits beside those that have stayed before it.
-pub spec fn as_read(checklist: [Tick], entries: [Entry], uses: [Int], cleanup: Int) -> [Line] {
+pub spec fn as_read(checklist: [Listed], entries: [Entry], uses: [Int], cleanup: Int) -> [Line] {
   claim every line in result {
-    entries.get(line.thing) is some(entry) and entry.rules.duty(line.occasion) == line.duty
+    entries.get(line.thing) is some(entry)
+      and entry.rules.duty(line.occasion)?.task == line.duty.task
+  }
+
+  claim every line in result {
+    any job in checklist { line_for(job, entries, uses) == line }
   }
 
   job = checklist.last() else return []
@@ -318,7 +328,7 @@ pub spec fn as_read(checklist: [Tick], entries: [Entry], uses: [Int], cleanup: I
 
 // A finished checklist loses nothing while all its jobs exist and fit.
 pub proof fn no_job_is_dropped(
-  checklist: [Tick],
+  checklist: [Listed],
   lines: [Line],
   entries: [Entry],
   uses: [Int],
@@ -335,13 +345,14 @@ pub proof fn no_job_is_dropped(
   }
 }
 
-spec fn line_for(job: Tick, entries: [Entry], uses: [Int]) -> Line? {
+pub spec fn line_for(job: Listed, entries: [Entry], uses: [Int]) -> Line? {
   if not uses.has(job.thing) { return none }
   thing = try entries.find_where(entry => entry.id == job.thing)
+  today = try entries[thing].rules.duty(job.occasion)
   Line {
     thing: try Size.of(thing),
     occasion: job.occasion,
-    duty: try entries[thing].rules.duty(job.occasion),
+    duty: Duty { task: today.task, minutes: job.minutes else today.minutes },
   }
 }
 
@@ -476,7 +487,7 @@ fn settle_week(edit kitchen: Kitchen, plan: Plan, now: Now) {
 spec fn has_kept_its_jobs(stay: Stay, plan: Plan, kitchen: Kitchen, now: Now) -> Bool {
   if stay.shift.finished is not none or not stay.shift.booking.is_over(now) { return true }
   kitchen.shifts.get(stay.shift.id)?.finished is some(kept)
-    and kept.checklist == plan.ticks_for(stay)
+    and kept.checklist == plan.listed_for(stay)
 }
 
 // Settling changes nothing that anyone entered, nor a checklist that was kept for a shift that's
@@ -508,7 +519,7 @@ fn needs_finishing(shift: Shift, now: Now) -> Bool {
 // The checklist is kept in the order that its jobs were given time.
 fn Plan.as_finished(self, stay: Stay) -> Finished {
   proved require stay.at < @visits.size
-  claim result.checklist == @ticks_for(stay)
+  claim result.checklist == @listed_for(stay)
   claim result.overflow
     == @rota.assignments
       .filter(it => it.owner is none and it.job.cause == stay.at and it.job.occasion != :deep)
@@ -534,18 +545,27 @@ fn Plan.as_finished(self, stay: Stay) -> Finished {
 
   var finished = Finished { checklist: [], overflow: [] }
   for it in @rota.assignments {
-    job = Tick { thing: @entries[it.job.thing].id, occasion: it.job.occasion }
+    job = Listed {
+      thing: @entries[it.job.thing].id,
+      occasion: it.job.occasion,
+      minutes: it.job.duty.minutes,
+    }
+
     if it.owner == stay.at { finished.checklist.push(job) }
     if it.owner is none and it.job.cause == stay.at and job.occasion != :deep {
-      finished.overflow.push(job)
+      finished.overflow.push(job.tick())
     }
   }
 
   finished
 }
 
-spec fn Plan.ticks_for(self, stay: Stay) -> [Tick] {
-  @rota.assignments.filter(it => it.owner == stay.at).map(it => @tick_for(it.job))
+spec fn Plan.listed_for(self, stay: Stay) -> [Listed] {
+  @rota.assignments.filter(it => it.owner == stay.at).map(it => Listed {
+    thing: @tick_for(it.job).thing,
+    occasion: it.job.occasion,
+    minutes: it.job.duty.minutes,
+  })
 }
 
 spec fn Plan.tick_for(self, job: Job) -> Tick {
@@ -591,6 +611,11 @@ pub spec fn Chore.is_in_staff_hours(self) -> Bool {
 pub fn Chore.needs_chasing(self) -> Bool { @slot is none and not @is_let_go }
 
 pub fn Chore.is_billed(self) -> Bool { @slot?.is_billed else false }
+
+// Whether it was on the checklist of the shift that made it fall due, when that ended.
+pub fn Chore.was_left_with(self) -> Bool {
+  @cause.shift.finished is some(finished) and finished.checklist.any(job => job.tick() == @tick())
+}
 
 pub fn Chore.is_done(self) -> Bool {
   slot = @slot else return false
@@ -759,8 +784,9 @@ pub fn Plan.is_late(self, chore: Chore) -> Bool {
 pub fn Chore.is_late_in(self, planned: Rota) -> Bool {
   if @slot is not none or @job.occasion == :deep { return false }
   finished = @cause.shift.finished else return false
-  was_due = finished.overflow.has(@tick()) or finished.checklist.has(@tick())
-  not was_due or @job.duty.minutes <= planned.spare[@cause.at]
+  @was_left_with()
+    or not finished.overflow.has(@tick())
+    or @job.duty.minutes <= planned.spare[@cause.at]
 }
 
 pub spec fn Plan.came_late(self, chore: Chore) -> Bool {
@@ -768,7 +794,8 @@ pub spec fn Plan.came_late(self, chore: Chore) -> Bool {
   chore.slot is none
     and chore.job.occasion != :deep
     and chore.cause.shift.finished is some(finished)
-    and not ((finished.overflow.has(job) or finished.checklist.has(job))
+    and not (finished.overflow.has(job)
+      and not finished.checklist.any(it => it.tick() == job)
       and @rota.spare.get(chore.cause.at) is some(spare)
       and chore.job.duty.minutes > spare)
 }

@@ -192,11 +192,11 @@ test "a shift that's no longer over takes new jobs again" {
   expect jobs_of(kitchen, crumb, 16).starts_with("16:45 Mixer closing")
 }
 
-test "an edited duty changes how a finished checklist reads, but never overfills it" {
+test "a finished checklist keeps its minutes when a duty is edited, and loses one that has gone" {
   for (rule, expected) in [
-    (Rule.set(Duty { task: "Wash", minutes: 13 }), "09:41 Guard allergen, 09:47 Bench closing"),
-    (:set(Duty { task: "Wash", minutes: 34 }), "09:54 Guard allergen, unassigned Bench closing"),
-    (:exempt, "09:34 Mixer deep, 09:54 Guard allergen"),
+    (Rule.set(Duty { task: "Wash", minutes: 13 }), ryes_list),
+    (Rule.set(Duty { task: "Wash", minutes: 34 }), ryes_list),
+    (:exempt, "09:28 Mixer allergen, 09:34 Mixer deep, 09:54 Guard allergen"),
   ] {
     var kitchen = bakery_at(16)
     kitchen.put_item(Item {
@@ -207,7 +207,7 @@ test "an edited duty changes how a finished checklist reads, but never overfills
       rules: Rules { closing: rule },
     })
 
-    expect jobs_of(kitchen, rye, 16).ends_with(expected)
+    expect jobs_of(kitchen, rye, 16) == expected
   }
 }
 

@@ -3,6 +3,7 @@
 // weakened.
 import ./duties { Occasion, urgency }
 import ./jobs { Job, Line }
+import ./kitchen { Finished, Listed }
 import ./marks
 import ./outline { Entry }
 import ./plan { Chore, Plan, Stay }
@@ -38,7 +39,7 @@ pub proof fn nobody_cleans_for_another(week: Plan) {
 }
 
 spec fn is_fair(chore: Chore, week: Plan) -> Bool {
-  chore.thing.rules.duty(chore.job.occasion) == chore.job.duty
+  is_own_duty(chore.job, chore.thing, chore.job.is_kept and not chore.is_with_staff())
     and if chore.slot is some(slot) and not slot.owner.tenant.is_staff {
       uses(slot.owner, chore.thing, week)
         and if chore.job.occasion == :closing and slot.owner.shift.finished is none {
@@ -47,10 +48,16 @@ spec fn is_fair(chore: Chore, week: Plan) -> Bool {
     }
 }
 
+// A job on a finished checklist has the minutes that it ended with.
+spec fn is_own_duty(job: Job, thing: Entry, is_finished: Bool) -> Bool {
+  thing.rules.duty(job.occasion) is some(duty)
+    and duty.task == job.duty.task
+    and (is_finished or duty.minutes == job.duty.minutes)
+}
+
 proof fn has_own_duty(week: Plan, it: Assignment) {
   require week.rota.assignments.has(it)
-  claim week.entries.get(it.job.thing) is some(entry)
-    and entry.rules.duty(it.job.occasion) == it.job.duty
+  claim week.entries.get(it.job.thing) is some(entry) and is_own_duty(it.job, entry, it.job.is_kept)
 
   if it.job.is_kept {
     lines = week.visits[it.job.cause].finished else []
@@ -150,7 +157,9 @@ pub proof fn a_finished_checklist_reads_the_same(before: Plan, after: Plan, was:
   require identical(was.shift.booking, stay.shift.booking)
   require identical(before.entries, after.entries)
     or (differ_only_in_minutes(before.entries, after.entries)
-      and before.visits[was.at].uses == after.visits[stay.at].uses)
+      and before.visits[was.at].uses == after.visits[stay.at].uses
+      and was.shift.finished is some(finished)
+      and finished.checklist.all(job => job.minutes is not none))
   require was.shift.finished is not none and identical(was.shift.finished, stay.shift.finished)
   claim if before.rota_checklist(was) returns first {
     if after.rota_checklist(stay) returns second { read_alike(first, second) }
@@ -158,14 +167,19 @@ pub proof fn a_finished_checklist_reads_the_same(before: Plan, after: Plan, was:
 
   first = before.rota_checklist(was)
   second = after.rota_checklist(stay)
-  lines = before.visits[was.at].finished else []
-  has_lines(before, was, first, lines)
-  has_lines(after, stay, second, lines)
-  prove every line in lines {
-    before.entries.get(line.thing) is some(entry) and entry.rules.duty(line.occasion) == line.duty
+  ended = was.shift.finished else return
+  visit = before.visits[was.at]
+  lines = visit.finished else []
+  if not identical(before.entries, after.entries) {
+    ignores_todays_minutes(
+      ended.checklist, before.entries, after.entries, visit.uses, visit.hours.cleanup,
+    )
   }
 
-  one_order(first.map(line_of), second.map(line_of), before.entries)
+  has_lines(before, was, first, lines)
+  has_lines(after, stay, second, lines)
+  has_no_job_twice(ended, before.entries, visit.uses, visit.hours.cleanup)
+  one_order(first.map(line_of), second.map(line_of))
   prove first.size == second.size
   prove every back in 0..first.size {
     first[first.size - 1 - back].slot?.start == second[first.size - 1 - back].slot?.start
@@ -177,6 +191,36 @@ spec fn differ_only_in_minutes(first: [Entry], second: [Entry]) -> Bool {
     entry.id == second[i].id and every occasion: Occasion {
       entry.rules.duty(occasion)?.task == second[i].rules.duty(occasion)?.task
     }
+  }
+}
+
+proof fn ignores_todays_minutes(
+  checklist: [Listed],
+  first: [Entry],
+  second: [Entry],
+  uses: [Int],
+  cleanup: Int,
+) {
+  require differ_only_in_minutes(first, second) and checklist.all(job => job.minutes is not none)
+  claim plan.as_read(checklist, first, uses, cleanup)
+    == plan.as_read(checklist, second, uses, cleanup)
+
+  job = checklist.last() else return
+  ignores_todays_minutes(checklist[..checklist.size - 1], first, second, uses, cleanup)
+  prove plan.line_for(job, first, uses) == plan.line_for(job, second, uses)
+}
+
+proof fn has_no_job_twice(finished: Finished, entries: [Entry], uses: [Int], cleanup: Int) {
+  claim has_no_ties(plan.as_read(finished.checklist, entries, uses, cleanup))
+
+  prove every a in finished.checklist {
+    every b in finished.checklist { a.tick() != b.tick() or a == b }
+  }
+}
+
+spec fn has_no_ties(lines: [Line]) -> Bool {
+  every a in lines {
+    every b in lines { a.thing != b.thing or a.occasion != b.occasion or a == b }
   }
 }
 
@@ -220,15 +264,10 @@ spec fn is_before(a: Line, b: Line) -> Bool {
   a.thing < b.thing or (a.thing == b.thing and urgency(a.occasion) < urgency(b.occasion))
 }
 
-// A thing has one duty for each occasion, so lines that tie are the same.
-proof fn one_order(first: [Line], second: [Line], entries: [Entry]) {
-  require is_permutation(first, second)
+proof fn one_order(first: [Line], second: [Line]) {
+  require is_permutation(first, second) and has_no_ties(second)
   require every i in 1..first.size { not is_before(first[i], first[i - 1]) }
   require every i in 1..second.size { not is_before(second[i], second[i - 1]) }
-  require every line in second {
-    entries.get(line.thing) is some(entry) and entry.rules.duty(line.occasion) == line.duty
-  }
-
   claim first == second
 
   permutation_sorted(first, second, is_before)

@@ -27,6 +27,18 @@ pub spec fn follows_choice(chore: Chore, let_go: Set<JobId>) -> Bool {
   chore.is_let_go == let_go.has(chore.job_id()) and if chore.is_let_go { chore.slot is none }
 }
 
+// Nobody is billed for a deep clean, or for a job that was on their checklist as their shift ended.
+pub spec fn is_billed_fairly(chore: Chore) -> Bool {
+  if chore.slot is some(slot) and slot.is_billed {
+    chore.job.occasion != :deep
+      and if chore.cause.shift.finished is some(finished) {
+        every job in finished.checklist {
+          job.thing != chore.thing.id or job.occasion != chore.job.occasion
+        }
+      }
+  }
+}
+
 // Each job that the rota gives to no tenant is in `left` once, with a slot if staff have it.
 pub spec fn is_all_that_is_left(
   left: [Chore],
@@ -39,6 +51,7 @@ pub spec fn is_all_that_is_left(
       entries.get(chore.job.thing) == chore.thing
         and stays.get(chore.job.cause) == chore.cause
         and chore.is_in_staff_hours()
+        and is_billed_fairly(chore)
     }
 }
 
@@ -105,6 +118,7 @@ pub spec fn is_held(chore: Chore, entries: [Entry], stays: [Stay]) -> Bool {
     and chore.slot is not none
     and not chore.is_let_go
     and chore.is_in_staff_hours()
+    and is_billed_fairly(chore)
 }
 
 pub spec fn is_each_once(chores: [Chore]) -> Bool {
@@ -119,12 +133,17 @@ fn chore_for(post: Post, held: Held, owner: Stay, entries: [Entry], stays: [Stay
   thing = entries.find_where(it => it.id == post.job.thing and it.rules.duty(occasion) == duty)
     else panic("a job is only posted if it exists")
   cause = stays.find_where(it => it.shift.id == shift) else panic("that's a shift in its week")
-  Chore {
+  var chore = Chore {
     job: Job { thing, occasion, duty, cause, candidates: [], is_kept: held.is_kept },
     thing: entries[thing],
     cause: stays[cause],
-    slot: Slot { owner, start: post.start, is_billed: held.is_billed },
+    slot: none,
   }
+
+  // An earlier version may have saved a bill for a job that its tenant had left with.
+  is_billed = held.is_billed and occasion != :deep and not chore.was_left_with()
+  chore.slot = Slot { owner, start: post.start, is_billed }
+  chore
 }
 
 // Returns the jobs that no tenant has, with the slots that staff have for them, and then the jobs
@@ -250,7 +269,8 @@ spec fn is_placing_of(was: Chore, chore: Chore) -> Bool {
     or (was.slot is none
       and not was.is_let_go
       and chore == Chore { ..was, slot: chore.slot }
-      and chore.is_in_staff_hours())
+      and chore.is_in_staff_hours()
+      and is_billed_fairly(chore))
 }
 
 // Jobs choose by urgency, then as their last gaps close, and then in the outline's order.

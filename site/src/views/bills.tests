@@ -1,10 +1,15 @@
 // Editing the outline once a tenant has left, in the sample kitchen. It's Monday, March 1, at
 // 09:00.
+import json
 import test_tabs { BrowserTab, css, open_tab }
 import ../helpers {
-  add_staff, balances, bills, book_staff, checklist, open_shift, reopened_after, show, summary,
-  texts_on, totals,
+  add_staff, bakery, balances, bills, book_staff, booking, checklist, march, open_shift,
+  reopened_after, show, summary, texts_on, totals,
 }
+import ../rules/duties { Duty, Rules }
+import ../rules/hours { Hours }
+import ../rules/kitchen { Finished, Held, JobId, Kitchen, Listed, Logbook, Tenant }
+import ../rules/outline { Item }
 
 with test_tabs
 
@@ -58,4 +63,40 @@ test "a deep clean that's made longer stays done in a past week, and counts as i
   expect totals(tab) == "214 jobs due: 212 with an owner, 2 unassigned"
   tab.click("Back to today")
   expect totals(tab) == "214 jobs due: 211 with an owner, 3 unassigned"
+}
+
+// As an earlier version saved the bakery at 23:00. Owl left with all three of their jobs. Then the
+// guard's was made a minute longer, which pushed out the floor, and Sam mopped it at their cost.
+fn saved_without_minutes() -> Kitchen {
+  var kitchen = bakery()
+  kitchen.set_hours(1, Hours { from: 1020, to: 1200, cleanup: 21 })
+  kitchen.finish(1, Finished {
+    checklist: [2, 3, 6].map(thing => Listed { thing, occasion: :closing }),
+    overflow: [],
+  })
+
+  guard = Rules { closing: :set(Duty { task: "Soak", minutes: 8 }), deep: :exempt }
+  kitchen.put_item(Item { ..kitchen.outline.items[2], rules: guard })
+  kitchen.put_tenant(Tenant { id: 4, name: "Sam", is_staff: true })
+  floor = JobId { monday: march(1), shift: 1, thing: 6, occasion: :closing }
+  kitchen.set_log(kitchen.book(booking(4, 1, 21, 22, 60, [])), Logbook {
+    open_from: 1320,
+    held: [Held { job: floor, start: 1260, is_billed: true, is_kept: true }],
+  })
+
+  kitchen
+}
+
+test "a checklist that was saved without minutes keeps those that it showed, and isn't billed" {
+  kitchen = saved_without_minutes()
+  expect json.encode(kitchen).contains(`"checklist":[{"thing":2,"occasion":"closing"},`)
+  tab = reopened_after(open_tab("/"), 14h)
+  tab.store(:local, "kitchen", json.encode(kitchen))
+  tab.reload()
+  for minutes in [8, 30, 1] {
+    set_minutes(tab, "Guard", "End of day", minutes)
+    tab.reload()
+    expect checklist(tab, "Owl") == ["19:48 Mixer", "19:52 Guard"]
+    expect checklist(tab, "Sam") == ["21:00 Floor"] and bills(tab) == ["Nobody is billed."]
+  }
 }
