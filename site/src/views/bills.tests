@@ -65,6 +65,50 @@ test "a deep clean that's made longer stays done in a past week, and counts as i
   expect totals(tab) == "214 jobs due: 211 with an owner, 3 unassigned"
 }
 
+fn remove_mixer(tab: BrowserTab) {
+  show(tab, "kitchen")
+  tab.click(css(".rows .name", text: "Spiral mixer"))
+  tab.click("Remove Spiral mixer")
+}
+
+fn shorten_duties(tab: BrowserTab) {
+  set_minutes(tab, "Deck oven", "End of day", 1)
+  set_minutes(tab, "Bakehouse floor", "End of day", 5)
+}
+
+test "overflow is still billed once the outline frees some minutes, by its duty's minutes" {
+  set_time_limit(120s)
+  morning = with_owl_keeping(30)
+  add_staff(morning, "Sam")
+  book_staff(morning, "Sam", 1, "23:00", "24:00")
+  tab = reopened_after(morning, 13h + 5m)
+  overflow = "Overflow from {owl}, Monday, Mar 1"
+  remove_mixer(tab)
+  expect bills(tab) == [owl, "10 min"] and tab.texts(css(".staffed li small")) == [overflow]
+  tab.click("Undo")
+  shorten_duties(tab)
+  expect bills(tab) == [owl, "5 min"] and tab.texts(css(".staffed li small")) == [overflow]
+}
+
+test "with no staff, it still reads as overflow in the report and in its thing's story" {
+  set_time_limit(120s)
+  tab = reopened_after(with_owl_keeping(30), 13h + 5m)
+  card = ".note:first-child :is(h3, strong, p)"
+  heading: List<Text> = ["{owl} Monday, Mar 1, 17:00–22:00", "Bakehouse floor"]
+  remove_mixer(tab)
+  expect texts_on(tab, "manager", card)
+    == heading + ["This didn't fit in the 30 min that they kept for cleaning."]
+  show(tab, "tonight")
+  tab.click(css(".name", text: "Bakehouse floor"))
+  expect tab.texts(css(".story .unassigned p"))
+    == ["Unassigned. It didn't fit in the cleaning time that {owl} kept."]
+
+  tab.click("Undo")
+  shorten_duties(tab)
+  expect texts_on(tab, "manager", card)
+    == heading + ["They keep 30 min for cleaning, and their jobs take 35 min."]
+}
+
 // As an earlier version saved the bakery at 23:00. Owl left with all three of their jobs. Then the
 // guard's was made a minute longer, which pushed out the floor, and Sam mopped it at their cost.
 fn saved_without_minutes() -> Kitchen {
