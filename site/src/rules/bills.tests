@@ -6,6 +6,7 @@ import ./kitchen { Kitchen, Tenant, Tick }
 import ./logbooks
 import ./marks { Mark }
 import ./plan { Chore, Plan, Stay }
+import ./report { Report }
 
 type Pick = Int where 0 <= it <= 4
 
@@ -67,14 +68,23 @@ fn expect_finished_lists_kept(before: Plan, after: Plan, now: Now) {
 }
 
 // What a shift showed in its last minute.
-type Ending { checklist: List<Tick> }
+type Ending { checklist: List<Tick>, overflow: List<Tick> }
 
 fn ending_of(week: Plan, stay: Stay) -> Ending {
-  Ending { checklist: week.checklist(stay).map(it => it.tick()) }
+  left = week.left.filter(it => it.cause == stay and it.job.occasion != :deep)
+  Ending {
+    checklist: week.checklist(stay).map(it => it.tick()),
+    overflow: left.map(it => it.tick()),
+  }
 }
 
-fn expect_true_to(ending: Ending, chore: Chore) {
+fn expect_true_to(ending: Ending, chore: Chore, week: Plan) {
   if ending.checklist.has(chore.tick()) { expect chore.slot?.owner == chore.cause }
+  is_overflow = ending.overflow.has(chore.tick())
+  if chore.is_with_staff() { expect chore.is_billed() == is_overflow }
+  if chore.slot is none {
+    expect Report.of(week).overflows.any(it => it.chores.has(chore)) == is_overflow
+  }
 }
 
 test "whatever is edited once a tenant has left, they're billed by how their shift ended" (
@@ -115,7 +125,7 @@ test "whatever is edited once a tenant has left, they're billed by how their shi
     put_aside = before
     endings.retain((id, _) => kitchen.shifts.has(id))
     for chore in week.chores() {
-      if endings.get(chore.cause.shift.id) is some(ending) { expect_true_to(ending, chore) }
+      if endings.get(chore.cause.shift.id) is some(ending) { expect_true_to(ending, chore, week) }
     }
   }
 }

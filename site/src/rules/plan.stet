@@ -49,7 +49,8 @@ pub type Plan {
   claim rulebook.allows(@rota, @entries, @visits)
   claim staffing.is_all_that_is_left(@left, @rota, @entries, @stays)
   claim staffing.are_outdated(@outdated, @rota, @entries, @stays)
-  // No tenant is billed for a job that was on their checklist when their shift ended.
+  // No tenant is billed for a job that was on their checklist when their shift ended, and each is
+  // billed for those that didn't fit then.
   claim every chore in @left + @outdated { staffing.is_billed_fairly(chore) }
   // A job that's withheld from the tenants is one that staff really have.
   claim every chore in @left {

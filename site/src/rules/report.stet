@@ -1,6 +1,6 @@
 // What the manager needs to hear about a week.
 import ./hours { Now }
-import ./kitchen { Tenant }
+import ./kitchen { Finished, Tenant, Tick }
 import ./outline { Entry }
 import ./plan { Chore, Plan, Stay, total_minutes }
 
@@ -29,8 +29,8 @@ pub fn Report.of(week: Plan) -> Report {
   // Each unassigned job is reported exactly once, and nothing else is.
   claim is_permutation(result.chores(), week.unassigned())
 
-  // A shift's own job is under that shift. It's only put down to time if it really doesn't fit, and
-  // to the tenant's having left if they really have.
+  // A shift's own job is under that shift. It's put down to time just if it doesn't fit, or didn't as the
+  // shift ended, and otherwise to the tenant's having left.
   claim every it in result.overflows { is_overflow(it, week) }
   claim every it in result.late { is_after_leaving(it) }
   claim every chore in result.deep_cleans { chore.job.occasion == :deep }
@@ -82,13 +82,22 @@ spec fn is_overflow(it: Overflow, week: Plan) -> Bool {
           .filter(chore => chore.is_billed() and chore.cause.at == it.stay.at)
           .sum(chore => Int(chore.job.duty.minutes))
     and every chore in it.chores {
-      chore.cause == it.stay and chore.job.occasion != :deep and chore.job.duty.minutes > spare
+      chore.cause == it.stay and chore.job.occasion != :deep and if it.stay.shift.finished is some(finished) {
+        was_overflow(chore, finished)
+      } else {
+        chore.job.duty.minutes > spare
+      }
     }
 }
 
 spec fn is_after_leaving(it: Late) -> Bool {
-  it.stay.shift.finished is not none
-    and every chore in it.chores { chore.cause == it.stay and chore.job.occasion != :deep }
+  it.stay.shift.finished is some(finished)
+    and every chore in it.chores { chore.cause == it.stay and chore.job.occasion != :deep and not was_overflow(chore, finished) }
+}
+
+spec fn was_overflow(chore: Chore, finished: Finished) -> Bool {
+  job = Tick { thing: chore.thing.id, occasion: chore.job.occasion }
+  finished.overflow.has(job) and every it in finished.checklist { it.tick() != job }
 }
 
 pub fn Report.unassigned_count(self) -> Int {

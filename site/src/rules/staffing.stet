@@ -4,7 +4,7 @@ import ./duties { Minutes, urgency }
 import ./gaps { Gap }
 import ./hours { minute_of }
 import ./jobs { Job }
-import ./kitchen { Held, JobId, Kitchen }
+import ./kitchen { Held, JobId, Kitchen, Tick }
 import ./outline { Entry }
 import ./overnight { Arrival }
 import ./plan { Chore, Slot, Stay }
@@ -28,14 +28,16 @@ pub spec fn follows_choice(chore: Chore, let_go: Set<JobId>) -> Bool {
 }
 
 // Nobody is billed for a deep clean, or for a job that was on their checklist as their shift ended.
+// A job that didn't fit then is always billed.
 pub spec fn is_billed_fairly(chore: Chore) -> Bool {
-  if chore.slot is some(slot) and slot.is_billed {
-    chore.job.occasion != :deep
-      and if chore.cause.shift.finished is some(finished) {
-        every job in finished.checklist {
-          job.thing != chore.thing.id or job.occasion != chore.job.occasion
-        }
-      }
+  slot = chore.slot else return true
+  if chore.job.occasion == :deep { return not slot.is_billed }
+  finished = chore.cause.shift.finished else return true
+  (thing, occasion) = (chore.thing.id, chore.job.occasion)
+  if any job in finished.checklist { job.thing == thing and job.occasion == occasion } {
+    not slot.is_billed
+  } else {
+    slot.is_billed or not finished.overflow.has(Tick { thing, occasion })
   }
 }
 
