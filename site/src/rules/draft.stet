@@ -93,7 +93,7 @@ pub fn Draft.forecast(self, before: Kitchen, now: Now) -> Forecast {
     minutes: plan.total_minutes(given),
     staffed: own.filter(chore => chore.is_with_staff() and chore.job.occasion != :deep),
     let_go: own.filter(chore => chore.is_let_go and chore.job.occasion != :deep),
-    minutes_over: plan.total_minutes(chased.filter(chore => not week.is_late(chore))),
-    minutes_late: plan.total_minutes(chased.filter(chore => week.is_late(chore))),
+    minutes_over: plan.total_minutes(chased.filter(chore => not chore.is_late())),
+    minutes_late: plan.total_minutes(chased.filter(chore => chore.is_late())),
   }
 }

@@ -134,6 +134,29 @@ test "a kept job goes with the shift that it came from, whose id may be used aga
   expect jobs_of(sams_shift, kitchen, at(23)).is_empty()
 }
 
+test "a job that staff began after its tenant left stays unbilled when that shift is corrected" {
+  var kitchen = with_sam(14, 15)
+  change(edit kitchen, at(14), it => it.cancel(owl))
+  change(edit kitchen, at(16), it => it.set_hours(crumb, between(11, 13, 0)))
+  expect jobs_of(sams_shift, kitchen, at(16)) == ["14:00 Floor", "14:10 Mixer", "14:14 Guard"]
+  expect report.minutes_billed(week_at(kitchen, at(16)), kitchen.tenant(2)) == 0
+}
+
+test "a job that would fit as its shift ends isn't overflow, though staff had ticked it" {
+  var kitchen = with_sam(21, 22)
+  tick_all(edit kitchen, at(9))
+  change(edit kitchen, at(9), it => it.set_hours(owl, between(17, 20, 21)))
+  tick_all(edit kitchen, at(20), is_done: false)
+  expect jobs_of(sams_shift, kitchen, at(20)) == ["21:00 Floor"] and owls_bill(kitchen, at(20)) == 0
+}
+
+test "overflow that an earlier version saved as unbilled is billed" {
+  var kitchen = with_sam(20, 21)
+  plan.settle(edit kitchen, at(22))
+  saved = json.encode(kitchen).replace(`"is_billed":true`, `"is_billed":false`)
+  expect saved != json.encode(kitchen) and owls_bill(json.decode<Kitchen>(saved), at(22)) == 10
+}
+
 test "a kept deep clean stays with staff though a tenant gains time, or nobody uses its thing" {
   var kitchen = with_sam(14, 15)
   change(edit kitchen, at(9), it => it.set_hours(rye, between(6, 10, 20)))

@@ -521,10 +521,24 @@ fn needs_finishing(shift: Shift, now: Now) -> Bool {
 fn Plan.as_finished(self, stay: Stay) -> Finished {
   proved require stay.at < @visits.size
   claim result.checklist == @listed_for(stay)
-  claim result.overflow
-    == @rota.assignments
-      .filter(it => it.owner is none and it.job.cause == stay.at and it.job.occasion != :deep)
-      .map(it => @tick_for(it.job))
+
+  // Its overflow has each job of its own that's unassigned, and only jobs that don't fit.
+  claim every chore in @left {
+    if chore.cause == stay
+        and chore.job.occasion != :deep
+        and chore.slot is none
+        and stay.shift.finished is none {
+      result.overflow.has(@tick_for(chore.job))
+    }
+  }
+
+  claim every job in result.overflow {
+    any chore in @left {
+      chore.cause.at == stay.at
+        and @tick_for(chore.job) == job
+        and chore.job.duty.minutes > @rota.spare[stay.at]
+    }
+  }
 
   // Read by the same outline, it gives back every job that the shift had, with the same duty.
   spec owned = @rota.assignments.filter(it => it.owner == stay.at)
@@ -544,21 +558,24 @@ fn Plan.as_finished(self, stay: Stay) -> Finished {
     no_job_is_dropped(result.checklist, lines, @entries, visit.uses, visit.hours.cleanup)
   }
 
-  var finished = Finished { checklist: [], overflow: [] }
-  for it in @rota.assignments {
-    job = Listed {
-      thing: @entries[it.job.thing].id,
-      occasion: it.job.occasion,
-      minutes: it.job.duty.minutes,
-    }
+  checklist = @rota.assignments.filter(it => it.owner == stay.at).map(it => Listed {
+    thing: @entries[it.job.thing].id,
+    occasion: it.job.occasion,
+    minutes: it.job.duty.minutes,
+  })
 
-    if it.owner == stay.at { finished.checklist.push(job) }
-    if it.owner is none and it.job.cause == stay.at and job.occasion != :deep {
-      finished.overflow.push(job.tick())
+  prove every chore in @unassigned() {
+    if chore.cause == stay and chore.job.occasion != :deep and stay.shift.finished is none {
+      chore.job.duty.minutes > @rota.spare[stay.at]
     }
   }
 
-  finished
+  // Staff may hold a job that would fit by now, or one that fell due after a corrected shift ended.
+  own = @left.filter(chore => chore.cause.at == stay.at and chore.job.occasion != :deep)
+  overflow = own.filter(
+    it => (it.slot is none or it.is_billed()) and it.job.duty.minutes > @rota.spare[stay.at]
+  )
+  Finished { checklist, overflow: overflow.map(chore => chore.tick()) }
 }
 
 spec fn Plan.listed_for(self, stay: Stay) -> [Listed] {
@@ -616,6 +633,21 @@ pub fn Chore.is_billed(self) -> Bool { @slot?.is_billed else false }
 // Whether it was on the checklist of the shift that made it fall due, when that ended.
 pub fn Chore.was_left_with(self) -> Bool {
   @cause.shift.finished is some(finished) and finished.checklist.any(job => job.tick() == @tick())
+}
+
+// Whether the shift that made it fall due is over, and it didn't fit when that ended.
+pub fn Chore.was_left_over(self) -> Bool {
+  @cause.shift.finished is some(finished)
+    and finished.overflow.has(@tick())
+    and not @was_left_with()
+}
+
+// Whether a shift's own job is unassigned because its tenant had left. Otherwise it's overflow.
+pub fn Chore.is_late(self) -> Bool {
+  @slot is none
+    and @job.occasion != :deep
+    and @cause.shift.finished is not none
+    and not @was_left_over()
 }
 
 pub fn Chore.is_done(self) -> Bool {
@@ -773,33 +805,6 @@ pub fn Plan.unassigned(self) -> List<Chore> {
 
 // Returns none unless the job is one of the week's unassigned ones.
 pub fn Plan.gaps_of(self, chore: Chore) -> List<Gap>? { @unassigned_gaps.get(chore.id()) }
-
-// Whether a shift's own job is unassigned because its tenant had left. One that was already due as
-// they left, and still doesn't fit, is overflow.
-pub fn Plan.is_late(self, chore: Chore) -> Bool {
-  claim result == @came_late(chore)
-
-  chore.is_late_in(@rota)
-}
-
-pub fn Chore.is_late_in(self, planned: Rota) -> Bool {
-  if @slot is not none or @job.occasion == :deep { return false }
-  finished = @cause.shift.finished else return false
-  @was_left_with()
-    or not finished.overflow.has(@tick())
-    or @job.duty.minutes <= planned.spare[@cause.at]
-}
-
-pub spec fn Plan.came_late(self, chore: Chore) -> Bool {
-  job = Tick { thing: chore.thing.id, occasion: chore.job.occasion }
-  chore.slot is none
-    and chore.job.occasion != :deep
-    and chore.cause.shift.finished is some(finished)
-    and not (finished.overflow.has(job)
-      and not finished.checklist.any(it => it.tick() == job)
-      and @rota.spare.get(chore.cause.at) is some(spare)
-      and chore.job.duty.minutes > spare)
-}
 
 // Returns every job of the week.
 pub fn Plan.chores(self) -> List<Chore> {

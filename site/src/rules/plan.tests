@@ -318,13 +318,13 @@ fn excuses(kitchen: Kitchen) -> List<Text> {
   plan.unassigned().map(chore => reasons.why_unassigned(plan, chore))
 }
 
-test "a finished shift's overflow isn't put down to time once its duty is short enough to fit" {
+test "a finished shift's overflow is still put down to time once its duty is short enough to fit" {
   var kitchen = bakery_at(20)
   expect excuses(kitchen) == ["Owl has 4 min of cleaning time left, and it takes 10 min."]
   floor = copy kitchen.outline.item(6) else panic("it has a floor")
   quick = Rules { ..floor.rules, closing: :set(Duty { task: "Mop", minutes: 4 }) }
   kitchen.put_item(Item { ..floor, rules: quick })
-  expect excuses(kitchen) == ["Owl had already left when it fell due."]
+  expect excuses(kitchen) == ["It didn't fit in the cleaning time that Owl kept."]
 }
 
 test "a deep clean that a correction squeezes out moves to nobody else, and says why" {

@@ -49,7 +49,7 @@ fn name_of(week: Plan, tenant: Int) -> Text {
 }
 
 pub fn why_unassigned(week: Plan, chore: Chore) -> Text {
-  if week.is_late(chore) {
+  if chore.is_late() {
     return "{chore.cause.tenant.name} had already left when it fell due."
   }
 
@@ -62,6 +62,11 @@ pub fn why_unassigned(week: Plan, chore: Chore) -> Text {
     return "Nobody who can take it has enough cleaning time left."
   }
 
+  // The outline may have freed some minutes since the shift ended.
   left = week.rota.spare[chore.cause.at]
+  if chore.job.duty.minutes <= left {
+    return "It didn't fit in the cleaning time that {chore.cause.tenant.name} kept."
+  }
+
   "{chore.cause.tenant.name} has {span(left)} of cleaning time left, and it takes {span(chore.job.duty.minutes)}."
 }

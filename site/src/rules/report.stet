@@ -4,8 +4,8 @@ import ./kitchen { Finished, Tenant, Tick }
 import ./outline { Entry }
 import ./plan { Chore, Plan, Stay, total_minutes }
 
-// A shift's own jobs that don't fit, and are unassigned. `needed` is the cleaning time that would
-// hold all its jobs, counting the overflow that staff have.
+// A shift's own jobs that don't fit, or didn't as it ended, and are unassigned. `needed` is the
+// cleaning time that would hold all its jobs, counting the overflow that staff have.
 pub data Overflow { stay: Stay, chores: List<Chore>, needed: Int }
 
 // The jobs that fell due from a shift after it had ended.
@@ -29,8 +29,8 @@ pub fn Report.of(week: Plan) -> Report {
   // Each unassigned job is reported exactly once, and nothing else is.
   claim is_permutation(result.chores(), week.unassigned())
 
-  // A shift's own job is under that shift. It's put down to time just if it doesn't fit, or didn't as the
-  // shift ended, and otherwise to the tenant's having left.
+  // A shift's own job is under that shift. It's put down to time just if it doesn't fit, or didn't
+  // as the shift ended, and otherwise to the tenant's having left.
   claim every it in result.overflows { is_overflow(it, week) }
   claim every it in result.late { is_after_leaving(it) }
   claim every chore in result.deep_cleans { chore.job.occasion == :deep }
@@ -47,16 +47,16 @@ pub fn Report.of(week: Plan) -> Report {
     invariant is_permutation(
       overflows.flat_map(it => it.chores),
       unassigned.filter(
-        chore => chore.cause.at < at and chore.job.occasion != :deep and not week.came_late(chore)
+        chore => chore.cause.at < at and chore.job.occasion != :deep and not chore.is_late()
       ),
     )
     invariant is_permutation(
       late_jobs.flat_map(it => it.chores),
-      unassigned.filter(chore => chore.cause.at < at and week.came_late(chore)),
+      unassigned.filter(chore => chore.cause.at < at and chore.is_late()),
     )
 
     if overflow(week, stay, unassigned) is some(it) { overflows.push(it) }
-    if late(week, stay, unassigned) is some(it) { late_jobs.push(it) }
+    if late(stay, unassigned) is some(it) { late_jobs.push(it) }
   }
 
   report = Report {
@@ -82,17 +82,20 @@ spec fn is_overflow(it: Overflow, week: Plan) -> Bool {
           .filter(chore => chore.is_billed() and chore.cause.at == it.stay.at)
           .sum(chore => Int(chore.job.duty.minutes))
     and every chore in it.chores {
-      chore.cause == it.stay and chore.job.occasion != :deep and if it.stay.shift.finished is some(finished) {
-        was_overflow(chore, finished)
-      } else {
-        chore.job.duty.minutes > spare
-      }
+      chore.cause == it.stay
+        and chore.job.occasion != :deep
+        and if it.stay.shift.finished is some(finished) {
+          was_overflow(chore, finished)
+        } else {
+          chore.job.duty.minutes > spare
+        }
     }
 }
 
 spec fn is_after_leaving(it: Late) -> Bool {
-  it.stay.shift.finished is some(finished)
-    and every chore in it.chores { chore.cause == it.stay and chore.job.occasion != :deep and not was_overflow(chore, finished) }
+  it.stay.shift.finished is some(finished) and every chore in it.chores {
+    chore.cause == it.stay and chore.job.occasion != :deep and not was_overflow(chore, finished)
+  }
 }
 
 spec fn was_overflow(chore: Chore, finished: Finished) -> Bool {
@@ -120,12 +123,12 @@ fn overflow(week: Plan, stay: Stay, unassigned: [Chore]) -> Overflow? {
   proved require week.stays.get(stay.at) == stay
   proved require unassigned == week.unassigned()
   spec own = unassigned.filter(
-    chore => chore.cause.at == stay.at and chore.job.occasion != :deep and not week.came_late(chore)
+    chore => chore.cause.at == stay.at and chore.job.occasion != :deep and not chore.is_late()
   )
   claim if result is some(it) { it.chores == own and is_overflow(it, week) } else { own.is_empty() }
 
   chores = unassigned.filter(
-    chore => chore.cause.at == stay.at and chore.job.occasion != :deep and not week.is_late(chore)
+    chore => chore.cause.at == stay.at and chore.job.occasion != :deep and not chore.is_late()
   )
   if chores.is_empty() { return none }
   staffed = week.staffed().filter(chore => chore.is_billed() and chore.cause.at == stay.at)
@@ -133,15 +136,15 @@ fn overflow(week: Plan, stay: Stay, unassigned: [Chore]) -> Overflow? {
   Overflow { stay, chores, needed }
 }
 
-fn late(week: Plan, stay: Stay, unassigned: [Chore]) -> Late? {
+fn late(stay: Stay, unassigned: [Chore]) -> Late? {
   proved require every chore in unassigned {
     if chore.cause.at == stay.at { chore.cause == stay }
   }
 
-  spec own = unassigned.filter(chore => chore.cause.at == stay.at and week.came_late(chore))
+  spec own = unassigned.filter(chore => chore.cause.at == stay.at and chore.is_late())
   claim if result is some(it) { it.chores == own and is_after_leaving(it) } else { own.is_empty() }
 
-  chores = unassigned.filter(chore => chore.cause.at == stay.at and week.is_late(chore))
+  chores = unassigned.filter(chore => chore.cause.at == stay.at and chore.is_late())
   if chores.is_empty() { none } else { Late { stay, chores } }
 }
 

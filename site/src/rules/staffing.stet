@@ -142,8 +142,9 @@ fn chore_for(post: Post, held: Held, owner: Stay, entries: [Entry], stays: [Stay
     slot: none,
   }
 
-  // An earlier version may have saved a bill for a job that its tenant had left with.
-  is_billed = held.is_billed and occasion != :deep and not chore.was_left_with()
+  // An earlier version may have saved a bill that goes against how its tenant's shift ended.
+  is_billed =
+    occasion != :deep and (chore.was_left_over() or (held.is_billed and not chore.was_left_with()))
   chore.slot = Slot { owner, start: post.start, is_billed }
   chore
 }
@@ -180,7 +181,7 @@ pub fn take_over(
   }
 
   var left = left_by(rota, entries, stays, held, let_go)
-  assign(edit left, rota, arrivals, edit all)
+  assign(edit left, arrivals, edit all)
   (left, outdated(held, rota))
 }
 
@@ -246,7 +247,7 @@ fn left_by(
 
 // Gives a slot to each job that has none, isn't let go, and fits. Earlier weeks' jobs have taken
 // theirs already.
-fn assign(edit left: List<Chore>, rota: Rota, arrivals: [Arrival], edit all: Map<Int, Round>) {
+fn assign(edit left: List<Chore>, arrivals: [Arrival], edit all: Map<Int, Round>) {
   proved require overnight.is_earliest_first(arrivals)
   claim left.size == (old left).size
     and every at, chore in left { is_placing_of((old left)[at], chore) }
@@ -261,7 +262,7 @@ fn assign(edit left: List<Chore>, rota: Rota, arrivals: [Arrival], edit all: Map
   job_gaps = left.map(chore => gaps.of(chore, arrivals))
   turns = List.filled_by(left.size, at => at).sorted_by(at => turn(left[at].job, job_gaps[at]))
   for at in turns {
-    if left[at].needs_chasing() { place(edit left[at], job_gaps[at], rota, edit all) }
+    if left[at].needs_chasing() { place(edit left[at], job_gaps[at], edit all) }
   }
 }
 
@@ -281,7 +282,7 @@ fn turn(job: Job, own_gaps: [Gap]) -> (Int, Bool, Int, Int, Int) {
   (urgency(job.occasion), closes is none, closes else 0, job.thing, job.cause)
 }
 
-fn place(edit chore: Chore, own_gaps: [Gap], rota: Rota, edit all: Map<Int, Round>) {
+fn place(edit chore: Chore, own_gaps: [Gap], edit all: Map<Int, Round>) {
   proved require chore.slot is none and not chore.is_let_go
   claim is_placing_of(old chore, chore) and rounds.keeps_posts(old all, all)
   claim if every id, round in old all { round.stay.shift.id == id } { is_posted(chore, all) }
@@ -302,7 +303,7 @@ fn place(edit chore: Chore, own_gaps: [Gap], rota: Rota, edit all: Map<Int, Roun
   }
 
   Opening { shift, start, .. } = earliest(own_gaps, chore.job.duty.minutes, all) else return
-  is_billed = chore.job.occasion != :deep and not chore.is_late_in(rota)
+  is_billed = chore.job.occasion != :deep and not chore.is_late()
   edit round = all.get(shift) else panic("it has the opening")
   round.add(Post { job: chore.job_id(), duty: chore.job.duty, start })
   chore.slot = Slot { owner: round.stay, start, is_billed }

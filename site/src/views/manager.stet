@@ -187,7 +187,11 @@ view OverflowNote(overflow: Overflow) {
     <StayTitle stay={overflow.stay}/>
     <UnassignedList chores={overflow.chores}/>
     <p>
-      "They keep {span(booked.hours.cleanup)} for cleaning, and their jobs take {span(overflow.needed)}."
+      if overflow.needed > booked.hours.cleanup {
+        "They keep {span(booked.hours.cleanup)} for cleaning, and their jobs take {span(overflow.needed)}."
+      } else {
+        "{if overflow.chores.size == 1 { "This" } else { "These" }} didn't fit in the {span(booked.hours.cleanup)} that they kept for cleaning."
+      }
     </p>
     if not booked.is_over(state.now) {
       <div class="row">
