@@ -1,5 +1,5 @@
 import test_tabs { BrowserTab, css, open_tab, role, wait }
-import ../helpers { bakery, checklist, open_bakery, open_kitchen }
+import ../helpers { bakery, checklist, open_bakery, open_kitchen, open_shift }
 import ../rules/hours { Hours }
 
 with test_tabs
@@ -118,4 +118,21 @@ test "a form that was left open can't touch the shift that has taken its id" {
   tab.click("Remove")
   expect other.texts(css(".stay strong")) == ["Rye", "Crumb", "Owl", "Crumb"]
   expect tab.is_disabled("Save")
+}
+
+test "unmarking all that can be in a room clears its floor, which goes to the last real user" {
+  set_time_limit(120s)
+  tab = open_tab("/")
+  open_shift(tab, "Night Owl Pies")
+  for name in ["Mixing station", "Mixing station", "Shaping station"] {
+    tab.click(role(:checkbox, name))
+  }
+
+  expect marked(tab, "true") == ["Deck oven", "Bakehouse floor · automatic"]
+  tab.click(role(:checkbox, "Deck oven"))
+  expect marked(tab, "true").is_empty() and marked(tab, "mixed").is_empty()
+  tab.click(role(:checkbox, "Steel bench"))
+  tab.click("Save")
+  expect checklist(tab, "Night Owl Pies").map(line => line[6..]) == ["Steel bench", "Kitchen floor"]
+  expect checklist(tab, "Clear Crumb").last() == "14:50 Bakehouse floor"
 }
