@@ -44,3 +44,45 @@ test "a branch is covered wholly, partly or not at all" {
   used = used_after([(2, true)])
   expect [2, 1, 8].map(id => coverage(id, used, bakery())) == [:wholly, :partly, :nothing]
 }
+
+// The bakery also has a station with a slab and an automatic mat, and one with just a drain.
+const stations = [
+  Item { id: 10, parent: 1, kind: :station, name: "Pastry" },
+  Item { id: 11, parent: 10, kind: :surface, name: "Slab" },
+  Item { id: 12, parent: 10, kind: :surface, name: "Mat", is_communal: true },
+  Item { id: 13, parent: 1, kind: :station, name: "Wash-up" },
+  Item { id: 14, parent: 13, kind: :surface, name: "Drain", is_communal: true },
+]
+
+const boxes = [1, 2, 4, 5, 6, 8, 10, 11, 13]
+
+// These are used only by choice. The sink and the drain are all that's in their places.
+const chosen_things = [2, 4, 5, 6, 9, 11, 14]
+
+type Box = Int where 0 <= it <= 8
+
+test "whatever is clicked, an automatic thing is used just when something around it is chosen" (
+  clicks: List<Box>,
+  is_all_marked: Bool,
+) {
+  entries = (Outline.from(items[..] + stations) else panic("it's sound")).entries()
+  var marks: List<Mark> = if is_all_marked { [Mark { item: 1 }, Mark { item: 8 }] } else { [] }
+  for click in clicks {
+    box = entries.first_where(it => it.id == boxes[click]) else panic("it's listed")
+    before = things_used(marks, entries)
+    is_on = coverage(box.id, before, entries) != :wholly
+    marks = with_branch(marks, entries, box, is_on)
+    used = things_used(marks, entries)
+    expect used.has(7) == [2, 6, 11, 14].any(id => used.has(id))
+    expect used.has(12) == used.has(11) and used.has(3) == used.has(2)
+
+    // A click sets all of its own branch, and no other choice but the machine of a part.
+    for thing in entries.filter(it => chosen_things.has(it.id)) {
+      if thing.is_within(box.id) {
+        expect used.has(thing.id) == is_on
+      } else if not box.is_within(thing.id) {
+        expect used.has(thing.id) == before.has(thing.id)
+      }
+    }
+  }
+}
