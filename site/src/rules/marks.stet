@@ -83,8 +83,31 @@ fn is_used(entry: Entry, touched: Set<Int>) -> Bool {
   entry.item.is_communal and entry.item.parent is some(parent) and touched.has(parent)
 }
 
-// Returns the marks with a whole branch turned on or off, whatever was marked inside it.
+// Returns the marks with a whole branch turned on or off, whatever was marked inside it. Turning
+// off the last choice in a room or a station turns that off too, and so its automatic things.
 pub fn with_branch(marks: [Mark], entries: [Entry], branch: Entry, is_on: Bool) -> List<Mark> {
+  var chosen = overriding(marks, entries, branch, is_on)
+  if is_on { return chosen }
+  places = entries.filter(entry => not entry.item.kind.is_thing and branch.is_within(entry.id))
+  for place in reverse places {
+    used = things_used(chosen, entries)
+    inside = entries.filter(entry => entry.id != place.id and entry.is_within(place.id))
+    if inside.any(entry => is_chosen(entry, used, entries)) { break }
+    chosen = overriding(chosen, entries, place, false)
+  }
+
+  chosen
+}
+
+// Whether it's a thing that's used and isn't automatic, or a place that's marked for the automatic
+// things which are all that it holds.
+fn is_chosen(entry: Entry, used: [Int], entries: [Entry]) -> Bool {
+  if entry.item.kind.is_thing { return not entry.item.is_communal and used.has(entry.id) }
+  things = entries.filter(it => it.item.kind.is_thing and it.is_within(entry.id))
+  things.all(it => it.item.is_communal) and things.any(it => used.has(it.id))
+}
+
+fn overriding(marks: [Mark], entries: [Entry], branch: Entry, is_on: Bool) -> List<Mark> {
   inside = entries.filter(entry => entry.is_within(branch.id)).map(entry => entry.id)
   var kept = marks.filter(mark => not inside.has(mark.item))
   if is_marked(branch.path, kept) != is_on { kept.push(Mark { item: branch.id, is_used: is_on }) }

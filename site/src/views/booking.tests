@@ -133,6 +133,9 @@ test "unmarking all that can be in a room clears its floor, which goes to the la
   expect marked(tab, "true").is_empty() and marked(tab, "mixed").is_empty()
   tab.click(role(:checkbox, "Steel bench"))
   tab.click("Save")
-  expect checklist(tab, "Night Owl Pies").map(line => line[6..]) == ["Steel bench", "Kitchen floor"]
+
+  // They have the Kitchen floor's deep clean too.
+  expect checklist(tab, "Night Owl Pies")
+    == ["21:27 Steel bench", "21:30 Kitchen floor", "21:40 Kitchen floor"]
   expect checklist(tab, "Clear Crumb").last() == "14:50 Bakehouse floor"
 }
