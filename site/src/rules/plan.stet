@@ -127,7 +127,12 @@ pub fn for_week(kitchen: Kitchen, monday: Date) -> Plan {
       earlier_staffed.append(
         staffed.filter(it => it.slot?.owner.shift.booking.day.monday() == monday)
       )
-      raised.append(warnings.raised_in(past))
+
+      // Only a wash that's due overnight can be for a later week.
+      if past.visits.any(visit => visit.openers.any(it => it.day.monday() == monday)) {
+        raised.append(warnings.raised_in(past))
+      }
+
       ledger = past.carried_on
     }
   }
