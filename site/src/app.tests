@@ -1,5 +1,5 @@
 import test_tabs { css, open_blank_tab, open_tab, wait }
-import ./helpers { checklist, march, open_bakery, open_kitchen }
+import ./helpers { alarm_number, checklist, march, open_bakery, open_kitchen }
 import ./rules/hours { Hours }
 import ./rules/kitchen { Booking, JobId, Tenant }
 import ./rules/sample
@@ -157,7 +157,7 @@ test "a kitchen with a year of jobs that were let go still plans, and brings one
   tab = open_kitchen(kitchen, "manager")
   expect tab.count(css(".let-go")) == 36 and tab.count(css("nav .count")) == 0
   tab.click(css(".note:first-child li:first-child button"))
-  expect tab.count(css(".let-go")) == 35 and tab.texts(css("nav .count")) == ["1"]
+  expect tab.count(css(".let-go")) == 35 and alarm_number(tab) == "1"
 }
 
 test "today is the kitchen's own, and not UTC's" {

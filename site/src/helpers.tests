@@ -76,6 +76,13 @@ pub fn bakery() -> Kitchen {
   kitchen
 }
 
+// The sample kitchen's tenants, as the page names them. These are their hours on a Monday.
+pub const rye = "Rye & Shine"     // 05:00-10:30
+pub const fig = "Fig & Fennel"    // 08:30-14:00
+pub const crumb = "Clear Crumb"   // 11:00-15:00, allergen-free
+pub const owl = "Night Owl Pies"  // 17:00-22:00
+pub const tamal = "Mama Tamal"    // They aren't in.
+
 pub fn open_kitchen(kitchen: Kitchen, screen: Str) -> BrowserTab {
   tab = open_tab("/?screen={screen}")
   tab.store(:local, "kitchen", json.encode(kitchen))
@@ -117,8 +124,16 @@ pub fn totals(tab: BrowserTab) -> Text {
   texts_on(tab, "manager", "main > header hgroup p").join("")
 }
 
+// The number beside "Manager", which is empty if there's none.
+pub fn alarm_number(tab: BrowserTab) -> Text { tab.texts(css("nav .count")).join("") }
+
 pub fn summary(tab: BrowserTab, tenant: Str) -> List<Text> {
   texts_on(tab, "checklists", ".docket[aria-label^='{tenant}'] .summary > span")
+}
+
+// Returns the things on a tenant's checklist that have a job of this kind.
+pub fn things_with(tab: BrowserTab, tenant: Str, occasion: Str) -> List<Text> {
+  texts_on(tab, "checklists", ".docket[aria-label^='{tenant}'] li:has(.occasion-{occasion}) strong")
 }
 
 pub fn left_over(tab: BrowserTab) -> List<Text> {
@@ -135,9 +150,52 @@ pub fn open_shift(tab: BrowserTab, tenant: Str) {
   tab.click(css(".bar[aria-label*='{tenant}']"))
 }
 
-pub fn remove_shift(tab: BrowserTab, tenant: Str) {
-  open_shift(tab, tenant)
+// Monday is weekday 1. This goes by the Week screen, since Tonight moves a test to Chromium, which
+// is much slower.
+pub fn remove_shift(tab: BrowserTab, tenant: Str, weekday: Int = 1) {
+  show(tab, "week")
+  tab.click(css(".column:nth-child({weekday}) .stay strong", text: tenant))
   tab.click("Remove")
+}
+
+pub fn keep_for_cleaning(tab: BrowserTab, tenant: Str, minutes: Int) {
+  open_shift(tab, tenant)
+  tab.type("Minutes kept for cleaning", "{minutes}")
+  tab.click("Save")
+}
+
+pub fn change_hours(tab: BrowserTab, name: Str, from: Str, until: Str) {
+  open_shift(tab, name)
+  tab.type("From", from)
+  tab.type("Until", until)
+  tab.click("Save")
+}
+
+pub fn tick_line(tab: BrowserTab, name: Str, line: Int) {
+  tab.click(css(".docket[aria-label^='{name}'] li:nth-child({line}) input"))
+}
+
+pub fn tick_every_line(tab: BrowserTab, name: Str) {
+  for line in 1..=checklist(tab, name).size { tick_line(tab, name, line) }
+}
+
+// Opens an item's editor on the Kitchen screen.
+pub fn pick_item(tab: BrowserTab, name: Str) {
+  show(tab, "kitchen")
+  tab.click(css(".rows .name", text: name))
+}
+
+pub fn add_item(tab: BrowserTab, place: Str, kind: Str, name: Str) {
+  pick_item(tab, place)
+  tab.type("Kind", kind)
+  tab.type("Add to {place}", name)
+  tab.press("enter")
+}
+
+pub fn set_minutes(tab: BrowserTab, item: Str, occasion: Str, minutes: Int) {
+  pick_item(tab, item)
+  tab.type("{occasion}: minutes", "{minutes}")
+  tab.press("enter")
 }
 
 pub fn book(tab: BrowserTab, tenant: Str, from: Str, until: Str, cleanup: Int, marks: [Str]) {

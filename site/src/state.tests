@@ -1,7 +1,7 @@
 // In the bakery, Rye leaves at 10:00 and Crumb at 13:00. A test's clock starts at 09:00.
 import json
 import test_tabs { BrowserTab, css, open_tab, role, wait }
-import ./helpers { bakery, booking, checklist, open_bakery, open_kitchen }
+import ./helpers { bakery, booking, checklist, open_bakery, open_kitchen, remove_shift }
 import ./rules/hours { Hours }
 import ./rules/kitchen { Booking, Tick }
 import ./rules/marks { Mark }
@@ -11,12 +11,6 @@ with test_tabs
 
 const handing_over: List<Text> = ["12:52 Mixer", "12:54 Guard", "12:56 Whisk"]
 const closing_up: List<Text> = ["12:45 Mixer", "12:49 Guard", "12:56 Whisk"]
-
-fn remove_shift(tab: BrowserTab, tenant: Str) {
-  tab.click("Week")
-  tab.click(css(".today .stay strong", text: tenant))
-  tab.click("Remove")
-}
 
 test "undoing a change from before a shift ended leaves its checklist alone" {
   tab = open_bakery("week")

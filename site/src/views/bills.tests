@@ -3,8 +3,8 @@
 import json
 import test_tabs { BrowserTab, css, open_tab }
 import ../helpers {
-  add_staff, bakery, balances, bills, book_staff, booking, checklist, march, open_shift,
-  reopened_after, show, summary, texts_on, totals,
+  add_staff, bakery, balances, bills, book_staff, booking, checklist, keep_for_cleaning, march, owl,
+  pick_item, reopened_after, set_minutes, show, summary, texts_on, tick_every_line, totals,
 }
 import ../rules/duties { Duty, Rules }
 import ../rules/hours { Hours }
@@ -13,33 +13,15 @@ import ../rules/outline { Item }
 
 with test_tabs
 
-const owl = "Night Owl Pies"
-
-fn with_owl_keeping(minutes: Int) -> BrowserTab {
-  tab = open_tab("/")
-  open_shift(tab, owl)
-  tab.type("Minutes kept for cleaning", "{minutes}")
-  tab.click("Save")
-  tab
-}
-
-fn set_minutes(tab: BrowserTab, item: Str, occasion: Str, minutes: Int) {
-  show(tab, "kitchen")
-  tab.click(css(".rows .name", text: item))
-  tab.type("{occasion}: minutes", "{minutes}")
-  tab.press("enter")
-}
-
 test "a duty that's made longer leaves a finished checklist as it ended, and bills nobody" {
   set_time_limit(120s)
-  morning = with_owl_keeping(40)
+  morning = open_tab("/")
+  keep_for_cleaning(morning, owl, 40)
   add_staff(morning, "Sam")
   book_staff(morning, "Sam", 1, "22:00", "23:00")
   ended = checklist(morning, owl)
   expect ended.size == 9 and ended[8] == "21:50 Bakehouse floor"
-  for line in 1..=9 {
-    morning.click(css(".docket[aria-label^='{owl}'] li:nth-child({line}) input"))
-  }
+  tick_every_line(morning, owl)
 
   tab = reopened_after(morning, 13h + 5m)
   set_minutes(tab, "Deck oven", "End of day", 7)
@@ -66,8 +48,7 @@ test "a deep clean that's made longer stays done in a past week, and counts as i
 }
 
 fn remove_mixer(tab: BrowserTab) {
-  show(tab, "kitchen")
-  tab.click(css(".rows .name", text: "Spiral mixer"))
+  pick_item(tab, "Spiral mixer")
   tab.click("Remove Spiral mixer")
 }
 
@@ -78,7 +59,8 @@ fn shorten_duties(tab: BrowserTab) {
 
 test "overflow is still billed once the outline frees some minutes, by its duty's minutes" {
   set_time_limit(120s)
-  morning = with_owl_keeping(30)
+  morning = open_tab("/")
+  keep_for_cleaning(morning, owl, 30)
   add_staff(morning, "Sam")
   book_staff(morning, "Sam", 1, "23:00", "24:00")
   tab = reopened_after(morning, 13h + 5m)
@@ -92,7 +74,9 @@ test "overflow is still billed once the outline frees some minutes, by its duty'
 
 test "with no staff, it still reads as overflow in the report and in its thing's story" {
   set_time_limit(120s)
-  tab = reopened_after(with_owl_keeping(30), 13h + 5m)
+  morning = open_tab("/")
+  keep_for_cleaning(morning, owl, 30)
+  tab = reopened_after(morning, 13h + 5m)
   card = ".note:first-child :is(h3, strong, p)"
   heading: List<Text> = ["{owl} Monday, Mar 1, 17:00–22:00", "Bakehouse floor"]
   remove_mixer(tab)

@@ -1,25 +1,12 @@
 // Plans change during the day, in the sample kitchen. A test's clock starts at 09:00 on a Monday.
-//
-//   Rye & Shine   05:00-10:30      Clear Crumb     11:00-15:00, allergen-free
-//   Fig & Fennel  08:30-14:00      Night Owl Pies  17:00-22:00
 import test_tabs { BrowserTab, css, open_tab, role, wait }
 import ../helpers {
-  book, checklist, left_over, open_shift, remove_shift, show, show_day, summary, texts_on, totals,
+  add_item, alarm_number, book, checklist, crumb, fig, left_over, open_shift, owl, pick_item,
+  remove_shift, rye, show, show_day, summary, tamal, texts_on, things_with, tick_every_line, totals,
   warnings_for,
 }
 
 with test_tabs
-
-const rye = "Rye & Shine"
-const fig = "Fig & Fennel"
-const crumb = "Clear Crumb"
-const tamal = "Mama Tamal"
-const owl = "Night Owl Pies"
-
-// Returns the things on a tenant's checklist that have a job of this kind.
-fn things(tab: BrowserTab, tenant: Str, occasion: Str) -> List<Text> {
-  texts_on(tab, "checklists", ".docket[aria-label^='{tenant}'] li:has(.occasion-{occasion}) strong")
-}
 
 fn end_of_day(names: [Str]) -> Text { names.map(name => "{name} (End of day)").join(", ") }
 
@@ -27,12 +14,7 @@ fn end_of_day(names: [Str]) -> Text { names.map(name => "{name} (End of day)").j
 fn at_four_o_clock() -> BrowserTab {
   tab = open_tab("/?screen=checklists")
   wait(7h)
-  for tenant in [rye, fig, crumb] {
-    for line in 1..=checklist(tab, tenant).size {
-      tab.click(css(".docket[aria-label^='{tenant}'] li:nth-child({line}) input"))
-    }
-  }
-
+  for tenant in [rye, fig, crumb] { tick_every_line(tab, tenant) }
   tab
 }
 
@@ -75,7 +57,7 @@ test "the jobs that were left over go when the evening is booked again, or Undo 
     tab.click("Undo")
   }
 
-  expect checklist(tab, owl) == before and things(tab, owl, "closing").size == 9
+  expect checklist(tab, owl) == before and things_with(tab, owl, "closing").size == 9
   expect left_over(tab).is_empty()
   expect totals(tab) == "214 jobs due: 212 with an owner, 2 unassigned"
 }
@@ -90,7 +72,7 @@ test "an allergen wash that falls due after its tenant has left is unassigned" {
   expect left_over(tab) == ["Steel bench (Allergen wash)"]
   expect tab.texts(css(".docket[aria-label^='{crumb}, 18:00'] .unwashed"))
     == ["Steel bench has had no allergen wash since Fig & Fennel used it on Monday, Mar 1."]
-  expect things(tab, "{crumb}, 18:00", "closing") == ["Steel bench", "Kitchen floor"]
+  expect things_with(tab, "{crumb}, 18:00", "closing") == ["Steel bench", "Kitchen floor"]
   expect totals(tab) == "217 jobs due: 214 with an owner, 3 unassigned"
 }
 
@@ -119,7 +101,7 @@ test "the report and the board say that the tenant had left, and who now closes"
     "Allergen wash",
     "They had already left when this fell due.",
   ]
-  expect tab.texts(css("nav .count")) == ["3"]
+  expect alarm_number(tab) == "3"
 }
 
 test "a finished end-of-day job stands in for a between-users one" {
@@ -136,7 +118,7 @@ test "a tenant who's still in takes new jobs, and one who has left doesn't, tick
   remove_shift(tab, owl)
   expect summary(tab, rye) == ["Start at 09:51 · 39 min", "0 of 9 done"]
   expect left_over(tab) == [end_of_day(["Dough hook", "Maple bench", "Dough sheeter", "Rollers"])]
-  expect things(tab, crumb, "closing")
+  expect things_with(tab, crumb, "closing")
     == ["Spiral mixer", "Mixer guard", "Mixer bowl", "Whisk", "Deck oven", "Bakehouse floor"]
   expect totals(tab) == "210 jobs due: 204 with an owner, 6 unassigned"
 }
@@ -144,7 +126,8 @@ test "a tenant who's still in takes new jobs, and one who has left doesn't, tick
 test "before anyone has left, a canceled evening's jobs go to the earlier users" {
   tab = open_tab("/")
   remove_shift(tab, owl)
-  expect things(tab, rye, "closing") == ["Dough hook", "Maple bench", "Dough sheeter", "Rollers"]
+  expect things_with(tab, rye, "closing")
+    == ["Dough hook", "Maple bench", "Dough sheeter", "Rollers"]
   expect totals(tab) == "206 jobs due: 204 with an owner, 2 unassigned"
 }
 
@@ -153,7 +136,8 @@ test "a finished allergen wash is kept, and stands in for a between-users job" {
   wait(100m)
   remove_shift(tab, crumb)
   expect summary(tab, rye) == ["Start at 09:51 · 39 min", "0 of 9 done"]
-  expect things(tab, rye, "allergen") == ["Spiral mixer", "Mixer guard", "Mixer bowl", "Deck oven"]
+  expect things_with(tab, rye, "allergen")
+    == ["Spiral mixer", "Mixer guard", "Mixer bowl", "Deck oven"]
   expect totals(tab).ends_with(", 2 unassigned")
 }
 
@@ -186,11 +170,8 @@ test "removing a tenant leaves the others' past checklists as they were" {
 test "sharing an automatic sink with an allergen-free tenant is a clash, but a floor isn't" {
   tenant = each(crumb, fig)
   tab = open_tab("/?screen=kitchen")
-  tab.click(css(".rows .name", text: "Hot kitchen"))
-  tab.type("Kind", "Surface")
-  tab.type("Add to Hot kitchen", "Sink")
-  tab.press("enter")
-  tab.click(css(".rows .name", text: "Sink"))
+  add_item(tab, "Hot kitchen", "Surface", "Sink")
+  pick_item(tab, "Sink")
   tab.click("Automatic for anyone who uses Hot kitchen")
   show_day(tab, 3)
   book(tab, tenant, "16:00", "18:00", 45, ["Slicer"])
@@ -245,21 +226,17 @@ test "when time is short, an overnight wash stays and an end-of-day job is overf
   open_shift(tab, tamal)
   tab.type("Minutes kept for cleaning", "60")
   tab.click("Save")
-  expect things(tab, tamal, "allergen") == ["Whisk"]
+  expect things_with(tab, tamal, "allergen") == ["Whisk"]
   expect left_over(tab) == ["Kitchen floor (End of day)"]
 }
 
 test "an overnight wash falls to the last user, however many days before" {
   tab = open_tab("/")
-  for day in [2, 3] {
-    show_day(tab, day)
-    remove_shift(tab, rye)
-  }
-
-  show_day(tab, 1)
-  expect things(tab, owl, "allergen") == ["Deck oven"]
+  for day in [2, 3] { remove_shift(tab, rye, weekday: day) }
+  expect things_with(tab, owl, "allergen") == ["Deck oven"]
   show_day(tab, 2)
-  expect things(tab, tamal, "allergen") == ["Spiral mixer", "Mixer guard", "Mixer bowl", "Whisk"]
+  expect things_with(tab, tamal, "allergen")
+    == ["Spiral mixer", "Mixer guard", "Mixer bowl", "Whisk"]
   expect totals(tab).starts_with("202 jobs due")
 }
 
@@ -293,7 +270,7 @@ test "there's no warning if they book while the last user is still in" {
   book(tab, crumb, "06:00", "08:00", 45, ["Slicer"])
   expect warnings_for(tab, crumb).is_empty()
   show_day(tab, 1)
-  expect things(tab, fig, "allergen") == ["Slicer", "Slicer blade"]
+  expect things_with(tab, fig, "allergen") == ["Slicer", "Slicer blade"]
   expect summary(tab, fig)[0].starts_with("Start at 13:09")
 }
 
@@ -306,7 +283,7 @@ test "last week's unassigned wash is a warning in this week, but is counted only
   expect totals(tab) == "208 jobs due: 206 with an owner, 2 unassigned"
   expect tab.texts(css(".unwashed :is(h3, li)"))
     == ["Clear Crumb Monday, Mar 1, 18:00–20:00", warning]
-  expect tab.texts(css("nav .count")) == ["3"]
+  expect alarm_number(tab) == "3"
 
   tab.click("Previous week")
   expect totals(tab) == "215 jobs due: 212 with an owner, 3 unassigned"
@@ -319,11 +296,11 @@ test "a deep clean that's been done stays when another tenant cancels, until it'
   tab = open_tab("/?screen=checklists")
   wait(28h + 30m)
   deep_clean = css(".docket[aria-label^='{fig}'] li:last-of-type:has(.occasion-deep) input")
-  expect things(tab, fig, "deep").last() == "Kitchen floor"
+  expect things_with(tab, fig, "deep").last() == "Kitchen floor"
   tab.click(deep_clean)
-  remove_shift(tab, tamal)
-  expect things(tab, fig, "deep") == ["Kitchen floor"] and tab.is_checked(deep_clean)
-  expect things(tab, fig, "closing").size == 7
+  remove_shift(tab, tamal, weekday: 2)
+  expect things_with(tab, fig, "deep") == ["Kitchen floor"] and tab.is_checked(deep_clean)
+  expect things_with(tab, fig, "closing").size == 7
   expect summary(tab, fig) == ["Start at 13:07 · 53 min", "1 of 8 done"]
   expect left_over(tab).has("Kitchen floor (End of day)")
   expect texts_on(tab, "deep", ".cleans tbody tr:last-child :is(strong, .tenant-name, .badge)")
@@ -331,13 +308,12 @@ test "a deep clean that's been done stays when another tenant cancels, until it'
 
   show(tab, "checklists")
   tab.click(deep_clean)
-  expect not things(tab, fig, "deep").has("Kitchen floor")
-  expect things(tab, fig, "closing").size == 8
+  expect not things_with(tab, fig, "deep").has("Kitchen floor")
+  expect things_with(tab, fig, "closing").size == 8
 }
 
 fn move(tab: BrowserTab, item: Str, place: Str) {
-  show(tab, "kitchen")
-  tab.click(css(".rows .name", text: item))
+  pick_item(tab, item)
   tab.type("Inside", place)
 }
 
@@ -363,7 +339,8 @@ test "a mixer that's moved keeps its users, and Undo puts everything back" {
 
   expect tab.texts(css(".rows .name"))[1..3] == ["Mixing station", "Shaping station"]
   expect totals(tab) == "214 jobs due: 212 with an owner, 2 unassigned"
-  expect things(tab, rye, "allergen") == ["Spiral mixer", "Mixer guard", "Mixer bowl", "Deck oven"]
+  expect things_with(tab, rye, "allergen")
+    == ["Spiral mixer", "Mixer guard", "Mixer bowl", "Deck oven"]
   for (day, tenant) in [(1, crumb), (2, tamal)] {
     show_day(tab, day)
     expect used(tab, tenant, ["Spiral mixer", "Whisk", "Dough hook", "Maple bench"])

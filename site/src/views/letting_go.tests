@@ -1,15 +1,11 @@
 // Letting jobs go in the sample kitchen. It's Monday, March 1, at 09:00.
 import test_tabs { BrowserTab, css, open_tab, wait }
 import ../helpers {
-  add_staff, balances, bills, book, book_staff, checklist, open_shift, remove_shift, show, show_day,
-  texts_on, totals, warnings_for,
+  add_staff, alarm_number, balances, bills, book, book_staff, checklist, keep_for_cleaning,
+  open_shift, owl, remove_shift, set_minutes, show, show_day, texts_on, totals, warnings_for,
 }
 
 with test_tabs
-
-const owl = "Night Owl Pies"
-
-fn number(tab: BrowserTab) -> Text { tab.texts(css("nav .count")).join("") }
 
 // Presses the button of the only job on one of the report's cards.
 fn press(tab: BrowserTab, label: Str, card: Int = 1) {
@@ -19,7 +15,7 @@ fn press(tab: BrowserTab, label: Str, card: Int = 1) {
 
 fn with_fridays_floor_let_go() -> BrowserTab {
   tab = open_tab("/?screen=manager")
-  expect number(tab) == "2" and tab.count(css(".all")) == 0
+  expect alarm_number(tab) == "2" and tab.count(css(".all")) == 0
   press(tab, "Let it go")
   tab
 }
@@ -34,16 +30,16 @@ test "a job that's let go stays on its card and leaves the number, until it's br
   set_time_limit(120s)
   tab = with_fridays_floor_let_go()
   for _ in 0..2 {
-    expect number(tab) == "1" and let_go_in_report(tab) == floor_is_let_go
+    expect alarm_number(tab) == "1" and let_go_in_report(tab) == floor_is_let_go
     expect totals(tab) == "214 jobs due: 212 with an owner, 2 unassigned (1 let go)"
     expect tab.texts(css(".note:has(.let-go) h3")) == ["{owl} Friday, Mar 5, 17:00–22:00"]
     tab.reload()
   }
 
   press(tab, "Bring it back")
-  expect number(tab) == "2" and totals(tab) == "214 jobs due: 212 with an owner, 2 unassigned"
+  expect alarm_number(tab) == "2" and totals(tab) == "214 jobs due: 212 with an owner, 2 unassigned"
   tab.click("Undo")
-  expect number(tab) == "1"
+  expect alarm_number(tab) == "1"
 }
 
 test "a job that's let go leaves the red dots, the banner, the badges and the red notes" {
@@ -131,12 +127,6 @@ test "Undo lets a job go again, unless staff have begun it since it was brought 
   expect let_go_in_report(tab).first() == "Spiral mixer"
 }
 
-fn keep_for_cleaning(tab: BrowserTab, tenant: Str, minutes: Int) {
-  open_shift(tab, tenant)
-  tab.type("Minutes kept for cleaning", "{minutes}")
-  tab.click("Save")
-}
-
 test "a tenant who gets the time takes the job, and it's let go again once they haven't" {
   set_time_limit(120s)
   tab = with_fridays_floor_let_go()
@@ -153,18 +143,18 @@ test "a card's jobs are all let go in one step, and staff take the others" {
   tab = open_tab("/")
   wait(7h)
   remove_shift(tab, owl)
-  expect number(tab) == "11"
+  expect alarm_number(tab) == "11"
   show(tab, "manager")
   tab.click(css(".note:has(.tenant-0) button", text: "Let them all go"))
-  expect number(tab) == "7" and tab.count(css(".note:has(.tenant-0) .all")) == 0
+  expect alarm_number(tab) == "7" and tab.count(css(".note:has(.tenant-0) .all")) == 0
   expect totals(tab) == "214 jobs due: 203 with an owner, 11 unassigned (4 let go)"
   expect texts_on(tab, "tonight", ".overflow span") == [
     "5 jobs are unassigned: Spiral mixer (End of day), Mixer guard (End of day), Mixer bowl (End of day), Deck oven (End of day), Bakehouse floor (End of day)",
   ]
   tab.click("Undo")
-  expect number(tab) == "11"
+  expect alarm_number(tab) == "11"
   tab.click("Redo")
-  expect number(tab) == "7"
+  expect alarm_number(tab) == "7"
 
   add_staff(tab, "Sam")
   book_staff(tab, "Sam", 1, "17:00", "17:30")
@@ -175,23 +165,21 @@ test "a card's jobs are all let go in one step, and staff take the others" {
     "17:11 Deck oven",
     "17:17 Bakehouse floor",
   ]
-  expect number(tab) == "2"
+  expect alarm_number(tab) == "2"
 }
 
 test "a deep clean is let go for its own week, and that changes no balance" {
   set_time_limit(120s)
   tab = open_tab("/?screen=kitchen")
-  tab.click(css(".rows .name", text: "Kitchen floor"))
-  tab.type("Deep clean: minutes", "90")
-  tab.press("enter")
+  set_minutes(tab, "Kitchen floor", "Deep clean", 90)
   before = balances(tab)
   press(tab, "Let it go", card: 3)
   expect totals(tab) == "214 jobs due: 211 with an owner, 3 unassigned (1 let go)"
-  expect balances(tab) == before and number(tab) == "2"
+  expect balances(tab) == before and alarm_number(tab) == "2"
   status = css(".cleans tbody tr:last-child .badge")
   expect tab.texts(status) == ["Let go"] and tab.count(css(".badge.danger")) == 0
   tab.click("Next week")
-  expect number(tab) == "3" and tab.texts(css(".badge.danger")) == ["Unassigned"]
+  expect alarm_number(tab) == "3" and tab.texts(css(".badge.danger")) == ["Unassigned"]
 }
 
 test "the choice isn't copied with a week" {
@@ -202,9 +190,9 @@ test "the choice isn't copied with a week" {
   show(tab, "week")
   tab.click("Next week")
   tab.click("Copy the shifts of Mar 8 – Mar 14, 2027")
-  expect number(tab) == "2"
+  expect alarm_number(tab) == "2"
   tab.click("Previous week")
-  expect number(tab) == "1"
+  expect alarm_number(tab) == "1"
 }
 
 test "an allergen wash that's let go leaves the number, but still warns the shift that it's for" {
@@ -212,17 +200,17 @@ test "an allergen wash that's let go leaves the number, but still warns the shif
   tab = open_tab("/")
   remove_shift(tab, "Fig & Fennel")
   book(tab, "Clear Crumb", "18:00", "20:00", 45, ["Steel bench"])
-  expect number(tab) == "3"
+  expect alarm_number(tab) == "3"
   show(tab, "manager")
   tab.click("Previous week")
   tab.click("Let it go: Steel bench (Allergen wash)")
-  expect number(tab) == "2"
+  expect alarm_number(tab) == "2"
   expect tab.is_visible("The allergen-free tenant who comes next is still warned.")
 
   tab.click("Back to today")
   warning = "Steel bench has had no allergen wash since Mama Tamal used it on Sunday, Feb 28."
   expect tab.texts(css(".unwashed li > *")) == [warning, "Let go"]
-  expect warnings_for(tab, "Clear Crumb") == [warning] and number(tab) == "2"
+  expect warnings_for(tab, "Clear Crumb") == [warning] and alarm_number(tab) == "2"
 }
 
 test "two tabs keep each other's choices" {
@@ -230,7 +218,7 @@ test "two tabs keep each other's choices" {
   wall = with_fridays_floor_let_go()
   office = open_tab("/")
   press(office, "Let it go", card: 2)
-  expect number(wall) == "" and totals(wall).ends_with("2 unassigned (2 let go)")
+  expect alarm_number(wall) == "" and totals(wall).ends_with("2 unassigned (2 let go)")
   press(wall, "Bring it back")
   expect office.texts(css(".note li button")) == ["Let it go", "Bring it back"]
 }

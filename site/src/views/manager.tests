@@ -1,6 +1,6 @@
 import json
 import test_tabs { BrowserTab, css, open_tab, wait }
-import ../helpers { bakery, booking, checklist, march, open_bakery, open_kitchen }
+import ../helpers { alarm_number, bakery, booking, checklist, march, open_bakery, open_kitchen }
 import ../rules/hours { Hours, Now }
 import ../rules/kitchen { Booking, Tenant }
 import ../rules/marks { Mark }
@@ -10,7 +10,7 @@ with test_tabs
 
 test "overflow is reported to the manager, who can make room for it" {
   tab = open_bakery("tonight")
-  expect tab.texts(css("nav .count")) == ["1"]
+  expect alarm_number(tab) == "1"
   tab.click("See the report")
   expect tab.is_visible("12 jobs due: 11 with an owner, 1 unassigned")
   expect tab.texts(css(".note h3")) == ["Owl Monday, Mar 1, 17:00–20:00"]
@@ -70,7 +70,7 @@ test "two tenants on one machine are a clash, but two in one room aren't" {
   expect tab.texts(css(".clash h3"))
     == ["Owl Tuesday, Mar 2, 07:00–09:00", "Crumb Tuesday, Mar 2, 08:00–10:00"]
   expect tab.texts(css(".clash p")) == ["Both have marked Mixer, so there's no gap to clean in."]
-  expect tab.texts(css("nav .count")) == ["2"]
+  expect alarm_number(tab) == "2"
 }
 
 test "as shifts end, the report says who didn't tick what, and offers no remedy for the past" {

@@ -1,12 +1,10 @@
 import json
 import test_tabs { BrowserTab, css }
-import ../helpers { bakery, checklist, open_bakery, open_kitchen }
+import ../helpers { bakery, checklist, open_bakery, open_kitchen, pick_item }
 import ../rules/kitchen { Kitchen }
 import ../rules/outline { Item }
 
 with test_tabs
-
-fn pick(tab: BrowserTab, name: Str) { tab.click(css(".rows .name", text: name)) }
 
 fn choose(tab: BrowserTab, occasion: Str, choice: Str) {
   tab.click(css(".rule-{occasion} button", text: choice))
@@ -28,13 +26,13 @@ test "the outline shows which duties are set and which are passed down" {
   expect closing_column(tab) == "4 min, 4 min, 7 min, 4 min, 4 min, 10 min"
   expect tab.texts(css(".rows .cells > :nth-child(4)")) == ["–", "20 min", "None", "None", "–", "–"]
   expect tab.texts(css(".rows .cells > .own:nth-child(3)")) == ["4 min", "7 min", "10 min"]
-  pick(tab, "Whisk")
+  pick_item(tab, "Whisk")
   expect tab.texts(css(".rule-closing p")) == ["Wash, 4 min. From Bakery."]
 }
 
 test "an override passes down, stops at a nearer one, and reaches the checklists" {
   tab = open_bakery("kitchen")
-  pick(tab, "Mixer")
+  pick_item(tab, "Mixer")
   choose(tab, "closing", "Own")
   enter(tab, "End of day: minutes", "8")
   choose(tab, "closing", "Own")
@@ -57,16 +55,16 @@ test "a blank name, a blank task or impossible minutes change nothing" {
 
 test "a name that's still being typed is saved to its own item when another is picked" {
   tab = open_bakery("kitchen")
-  pick(tab, "Bench")
+  pick_item(tab, "Bench")
   tab.type("Surface name", "Table")
-  pick(tab, "Floor")
+  pick_item(tab, "Floor")
   expect names(tab) == "Bakery Mixer Guard Whisk Table Floor"
     and tab.value("Surface name") == "Floor"
 }
 
 test "a new part inherits its duties, and is used by whoever marked its machine" {
   tab = open_bakery("kitchen")
-  pick(tab, "Mixer")
+  pick_item(tab, "Mixer")
   enter(tab, "Add to Mixer", "Hook")
   expect names(tab) == "Bakery Mixer Guard Whisk Hook Bench Floor"
     and tab.value("Add to Mixer") == ""
@@ -75,14 +73,14 @@ test "a new part inherits its duties, and is used by whoever marked its machine"
 
 test "a thing that's no longer automatic falls to whoever marked it" {
   tab = open_bakery("kitchen")
-  pick(tab, "Floor")
+  pick_item(tab, "Floor")
   tab.click("Automatic for anyone who uses Bakery")
   expect checklist(tab, "Rye").has("09:50 Floor")
 }
 
 test "a branch is removed whole, and comes back with Undo" {
   tab = open_bakery("kitchen")
-  pick(tab, "Mixer")
+  pick_item(tab, "Mixer")
   tab.click("Remove Mixer")
   expect names(tab) == "Bakery Bench Floor"
   expect tab.is_visible("Removed Mixer, with 2 items in it. Undo brings it back.")
@@ -92,7 +90,7 @@ test "a branch is removed whole, and comes back with Undo" {
 
 test "moving a row reorders the checklists, and a move that makes no sense is refused" {
   tab = open_bakery("kitchen")
-  pick(tab, "Bench")
+  pick_item(tab, "Bench")
   tab.press("alt+shift+right")
   expect names(tab) == "Bakery Mixer Guard Whisk Bench Floor" and tab.is_disabled("Undo")
   expect tab.has_text(css(".toasts"), "It can't go there.")
@@ -111,7 +109,7 @@ fn two_rooms() -> Kitchen {
 
 test "a part moves to another machine without being dragged" {
   tab = open_kitchen(two_rooms(), "kitchen")
-  pick(tab, "Whisk")
+  pick_item(tab, "Whisk")
   tab.type("Inside", "Bakery › Oven")
   expect names(tab) == "Bakery Mixer Guard Bench Floor Oven Whisk Scullery Sinks"
   tab.click("Undo")
@@ -122,7 +120,7 @@ test "the editor offers each move that the outline allows, and no other" {
   kitchen = two_rooms()
   tab = open_kitchen(kitchen, "kitchen")
   for item in kitchen.outline.items {
-    pick(tab, item.name)
+    pick_item(tab, item.name)
     places =
       kitchen.outline.items.filter(it => kitchen.outline.moved(item.id, it.id, none) is not none)
     expect tab.count(css(".place option")) == places.size

@@ -1,25 +1,17 @@
-// Staff in the sample kitchen, whose hours are in checklists.tests. It's Monday, March 1, at 09:00.
+// Staff in the sample kitchen. It's Monday, March 1, at 09:00.
 import test_tabs { BrowserTab, css, open_tab, role, wait }
 import ../helpers {
-  add_staff, balances, bills, book, book_staff, checklist, fill_in, open_shift, remove_shift, show,
-  show_day, texts_on, totals, warnings_for,
+  add_staff, alarm_number, balances, bills, book, book_staff, change_hours, checklist, fill_in,
+  keep_for_cleaning, open_shift, owl, remove_shift, set_minutes, show, show_day, texts_on,
+  tick_line, totals, warnings_for,
 }
 
 with test_tabs
-
-const owl = "Night Owl Pies"
 
 fn open_with_sam() -> BrowserTab {
   tab = open_tab("/?screen=week")
   add_staff(tab, "Sam")
   tab
-}
-
-fn change_hours(tab: BrowserTab, name: Str, from: Str, until: Str) {
-  open_shift(tab, name)
-  tab.type("From", from)
-  tab.type("Until", until)
-  tab.click("Save")
 }
 
 test "staff need a name that nobody else has, and can't be in two shifts at once" {
@@ -81,9 +73,7 @@ test "staff take a job in its gap, and its tenant takes it back once they have t
     "Overflow from {owl}, Friday, Mar 5",
   ]
 
-  open_shift(tab, owl)
-  tab.type("Minutes kept for cleaning", "40")
-  tab.click("Save")
+  keep_for_cleaning(tab, owl, 40)
   expect checklist(tab, owl).last() == "21:50 Bakehouse floor" and checklist(tab, "Sam").is_empty()
   expect bills(tab).is_empty()
 }
@@ -141,10 +131,7 @@ test "staff take a late cancellation's jobs as far as they fit, and change no te
 test "staff take a deep clean that no tenant has time for, and it changes no balance" {
   set_time_limit(120s)
   tab = open_with_sam()
-  show(tab, "kitchen")
-  tab.click(css(".rows .name", text: "Kitchen floor"))
-  tab.type("Deep clean: minutes", "90")
-  tab.press("enter")
+  set_minutes(tab, "Kitchen floor", "Deep clean", 90)
   before = balances(tab)
   floor = ".cleans tbody tr:last-child td:nth-child(n + 3)"
   book_staff(tab, "Sam", 2, "13:00", "20:45")
@@ -264,7 +251,7 @@ test "a staff shift that's entered once it's over records its jobs, which stand 
 
 fn switch_tick(tab: BrowserTab, day: Int, line: Int) {
   show_day(tab, day)
-  tab.click(css(".docket.tenant-5 li:nth-child({line}) input"))
+  tick_line(tab, "Sam", line)
 }
 
 fn crumbs_warnings(tab: BrowserTab, day: Int) -> List<Text> {
@@ -302,9 +289,9 @@ test "staff take last week's wash, which is counted there, and warns here until 
   tab = open_with_sam()
   remove_shift(tab, "Fig & Fennel")
   book(tab, "Clear Crumb", "18:00", "20:00", 45, ["Steel bench"])
-  expect tab.texts(css("nav .count")) == ["3"]
+  expect alarm_number(tab) == "3"
   book_staff(tab, "Sam", 1, "12:00", "13:00")
-  expect checklist(tab, "Sam") == ["12:00 Steel bench"] and tab.texts(css("nav .count")) == ["3"]
+  expect checklist(tab, "Sam") == ["12:00 Steel bench"] and alarm_number(tab) == "3"
   warning = "Steel bench has had no allergen wash since Mama Tamal used it on Sunday, Feb 28. Sam is to do it on Monday, Mar 1 at 12:00."
   expect crumbs_warnings(tab, 1) == [warning]
   expect totals(tab) == "208 jobs due: 206 with an owner, 2 unassigned"
@@ -318,7 +305,7 @@ test "staff take last week's wash, which is counted there, and warns here until 
 
   switch_tick(tab, 1, 1)
   expect crumbs_warnings(tab, 1).is_empty() and texts_on(tab, "manager", ".unwashed").is_empty()
-  expect tab.texts(css("nav .count")) == ["2"]
+  expect alarm_number(tab) == "2"
 }
 
 test "Undo and Redo leave the jobs that staff have begun, and put no other in the past" {

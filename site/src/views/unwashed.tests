@@ -2,15 +2,11 @@
 // 09:00.
 import test_tabs { BrowserTab, css, open_tab, wait }
 import ../helpers {
-  add_staff, book, checklist, open_shift, reopened_after, show_day, texts_on, totals, warnings_for,
+  add_staff, alarm_number, book, change_hours, checklist, crumb, owl, reopened_after, show_day,
+  texts_on, totals, warnings_for,
 }
 
 with test_tabs
-
-const crumb = "Clear Crumb"
-const owl = "Night Owl Pies"
-
-fn number(tab: BrowserTab) -> Text { tab.texts(css("nav .count")).join("") }
 
 fn switch_wash(tab: BrowserTab, tenant: Str, thing: Str) {
   washes = ".docket[aria-label^='{tenant}'] li:has(.occasion-allergen)"
@@ -33,7 +29,8 @@ test "a tenant's unticked washes warn from the minute that they leave, until the
   for expected in [four[..3], four[..]] {
     switch_wash(tab, "Rye & Shine", "Deck oven")
     for _ in 0..2 {
-      expect totals(tab) == "214 jobs due: 212 with an owner, 2 unassigned" and number(tab) == "2"
+      expect totals(tab) == "214 jobs due: 212 with an owner, 2 unassigned"
+        and alarm_number(tab) == "2"
       expect warnings_for(tab, crumb) == expected
       tab.reload()
     }
@@ -55,9 +52,7 @@ test "a wash that a correction puts on a finished checklist goes on warning" {
   expect warnings_for(tab, crumb)
     == ["Deck oven has had no allergen wash since {owl} used it on Monday, Mar 1."]
   show_day(tab, 1)
-  open_shift(tab, owl)
-  tab.type("From", "17:15")
-  tab.click("Save")
+  change_hours(tab, owl, "17:15", "22:00")
   expect checklist(tab, owl).has("21:15 Deck oven")
   show_day(tab, 2)
   expect warnings_for(tab, crumb) == [owl_left]
@@ -79,12 +74,12 @@ test "last week's unticked wash is a warning in this week's report, and counts b
   tab = reopened_after(first, 24h * 7)
   warning = "Mama Tamal left on Sunday, Mar 7 without ticking off the allergen wash of Whisk."
   expect warnings_for(tab, crumb) == [warning]
-  expect texts_on(tab, "manager", ".unwashed li") == [warning] and number(tab) == "3"
+  expect texts_on(tab, "manager", ".unwashed li") == [warning] and alarm_number(tab) == "3"
 
   tab.click("Previous week")
   show_day(tab, 7)
   switch_wash(tab, "Mama Tamal", "Whisk")
   tab.click("Back to today")
   expect warnings_for(tab, crumb).is_empty()
-  expect texts_on(tab, "manager", ".unwashed").is_empty() and number(tab) == "2"
+  expect texts_on(tab, "manager", ".unwashed").is_empty() and alarm_number(tab) == "2"
 }
