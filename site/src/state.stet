@@ -3,10 +3,11 @@ import locale
 import storage
 import time { Date }
 import extra/undo
+import ./rules/chores { Chore }
 import ./rules/hours { Hours, Now, minutes_in_day }
 import ./rules/kitchen { Kitchen, Tenant }
 import ./rules/logbooks
-import ./rules/plan { Chore }
+import ./rules/plan
 import ./rules/report { Report }
 import ./rules/sample
 

@@ -1,6 +1,6 @@
 // Whole stories in the sample kitchen, each of which crosses several rules and screens. A test's
 // clock starts at 09:00 on Monday, March 1.
-import test_tabs { BrowserTab, css, open_tab, role, wait }
+import test_tabs { BrowserTab, css, open_tab, role }
 import ./helpers {
   add_item, add_staff, alarm_number, bills, book, book_staff, change_hours, checklist, crumb,
   keep_for_cleaning, open_shift, owl, pick_item, remove_shift, reopened_after, rye, set_minutes,

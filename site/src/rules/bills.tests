@@ -1,11 +1,12 @@
 // Draws runs of edits as the clock goes on, and judges the bills by how each shift really ended.
 import ../helpers { bakery, booking, march }
+import ./chores { Chore }
 import ./duties { Duty, Occasion, Rule }
 import ./hours { Hours, Now }
 import ./kitchen { Kitchen, Tenant, Tick }
 import ./logbooks
 import ./marks { Mark }
-import ./plan { Chore, Plan, Stay }
+import ./plan { Plan, Stay }
 import ./report { Report }
 
 type Pick = Int where 0 <= it <= 4

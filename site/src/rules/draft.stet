@@ -1,9 +1,10 @@
 // A booking that's still being filled in, and what would come of it.
 import time { Date }
+import ./chores { Chore, total_minutes }
 import ./hours { Hours, Now, Time }
 import ./kitchen { Booking, Kitchen, Refusal, Shift }
 import ./marks { Mark }
-import ./plan { Chore }
+import ./plan
 
 pub data Draft {
   // The shift as it was when the form opened, which is none for a new booking.
@@ -90,10 +91,10 @@ pub fn Draft.forecast(self, before: Kitchen, now: Now) -> Forecast {
   chased = own.filter(chore => chore.needs_chasing() and chore.job.occasion != :deep)
   Forecast {
     jobs: given.size,
-    minutes: plan.total_minutes(given),
+    minutes: total_minutes(given),
     staffed: own.filter(chore => chore.is_with_staff() and chore.job.occasion != :deep),
     let_go: own.filter(chore => chore.is_let_go and chore.job.occasion != :deep),
-    minutes_over: plan.total_minutes(chased.filter(chore => not chore.is_late())),
-    minutes_late: plan.total_minutes(chased.filter(chore => chore.is_late())),
+    minutes_over: total_minutes(chased.filter(chore => not chore.is_late())),
+    minutes_late: total_minutes(chased.filter(chore => chore.is_late())),
   }
 }

@@ -1,8 +1,8 @@
 // When staff could do a job, which is while no tenant has its thing.
 import time { Date }
+import ./chores { Chore }
 import ./hours { minute_of, minutes_in_day }
 import ./overnight { Arrival }
-import ./plan { Chore }
 
 // These count minutes across days. `to` is none if it stays open.
 pub data Gap { from: Int, to: Int? }

@@ -1,8 +1,8 @@
 // Keeps what staff have begun or ticked where it is, as the clock goes on and the kitchen changes.
+import ./chores { Chore }
 import ./hours { Now, Time }
 import ./kitchen { Booking, Held, JobId, Kitchen, Logbook, Shift }
 import ./overnight
-import ./plan { Chore }
 import ./rounds
 
 fn staff_shifts(kitchen: Kitchen) -> List<Shift> {

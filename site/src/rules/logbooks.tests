@@ -6,6 +6,7 @@ import ./hours { Hours, clock }
 import ./kitchen { Refusal, Tenant }
 import ./marks { Mark }
 import ./outline { Item }
+import ./plan
 import ./report
 import ./warnings
 

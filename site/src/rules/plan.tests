@@ -1,6 +1,7 @@
 import json
 import ../helpers { march }
 import ./accounts
+import ./chores { total_minutes }
 import ./draft { Draft }
 import ./duties { Duty, Occasion, Rule, Rules }
 import ./hours { Hours }

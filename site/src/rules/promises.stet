@@ -1,12 +1,13 @@
 // What a tenant can rely on, in terms of the bookings and the lists that the screens read. Nothing
 // here runs. Each follows from the claims in the other files, and fails if one of those is
 // weakened.
+import ./chores { Chore }
 import ./duties { Occasion, urgency }
 import ./jobs { Job, Line }
 import ./kitchen { Finished, Listed }
 import ./marks
 import ./outline { Entry }
-import ./plan { Chore, Plan, Stay }
+import ./plan { Plan, Stay }
 import ./rota { Assignment }
 import ./rulebook
 import ./warnings

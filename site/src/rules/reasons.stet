@@ -1,10 +1,11 @@
 // Says in words why a job went where it did, which is what settles an argument.
 import time { Date }
+import ./chores { Chore }
 import ./deep
 import ./hours { clock, span }
 import ./jobs
 import ./outline { Entry }
-import ./plan { Chore, Plan, Stay }
+import ./plan { Plan, Stay }
 
 fn next_stay(week: Plan, stay: Stay, thing: Int) -> Stay? {
   week.stays[try jobs.next_user(week.visits, thing, week.visits[stay.at])]

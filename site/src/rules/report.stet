@@ -1,8 +1,9 @@
 // What the manager needs to hear about a week.
+import ./chores { Chore, total_minutes }
 import ./hours { Now }
 import ./kitchen { Finished, Tenant, Tick }
 import ./outline { Entry }
-import ./plan { Chore, Plan, Stay, total_minutes }
+import ./plan { Plan, Stay }
 
 // A shift's own jobs that don't fit, or didn't as it ended, and are unassigned. `needed` is the
 // cleaning time that would hold all its jobs, counting the overflow that staff have.

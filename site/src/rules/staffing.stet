@@ -1,5 +1,6 @@
 // Gives staff the jobs of one week that no tenant could take.
 import time { Date }
+import ./chores { Chore, Slot }
 import ./duties { Minutes, urgency }
 import ./gaps { Gap }
 import ./hours { minute_of }
@@ -7,7 +8,7 @@ import ./jobs { Job }
 import ./kitchen { Held, JobId, Kitchen, Tick }
 import ./outline { Entry }
 import ./overnight { Arrival }
-import ./plan { Chore, Slot, Stay }
+import ./plan { Stay }
 import ./rota { Rota }
 import ./rounds { Post, Round }
 import ./marks

@@ -1,7 +1,8 @@
 // Keeps a ticked job on its checklist when other shifts change.
+import ./chores { Chore }
 import ./kitchen { Kitchen, Shift, Tick }
 import ./outline { Entry }
-import ./plan { Chore }
+import ./plan
 
 // A tick stays when its job leaves the checklist, and counts again if the job comes back. But it's
 // dropped where that would push out a ticked job of a shift that the change has left alone.

@@ -1,7 +1,8 @@
 // Tells an allergen-free tenant of each wash that's for them, until it's ticked off. One that a
 // tenant has only warns once their shift is over.
+import ./chores { Chore }
 import ./jobs { Job }
-import ./plan { Chore, Plan, Stay }
+import ./plan { Plan, Stay }
 import ./rota { Assignment }
 import ./rulebook
 

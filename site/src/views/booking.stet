@@ -3,10 +3,11 @@ import icons { Icon }
 import time { Date }
 import widgets/dialog
 import widgets/toasts
+import ../rules/chores { Chore }
 import ../rules/draft { Draft, Gap }
 import ../rules/hours { Time, clock, span }
 import ../rules/kitchen { Refusal, Shift }
-import ../rules/plan { Chore }
+import ../rules/plan
 import ../state
 import ./parts { staff_text }
 import ./picker { BranchPicker }

@@ -1,8 +1,9 @@
 // Each shift's timed closing checklist for the day.
 import icons { Icon }
 import widgets/toasts
+import ../rules/chores { Chore, total_minutes }
 import ../rules/hours { clock, span }
-import ../rules/plan { Chore, Stay }
+import ../rules/plan { Stay }
 import ../rules/warnings
 import ../state
 import ./days { DayPicker, day_title }
@@ -62,7 +63,7 @@ view Docket(stay: Stay) {
     if @chores.first()?.slot is some(first) {
       <p class="summary">
         <span>
-          "Start at " <strong>{clock(first.start)}</strong> " · {span(plan.total_minutes(@chores))}"
+          "Start at " <strong>{clock(first.start)}</strong> " · {span(total_minutes(@chores))}"
         </span>
         <span class="tally">
           if @done == @chores.size { "All done" } else { "{@done} of {@chores.size} done" }

@@ -1,5 +1,5 @@
 // Plans change during the day, in the sample kitchen. A test's clock starts at 09:00 on a Monday.
-import test_tabs { BrowserTab, css, open_tab, role, wait }
+import test_tabs { BrowserTab, css, open_tab, wait }
 import ../helpers {
   add_item, alarm_number, book, checklist, crumb, fig, left_over, open_shift, owl, pick_item,
   remove_shift, rye, show, show_day, summary, tamal, texts_on, things_with, tick_every_line, totals,

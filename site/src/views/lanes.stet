@@ -1,9 +1,9 @@
 // The nested list, with a lane for each thing that shows who has it when, and who cleans it.
 import locale
 import extra/tree_view
+import ../rules/chores { Chore }
 import ../rules/hours { clock }
 import ../rules/outline { Entry }
-import ../rules/plan { Chore }
 import ../state
 import ./axis { Axis }
 import ./parts { OccasionIcon, TenantName, staff_time }

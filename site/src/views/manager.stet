@@ -2,9 +2,10 @@
 // and unticked jobs.
 import icons { Icon }
 import time { Date }
+import ../rules/chores { Chore }
 import ../rules/gaps { Gap }
 import ../rules/hours { Hours, clock, minute_of, minutes_in_day, span }
-import ../rules/plan { Chore, Stay }
+import ../rules/plan { Stay }
 import ../rules/reasons
 import ../rules/report { Clash, Late, Overflow }
 import ../rules/warnings

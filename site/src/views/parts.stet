@@ -1,10 +1,11 @@
 // Small pieces that several screens draw.
 import avatar
 import icons { Icon }
+import ../rules/chores { Chore }
 import ../rules/duties { Occasion }
 import ../rules/hours { clock }
 import ../rules/kitchen { Tenant }
-import ../rules/plan { Chore, Stay }
+import ../rules/plan { Stay }
 import ./days { day_name, day_title }
 
 pub view TenantMark(tenant: Tenant) {

@@ -3,6 +3,7 @@ import icons { Icon }
 import locale
 import time { Date }
 import widgets/toasts
+import ../rules/chores { total_minutes }
 import ../rules/hours { clock }
 import ../rules/marks
 import ../rules/plan { Stay }
@@ -63,7 +64,7 @@ view Card(stay: Stay) {
 
   booked = stay.shift.booking
   left_over = @own.count(chore => chore.needs_chasing())
-  minutes = plan.total_minutes(state.week.checklist(stay))
+  minutes = total_minutes(state.week.checklist(stay))
 
   <button class="plain stay tenant-{stay.tenant.color}" on.click={booking.reopen(stay.shift)}>
     <strong>{stay.tenant.name}</strong>

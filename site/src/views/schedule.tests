@@ -1,5 +1,5 @@
 import test_tabs { css, open_tab, role }
-import ../helpers { bakery, booking, checklist, march, open_bakery, open_kitchen }
+import ../helpers { bakery, booking, checklist, open_bakery, open_kitchen }
 import ../rules/kitchen { Kitchen }
 
 with test_tabs

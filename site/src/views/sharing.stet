@@ -3,9 +3,9 @@ import fields
 import locale
 import extra/data_table { column }
 import ../rules/accounts { nearest_minute, standing }
+import ../rules/chores { Chore, total_minutes }
 import ../rules/deep
 import ../rules/hours { clock, span }
-import ../rules/plan { Chore }
 import ../rules/reasons
 import ../state
 import ./days { WeekPicker }
@@ -18,7 +18,7 @@ pub view DeepCleans() {
   <header>
     <hgroup>
       <h1>"Deep cleans"</h1>
-      <p>"{@chores.size} due this week, {span(plan.total_minutes(@chores))} in all"</p>
+      <p>"{@chores.size} due this week, {span(total_minutes(@chores))} in all"</p>
     </hgroup>
     <WeekPicker/>
   </header>

@@ -1,9 +1,10 @@
 // One thing's day: whose hands it passes through, what each has to do, and why.
 import icons { Icon }
 import locale
+import ../rules/chores { Chore }
 import ../rules/hours { clock, span }
 import ../rules/outline { Entry }
-import ../rules/plan { Chore, Stay }
+import ../rules/plan { Stay }
 import ../rules/reasons
 import ../state
 import ./days { day_title }

@@ -1,4 +1,5 @@
 // The top of the board, which has a bar for each of the day's shifts.
+import ../rules/chores { total_minutes }
 import ../rules/dragging { Grip, dragged, dragged_for_staff }
 import ../rules/hours { Hours, clock }
 import ../rules/plan { Stay }
@@ -36,7 +37,7 @@ pub view Timeline(axis: Axis) {
 
 view ShiftLine(stay: Stay, axis: Axis) {
   cleanup = stay.shift.booking.hours.cleanup
-  given = plan.total_minutes(state.week.checklist(stay))
+  given = total_minutes(state.week.checklist(stay))
 
   <div class="line shift tenant-{stay.tenant.color}">
     <span class="who"><TenantMark tenant={stay.tenant}/><span>{stay.tenant.name}</span></span>

@@ -1,6 +1,6 @@
 import json
 import test_tabs { BrowserTab, css, wait }
-import ../helpers { bakery, booking, checklist, march, open_bakery, open_kitchen }
+import ../helpers { bakery, booking, checklist, open_bakery, open_kitchen }
 import ../rules/hours { Hours }
 import ../rules/kitchen { Kitchen, Tenant }
 

@@ -1,6 +1,7 @@
 // The day at a glance: who's in, what they use, and who's left with each thing.
 import icons { Icon }
 import widgets/dialog
+import ../rules/chores { total_minutes }
 import ../rules/duties { Occasion }
 import ../rules/hours { span }
 import ../rules/outline { Entry }
@@ -77,7 +78,7 @@ fn summary() -> Text {
   due = state.days_chores
   day = if state.day == state.today { "{day_title(state.day)} · " } else { "" }
   if due.is_empty() { return "{day}Nothing falls due" }
-  minutes = plan.total_minutes(due)
+  minutes = total_minutes(due)
   done = due.count(chore => chore.is_done())
   "{day}{due.size.with_noun("job", "jobs")}, {span(minutes)} in all · {done} done"
 }

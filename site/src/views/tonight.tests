@@ -1,5 +1,5 @@
 import test_tabs { css, open_tab }
-import ../helpers { bakery, booking, march, open_bakery, open_kitchen }
+import ../helpers { bakery, booking, open_bakery, open_kitchen }
 import ../rules/kitchen { Kitchen, Tick }
 import ../rules/marks { Mark }
 

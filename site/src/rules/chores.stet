@@ -1,0 +1,113 @@
+// A planned job as the screens read it: what it is, whose shift it came from, and who has it when.
+import ./hours
+import ./jobs { Job }
+import ./kitchen { JobId, Kitchen, Tick }
+import ./outline { Entry }
+import ./plan { Stay }
+import ./rota { Assignment }
+
+// A job, with all that a person needs to know about it. It has a slot unless it's unassigned, and
+// only then can it be let go.
+pub data Chore { job: Job, thing: Entry, cause: Stay, slot: Slot?, is_let_go: Bool = false }
+
+// A job is billed if staff have it, and it's overflow of the shift that made it fall due.
+pub data Slot { owner: Stay, start: Int, is_billed: Bool = false }
+
+pub fn Chore.id(self) -> Text { "{@job.occasion.name}-{@thing.id}-{@cause.shift.id}" }
+
+pub fn Chore.tick(self) -> Tick { Tick { thing: @thing.id, occasion: @job.occasion } }
+
+pub fn Chore.job_id(self) -> JobId {
+  JobId {
+    monday: @cause.shift.booking.day.monday(),
+    shift: if @job.occasion == :deep { none } else { @cause.shift.id },
+    thing: @thing.id,
+    occasion: @job.occasion,
+  }
+}
+
+// It counts minutes across days, and is none if the job is unassigned.
+pub fn Chore.start(self) -> Int? {
+  @slot.map(slot => hours.minute_of(slot.owner.shift.booking.day, slot.start))
+}
+
+pub fn Chore.is_with_staff(self) -> Bool { @slot is some(slot) and slot.owner.tenant.is_staff }
+
+// If it has a slot, then that's within the hours of a staff shift.
+pub spec fn Chore.is_in_staff_hours(self) -> Bool {
+  slot = @slot else return true
+  booked = slot.owner.shift.booking.hours
+  slot.owner.tenant.is_staff
+    and booked.from <= slot.start
+    and slot.start + @job.duty.minutes <= booked.to
+}
+
+pub fn Chore.needs_chasing(self) -> Bool { @slot is none and not @is_let_go }
+
+pub fn Chore.is_billed(self) -> Bool { @slot?.is_billed else false }
+
+// Whether it was on the checklist of the shift that made it fall due, when that ended.
+pub fn Chore.was_left_with(self) -> Bool {
+  @cause.shift.finished is some(finished) and finished.checklist.any(job => job.tick() == @tick())
+}
+
+// Whether the shift that made it fall due is over, and it didn't fit when that ended.
+pub fn Chore.was_left_over(self) -> Bool {
+  @cause.shift.finished is some(finished)
+    and finished.overflow.has(@tick())
+    and not @was_left_with()
+}
+
+// Whether a shift's own job is unassigned because its tenant had left. Otherwise it's overflow.
+pub fn Chore.is_late(self) -> Bool {
+  @slot is none
+    and @job.occasion != :deep
+    and @cause.shift.finished is not none
+    and not @was_left_over()
+}
+
+pub fn Chore.is_done(self) -> Bool {
+  slot = @slot else return false
+  if not slot.owner.tenant.is_staff { return slot.owner.shift.done.has(@tick()) }
+  slot.owner.shift.logbook is some(log) and log.done.has(@job_id())
+}
+
+pub spec fn Chore.is_ticked_by_staff(self) -> Bool {
+  @slot is some(slot)
+    and slot.owner.tenant.is_staff
+    and slot.owner.shift.logbook is some(log)
+    and log.done.has(@job_id())
+}
+
+pub fn Chore.set_done(self, edit kitchen: Kitchen, is_done: Bool) {
+  owner = @slot?.owner else return
+  if owner.tenant.is_staff {
+    kitchen.set_staff_done(owner.shift.id, @job_id(), is_done)
+  } else {
+    kitchen.set_done(owner.shift.id, @tick(), is_done)
+  }
+}
+
+// The stay that it's shown beside. If no tenant has it, that's the one that made it fall due.
+pub fn Chore.stay(self) -> Stay {
+  if @slot is some(slot) and not slot.owner.tenant.is_staff { slot.owner } else { @cause }
+}
+
+pub spec fn Chore.assignment(self) -> Assignment {
+  Assignment { job: @job, owner: @slot?.owner.at }
+}
+
+// The rota is the tenants', so a job that staff have has no owner there.
+pub spec fn Chore.as_in_rota(self) -> Assignment {
+  if @is_with_staff() { Assignment { job: @job, owner: none } } else { @assignment() }
+}
+
+// A chore is timed within the minutes that its owner keeps for cleaning, at the end of their hours.
+pub spec fn Chore.is_in_hours(self) -> Bool {
+  slot = @slot else return true
+  booked = slot.owner.shift.booking.hours
+  booked.from <= booked.to - booked.cleanup <= slot.start
+    and slot.start + @job.duty.minutes <= booked.to
+}
+
+pub fn total_minutes(chores: [Chore]) -> Int { chores.sum(chore => Int(chore.job.duty.minutes)) }
