@@ -6,8 +6,9 @@ import ./hours { Hours, Now }
 import ./kitchen { Kitchen, Tenant, Tick }
 import ./logbooks
 import ./marks { Mark }
-import ./plan { Plan, Stay }
+import ./plan { Plan }
 import ./report { Report }
+import ./stays { Stay }
 
 type Pick = Int where 0 <= it <= 4
 

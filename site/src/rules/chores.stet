@@ -3,8 +3,8 @@ import ./hours
 import ./jobs { Job }
 import ./kitchen { JobId, Kitchen, Tick }
 import ./outline { Entry }
-import ./plan { Stay }
 import ./rota { Assignment }
+import ./stays { Stay }
 
 // A job, with all that a person needs to know about it. It has a slot unless it's unassigned, and
 // only then can it be let go.

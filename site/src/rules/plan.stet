@@ -2,11 +2,11 @@
 import time { Date }
 import ./chores { Chore, Slot }
 import ./deep { Ledger }
-import ./duties { Duty }
+import ./finished_lists
 import ./gaps { Gap }
 import ./hours { Now }
 import ./jobs { Job, Line, Visit }
-import ./kitchen { Finished, Kitchen, Listed, Sharing, Shift, Tenant, Tick }
+import ./kitchen { Finished, Kitchen, Listed, Sharing, Shift, Tick }
 import ./logbooks
 import ./marks
 import ./outline { Entry }
@@ -15,12 +15,10 @@ import ./rota { Assignment, Rota }
 import ./rounds { Round }
 import ./rulebook
 import ./staffing
+import ./stays { Stay, is_visit_of, stays_of }
 import ./ticks
 import ./warnings { Warning }
 import ./week
-
-// A shift in a plan. `at` is its position among the plan's visits.
-pub data Stay { key at: Size, shift: Shift, tenant: Tenant }
 
 // Only this file can make a plan, so these claims hold of any that a screen reads.
 pub type Plan {
@@ -62,22 +60,6 @@ pub type Plan {
   claim every stay in @stays {
     if stay.tenant.is_staff { stay.shift.booking.marks.is_empty() }
   }
-
-// The rules see a shift just as it was booked.
-spec fn is_visit_of(stay: Stay, visit: Visit, entries: [Entry]) -> Bool {
-  booking = stay.shift.booking
-  visit.tenant == booking.tenant
-    and visit.day == booking.day.day_number()
-    and visit.hours == booking.hours
-    and visit.uses == marks.used_by(booking.marks, entries)
-    and visit.is_allergen_free == stay.tenant.is_allergen_free
-    and visit.done == stay.shift.done
-    and visit.settled == stay.shift.settled
-    and (visit.finished is none) == (stay.shift.finished is none)
-    and if visit.finished is some(lines) and stay.shift.finished is some(finished) {
-      lines == as_read(finished.checklist, entries, visit.uses, booking.hours.cleanup)
-    }
-}
 
 // What's owed at the start of a week depends on all the weeks before, so those are planned too.
 pub fn for_week(kitchen: Kitchen, monday: Date) -> Plan {
@@ -235,132 +217,10 @@ fn plan_one(
   Plan { monday, entries, stays, visits, rota, left, outdated, carried_in, carried_on, sharing }
 }
 
-fn stays_of(kitchen: Kitchen, monday: Date) -> List<Stay> {
-  claim is_permutation(
-    result.map(stay => stay.shift),
-    kitchen.shifts.values().filter(shift => shift.booking.day.monday() == monday),
-  )
-  claim every at, stay in result {
-    stay.at == at
-      and stay.shift.booking.day.monday() == monday
-      and kitchen.tenants.get(stay.shift.booking.tenant) == stay.tenant
-      and if stay.tenant.is_staff { stay.shift.booking.marks.is_empty() }
-  }
-
-  var stays = List<Stay>()
-  for at, shift in kitchen.week(monday) {
-    stays.push(Stay { at, shift, tenant: kitchen.tenant(shift.booking.tenant) })
-  }
-
-  stays
-}
-
 spec fn Plan.is_posted_in(self, all: Map<Int, Round>) -> Bool {
   (every chore in @left { staffing.is_posted(chore, all) })
     and (every chore in @outdated { staffing.is_posted(chore, all) })
     and every chore in @earlier_staffed { staffing.is_posted(chore, all) }
-}
-
-fn Stay.visit(self, entries: [Entry], arrivals: [Arrival], held: [Job]) -> Visit {
-  proved require overnight.is_earliest_first(arrivals)
-  claim result.is_sound(entries) and is_visit_of(self, result, entries)
-  claim overnight.are_openers(result.openers, @shift.booking, result.uses, arrivals)
-  claim every job in result.with_staff {
-    (job.occasion == :deep or job.cause == @at) and held.has(job)
-  }
-
-  booking = @shift.booking
-  uses = marks.things_used(booking.marks, entries)
-  Visit {
-    tenant: booking.tenant,
-    day: booking.day.day_number(),
-    hours: booking.hours,
-    uses,
-    is_allergen_free: @tenant.is_allergen_free,
-    openers: overnight.openers(booking, uses, arrivals),
-    done: @shift.done,
-    settled: @shift.settled,
-    finished: @shift.finished.map(
-      it => lines_of(it.checklist, entries, uses, booking.hours.cleanup)
-    ),
-    with_staff: held.filter(job => job.occasion == :deep or job.cause == @at),
-  }
-}
-
-// Reads a finished checklist with today's wording and its own minutes. A job is left out if it has
-// lost its duty, or is of a thing that the shift doesn't use. Only one whose minutes were recorded
-// late can fail to fit.
-fn lines_of(checklist: [Listed], entries: [Entry], uses: [Int], cleanup: Size) -> List<Line> {
-  claim result == as_read(checklist, entries, uses, cleanup)
-  claim result.sum(line => Int(line.duty.minutes)) <= cleanup
-  claim every line in result {
-    line.thing < entries.size and uses.has(entries[line.thing].id)
-  }
-
-  var lines = List<Line>(), spare: Int = cleanup
-  for job in checklist {
-    invariant spare >= 0 and spare + lines.sum(line => Int(line.duty.minutes)) == cleanup
-
-    thing = entries.find_where(entry => entry.id == job.thing) else continue
-    today = entries[thing].rules.duty(job.occasion) else continue
-    duty = Duty { ..today, minutes: job.minutes else today.minutes }
-    if not uses.has(job.thing) or duty.minutes > spare { continue }
-    lines.push(Line { thing, occasion: job.occasion, duty })
-    spare -= duty.minutes
-  }
-
-  lines
-}
-
-// Each job in turn stays if it still exists, and fits beside those that have stayed before it.
-pub spec fn as_read(checklist: [Listed], entries: [Entry], uses: [Int], cleanup: Int) -> [Line] {
-  claim every line in result {
-    entries.get(line.thing) is some(entry)
-      and entry.rules.duty(line.occasion)?.task == line.duty.task
-  }
-
-  claim every line in result {
-    any job in checklist { line_for(job, entries, uses) == line }
-  }
-
-  job = checklist.last() else return []
-  earlier = as_read(checklist[..checklist.size - 1], entries, uses, cleanup)
-  line = line_for(job, entries, uses) else return earlier
-  if earlier.sum(it => Int(it.duty.minutes)) + line.duty.minutes <= cleanup {
-    earlier + [line]
-  } else {
-    earlier
-  }
-}
-
-// A finished checklist loses nothing while all its jobs exist and fit.
-pub proof fn no_job_is_dropped(
-  checklist: [Listed],
-  lines: [Line],
-  entries: [Entry],
-  uses: [Int],
-  cleanup: Int,
-) {
-  require lines.size == checklist.size
-  require every i, job in checklist { line_for(job, entries, uses) == lines[i] }
-  require lines.sum(line => Int(line.duty.minutes)) <= cleanup
-  claim as_read(checklist, entries, uses, cleanup) == lines
-
-  last = checklist.size - 1
-  if last >= 0 {
-    no_job_is_dropped(checklist[..last], lines[..last], entries, uses, cleanup)
-  }
-}
-
-pub spec fn line_for(job: Listed, entries: [Entry], uses: [Int]) -> Line? {
-  if not uses.has(job.thing) { return none }
-  thing = try entries.find_where(entry => entry.id == job.thing)
-  today = try entries[thing].rules.duty(job.occasion)
-  Line {
-    thing: try Size.of(thing),
-    occasion: job.occasion,
-    duty: Duty { task: today.task, minutes: job.minutes else today.minutes },
-  }
 }
 
 // Returns the kitchen as it is after a change, and settled. `before` has been settled already.
@@ -402,7 +262,7 @@ pub fn hold_deep_cleans(edit after: Kitchen, before: Kitchen, now: Now) {
 }
 
 fn Plan.deep_cleans(self, stay: Stay) -> List<Int> {
-  @rota_checklist(stay).filter(chore => chore.job.occasion == :deep).map(chore => chore.thing.id)
+  @tenants_checklist(stay).filter(chore => chore.job.occasion == :deep).map(chore => chore.thing.id)
 }
 
 // Fixes the checklist of each shift that's over, and the deep cleans of each whose cleaning has
@@ -552,16 +412,21 @@ fn Plan.as_finished(self, stay: Stay) -> Finished {
     owned.map(it => Line { thing: it.job.thing, occasion: it.job.occasion, duty: it.job.duty })
   spec visit = @visits[stay.at]
   claim if visit.finished is none {
-    as_read(result.checklist, @entries, visit.uses, visit.hours.cleanup) == lines
+    finished_lists.as_read(result.checklist, @entries, visit.uses, visit.hours.cleanup) == lines
   } by {
     prove every it in owned {
       not it.job.is_kept and rulebook.is_due(it.job, @entries, @visits)
     }
 
-    prove every i, job in result.checklist { line_for(job, @entries, visit.uses) == lines[i] }
+    prove every i, job in result.checklist {
+      finished_lists.line_for(job, @entries, visit.uses) == lines[i]
+    }
+
     prove lines.sum(line => Int(line.duty.minutes))
       == @rota.assignments.sum(it => it.minutes_for(stay.at))
-    no_job_is_dropped(result.checklist, lines, @entries, visit.uses, visit.hours.cleanup)
+    finished_lists.no_job_is_dropped(
+      result.checklist, lines, @entries, visit.uses, visit.hours.cleanup,
+    )
   }
 
   checklist = @rota.assignments.filter(it => it.owner == stay.at).map(it => Listed {
@@ -605,7 +470,7 @@ pub spec fn Plan.describes(self, chore: Chore) -> Bool {
   @entries.get(chore.job.thing) == chore.thing and @stays.get(chore.job.cause) == chore.cause
 }
 
-// Returns a shift's jobs, in the order that they're done.
+// Returns any shift's jobs, a tenant's or staff's, in the order that they're done.
 pub fn Plan.checklist(self, stay: Stay) -> List<Chore> {
   claim if stay.tenant.is_staff {
     is_permutation(
@@ -616,15 +481,17 @@ pub fn Plan.checklist(self, stay: Stay) -> List<Chore> {
         (result[i - 1].slot?.start else 0) <= (result[i].slot?.start else 0)
       }
   } else {
-    if @rota_checklist(stay) returns own { result == own }
+    if @tenants_checklist(stay) returns own { result == own }
   }
 
-  if not stay.tenant.is_staff { return @rota_checklist(stay) }
+  if not stay.tenant.is_staff { return @tenants_checklist(stay) }
   own = (@earlier_staffed + @staffed()).filter(it => it.slot?.owner.shift.id == stay.shift.id)
   own.sorted_by(chore => chore.slot?.start else 0)
 }
 
-pub fn Plan.rota_checklist(self, stay: Stay) -> List<Chore> {
+// Returns the jobs that the rota gives a shift, which is none for staff. For a tenant it's the same
+// as `checklist`, and it has the claims about a tenant's list.
+pub fn Plan.tenants_checklist(self, stay: Stay) -> List<Chore> {
   // It has each job that the rota gives this shift, once, and no others.
   claim is_permutation(
     result.map(chore => chore.assignment()),
@@ -751,7 +618,7 @@ fn Plan.tenants_chores(self) -> List<Chore> {
       @rota.assignments.filter(it => it.owner is some(owner) and owner < at),
     )
 
-    chores.append(@rota_checklist(stay))
+    chores.append(@tenants_checklist(stay))
   }
 
   chores

@@ -5,7 +5,7 @@ import ./chores { total_minutes }
 import ./draft { Draft }
 import ./duties { Duty, Occasion, Rule, Rules }
 import ./hours { Hours }
-import ./kitchen { Booking, Refusal }
+import ./kitchen { Booking, Refusal, Tenant }
 import ./marks { Mark }
 import ./outline { Item }
 import ./reasons

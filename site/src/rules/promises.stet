@@ -3,13 +3,15 @@
 // weakened.
 import ./chores { Chore }
 import ./duties { Occasion, urgency }
+import ./finished_lists
 import ./jobs { Job, Line }
 import ./kitchen { Finished, Listed }
 import ./marks
 import ./outline { Entry }
-import ./plan { Plan, Stay }
+import ./plan { Plan }
 import ./rota { Assignment }
 import ./rulebook
+import ./stays { Stay }
 import ./warnings
 
 spec fn uses(stay: Stay, thing: Entry, week: Plan) -> Bool {
@@ -162,12 +164,12 @@ pub proof fn a_finished_checklist_reads_the_same(before: Plan, after: Plan, was:
       and was.shift.finished is some(finished)
       and finished.checklist.all(job => job.minutes is not none))
   require was.shift.finished is not none and identical(was.shift.finished, stay.shift.finished)
-  claim if before.rota_checklist(was) returns first {
-    if after.rota_checklist(stay) returns second { read_alike(first, second) }
+  claim if before.tenants_checklist(was) returns first {
+    if after.tenants_checklist(stay) returns second { read_alike(first, second) }
   }
 
-  first = before.rota_checklist(was)
-  second = after.rota_checklist(stay)
+  first = before.tenants_checklist(was)
+  second = after.tenants_checklist(stay)
   ended = was.shift.finished else return
   visit = before.visits[was.at]
   lines = visit.finished else []
@@ -202,16 +204,16 @@ proof fn ignores_todays_minutes(
   cleanup: Int,
 ) {
   require differ_only_in_minutes(first, second) and checklist.all(job => job.minutes is not none)
-  claim plan.as_read(checklist, first, uses, cleanup)
-    == plan.as_read(checklist, second, uses, cleanup)
+  claim finished_lists.as_read(checklist, first, uses, cleanup)
+    == finished_lists.as_read(checklist, second, uses, cleanup)
 
   job = checklist.last() else return
   ignores_todays_minutes(checklist[..checklist.size - 1], first, second, uses, cleanup)
-  prove plan.line_for(job, first, uses) == plan.line_for(job, second, uses)
+  prove finished_lists.line_for(job, first, uses) == finished_lists.line_for(job, second, uses)
 }
 
 proof fn has_no_job_twice(finished: Finished, entries: [Entry], uses: [Int], cleanup: Int) {
-  claim has_no_ties(plan.as_read(finished.checklist, entries, uses, cleanup))
+  claim has_no_ties(finished_lists.as_read(finished.checklist, entries, uses, cleanup))
 }
 
 spec fn has_no_ties(lines: [Line]) -> Bool {

@@ -5,7 +5,8 @@ import ./deep
 import ./hours { clock, span }
 import ./jobs
 import ./outline { Entry }
-import ./plan { Plan, Stay }
+import ./plan { Plan }
+import ./stays { Stay }
 
 fn next_stay(week: Plan, stay: Stay, thing: Int) -> Stay? {
   week.stays[try jobs.next_user(week.visits, thing, week.visits[stay.at])]

@@ -3,7 +3,8 @@ import ./chores { Chore, total_minutes }
 import ./hours { Now }
 import ./kitchen { Finished, Tenant, Tick }
 import ./outline { Entry }
-import ./plan { Plan, Stay }
+import ./plan { Plan }
+import ./stays { Stay }
 
 // A shift's own jobs that don't fit, or didn't as it ended, and are unassigned. `needed` is the
 // cleaning time that would hold all its jobs, counting the overflow that staff have.
@@ -133,7 +134,8 @@ fn overflow(week: Plan, stay: Stay, unassigned: [Chore]) -> Overflow? {
   )
   if chores.is_empty() { return none }
   staffed = week.staffed().filter(chore => chore.is_billed() and chore.cause.at == stay.at)
-  needed = total_minutes(week.rota_checklist(stay)) + total_minutes(chores) + total_minutes(staffed)
+  needed =
+    total_minutes(week.tenants_checklist(stay)) + total_minutes(chores) + total_minutes(staffed)
   Overflow { stay, chores, needed }
 }
 

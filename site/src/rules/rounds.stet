@@ -6,7 +6,7 @@ import ./hours { minute_of }
 import ./kitchen { Held, JobId, Kitchen }
 import ./outline { Entry }
 import ./overnight { Arrival }
-import ./plan { Stay }
+import ./stays { Stay }
 
 // `start` counts from the midnight that begins its shift's day. `held` is its line in the logbook,
 // if it has one.

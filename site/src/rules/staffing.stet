@@ -8,10 +8,10 @@ import ./jobs { Job }
 import ./kitchen { Held, JobId, Kitchen, Tick }
 import ./outline { Entry }
 import ./overnight { Arrival }
-import ./plan { Stay }
 import ./rota { Rota }
 import ./rounds { Post, Round }
 import ./marks
+import ./stays { Stay }
 
 // If a chore has a slot, then that's one of the posts in its owner's round.
 pub spec fn is_posted(chore: Chore, all: Map<Int, Round>) -> Bool {

@@ -10,6 +10,7 @@ import ./kitchen { Booking, Kitchen, Shift, Tenant }
 import ./logbooks
 import ./marks { Mark }
 import ./outline { Item }
+import ./plan
 import ./report
 import ./warnings
 

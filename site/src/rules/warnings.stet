@@ -2,9 +2,10 @@
 // tenant has only warns once their shift is over.
 import ./chores { Chore }
 import ./jobs { Job }
-import ./plan { Plan, Stay }
+import ./plan { Plan }
 import ./rota { Assignment }
 import ./rulebook
+import ./stays { Stay }
 
 // `shift` is the id of a shift that the wash is for, which may be in a later week.
 pub data Warning { shift: Int, wash: Chore }
@@ -90,7 +91,7 @@ fn missed_wash(it: Assignment, week: Plan) -> Chore? {
   at = try it.owner
   if it.job.occasion != :allergen or week.stays[at].shift.finished is none { return none }
   if week.visits[at].has_ticked(week.entries[it.job.thing].id, :allergen) { return none }
-  week.rota_checklist(week.stays[at]).first_where(chore => chore.job == it.job)
+  week.tenants_checklist(week.stays[at]).first_where(chore => chore.job == it.job)
     else panic("it's theirs")
 }
 

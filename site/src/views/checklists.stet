@@ -3,7 +3,8 @@ import icons { Icon }
 import widgets/toasts
 import ../rules/chores { Chore, total_minutes }
 import ../rules/hours { clock, span }
-import ../rules/plan { Stay }
+import ../rules/plan
+import ../rules/stays { Stay }
 import ../rules/warnings
 import ../state
 import ./days { DayPicker, day_title }

@@ -5,9 +5,10 @@ import time { Date }
 import ../rules/chores { Chore }
 import ../rules/gaps { Gap }
 import ../rules/hours { Hours, clock, minute_of, minutes_in_day, span }
-import ../rules/plan { Stay }
+import ../rules/plan
 import ../rules/reasons
 import ../rules/report { Clash, Late, Overflow }
+import ../rules/stays { Stay }
 import ../rules/warnings
 import ../state
 import ./backup { Backup }

@@ -5,7 +5,8 @@ import ../rules/chores { Chore }
 import ../rules/duties { Occasion }
 import ../rules/hours { clock }
 import ../rules/kitchen { Tenant }
-import ../rules/plan { Stay }
+import ../rules/plan
+import ../rules/stays { Stay }
 import ./days { day_name, day_title }
 
 pub view TenantMark(tenant: Tenant) {

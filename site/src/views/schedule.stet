@@ -6,7 +6,8 @@ import widgets/toasts
 import ../rules/chores { total_minutes }
 import ../rules/hours { clock }
 import ../rules/marks
-import ../rules/plan { Stay }
+import ../rules/plan
+import ../rules/stays { Stay }
 import ../state
 import ./booking { BookButton }
 import ./days { WeekPicker, day_title, week_title }

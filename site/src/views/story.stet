@@ -4,8 +4,8 @@ import locale
 import ../rules/chores { Chore }
 import ../rules/hours { clock, span }
 import ../rules/outline { Entry }
-import ../rules/plan { Stay }
 import ../rules/reasons
+import ../rules/stays { Stay }
 import ../state
 import ./days { day_title }
 import ./parts { OccasionTag, TenantMark, staff_time }

@@ -2,7 +2,7 @@
 import ../rules/chores { total_minutes }
 import ../rules/dragging { Grip, dragged, dragged_for_staff }
 import ../rules/hours { Hours, clock }
-import ../rules/plan { Stay }
+import ../rules/stays { Stay }
 import ../state
 import ./axis { Axis }
 import ./booking
