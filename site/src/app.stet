@@ -5,8 +5,8 @@ import widgets/shortcuts
 import widgets/toasts
 import widgets/tooltips
 import ./rules/kitchen { Kitchen }
-import ./rules/plan
 import ./rules/report
+import ./rules/settling
 import ./state
 import ./views/backup { Welcome }
 import ./views/booking { BookingDialog }
@@ -18,8 +18,8 @@ import ./views/schedule { Week }
 import ./views/sharing { DeepCleans }
 
 // Only settling may keep a checklist or reopen one, and the same goes for a shift's deep cleans.
-claim never uses Kitchen.finish except [plan.settle]
-claim never uses Kitchen.settle except [plan.settle, plan.hold_deep_cleans]
+claim never uses Kitchen.finish except [settling.settle]
+claim never uses Kitchen.settle except [settling.settle, settling.hold_deep_cleans]
 
 table Screen | label: Str {
   tonight    | "Tonight"

@@ -2,6 +2,7 @@ import test_tabs { css, open_blank_tab, open_tab, wait }
 import ./helpers { alarm_number, checklist, march, open_bakery, open_kitchen }
 import ./rules/hours { Hours }
 import ./rules/kitchen { Booking, JobId, Tenant }
+import ./rules/plan
 import ./rules/sample
 
 with test_tabs

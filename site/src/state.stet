@@ -3,6 +3,7 @@ import locale
 import storage
 import time { Date }
 import extra/undo
+import ./rules/changes
 import ./rules/chores { Chore }
 import ./rules/hours { Hours, Now, minutes_in_day }
 import ./rules/kitchen { Kitchen, Tenant }
@@ -10,6 +11,7 @@ import ./rules/logbooks
 import ./rules/plan
 import ./rules/report { Report }
 import ./rules/sample
+import ./rules/settling
 
 pub var now = read_clock()
 
@@ -72,7 +74,7 @@ fn settled(take saved: Kitchen, at: Now) -> Kitchen {
 
 fn settle(edit saved: Kitchen, at: Now) {
   saved.record_minutes()
-  plan.settle(edit saved, at)
+  settling.settle(edit saved, at)
 }
 
 fn by_name(take unsorted: List<Tenant>) -> List<Tenant> {
@@ -81,7 +83,7 @@ fn by_name(take unsorted: List<Tenant>) -> List<Tenant> {
 }
 
 pub fn change<E>(make_change: pure fn(edit Kitchen) fails E) fails E {
-  save((was, at) => plan.changed(was, at, make_change))
+  save((was, at) => changes.changed(was, at, make_change))
 }
 
 // Its shifts that have ended since it was copied get the jobs that they'd have left with.
@@ -129,7 +131,7 @@ pub fn set_let_go(chosen: [Chore], is_let_go: Bool) {
 // Returns the kitchen that dropping the dragged shift would save.
 fn with_trial() -> Kitchen {
   (id, hours) = @trial else return @current
-  plan.changed(@current, @now, it => it.set_hours(id, hours)) catch _ { return @current }
+  changes.changed(@current, @now, it => it.set_hours(id, hours)) catch _ { return @current }
 }
 
 // Hours that the kitchen would refuse are passed over, so a bar stops short of its tenant's other

@@ -1,11 +1,13 @@
 // Compares the sharing of deep cleans with a plain model, which calls none of the planner's code.
 import ../helpers { booking, march }
+import ./changes
 import ./duties { Duty, Rule, Rules }
 import ./hours { Now }
 import ./kitchen { Booking, Kitchen }
 import ./logbooks
 import ./marks { Mark }
 import ./outline { Item }
+import ./settling
 
 // A machine's id is its position here.
 const deep_minutes: List<Int> = [10, 25, 10, 15]
@@ -166,7 +168,7 @@ test "deep cleans and accounts agree with a plain model, however many weeks have
   expect_as_modeled(kitchen, booked, 1)
   for day in [4, 11, 22] {
     var settled = copy kitchen
-    plan.settle(edit settled, Now { day: march(day) })
+    settling.settle(edit settled, Now { day: march(day) })
     expect_as_modeled(settled, booked, day)
   }
 }
@@ -242,13 +244,13 @@ fn expect_only_bookings_to_move_them(rushes: [Rush], acts: [Act]) {
     before = copy kitchen
     if act is :wait | :wait_and_undo { day += 1 }
     now = Now { day: march(day) }
-    plan.settle(edit kitchen, now)
-    kitchen = plan.changed(kitchen, now, it => act.make(edit it, day) catch _ {})
+    settling.settle(edit kitchen, now)
+    kitchen = changes.changed(kitchen, now, it => act.make(edit it, day) catch _ {})
     if act is :wait_and_undo {
       present = replace(edit kitchen, before)
       kitchen.keep_finished(present)
       logbooks.keep_begun(edit kitchen, present, now)
-      plan.settle(edit kitchen, now)
+      settling.settle(edit kitchen, now)
     }
 
     if act is not :book(_) {

@@ -1,5 +1,6 @@
 // Draws runs of edits as the clock goes on, and judges the bills by how each shift really ended.
 import ../helpers { bakery, booking, march }
+import ./changes
 import ./chores { Chore }
 import ./duties { Duty, Occasion, Rule }
 import ./hours { Hours, Now }
@@ -8,6 +9,7 @@ import ./logbooks
 import ./marks { Mark }
 import ./plan { Plan }
 import ./report { Report }
+import ./settling
 import ./stays { Stay }
 
 type Pick = Int where 0 <= it <= 4
@@ -107,15 +109,15 @@ test "whatever is edited once a tenant has left, they're billed by how their shi
       }
     }
 
-    plan.settle(edit kitchen, now)
+    settling.settle(edit kitchen, now)
     before = copy kitchen
     if event.act is :undo_or_redo {
       kitchen = put_aside
       kitchen.keep_finished(before)
       logbooks.keep_begun(edit kitchen, before, now)
-      plan.settle(edit kitchen, now)
+      settling.settle(edit kitchen, now)
     } else {
-      kitchen = plan.changed(before, now, it => event.act.make(edit it, now) catch _ {})
+      kitchen = changes.changed(before, now, it => event.act.make(edit it, now) catch _ {})
     }
 
     week = week_of(kitchen)

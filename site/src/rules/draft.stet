@@ -1,5 +1,6 @@
 // A booking that's still being filled in, and what would come of it.
 import time { Date }
+import ./changes
 import ./chores { Chore, total_minutes }
 import ./hours { Hours, Now, Time }
 import ./kitchen { Booking, Kitchen, Refusal, Shift }
@@ -84,7 +85,7 @@ pub data Forecast {
 
 pub fn Draft.forecast(self, before: Kitchen, now: Now) -> Forecast {
   var id = 0
-  trial = plan.changed(before, now, it => id = @save(edit it))
+  trial = changes.changed(before, now, it => id = @save(edit it))
   week = plan.for_week(trial, (@day else now.day).monday())
   own = week.chores().filter(chore => chore.stay().shift.id == id)
   given = week.checklist(week.stays.first_where(it => it.shift.id == id) else panic("it's saved"))

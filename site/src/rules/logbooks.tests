@@ -1,6 +1,7 @@
 // Staff in the bakery that was planned by hand, as the clock goes on and plans change.
 import json
 import ../helpers { bakery, booking, march }
+import ./changes
 import ./duties { Duty, Rules }
 import ./hours { Hours, clock }
 import ./kitchen { Refusal, Tenant }
@@ -8,6 +9,7 @@ import ./marks { Mark }
 import ./outline { Item }
 import ./plan
 import ./report
+import ./settling
 import ./warnings
 
 const owl = 1
@@ -19,8 +21,8 @@ const sam = 4
 fn at(hour: Int, minute: Int = 0) -> Now { Now { day: march(1), time: hour * 60 + minute } }
 
 fn change(edit kitchen: Kitchen, now: Now, make_change: fn(edit Kitchen) fails Refusal) {
-  plan.settle(edit kitchen, now)
-  kitchen = plan.changed(kitchen, now, make_change)
+  settling.settle(edit kitchen, now)
+  kitchen = changes.changed(kitchen, now, make_change)
 }
 
 fn between(from: Int, to: Int, cleanup: Int) -> Hours {
@@ -36,7 +38,7 @@ fn with_sam(from: Int, to: Int) -> Kitchen {
 }
 
 fn week_at(take kitchen: Kitchen, now: Now) -> plan.Plan {
-  plan.settle(edit kitchen, now)
+  settling.settle(edit kitchen, now)
   plan.for_week(kitchen, march(1))
 }
 
@@ -153,7 +155,7 @@ test "a job that would fit as its shift ends isn't overflow, though staff had ti
 
 test "overflow that an earlier version saved as unbilled is billed" {
   var kitchen = with_sam(20, 21)
-  plan.settle(edit kitchen, at(22))
+  settling.settle(edit kitchen, at(22))
   saved = json.encode(kitchen).replace(`"is_billed":true`, `"is_billed":false`)
   expect saved != json.encode(kitchen) and owls_bill(json.decode<Kitchen>(saved), at(22)) == 10
 }
@@ -184,7 +186,7 @@ test "a job that Undo gives back to the shift that began it first leaves the oth
   change(edit kitchen, at(20, 5), it => { it.book(booking(5, 1, 20, 21, 60, [])) })
   var undone = copy kitchen
   change(edit kitchen, at(20, 5), it => it.cancel(sams_shift))
-  plan.settle(edit kitchen, at(20, 10))
+  settling.settle(edit kitchen, at(20, 10))
   expect jobs_of(6, kitchen, at(20, 10)) == ["20:05 Floor"]
   keep_begun(edit undone, kitchen, at(20, 10))
   expect jobs_of(sams_shift, undone, at(20, 10)) == ["20:00 Floor"]
@@ -194,7 +196,7 @@ test "a job that Undo gives back to the shift that began it first leaves the oth
 
 test "a staff shift opens again if the clock is put back" {
   var kitchen = with_sam(20, 21)
-  plan.settle(edit kitchen, at(22))
+  settling.settle(edit kitchen, at(22))
   change(edit kitchen, at(19), it => it.set_hours(owl, between(17, 20, 21)))
   expect jobs_of(sams_shift, kitchen, at(19)).is_empty()
 }

@@ -7,6 +7,7 @@ import ./kitchen { Finished, Listed }
 import ./marks { Mark }
 import ./outline { Item }
 import ./plan
+import ./settling
 
 const rye = 1
 const crumb = 2
@@ -80,6 +81,6 @@ test "a kitchen that was saved earlier keeps its finished checklists, without th
   older.finish(tuesday, Finished { checklist: closed_up, overflow: [] })
 
   var kitchen = json.decode<Kitchen>(json.encode(older))
-  plan.settle(edit kitchen, Now { day: march(2), time: 720 })
+  settling.settle(edit kitchen, Now { day: march(2), time: 720 })
   expect bench_jobs(kitchen) == "closing Rye, allergen unassigned"
 }

@@ -2,12 +2,9 @@
 import time { Date }
 import ./chores { Chore, Slot }
 import ./deep { Ledger }
-import ./finished_lists
 import ./gaps { Gap }
-import ./hours { Now }
-import ./jobs { Job, Line, Visit }
-import ./kitchen { Finished, Kitchen, Listed, Sharing, Shift, Tick }
-import ./logbooks
+import ./jobs { Job, Visit }
+import ./kitchen { Kitchen, Sharing }
 import ./marks
 import ./outline { Entry }
 import ./overnight { Arrival }
@@ -16,7 +13,6 @@ import ./rounds { Round }
 import ./rulebook
 import ./staffing
 import ./stays { Stay, is_visit_of, stays_of }
-import ./ticks
 import ./warnings { Warning }
 import ./week
 
@@ -36,7 +32,7 @@ pub type Plan {
   pub readonly earlier_staffed: List<Chore> = [],
   pub readonly carried_in: Ledger,
   pub readonly carried_on: Ledger,
-  sharing: Sharing,
+  pub readonly sharing: Sharing,
   // The warnings that earlier weeks raised for this one's shifts.
   pub readonly earlier_warnings: List<Warning> = [],
   // The gaps of each unassigned job, by the chore's id.
@@ -103,7 +99,7 @@ pub fn for_week(kitchen: Kitchen, monday: Date) -> Plan {
     invariant every chore in earlier_staffed { staffing.follows_choice(chore, kitchen.let_go) }
 
     if earlier < monday {
-      past = plan_one(kitchen, entries, arrivals, earlier, ledger, edit staff_rounds)
+      past = one_week(kitchen, entries, arrivals, earlier, ledger, edit staff_rounds)
       staffed = past.staffed()
       prove every chore in staffed { staffing.is_posted(chore, staff_rounds) }
       prove every chore in earlier_staffed { staffing.is_posted(chore, staff_rounds) }
@@ -120,7 +116,7 @@ pub fn for_week(kitchen: Kitchen, monday: Date) -> Plan {
     }
   }
 
-  var plan = plan_one(kitchen, entries, arrivals, monday, ledger, edit staff_rounds)
+  var plan = one_week(kitchen, entries, arrivals, monday, ledger, edit staff_rounds)
   plan.earlier_staffed = earlier_staffed
   plan.earlier_warnings = raised.filter(it => plan.stays.any(stay => stay.shift.id == it.shift))
   plan.unassigned_gaps = Map.of(plan.unassigned(), chore => (chore.id(), gaps.of(chore, arrivals)))
@@ -157,7 +153,7 @@ pub fn for_week(kitchen: Kitchen, monday: Date) -> Plan {
 }
 
 // It has each of the week's shifts once, with that shift's tenant, and no other shift.
-spec fn Plan.has_week_of(self, kitchen: Kitchen) -> Bool {
+pub spec fn Plan.has_week_of(self, kitchen: Kitchen) -> Bool {
   is_permutation(
     @stays.map(stay => stay.shift),
     kitchen.shifts.values().filter(shift => shift.booking.day.monday() == @monday),
@@ -181,7 +177,9 @@ pub fn booked_weeks(kitchen: Kitchen) -> List<Date> {
   mondays.keys().sorted()
 }
 
-fn plan_one(
+// Plans one week by itself, from the ledger and the staff's minutes that the weeks before have
+// left. It has none of their warnings or staff jobs, so screens use `for_week`.
+pub fn one_week(
   kitchen: Kitchen,
   entries: [Entry],
   arrivals: [Arrival],
@@ -221,244 +219,6 @@ spec fn Plan.is_posted_in(self, all: Map<Int, Round>) -> Bool {
   (every chore in @left { staffing.is_posted(chore, all) })
     and (every chore in @outdated { staffing.is_posted(chore, all) })
     and every chore in @earlier_staffed { staffing.is_posted(chore, all) }
-}
-
-// Returns the kitchen as it is after a change, and settled. `before` has been settled already.
-pub fn changed<E>(before: Kitchen, now: Now, make_change: fn(edit Kitchen) fails E) -> Kitchen
-    fails E {
-  var after = copy before
-  make_change(edit after)
-  forget_lost_choices(edit after, before)
-  logbooks.follow_change(edit after, before, now)
-  hold_deep_cleans(edit after, before, now)
-  ticks.drop_rivals(edit after, before)
-  settle(edit after, now)
-  after
-}
-
-// Like a tick, the choice to let a job go is dropped with that job's thing or its shift.
-fn forget_lost_choices(edit after: Kitchen, before: Kitchen) {
-  lost = after.let_go.keys().filter(job => not logbooks.is_in_both(job, before, after))
-  after.set_let_go(lost, false)
-}
-
-// It's too late to give a deep clean to a shift that a change has put in the past, or has given its
-// first tick, so it has just those that it had before.
-pub fn hold_deep_cleans(edit after: Kitchen, before: Kitchen, now: Now) {
-  claim is_settling_of(old after, after, now)
-
-  begun = after.shifts.values().filter(it => needs_settling(it, now))
-  for shift in begun {
-    // It had none if it was another tenant's, on another day or not there at all.
-    if before.shifts.get(shift.id) is some(was) and was.booking.is_same_stay(shift.booking) {
-      plan = for_week(before, was.booking.day.monday())
-      stay = plan.stays.first_where(it => it.shift.id == shift.id) else panic("it's booked")
-      after.settle(shift.id, plan.deep_cleans(stay))
-      after.keep_sharing(plan.monday, plan.sharing)
-    } else {
-      after.settle(shift.id, some([]))
-    }
-  }
-}
-
-fn Plan.deep_cleans(self, stay: Stay) -> List<Int> {
-  @tenants_checklist(stay).filter(chore => chore.job.occasion == :deep).map(chore => chore.thing.id)
-}
-
-// Fixes the checklist of each shift that's over, and the deep cleans of each whose cleaning has
-// begun, and the jobs that staff have begun or ticked. Without this, a change of plans could give a
-// job to someone who has gone home, or take away one that's been done.
-pub fn settle(edit kitchen: Kitchen, now: Now) {
-  claim is_settling_of(old kitchen, kitchen, now)
-
-  // Every shift that's over has a kept checklist, and no other shift does.
-  claim every _, shift in kitchen.shifts {
-    (shift.finished is not none) == shift.booking.is_over(now)
-  }
-
-  // A shift opens again if its last tick is taken back, it's moved later, or the clock is put back.
-  running = kitchen.shifts.values().filter(it => not it.booking.is_over(now))
-  for at, shift in running {
-    invariant is_settling_of(old kitchen, kitchen, now)
-    invariant every id, it in kitchen.shifts {
-      if it.finished is not none { (old kitchen).shifts.get(id)?.finished is not none }
-    }
-
-    invariant every it in running[..at] { kitchen.shifts.get(it.id)?.finished is none }
-
-    if shift.finished is not none { kitchen.finish(shift.id, none) }
-    if shift.settled is not none and not shift.has_begun(now) { kitchen.settle(shift.id, none) }
-  }
-
-  waiting =
-    kitchen.shifts.values().filter(it => needs_settling(it, now) or needs_finishing(it, now))
-  behind = kitchen.shifts.values().filter(it => logbooks.is_behind(it, kitchen, now))
-  last_day = (waiting + behind).map(shift => shift.booking.day).max() else return
-  entries = kitchen.outline.entries()
-  arrivals = overnight.arrivals(kitchen, entries)
-  var ledger = Ledger(), staff_rounds = rounds.all_in(kitchen, entries, arrivals)
-  var staffed = List<Chore>()
-  mondays = booked_weeks(kitchen).filter(it => it <= last_day)
-  for at, monday in mondays {
-    invariant is_settling_of(old kitchen, kitchen, now) and finishes_none_early(kitchen, now)
-    invariant every _, shift in kitchen.shifts {
-      if needs_finishing(shift, now) { mondays[at..].has(shift.booking.day.monday()) }
-    }
-
-    plan = plan_one(kitchen, entries, arrivals, monday, ledger, edit staff_rounds)
-    settle_week(edit kitchen, plan, now)
-    kitchen.keep_sharing(monday, plan.sharing)
-    ledger = plan.carried_on
-    staffed.append(plan.staffed())
-  }
-
-  for shift in behind { logbooks.catch_up(edit kitchen, shift, staffed, now) }
-}
-
-fn settle_week(edit kitchen: Kitchen, plan: Plan, now: Now) {
-  proved require plan.has_week_of(kitchen) and finishes_none_early(kitchen, now)
-  claim is_settling_of(old kitchen, kitchen, now) and finishes_none_early(kitchen, now)
-  claim every _, shift in kitchen.shifts {
-    if shift.booking.day.monday() == plan.monday { not needs_finishing(shift, now) }
-  }
-
-  // A shift that has just ended keeps the jobs that the plan gives it.
-  claim every stay in plan.stays { has_kept_its_jobs(stay, plan, kitchen, now) }
-
-  proof permutation_distinct(
-    plan.stays.map(stay => stay.shift),
-    kitchen.shifts.values().filter(shift => shift.booking.day.monday() == plan.monday),
-    shift => shift.id,
-  )
-  prove every i, stay in plan.stays {
-    every other in plan.stays[..i] { other.shift.id != stay.shift.id }
-  }
-
-  prove every stay in plan.stays { kitchen.shifts.get(stay.shift.id) == stay.shift }
-  prove every _, shift in kitchen.shifts {
-    if shift.booking.day.monday() == plan.monday {
-      any stay in plan.stays { stay.shift == shift }
-    }
-  }
-
-  for at, stay in plan.stays {
-    invariant is_settling_of(old kitchen, kitchen, now) and finishes_none_early(kitchen, now)
-
-    invariant every done in plan.stays[..at] { has_kept_its_jobs(done, plan, kitchen, now) }
-
-    if needs_settling(stay.shift, now) { kitchen.settle(stay.shift.id, plan.deep_cleans(stay)) }
-    if needs_finishing(stay.shift, now) { kitchen.finish(stay.shift.id, plan.as_finished(stay)) }
-  }
-}
-
-spec fn has_kept_its_jobs(stay: Stay, plan: Plan, kitchen: Kitchen, now: Now) -> Bool {
-  if stay.shift.finished is not none or not stay.shift.booking.is_over(now) { return true }
-  kitchen.shifts.get(stay.shift.id)?.finished is some(kept)
-    and kept.checklist == plan.listed_for(stay)
-}
-
-// Settling changes nothing that anyone entered, nor a checklist that was kept for a shift that's
-// still over.
-spec fn is_settling_of(before: Kitchen, after: Kitchen, now: Now) -> Bool {
-  identical(after.outline, before.outline)
-    and identical(after.tenants, before.tenants)
-    and (every id, _ in after.shifts { before.shifts.has(id) })
-    and every id, was in before.shifts {
-      after.shifts.get(id) is some(shift)
-        and shift.booking == was.booking
-        and shift.done == was.done
-        and if was.finished is not none and was.booking.is_over(now) {
-          shift.finished == was.finished
-        }
-    }
-}
-
-spec fn finishes_none_early(kitchen: Kitchen, now: Now) -> Bool {
-  every _, shift in kitchen.shifts { shift.finished is none or shift.booking.is_over(now) }
-}
-
-fn needs_settling(shift: Shift, now: Now) -> Bool { shift.settled is none and shift.has_begun(now) }
-
-fn needs_finishing(shift: Shift, now: Now) -> Bool {
-  shift.finished is none and shift.booking.is_over(now)
-}
-
-// The checklist is kept in the order that its jobs were given time.
-fn Plan.as_finished(self, stay: Stay) -> Finished {
-  proved require stay.at < @visits.size
-  claim result.checklist == @listed_for(stay)
-
-  // Its overflow has each job of its own that's unassigned, and only jobs that don't fit.
-  claim every chore in @left {
-    if chore.cause == stay
-        and chore.job.occasion != :deep
-        and chore.slot is none
-        and stay.shift.finished is none {
-      result.overflow.has(@tick_for(chore.job))
-    }
-  }
-
-  claim every job in result.overflow {
-    any chore in @left {
-      chore.cause.at == stay.at
-        and @tick_for(chore.job) == job
-        and chore.job.duty.minutes > @rota.spare[stay.at]
-    }
-  }
-
-  // Read by the same outline, it gives back every job that the shift had, with the same duty.
-  spec owned = @rota.assignments.filter(it => it.owner == stay.at)
-  spec lines =
-    owned.map(it => Line { thing: it.job.thing, occasion: it.job.occasion, duty: it.job.duty })
-  spec visit = @visits[stay.at]
-  claim if visit.finished is none {
-    finished_lists.as_read(result.checklist, @entries, visit.uses, visit.hours.cleanup) == lines
-  } by {
-    prove every it in owned {
-      not it.job.is_kept and rulebook.is_due(it.job, @entries, @visits)
-    }
-
-    prove every i, job in result.checklist {
-      finished_lists.line_for(job, @entries, visit.uses) == lines[i]
-    }
-
-    prove lines.sum(line => Int(line.duty.minutes))
-      == @rota.assignments.sum(it => it.minutes_for(stay.at))
-    finished_lists.no_job_is_dropped(
-      result.checklist, lines, @entries, visit.uses, visit.hours.cleanup,
-    )
-  }
-
-  checklist = @rota.assignments.filter(it => it.owner == stay.at).map(it => Listed {
-    thing: @entries[it.job.thing].id,
-    occasion: it.job.occasion,
-    minutes: it.job.duty.minutes,
-  })
-
-  prove every chore in @unassigned() {
-    if chore.cause == stay and chore.job.occasion != :deep and stay.shift.finished is none {
-      chore.job.duty.minutes > @rota.spare[stay.at]
-    }
-  }
-
-  // Staff may hold a job that would fit by now, or one that fell due after a corrected shift ended.
-  own = @left.filter(chore => chore.cause.at == stay.at and chore.job.occasion != :deep)
-  overflow = own.filter(
-    it => (it.slot is none or it.is_billed()) and it.job.duty.minutes > @rota.spare[stay.at]
-  )
-  Finished { checklist, overflow: overflow.map(chore => chore.tick()) }
-}
-
-spec fn Plan.listed_for(self, stay: Stay) -> [Listed] {
-  @rota.assignments.filter(it => it.owner == stay.at).map(it => Listed {
-    thing: @tick_for(it.job).thing,
-    occasion: it.job.occasion,
-    minutes: it.job.duty.minutes,
-  })
-}
-
-spec fn Plan.tick_for(self, job: Job) -> Tick {
-  Tick { thing: @entries.get(job.thing)?.id else 0, occasion: job.occasion }
 }
 
 fn Plan.chore(self, job: Job, slot: Slot?) -> Chore {

@@ -1,15 +1,17 @@
 import json
 import ../helpers { march }
 import ./accounts
+import ./changes { changed }
 import ./chores { total_minutes }
 import ./draft { Draft }
 import ./duties { Duty, Occasion, Rule, Rules }
-import ./hours { Hours }
-import ./kitchen { Booking, Refusal, Tenant }
+import ./hours { Hours, Now }
+import ./kitchen { Booking, Refusal, Shift, Tenant, Tick }
 import ./marks { Mark }
 import ./outline { Item }
 import ./reasons
 import ./sample
+import ./settling { settle }
 
 fn january(day: Int) -> Date { Date { year: 2027, month: 1, day } }
 

@@ -2,6 +2,7 @@ import ../helpers { bakery, booking, march }
 import ./kitchen { Kitchen }
 import ./marks { Mark }
 import ./outline { Item }
+import ./settling
 
 fn report_on(kitchen: Kitchen) -> Report { Report.of(plan.for_week(kitchen, march(1))) }
 
@@ -48,7 +49,7 @@ test "an automatic thing is a clash if it has an allergen wash, and either tenan
 
 test "jobs that fell due from two tenants after they left are each under their own shift" {
   var kitchen = bakery()
-  plan.settle(edit kitchen, Now { day: march(1), time: 14 * 60 })
+  settling.settle(edit kitchen, Now { day: march(1), time: 14 * 60 })
   kitchen.cancel(1)
   kitchen.book(booking(2, 1, 15, 16, 60, [Mark { item: 5 }]))
   late = report_on(kitchen).late.map(it => "{it.stay.tenant.name}: {plan.job_names(it.chores)}")

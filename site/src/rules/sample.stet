@@ -6,6 +6,7 @@ import ./kitchen { Booking, Kitchen, Tenant }
 import ./marks { Mark }
 import ./outline { Item, Kind }
 import ./plan
+import ./settling
 
 table Spot    | parent: Spot? | kind: Kind | title: Str        | is_communal: Bool {
   bakehouse   | none          | :room      | "Bakehouse"       | false
@@ -201,7 +202,7 @@ fn Habit.booking(self, day: Date) -> Booking {
 }
 
 fn tick_off_the_past(edit kitchen: Kitchen, today: Date) {
-  plan.settle(edit kitchen, Now { day: today })
+  settling.settle(edit kitchen, Now { day: today })
   for monday in plan.booked_weeks(kitchen) {
     for chore in plan.for_week(kitchen, monday).chores() {
       shift = chore.slot?.owner.shift else continue

@@ -2,6 +2,7 @@
 // then draws runs of changes as the clock goes on.
 import time { Date }
 import ../helpers { bakery, march }
+import ./changes
 import ./chores { total_minutes }
 import ./duties { Duty, Occasion, Rules }
 import ./hours { Hours, Now }
@@ -12,6 +13,7 @@ import ./marks { Mark }
 import ./outline { Item }
 import ./plan
 import ./report
+import ./settling
 import ./warnings
 
 type Few = Int where 0 <= it <= 2
@@ -318,7 +320,7 @@ fn expect_past_kept(before: Kitchen, after: Kitchen, now: Now) {
 fn restored(take version: Kitchen, present: Kitchen, now: Now) -> Kitchen {
   version.keep_finished(present)
   logbooks.keep_begun(edit version, present, now)
-  plan.settle(edit version, now)
+  settling.settle(edit version, now)
   version
 }
 
@@ -341,22 +343,22 @@ test "whatever changes and whenever, staff's jobs are safe, and those that have 
   var put_aside = copy kitchen, has_edited = false
   for event in events {
     // Time moves nothing, and it makes no difference how often the page has looked at the clock.
-    plan.settle(edit kitchen, now)
+    settling.settle(edit kitchen, now)
     var watched = copy kitchen
     showed = shown(kitchen)
     for _ in 0..event.minutes_later {
       now.time += 1
-      plan.settle(edit watched, now)
+      settling.settle(edit watched, now)
     }
 
-    plan.settle(edit kitchen, now)
+    settling.settle(edit kitchen, now)
     expect shown(kitchen) == showed and watched == kitchen
 
     before = copy kitchen
     kitchen = if event.act is :undo_or_redo {
       restored(put_aside, before, now)
     } else {
-      plan.changed(before, now, it => event.act.make(edit it) catch _ {})
+      changes.changed(before, now, it => event.act.make(edit it) catch _ {})
     }
 
     put_aside = before

@@ -1,5 +1,4 @@
-// A shift as a week's plan has it. A shift takes five forms, since each job needs other facts of
-// it.
+// A shift as a week's plan has it. A shift has five forms, and each is for a different question.
 //
 // - A Shift (kitchen.stet) is what's saved: a booking, its ticks, and what settling has kept.
 // - A Stay (here) is a shift with its tenant, and its position in one week's plan. Screens read it.

@@ -1,10 +1,12 @@
 // Compares allergen washes and their warnings with a plain model of the bookings.
 import time { Date }
 import ../helpers { bakery, booking, march }
+import ./changes
 import ./hours { Now }
 import ./kitchen { Kitchen, Shift, Tenant }
 import ./marks { Mark }
 import ./report { Report }
+import ./settling
 
 type Few = Int where 0 <= it <= 2
 type Pick = Int where 0 <= it <= 3
@@ -76,10 +78,10 @@ test "each wash that an allergen-free tenant needs is ticked or still to come, o
   for id in 1..=4 { kitchen.cancel(id) }
   book_all(edit kitchen, early)
   now = Now { day: march(days[today]), time: 8 * 60 }
-  plan.settle(edit kitchen, now)
-  kitchen = plan.changed(kitchen, now, it => book_all(edit it, late))
+  settling.settle(edit kitchen, now)
+  kitchen = changes.changed(kitchen, now, it => book_all(edit it, late))
   things = [washable[ticked.0], washable[ticked.1]]
-  kitchen = plan.changed(kitchen, now, it => tick_washes(edit it, things) catch _ {})
+  kitchen = changes.changed(kitchen, now, it => tick_washes(edit it, things) catch _ {})
 
   // Each of these is the shift that's warned, the shift that left the thing, and the thing.
   var expected = List<(Int, Int, Int)>(), told = List<(Int, Int, Int)>()

@@ -4,7 +4,7 @@ import ../helpers { alarm_number, bakery, booking, checklist, march, open_bakery
 import ../rules/hours { Hours, Now }
 import ../rules/kitchen { Booking, Tenant }
 import ../rules/marks { Mark }
-import ../rules/plan
+import ../rules/settling
 
 with test_tabs
 
@@ -29,7 +29,7 @@ test "what didn't fit is still overflow once its tenant has left, and what came 
   afternoon = Now { day: march(1), time: 780 }
   tab = open_kitchen(kitchen, "manager")
   wait(4h)
-  plan.settle(edit kitchen, afternoon)
+  settling.settle(edit kitchen, afternoon)
   kitchen.cancel(1)
   tab.store(:local, "kitchen", json.encode(kitchen))
   expect tab.texts(css(".note :is(strong, p)")) == [
