@@ -19,7 +19,7 @@ import ./views/sharing { DeepCleans }
 
 // Only settling may keep a checklist or reopen one, and the same goes for a shift's deep cleans.
 claim never uses Kitchen.finish except [settling.settle]
-claim never uses Kitchen.settle except [settling.settle, settling.hold_deep_cleans]
+claim never uses Kitchen.lock_deep_cleans except [settling.settle, settling.lock_as_before]
 
 table Screen | label: Str {
   tonight    | "Tonight"

@@ -2,10 +2,10 @@
 //
 //   Bakery     wipe 2, allergen wash 6, wash 4     Rye    Mon 06-10, 45 min, all but the whisk
 //     Mixer    deep clean 20                       Crumb  Mon 11-13, 15 min, the mixer
-//       Guard  communal, soak 7 at the day's end   Owl    Mon 17-20, 15 min, the mixer but no whisk
+//       Guard  automatic, soak 7 at the day's end  Owl    Mon 17-20, 15 min, the mixer but no whisk
 //       Whisk                                      Rye    Tue 06-08, 30 min, the bench
 //     Bench
-//     Floor    communal, only a mop of 10          Crumb is allergen-free.
+//     Floor    automatic, only a mop of 10         Crumb is allergen-free.
 import json
 import test_tabs { BrowserTab, css, open_tab, role, wait }
 import time { Date }
@@ -43,7 +43,7 @@ pub fn bakery() -> Kitchen {
     kind: :part,
     name: "Guard",
     rules: soak,
-    is_communal: true,
+    is_automatic: true,
   })
 
   kitchen.put_item(Item {
@@ -61,7 +61,7 @@ pub fn bakery() -> Kitchen {
     kind: :surface,
     name: "Floor",
     rules: mop,
-    is_communal: true,
+    is_automatic: true,
   })
 
   kitchen.put_tenant(Tenant { id: 1, name: "Rye" })

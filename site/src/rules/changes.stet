@@ -12,7 +12,7 @@ pub fn changed<E>(before: Kitchen, now: Now, make_change: fn(edit Kitchen) fails
   make_change(edit after)
   forget_lost_choices(edit after, before)
   logbooks.follow_change(edit after, before, now)
-  settling.hold_deep_cleans(edit after, before, now)
+  settling.lock_as_before(edit after, before, now)
   ticks.drop_rivals(edit after, before)
   settling.settle(edit after, now)
   after

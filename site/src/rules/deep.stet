@@ -18,9 +18,9 @@ pub fn deep_clean(visits: [Visit], entries: [Entry], thing: Size) -> Job? {
   users = users_of(visits, entry.id)
   cause = try users.max_by(at => (visits[at].day, visits[at].hours.to))
 
-  // A settled shift keeps the deep cleans that it had, and takes no others.
-  keepers = users.filter(at => visits[at].settled is some(kept) and kept.has(entry.id))
-  open = users.filter(at => visits[at].settled is none)
+  // A shift whose deep cleans are locked keeps those, and takes no others.
+  keepers = users.filter(at => visits[at].locked_deep_cleans is some(kept) and kept.has(entry.id))
+  open = users.filter(at => visits[at].locked_deep_cleans is none)
   willing = if keepers.is_empty() { open } else { keepers }
   able = willing.filter(at => visits[at].finished is none)
 

@@ -16,8 +16,8 @@ pub data Visit {
   // Those who need one of its things washed overnight, if it's the day's last to use that.
   openers: List<Opener> = [],
   done: List<Tick> = [],
-  // Once a shift is over or its cleaning has begun, these are the things that it deep cleans.
-  settled: List<Int>? = none,
+  // Once a shift is over or has a tick, these are the only things that it deep cleans.
+  locked_deep_cleans: List<Int>? = none,
   // Once it's over, this is its checklist, which takes no more jobs and loses none.
   finished: List<Line>? = none,
   // Its own jobs, and the week's deep cleans, that staff have begun or ticked.

@@ -53,28 +53,40 @@ pub data Finished is Json { checklist: List<Listed>, overflow: List<Tick> }
   where checklist.all(job => checklist.count(other => other.tick() == job.tick()) == 1)
 
 // A job that stays at its time in a staff shift. It's kept once its start has passed, whether or
-// not it's still due. Until then it's only held because it's ticked.
-pub data Held is Json { job: JobId, start: Time, is_billed: Bool, is_kept: Bool }
+// not it's still due. Until then it's only held because it's ticked. `was_billed` is its bill as
+// that stood when it was saved.
+pub data Held { job: JobId, start: Time, was_billed: Bool, is_kept: Bool }
+Held is Json { was_billed as "is_billed" }
 
 // What a staff shift has done so far. It takes no other job before `open_from`.
 pub data Logbook is Json { open_from: Time = 0, held: List<Held> = [], done: List<JobId> = [] }
 
-pub data Shift is Json {
+pub data Shift {
   key id: Int,
   booking: Booking,
   done: List<Tick> = [],
-  // Once it's over or its cleaning has begun, these are the things that it deep cleans.
-  settled: List<Int>? = none,
+  // Once it's over or has a tick, its deep cleans are locked: it has these things', and no others.
+  locked_deep_cleans: List<Int>? = none,
   finished: Finished? = none,
   // Only a staff shift has one, which takes the place of its ticks and its finished checklist.
   logbook: Logbook? = none,
 }
 
+Shift is Json { locked_deep_cleans as "settled" }
+
 pub fn Shift.log(self) -> Logbook { @logbook else Logbook {} }
 
-// The things whose deep cleans count for nobody as a week's are given out, and those of them that
-// no tenant has. It holds until a change leaves others without a tenant, or gives one of these one.
-pub data Sharing is Json { uncounted: Set<Int> = Set(), left_out: Set<Int> = Set() }
+// How a week's deep cleans were shared. Both fields have the ids of things.
+pub data Sharing {
+  // The deep cleans that are charged to nobody while the others are given out. One may have gone to
+  // a tenant after all.
+  uncounted: Set<Int> = Set(),
+  // Those of them that no tenant ended up with. If a change alters these, the week is shared
+  // afresh.
+  without_tenant: Set<Int> = Set(),
+}
+
+Sharing is Json { without_tenant as "left_out" }
 
 pub type Refusal =
   | blank_name
@@ -336,11 +348,13 @@ pub fn Kitchen.set_let_go(edit self, jobs: [JobId], is_let_go: Bool) {
 
 pub fn Shift.has_begun(self, now: Now) -> Bool { @booking.is_over(now) or not @done.is_empty() }
 
-pub fn Kitchen.settle(edit self, id: Int, deep_cleans: List<Int>?) {
+// Passing none unlocks them.
+pub fn Kitchen.lock_deep_cleans(edit self, id: Int, deep_cleans: List<Int>?) {
   claim @has_other_shifts_of(old self, id) and identical(@tenants, old @tenants)
-  claim @shifts.get(id) == (old @shifts).get(id).map(was => Shift { ..was, settled: deep_cleans })
+  claim @shifts.get(id)
+    == (old @shifts).get(id).map(was => Shift { ..was, locked_deep_cleans: deep_cleans })
 
-  if edit @shifts.get(id) is some(shift) { shift.settled = deep_cleans }
+  if edit @shifts.get(id) is some(shift) { shift.locked_deep_cleans = deep_cleans }
 }
 
 pub fn Kitchen.finish(edit self, id: Int, finished: Finished?) {
@@ -425,7 +439,7 @@ pub fn Kitchen.keep_finished(edit self, present: Kitchen) {
       prove ended.booking.within(unmoved).marks
         == ended.booking.marks.filter(mark => is_unmoved(mark.item, old @outline, present.outline))
       if shift.booking.within(unmoved) != ended.booking.within(unmoved) { continue }
-      shift.settled = ended.settled
+      shift.locked_deep_cleans = ended.locked_deep_cleans
       shift.finished = ended.finished
       shift.keep_only(items)
       monday = ended.booking.day.monday()
@@ -500,7 +514,7 @@ pub fn Kitchen.move_item(edit self, id: Int, parent: Int?, before: Int?) {
 
   // Each booking has marked just what it had. It uses the same machines too, unless it's a part
   // that has moved.
-  claim if succeeds and (old @outline).item(id) is some(item) and not item.is_communal {
+  claim if succeeds and (old @outline).item(id) is some(item) and not item.is_automatic {
     every shift_id, was in old @shifts {
       @shifts.get(shift_id) is some(shift)
         and moving.keeps_use(
@@ -516,8 +530,8 @@ pub fn Kitchen.move_item(edit self, id: Int, parent: Int?, before: Int?) {
   new_entries = @outline.entries()
   from = old_entries.first_where(entry => entry.id == id) else panic("it was there to move")
   to = new_entries.first_where(entry => entry.id == id) else panic("a move loses nothing")
-  prove (old @outline).item(id) == from.item and to.item.is_communal == from.item.is_communal
-  if to.item.is_communal { return }
+  prove (old @outline).item(id) == from.item and to.item.is_automatic == from.item.is_automatic
+  if to.item.is_automatic { return }
   ids = @shifts.keys()
   for at, shift_id in ids {
     invariant every i, other in ids {
@@ -578,8 +592,8 @@ spec fn keeps_what_is_left(was: Shift, shift: Shift, items: [Int]) -> Bool {
 }
 
 spec fn keeps_deep_cleans(was: Shift, shift: Shift, items: [Int]) -> Bool {
-  before = was.settled else return shift.settled is none
-  shift.settled is some(after) and after == before.filter(thing => items.has(thing))
+  before = was.locked_deep_cleans else return shift.locked_deep_cleans is none
+  shift.locked_deep_cleans is some(after) and after == before.filter(thing => items.has(thing))
 }
 
 fn Shift.keep_only(edit self, items: [Int]) {
@@ -588,7 +602,7 @@ fn Shift.keep_only(edit self, items: [Int]) {
 
   @booking.marks.retain(mark => items.has(mark.item))
   @done.retain(tick => items.has(tick.thing))
-  if edit @settled is some(things) { things.retain(thing => items.has(thing)) }
+  if edit @locked_deep_cleans is some(things) { things.retain(thing => items.has(thing)) }
   if edit @finished is some(finished) {
     finished.checklist.retain(job => items.has(job.thing))
     finished.overflow.retain(job => items.has(job.thing))

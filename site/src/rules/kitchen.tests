@@ -62,7 +62,7 @@ test "a new item doesn't take over the marks and ticks of a removed one" {
   var kitchen = bakery()
   id = kitchen.book(booking(1, 6, 10))
   kitchen.set_done(id, washed, true)
-  kitchen.settle(id, [2])
+  kitchen.lock_deep_cleans(id, [2])
   kitchen.finish(id, Finished {
     checklist: [listed],
     overflow: [Tick { ..washed, occasion: :handover }],
@@ -73,7 +73,7 @@ test "a new item doesn't take over the marks and ticks of a removed one" {
   expect kitchen.shifts.get(id) == Shift {
     id,
     booking: Booking { ..booking(1, 6, 10), marks: [] },
-    settled: some([]),
+    locked_deep_cleans: some([]),
     finished: Finished { checklist: [], overflow: [] },
   }
 }
@@ -134,8 +134,8 @@ type Id = Int where 0 <= it <= 9
 
 fn laid_out(marked: [(Id, Bool)]) -> Kitchen {
   var kitchen = Kitchen()
-  for id, (parent, kind, is_communal) in layout {
-    kitchen.put_item(Item { id, parent, kind, name: "Item", is_communal })
+  for id, (parent, kind, is_automatic) in layout {
+    kitchen.put_item(Item { id, parent, kind, name: "Item", is_automatic })
   }
 
   kitchen.put_tenant(Tenant { id: 1, name: "Rye" })
@@ -210,4 +210,30 @@ test "staff and tenants aren't turned into each other, and a staff shift is all 
   expect kitchen.book(Booking { ..marked, hours: cleaning }) fails Refusal.not_all_cleaning
   expect kitchen.book(Booking { ..marked, marks: [] }) fails Refusal.not_all_cleaning
   kitchen.book(Booking { ..marked, hours: cleaning, marks: [] })
+}
+
+// As the page saved it before `is_communal`, `settled`, `is_billed` and `left_out` got other names
+// in the code. Rye had no time for the floor, so Sam mopped it.
+const saved_at_noon: List<Text> = [
+  `{"outline":{"items":[{"id":1,"kind":"room","name":"Bakery","rules":{"handover":"inherit",`,
+  `"allergen":"inherit","closing":{"set":{"task":"Mop","minutes":10}},`,
+  `"deep":{"set":{"task":"Scrub","minutes":90}}},"is_communal":false},`,
+  `{"id":2,"parent":1,"kind":"surface","name":"Floor","rules":{"handover":"inherit",`,
+  `"allergen":"inherit","closing":"inherit","deep":"inherit"},"is_communal":true}]},`,
+  `"tenants":[[1,{"id":1,"name":"Rye","color":0,"is_allergen_free":false,"is_staff":false}],`,
+  `[2,{"id":2,"name":"Sam","color":0,"is_allergen_free":false,"is_staff":true}]],`,
+  `"shifts":[[1,{"id":1,"booking":{"tenant":1,"day":"2027-03-01",`,
+  `"hours":{"from":360,"to":600,"cleanup":0},"marks":[{"item":1,"is_used":true}]},"done":[],`,
+  `"settled":[],"finished":{"checklist":[],"overflow":[{"thing":2,"occasion":"closing"}]}}],`,
+  `[2,{"id":2,"booking":{"tenant":2,"day":"2027-03-01",`,
+  `"hours":{"from":600,"to":660,"cleanup":60},"marks":[]},"done":[],`,
+  `"settled":[],"finished":{"checklist":[],"overflow":[]},"logbook":{"open_from":660,"held":[`,
+  `{"job":{"monday":"2027-03-01","shift":1,"thing":2,"occasion":"closing"},`,
+  `"start":600,"is_billed":true,"is_kept":true}],"done":[]}}]],`,
+  `"let_go":[],"sharings":{"2027-03-01":{"uncounted":[2],"left_out":[2]}}}`,
+]
+
+test "a saved kitchen keeps its form, whatever the code calls its fields" {
+  saved = saved_at_noon.join("")
+  expect json.encode(json.decode<Kitchen>(saved)) == saved
 }

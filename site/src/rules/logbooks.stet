@@ -47,7 +47,7 @@ pub fn catch_up(edit kitchen: Kitchen, shift: Shift, staffed: [Chore], now: Now)
     slot = chore.slot else continue
     is_kept = slot.start < open_from
     if not is_kept and not chore.is_done() { continue }
-    held.push(Held { job: chore.job_id(), start: slot.start, is_billed: slot.is_billed, is_kept })
+    held.push(Held { job: chore.job_id(), start: slot.start, was_billed: slot.is_billed, is_kept })
   }
 
   // As on a finished checklist, a job that an edited duty has pushed out returns if it fits again.

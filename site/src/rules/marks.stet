@@ -42,7 +42,7 @@ pub spec fn used_by(marks: [Mark], entries: [Entry]) -> [Int] {
 pub spec fn is_used_by(marks: [Mark], thing: Entry, entries: [Entry]) -> Bool {
   thing.item.kind is :surface | :machine | :part
     and (holds_marked(thing.id, marks, entries)
-      or (thing.item.is_communal
+      or (thing.item.is_automatic
         and thing.item.parent is some(parent)
         and holds_marked(parent, marks, entries)))
 }
@@ -61,8 +61,8 @@ fn is_marked(path: [Int], marks: [Mark]) -> Bool {
   false
 }
 
-// Returns the ids of the things that are used. Using a part means using its machine, and a communal
-// thing comes with anything else in its parent.
+// Returns the ids of the things that are used. Using a part means using its machine, and an
+// automatic thing comes with anything else in its parent.
 pub fn things_used(marks: [Mark], entries: [Entry]) -> List<Int> {
   claim result == used_by(marks, entries)
 
@@ -80,7 +80,7 @@ pub fn things_used(marks: [Mark], entries: [Entry]) -> List<Int> {
 fn is_used(entry: Entry, touched: Set<Int>) -> Bool {
   if not entry.item.kind.is_thing { return false }
   if touched.has(entry.id) { return true }
-  entry.item.is_communal and entry.item.parent is some(parent) and touched.has(parent)
+  entry.item.is_automatic and entry.item.parent is some(parent) and touched.has(parent)
 }
 
 // Returns the marks with a whole branch turned on or off, whatever was marked inside it. Turning
@@ -102,9 +102,9 @@ pub fn with_branch(marks: [Mark], entries: [Entry], branch: Entry, is_on: Bool) 
 // Whether it's a thing that's used and isn't automatic, or a place that's marked for the automatic
 // things which are all that it holds.
 fn is_chosen(entry: Entry, used: [Int], entries: [Entry]) -> Bool {
-  if entry.item.kind.is_thing { return not entry.item.is_communal and used.has(entry.id) }
+  if entry.item.kind.is_thing { return not entry.item.is_automatic and used.has(entry.id) }
   things = entries.filter(it => it.item.kind.is_thing and it.is_within(entry.id))
-  things.all(it => it.item.is_communal) and things.any(it => used.has(it.id))
+  things.all(it => it.item.is_automatic) and things.any(it => used.has(it.id))
 }
 
 fn overriding(marks: [Mark], entries: [Entry], branch: Entry, is_on: Bool) -> List<Mark> {

@@ -3,13 +3,13 @@ import ./outline { Item, Outline }
 const items = [
   Item { id: 1, kind: :room, name: "Bakery" },
   Item { id: 2, parent: 1, kind: :machine, name: "Mixer" },
-  Item { id: 3, parent: 2, kind: :part, name: "Guard", is_communal: true },
+  Item { id: 3, parent: 2, kind: :part, name: "Guard", is_automatic: true },
   Item { id: 4, parent: 2, kind: :part, name: "Hook" },
   Item { id: 5, parent: 2, kind: :part, name: "Whisk" },
   Item { id: 6, parent: 1, kind: :surface, name: "Bench" },
-  Item { id: 7, parent: 1, kind: :surface, name: "Floor", is_communal: true },
+  Item { id: 7, parent: 1, kind: :surface, name: "Floor", is_automatic: true },
   Item { id: 8, kind: :room, name: "Scullery" },
-  Item { id: 9, parent: 8, kind: :surface, name: "Sink", is_communal: true },
+  Item { id: 9, parent: 8, kind: :surface, name: "Sink", is_automatic: true },
 ]
 
 fn bakery() -> List<Entry> { (Outline.from(items) else panic("it's sound")).entries() }
@@ -27,7 +27,7 @@ test "a marked branch covers the things in it, and no place counts as a thing" {
   expect used_after([(8, true)]) == [9]
 }
 
-test "a part brings its machine, and the communal things around it" {
+test "a part brings its machine, and the automatic things around it" {
   expect used_after([(4, true)]) == [2, 3, 4, 7]
   expect used_after([(6, true)]) == [6, 7]
 }
@@ -49,9 +49,9 @@ test "a branch is covered wholly, partly or not at all" {
 const stations = [
   Item { id: 10, parent: 1, kind: :station, name: "Pastry" },
   Item { id: 11, parent: 10, kind: :surface, name: "Slab" },
-  Item { id: 12, parent: 10, kind: :surface, name: "Mat", is_communal: true },
+  Item { id: 12, parent: 10, kind: :surface, name: "Mat", is_automatic: true },
   Item { id: 13, parent: 1, kind: :station, name: "Wash-up" },
-  Item { id: 14, parent: 13, kind: :surface, name: "Drain", is_communal: true },
+  Item { id: 14, parent: 13, kind: :surface, name: "Drain", is_automatic: true },
 ]
 
 const boxes = [1, 2, 4, 5, 6, 8, 10, 11, 13]

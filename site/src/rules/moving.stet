@@ -27,7 +27,7 @@ spec fn marks_the_same(was: Marking, now: Marking) -> Bool {
 spec fn uses_the_same_machines(was: Marking, now: Marking) -> Bool {
   every a in was.entries {
     every b in now.entries {
-      if a.id == b.id and a.item.kind == :machine and not a.item.is_communal {
+      if a.id == b.id and a.item.kind == :machine and not a.item.is_automatic {
         is_used_by(was.marks, a, was.entries) == is_used_by(now.marks, b, now.entries)
       }
     }

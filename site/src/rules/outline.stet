@@ -18,15 +18,17 @@ pub table can_hold(outer: Kind, inner: Kind) -> Bool {
   _                 | _                    => false
 }
 
-pub data Item is Json {
+pub data Item {
   key id: Int,
   parent: Int? = none,
   kind: Kind,
   name: Text,
   rules: Rules = Rules {},
   // Whoever uses anything in its parent uses this too, as with a floor or a mixer's guard.
-  is_communal: Bool = false,
+  is_automatic: Bool = false,
 }
+
+Item is Json { is_automatic as "is_communal" }
 
 // Items that share a parent are shown in the order that they have here.
 pub type Outline { pub readonly items: List<Item> = [] } where is_sound(items)

@@ -343,8 +343,8 @@ test "a deep clean that a correction squeezes out moves to nobody else, and says
 // The version that saved it had already rewritten Crumb's list, when Owl canceled.
 test "a kitchen that was saved with no finished checklists opens with those that it showed" {
   var older = helpers.bakery()
-  older.settle(rye, [2])
-  older.settle(crumb, some([]))
+  older.lock_deep_cleans(rye, [2])
+  older.lock_deep_cleans(crumb, some([]))
   older.cancel(owl)
   saved = json.encode(older)
   expect not saved.contains("finished")

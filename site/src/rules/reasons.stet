@@ -56,7 +56,8 @@ pub fn why_unassigned(week: Plan, chore: Chore) -> Text {
   }
 
   if chore.job.occasion == :deep {
-    has_open_user = week.visits.any(it => it.settled is none and it.uses.has(chore.thing.id))
+    has_open_user =
+      week.visits.any(it => it.locked_deep_cleans is none and it.uses.has(chore.thing.id))
     if chore.job.candidates.is_empty() and not has_open_user {
       return "Each shift that used it is over, or has begun its cleaning."
     }

@@ -160,7 +160,7 @@ fn clash(week: Plan, first: Stay, second: Stay) -> Clash? {
   needs_care = first.tenant.is_allergen_free or second.tenant.is_allergen_free
   things = shared.filter(
     entry => entry.item.kind != :part
-      and (not entry.item.is_communal or (needs_care and has_allergen_wash(entry, shared)))
+      and (not entry.item.is_automatic or (needs_care and has_allergen_wash(entry, shared)))
   )
   if things.is_empty() { none } else { Clash { first, second, things } }
 }

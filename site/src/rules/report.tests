@@ -39,7 +39,7 @@ test "an automatic thing is a clash if it has an allergen wash, and either tenan
     (1, 2, 12, ""),
   ] {
     var kitchen = bakery()
-    kitchen.put_item(Item { id: 7, parent: 1, kind: :surface, name: "Sink", is_communal: true })
+    kitchen.put_item(Item { id: 7, parent: 1, kind: :surface, name: "Sink", is_automatic: true })
     kitchen.book(booking(first, 3, 9, 12, 30, [Mark { item: 2 }]))
     kitchen.book(booking(second, 3, from, 14, 30, [Mark { item: 5 }]))
     things = report_on(kitchen).clashes.flat_map(it => it.things.map(thing => thing.item.name))

@@ -199,18 +199,18 @@ pub spec fn is_deep_clean_due(thing: Size, entries: [Entry], visits: [Visit]) ->
 }
 
 spec fn is_keeping(visit: Visit, thing: Int) -> Bool {
-  visit.uses.has(thing) and visit.settled is some(kept) and kept.has(thing)
+  visit.uses.has(thing) and visit.locked_deep_cleans is some(kept) and kept.has(thing)
 }
 
-// A deep clean stays with a settled shift that has it. Otherwise any of its users may take it, as
-// long as they aren't settled or over.
+// A deep clean stays with a shift that has it locked. Otherwise any of its users may take it, as
+// long as they aren't over and their deep cleans aren't locked.
 pub spec fn is_open_to(visit: Visit, thing: Int, visits: [Visit]) -> Bool {
   visit.uses.has(thing)
     and visit.finished is none
     and if any other in visits { is_keeping(other, thing) } {
       is_keeping(visit, thing)
     } else {
-      visit.settled is none
+      visit.locked_deep_cleans is none
     }
 }
 

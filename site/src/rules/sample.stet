@@ -8,7 +8,7 @@ import ./outline { Item, Kind }
 import ./plan
 import ./settling
 
-table Spot    | parent: Spot? | kind: Kind | title: Str        | is_communal: Bool {
+table Spot    | parent: Spot? | kind: Kind | title: Str        | is_automatic: Bool {
   bakehouse   | none          | :room      | "Bakehouse"       | false
   mixing      | :bakehouse    | :station   | "Mixing station"  | false
   mixer       | :mixing       | :machine   | "Spiral mixer"    | false
@@ -171,7 +171,7 @@ fn build(today: Date) -> Kitchen {
       kind: spot.kind,
       name: spot.title,
       rules: spot.rules(),
-      is_communal: spot.is_communal,
+      is_automatic: spot.is_automatic,
     })
   }
 

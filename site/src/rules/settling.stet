@@ -13,9 +13,10 @@ import ./rounds
 import ./rulebook
 import ./stays { Stay }
 
-// Fixes the checklist of each shift that's over, and the deep cleans of each whose cleaning has
-// begun, and the jobs that staff have begun or ticked. Without this, a change of plans could give a
-// job to someone who has gone home, or take away one that's been done.
+// Settling does three things. It finishes the checklist of each shift that's over, locks the deep
+// cleans of each that's over or has a tick, and holds the jobs that staff have begun or ticked.
+// Without it, a change of plans could give a job to someone who has gone home, or take away one
+// that's been done.
 pub fn settle(edit kitchen: Kitchen, now: Now) {
   claim is_settling_of(old kitchen, kitchen, now)
 
@@ -35,11 +36,12 @@ pub fn settle(edit kitchen: Kitchen, now: Now) {
     invariant every it in running[..at] { kitchen.shifts.get(it.id)?.finished is none }
 
     if shift.finished is not none { kitchen.finish(shift.id, none) }
-    if shift.settled is not none and not shift.has_begun(now) { kitchen.settle(shift.id, none) }
+    if shift.locked_deep_cleans is not none and not shift.has_begun(now) {
+      kitchen.lock_deep_cleans(shift.id, none)
+    }
   }
 
-  waiting =
-    kitchen.shifts.values().filter(it => needs_settling(it, now) or needs_finishing(it, now))
+  waiting = kitchen.shifts.values().filter(it => needs_locking(it, now) or needs_finishing(it, now))
   behind = kitchen.shifts.values().filter(it => logbooks.is_behind(it, kitchen, now))
   last_day = (waiting + behind).map(shift => shift.booking.day).max() else return
   entries = kitchen.outline.entries()
@@ -94,7 +96,10 @@ fn settle_week(edit kitchen: Kitchen, week: Plan, now: Now) {
 
     invariant every done in week.stays[..at] { has_kept_its_jobs(done, week, kitchen, now) }
 
-    if needs_settling(stay.shift, now) { kitchen.settle(stay.shift.id, deep_cleans(week, stay)) }
+    if needs_locking(stay.shift, now) {
+      kitchen.lock_deep_cleans(stay.shift.id, deep_cleans_of(week, stay))
+    }
+
     if needs_finishing(stay.shift, now) { kitchen.finish(stay.shift.id, as_finished(week, stay)) }
   }
 }
@@ -125,7 +130,9 @@ spec fn finishes_none_early(kitchen: Kitchen, now: Now) -> Bool {
   every _, shift in kitchen.shifts { shift.finished is none or shift.booking.is_over(now) }
 }
 
-fn needs_settling(shift: Shift, now: Now) -> Bool { shift.settled is none and shift.has_begun(now) }
+fn needs_locking(shift: Shift, now: Now) -> Bool {
+  shift.locked_deep_cleans is none and shift.has_begun(now)
+}
 
 fn needs_finishing(shift: Shift, now: Now) -> Bool {
   shift.finished is none and shift.booking.is_over(now)
@@ -133,24 +140,24 @@ fn needs_finishing(shift: Shift, now: Now) -> Bool {
 
 // It's too late to give a deep clean to a shift that a change has put in the past, or has given its
 // first tick, so it has just those that it had before.
-pub fn hold_deep_cleans(edit after: Kitchen, before: Kitchen, now: Now) {
+pub fn lock_as_before(edit after: Kitchen, before: Kitchen, now: Now) {
   claim is_settling_of(old after, after, now)
 
-  begun = after.shifts.values().filter(it => needs_settling(it, now))
+  begun = after.shifts.values().filter(it => needs_locking(it, now))
   for shift in begun {
     // It had none if it was another tenant's, on another day or not there at all.
     if before.shifts.get(shift.id) is some(was) and was.booking.is_same_stay(shift.booking) {
       week = plan.for_week(before, was.booking.day.monday())
       stay = week.stays.first_where(it => it.shift.id == shift.id) else panic("it's booked")
-      after.settle(shift.id, deep_cleans(week, stay))
+      after.lock_deep_cleans(shift.id, deep_cleans_of(week, stay))
       after.keep_sharing(week.monday, week.sharing)
     } else {
-      after.settle(shift.id, some([]))
+      after.lock_deep_cleans(shift.id, some([]))
     }
   }
 }
 
-fn deep_cleans(week: Plan, stay: Stay) -> List<Int> {
+fn deep_cleans_of(week: Plan, stay: Stay) -> List<Int> {
   week.tenants_checklist(stay)
     .filter(chore => chore.job.occasion == :deep)
     .map(chore => chore.thing.id)

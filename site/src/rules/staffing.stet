@@ -145,7 +145,7 @@ fn chore_for(post: Post, held: Held, owner: Stay, entries: [Entry], stays: [Stay
 
   // An earlier version may have saved a bill that goes against how its tenant's shift ended.
   is_billed =
-    occasion != :deep and (chore.was_left_over() or (held.is_billed and not chore.was_left_with()))
+    occasion != :deep and (chore.was_left_over() or (held.was_billed and not chore.was_left_with()))
   chore.slot = Slot { owner, start: post.start, is_billed }
   chore
 }

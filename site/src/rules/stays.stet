@@ -57,7 +57,7 @@ pub fn Stay.visit(self, entries: [Entry], arrivals: [Arrival], held: [Job]) -> V
     is_allergen_free: @tenant.is_allergen_free,
     openers: overnight.openers(booking, uses, arrivals),
     done: @shift.done,
-    settled: @shift.settled,
+    locked_deep_cleans: @shift.locked_deep_cleans,
     finished: @shift.finished.map(
       it => finished_lists.lines_of(it.checklist, entries, uses, booking.hours.cleanup)
     ),
@@ -74,7 +74,7 @@ pub spec fn is_visit_of(stay: Stay, visit: Visit, entries: [Entry]) -> Bool {
     and visit.uses == marks.used_by(booking.marks, entries)
     and visit.is_allergen_free == stay.tenant.is_allergen_free
     and visit.done == stay.shift.done
-    and visit.settled == stay.shift.settled
+    and visit.locked_deep_cleans == stay.shift.locked_deep_cleans
     and (visit.finished is none) == (stay.shift.finished is none)
     and if visit.finished is some(lines) and stay.shift.finished is some(finished) {
       lines

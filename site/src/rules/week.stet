@@ -27,7 +27,8 @@ pub fn assign(entries: [Entry], visits: [Visit], carried: Ledger, edit sharing: 
     rota = hand_out(queue, entries, visits, carried, uncounted)
 
     // What was saved no longer holds, so the sharing starts afresh.
-    if not sharing.uncounted.is_empty() and left_out(rota, entries) != sharing.left_out {
+    if not sharing.uncounted.is_empty()
+        and without_tenant(rota, entries) != sharing.without_tenant {
       sharing = Sharing {}
       uncounted.clear()
       continue
@@ -47,12 +48,12 @@ pub fn assign(entries: [Entry], visits: [Visit], carried: Ledger, edit sharing: 
         == queue.filter(job => job.is_kept and job.cause == at)
     }
 
-    sharing = Sharing { uncounted, left_out: left_out(rota, entries) }
+    sharing = Sharing { uncounted, without_tenant: without_tenant(rota, entries) }
     return rota
   }
 }
 
-fn left_out(rota: Rota, entries: [Entry]) -> Set<Int> {
+fn without_tenant(rota: Rota, entries: [Entry]) -> Set<Int> {
   left = rota.assignments.filter(it => it.owner is none and it.job.occasion == :deep)
   Set.of(left.map(it => entries[it.job.thing].id))
 }

@@ -69,10 +69,10 @@ test "someone with a quarter of the use does a quarter of the deep cleans, over 
   expect turns.count(turn => turn == "deep 0: 2") == 2
 }
 
-test "a settled shift keeps its deep clean, and takes no more" {
+test "a shift whose deep cleans are locked keeps those, and takes no more" {
   entries = [thing(0, Rules { deep: taking(10) }), thing(1, Rules { deep: taking(10) })]
-  light = Visit { ..visit(1, 0, 6, 7), settled: [1] }
-  heavy = Visit { ..visit(2, 1, 6, 20), settled: [] }
+  light = Visit { ..visit(1, 0, 6, 7), locked_deep_cleans: [1] }
+  heavy = Visit { ..visit(2, 1, 6, 20), locked_deep_cleans: [] }
   expect owners(afresh(entries, [light, heavy], Ledger()), [light, heavy])
     == ["deep 0: nobody", "deep 1: 1"]
 }
@@ -87,7 +87,7 @@ type Booking {
   length: Few,
   cleanup: Hour,
   skips: Few,
-  is_settled: Bool,
+  has_begun: Bool,
 }
 
 fn Booking.visit(self) -> Visit {
@@ -103,12 +103,14 @@ fn three_things() -> List<Entry> {
   }))
 }
 
-test "settling some shifts changes nobody's jobs" (bookings: List<Booking>) {
+test "locking some shifts' deep cleans changes nobody's jobs" (bookings: List<Booking>) {
   var visits = bookings.map(booking => booking.visit()), sharing = Sharing {}
   before = assign(three_things(), visits, Ledger(), edit sharing)
   for at, booking in bookings {
     owned = before.assignments.filter(it => it.owner == at and it.job.occasion == :deep)
-    if booking.is_settled { visits[at].settled = owned.map(it => Int(it.job.thing)) }
+    if booking.has_begun {
+      visits[at].locked_deep_cleans = owned.map(it => Int(it.job.thing))
+    }
   }
 
   after = assign(three_things(), visits, Ledger(), edit sharing)
@@ -122,7 +124,7 @@ test "finishing some shifts changes nobody's jobs" (bookings: List<Booking>) {
   for at, booking in bookings {
     owned = before.assignments.filter(it => it.owner == at).map(it => it.job)
     lines = owned.map(it => jobs.Line { thing: it.thing, occasion: it.occasion, duty: it.duty })
-    if booking.is_settled { visits[at].finished = lines }
+    if booking.has_begun { visits[at].finished = lines }
   }
 
   after = assign(three_things(), visits, Ledger(), edit sharing)

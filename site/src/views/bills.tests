@@ -109,7 +109,7 @@ fn saved_without_minutes() -> Kitchen {
   floor = JobId { monday: march(1), shift: 1, thing: 6, occasion: :closing }
   kitchen.set_log(kitchen.book(booking(4, 1, 21, 22, 60, [])), Logbook {
     open_from: 1320,
-    held: [Held { job: floor, start: 1260, is_billed: true, is_kept: true }],
+    held: [Held { job: floor, start: 1260, was_billed: true, is_kept: true }],
   })
 
   kitchen

@@ -23,7 +23,7 @@ pub view ItemEditor(entry: Entry, on.remove) {
 
   fn rename(name: Text) { change_item(entry.id, item => item.name = name) }
 
-  fn set_communal(is_on: Bool) { change_item(entry.id, item => item.is_communal = is_on) }
+  fn set_automatic(is_on: Bool) { change_item(entry.id, item => item.is_automatic = is_on) }
 
   fn remove() {
     (id, name) = (entry.id, copy entry.item.name)
@@ -47,7 +47,11 @@ pub view ItemEditor(entry: Entry, on.remove) {
     <PlaceField item={entry.item}/>
     if entry.item.kind is :surface | :part and @parent is some(place) {
       <label>
-        <input type="checkbox" checked={entry.item.is_communal} on.change={set_communal(checked)}/>
+        <input
+          type="checkbox"
+          checked={entry.item.is_automatic}
+          on.change={set_automatic(checked)}
+        />
         "Automatic for anyone who uses {place}"
       </label>
     }

@@ -289,7 +289,7 @@ view StaffJob(chore: Chore) {
 
 view ClashNote(clash: Clash) {
   // Nobody marks an automatic thing.
-  verb = if clash.things.any(thing => thing.item.is_communal) { "use" } else { "have marked" }
+  verb = if clash.things.any(thing => thing.item.is_automatic) { "use" } else { "have marked" }
 
   <div class="panel note clash">
     <StayTitle stay={clash.first}/>

@@ -38,7 +38,7 @@ view Branch(entry: Entry, covered: Coverage, on.mark: Bool) {
       :partly => "mixed"
       :wholly => "true"
     }}
-    disabled={entry.item.is_communal}
+    disabled={entry.item.is_automatic}
     on.click={on.mark(covered != :wholly)}
   >
     <span class="box">
@@ -49,7 +49,7 @@ view Branch(entry: Entry, covered: Coverage, on.mark: Bool) {
       }
     </span>
     <span>
-      {entry.item.name} if entry.item.is_communal { <small>" · automatic"</small> }
+      {entry.item.name} if entry.item.is_automatic { <small>" · automatic"</small> }
     </span>
   </button>
 }

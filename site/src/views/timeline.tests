@@ -37,7 +37,7 @@ test "a drag shows the deep clean that a finished shift takes once it's moved la
   var kitchen = bakery()
   kitchen.set_hours(2, Hours { from: 360, to: 600, cleanup: 20 })
   kitchen.set_hours(3, Hours { from: 660, to: 780, cleanup: 45 })
-  kitchen.settle(3, some([]))
+  kitchen.lock_deep_cleans(3, some([]))
   tab = open_bakery("tonight")
   wait(5h)
   tab.store(:local, "kitchen", json.encode(kitchen))
