@@ -4,7 +4,9 @@ import widgets/dialog
 import widgets/shortcuts
 import widgets/toasts
 import widgets/tooltips
+import ./rules/changes
 import ./rules/kitchen { Kitchen }
+import ./rules/logbooks
 import ./rules/report
 import ./rules/settling
 import ./state
@@ -20,6 +22,10 @@ import ./views/sharing { DeepCleans }
 // Only settling may keep a checklist or reopen one, and the same goes for a shift's deep cleans.
 claim never uses Kitchen.finish except [settling.settle]
 claim never uses Kitchen.lock_deep_cleans except [settling.settle, settling.lock_as_before]
+
+// Only `changes.restored` puts together the steps of Undo and Redo.
+claim never uses Kitchen.keep_finished except [changes.restored]
+claim never uses logbooks.keep_begun except [changes.restored]
 
 table Screen | label: Str {
   tonight    | "Tonight"

@@ -9,8 +9,9 @@
 import json
 import test_tabs { BrowserTab, css, open_tab, role, wait }
 import time { Date }
+import ./rules/changes
 import ./rules/duties { Duty, Rule, Rules }
-import ./rules/hours { Hours }
+import ./rules/hours { Hours, Now }
 import ./rules/kitchen { Booking, Kitchen, Tenant }
 import ./rules/marks { Mark }
 import ./rules/outline { Item }
@@ -74,6 +75,13 @@ pub fn bakery() -> Kitchen {
   kitchen.book(booking(2, 1, 11, 13, 15, [Mark { item: 2 }]))
   kitchen.book(booking(1, 2, 6, 8, 30, [Mark { item: 5 }]))
   kitchen
+}
+
+// Returns the kitchen that the page shows once Undo or Redo has brought back a version.
+pub fn after_undo(version: Kitchen, present: Kitchen, now: Now) -> Kitchen {
+  var saved = changes.restored(version, present, now)
+  changes.bring_up_to_date(edit saved, now)
+  saved
 }
 
 // The sample kitchen's tenants, as the page names them. These are their hours on a Monday.

@@ -7,11 +7,9 @@ import ./rules/changes
 import ./rules/chores { Chore }
 import ./rules/hours { Hours, Now, minutes_in_day }
 import ./rules/kitchen { Kitchen, Tenant }
-import ./rules/logbooks
 import ./rules/plan
 import ./rules/report { Report }
 import ./rules/sample
-import ./rules/settling
 
 pub var now = read_clock()
 
@@ -53,7 +51,7 @@ fn follow_other_tab() {
 // While a shift is dragged, these are its id and the hours that are being tried.
 var trial: (Int, Hours)? = none
 
-pub live current = settled(@store.value, @now)
+pub live current = up_to_date(@store.value, @now)
 pub live week = plan.for_week(with_trial(), @monday)
 pub live chores = @week.chores()
 pub live days_chores = @chores.filter(chore => chore.stay().shift.booking.day == @day)
@@ -67,14 +65,9 @@ pub live is_unreadable = @store.is_unreadable
 pub live can_undo = @history.can_undo()
 pub live can_redo = @history.can_redo()
 
-fn settled(take saved: Kitchen, at: Now) -> Kitchen {
-  settle(edit saved, at)
+fn up_to_date(take saved: Kitchen, at: Now) -> Kitchen {
+  changes.bring_up_to_date(edit saved, at)
   saved
-}
-
-fn settle(edit saved: Kitchen, at: Now) {
-  saved.record_minutes()
-  settling.settle(edit saved, at)
 }
 
 fn by_name(take unsorted: List<Tenant>) -> List<Tenant> {
@@ -87,7 +80,7 @@ pub fn change<E>(make_change: pure fn(edit Kitchen) fails E) fails E {
 }
 
 // Its shifts that have ended since it was copied get the jobs that they'd have left with.
-pub fn replace_kitchen(replacement: Kitchen) { save((_, at) => settled(replacement, at)) }
+pub fn replace_kitchen(replacement: Kitchen) { save((_, at) => up_to_date(replacement, at)) }
 
 // Every change goes through here, so that the past is settled before anything can disturb it.
 fn save<E>(successor: pure fn(Kitchen, Now) -> Kitchen fails E) fails E {
@@ -95,7 +88,7 @@ fn save<E>(successor: pure fn(Kitchen, Now) -> Kitchen fails E) fails E {
   at = @now
   @trial = none
   (before, is_changed) = @store.change(saved => {
-    settle(edit saved, at)
+    changes.bring_up_to_date(edit saved, at)
     next = successor(saved, at)
     was = replace(edit saved, next)
     (was, was != saved)
@@ -111,12 +104,9 @@ pub fn step_forward() { step_through_history(is_back: false) }
 fn step_through_history(is_back: Bool) {
   @now = read_clock()
   present = copy @current
-  var restored = copy present
-  has_moved = if is_back { @history.undo(edit restored) } else { @history.redo(edit restored) }
-  if not has_moved { return }
-  restored.keep_finished(present)
-  logbooks.keep_begun(edit restored, present, @now)
-  @store.set(restored)
+  var version = copy present
+  has_moved = if is_back { @history.undo(edit version) } else { @history.redo(edit version) }
+  if has_moved { @store.set(changes.restored(version, present, @now)) }
 }
 
 pub fn set_done(chore: Chore, is_done: Bool) {

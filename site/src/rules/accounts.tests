@@ -1,10 +1,9 @@
 // Compares the sharing of deep cleans with a plain model, which calls none of the planner's code.
-import ../helpers { booking, march }
+import ../helpers { after_undo, booking, march }
 import ./changes
 import ./duties { Duty, Rule, Rules }
 import ./hours { Now }
 import ./kitchen { Booking, Kitchen }
-import ./logbooks
 import ./marks { Mark }
 import ./outline { Item }
 import ./settling
@@ -246,13 +245,7 @@ fn expect_only_bookings_to_move_them(rushes: [Rush], acts: [Act]) {
     now = Now { day: march(day) }
     settling.settle(edit kitchen, now)
     kitchen = changes.changed(kitchen, now, it => act.make(edit it, day) catch _ {})
-    if act is :wait_and_undo {
-      present = replace(edit kitchen, before)
-      kitchen.keep_finished(present)
-      logbooks.keep_begun(edit kitchen, present, now)
-      settling.settle(edit kitchen, now)
-    }
-
+    if act is :wait_and_undo { kitchen = after_undo(before, kitchen, now) }
     if act is not :book(_) {
       expect tenants_deep_cleans(kitchen) == tenants_deep_cleans(before)
     }

@@ -1,11 +1,10 @@
 // Draws runs of edits as the clock goes on, and judges the bills by how each shift really ended.
-import ../helpers { bakery, booking, march }
+import ../helpers { after_undo, bakery, booking, march }
 import ./changes
 import ./chores { Chore }
 import ./duties { Duty, Occasion, Rule }
 import ./hours { Hours, Now }
 import ./kitchen { Kitchen, Tenant, Tick }
-import ./logbooks
 import ./marks { Mark }
 import ./plan { Plan }
 import ./report { Report }
@@ -111,13 +110,10 @@ test "whatever is edited once a tenant has left, they're billed by how their shi
 
     settling.settle(edit kitchen, now)
     before = copy kitchen
-    if event.act is :undo_or_redo {
-      kitchen = put_aside
-      kitchen.keep_finished(before)
-      logbooks.keep_begun(edit kitchen, before, now)
-      settling.settle(edit kitchen, now)
+    kitchen = if event.act is :undo_or_redo {
+      after_undo(put_aside, before, now)
     } else {
-      kitchen = changes.changed(before, now, it => event.act.make(edit it, now) catch _ {})
+      changes.changed(before, now, it => event.act.make(edit it, now) catch _ {})
     }
 
     week = week_of(kitchen)

@@ -1,11 +1,20 @@
-// Every change to a kitchen goes through here, so that it leaves the past as it was.
+// The three ways that a kitchen moves on: the clock, a change, and Undo or Redo. The page and the
+// tests both take these steps from here.
 import ./hours { Now }
 import ./kitchen { Kitchen }
 import ./logbooks
 import ./settling
 import ./ticks
 
-// Returns the kitchen as it is after a change, and settled. `before` has been settled already.
+// Readies a kitchen that was saved or copied at some earlier time. An earlier version may have
+// saved its finished checklists without their minutes. Settling never alters a finished checklist,
+// so filling those in is a step of its own.
+pub fn bring_up_to_date(edit saved: Kitchen, now: Now) {
+  saved.record_minutes()
+  settling.settle(edit saved, now)
+}
+
+// Returns the kitchen as it is after a change, and settled. `before` is up to date already.
 pub fn changed<E>(before: Kitchen, now: Now, make_change: fn(edit Kitchen) fails E) -> Kitchen
     fails E {
   var after = copy before
@@ -22,4 +31,12 @@ pub fn changed<E>(before: Kitchen, now: Now, make_change: fn(edit Kitchen) fails
 fn forget_lost_choices(edit after: Kitchen, before: Kitchen) {
   lost = after.let_go.keys().filter(job => not logbooks.is_in_both(job, before, after))
   after.set_let_go(lost, false)
+}
+
+// Returns what's saved when Undo or Redo brings back a version. What has happened since it was put
+// aside still has, so it takes the finished checklists and the begun staff jobs of `present`.
+pub fn restored(take version: Kitchen, present: Kitchen, now: Now) -> Kitchen {
+  version.keep_finished(present)
+  logbooks.keep_begun(edit version, present, now)
+  version
 }

@@ -1,6 +1,6 @@
 // Staff in the bakery that was planned by hand, as the clock goes on and plans change.
 import json
-import ../helpers { bakery, booking, march }
+import ../helpers { after_undo, bakery, booking, march }
 import ./changes
 import ./duties { Duty, Rules }
 import ./hours { Hours, clock }
@@ -188,7 +188,7 @@ test "a job that Undo gives back to the shift that began it first leaves the oth
   change(edit kitchen, at(20, 5), it => it.cancel(sams_shift))
   settling.settle(edit kitchen, at(20, 10))
   expect jobs_of(6, kitchen, at(20, 10)) == ["20:05 Floor"]
-  keep_begun(edit undone, kitchen, at(20, 10))
+  undone = after_undo(undone, kitchen, at(20, 10))
   expect jobs_of(sams_shift, undone, at(20, 10)) == ["20:00 Floor"]
   change(edit undone, at(20, 10), it => it.cancel(sams_shift))
   expect jobs_of(6, undone, at(20, 10)) == ["20:10 Floor"]
@@ -228,7 +228,7 @@ test "a kept job that's let go while it's pushed out only comes back once it's b
   var undone = copy kitchen
   set_all_let_go(edit kitchen, at(22), false)
   expect jobs_of(sams_shift, kitchen, at(22)) == ["20:00 Floor"]
-  keep_begun(edit undone, kitchen, at(22))
+  undone = after_undo(undone, kitchen, at(22))
   expect let_go_at(undone, at(22)) == ["Floor"]
 }
 

@@ -1,14 +1,13 @@
 // Compares the jobs that staff are given with a plain model, which tries every minute in turn, and
 // then draws runs of changes as the clock goes on.
 import time { Date }
-import ../helpers { bakery, march }
+import ../helpers { after_undo, bakery, march }
 import ./changes
 import ./chores { total_minutes }
 import ./duties { Duty, Occasion, Rules }
 import ./hours { Hours, Now }
 import ./jobs
 import ./kitchen { Booking, Kitchen, Shift, Tenant }
-import ./logbooks
 import ./marks { Mark }
 import ./outline { Item }
 import ./plan
@@ -317,13 +316,6 @@ fn expect_past_kept(before: Kitchen, after: Kitchen, now: Now) {
   }
 }
 
-fn restored(take version: Kitchen, present: Kitchen, now: Now) -> Kitchen {
-  version.keep_finished(present)
-  logbooks.keep_begun(edit version, present, now)
-  settling.settle(edit version, now)
-  version
-}
-
 // Rye and then Owl use everything, with no time to clean it, before Crumb comes on the Monday.
 const opening = [
   Wish { person: 0, day: 1, from: 0, length: 0, cleanup: 0, item: 0 },
@@ -356,7 +348,7 @@ test "whatever changes and whenever, staff's jobs are safe, and those that have 
 
     before = copy kitchen
     kitchen = if event.act is :undo_or_redo {
-      restored(put_aside, before, now)
+      after_undo(put_aside, before, now)
     } else {
       changes.changed(before, now, it => event.act.make(edit it) catch _ {})
     }
@@ -379,7 +371,7 @@ test "whatever changes and whenever, staff's jobs are safe, and those that have 
 
     // Undoing it at once puts everything back.
     if event.act is not :undo_or_redo {
-      undone = restored(before, kitchen, now)
+      undone = after_undo(before, kitchen, now)
       expect shown(undone) == showed and undone.let_go == before.let_go
     }
   }
