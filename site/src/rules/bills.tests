@@ -1,15 +1,12 @@
 // Draws runs of edits as the clock goes on, and judges the bills by how each shift really ended.
 import ../helpers { after_undo, bakery, booking, march }
 import ./changes
-import ./chores { Chore }
 import ./duties { Duty, Occasion, Rule }
 import ./hours { Hours, Now }
-import ./kitchen { Kitchen, Tenant, Tick }
+import ./kitchen { Kitchen }
 import ./marks { Mark }
-import ./plan { Plan }
 import ./report { Report }
 import ./settling
-import ./stays { Stay }
 
 type Pick = Int where 0 <= it <= 4
 
@@ -71,17 +68,17 @@ fn expect_finished_lists_kept(before: Plan, after: Plan, now: Now) {
 }
 
 // What a shift showed in its last minute.
-type Ending { checklist: List<Tick>, overflow: List<Tick> }
+type LastMinute { checklist: List<Tick>, overflow: List<Tick> }
 
-fn ending_of(week: Plan, stay: Stay) -> Ending {
+fn last_minute_of(week: Plan, stay: Stay) -> LastMinute {
   left = week.left.filter(it => it.cause == stay and it.job.occasion != :deep)
-  Ending {
+  LastMinute {
     checklist: week.checklist(stay).map(it => it.tick()),
     overflow: left.map(it => it.tick()),
   }
 }
 
-fn expect_true_to(ending: Ending, chore: Chore, week: Plan) {
+fn expect_true_to(ending: LastMinute, chore: Chore, week: Plan) {
   if ending.checklist.has(chore.tick()) { expect chore.slot?.owner == chore.cause }
   is_overflow = ending.overflow.has(chore.tick())
   if chore.is_with_staff() { expect chore.is_billed() == is_overflow }
@@ -98,13 +95,13 @@ test "whatever is edited once a tenant has left, they're billed by how their shi
   kitchen.put_tenant(Tenant { id: sam, name: "Sam", is_staff: true })
   kitchen.set_hours(2, Hours { from: 360, to: 600, cleanup: 8 + 7 * ryes_cleanup })
   kitchen.book(booking(sam, 1, 22, 23, 60, []))
-  var put_aside = copy kitchen, endings = Map<Int, Ending>()
+  var put_aside = copy kitchen, endings = Map<Int, LastMinute>()
   for event in events {
     showed = week_of(kitchen)
     now.time = min(now.time + 60 * event.hours_later, 23 * 60)
     for stay in showed.stays {
       if stay.shift.finished is none and stay.shift.booking.is_over(now) {
-        endings[stay.shift.id] = ending_of(showed, stay)
+        endings[stay.shift.id] = last_minute_of(showed, stay)
       }
     }
 

@@ -10,7 +10,7 @@ import ./stays { Stay }
 // only then can it be let go.
 pub data Chore { job: Job, thing: Entry, cause: Stay, slot: Slot?, is_let_go: Bool = false }
 
-// A job is billed if staff have it, and it's overflow of the shift that made it fall due.
+// Who has a job, and when. Only one that staff have can be billed, which bills.stet decides.
 pub data Slot { owner: Stay, start: Int, is_billed: Bool = false }
 
 pub fn Chore.id(self) -> Text { "{@job.occasion.name}-{@thing.id}-{@cause.shift.id}" }
@@ -45,26 +45,6 @@ pub spec fn Chore.is_in_staff_hours(self) -> Bool {
 pub fn Chore.needs_chasing(self) -> Bool { @slot is none and not @is_let_go }
 
 pub fn Chore.is_billed(self) -> Bool { @slot?.is_billed else false }
-
-// Whether it was on the checklist of the shift that made it fall due, when that ended.
-pub fn Chore.was_left_with(self) -> Bool {
-  @cause.shift.finished is some(finished) and finished.checklist.any(job => job.tick() == @tick())
-}
-
-// Whether the shift that made it fall due is over, and it didn't fit when that ended.
-pub fn Chore.was_left_over(self) -> Bool {
-  @cause.shift.finished is some(finished)
-    and finished.overflow.has(@tick())
-    and not @was_left_with()
-}
-
-// Whether a shift's own job is unassigned because its tenant had left. Otherwise it's overflow.
-pub fn Chore.is_late(self) -> Bool {
-  @slot is none
-    and @job.occasion != :deep
-    and @cause.shift.finished is not none
-    and not @was_left_over()
-}
 
 pub fn Chore.is_done(self) -> Bool {
   slot = @slot else return false

@@ -1,5 +1,6 @@
 // A booking that's still being filled in, and what would come of it.
 import time { Date }
+import ./bills { is_late }
 import ./changes
 import ./chores { Chore, total_minutes }
 import ./hours { Hours, Now, Time }
@@ -95,7 +96,7 @@ pub fn Draft.forecast(self, before: Kitchen, now: Now) -> Forecast {
     minutes: total_minutes(given),
     staffed: own.filter(chore => chore.is_with_staff() and chore.job.occasion != :deep),
     let_go: own.filter(chore => chore.is_let_go and chore.job.occasion != :deep),
-    minutes_over: total_minutes(chased.filter(chore => not chore.is_late())),
-    minutes_late: total_minutes(chased.filter(chore => chore.is_late())),
+    minutes_over: total_minutes(chased.filter(chore => not is_late(chore))),
+    minutes_late: total_minutes(chased.filter(chore => is_late(chore))),
   }
 }

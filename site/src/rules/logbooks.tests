@@ -1,6 +1,7 @@
 // Staff in the bakery that was planned by hand, as the clock goes on and plans change.
 import json
 import ../helpers { after_undo, bakery, booking, march }
+import ./bills
 import ./changes
 import ./duties { Duty, Rules }
 import ./hours { Hours, clock }
@@ -8,7 +9,6 @@ import ./kitchen { Refusal, Tenant }
 import ./marks { Mark }
 import ./outline { Item }
 import ./plan
-import ./report
 import ./settling
 import ./warnings
 
@@ -56,7 +56,7 @@ fn tick_all(edit kitchen: Kitchen, now: Now, is_done: Bool = true) {
 }
 
 fn owls_bill(kitchen: Kitchen, now: Now) -> Int {
-  report.minutes_billed(week_at(kitchen, now), kitchen.tenant(3))
+  bills.minutes_billed(week_at(kitchen, now), kitchen.tenant(3))
 }
 
 test "a tie goes to the staff shift that was booked first, though the other starts earlier" {
@@ -142,7 +142,7 @@ test "a job that staff began after its tenant left stays unbilled when that shif
   change(edit kitchen, at(14), it => it.cancel(owl))
   change(edit kitchen, at(16), it => it.set_hours(crumb, between(11, 13, 0)))
   expect jobs_of(sams_shift, kitchen, at(16)) == ["14:00 Floor", "14:10 Mixer", "14:14 Guard"]
-  expect report.minutes_billed(week_at(kitchen, at(16)), kitchen.tenant(2)) == 0
+  expect bills.minutes_billed(week_at(kitchen, at(16)), kitchen.tenant(2)) == 0
 }
 
 test "a job that would fit as its shift ends isn't overflow, though staff had ticked it" {

@@ -1,5 +1,6 @@
 // Turns a saved kitchen into the plan for a week, in the form that the screens read.
 import time { Date }
+import ./bills
 import ./chores { Chore, Slot }
 import ./deep { Ledger }
 import ./gaps { Gap }
@@ -46,7 +47,7 @@ pub type Plan {
   claim staffing.are_outdated(@outdated, @rota, @entries, @stays)
   // No tenant is billed for a job that was on their checklist when their shift ended, and each is
   // billed for those that didn't fit then.
-  claim every chore in @left + @outdated { staffing.is_billed_fairly(chore) }
+  claim every chore in @left + @outdated { bills.is_billed_fairly(chore) }
   // A job that's withheld from the tenants is one that staff really have.
   claim every chore in @left {
     if chore.slot is none and @visits.get(chore.job.cause) is some(visit) {

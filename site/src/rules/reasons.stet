@@ -1,5 +1,6 @@
 // Says in words why a job went where it did, which is what settles an argument.
 import time { Date }
+import ./bills { is_late }
 import ./chores { Chore }
 import ./deep
 import ./hours { clock, span }
@@ -51,7 +52,7 @@ fn name_of(week: Plan, tenant: Int) -> Text {
 }
 
 pub fn why_unassigned(week: Plan, chore: Chore) -> Text {
-  if chore.is_late() {
+  if is_late(chore) {
     return "{chore.cause.tenant.name} had already left when it fell due."
   }
 

@@ -1,7 +1,8 @@
 // What the manager needs to hear about a week.
+import ./bills { is_late }
 import ./chores { Chore, total_minutes }
 import ./hours { Now }
-import ./kitchen { Finished, Tenant, Tick }
+import ./kitchen { Finished, Tick }
 import ./outline { Entry }
 import ./plan { Plan }
 import ./stays { Stay }
@@ -49,12 +50,12 @@ pub fn Report.of(week: Plan) -> Report {
     invariant is_permutation(
       overflows.flat_map(it => it.chores),
       unassigned.filter(
-        chore => chore.cause.at < at and chore.job.occasion != :deep and not chore.is_late()
+        chore => chore.cause.at < at and chore.job.occasion != :deep and not is_late(chore)
       ),
     )
     invariant is_permutation(
       late_jobs.flat_map(it => it.chores),
-      unassigned.filter(chore => chore.cause.at < at and chore.is_late()),
+      unassigned.filter(chore => chore.cause.at < at and is_late(chore)),
     )
 
     if overflow(week, stay, unassigned) is some(it) { overflows.push(it) }
@@ -125,12 +126,12 @@ fn overflow(week: Plan, stay: Stay, unassigned: [Chore]) -> Overflow? {
   proved require week.stays.get(stay.at) == stay
   proved require unassigned == week.unassigned()
   spec own = unassigned.filter(
-    chore => chore.cause.at == stay.at and chore.job.occasion != :deep and not chore.is_late()
+    chore => chore.cause.at == stay.at and chore.job.occasion != :deep and not is_late(chore)
   )
   claim if result is some(it) { it.chores == own and is_overflow(it, week) } else { own.is_empty() }
 
   chores = unassigned.filter(
-    chore => chore.cause.at == stay.at and chore.job.occasion != :deep and not chore.is_late()
+    chore => chore.cause.at == stay.at and chore.job.occasion != :deep and not is_late(chore)
   )
   if chores.is_empty() { return none }
   staffed = week.staffed().filter(chore => chore.is_billed() and chore.cause.at == stay.at)
@@ -144,10 +145,10 @@ fn late(stay: Stay, unassigned: [Chore]) -> Late? {
     if chore.cause.at == stay.at { chore.cause == stay }
   }
 
-  spec own = unassigned.filter(chore => chore.cause.at == stay.at and chore.is_late())
+  spec own = unassigned.filter(chore => chore.cause.at == stay.at and is_late(chore))
   claim if result is some(it) { it.chores == own and is_after_leaving(it) } else { own.is_empty() }
 
-  chores = unassigned.filter(chore => chore.cause.at == stay.at and chore.is_late())
+  chores = unassigned.filter(chore => chore.cause.at == stay.at and is_late(chore))
   if chores.is_empty() { none } else { Late { stay, chores } }
 }
 
@@ -179,11 +180,6 @@ pub fn alarm_count(week: Plan, found: Report) -> Int {
   week.unassigned().count(chore => chore.needs_chasing())
     + found.clashes.size
     + week.earlier_warnings.count(it => not it.wash.is_let_go)
-}
-
-// Returns the minutes of a tenant's overflow, from this week, that staff have taken.
-pub fn minutes_billed(week: Plan, tenant: Tenant) -> Int {
-  total_minutes(week.staffed().filter(it => it.is_billed() and it.cause.tenant.id == tenant.id))
 }
 
 // Returns the shift that comes nearest to having time for an unassigned job.

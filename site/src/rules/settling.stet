@@ -1,5 +1,6 @@
 // What happens as a shift ends, or as its cleaning begins. Settling saves the jobs that the plan
 // gives it then, so that no later change can move them.
+import ./bills
 import ./chores { Chore }
 import ./deep { Ledger }
 import ./finished_lists
@@ -221,12 +222,7 @@ fn as_finished(week: Plan, stay: Stay) -> Finished {
     }
   }
 
-  // Staff may hold a job that would fit by now, or one that fell due after a corrected shift ended.
-  own = week.left.filter(chore => chore.cause.at == stay.at and chore.job.occasion != :deep)
-  overflow = own.filter(
-    it => (it.slot is none or it.is_billed()) and it.job.duty.minutes > week.rota.spare[stay.at]
-  )
-  Finished { checklist, overflow: overflow.map(chore => chore.tick()) }
+  Finished { checklist, overflow: bills.overflow_at_end(week, stay) }
 }
 
 spec fn listed_for(week: Plan, stay: Stay) -> [Listed] {

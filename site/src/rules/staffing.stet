@@ -1,11 +1,12 @@
 // Gives staff the jobs of one week that no tenant could take.
 import time { Date }
+import ./bills { is_billed_fairly }
 import ./chores { Chore, Slot }
 import ./duties { Minutes, urgency }
 import ./gaps { Gap }
 import ./hours { minute_of }
 import ./jobs { Job }
-import ./kitchen { Held, JobId, Kitchen, Tick }
+import ./kitchen { Held, JobId, Kitchen }
 import ./outline { Entry }
 import ./overnight { Arrival }
 import ./rota { Rota }
@@ -26,20 +27,6 @@ pub spec fn is_posted(chore: Chore, all: Map<Int, Round>) -> Bool {
 // A chore says that it's let go just when the manager chose so, and then nobody has it.
 pub spec fn follows_choice(chore: Chore, let_go: Set<JobId>) -> Bool {
   chore.is_let_go == let_go.has(chore.job_id()) and if chore.is_let_go { chore.slot is none }
-}
-
-// Nobody is billed for a deep clean, or for a job that was on their checklist as their shift ended.
-// A job that didn't fit then is always billed.
-pub spec fn is_billed_fairly(chore: Chore) -> Bool {
-  slot = chore.slot else return true
-  if chore.job.occasion == :deep { return not slot.is_billed }
-  finished = chore.cause.shift.finished else return true
-  (thing, occasion) = (chore.thing.id, chore.job.occasion)
-  if any job in finished.checklist { job.thing == thing and job.occasion == occasion } {
-    not slot.is_billed
-  } else {
-    slot.is_billed or not finished.overflow.has(Tick { thing, occasion })
-  }
 }
 
 // Each job that the rota gives to no tenant is in `left` once, with a slot if staff have it.
@@ -143,10 +130,7 @@ fn chore_for(post: Post, held: Held, owner: Stay, entries: [Entry], stays: [Stay
     slot: none,
   }
 
-  // An earlier version may have saved a bill that goes against how its tenant's shift ended.
-  is_billed =
-    occasion != :deep and (chore.was_left_over() or (held.was_billed and not chore.was_left_with()))
-  chore.slot = Slot { owner, start: post.start, is_billed }
+  chore.slot = Slot { owner, start: post.start, is_billed: bills.decide(chore, held) }
   chore
 }
 
@@ -304,10 +288,9 @@ fn place(edit chore: Chore, own_gaps: [Gap], edit all: Map<Int, Round>) {
   }
 
   Opening { shift, start, .. } = earliest(own_gaps, chore.job.duty.minutes, all) else return
-  is_billed = chore.job.occasion != :deep and not chore.is_late()
   edit round = all.get(shift) else panic("it has the opening")
   round.add(Post { job: chore.job_id(), duty: chore.job.duty, start })
-  chore.slot = Slot { owner: round.stay, start, is_billed }
+  chore.slot = Slot { owner: round.stay, start, is_billed: bills.decide(chore, none) }
 }
 
 // `start` is a time of day, and `minute` is the same time counted across days.

@@ -2,6 +2,7 @@
 // then draws runs of changes as the clock goes on.
 import time { Date }
 import ../helpers { after_undo, bakery, march }
+import ./bills
 import ./changes
 import ./chores { total_minutes }
 import ./duties { Duty, Occasion, Rules }
@@ -157,7 +158,7 @@ test "staff get just what a plain model gives them, and tenants what they'd have
     for id in 1..=3 {
       own = bare.unassigned().filter(it => it.job.occasion != :deep and it.cause.tenant.id == id)
       taken = own.filter(it => not week.unassigned().any(left => left.id() == it.id()))
-      expect report.minutes_billed(week, kitchen.tenant(id)) == total_minutes(taken)
+      expect bills.minutes_billed(week, kitchen.tenant(id)) == total_minutes(taken)
     }
   }
 

@@ -2,6 +2,7 @@
 // and unticked jobs.
 import icons { Icon }
 import time { Date }
+import ../rules/bills { minutes_billed }
 import ../rules/chores { Chore }
 import ../rules/gaps { Gap }
 import ../rules/hours { Hours, clock, minute_of, minutes_in_day, span }
@@ -236,7 +237,7 @@ view DeepCleanNote(chore: Chore) {
 
 view StaffJobs() {
   live bills = state.tenants
-    .map(tenant => (tenant, report.minutes_billed(state.week, tenant)))
+    .map(tenant => (tenant, minutes_billed(state.week, tenant)))
     .filter(((_, minutes)) => minutes > 0)
 
   <section>
