@@ -13,6 +13,7 @@ import ./rulebook
 pub fn assign(entries: [Entry], visits: [Visit], carried: Ledger, edit sharing: Sharing) -> Rota {
   proved require every visit in visits { visit.is_sound(entries) }
   claim rulebook.allows(result, entries, visits)
+  claim terminates
 
   // A deep clean that no tenant has counts for nobody.
   claim every it in result.assignments {
@@ -22,35 +23,37 @@ pub fn assign(entries: [Entry], visits: [Visit], carried: Ledger, edit sharing: 
   }
 
   queue = queue_of(entries, visits)
-  var uncounted = copy sharing.uncounted
-  loop {
-    rota = hand_out(queue, entries, visits, carried, uncounted)
+  var rota = hand_out(queue, entries, visits, carried, sharing.uncounted)
 
-    // What was saved no longer holds, so the sharing starts afresh.
-    if not sharing.uncounted.is_empty()
-        and without_tenant(rota, entries) != sharing.without_tenant {
-      sharing = Sharing {}
-      uncounted.clear()
-      continue
-    }
-
-    if stop_counting(rota, entries, edit uncounted) { continue }
-
-    // A finished shift is a candidate only for its kept jobs, and it has time for them all.
-    prove every at in 0..visits.size {
-      if visits[at].finished is not none {
-        every it in rota.assignments { (it.owner == at) == (it.job.is_kept and it.job.cause == at) }
-      }
-    }
-
-    prove every at in 0..visits.size {
-      rota.assignments.filter(it => it.job.is_kept and it.job.cause == at).map(it => it.job)
-        == queue.filter(job => job.is_kept and job.cause == at)
-    }
-
-    sharing = Sharing { uncounted, without_tenant: without_tenant(rota, entries) }
-    return rota
+  // What was saved holds for as long as the same deep cleans have no tenant.
+  if not sharing.uncounted.is_empty() and without_tenant(rota, entries) != sharing.without_tenant {
+    sharing.uncounted.clear()
+    rota = hand_out(queue, entries, visits, carried, sharing.uncounted)
   }
+
+  // The week is shared again until tenants have every deep clean that counts. Each time at least
+  // one more stops counting, and none starts again, so this ends.
+  while stop_counting(rota, entries, edit sharing.uncounted) {
+    invariant rota.assignments.map(it => it.job) == queue
+    decreases still_counting(queue, entries, sharing.uncounted)
+
+    rota = hand_out(queue, entries, visits, carried, sharing.uncounted)
+  }
+
+  // A finished shift is a candidate only for its kept jobs, and it has time for them all.
+  prove every at in 0..visits.size {
+    if visits[at].finished is not none {
+      every it in rota.assignments { (it.owner == at) == (it.job.is_kept and it.job.cause == at) }
+    }
+  }
+
+  prove every at in 0..visits.size {
+    rota.assignments.filter(it => it.job.is_kept and it.job.cause == at).map(it => it.job)
+      == queue.filter(job => job.is_kept and job.cause == at)
+  }
+
+  sharing.without_tenant = without_tenant(rota, entries)
+  rota
 }
 
 fn without_tenant(rota: Rota, entries: [Entry]) -> Set<Int> {
@@ -62,16 +65,41 @@ fn counts(job: Job, entries: [Entry], uncounted: Set<Int>) -> Bool {
   job.occasion == :deep and not uncounted.has(entries[job.thing].id)
 }
 
+spec fn still_counting(queue: [Job], entries: [Entry], uncounted: Set<Int>) -> Int {
+  queue.count(
+    job => job.occasion == :deep and entries.get(job.thing) is some(it) and not uncounted.has(it.id)
+  )
+}
+
+proof fn fewer_count(queue: [Job], stopped: Job, entries: [Entry], was: Set<Int>, now: Set<Int>) {
+  require every id in was { now.has(id) }
+  require stopped.occasion == :deep
+    and entries.get(stopped.thing) is some(it)
+    and not was.has(it.id)
+    and now.has(it.id)
+  claim still_counting(queue, entries, now) + Int(queue.has(stopped))
+    <= still_counting(queue, entries, was)
+
+  if queue.size > 0 {
+    fewer_count(queue[..queue.size - 1], stopped, entries, was, now)
+  }
+}
+
 // Returns false if tenants have every deep clean that counts. Those that fit in no shift stop
 // counting first, since the others may only have been crowded out because those counted.
 fn stop_counting(rota: Rota, entries: [Entry], edit uncounted: Set<Int>) -> Bool {
-  left = rota.assignments.filter(it => it.owner is none and counts(it.job, entries, uncounted))
-  too_long = left.filter(it => not it.job.candidates.any(at => fits_alone(it.job, at, rota)))
-  for it in if too_long.is_empty() { left } else { too_long } {
-    uncounted.add(entries[it.job.thing].id)
+  spec queue = rota.assignments.map(it => it.job)
+  claim if result {
+    still_counting(queue, entries, uncounted) < still_counting(queue, entries, old uncounted)
   }
 
-  not left.is_empty()
+  missed = rota.assignments.filter(it => it.owner is none and counts(it.job, entries, uncounted))
+  if missed.is_empty() { return false }
+  too_long = missed.filter(it => not it.job.candidates.any(at => fits_alone(it.job, at, rota)))
+  stopped = if too_long.is_empty() { missed } else { too_long }
+  uncounted.extend(stopped.map(it => entries[it.job.thing].id))
+  proof fewer_count(queue, stopped[0].job, entries, old uncounted, uncounted)
+  true
 }
 
 // Whether a visit would have time for a deep clean if it had no others.
