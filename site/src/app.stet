@@ -13,9 +13,9 @@ import ./state
 import ./views/backup { Welcome }
 import ./views/booking { BookingDialog }
 import ./views/checklists { Checklists }
+import ./views/kitchen_screen { KitchenScreen }
 import ./views/tonight { Tonight }
 import ./views/manager { Manager }
-import ./views/planner { Planner }
 import ./views/schedule { Week }
 import ./views/sharing { DeepCleans }
 
@@ -63,7 +63,7 @@ view Page(screen: Screen = :tonight) at "/" {
         :checklists => <Checklists/>
         :week => <Week/>
         :deep => <DeepCleans/>
-        :kitchen => <Planner/>
+        :kitchen => <KitchenScreen/>
         :manager => <Manager/>
       }
     </main>

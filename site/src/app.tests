@@ -17,7 +17,7 @@ test "each tenant's checklist is timed to end with their hours" {
   expect checklist(tab, "Owl") == ["19:49 Mixer", "19:53 Guard"]
   expect tab.texts(css(".summary > :first-child"))
     == ["Start at 09:24 · 36 min", "Start at 12:52 · 8 min", "Start at 19:49 · 11 min"]
-  expect tab.texts(css(".left-over"))
+  expect tab.texts(css(".chase-note"))
     == ["Unassigned, and reported to the manager: Floor (End of day)"]
 }
 
@@ -147,8 +147,9 @@ test "a kitchen with a year of jobs that were let go still plans, and brings one
     kitchen.repeat_week(first_monday, first_monday.plus_days(-7 * weeks_ago) else break)
   }
 
-  left = plan.for_week(kitchen, march(1)).unassigned()
-  mondays_jobs = left.filter(it => it.cause.shift.booking.day == march(1)).map(it => it.job_id())
+  unassigned = plan.for_week(kitchen, march(1)).unassigned()
+  mondays_jobs =
+    unassigned.filter(it => it.cause.shift.booking.day == march(1)).map(it => it.job_id())
   for id, shift in copy kitchen.shifts {
     if shift.booking.tenant != 5 { continue }
     monday = shift.booking.day.monday()

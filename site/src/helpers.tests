@@ -144,8 +144,8 @@ pub fn things_with(tab: BrowserTab, tenant: Str, occasion: Str) -> List<Text> {
   texts_on(tab, "checklists", ".docket[aria-label^='{tenant}'] li:has(.occasion-{occasion}) strong")
 }
 
-pub fn left_over(tab: BrowserTab) -> List<Text> {
-  texts_on(tab, "checklists", ".left-over")
+pub fn jobs_to_chase(tab: BrowserTab) -> List<Text> {
+  texts_on(tab, "checklists", ".chase-note")
     .map(line => line.replace("Unassigned, and reported to the manager: ", ""))
 }
 

@@ -39,7 +39,7 @@ test "bringing back a removed machine gives no jobs to those who have left meanw
   tab.click("Undo")
   expect checklist(tab, "Rye") == ["09:46 Bench", "09:50 Floor"]
   expect checklist(tab, "Crumb").is_empty()
-  expect tab.texts(css(".left-over")).map(line => line.cut_last(':').1 else "") == [
+  expect tab.texts(css(".chase-note")).map(line => line.cut_last(':').1 else "") == [
     " Mixer (Allergen wash), Guard (Allergen wash)",
     " Mixer (Between users), Guard (Between users), Whisk (End of day)",
     " Floor (End of day), Mixer (Deep clean)",

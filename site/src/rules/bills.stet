@@ -11,7 +11,9 @@ import ./stays { Stay }
 
 // Returns what's saved as a shift's overflow as it ends, which from then on is what counts.
 pub fn overflow_at_end(week: Plan, stay: Stay) -> List<Tick> {
-  own = week.left.filter(chore => chore.cause.at == stay.at and chore.job.occasion != :deep)
+  own = week.without_tenant.filter(
+    chore => chore.cause.at == stay.at and chore.job.occasion != :deep
+  )
 
   // Staff may hold a job that would fit by now, or one that fell due after a corrected shift ended.
   overflow = own.filter(

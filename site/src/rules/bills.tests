@@ -71,10 +71,10 @@ fn expect_finished_lists_kept(before: Plan, after: Plan, now: Now) {
 type LastMinute { checklist: List<Tick>, overflow: List<Tick> }
 
 fn last_minute_of(week: Plan, stay: Stay) -> LastMinute {
-  left = week.left.filter(it => it.cause == stay and it.job.occasion != :deep)
+  own = week.without_tenant.filter(it => it.cause == stay and it.job.occasion != :deep)
   LastMinute {
     checklist: week.checklist(stay).map(it => it.tick()),
-    overflow: left.map(it => it.tick()),
+    overflow: own.map(it => it.tick()),
   }
 }
 

@@ -42,6 +42,8 @@ pub spec fn Chore.is_in_staff_hours(self) -> Bool {
     and slot.start + @job.duty.minutes <= booked.to
 }
 
+// Whether it's unassigned and isn't let go, for whatever reason. These are what the page shows in
+// red.
 pub fn Chore.needs_chasing(self) -> Bool { @slot is none and not @is_let_go }
 
 pub fn Chore.is_billed(self) -> Bool { @slot?.is_billed else false }

@@ -19,7 +19,7 @@ pub data Draft {
   marks: List<Mark> = [],
 }
 
-pub table Gap      | advice: Str {
+pub table Mistake  | advice: Str {
   no_day           | "Choose a day."
   backward         | "The shift has to end after it starts. For one that runs past midnight, book each day."
   no_cleanup       | "Say how many minutes to keep for cleaning."
@@ -45,8 +45,8 @@ pub fn Draft.is_for_staff(self, within: Kitchen) -> Bool {
 }
 
 pub fn Draft.booking(self, within: Kitchen) -> Booking {
-  day = @day else fail Gap.no_day
-  if @to <= @from { fail Gap.backward }
+  day = @day else fail Mistake.no_day
+  if @to <= @from { fail Mistake.backward }
   person = within.tenants.get(@tenant) else fail Refusal.gone
   if person.is_staff {
     hours = Hours { from: @from, to: @to, cleanup: @to - @from }
@@ -54,10 +54,10 @@ pub fn Draft.booking(self, within: Kitchen) -> Booking {
   }
 
   entries = within.outline.entries()
-  cleanup = @cleanup else fail Gap.no_cleanup
-  if cleanup < 0 { fail Gap.no_cleanup }
-  if cleanup > @to - @from { fail Gap.too_much_cleanup }
-  if marks.things_used(@marks, entries).is_empty() { fail Gap.nothing_marked }
+  cleanup = @cleanup else fail Mistake.no_cleanup
+  if cleanup < 0 { fail Mistake.no_cleanup }
+  if cleanup > @to - @from { fail Mistake.too_much_cleanup }
+  if marks.things_used(@marks, entries).is_empty() { fail Mistake.nothing_marked }
 
   // Another tab may have removed an item since it was marked, and its id may be used again.
   marked = @marks.filter(mark => entries.any(entry => entry.id == mark.item))

@@ -487,7 +487,7 @@ spec fn is_restored(
   if present.shifts.get(id) is some(ended)
       and was.finished is none
       and is_same_booking(was.booking, ended.booking, restored, present.outline) {
-    keeps_what_is_left(ended, shift, items)
+    keeps_what_remains(ended, shift, items)
       and if ended.finished is not none { keeps_deep_cleans(ended, shift, items) }
   } else {
     shift == was
@@ -568,24 +568,24 @@ pub fn Kitchen.remove_branch(edit self, branch: Int) {
   // A finished checklist loses the jobs of the items that have gone, and no others.
   claim every id, was in old @shifts {
     @shifts.get(id) is some(shift)
-      and keeps_what_is_left(was, shift, @outline.items.map(item => item.id))
+      and keeps_what_remains(was, shift, @outline.items.map(item => item.id))
   }
 
   @outline = @outline.without(branch)
-  left = @outline.items.map(item => item.id)
+  remaining = @outline.items.map(item => item.id)
   ids = @shifts.keys()
   for at, id in ids {
     invariant every i, other in ids {
       (old @shifts).get(other) is some(was)
         and @shifts.get(other) is some(shift)
-        and if i < at { keeps_what_is_left(was, shift, left) } else { shift == was }
+        and if i < at { keeps_what_remains(was, shift, remaining) } else { shift == was }
     }
 
-    if edit @shifts.get(id) is some(shift) { shift.keep_only(left) }
+    if edit @shifts.get(id) is some(shift) { shift.keep_only(remaining) }
   }
 }
 
-spec fn keeps_what_is_left(was: Shift, shift: Shift, items: [Int]) -> Bool {
+spec fn keeps_what_remains(was: Shift, shift: Shift, items: [Int]) -> Bool {
   before = was.finished else return shift.finished is none
   shift.finished is some(after)
     and after.checklist == before.checklist.filter(job => items.has(job.thing))
@@ -597,7 +597,7 @@ spec fn keeps_deep_cleans(was: Shift, shift: Shift, items: [Int]) -> Bool {
 }
 
 fn Shift.keep_only(edit self, items: [Int]) {
-  claim keeps_what_is_left(old self, self, items) and keeps_deep_cleans(old self, self, items)
+  claim keeps_what_remains(old self, self, items) and keeps_deep_cleans(old self, self, items)
   claim @id == old @id and @booking == Booking { ..old @booking, marks: @booking.marks }
 
   @booking.marks.retain(mark => items.has(mark.item))

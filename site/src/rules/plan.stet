@@ -26,7 +26,7 @@ pub type Plan {
   // The tenants' work, which is planned first. A job that staff have has no owner here.
   pub readonly rota: Rota,
   // Each job that has no owner in the rota. Staff have it, in whichever week, or it's unassigned.
-  pub readonly left: List<Chore>,
+  pub readonly without_tenant: List<Chore>,
   // The jobs that staff had begun, and that are no longer due.
   pub readonly outdated: List<Chore>,
   // The jobs from earlier weeks that this one's staff shifts have.
@@ -43,13 +43,13 @@ pub type Plan {
   claim @visits.size == @stays.size
   claim every at, stay in @stays { stay.at == at and is_visit_of(stay, @visits[at], @entries) }
   claim rulebook.allows(@rota, @entries, @visits)
-  claim staffing.is_all_that_is_left(@left, @rota, @entries, @stays)
+  claim staffing.is_all_without_tenant(@without_tenant, @rota, @entries, @stays)
   claim staffing.are_outdated(@outdated, @rota, @entries, @stays)
   // No tenant is billed for a job that was on their checklist when their shift ended, and each is
   // billed for those that didn't fit then.
-  claim every chore in @left + @outdated { bills.is_billed_fairly(chore) }
+  claim every chore in @without_tenant + @outdated { bills.is_billed_fairly(chore) }
   // A job that's withheld from the tenants is one that staff really have.
-  claim every chore in @left {
+  claim every chore in @without_tenant {
     if chore.slot is none and @visits.get(chore.job.cause) is some(visit) {
       not rulebook.is_with_staff(visit, chore.job.thing, chore.job.occasion)
     }
@@ -76,7 +76,7 @@ pub fn for_week(kitchen: Kitchen, monday: Date) -> Plan {
   }
 
   // Staff are never given a job outside their hours, two at once, or a thing that a tenant has.
-  spec staff_jobs = result.earlier_staffed + result.left + result.outdated
+  spec staff_jobs = result.earlier_staffed + result.without_tenant + result.outdated
   claim every chore in staff_jobs { staffing.is_safe(chore, kitchen, result.entries) }
   claim every a in staff_jobs {
     every b in staff_jobs { staffing.are_apart(a, b) }
@@ -141,7 +141,7 @@ pub fn for_week(kitchen: Kitchen, monday: Date) -> Plan {
   }
 
   proof staffing.posted_jobs_are_safe(
-    plan.earlier_staffed + plan.left + plan.outdated,
+    plan.earlier_staffed + plan.without_tenant + plan.outdated,
     staff_rounds,
     kitchen,
     entries,
@@ -199,7 +199,7 @@ pub fn one_week(
     rounds.are_sound(staff_rounds, arrivals) and result.is_posted_in(staff_rounds)
   }
 
-  claim every chore in result.left { staffing.follows_choice(chore, kitchen.let_go) }
+  claim every chore in result.without_tenant { staffing.follows_choice(chore, kitchen.let_go) }
   claim every chore in result.outdated { staffing.follows_choice(chore, kitchen.let_go) }
   claim identical(result.carried_in, carried_in)
   claim if is_balanced(carried_in, kitchen) { is_balanced(result.carried_on, kitchen) }
@@ -211,13 +211,24 @@ pub fn one_week(
   var sharing = kitchen.sharing(monday)
   rota = week.assign(entries, visits, carried_in, edit sharing)
   carried_on = week.carried_on(entries, visits, carried_in, rota)
-  (left, outdated) =
+  (without_tenant, outdated) =
     staffing.take_over(rota, entries, stays, held, kitchen.let_go, arrivals, edit staff_rounds)
-  Plan { monday, entries, stays, visits, rota, left, outdated, carried_in, carried_on, sharing }
+  Plan {
+    monday,
+    entries,
+    stays,
+    visits,
+    rota,
+    without_tenant,
+    outdated,
+    carried_in,
+    carried_on,
+    sharing,
+  }
 }
 
 spec fn Plan.is_posted_in(self, all: Map<Int, Round>) -> Bool {
-  (every chore in @left { staffing.is_posted(chore, all) })
+  (every chore in @without_tenant { staffing.is_posted(chore, all) })
     and (every chore in @outdated { staffing.is_posted(chore, all) })
     and every chore in @earlier_staffed { staffing.is_posted(chore, all) }
 }
@@ -297,13 +308,15 @@ pub fn Plan.tenants_checklist(self, stay: Stay) -> List<Chore> {
 
 // Returns the week's jobs that staff have, in whichever week they do them.
 pub fn Plan.staffed(self) -> List<Chore> {
-  @left.filter(chore => chore.slot is not none) + @outdated
+  @without_tenant.filter(chore => chore.slot is not none) + @outdated
 }
 
 pub fn Plan.unassigned(self) -> List<Chore> {
   // With those that staff have, they're the jobs that no tenant has, each once.
   claim is_permutation(
-    (result + @left.filter(chore => chore.is_with_staff())).map(chore => chore.as_in_rota()),
+    (result + @without_tenant.filter(chore => chore.is_with_staff())).map(
+      chore => chore.as_in_rota()
+    ),
     @rota.assignments.filter(it => it.owner is none),
   )
   claim every chore in result { @describes(chore) and chore.slot is none }
@@ -319,18 +332,20 @@ pub fn Plan.unassigned(self) -> List<Chore> {
     if not it.job.is_kept { rulebook.is_due(it.job, @entries, @visits) }
   }
 
-  prove @left.map(chore => chore.as_in_rota()) == @rota.assignments.filter(it => it.owner is none)
-  prove every chore in @left {
+  prove @without_tenant.map(chore => chore.as_in_rota())
+    == @rota.assignments.filter(it => it.owner is none)
+  prove every chore in @without_tenant {
     @rota.assignments.has(Assignment { job: chore.job, owner: none })
   }
 
   proof permutation_map(
-    @left.filter(chore => chore.slot is none) + @left.filter(chore => chore.is_with_staff()),
-    @left,
+    @without_tenant.filter(chore => chore.slot is none)
+      + @without_tenant.filter(chore => chore.is_with_staff()),
+    @without_tenant,
     chore => chore.as_in_rota(),
   )
 
-  @left.filter(chore => chore.slot is none)
+  @without_tenant.filter(chore => chore.slot is none)
 }
 
 // Returns none unless the job is one of the week's unassigned ones.
@@ -345,7 +360,7 @@ pub fn Plan.chores(self) -> List<Chore> {
   claim every chore in result {
     @describes(chore)
       and if chore.is_with_staff() {
-        chore.is_in_staff_hours() and (@left.has(chore) or @outdated.has(chore))
+        chore.is_in_staff_hours() and (@without_tenant.has(chore) or @outdated.has(chore))
       } else {
         chore.is_in_hours()
           and if chore.slot is some(slot) { @stays.get(slot.owner.at) == slot.owner }
@@ -356,8 +371,9 @@ pub fn Plan.chores(self) -> List<Chore> {
   proof staff_own_nothing(self)
 
   prove owned.map(chore => chore.as_in_rota()) == owned.map(chore => chore.assignment())
-  prove @left.map(chore => chore.as_in_rota()) == @rota.assignments.filter(it => it.owner is none)
-  owned + @left + @outdated
+  prove @without_tenant.map(chore => chore.as_in_rota())
+    == @rota.assignments.filter(it => it.owner is none)
+  owned + @without_tenant + @outdated
 }
 
 fn Plan.tenants_chores(self) -> List<Chore> {

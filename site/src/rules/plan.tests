@@ -465,8 +465,9 @@ fn expect_nothing_lost(plan: Plan) {
         if thing.rules.duty(due) is not none and not is_met { expected.push(due) }
       }
 
-      left = plan.unassigned().filter(it => it.cause.at == stay.at and it.thing.id == thing.id)
-      expect left.map(it => it.job.occasion).filter(it => it != :deep) == expected
+      unassigned =
+        plan.unassigned().filter(it => it.cause.at == stay.at and it.thing.id == thing.id)
+      expect unassigned.map(it => it.job.occasion).filter(it => it != :deep) == expected
     }
   }
 
@@ -611,6 +612,6 @@ test "whatever a form holds and whenever, it foretells the jobs that saving it g
   stay = plan.stays.first_where(it => it.shift.booking == booked) else panic("it's saved")
   given = plan.checklist(stay)
   expect forecast.jobs == given.size and forecast.minutes == total_minutes(given)
-  left = plan.unassigned().filter(it => it.cause == stay and it.job.occasion != :deep)
-  expect forecast.minutes_over + forecast.minutes_late == total_minutes(left)
+  unassigned = plan.unassigned().filter(it => it.cause == stay and it.job.occasion != :deep)
+  expect forecast.minutes_over + forecast.minutes_late == total_minutes(unassigned)
 }

@@ -104,7 +104,7 @@ pub proof fn nothing_is_left_unwashed_in_silence(week: Plan, at: Size, thing: Si
     ((any it in week.rota.assignments { is_job(it.job, :allergen, at, thing) and it.owner == at })
         and (week.stays[at].shift.finished is none
           or rulebook.has_done(week.visits[at], week.entries[thing].id, :allergen)))
-      or (any it in week.left {
+      or (any it in week.without_tenant {
         is_job(it.job, :allergen, at, thing) and it.is_ticked_by_staff()
       })
       or any it in raised {
@@ -118,7 +118,7 @@ pub proof fn nothing_is_left_unwashed_in_silence(week: Plan, at: Size, thing: Si
   prove found.owner is none or found.owner == at by { goes_to_nobody_else(week, found) }
   if found.owner is not none { return }
   prove week.rota.assignments.filter(it => it.owner is none).map(it => it.job).has(found.job)
-  wash = week.left.first_where(it => it.job == found.job) else return
+  wash = week.without_tenant.first_where(it => it.job == found.job) else return
   if wash.is_ticked_by_staff() { return }
   prove raised.has(warnings.Warning { shift, wash })
 }

@@ -67,10 +67,10 @@ pub fn why_unassigned(week: Plan, chore: Chore) -> Text {
   }
 
   // The outline may have freed some minutes since the shift ended.
-  left = week.rota.spare[chore.cause.at]
-  if chore.job.duty.minutes <= left {
+  spare = week.rota.spare[chore.cause.at]
+  if chore.job.duty.minutes <= spare {
     return "It didn't fit in the cleaning time that {chore.cause.tenant.name} kept."
   }
 
-  "{chore.cause.tenant.name} has {span(left)} of cleaning time left, and it takes {span(chore.job.duty.minutes)}."
+  "{chore.cause.tenant.name} has {span(spare)} of cleaning time left, and it takes {span(chore.job.duty.minutes)}."
 }

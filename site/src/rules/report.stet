@@ -173,7 +173,7 @@ fn has_allergen_wash(thing: Entry, shared: [Entry]) -> Bool {
 // Returns the number beside "Manager", which leaves out what has been let go.
 pub fn alarm_count(week: Plan, found: Report) -> Int {
   claim result
-    == week.left.count(chore => chore.slot is none and not chore.is_let_go)
+    == week.without_tenant.count(chore => chore.slot is none and not chore.is_let_go)
       + found.clashes.size
       + week.earlier_warnings.count(it => not it.wash.is_let_go)
 

@@ -170,7 +170,7 @@ fn as_finished(week: Plan, stay: Stay) -> Finished {
   claim result.checklist == listed_for(week, stay)
 
   // Its overflow has each job of its own that's unassigned, and only jobs that don't fit.
-  claim every chore in week.left {
+  claim every chore in week.without_tenant {
     if chore.cause == stay
         and chore.job.occasion != :deep
         and chore.slot is none
@@ -180,7 +180,7 @@ fn as_finished(week: Plan, stay: Stay) -> Finished {
   }
 
   claim every job in result.overflow {
-    any chore in week.left {
+    any chore in week.without_tenant {
       chore.cause.at == stay.at
         and tick_for(week, chore.job) == job
         and chore.job.duty.minutes > week.rota.spare[stay.at]

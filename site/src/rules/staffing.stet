@@ -29,15 +29,15 @@ pub spec fn follows_choice(chore: Chore, let_go: Set<JobId>) -> Bool {
   chore.is_let_go == let_go.has(chore.job_id()) and if chore.is_let_go { chore.slot is none }
 }
 
-// Each job that the rota gives to no tenant is in `left` once, with a slot if staff have it.
-pub spec fn is_all_that_is_left(
-  left: [Chore],
+// Each job that the rota gives to no tenant is in `chores` once, with a slot if staff have it.
+pub spec fn is_all_without_tenant(
+  chores: [Chore],
   rota: Rota,
   entries: [Entry],
   stays: [Stay],
 ) -> Bool {
-  left.map(it => it.job) == rota.assignments.filter(it => it.owner is none).map(it => it.job)
-    and every chore in left {
+  chores.map(it => it.job) == rota.assignments.filter(it => it.owner is none).map(it => it.job)
+    and every chore in chores {
       entries.get(chore.job.thing) == chore.thing
         and stays.get(chore.job.cause) == chore.cause
         and chore.is_in_staff_hours()
@@ -117,7 +117,7 @@ pub spec fn is_each_once(chores: [Chore]) -> Bool {
   }
 }
 
-// A deep clean may have no users left, so it's put down to the staff shift that holds it.
+// A deep clean may have lost all its users, so it's put down to the staff shift that holds it.
 fn chore_for(post: Post, held: Held, owner: Stay, entries: [Entry], stays: [Stay]) -> Chore {
   (occasion, duty, shift) = (post.job.occasion, post.duty, post.job.shift else owner.shift.id)
   thing = entries.find_where(it => it.id == post.job.thing and it.rules.duty(occasion) == duty)
@@ -150,7 +150,7 @@ pub fn take_over(
   proved require every chore in held { follows_choice(chore, let_go) }
   claim every chore in result.0 { follows_choice(chore, let_go) }
   claim every chore in result.1 { follows_choice(chore, let_go) }
-  claim is_all_that_is_left(result.0, rota, entries, stays)
+  claim is_all_without_tenant(result.0, rota, entries, stays)
   claim are_outdated(result.1, rota, entries, stays)
   claim every chore in result.0 {
     if chore.slot is none {
@@ -165,9 +165,9 @@ pub fn take_over(
       and every chore in result.1 { is_posted(chore, all) }
   }
 
-  var left = left_by(rota, entries, stays, held, let_go)
-  assign(edit left, arrivals, edit all)
-  (left, outdated(held, rota))
+  var chores = jobs_without_tenant(rota, entries, stays, held, let_go)
+  assign(edit chores, arrivals, edit all)
+  (chores, outdated(held, rota))
 }
 
 // The held jobs and the rota's are of one week, and are read by the same outline.
@@ -197,7 +197,7 @@ fn outdated(held: [Chore], rota: Rota) -> List<Chore> {
 }
 
 // Returns the jobs that no tenant has, each with its slot if staff hold it.
-fn left_by(
+fn jobs_without_tenant(
   rota: Rota,
   entries: [Entry],
   stays: [Stay],
@@ -205,7 +205,7 @@ fn left_by(
   let_go: Set<JobId>,
 ) -> List<Chore> {
   proved require goes_with(held, rota, entries, stays)
-  claim is_all_that_is_left(result, rota, entries, stays)
+  claim is_all_without_tenant(result, rota, entries, stays)
   claim every chore in result { chore.is_let_go == let_go.has(chore.job_id()) }
   claim every chore in result {
     if chore.slot is none {
@@ -218,36 +218,36 @@ fn left_by(
   }
 
   rota.assignments.filter(it => it.owner is none).map(it => {
-    var left = Chore {
+    var found = Chore {
       job: it.job,
       thing: entries[it.job.thing],
       cause: stays[it.job.cause],
       slot: held.first_where(chore => chore.job.is_same_as(it.job))?.slot,
     }
 
-    left.is_let_go = let_go.has(left.job_id())
-    left
+    found.is_let_go = let_go.has(found.job_id())
+    found
   })
 }
 
 // Gives a slot to each job that has none, isn't let go, and fits. Earlier weeks' jobs have taken
 // theirs already.
-fn assign(edit left: List<Chore>, arrivals: [Arrival], edit all: Map<Int, Round>) {
+fn assign(edit chores: List<Chore>, arrivals: [Arrival], edit all: Map<Int, Round>) {
   proved require overnight.is_earliest_first(arrivals)
-  claim left.size == (old left).size
-    and every at, chore in left { is_placing_of((old left)[at], chore) }
+  claim chores.size == (old chores).size
+    and every at, chore in chores { is_placing_of((old chores)[at], chore) }
   claim rounds.keeps_posts(old all, all)
   claim if rounds.are_sound(old all, arrivals) { rounds.are_sound(all, arrivals) }
   claim if rounds.are_sound(old all, arrivals)
-      and (every it in old left { is_posted(it, old all) }) {
-    every chore in left { is_posted(chore, all) }
+      and (every it in old chores { is_posted(it, old all) }) {
+    every chore in chores { is_posted(chore, all) }
   }
 
   if all.size == 0 { return }
-  job_gaps = left.map(chore => gaps.of(chore, arrivals))
-  turns = List.filled_by(left.size, at => at).sorted_by(at => turn(left[at].job, job_gaps[at]))
+  job_gaps = chores.map(chore => gaps.of(chore, arrivals))
+  turns = List.filled_by(chores.size, at => at).sorted_by(at => turn(chores[at].job, job_gaps[at]))
   for at in turns {
-    if left[at].needs_chasing() { place(edit left[at], job_gaps[at], edit all) }
+    if chores[at].needs_chasing() { place(edit chores[at], job_gaps[at], edit all) }
   }
 }
 

@@ -94,8 +94,8 @@ fn model(kitchen: Kitchen, without_staff: Kitchen, let_go: [Text]) -> List<(Text
   staff = kitchen.shifts.values().filter(shift => shift.booking.tenant > 3)
   var busy = Set<(Int, Int)>(), given = List<(Text, Int, Int)>()
   for monday in mondays {
-    left = plan.for_week(without_staff, march(monday)).unassigned()
-    for chore in left.sorted_by(it => model_turn(it, model_users(it.thing.id, kitchen))) {
+    unassigned = plan.for_week(without_staff, march(monday)).unassigned()
+    for chore in unassigned.sorted_by(it => model_turn(it, model_users(it.thing.id, kitchen))) {
       if let_go.has(chore.id()) { continue }
       users = model_users(chore.thing.id, kitchen)
       var fits = List<(Int, Int)>()
@@ -157,7 +157,7 @@ test "staff get just what a plain model gives them, and tenants what they'd have
     // Nobody has left yet, so all but the deep cleans are overflow.
     for id in 1..=3 {
       own = bare.unassigned().filter(it => it.job.occasion != :deep and it.cause.tenant.id == id)
-      taken = own.filter(it => not week.unassigned().any(left => left.id() == it.id()))
+      taken = own.filter(it => not week.unassigned().any(other => other.id() == it.id()))
       expect bills.minutes_billed(week, kitchen.tenant(id)) == total_minutes(taken)
     }
   }

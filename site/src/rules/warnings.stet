@@ -49,11 +49,11 @@ pub spec fn is_missed(it: Assignment, week: Plan) -> Bool {
 pub fn raised_in(week: Plan) -> List<Warning> {
   claim every it in result {
     is_for(it.wash, it.shift, week)
-      and ((week.left.has(it.wash) and not it.wash.is_ticked_by_staff())
+      and ((week.without_tenant.has(it.wash) and not it.wash.is_ticked_by_staff())
         or is_missed(it.wash.assignment(), week))
   }
 
-  claim every wash in week.left {
+  claim every wash in week.without_tenant {
     every shift: Int {
       if not wash.is_ticked_by_staff() and is_for(wash, shift, week) {
         result.has(Warning { shift, wash })
@@ -70,7 +70,7 @@ pub fn raised_in(week: Plan) -> List<Warning> {
   }
 
   var raised = List<Warning>()
-  for wash in week.left {
+  for wash in week.without_tenant {
     if wash.job.occasion != :allergen or wash.is_done() { continue }
     raised.append(waiting_for(wash, week).map(shift => Warning { shift, wash }))
   }
@@ -111,7 +111,7 @@ fn waiting_for(wash: Chore, week: Plan) -> List<Int> {
 
 // Returns the washes that a shift's checklist warns of.
 pub fn for_stay(week: Plan, stay: Stay) -> List<Chore> {
-  claim every wash in week.left {
+  claim every wash in week.without_tenant {
     if not wash.is_ticked_by_staff() and is_for(wash, stay.shift.id, week) { result.has(wash) }
   }
 

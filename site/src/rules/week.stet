@@ -57,8 +57,8 @@ pub fn assign(entries: [Entry], visits: [Visit], carried: Ledger, edit sharing: 
 }
 
 fn without_tenant(rota: Rota, entries: [Entry]) -> Set<Int> {
-  left = rota.assignments.filter(it => it.owner is none and it.job.occasion == :deep)
-  Set.of(left.map(it => entries[it.job.thing].id))
+  missed = rota.assignments.filter(it => it.owner is none and it.job.occasion == :deep)
+  Set.of(missed.map(it => entries[it.job.thing].id))
 }
 
 fn counts(job: Job, entries: [Entry], uncounted: Set<Int>) -> Bool {

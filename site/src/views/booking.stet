@@ -4,7 +4,7 @@ import time { Date }
 import widgets/dialog
 import widgets/toasts
 import ../rules/chores { Chore }
-import ../rules/draft { Draft, Gap }
+import ../rules/draft { Draft, Mistake }
 import ../rules/hours { Time, clock, span }
 import ../rules/kitchen { Refusal, Shift }
 import ../rules/plan
@@ -48,7 +48,11 @@ data Outlook { can_save: Bool, is_trouble: Bool, text: Text, let_go: List<Chore>
 fn outlook_for(entered: Draft) -> Outlook {
   forecast = entered.forecast(state.current, state.now) catch problem {
     return match problem {
-      Gap(gap) => Outlook { can_save: false, is_trouble: gap != :nothing_marked, text: gap.advice }
+      Mistake(mistake) => Outlook {
+        can_save: false,
+        is_trouble: mistake != :nothing_marked,
+        text: mistake.advice,
+      }
       Refusal(refusal) => Outlook { can_save: false, is_trouble: true, text: explain(refusal) }
     }
   }

@@ -16,7 +16,7 @@
   mask: conic-gradient(from -45deg at bottom, #0000, #000 1deg 89deg, #0000 90deg) 50% / 14px 100%;
 }
 
-.docket > header, .summary, .out, .left-over, .unwashed, .with-staff { display: flex; gap: 0.7rem; align-items: center }
+.docket > header, .summary, .out, .chase-note, .unwashed, .with-staff { display: flex; gap: 0.7rem; align-items: center }
 .docket > header { margin: 0; padding: 0.9rem 1rem; background: var(--tint) }
 .docket hgroup { flex: 1; min-width: 0; overflow-wrap: anywhere }
 .docket h2 { color: var(--ink); font: 700 1.25rem var(--font-heading) }
@@ -53,7 +53,7 @@ label small { grid-area: task; color: var(--muted-foreground); font-weight: 400 
 .done strong { color: var(--muted-foreground); text-decoration: line-through }
 .out { margin: 0; padding: 0.6rem 1rem 0; color: var(--muted-foreground); font-size: 0.85rem }
 
-.left-over, .unwashed, .with-staff {
+.chase-note, .unwashed, .with-staff {
   margin: 0.8rem 1rem 0;
   padding: 0.6rem 0.75rem;
   border-radius: 8px;

@@ -34,7 +34,7 @@ pub view Checklists() {
 view Docket(stay: Stay) {
   live chores = state.week.checklist(stay)
   live done = @chores.count(chore => chore.is_done())
-  live left_over =
+  live to_chase =
     state.week.unassigned().filter(chore => chore.needs_chasing() and chore.cause.at == stay.at)
   live staffed =
     state.week.staffed().filter(chore => chore.cause.at == stay.at and not stay.tenant.is_staff)
@@ -83,10 +83,10 @@ view Docket(stay: Stay) {
     if not @staffed.is_empty() {
       <p class="with-staff"><Icon name={icons.hand_helping}/>{staff_text(@staffed)}</p>
     }
-    if not @left_over.is_empty() {
-      <p class="left-over">
+    if not @to_chase.is_empty() {
+      <p class="chase-note">
         <Icon name={icons.triangle_alert}/>
-        "Unassigned, and reported to the manager: {plan.job_names(@left_over)}"
+        "Unassigned, and reported to the manager: {plan.job_names(@to_chase)}"
       </p>
     }
   </article>

@@ -1,7 +1,7 @@
 // Plans change during the day, in the sample kitchen. A test's clock starts at 09:00 on a Monday.
 import test_tabs { BrowserTab, css, open_tab, wait }
 import ../helpers {
-  add_item, alarm_number, book, checklist, crumb, fig, left_over, open_shift, owl, pick_item,
+  add_item, alarm_number, book, checklist, crumb, fig, jobs_to_chase, open_shift, owl, pick_item,
   remove_shift, rye, show, show_day, summary, tamal, texts_on, things_with, tick_every_line, totals,
   warnings_for,
 }
@@ -18,10 +18,10 @@ fn at_four_o_clock() -> BrowserTab {
   tab
 }
 
-fn expect_nine_left_over(tab: BrowserTab) {
+fn expect_nine_to_chase(tab: BrowserTab) {
   expect summary(tab, rye) == ["Start at 09:51 · 39 min", "All done"]
   expect summary(tab, crumb) == ["Start at 14:33 · 27 min", "All done"]
-  expect left_over(tab) == [
+  expect jobs_to_chase(tab) == [
     end_of_day(["Dough hook", "Maple bench", "Dough sheeter", "Rollers"]),
     end_of_day(["Spiral mixer", "Mixer guard", "Mixer bowl", "Deck oven", "Bakehouse floor"]),
   ]
@@ -33,9 +33,9 @@ test "when the evening is canceled, those who have left stay done, even in a cop
   set_time_limit(120s)
   tab = at_four_o_clock()
   remove_shift(tab, owl)
-  expect_nine_left_over(tab)
+  expect_nine_to_chase(tab)
   tab.reload()
-  expect_nine_left_over(tab)
+  expect_nine_to_chase(tab)
 
   tab.click("Download a copy")
   phone = open_tab("/?screen=manager", browser: "phone")
@@ -43,10 +43,10 @@ test "when the evening is canceled, those who have left stay done, even in a cop
   phone.click("Open a copy")
   phone.type(css("input[type=file]"), "copy.json")
   phone.click("Replace it")
-  expect_nine_left_over(phone)
+  expect_nine_to_chase(phone)
 }
 
-test "the jobs that were left over go when the evening is booked again, or Undo brings it back" {
+test "those unassigned jobs go when the evening is booked again, or Undo brings it back" {
   set_time_limit(120s)
   tab = at_four_o_clock()
   before = checklist(tab, owl)
@@ -58,7 +58,7 @@ test "the jobs that were left over go when the evening is booked again, or Undo 
   }
 
   expect checklist(tab, owl) == before and things_with(tab, owl, "closing").size == 9
-  expect left_over(tab).is_empty()
+  expect jobs_to_chase(tab).is_empty()
   expect totals(tab) == "214 jobs due: 212 with an owner, 2 unassigned"
 }
 
@@ -69,7 +69,7 @@ test "an allergen wash that falls due after its tenant has left is unassigned" {
   book(tab, crumb, "18:00", "20:00", 45, ["Steel bench"])
   expect checklist(tab, fig) == before and before.size == 8
   expect summary(tab, fig) == ["Start at 13:17 · 43 min", "All done"]
-  expect left_over(tab) == ["Steel bench (Allergen wash)"]
+  expect jobs_to_chase(tab) == ["Steel bench (Allergen wash)"]
   expect tab.texts(css(".docket[aria-label^='{crumb}, 18:00'] .unwashed"))
     == ["Steel bench has had no allergen wash since Fig & Fennel used it on Monday, Mar 1."]
   expect things_with(tab, "{crumb}, 18:00", "closing") == ["Steel bench", "Kitchen floor"]
@@ -83,7 +83,7 @@ test "the report and the board say that the tenant had left, and who now closes"
   book(tab, crumb, "18:00", "20:00", 45, ["Steel bench"])
   tab.click(css(".name", text: "Steel bench"))
   expect tab.texts(css(".lane[aria-selected=true] .closer")) == [crumb]
-  expect tab.has_text(css(".overflow"), "1 job is unassigned: Steel bench (Allergen wash)")
+  expect tab.has_text(css(".chase-banner"), "1 job is unassigned: Steel bench (Allergen wash)")
   expect tab.texts(css(".story li .occasion")) == ["End of day", "Allergen wash", "End of day"]
   expect tab.texts(css(".story li .task > :is(p, small)")) == [
     "They left with this job, before plans changed.",
@@ -117,7 +117,8 @@ test "a tenant who's still in takes new jobs, and one who has left doesn't, tick
   wait(3h)
   remove_shift(tab, owl)
   expect summary(tab, rye) == ["Start at 09:51 · 39 min", "0 of 9 done"]
-  expect left_over(tab) == [end_of_day(["Dough hook", "Maple bench", "Dough sheeter", "Rollers"])]
+  expect jobs_to_chase(tab)
+    == [end_of_day(["Dough hook", "Maple bench", "Dough sheeter", "Rollers"])]
   expect things_with(tab, crumb, "closing")
     == ["Spiral mixer", "Mixer guard", "Mixer bowl", "Whisk", "Deck oven", "Bakehouse floor"]
   expect totals(tab) == "210 jobs due: 204 with an owner, 6 unassigned"
@@ -227,7 +228,7 @@ test "when time is short, an overnight wash stays and an end-of-day job is overf
   tab.type("Minutes kept for cleaning", "60")
   tab.click("Save")
   expect things_with(tab, tamal, "allergen") == ["Whisk"]
-  expect left_over(tab) == ["Kitchen floor (End of day)"]
+  expect jobs_to_chase(tab) == ["Kitchen floor (End of day)"]
 }
 
 test "an overnight wash falls to the last user, however many days before" {
@@ -259,7 +260,7 @@ test "an allergen-free tenant is warned of the washes that fell due after the la
 
   show_day(tab, 1)
   expect checklist(tab, fig) == before and before.size == 8 and before[0].starts_with("13:17")
-  expect left_over(tab) == ["Slicer (Allergen wash), Slicer blade (Allergen wash)"]
+  expect jobs_to_chase(tab) == ["Slicer (Allergen wash), Slicer blade (Allergen wash)"]
   expect totals(tab) == "218 jobs due: 214 with an owner, 4 unassigned"
   expect tab.count(css(".unwashed")) == 0
 }
@@ -302,7 +303,7 @@ test "a deep clean that's been done stays when another tenant cancels, until it'
   expect things_with(tab, fig, "deep") == ["Kitchen floor"] and tab.is_checked(deep_clean)
   expect things_with(tab, fig, "closing").size == 7
   expect summary(tab, fig) == ["Start at 13:07 · 53 min", "1 of 8 done"]
-  expect left_over(tab).has("Kitchen floor (End of day)")
+  expect jobs_to_chase(tab).has("Kitchen floor (End of day)")
   expect texts_on(tab, "deep", ".cleans tbody tr:last-child :is(strong, .tenant-name, .badge)")
     == ["Kitchen floor", fig, "Done"]
 

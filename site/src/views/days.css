@@ -29,7 +29,7 @@
 .day.today { box-shadow: inset 0 0 0 1.5px var(--primary) }
 .day[aria-pressed="true"] { background: var(--primary); color: var(--primary-foreground) }
 
-.day.has-overflow::after {
+.day.has-jobs-to-chase::after {
   content: "";
   position: absolute;
   top: -2px;

@@ -35,12 +35,12 @@ view WeekStepper(is_away: Bool, children: view()) {
 pub view DayPicker() {
   <WeekStepper is_away={state.day != state.today}>
     for day in state.week.days() key day.day_number() {
-      has_overflow = state.week.unassigned()
+      has_jobs_to_chase = state.week.unassigned()
         .any(chore => chore.needs_chasing() and chore.cause.shift.booking.day == day)
       <button
         class="plain day"
         class.today={day == state.today}
-        class.has-overflow={has_overflow}
+        class.has-jobs-to-chase={has_jobs_to_chase}
         aria-label={day_title(day)}
         aria-pressed={day == state.day}
         on.click={state.show_day(day)}

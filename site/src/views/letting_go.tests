@@ -59,10 +59,10 @@ test "a job that's let go leaves the red dots, the banner, the badges and the re
 
 // Names what's red in the week, and on the day that's showing.
 fn alarms(tab: BrowserTab) -> List<Text> {
-  var found = texts_on(tab, "checklists", ".has-overflow")
+  var found = texts_on(tab, "checklists", ".has-jobs-to-chase")
   for (screen, selector, name) in [
-    ("checklists", ".left-over", "note"),
-    ("tonight", ".overflow", "banner"),
+    ("checklists", ".chase-note", "note"),
+    ("tonight", ".chase-banner", "banner"),
     ("week", ".column:nth-child(5) .badge", "Fri badge"),
     ("week", ".column:nth-child(6) .badge", "Sat badge"),
   ] {
@@ -148,7 +148,7 @@ test "a card's jobs are all let go in one step, and staff take the others" {
   tab.click(css(".note:has(.tenant-0) button", text: "Let them all go"))
   expect alarm_number(tab) == "7" and tab.count(css(".note:has(.tenant-0) .all")) == 0
   expect totals(tab) == "214 jobs due: 203 with an owner, 11 unassigned (4 let go)"
-  expect texts_on(tab, "tonight", ".overflow span") == [
+  expect texts_on(tab, "tonight", ".chase-banner span") == [
     "5 jobs are unassigned: Spiral mixer (End of day), Mixer guard (End of day), Mixer bowl (End of day), Deck oven (End of day), Bakehouse floor (End of day)",
   ]
   tab.click("Undo")

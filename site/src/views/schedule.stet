@@ -64,7 +64,7 @@ view Card(stay: Stay) {
   live own = state.chores.filter(chore => chore.stay().at == stay.at and not stay.tenant.is_staff)
 
   booked = stay.shift.booking
-  left_over = @own.count(chore => chore.needs_chasing())
+  to_chase = @own.count(chore => chore.needs_chasing())
   minutes = total_minutes(state.week.checklist(stay))
 
   <button class="plain stay tenant-{stay.tenant.color}" on.click={booking.reopen(stay.shift)}>
@@ -80,6 +80,6 @@ view Card(stay: Stay) {
         "{owner.tenant.name} has {chores.size.with_noun("job", "jobs")}, {day} {clock(chores[0].slot?.start else 0)}"
       </small>
     }
-    if left_over > 0 { <span class="badge danger">"{left_over} unassigned"</span> }
+    if to_chase > 0 { <span class="badge danger">"{to_chase} unassigned"</span> }
   </button>
 }

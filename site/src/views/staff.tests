@@ -165,11 +165,12 @@ test "wherever a job would show as unassigned, the page says who of the staff ha
 
   show_day(tab, 5)
   expect tab.texts(css(".docket.tenant-4 .with-staff")) == [told]
-  expect tab.count(css(".left-over")) == 0 and tab.texts(css(".has-overflow")) == ["Sat 6"]
+  expect tab.count(css(".chase-note")) == 0 and tab.texts(css(".has-jobs-to-chase")) == ["Sat 6"]
 
   show(tab, "tonight")
   tab.click(css(".name", text: "Bakehouse floor"))
-  expect tab.texts(css(".with-staff")) == [told] and tab.count(css(".overflow, .unassigned")) == 0
+  expect tab.texts(css(".with-staff")) == [told]
+    and tab.count(css(".chase-banner, .unassigned")) == 0
   expect tab.texts(css(".closer .staffed > *")) == ["Sam", "Sat 04:00"]
   expect tab.attribute(css(".pin.tenant-5"), "data-tip") == "End of day: Sam, on Saturday at 04:00"
   expect tab.texts(css(".story .task > small")) == ["Sam has it, on Saturday at 04:00."]

@@ -59,7 +59,7 @@ view ShiftBar(stay: Stay, axis: Axis) {
   var has_moved = false
 
   // What's being tried lasts only while the bar is held, even if the bar goes from the board and
-  // never hears the pointer let go.
+  // never hears the pointer released.
   task abandon_drag {
     run while @hold is not none
 
@@ -97,9 +97,9 @@ view ShiftBar(stay: Stay, axis: Axis) {
     state.try_hours(stay.shift.id, tried)
   }
 
-  fn let_go(keeps: Bool) {
+  fn end_drag(saves: Bool) {
     @hold = none
-    if keeps { state.save_trial() }
+    if saves { state.save_trial() }
   }
 
   booked = stay.shift.booking.hours
@@ -115,9 +115,9 @@ view ShiftBar(stay: Stay, axis: Axis) {
       aria-label="Change the shift of {stay.tenant.name}, {booked.text()}"
       on.pointerdown={take_hold(event)}
       on.pointermove={}
-      on.pointerup={let_go(true)}
-      on.pointercancel={let_go(false)}
-      on.keydown.escape={let_go(false)}
+      on.pointerup={end_drag(true)}
+      on.pointercancel={end_drag(false)}
+      on.keydown.escape={end_drag(false)}
       on.click={if event.click_count == 0 or not @has_moved { booking.reopen(stay.shift) }}
     >
       <span class="hours">{booked.text()}</span>

@@ -32,7 +32,7 @@ aside { position: sticky; top: 4.5rem; max-height: calc(100dvh - 5.5rem); overfl
 .red::before { border-radius: 50%; background: var(--destructive-fill) }
 .grey::before { border-radius: 50%; background: var(--muted-foreground) }
 
-.overflow, .with-staff {
+.chase-banner, .with-staff {
   display: flex;
   flex-wrap: wrap;
   gap: 0.4rem 0.7rem;
@@ -45,9 +45,9 @@ aside { position: sticky; top: 4.5rem; max-height: calc(100dvh - 5.5rem); overfl
   color: var(--destructive);
 }
 
-.overflow a { color: inherit; font-weight: 600 }
+.chase-banner a { color: inherit; font-weight: 600 }
 .with-staff { border-color: var(--border); background: var(--secondary); color: inherit }
-.overflow span, .with-staff span { flex: 1 1 12rem }
+.chase-banner span, .with-staff span { flex: 1 1 12rem }
 
 @media (max-width: 68rem) {
   .tonight { grid-template-columns: minmax(0, 1fr) }

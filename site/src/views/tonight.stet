@@ -39,7 +39,7 @@ pub view Tonight() {
     <div class="tonight">
       <div class="panel board">
         <Timeline axis={@axis}/>
-        <Overflow/>
+        <JobsToChase/>
         <WithStaff/>
         <Lanes axis={@axis} selected={shown.id} on.select={pick(value)}/>
         <p class="legend">
@@ -83,15 +83,15 @@ fn summary() -> Text {
   "{day}{due.size.with_noun("job", "jobs")}, {span(minutes)} in all · {done} done"
 }
 
-view Overflow() {
-  left_over = state.days_chores.filter(chore => chore.needs_chasing())
+view JobsToChase() {
+  to_chase = state.days_chores.filter(chore => chore.needs_chasing())
 
-  if left_over.is_empty() { return }
-  <div class="overflow" role="status">
+  if to_chase.is_empty() { return }
+  <div class="chase-banner" role="status">
     <Icon name={icons.triangle_alert}/>
     <span>
-      <strong>"{left_over.size.with_noun("job is", "jobs are")} unassigned: "</strong>
-      {plan.job_names(left_over)}
+      <strong>"{to_chase.size.with_noun("job is", "jobs are")} unassigned: "</strong>
+      {plan.job_names(to_chase)}
     </span>
     <a href="?screen=manager">"See the report"</a>
   </div>

@@ -12,12 +12,12 @@ test "the board shows who's in, how full they are, and who closes each thing" {
   expect tab.texts(css(".load")) == ["36 of 45 min", "8 of 15 min", "11 of 15 min"]
   expect tab.texts(css(".lane .name")) == ["Bakery", "Mixer", "Guard", "Whisk", "Bench", "Floor"]
   expect tab.texts(css(".closer")) == ["Owl", "Owl", "Crumb", "Rye", "Unassigned"]
-  expect tab.has_text(css(".overflow"), "1 job is unassigned: Floor (End of day)")
+  expect tab.has_text(css(".chase-banner"), "1 job is unassigned: Floor (End of day)")
   expect tab.count(css(".pin")) == 10 and tab.count(css(".pin.unassigned")) == 1
 
   tab.click("Tuesday, Mar 2")
   expect tab.texts(css(".closer")) == ["Not used", "Not used", "Not used", "Rye", "Rye"]
-  expect tab.count(css(".overflow")) == 0 and tab.count(css(".has-overflow")) == 1
+  expect tab.count(css(".chase-banner")) == 0 and tab.count(css(".has-jobs-to-chase")) == 1
 }
 
 test "bars, lanes and the scale are drawn to the same hours" {

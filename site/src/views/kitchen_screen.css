@@ -1,4 +1,4 @@
-.planner { display: grid; grid-template-columns: minmax(0, 1fr) 28rem; gap: 1.25rem; align-items: start }
+.kitchen-screen { display: grid; grid-template-columns: minmax(0, 1fr) 28rem; gap: 1.25rem; align-items: start }
 .outline { --cell: 6.9rem; display: grid; grid-template-columns: minmax(0, 1fr); gap: 0.6rem }
 aside { position: sticky; top: 4.5rem; max-height: calc(100dvh - 5.5rem); overflow-y: auto; scroll-margin-top: 4.5rem }
 
@@ -19,7 +19,7 @@ aside { position: sticky; top: 4.5rem; max-height: calc(100dvh - 5.5rem); overfl
 .legend .passed { padding: 0 }
 
 @media (max-width: 68rem) {
-  .planner { grid-template-columns: minmax(0, 1fr) }
+  .kitchen-screen { grid-template-columns: minmax(0, 1fr) }
   aside { position: static; max-height: none }
 }
 

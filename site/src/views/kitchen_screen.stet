@@ -1,4 +1,4 @@
-// The manager's outline of the kitchen, with the duties that each item has or inherits.
+// The Kitchen screen: the manager's outline, with the duties that each item has or inherits.
 import extra/tree_view
 import extra/tree_view/movable
 import widgets/toasts
@@ -10,7 +10,7 @@ import ./parts { OccasionTag }
 import ./refusals { explain }
 import ./tree { id_of, tree_of }
 
-pub view Planner() {
+pub view KitchenScreen() {
   var picked: Int? = none
   live entry = state.entries.min_by(it => it.id != @picked)
   live content = tree_of(state.entries)
@@ -34,7 +34,7 @@ pub view Planner() {
       </p>
     </hgroup>
   </header>
-  <div class="planner">
+  <div class="kitchen-screen">
     <div class="panel outline">
       if state.entries.is_empty() {
         <p class="muted">
