@@ -38,18 +38,3 @@ pub fn account(planned: Plan, tenant: Tenant) -> Account {
     balance: planned.carried_on.owed_by(tenant.id),
   }
 }
-
-pub fn nearest_minute(seconds: Int) -> Int { (seconds.abs() + 30) / 60 }
-
-pub fn standing(seconds: Int) -> Text {
-  minutes = nearest_minute(seconds)
-  if minutes == 0 {
-    "Even"
-  } else if seconds > 0 {
-    "Owes {minutes} min"
-  } else {
-    "{minutes} min ahead"
-  }
-}
-
-expect [29, 30, -90].map(standing) == ["Even", "Owes 1 min", "2 min ahead"]

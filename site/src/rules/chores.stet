@@ -92,4 +92,16 @@ pub spec fn Chore.is_in_hours(self) -> Bool {
     and slot.start + @job.duty.minutes <= booked.to
 }
 
+// Returns the jobs that staff have, with a list for each staff shift, all in the order of time.
+pub fn by_staff_shift(chores: [Chore]) -> List<(Stay, List<Chore>)> {
+  staffed = chores.filter(chore => chore.is_with_staff())
+  var lists = Map<Int, (Stay, List<Chore>)>()
+  for chore in staffed.sorted_by(it => it.start() else 0) {
+    slot = chore.slot else continue
+    lists.get_or_insert(slot.owner.shift.id, (slot.owner, [])).1.push(chore)
+  }
+
+  lists.values()
+}
+
 pub fn total_minutes(chores: [Chore]) -> Int { chores.sum(chore => Int(chore.job.duty.minutes)) }

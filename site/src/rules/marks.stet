@@ -143,16 +143,3 @@ pub fn coverage(branch: Int, used: [Int], entries: [Entry]) -> Coverage {
   count = things.count(thing => used.has(thing.id))
   if count == 0 { :nothing } else if count < things.size { :partly } else { :wholly }
 }
-
-// Says what's marked in a few words, such as "Bakehouse, but not Whisk".
-pub fn describe(marks: [Mark], entries: [Entry]) -> Text {
-  used = names_marked(true, marks, entries)
-  skipped = names_marked(false, marks, entries)
-  if used.is_empty() { return "Nothing marked" }
-  if skipped.is_empty() { used } else { "{used}, but not {skipped}" }
-}
-
-fn names_marked(is_on: Bool, marks: [Mark], entries: [Entry]) -> Text {
-  marked = entries.filter(entry => marks.has(Mark { item: entry.id, is_used: is_on }))
-  marked.map(entry => entry.item.name).join(", ")
-}

@@ -424,17 +424,13 @@ pub fn Plan.is_last_user(self, stay: Stay, thing: Int) -> Bool {
   jobs.last_user(@visits, thing, @visits[stay.at].day) == stay.at
 }
 
+// Whether a finished checklist or staff have kept this job for a reason that no longer holds.
+pub fn Plan.is_outdated(self, chore: Chore) -> Bool {
+  chore.job.is_kept
+    and chore.job.occasion != :deep
+    and not jobs.occasions_on_leaving(@visits, chore.cause.at, chore.thing).has(chore.job.occasion)
+}
+
 pub fn Plan.days(self) -> List<Date> { [0, 1, 2, 3, 4, 5, 6].filter_map(n => @monday.plus_days(n)) }
 
 pub fn Plan.entry(self, id: Int) -> Entry? { @entries.first_where(entry => entry.id == id) }
-
-// Returns the names of all that an item is in, such as "Bakehouse › Spiral mixer".
-pub fn Plan.trail(self, entry: Entry) -> Text {
-  above = entry.path.filter(id => id != entry.id)
-  above.filter_map(id => @entry(id)?.item.name).join(" › ")
-}
-
-// A thing may have several jobs on one list, so each is named with its kind.
-pub fn job_names(chores: [Chore]) -> Text {
-  chores.map(chore => "{chore.thing.item.name} ({chore.job.occasion.label})").join(", ")
-}

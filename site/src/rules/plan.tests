@@ -1,5 +1,6 @@
 import json
 import ../helpers { march }
+import ../views/wording { why_unassigned }
 import ./accounts
 import ./changes { changed }
 import ./chores { total_minutes }
@@ -9,7 +10,6 @@ import ./hours { Hours, Now }
 import ./kitchen { Booking, Refusal, Shift, Tenant, Tick }
 import ./marks { Mark }
 import ./outline { Item }
-import ./reasons
 import ./sample
 import ./settling { settle }
 
@@ -318,7 +318,7 @@ test "a deep clean stays with the last to tick it, when an earlier owner marks i
 
 fn excuses(kitchen: Kitchen) -> List<Text> {
   plan = for_week(kitchen, march(1))
-  plan.unassigned().map(chore => reasons.why_unassigned(plan, chore))
+  plan.unassigned().map(chore => why_unassigned(plan, chore))
 }
 
 test "a finished shift's overflow is still put down to time once its duty is short enough to fit" {

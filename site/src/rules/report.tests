@@ -1,4 +1,5 @@
 import ../helpers { bakery, booking, march }
+import ../views/wording { job_names }
 import ./kitchen { Kitchen }
 import ./marks { Mark }
 import ./outline { Item }
@@ -52,6 +53,6 @@ test "jobs that fell due from two tenants after they left are each under their o
   settling.settle(edit kitchen, Now { day: march(1), time: 14 * 60 })
   kitchen.cancel(1)
   kitchen.book(booking(2, 1, 15, 16, 60, [Mark { item: 5 }]))
-  late = report_on(kitchen).late.map(it => "{it.stay.tenant.name}: {plan.job_names(it.chores)}")
+  late = report_on(kitchen).late.map(it => "{it.stay.tenant.name}: {job_names(it.chores)}")
   expect late == ["Rye: Bench (Allergen wash)", "Crumb: Mixer (End of day), Guard (End of day)"]
 }

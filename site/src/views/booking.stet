@@ -7,11 +7,9 @@ import ../rules/chores { Chore }
 import ../rules/draft { Draft, Mistake }
 import ../rules/hours { Time, clock, span }
 import ../rules/kitchen { Refusal, Shift }
-import ../rules/plan
 import ../state
-import ./parts { staff_text }
 import ./picker { BranchPicker }
-import ./refusals { explain }
+import ./wording { explain, job_names, staff_text }
 
 var opened: Draft? = none
 
@@ -114,7 +112,7 @@ view Form(first: Draft, on.close) {
       <p class="outlook" class.danger={@outlook.is_trouble} role="status">
         {@outlook.text}
         if not @outlook.let_go.is_empty() {
-          " " <span class="muted">"Let go: {plan.job_names(@outlook.let_go)}."</span>
+          " " <span class="muted">"Let go: {job_names(@outlook.let_go)}."</span>
         }
       </p>
       if first.shift is some(shift) {

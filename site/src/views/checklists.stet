@@ -3,12 +3,12 @@ import icons { Icon }
 import widgets/toasts
 import ../rules/chores { Chore, total_minutes }
 import ../rules/hours { clock, span }
-import ../rules/plan
 import ../rules/stays { Stay }
 import ../rules/warnings
 import ../state
-import ./days { DayPicker, day_title }
-import ./parts { Empty, OccasionTag, TenantMark, staff_text, warning_text }
+import ./days { DayPicker }
+import ./parts { Empty, OccasionTag, TenantMark }
+import ./wording { day_title, job_names, staff_text, warning_text }
 
 pub view Checklists() {
   live stays = state.week.stays_on(state.day)
@@ -86,7 +86,7 @@ view Docket(stay: Stay) {
     if not @to_chase.is_empty() {
       <p class="chase-note">
         <Icon name={icons.triangle_alert}/>
-        "Unassigned, and reported to the manager: {plan.job_names(@to_chase)}"
+        "Unassigned, and reported to the manager: {job_names(@to_chase)}"
       </p>
     }
   </article>

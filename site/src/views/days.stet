@@ -1,17 +1,8 @@
 // The controls for choosing a week, and a day in it.
 import icons { Icon }
 import locale
-import time { Date }
 import ../state
-
-pub fn day_title(day: Date) -> Text {
-  "{locale.date(day, :weekday)}, {locale.date(day, :month_and_day)}"
-}
-
-// A weekday is enough, unless the day is in another week than the one that it's told beside.
-pub fn day_name(day: Date, beside: Date) -> Text {
-  if day.monday() == beside.monday() { locale.date(day, :weekday) } else { day_title(day) }
-}
+import ./wording { day_title, week_title }
 
 fn step(days: Int) { state.show_day(state.day.plus_days(days) else state.day) }
 
@@ -50,11 +41,6 @@ pub view DayPicker() {
       </button>
     }
   </WeekStepper>
-}
-
-pub fn week_title(monday: Date) -> Text {
-  sunday = monday.plus_days(6) else monday
-  "{locale.date(monday, :month_and_day)} – {locale.date(sunday)}"
 }
 
 pub view WeekPicker() {

@@ -6,7 +6,7 @@ import ../rules/kitchen { Refusal }
 import ../rules/outline { Entry, Item, Kind }
 import ../state
 import ./parts { OccasionIcon }
-import ./refusals { explain }
+import ./wording { explain, trail }
 
 fn change_item(id: Int, make_change: pure fn(edit Item)) {
   state.change(saved => {
@@ -75,9 +75,9 @@ view PlaceField(item: Item) {
     "Inside"
     <select value={parent} on.change={move_into(value)}>
       for place in state.entries if outline.can_hold(place.item.kind, item.kind) {
-        trail = state.week.trail(place)
+        above = trail(state.week, place)
         <option value={place.id}>
-          if trail.is_empty() { {place.item.name} } else { "{trail} › {place.item.name}" }
+          if above.is_empty() { {place.item.name} } else { "{above} › {place.item.name}" }
         </option>
       }
     </select>

@@ -7,8 +7,8 @@ import ../rules/outline { Entry }
 import ../state
 import ./item { AddForm, ItemEditor }
 import ./parts { OccasionTag }
-import ./refusals { explain }
 import ./tree { id_of, tree_of }
+import ./wording { explain }
 
 pub view KitchenScreen() {
   var picked: Int? = none

@@ -6,8 +6,9 @@ import ../rules/hours { clock }
 import ../rules/outline { Entry }
 import ../state
 import ./axis { Axis }
-import ./parts { OccasionIcon, TenantName, staff_time }
+import ./parts { OccasionIcon, TenantName }
 import ./tree { id_of, tree_of }
+import ./wording { staff_time }
 
 pub view Lanes(axis: Axis, selected: Int, on.select: Int) {
   live content = tree_of(state.entries)

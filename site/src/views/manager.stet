@@ -1,21 +1,18 @@
 // The manager's report on the week: earlier weeks' warnings, unassigned jobs, staff's jobs, clashes
 // and unticked jobs.
 import icons { Icon }
-import time { Date }
 import ../rules/bills { minutes_billed }
-import ../rules/chores { Chore }
-import ../rules/gaps { Gap }
-import ../rules/hours { Hours, clock, minute_of, minutes_in_day, span }
-import ../rules/plan
-import ../rules/reasons
+import ../rules/chores { Chore, by_staff_shift }
+import ../rules/hours { Hours, clock, span }
 import ../rules/report { Clash, Late, Overflow }
 import ../rules/stays { Stay }
 import ../rules/warnings
 import ../state
 import ./backup { Backup }
 import ./booking
-import ./days { WeekPicker, day_name, day_title }
-import ./parts { LetGo, OccasionTag, TenantName, by_staff_shift, warning_text }
+import ./days { WeekPicker }
+import ./parts { LetGo, OccasionTag, TenantName }
+import ./wording { day_title, gaps_text, job_names, warning_text, why_unassigned }
 
 pub view Manager() {
   live missed = report.unticked(state.week, state.now)
@@ -71,7 +68,7 @@ pub view Manager() {
       <div class="section-head"><h2>"Not ticked off"</h2></div>
       <ul class="panel list missed">
         for (stay, chores) in @missed key stay.shift.id {
-          <li><div><StayTitle stay={stay}/><small>{plan.job_names(chores)}</small></div></li>
+          <li><div><StayTitle stay={stay}/><small>{job_names(chores)}</small></div></li>
         }
       </ul>
     </section>
@@ -107,7 +104,7 @@ view Unassigned(chore: Chore) {
       if chore.is_let_go { <LetGo/> }
       <button
         class="small"
-        aria-label="{label}: {plan.job_names([chore])}"
+        aria-label="{label}: {job_names([chore])}"
         on.click={state.set_let_go([chore], not chore.is_let_go)}
       >
         {label}
@@ -123,37 +120,6 @@ view UnassignedList(chores: List<Chore>) {
   if chores.size > 1 and chores.any(chore => chore.needs_chasing()) {
     <button class="small all" on.click={state.set_let_go(chores, true)}>"Let them all go"</button>
   }
-}
-
-fn gaps_text(chore: Chore, all: [Gap]) -> Text {
-  if all.is_empty() { return "It has no gap for staff to do it in." }
-  roomy = all.filter(gap => gap.reaches(gap.from + chore.job.duty.minutes))
-  if roomy.is_empty() {
-    return "It has no gap that's long enough for staff to do it in."
-  }
-
-  "Staff could do it {roomy.map(gap => gap_text(chore, gap)).join(", or ")}."
-}
-
-// A shift's job is listed under its day, so that day goes without saying.
-fn gap_text(chore: Chore, gap: Gap) -> Text {
-  due = chore.cause.shift.booking.day
-  (first_day, from) = day_and_time(gap.from, due)
-  is_days_own = chore.job.occasion != :deep and first_day == due
-  start = if is_days_own { clock(from) } else { "{day_name(first_day, due)} at {clock(from)}" }
-
-  // The minute before a gap closes is its last, so one that closes at midnight ends at 24:00.
-  (last_day, last) = day_and_time((gap.to else return "from {start} on") - 1, due)
-  day = if last_day == first_day { "" } else { "{day_name(last_day, due)} at " }
-  "between {start} and {day}{clock(last + 1)}"
-}
-
-fn day_and_time(minute: Int, near: Date) -> (Date, Int) {
-  days = minute.floor_div(minutes_in_day) - near.day_number()
-
-  // Only the calendar's very last midnight has no day after it.
-  day = near.plus_days(days) else near
-  (day, minute - minute_of(day, 0))
 }
 
 view ChangeShift(stay: Stay) {
@@ -224,7 +190,7 @@ view DeepCleanNote(chore: Chore) {
     <h3>"A deep clean with no owner"</h3>
     <ul><Unassigned chore={chore}/></ul>
     <p>
-      {reasons.why_unassigned(state.week, chore)}
+      {why_unassigned(state.week, chore)}
       if report.nearest_fit(state.week, chore) is some(stay) {
         " The nearest is {stay.tenant.name} on {day_title(stay.shift.booking.day)}, with {span(state.week.rota.spare[stay.at])}."
       }

@@ -3,16 +3,15 @@ import icons { Icon }
 import locale
 import time { Date }
 import widgets/toasts
-import ../rules/chores { total_minutes }
+import ../rules/chores { by_staff_shift, total_minutes }
 import ../rules/hours { clock }
-import ../rules/marks
 import ../rules/plan
 import ../rules/stays { Stay }
 import ../state
 import ./booking { BookButton }
-import ./days { WeekPicker, day_title, week_title }
-import ./parts { by_staff_shift }
+import ./days { WeekPicker }
 import ./tenants { Tenants }
+import ./wording { day_title, marks_text, week_title }
 
 pub view Week() {
   <header>
@@ -71,7 +70,7 @@ view Card(stay: Stay) {
     <strong>{stay.tenant.name}</strong>
     <span>{booked.hours.text()}</span>
     <small class="marks">
-      if stay.tenant.is_staff { "Staff" } else { {marks.describe(booked.marks, state.entries)} }
+      if stay.tenant.is_staff { "Staff" } else { {marks_text(booked.marks, state.entries)} }
     </small>
     <small class="load">"Cleans {minutes} of {booked.hours.cleanup} min"</small>
     for (owner, chores) in by_staff_shift(@own) key owner.shift.id {

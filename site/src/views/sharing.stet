@@ -2,14 +2,14 @@
 import fields
 import locale
 import extra/data_table { column }
-import ../rules/accounts { nearest_minute, standing }
+import ../rules/accounts
 import ../rules/chores { Chore, total_minutes }
 import ../rules/deep
 import ../rules/hours { clock, span }
-import ../rules/reasons
 import ../state
 import ./days { WeekPicker }
 import ./parts { TenantName }
+import ./wording { nearest_minute, standing, use_this_week }
 
 pub view DeepCleans() {
   live chores =
@@ -149,7 +149,7 @@ view Cleans(chores: List<Chore>) {
 }
 
 view UseBar(thing: Int) {
-  words = reasons.use_this_week(state.week, thing)
+  words = use_this_week(state.week, thing)
 
   <span class="use-bar" role="img" aria-label={words} data-tip={words}>
     for share in deep.shares(state.week.visits, thing, 0).sorted_by(it => it.tenant) {

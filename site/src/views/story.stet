@@ -4,11 +4,10 @@ import locale
 import ../rules/chores { Chore }
 import ../rules/hours { clock, span }
 import ../rules/outline { Entry }
-import ../rules/reasons
 import ../rules/stays { Stay }
 import ../state
-import ./days { day_title }
-import ./parts { OccasionTag, TenantMark, staff_time }
+import ./parts { OccasionTag, TenantMark }
+import ./wording { after_leaving, staff_time, trail, use_this_week, why_unassigned }
 
 pub view Story(thing: Entry) {
   live users = state.week.stays_on(state.day).filter(stay => state.week.uses(stay, thing.id))
@@ -16,7 +15,7 @@ pub view Story(thing: Entry) {
 
   <div class="story">
     <hgroup>
-      <p>{state.week.trail(thing)}</p>
+      <p>{trail(state.week, thing)}</p>
       <h2>{thing.item.name}</h2>
     </hgroup>
     if not thing.item.kind.is_thing {
@@ -43,7 +42,7 @@ view Turn(stay: Stay, thing: Entry, chores: List<Chore>) {
     <div>
       <h3>{stay.tenant.name} " " <small>{stay.shift.booking.hours.text()}</small></h3>
       <p class="why">
-        {reasons.after_leaving(state.week, stay, thing, day_title)}
+        {after_leaving(state.week, stay, thing)}
         if chores.is_empty() { " Nothing falls due." }
       </p>
       for chore in chores key chore.id() { <Task chore={chore}/> }
@@ -59,7 +58,7 @@ view Weekly(chore: Chore) {
         ": {slot.owner.tenant.name}, {locale.date(slot.owner.shift.booking.day, :weekday)}"
       }
     </h3>
-    users = reasons.use_this_week(state.week, chore.thing.id)
+    users = use_this_week(state.week, chore.thing.id)
     <p class="why">"Use this week: {if users.is_empty() { "none" } else { users }}."</p>
     <Task chore={chore}/>
   </div>
@@ -79,13 +78,13 @@ view Task(chore: Chore) {
     </span>
     if chore.slot is none {
       status = if chore.is_let_go { "Let go" } else { "Unassigned" }
-      <p>"{status}. {reasons.why_unassigned(state.week, chore)}"</p>
+      <p>"{status}. {why_unassigned(state.week, chore)}"</p>
     } else if chore.slot is some(slot) and chore.is_with_staff() {
       <small>"{slot.owner.tenant.name} has it, {staff_time(chore)}."</small>
-      if reasons.is_outdated(state.week, chore) {
+      if state.week.is_outdated(chore) {
         <small class="muted">"It had begun before plans changed."</small>
       }
-    } else if reasons.is_outdated(state.week, chore) {
+    } else if state.week.is_outdated(chore) {
       <small class="muted">"They left with this job, before plans changed."</small>
     }
   </div>

@@ -4,7 +4,7 @@ import widgets/dialog
 import ../rules/kitchen { Tenant, color_count }
 import ../state
 import ./parts { TenantMark }
-import ./refusals { explain }
+import ./wording { explain }
 
 const color_names: List<Text> = ["Amber", "Green", "Plum", "Sky", "Violet", "Olive", "Teal", "Blue"]
 

@@ -5,15 +5,15 @@ import ../rules/chores { total_minutes }
 import ../rules/duties { Occasion }
 import ../rules/hours { span }
 import ../rules/outline { Entry }
-import ../rules/plan
 import ../state
 import ./axis { Axis }
 import ./booking { BookButton }
-import ./days { DayPicker, day_title }
+import ./days { DayPicker }
 import ./lanes { Lanes }
-import ./parts { Empty, OccasionTag, staff_text }
+import ./parts { Empty, OccasionTag }
 import ./story { Story }
 import ./timeline { Timeline }
+import ./wording { day_title, job_names, staff_text }
 
 pub view Tonight() {
   var picked: Int? = none
@@ -91,7 +91,7 @@ view JobsToChase() {
     <Icon name={icons.triangle_alert}/>
     <span>
       <strong>"{to_chase.size.with_noun("job is", "jobs are")} unassigned: "</strong>
-      {plan.job_names(to_chase)}
+      {job_names(to_chase)}
     </span>
     <a href="?screen=manager">"See the report"</a>
   </div>
