@@ -31,6 +31,17 @@ pub fn Chore.start(self) -> Int? {
   @slot.map(slot => hours.minute_of(slot.owner.shift.booking.day, slot.start))
 }
 
+// Where a job stands. A screen that says who has a job matches on this.
+pub type Status = with_tenant(read Slot) | with_staff(read Slot) | unassigned | let_go
+
+pub fn Chore.status(self) -> Status {
+  claim (result is :with_staff(_)) == @is_with_staff()
+  claim (result is :unassigned) == @needs_chasing()
+
+  slot = @slot else return if @is_let_go { :let_go } else { :unassigned }
+  if slot.owner.tenant.is_staff { :with_staff(slot) } else { :with_tenant(slot) }
+}
+
 pub fn Chore.is_with_staff(self) -> Bool { @slot is some(slot) and slot.owner.tenant.is_staff }
 
 // If it has a slot, then that's within the hours of a staff shift.

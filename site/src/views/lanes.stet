@@ -8,7 +8,7 @@ import ../state
 import ./axis { Axis }
 import ./parts { OccasionIcon, TenantName }
 import ./tree { id_of, tree_of }
-import ./wording { staff_time }
+import ./wording { owner_text }
 
 pub view Lanes(axis: Axis, selected: Int, on.select: Int) {
   live content = tree_of(state.entries)
@@ -58,28 +58,31 @@ view Lane(thing: Entry, axis: Axis) {
   </span>
   <span class="closer">
     if @last_job is some(closing) {
-      if closing.slot is some(slot) and closing.is_with_staff() {
-        day = slot.owner.shift.booking.day
-        <span class="staffed" data-tip={owner_text(closing)}>
-          <TenantName tenant={slot.owner.tenant}/>
-          <small>
-            if day != state.day { "{locale.date(day, :short_weekday)} " }
-            {clock(slot.start)}
-          </small>
-        </span>
-      } else if closing.slot is some(slot) {
-        <TenantName tenant={slot.owner.tenant}/>
-      } else if closing.is_let_go {
-        <span class="muted">"Let go"</span>
-      } else {
-        <strong class="danger">"Unassigned"</strong>
-      }
+      <Closer job={closing}/>
     } else if @users.is_empty() {
       <span class="muted">"Not used"</span>
     } else {
       <span class="muted">"No duty"</span>
     }
   </span>
+}
+
+view Closer(job: Chore) {
+  match job.status() {
+    :with_tenant(slot) => <TenantName tenant={slot.owner.tenant}/>
+    :with_staff(slot) => {
+      day = slot.owner.shift.booking.day
+      <span class="staffed" data-tip={owner_text(job)}>
+        <TenantName tenant={slot.owner.tenant}/>
+        <small>
+          if day != state.day { "{locale.date(day, :short_weekday)} " }
+          {clock(slot.start)}
+        </small>
+      </span>
+    }
+    :unassigned => <strong class="danger">"Unassigned"</strong>
+    :let_go => <span class="muted">"Let go"</span>
+  }
 }
 
 view Pin(chore: Chore) {
@@ -92,10 +95,4 @@ view Pin(chore: Chore) {
   >
     <OccasionIcon occasion={chore.job.occasion}/>
   </span>
-}
-
-fn owner_text(chore: Chore) -> Text {
-  if chore.is_let_go { return "Let go" }
-  name = chore.slot?.owner.tenant.name else return "unassigned"
-  if chore.is_with_staff() { "{name}, {staff_time(chore)}" } else { name }
 }

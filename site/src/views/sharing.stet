@@ -9,7 +9,7 @@ import ../rules/hours { clock, span }
 import ../state
 import ./days { WeekPicker }
 import ./parts { TenantName }
-import ./wording { nearest_minute, standing, use_this_week }
+import ./wording { nearest_minute, standing, status_text, use_this_week }
 
 pub view DeepCleans() {
   live chores =
@@ -91,15 +91,8 @@ fn row_for(chore: Chore) -> Clean {
     when: chore.slot.map(
       slot => slot.owner.shift.booking.day.weekday() * hours.minutes_in_day + slot.start
     ),
-    status: status_of(chore),
+    status: status_text(chore, state.now),
   }
-}
-
-fn status_of(chore: Chore) -> Str {
-  if chore.is_let_go { return "Let go" }
-  slot = chore.slot else return "Unassigned"
-  if chore.is_done() { return "Done" }
-  if slot.owner.shift.booking.is_over(state.now) { "Not ticked" } else { "To do" }
 }
 
 view Cleans(chores: List<Chore>) {

@@ -7,7 +7,7 @@ import ../rules/outline { Entry }
 import ../rules/stays { Stay }
 import ../state
 import ./parts { OccasionTag, TenantMark }
-import ./wording { after_leaving, staff_time, trail, use_this_week, why_unassigned }
+import ./wording { after_leaving, staff_time, status_text, trail, use_this_week, why_unassigned }
 
 pub view Story(thing: Entry) {
   live users = state.week.stays_on(state.day).filter(stay => state.week.uses(stay, thing.id))
@@ -76,16 +76,19 @@ view Task(chore: Chore) {
         <span class="success"><Icon name={icons.check}/>"Done"</span>
       }
     </span>
-    if chore.slot is none {
-      status = if chore.is_let_go { "Let go" } else { "Unassigned" }
-      <p>"{status}. {why_unassigned(state.week, chore)}"</p>
-    } else if chore.slot is some(slot) and chore.is_with_staff() {
-      <small>"{slot.owner.tenant.name} has it, {staff_time(chore)}."</small>
-      if state.week.is_outdated(chore) {
-        <small class="muted">"It had begun before plans changed."</small>
+    match chore.status() {
+      :with_tenant(_) => if state.week.is_outdated(chore) {
+        <small class="muted">"They left with this job, before plans changed."</small>
       }
-    } else if state.week.is_outdated(chore) {
-      <small class="muted">"They left with this job, before plans changed."</small>
+      :with_staff(slot) => {
+        <small>"{slot.owner.tenant.name} has it, {staff_time(chore)}."</small>
+        if state.week.is_outdated(chore) {
+          <small class="muted">"It had begun before plans changed."</small>
+        }
+      }
+      :unassigned | :let_go => <p>
+        "{status_text(chore, state.now)}. {why_unassigned(state.week, chore)}"
+      </p>
     }
   </div>
 }

@@ -6,7 +6,7 @@ import ../rules/bills { is_late }
 import ../rules/chores { Chore, by_staff_shift }
 import ../rules/deep
 import ../rules/gaps { Gap }
-import ../rules/hours { clock, minute_of, minutes_in_day, span }
+import ../rules/hours { Now, clock, minute_of, minutes_in_day, span }
 import ../rules/jobs
 import ../rules/kitchen { Refusal }
 import ../rules/marks { Mark }
@@ -110,6 +110,28 @@ pub fn why_unassigned(week: Plan, chore: Chore) -> Text {
   "{chore.cause.tenant.name} has {span(spare)} of cleaning time left, and it takes {span(chore.job.duty.minutes)}."
 }
 
+pub fn owner_text(chore: Chore) -> Text {
+  match chore.status() {
+    :with_tenant(slot) => slot.owner.tenant.name
+    :with_staff(slot) => "{slot.owner.tenant.name}, {staff_time(chore)}"
+    :unassigned => "unassigned"
+    :let_go => "Let go"
+  }
+}
+
+pub fn status_text(chore: Chore, now: Now) -> Str {
+  match chore.status() {
+    :with_tenant(_) | :with_staff(_) if chore.is_done() => "Done"
+    :with_tenant(slot) | :with_staff(slot) => if slot.owner.shift.booking.is_over(now) {
+      "Not ticked"
+    } else {
+      "To do"
+    }
+    :unassigned => "Unassigned"
+    :let_go => "Let go"
+  }
+}
+
 // Says when a job that staff have is to be done, such as "on Friday at 22:00".
 pub fn staff_time(chore: Chore) -> Text {
   slot = chore.slot else return ""
@@ -135,13 +157,15 @@ pub fn staff_text(chores: [Chore]) -> Text {
 pub fn warning_text(wash: Chore) -> Text {
   (name, day) = (wash.cause.tenant.name, day_title(wash.cause.shift.booking.day))
   unwashed = "{wash.thing.item.name} has had no allergen wash since {name} used it on {day}."
-  slot = wash.slot else return unwashed
-  if not wash.is_with_staff() {
-    return "{name} left on {day} without ticking off the allergen wash of {wash.thing.item.name}."
+  match wash.status() {
+    :with_tenant(_) =>
+      "{name} left on {day} without ticking off the allergen wash of {wash.thing.item.name}."
+    :with_staff(slot) => {
+      when = "{day_title(slot.owner.shift.booking.day)} at {clock(slot.start)}"
+      "{unwashed} {slot.owner.tenant.name} is to do it on {when}."
+    }
+    :unassigned | :let_go => unwashed
   }
-
-  when = "{day_title(slot.owner.shift.booking.day)} at {clock(slot.start)}"
-  "{unwashed} {slot.owner.tenant.name} is to do it on {when}."
 }
 
 pub fn gaps_text(chore: Chore, all: [Gap]) -> Text {
