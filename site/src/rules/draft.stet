@@ -19,13 +19,7 @@ pub data Draft {
   marks: List<Mark> = [],
 }
 
-pub table Mistake  | advice: Str {
-  no_day           | "Choose a day."
-  backward         | "The shift has to end after it starts. For one that runs past midnight, book each day."
-  no_cleanup       | "Say how many minutes to keep for cleaning."
-  too_much_cleanup | "The cleaning time has to fit inside the shift."
-  nothing_marked   | "Mark at least one thing to use."
-}
+pub type Mistake = no_day | backward | no_cleanup | too_much_cleanup | nothing_marked
 
 pub fn Draft.of(shift: Shift) -> Draft {
   Booking { tenant, day, hours, marks: marked } = copy shift.booking

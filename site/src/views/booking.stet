@@ -5,11 +5,11 @@ import widgets/dialog
 import widgets/toasts
 import ../rules/chores { Chore }
 import ../rules/draft { Draft, Mistake }
-import ../rules/hours { Time, clock, span }
+import ../rules/hours { Time, clock }
 import ../rules/kitchen { Refusal, Shift }
 import ../state
 import ./picker { BranchPicker }
-import ./wording { explain, job_names, staff_text }
+import ./wording { advice, explain, forecast_text, job_names }
 
 var opened: Draft? = none
 
@@ -49,24 +49,18 @@ fn outlook_for(entered: Draft) -> Outlook {
       Mistake(mistake) => Outlook {
         can_save: false,
         is_trouble: mistake != :nothing_marked,
-        text: mistake.advice,
+        text: advice(mistake),
       }
       Refusal(refusal) => Outlook { can_save: false, is_trouble: true, text: explain(refusal) }
     }
   }
 
-  var text = "{forecast.jobs.with_noun("job", "jobs")}, taking {span(forecast.minutes)}."
-  if not forecast.staffed.is_empty() { text += " {staff_text(forecast.staffed)}" }
-  (over, late) = (forecast.minutes_over, forecast.minutes_late)
-  if over > 0 {
-    text += " Another {span(over)} won't fit, and will be reported to the manager."
+  Outlook {
+    can_save: true,
+    is_trouble: forecast.minutes_over > 0 or forecast.minutes_late > 0,
+    text: forecast_text(forecast),
+    let_go: forecast.let_go,
   }
-
-  if late > 0 {
-    text += " Another {span(late)} fell due after they had left, and is unassigned."
-  }
-
-  Outlook { can_save: true, is_trouble: over > 0 or late > 0, text, let_go: forecast.let_go }
 }
 
 view Form(first: Draft, on.close) {

@@ -8,7 +8,7 @@ import ../rules/warnings
 import ../state
 import ./days { DayPicker }
 import ./parts { Empty, OccasionTag, TenantMark }
-import ./wording { day_title, job_names, staff_text, warning_text }
+import ./wording { checklist_text, day_title, job_names, origin_text, staff_text, warning_text }
 
 pub view Checklists() {
   live stays = state.week.stays_on(state.day)
@@ -53,7 +53,7 @@ view Docket(stay: Stay) {
         class="ghost icon screen-only"
         data-tip="Copy as text"
         aria-label="Copy the checklist for {stay.tenant.name}"
-        on.click={copy_list(as_text(stay, @chores, @unwashed))}
+        on.click={copy_list(checklist_text(stay, @chores, @unwashed))}
       >
         <Icon name={icons.copy_icon}/>
       </button>
@@ -99,33 +99,11 @@ view Line(chore: Chore) {
     <label>
       <time>{clock(slot.start)}</time>
       <strong>{chore.thing.item.name}</strong>
-      <small>"{chore.job.duty.task} · {span(chore.job.duty.minutes)}{origin(chore)}"</small>
+      <small>"{chore.job.duty.task} · {span(chore.job.duty.minutes)}{origin_text(chore)}"</small>
       <OccasionTag occasion={chore.job.occasion}/>
       <input type="checkbox" checked={chore.is_done()} on.change={state.set_done(chore, checked)}/>
     </label>
   </li>
-}
-
-// A staff checklist may have the same job twice, from two shifts.
-fn origin(chore: Chore) -> Text {
-  if not chore.is_with_staff() or chore.job.occasion == :deep { return "" }
-  " · after {chore.cause.tenant.name}"
-}
-
-fn as_text(stay: Stay, chores: [Chore], unwashed: [Chore]) -> Text {
-  booking = stay.shift.booking
-  var lines: List<Text> = ["{stay.tenant.name}, {day_title(booking.day)}, {booking.hours.text()}"]
-  for wash in unwashed { lines.push("Warning: {warning_text(wash)}") }
-  for chore in chores {
-    slot = chore.slot else continue
-    duty = chore.job.duty
-    box = if chore.is_done() { "[x]" } else { "[ ]" }
-    lines.push(
-      "{box} {clock(slot.start)} {chore.thing.item.name}: {duty.task} ({span(duty.minutes)}{origin(chore)})"
-    )
-  }
-
-  lines.join("\n")
 }
 
 action copy_list(text: Text) {

@@ -6,7 +6,7 @@ import ../rules/kitchen { Refusal }
 import ../rules/outline { Entry, Item, Kind }
 import ../state
 import ./parts { OccasionIcon }
-import ./wording { explain, trail }
+import ./wording { explain, trail, when_due }
 
 fn change_item(id: Int, make_change: pure fn(edit Item)) {
   state.change(saved => {
@@ -82,15 +82,6 @@ view PlaceField(item: Item) {
       }
     </select>
   </label>
-}
-
-table when_due(occasion: Occasion, has_duty: Bool) -> Str {
-  :handover | _     => "Due when another tenant uses it next on the same day."
-  :allergen | true  => "Takes the place of that when the next tenant is allergen-free. It's due overnight too."
-  :allergen | false => "An allergen-free tenant gets just the between-users duty."
-  :closing  | true  => "Due from the last tenant to use it each day."
-  :closing  | false => "It's left as it is overnight, apart from any allergen wash."
-  :deep     | _     => "Due once in each week that it's used, and shared by use."
 }
 
 view RuleEditor(entry: Entry, occasion: Occasion) {

@@ -1,9 +1,7 @@
 // The day at a glance: who's in, what they use, and who's left with each thing.
 import icons { Icon }
 import widgets/dialog
-import ../rules/chores { total_minutes }
 import ../rules/duties { Occasion }
-import ../rules/hours { span }
 import ../rules/outline { Entry }
 import ../state
 import ./axis { Axis }
@@ -13,7 +11,7 @@ import ./lanes { Lanes }
 import ./parts { Empty, OccasionTag }
 import ./story { Story }
 import ./timeline { Timeline }
-import ./wording { day_title, job_names, staff_text }
+import ./wording { day_summary, day_title, job_names, staff_text }
 
 pub view Tonight() {
   var picked: Int? = none
@@ -31,7 +29,7 @@ pub view Tonight() {
       <h1>
         if state.day == state.today { "Tonight" } else { {day_title(state.day)} }
       </h1>
-      <p>{summary()}</p>
+      <p>{day_summary(state.day, state.today, state.days_chores)}</p>
     </hgroup>
     <div class="row controls"><DayPicker/><BookButton/></div>
   </header>
@@ -72,15 +70,6 @@ fn thing_to_show(picked: Int?) -> Entry? {
   if picked is some(id) and state.week.entry(id) is some(entry) { return entry }
   things = state.week.entries.filter(entry => entry.item.kind.is_thing)
   things.min_by(thing => thing.item.kind != :part)
-}
-
-fn summary() -> Text {
-  due = state.days_chores
-  day = if state.day == state.today { "{day_title(state.day)} · " } else { "" }
-  if due.is_empty() { return "{day}Nothing falls due" }
-  minutes = total_minutes(due)
-  done = due.count(chore => chore.is_done())
-  "{day}{due.size.with_noun("job", "jobs")}, {span(minutes)} in all · {done} done"
 }
 
 view JobsToChase() {

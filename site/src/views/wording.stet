@@ -1,10 +1,12 @@
 // The page's sentences. Each function that puts the kitchen or its plan into words is here, and a
-// view has only the words that stand in its markup.
+// view has only the words that stand in its markup or its handlers.
 import locale
 import time { Date }
 import ../rules/bills { is_late }
-import ../rules/chores { Chore, by_staff_shift }
+import ../rules/chores { Chore, by_staff_shift, total_minutes }
 import ../rules/deep
+import ../rules/draft { Forecast, Mistake }
+import ../rules/duties { Occasion }
 import ../rules/gaps { Gap }
 import ../rules/hours { Now, clock, minute_of, minutes_in_day, span }
 import ../rules/jobs
@@ -26,6 +28,14 @@ pub fn day_name(day: Date, beside: Date) -> Text {
 pub fn week_title(monday: Date) -> Text {
   sunday = monday.plus_days(6) else monday
   "{locale.date(monday, :month_and_day)} – {locale.date(sunday)}"
+}
+
+// Any day but today is already in the heading above this.
+pub fn day_summary(day: Date, today: Date, due: [Chore]) -> Text {
+  title = if day == today { "{day_title(day)} · " } else { "" }
+  if due.is_empty() { return "{title}Nothing falls due" }
+  done = due.count(chore => chore.is_done())
+  "{title}{due.size.with_noun("job", "jobs")}, {span(total_minutes(due))} in all · {done} done"
 }
 
 // A thing may have several jobs on one list, so each is named with its kind.
@@ -50,6 +60,15 @@ pub fn marks_text(marks: [Mark], entries: [Entry]) -> Text {
 fn names_marked(is_on: Bool, marks: [Mark], entries: [Entry]) -> Text {
   marked = entries.filter(entry => marks.has(Mark { item: entry.id, is_used: is_on }))
   marked.map(entry => entry.item.name).join(", ")
+}
+
+pub table when_due(occasion: Occasion, has_duty: Bool) -> Str {
+  :handover | _     => "Due when another tenant uses it next on the same day."
+  :allergen | true  => "Takes the place of that when the next tenant is allergen-free. It's due overnight too."
+  :allergen | false => "An allergen-free tenant gets just the between-users duty."
+  :closing  | true  => "Due from the last tenant to use it each day."
+  :closing  | false => "It's left as it is overnight, apart from any allergen wash."
+  :deep     | _     => "Due once in each week that it's used, and shared by use."
 }
 
 // Says what happens to a thing once this stay ends.
@@ -168,6 +187,28 @@ pub fn warning_text(wash: Chore) -> Text {
   }
 }
 
+// A staff checklist may have the same job twice, from two shifts.
+pub fn origin_text(chore: Chore) -> Text {
+  if not chore.is_with_staff() or chore.job.occasion == :deep { return "" }
+  " · after {chore.cause.tenant.name}"
+}
+
+pub fn checklist_text(stay: Stay, chores: [Chore], unwashed: [Chore]) -> Text {
+  booking = stay.shift.booking
+  var lines: List<Text> = ["{stay.tenant.name}, {day_title(booking.day)}, {booking.hours.text()}"]
+  for wash in unwashed { lines.push("Warning: {warning_text(wash)}") }
+  for chore in chores {
+    slot = chore.slot else continue
+    duty = chore.job.duty
+    box = if chore.is_done() { "[x]" } else { "[ ]" }
+    lines.push(
+      "{box} {clock(slot.start)} {chore.thing.item.name}: {duty.task} ({span(duty.minutes)}{origin_text(chore)})"
+    )
+  }
+
+  lines.join("\n")
+}
+
 pub fn gaps_text(chore: Chore, all: [Gap]) -> Text {
   if all.is_empty() { return "It has no gap for staff to do it in." }
   roomy = all.filter(gap => gap.reaches(gap.from + chore.job.duty.minutes))
@@ -214,6 +255,31 @@ pub fn standing(seconds: Int) -> Text {
 
 expect [29, 30, -90].map(standing) == ["Even", "Owes 1 min", "2 min ahead"]
 
+// Says what a shift would be given if its form were saved.
+pub fn forecast_text(forecast: Forecast) -> Text {
+  var text = "{forecast.jobs.with_noun("job", "jobs")}, taking {span(forecast.minutes)}."
+  if not forecast.staffed.is_empty() { text += " {staff_text(forecast.staffed)}" }
+  (over, late) = (forecast.minutes_over, forecast.minutes_late)
+  if over > 0 {
+    text += " Another {span(over)} won't fit, and will be reported to the manager."
+  }
+
+  if late > 0 {
+    text += " Another {span(late)} fell due after they had left, and is unassigned."
+  }
+
+  text
+}
+
+pub table advice(mistake: Mistake) -> Str {
+  :no_day           => "Choose a day."
+  :backward         => "The shift has to end after it starts. For one that runs past midnight, book each day."
+  :no_cleanup       => "Say how many minutes to keep for cleaning."
+  :too_much_cleanup => "The cleaning time has to fit inside the shift."
+  :nothing_marked   => "Mark at least one thing to use."
+}
+
+// Says why the kitchen refused a change.
 pub fn explain(refusal: Refusal) -> Text {
   match refusal {
     :blank_name => "Give it a name."
