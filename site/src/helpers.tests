@@ -12,13 +12,33 @@ import time { Date }
 import ./rules/changes
 import ./rules/duties { Duty, Rule, Rules }
 import ./rules/hours { Hours, Now }
-import ./rules/kitchen { Booking, Kitchen, Tenant }
+import ./rules/kitchen { Booking, Kitchen, Refusal, Tenant }
 import ./rules/marks { Mark }
 import ./rules/outline { Item }
 
 fn duty(task: Str, minutes: Int) -> Rule { :set(Duty { task, minutes }) }
 
+// The ids of the bakery's tenants, and of their shifts.
+pub const rye_id = 1
+pub const crumb_id = 2
+pub const owl_id = 3
+pub const sam_id = 4  // A test may add Sam as staff.
+
+pub const owls_shift = 1
+pub const ryes_shift = 2
+pub const crumbs_shift = 3
+pub const ryes_tuesday = 4
+
+// Small numbers for drawn inputs.
+pub type Few = Int where 0 <= it <= 2
+pub type UpTo3 = Int where 0 <= it <= 3
+pub type UpTo4 = Int where 0 <= it <= 4
+pub type UpTo7 = Int where 0 <= it <= 7
+
 pub fn march(day: Int) -> Date { Date { year: 2027, month: 3, day } }
+
+// A time on Monday, March 1.
+pub fn at(hour: Int, minute: Int = 0) -> Now { Now { day: march(1), time: hour * 60 + minute } }
 
 pub fn booking(tenant: Int, day: Int, from: Int, to: Int, cleanup: Int, marks: [Mark]) -> Booking {
   Booking { tenant, day: march(day), hours: Hours { from: from * 60, to: to * 60, cleanup }, marks }
@@ -75,6 +95,12 @@ pub fn bakery() -> Kitchen {
   kitchen.book(booking(2, 1, 11, 13, 15, [Mark { item: 2 }]))
   kitchen.book(booking(1, 2, 6, 8, 30, [Mark { item: 5 }]))
   kitchen
+}
+
+// Makes a change as the page does.
+pub fn change(edit kitchen: Kitchen, now: Now, make_change: fn(edit Kitchen) fails Refusal) {
+  changes.bring_up_to_date(edit kitchen, now)
+  kitchen = changes.changed(kitchen, now, make_change)
 }
 
 // Returns the kitchen that the page shows once Undo or Redo has brought back a version.

@@ -1,7 +1,9 @@
 // In the bakery, Rye leaves at 10:00 and Crumb at 13:00. A test's clock starts at 09:00.
 import json
 import test_tabs { BrowserTab, css, open_tab, role, wait }
-import ./helpers { bakery, booking, checklist, open_bakery, open_kitchen, remove_shift }
+import ./helpers {
+  bakery, booking, checklist, open_bakery, open_kitchen, owl_id, remove_shift, ryes_tuesday,
+}
 import ./rules/hours { Hours }
 import ./rules/kitchen { Booking, Tick }
 import ./rules/marks { Mark }
@@ -224,20 +226,18 @@ type Meanwhile =
   | add_tenant
   | remove_whisk
 
-const tuesday = 4
-const owl = 3
-const whisk = 4
+const whisk_id = 4
 
 fn Meanwhile.make(self, edit kitchen: Kitchen) {
   match self {
-    :change_shift => kitchen.set_hours(tuesday, Hours { from: 300, to: 480, cleanup: 30 })
-    :remove_shift => kitchen.cancel(tuesday)
+    :change_shift => kitchen.set_hours(ryes_tuesday, Hours { from: 300, to: 480, cleanup: 30 })
+    :remove_shift => kitchen.cancel(ryes_tuesday)
     :add_shift => kitchen.book(booking(2, 5, 9, 12, 30, [Mark { item: 2 }]))
-    :tick => kitchen.set_done(tuesday, Tick { thing: 5, occasion: :closing }, true)
-    :change_tenant => kitchen.put_tenant(Tenant { id: owl, name: "Owl", is_allergen_free: true })
-    :remove_tenant => kitchen.remove_tenant(owl)
+    :tick => kitchen.set_done(ryes_tuesday, Tick { thing: 5, occasion: :closing }, true)
+    :change_tenant => kitchen.put_tenant(Tenant { id: owl_id, name: "Owl", is_allergen_free: true })
+    :remove_tenant => kitchen.remove_tenant(owl_id)
     :add_tenant => kitchen.put_tenant(Tenant { ..kitchen.blank_tenant(), name: "Fig" })
-    :remove_whisk => kitchen.remove_branch(whisk)
+    :remove_whisk => kitchen.remove_branch(whisk_id)
   }
 }
 
@@ -272,7 +272,7 @@ fn expect_saved(tab: BrowserTab, expected: Kitchen) {
 }
 
 test "a shift's form takes effect just when that booking is still as it opened" {
-  was = copy bakery().shifts.get(tuesday)?.booking else panic("it's booked")
+  was = copy bakery().shifts.get(ryes_tuesday)?.booking else panic("it's booked")
   removes = each(true, false)
   tab = open_bakery("week")
   for changes in runs_from(each(Meanwhile.all)) {
@@ -281,13 +281,13 @@ test "a shift's form takes effect just when that booking is still as it opened" 
     var expected = change_elsewhere(tab, changes)
     click_if_there(tab, if removes { "dialog button.danger" } else { "dialog .primary:enabled" })
 
-    if expected.shifts.get(tuesday)?.booking == was {
+    if expected.shifts.get(ryes_tuesday)?.booking == was {
       var marks = copy was.marks
-      if expected.outline.item(whisk) is not none { marks.push(Mark { item: whisk }) }
+      if expected.outline.item(whisk_id) is not none { marks.push(Mark { item: whisk_id }) }
       if removes {
-        expected.cancel(tuesday)
+        expected.cancel(ryes_tuesday)
       } else {
-        expected.rebook(tuesday, Booking { ..was, marks })
+        expected.rebook(ryes_tuesday, Booking { ..was, marks })
       }
     }
 
@@ -296,7 +296,7 @@ test "a shift's form takes effect just when that booking is still as it opened" 
 }
 
 test "a tenant's form takes effect just when that tenant is still as it opened" {
-  was = bakery().tenant(owl)
+  was = bakery().tenant(owl_id)
   removes = each(true, false)
   tab = open_bakery("week")
   for changes in runs_from(each(Meanwhile.all)) {
@@ -306,9 +306,9 @@ test "a tenant's form takes effect just when that tenant is still as it opened" 
     tab.click(if removes { "Remove" } else { "Save" })
     if tab.is_visible("Remove them") { tab.click("Remove them") }
 
-    if expected.tenants.get(owl) == was {
+    if expected.tenants.get(owl_id) == was {
       if removes {
-        expected.remove_tenant(owl)
+        expected.remove_tenant(owl_id)
       } else {
         expected.put_tenant(Tenant { ..was, name: "Night Owl" })
       }

@@ -1,5 +1,5 @@
 // Compares the sharing of deep cleans with a plain model, which calls none of the planner's code.
-import ../helpers { after_undo, booking, march }
+import ../helpers { Few, after_undo, booking, march }
 import ./changes
 import ./duties { Duty, Rule, Rules }
 import ./hours { Now }
@@ -12,7 +12,6 @@ import ./settling
 const deep_minutes: List<Int> = [10, 25, 10, 15]
 const closing_minutes = 5
 
-type Few = Int where 0 <= it <= 2
 type Machine = Int where 0 <= it <= 3
 
 // Each tenant comes on their own days, so every wish can be booked unless it's for the same day as

@@ -1,5 +1,5 @@
 // Draws runs of edits as the clock goes on, and judges the bills by how each shift really ended.
-import ../helpers { after_undo, bakery, booking, march }
+import ../helpers { UpTo4, after_undo, bakery, booking, march, sam_id }
 import ./changes
 import ./duties { Duty, Occasion, Rule }
 import ./hours { Hours, Now }
@@ -8,30 +8,26 @@ import ./marks { Mark }
 import ./report { Report }
 import ./settling
 
-type Pick = Int where 0 <= it <= 4
-
 type Act =
-  | set_minutes(Pick, Occasion, Pick)
-  | drop_duty(Pick, Occasion)
-  | remove_thing(Pick)
-  | book(Pick, Pick)
-  | cancel(Pick)
+  | set_minutes(UpTo4, Occasion, UpTo4)
+  | drop_duty(UpTo4, Occasion)
+  | remove_thing(UpTo4)
+  | book(UpTo4, UpTo4)
+  | cancel(UpTo4)
   | book_staff
   | undo_or_redo
 
-type Event { hours_later: Pick, act: Act }
+type Event { hours_later: UpTo4, act: Act }
 type Events = List<Event> where it.size <= 10
 
-const sam = 4
-
 // The bakery's things have the ids from 2 to 6.
-fn set_rule(edit kitchen: Kitchen, thing: Pick, occasion: Occasion, rule: Rule) {
+fn set_rule(edit kitchen: Kitchen, thing: UpTo4, occasion: Occasion, rule: Rule) {
   var item = copy kitchen.outline.item(thing + 2) else return
   item.rules.on(occasion) = rule
   kitchen.put_item(item)
 }
 
-fn duty_of(thing: Pick, occasion: Occasion, kitchen: Kitchen) -> Duty? {
+fn duty_of(thing: UpTo4, occasion: Occasion, kitchen: Kitchen) -> Duty? {
   kitchen.outline.entries().first_where(it => it.id == thing + 2)?.rules.duty(occasion)
 }
 
@@ -48,7 +44,7 @@ fn Act.make(self, edit kitchen: Kitchen, now: Now) {
     :cancel(id) => if kitchen.shifts.get(id + 1) is some(it) and not it.booking.is_over(now) {
       kitchen.cancel(id + 1)
     }
-    :book_staff => kitchen.book(booking(sam, 1, hour, hour + 1, 60, []))
+    :book_staff => kitchen.book(booking(sam_id, 1, hour, hour + 1, 60, []))
     :undo_or_redo => {}
   }
 }
@@ -56,14 +52,14 @@ fn Act.make(self, edit kitchen: Kitchen, now: Now) {
 fn week_of(kitchen: Kitchen) -> Plan { plan.for_week(kitchen, march(1)) }
 
 // Each is a job, its minutes, its start and whether it's ticked.
-fn lines_of(week: Plan, stay: Stay) -> List<(Tick, Int, Int?, Bool)> {
+fn checklist_lines(week: Plan, stay: Stay) -> List<(Tick, Int, Int?, Bool)> {
   week.checklist(stay).map(it => (it.tick(), Int(it.job.duty.minutes), it.start(), it.is_done()))
 }
 
 fn expect_finished_lists_kept(before: Plan, after: Plan, now: Now) {
   for at, stay in before.stays {
     if stay.tenant.is_staff or not stay.shift.booking.is_over(now) { continue }
-    expect lines_of(after, after.stays[at]) == lines_of(before, stay)
+    expect checklist_lines(after, after.stays[at]) == checklist_lines(before, stay)
   }
 }
 
@@ -89,12 +85,12 @@ fn expect_true_to(ending: LastMinute, chore: Chore, week: Plan) {
 
 test "whatever is edited once a tenant has left, they're billed by how their shift ended" (
   events: Events,
-  ryes_cleanup: Pick,
+  ryes_cleanup: UpTo4,
 ) {
   var kitchen = bakery(), now = Now { day: march(1), time: 9 * 60 }
-  kitchen.put_tenant(Tenant { id: sam, name: "Sam", is_staff: true })
+  kitchen.put_tenant(Tenant { id: sam_id, name: "Sam", is_staff: true })
   kitchen.set_hours(2, Hours { from: 360, to: 600, cleanup: 8 + 7 * ryes_cleanup })
-  kitchen.book(booking(sam, 1, 22, 23, 60, []))
+  kitchen.book(booking(sam_id, 1, 22, 23, 60, []))
   var put_aside = copy kitchen, endings = Map<Int, LastMinute>()
   for event in events {
     showed = week_of(kitchen)

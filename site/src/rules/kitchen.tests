@@ -1,9 +1,9 @@
-const friday = Date { year: 2027, month: 1, day: 8 }
-const saturday = Date { year: 2027, month: 1, day: 9 }
+import ../helpers { booking, march }
+
 const washed = Tick { thing: 2, occasion: :closing }
 const listed = Listed { thing: 2, occasion: :closing, minutes: 4 }
 
-fn bakery() -> Kitchen {
+fn mixer_only() -> Kitchen {
   var kitchen = Kitchen()
   kitchen.put_item(Item { id: 1, kind: :room, name: "Bakery" })
   kitchen.put_item(Item { id: 2, parent: 1, kind: :machine, name: "Mixer" })
@@ -12,13 +12,12 @@ fn bakery() -> Kitchen {
   kitchen
 }
 
-fn booking(tenant: Int, from: Int, to: Int, day: Date = friday) -> Booking {
-  hours = Hours { from: from * 60, to: to * 60, cleanup: 30 }
-  Booking { tenant, day, hours, marks: [Mark { item: 2 }] }
+fn mixing(tenant: Int, from: Int, to: Int, day: Int = 1) -> Booking {
+  booking(tenant, day, from, to, 30, [Mark { item: 2 }])
 }
 
 test "a tenant needs a name of their own, and gets a color of their own" {
-  var kitchen = bakery()
+  var kitchen = mixer_only()
   expect kitchen.tenants.values().map(it => (it.name, it.color)) == [("Rye", 0), ("Fig", 1)]
   expect kitchen.put_tenant(Tenant { id: 3, name: "RYE" }) fails Refusal.name_taken
   expect kitchen.put_tenant(Tenant { id: 3, name: "  " }) fails Refusal.blank_name
@@ -27,40 +26,40 @@ test "a tenant needs a name of their own, and gets a color of their own" {
 }
 
 test "a tenant can't be in two shifts at once, though two tenants can" {
-  var kitchen = bakery()
-  first = kitchen.book(booking(1, 6, 10))
-  expect kitchen.book(booking(1, 9, 12)) fails Refusal.double_booked(_)
-  kitchen.book(booking(1, 10, 12))
-  kitchen.book(booking(2, 6, 10))
-  kitchen.rebook(first, booking(1, 5, 10))
-  expect kitchen.rebook(first, booking(1, 5, 11)) fails Refusal.double_booked(_)
-  expect kitchen.week(friday.monday()).map(shift => shift.id) == [1, 3, 2]
+  var kitchen = mixer_only()
+  first = kitchen.book(mixing(1, 6, 10))
+  expect kitchen.book(mixing(1, 9, 12)) fails Refusal.double_booked(_)
+  kitchen.book(mixing(1, 10, 12))
+  kitchen.book(mixing(2, 6, 10))
+  kitchen.rebook(first, mixing(1, 5, 10))
+  expect kitchen.rebook(first, mixing(1, 5, 11)) fails Refusal.double_booked(_)
+  expect kitchen.week(march(1)).map(shift => shift.id) == [1, 3, 2]
 }
 
 test "a shift keeps its ticks when its hours change, but not when its day does" {
-  var kitchen = bakery()
-  id = kitchen.book(booking(1, 6, 10))
+  var kitchen = mixer_only()
+  id = kitchen.book(mixing(1, 6, 10))
   kitchen.set_done(id, washed, true)
   kitchen.set_done(id, washed, true)
-  kitchen.rebook(id, booking(1, 6, 11))
+  kitchen.rebook(id, mixing(1, 6, 11))
   expect kitchen.shifts.get(id)?.done == some([washed])
-  kitchen.rebook(id, booking(1, 6, 11, day: saturday))
+  kitchen.rebook(id, mixing(1, 6, 11, day: 2))
   expect kitchen.shifts.get(id) is some(shift) and shift.done.is_empty()
 }
 
 test "a tenant's shifts go with them" {
-  var kitchen = bakery()
-  id = kitchen.book(booking(1, 6, 10))
-  kitchen.book(booking(2, 6, 10))
+  var kitchen = mixer_only()
+  id = kitchen.book(mixing(1, 6, 10))
+  kitchen.book(mixing(2, 6, 10))
   kitchen.remove_tenant(1)
   expect kitchen.shifts.keys() == [2]
-  expect kitchen.rebook(id, booking(2, 12, 13)) fails Refusal.gone
-  expect kitchen.book(booking(1, 6, 10)) fails Refusal.gone
+  expect kitchen.rebook(id, mixing(2, 12, 13)) fails Refusal.gone
+  expect kitchen.book(mixing(1, 6, 10)) fails Refusal.gone
 }
 
 test "a new item doesn't take over the marks and ticks of a removed one" {
-  var kitchen = bakery()
-  id = kitchen.book(booking(1, 6, 10))
+  var kitchen = mixer_only()
+  id = kitchen.book(mixing(1, 6, 10))
   kitchen.set_done(id, washed, true)
   kitchen.lock_deep_cleans(id, [2])
   kitchen.finish(id, Finished {
@@ -72,19 +71,19 @@ test "a new item doesn't take over the marks and ticks of a removed one" {
   expect kitchen.unused_item_id() == 2
   expect kitchen.shifts.get(id) == Shift {
     id,
-    booking: Booking { ..booking(1, 6, 10), marks: [] },
+    booking: Booking { ..mixing(1, 6, 10), marks: [] },
     locked_deep_cleans: some([]),
     finished: Finished { checklist: [], overflow: [] },
   }
 }
 
 test "an earlier version takes a finished checklist only for the same booking, and its own items" {
-  var earlier = bakery()
-  same = earlier.book(booking(1, 6, 10))
-  moved = earlier.book(booking(2, 6, 10))
+  var earlier = mixer_only()
+  same = earlier.book(mixing(1, 6, 10))
+  moved = earlier.book(mixing(2, 6, 10))
   var present = copy earlier
   present.put_item(Item { id: 3, parent: 1, kind: :machine, name: "Oven" })
-  present.rebook(moved, booking(2, 6, 11))
+  present.rebook(moved, mixing(2, 6, 11))
   for id in [same, moved] {
     present.finish(id, Finished {
       checklist: [listed, Listed { ..listed, thing: 3 }],
@@ -98,9 +97,9 @@ test "an earlier version takes a finished checklist only for the same booking, a
 }
 
 test "a saved kitchen reads back, unless it has been changed to break a rule" {
-  var kitchen = bakery()
-  kitchen.book(booking(1, 6, 10))
-  kitchen.book(booking(2, 6, 10))
+  var kitchen = mixer_only()
+  kitchen.book(mixing(1, 6, 10))
+  kitchen.book(mixing(2, 6, 10))
   kitchen.finish(1, Finished {
     checklist: [listed, Listed { ..listed, occasion: :deep, minutes: 20 }],
     overflow: [],
@@ -140,7 +139,7 @@ fn laid_out(marked: [(Id, Bool)]) -> Kitchen {
 
   kitchen.put_tenant(Tenant { id: 1, name: "Rye" })
   chosen = marked.map(((item, is_used)) => Mark { item, is_used })
-  kitchen.book(Booking { ..booking(1, 6, 10), marks: chosen })
+  kitchen.book(Booking { ..mixing(1, 6, 10), marks: chosen })
   kitchen
 }
 
@@ -196,7 +195,7 @@ test "whatever is marked and wherever things move, a booking keeps what it had m
 }
 
 test "staff and tenants aren't turned into each other, and a staff shift is all for cleaning" {
-  var kitchen = bakery()
+  var kitchen = mixer_only()
   kitchen.put_tenant(Tenant { id: 3, name: "Sam", is_staff: true })
   expect kitchen.put_tenant(Tenant { id: 3, name: "Sam" }) fails Refusal.role_switched
   expect kitchen.put_tenant(Tenant {
@@ -205,7 +204,7 @@ test "staff and tenants aren't turned into each other, and a staff shift is all 
     is_staff: true,
   }) fails Refusal.role_switched
 
-  marked = booking(3, 6, 10)
+  marked = mixing(3, 6, 10)
   cleaning = marked.hours.all_for_cleaning()
   expect kitchen.book(Booking { ..marked, hours: cleaning }) fails Refusal.not_all_cleaning
   expect kitchen.book(Booking { ..marked, marks: [] }) fails Refusal.not_all_cleaning

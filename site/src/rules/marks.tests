@@ -12,10 +12,10 @@ const items = [
   Item { id: 9, parent: 8, kind: :surface, name: "Sink", is_automatic: true },
 ]
 
-fn bakery() -> List<Entry> { (Outline.from(items) else panic("it's sound")).entries() }
+fn all_entries() -> List<Entry> { (Outline.from(items) else panic("it's sound")).entries() }
 
 fn used_after(clicks: [(Int, Bool)]) -> List<Int> {
-  entries = bakery()
+  entries = all_entries()
   var marks = List<Mark>()
   for (id, is_on) in clicks { marks = with_branch(marks, entries, entries[id - 1], is_on) }
   things_used(marks, entries)
@@ -42,7 +42,7 @@ test "a nearer mark wins, until its branch is marked again" {
 
 test "a branch is covered wholly, partly or not at all" {
   used = used_after([(2, true)])
-  expect [2, 1, 8].map(id => coverage(id, used, bakery())) == [:wholly, :partly, :nothing]
+  expect [2, 1, 8].map(id => coverage(id, used, all_entries())) == [:wholly, :partly, :nothing]
 }
 
 // The bakery also has a station with a slab and an automatic mat, and one with just a drain.

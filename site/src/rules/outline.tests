@@ -4,7 +4,7 @@ const wipe = Duty { task: "Wipe", minutes: 2 }
 const soak = Duty { task: "Soak", minutes: 9 }
 
 // The guard is listed before the mixer that it's in, as it may be after a move.
-fn bakery(room: Rule = :inherit, mixer: Rule = :inherit, guard: Rule = :inherit) -> Outline {
+fn nested(room: Rule = :inherit, mixer: Rule = :inherit, guard: Rule = :inherit) -> Outline {
   Outline {
     items: [
       Item { id: 1, kind: :room, name: "Bakery", rules: Rules { closing: room } },
@@ -16,50 +16,52 @@ fn bakery(room: Rule = :inherit, mixer: Rule = :inherit, guard: Rule = :inherit)
   }
 }
 
-fn names(outline: Outline) -> Text { outline.entries().map(entry => entry.item.name).join(" ") }
+fn reading_order(outline: Outline) -> Text {
+  outline.entries().map(entry => entry.item.name).join(" ")
+}
 
 fn closing_minutes(outline: Outline) -> List<Int> {
   outline.entries().map(entry => entry.rules.duty(:closing)?.minutes else 0)
 }
 
 test "entries are in reading order, each with its path" {
-  expect names(bakery()) == "Bakery Mixing Mixer Guard Floor"
-  expect bakery().entries()[3].path == [1, 2, 3, 4]
+  expect reading_order(nested()) == "Bakery Mixing Mixer Guard Floor"
+  expect nested().entries()[3].path == [1, 2, 3, 4]
 }
 
 test "a duty passes down until it's overridden" {
-  expect closing_minutes(bakery()) == [0, 0, 0, 0, 0]
-  expect closing_minutes(bakery(room: :set(wipe))) == [2, 2, 2, 2, 2]
-  expect closing_minutes(bakery(room: :set(wipe), mixer: :set(soak))) == [2, 2, 9, 9, 2]
-  expect closing_minutes(bakery(room: :set(wipe), mixer: :exempt)) == [2, 2, 0, 0, 2]
-  expect closing_minutes(bakery(mixer: :exempt, guard: :set(soak))) == [0, 0, 0, 9, 0]
+  expect closing_minutes(nested()) == [0, 0, 0, 0, 0]
+  expect closing_minutes(nested(room: :set(wipe))) == [2, 2, 2, 2, 2]
+  expect closing_minutes(nested(room: :set(wipe), mixer: :set(soak))) == [2, 2, 9, 9, 2]
+  expect closing_minutes(nested(room: :set(wipe), mixer: :exempt)) == [2, 2, 0, 0, 2]
+  expect closing_minutes(nested(mixer: :exempt, guard: :set(soak))) == [0, 0, 0, 9, 0]
 }
 
 test "the source of a duty is the nearest item above that has a rule" {
-  outline = bakery(room: :set(wipe), mixer: :exempt, guard: :set(soak))
+  outline = nested(room: :set(wipe), mixer: :exempt, guard: :set(soak))
   sources = outline.entries().map(entry => outline.source(entry, :closing)?.id else 0)
   expect sources == [0, 1, 1, 3, 1]
 }
 
 test "removing a branch removes all that's in it" {
-  expect names(bakery().without(2)) == "Bakery Floor"
-  expect names(bakery().without(1)) == ""
+  expect reading_order(nested().without(2)) == "Bakery Floor"
+  expect reading_order(nested().without(1)) == ""
 }
 
 test "an item only goes where its kind belongs" {
-  expect bakery().moved(3, 1, 2).map(names) == "Bakery Mixer Guard Mixing Floor"
-  expect bakery().moved(3, 1, none).map(names) == "Bakery Mixing Floor Mixer Guard"
-  expect bakery().moved(4, 1, none) is none
-  expect bakery().moved(2, 3, none) is none
-  expect bakery().moved(2, none, none) is none
-  expect bakery().including(Item { id: 6, parent: 9, kind: :part, name: "Hook" }) is none
+  expect nested().moved(3, 1, 2).map(reading_order) == "Bakery Mixer Guard Mixing Floor"
+  expect nested().moved(3, 1, none).map(reading_order) == "Bakery Mixing Floor Mixer Guard"
+  expect nested().moved(4, 1, none) is none
+  expect nested().moved(2, 3, none) is none
+  expect nested().moved(2, none, none) is none
+  expect nested().including(Item { id: 6, parent: 9, kind: :part, name: "Hook" }) is none
 }
 
 type SmallId = Int where 0 <= it <= 6
 type Edit = put(SmallId, SmallId?, Kind) | move(SmallId, SmallId?, SmallId?) | remove(SmallId)
 
 test "after any edits, every item is listed exactly once" (edits: List<Edit>) {
-  var outline = bakery()
+  var outline = nested()
   for step in edits {
     outline = match step {
       :put(id, parent, kind) => outline.including(Item { id, parent, kind, name: "" }) else outline

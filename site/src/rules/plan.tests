@@ -1,5 +1,7 @@
 import json
-import ../helpers { march }
+import ../helpers {
+  Few, UpTo7, at, bakery, booking, change, crumbs_shift, march, owls_shift, ryes_shift,
+}
 import ../views/wording { why_unassigned }
 import ./accounts
 import ./changes { changed }
@@ -7,18 +9,16 @@ import ./chores { total_minutes }
 import ./draft { Draft }
 import ./duties { Duty, Occasion, Rule, Rules }
 import ./hours { Hours, Now }
-import ./kitchen { Booking, Refusal, Shift, Tenant, Tick }
+import ./kitchen { Booking, Shift, Tenant, Tick }
 import ./marks { Mark }
 import ./outline { Item }
 import ./sample
 import ./settling { settle }
 
-fn january(day: Int) -> Date { Date { year: 2027, month: 1, day } }
+fn dawn(day: Int) -> Now { Now { day: march(day) } }
 
-fn dawn(day: Int) -> Now { Now { day: january(day) } }
-
-// It has an oven whose deep clean takes 30 minutes. January 4 is a Monday.
-fn bakery() -> Kitchen {
+// It has an oven whose deep clean takes 30 minutes.
+fn oven_only() -> Kitchen {
   var kitchen = Kitchen()
   rules = Rules { deep: :set(Duty { task: "Scrub", minutes: 30 }) }
   kitchen.put_item(Item { id: 1, kind: :room, name: "Bakery", rules })
@@ -28,53 +28,52 @@ fn bakery() -> Kitchen {
   kitchen
 }
 
-fn booking(tenant: Int, day: Int, length: Int) -> Booking {
-  hours = Hours { from: 360, to: 360 + length * 60, cleanup: 30 }
-  Booking { tenant, day: january(day), hours, marks: [Mark { item: 1 }] }
+fn baking(tenant: Int, day: Int, length: Int) -> Booking {
+  booking(tenant, day, 6, 6 + length, 30, [Mark { item: 1 }])
 }
 
 fn scrubbers(kitchen: Kitchen, monday: Int) -> List<Text> {
-  for_week(kitchen, january(monday))
+  for_week(kitchen, march(monday))
     .chores()
     .map(chore => chore.slot?.owner.tenant.name else "nobody")
 }
 
 test "what's owed is carried from week to week, across an empty one" {
-  var kitchen = bakery()
-  for monday in [18, 4] {
-    kitchen.book(booking(1, monday, 6))
-    kitchen.book(booking(2, monday + 1, 4))
+  var kitchen = oven_only()
+  for monday in [15, 1] {
+    kitchen.book(baking(1, monday, 6))
+    kitchen.book(baking(2, monday + 1, 4))
   }
 
-  expect [4, 11, 18].map(monday => scrubbers(kitchen, monday).join("")) == ["Rye", "", "Fig"]
-  expect for_week(kitchen, january(18)).carried_in.owed_by(2) == 12 * 60
+  expect [1, 8, 15].map(monday => scrubbers(kitchen, monday).join("")) == ["Rye", "", "Fig"]
+  expect for_week(kitchen, march(15)).carried_in.owed_by(2) == 12 * 60
 }
 
 test "a deep clean moves to a heavier user until its shift is over or ticked" {
-  for (today, is_ticked, expected) in [(4, false, "Fig"), (4, true, "Rye"), (5, false, "Rye")] {
-    var kitchen = bakery()
-    id = kitchen.book(booking(1, 4, 2))
+  for (today, is_ticked, expected) in [(1, false, "Fig"), (1, true, "Rye"), (2, false, "Rye")] {
+    var kitchen = oven_only()
+    id = kitchen.book(baking(1, 1, 2))
     kitchen.set_done(id, Tick { thing: 2, occasion: :deep }, is_ticked)
     settle(edit kitchen, dawn(today))
-    kitchen.book(booking(2, 8, 9))
-    expect scrubbers(kitchen, 4) == [expected]
+    kitchen.book(baking(2, 5, 9))
+    expect scrubbers(kitchen, 1) == [expected]
   }
 }
 
 test "a deep clean is never moved to a day that has gone" {
-  var kitchen = bakery()
-  kitchen.book(booking(1, 4, 2))
-  heavy = kitchen.book(booking(2, 8, 9))
-  settle(edit kitchen, dawn(6))
+  var kitchen = oven_only()
+  kitchen.book(baking(1, 1, 2))
+  heavy = kitchen.book(baking(2, 5, 9))
+  settle(edit kitchen, dawn(3))
   kitchen.cancel(heavy)
-  expect scrubbers(kitchen, 4) == ["nobody"]
-  kitchen = changed(kitchen, dawn(6), it => { it.book(booking(2, 5, 9)) })
-  expect scrubbers(kitchen, 4) == ["nobody"]
+  expect scrubbers(kitchen, 1) == ["nobody"]
+  kitchen = changed(kitchen, dawn(3), it => { it.book(baking(2, 2, 9)) })
+  expect scrubbers(kitchen, 1) == ["nobody"]
 }
 
 test "the screens get each of the rota's jobs once, on whichever day the sample is opened" {
-  for day in 4..=10 {
-    plan = for_week(sample.around(january(day)), january(4))
+  for day in 1..=7 {
+    plan = for_week(sample.around(march(day)), march(1))
     expect plan.chores().size == plan.rota.assignments.size
     expect Set.of(plan.chores().map(chore => chore.id())).size == plan.rota.assignments.size
     expect not plan.unassigned().is_empty()
@@ -83,14 +82,14 @@ test "the screens get each of the rota's jobs once, on whichever day the sample 
 
 test "a shift is settled from the minute that it ends, and opens again if it's moved later" {
   for (time, new_end, expected) in [(479, 480, "Fig"), (480, 480, "Rye"), (480, 540, "Fig")] {
-    var kitchen = bakery()
-    now = Now { day: january(4), time }
-    id = kitchen.book(booking(1, 4, 2))
+    var kitchen = oven_only()
+    now = Now { day: march(1), time }
+    id = kitchen.book(baking(1, 1, 2))
     settle(edit kitchen, now)
-    kitchen.book(booking(2, 8, 9))
+    kitchen.book(baking(2, 5, 9))
     kitchen.set_hours(id, Hours { from: 360, to: new_end, cleanup: 30 })
     settle(edit kitchen, now)
-    expect scrubbers(kitchen, 4) == [expected]
+    expect scrubbers(kitchen, 1) == [expected]
   }
 }
 
@@ -100,24 +99,17 @@ test "the calendar's last week has only the days that exist" {
     == [27, 28, 29, 30, 31]
 }
 
-// The rest use the bakery that was planned by hand, in which these are Monday's shifts.
-const owl = 1
-const rye = 2
-const crumb = 3
-
 const ryes_list =
   "09:24 Mixer allergen, 09:30 Mixer deep, 09:50 Guard allergen, 09:56 Bench closing"
 
-fn o_clock(hour: Int) -> Now { Now { day: march(1), time: hour * 60 } }
-
 fn bakery_at(hour: Int) -> Kitchen {
-  var kitchen = helpers.bakery()
-  settle(edit kitchen, o_clock(hour))
+  var kitchen = bakery()
+  settle(edit kitchen, at(hour))
   kitchen
 }
 
 fn jobs_of(take kitchen: Kitchen, id: Int, hour: Int) -> Text {
-  settle(edit kitchen, o_clock(hour))
+  settle(edit kitchen, at(hour))
   listed(for_week(kitchen, march(1)).chores().filter(chore => chore.stay().shift.id == id))
 }
 
@@ -132,35 +124,35 @@ fn listed(chores: [Chore]) -> Text {
 
 test "a finished shift is worked out again when its own booking changes, and only then" {
   var kitchen = bakery_at(16)
-  kitchen.cancel(crumb)
-  was = copy kitchen.shifts.get(rye)?.booking else panic("it's booked")
-  kitchen.rebook(rye, was)
-  kitchen.set_hours(rye, was.hours)
-  expect jobs_of(kitchen, rye, 16) == ryes_list
+  kitchen.cancel(crumbs_shift)
+  was = copy kitchen.shifts.get(ryes_shift)?.booking else panic("it's booked")
+  kitchen.rebook(ryes_shift, was)
+  kitchen.set_hours(ryes_shift, was.hours)
+  expect jobs_of(kitchen, ryes_shift, 16) == ryes_list
 
-  kitchen.set_hours(rye, Hours { ..was.hours, from: 300 })
-  settle(edit kitchen, o_clock(16))
+  kitchen.set_hours(ryes_shift, Hours { ..was.hours, from: 300 })
+  settle(edit kitchen, at(16))
   corrected = "09:32 Mixer handover, 09:34 Mixer deep, 09:54 Guard handover, 09:56 Bench closing"
-  expect jobs_of(kitchen, rye, 16) == corrected
-  kitchen.cancel(owl)
-  expect jobs_of(kitchen, rye, 16)
+  expect jobs_of(kitchen, ryes_shift, 16) == corrected
+  kitchen.cancel(owls_shift)
+  expect jobs_of(kitchen, ryes_shift, 16)
     == "{corrected}, unassigned Mixer closing, unassigned Guard closing, unassigned Floor closing"
 }
 
 test "a shift that's entered once it's over gets its jobs then, and keeps them" {
   var kitchen = bakery_at(16)
-  id = kitchen.book(helpers.booking(3, 1, 14, 15, 30, [Mark { item: 5 }]))
-  settle(edit kitchen, o_clock(16))
+  id = kitchen.book(booking(3, 1, 14, 15, 30, [Mark { item: 5 }]))
+  settle(edit kitchen, at(16))
   expect jobs_of(kitchen, id, 16) == "14:56 Bench closing"
-    and jobs_of(kitchen, rye, 16) == ryes_list
-  kitchen.book(helpers.booking(2, 1, 18, 19, 30, [Mark { item: 5 }]))
+    and jobs_of(kitchen, ryes_shift, 16) == ryes_list
+  kitchen.book(booking(2, 1, 18, 19, 30, [Mark { item: 5 }]))
   expect jobs_of(kitchen, id, 16) == "14:56 Bench closing, unassigned Bench allergen"
 }
 
 test "a shift that's cut short keeps its own deep clean, unless it becomes another tenant's" {
   for (tenant, expected) in [(1, "Rye"), (3, "nobody")] {
-    early = helpers.booking(tenant, 1, 6, 8, 45, [Mark { item: 2 }])
-    kitchen = changed(bakery_at(9), o_clock(9), it => it.rebook(rye, early))
+    early = booking(tenant, 1, 6, 8, 45, [Mark { item: 2 }])
+    kitchen = changed(bakery_at(9), at(9), it => it.rebook(ryes_shift, early))
     deep_cleans = for_week(kitchen, march(1)).chores().filter(it => it.job.occasion == :deep)
     expect deep_cleans.map(it => it.slot?.owner.tenant.name else "nobody") == [expected]
   }
@@ -170,15 +162,15 @@ test "a deep clean that one correction squeezes out comes back with the next" {
   var kitchen = bakery_at(9)
   for (cleanup, has_it) in [(0, false), (42, true)] {
     early = Hours { from: 120, to: 240, cleanup }
-    kitchen = changed(kitchen, o_clock(9), it => it.set_hours(rye, early))
-    expect jobs_of(kitchen, rye, 9).contains("Mixer deep") == has_it
+    kitchen = changed(kitchen, at(9), it => it.set_hours(ryes_shift, early))
+    expect jobs_of(kitchen, ryes_shift, 9).contains("Mixer deep") == has_it
   }
 }
 
 test "of two with the very same hours, the one who booked later closes" {
   for (first, second) in [(1, 3), (3, 1)] {
-    var kitchen = helpers.bakery()
-    ids = [first, second].map(tenant => kitchen.book(helpers.booking(tenant, 3, 9, 12, 30, [
+    var kitchen = bakery()
+    ids = [first, second].map(tenant => kitchen.book(booking(tenant, 3, 9, 12, 30, [
       Mark { item: 5 },
     ])))
     expect ids.map(id => jobs_of(kitchen, id, 0))
@@ -188,11 +180,11 @@ test "of two with the very same hours, the one who booked later closes" {
 
 test "a shift that's no longer over takes new jobs again" {
   var kitchen = bakery_at(16)
-  kitchen.cancel(owl)
-  expect jobs_of(kitchen, crumb, 16).starts_with("12:52 Mixer handover")
-  expect jobs_of(kitchen, crumb, 12).starts_with("12:45 Mixer closing")
-  kitchen.set_hours(crumb, Hours { from: 660, to: 1020, cleanup: 15 })
-  expect jobs_of(kitchen, crumb, 16).starts_with("16:45 Mixer closing")
+  kitchen.cancel(owls_shift)
+  expect jobs_of(kitchen, crumbs_shift, 16).starts_with("12:52 Mixer handover")
+  expect jobs_of(kitchen, crumbs_shift, 12).starts_with("12:45 Mixer closing")
+  kitchen.set_hours(crumbs_shift, Hours { from: 660, to: 1020, cleanup: 15 })
+  expect jobs_of(kitchen, crumbs_shift, 16).starts_with("16:45 Mixer closing")
 }
 
 test "a finished checklist keeps its minutes when a duty is edited, and loses one that has gone" {
@@ -210,29 +202,23 @@ test "a finished checklist keeps its minutes when a duty is edited, and loses on
       rules: Rules { closing: rule },
     })
 
-    expect jobs_of(kitchen, rye, 16) == expected
+    expect jobs_of(kitchen, ryes_shift, 16) == expected
   }
 }
 
-fn change_at_nine(edit kitchen: Kitchen, make_change: fn(edit Kitchen) fails Refusal) {
-  kitchen = changed(kitchen, o_clock(9), make_change)
-}
-
 fn tick(edit kitchen: Kitchen, id: Int, thing: Int, occasion: Occasion) {
-  change_at_nine(edit kitchen, it => it.set_done(id, Tick { thing, occasion }, true))
+  change(edit kitchen, at(9), it => it.set_done(id, Tick { thing, occasion }, true))
 }
 
 test "a ticked job keeps its time, even from an allergen wash, and is still credited" {
-  var kitchen = helpers.bakery()
-  kitchen.cancel(crumb)
-  kitchen.set_hours(rye, Hours { from: 360, to: 600, cleanup: 28 })
-  tick(edit kitchen, rye, 2, :deep)
-  change_at_nine(edit kitchen, it => {
-    it.book(helpers.booking(2, 1, 11, 13, 15, [Mark { item: 2 }]))
-  })
+  var kitchen = bakery()
+  kitchen.cancel(crumbs_shift)
+  kitchen.set_hours(ryes_shift, Hours { from: 360, to: 600, cleanup: 28 })
+  tick(edit kitchen, ryes_shift, 2, :deep)
+  change(edit kitchen, at(9), it => { it.book(booking(2, 1, 11, 13, 15, [Mark { item: 2 }])) })
 
   for hour in [9, 10] {
-    expect jobs_of(kitchen, rye, hour)
+    expect jobs_of(kitchen, ryes_shift, hour)
       == "09:34 Mixer allergen, 09:40 Mixer deep, unassigned Guard allergen, unassigned Bench closing"
   }
 
@@ -240,9 +226,9 @@ test "a ticked job keeps its time, even from an allergen wash, and is still cred
 }
 
 test "ticked jobs that don't all fit go by urgency, and come back ticked when there's time" {
-  var kitchen = helpers.bakery()
+  var kitchen = bakery()
   for (thing, occasion) in [(2, Occasion.deep), (5, :closing)] {
-    tick(edit kitchen, rye, thing, occasion)
+    tick(edit kitchen, ryes_shift, thing, occasion)
   }
 
   for (cleanup, expected) in [
@@ -252,9 +238,14 @@ test "ticked jobs that don't all fit go by urgency, and come back ticked when th
       "09:36 Mixer deep, 09:56 Bench closing, unassigned Mixer allergen, unassigned Guard allergen",
     ),
   ] {
-    change_at_nine(edit kitchen, it => it.set_hours(rye, Hours { from: 360, to: 600, cleanup }))
+    change(edit kitchen, at(9), it => it.set_hours(ryes_shift, Hours {
+      from: 360,
+      to: 600,
+      cleanup,
+    }))
+
     week = for_week(kitchen, march(1))
-    own = week.chores().filter(it => it.stay().shift.id == rye or it.job.occasion == :deep)
+    own = week.chores().filter(it => it.stay().shift.id == ryes_shift or it.job.occasion == :deep)
     expect listed(own) == expected
   }
 }
@@ -266,7 +257,7 @@ fn ticked_by(id: Int, kitchen: Kitchen) -> Text {
 }
 
 fn book_at_nine(edit kitchen: Kitchen, wanted: Booking) {
-  change_at_nine(edit kitchen, it => { it.book(wanted) })
+  change(edit kitchen, at(9), it => { it.book(wanted) })
 }
 
 test "a ticked job that's due again doesn't push out one that's been done since" {
@@ -274,46 +265,52 @@ test "a ticked job that's due again doesn't push out one that's been done since"
     (6, "09:56 Bench closing"),
     (10, "09:50 Mixer allergen, 09:56 Bench closing"),
   ] {
-    var kitchen = helpers.bakery()
-    kitchen.set_hours(rye, Hours { from: 360, to: 600, cleanup })
-    tick(edit kitchen, rye, 2, :allergen)
-    change_at_nine(edit kitchen, it => it.cancel(crumb))
-    change_at_nine(edit kitchen, it => it.cancel(owl))
-    tick(edit kitchen, rye, 5, :closing)
-    book_at_nine(edit kitchen, helpers.booking(2, 1, 11, 13, 15, [Mark { item: 2 }]))
-    expect ticked_by(rye, kitchen) == expected
+    var kitchen = bakery()
+    kitchen.set_hours(ryes_shift, Hours { from: 360, to: 600, cleanup })
+    tick(edit kitchen, ryes_shift, 2, :allergen)
+    change(edit kitchen, at(9), it => it.cancel(crumbs_shift))
+    change(edit kitchen, at(9), it => it.cancel(owls_shift))
+    tick(edit kitchen, ryes_shift, 5, :closing)
+    book_at_nine(edit kitchen, booking(2, 1, 11, 13, 15, [Mark { item: 2 }]))
+    expect ticked_by(ryes_shift, kitchen) == expected
   }
 }
 
 test "nor does one that had no time, when another's change frees some" {
-  var kitchen = helpers.bakery()
+  var kitchen = bakery()
   quick = Rules { deep: :set(Duty { task: "Degrease", minutes: 4 }) }
   slow = Rules { closing: :set(Duty { task: "Wash", minutes: 9 }) }
   kitchen.put_item(Item { ..kitchen.outline.items[1], rules: quick })
   kitchen.put_item(Item { ..kitchen.outline.items[4], rules: slow })
   for (thing, occasion) in [(2, Occasion.allergen), (5, :closing), (2, :deep)] {
-    tick(edit kitchen, rye, thing, occasion)
+    tick(edit kitchen, ryes_shift, thing, occasion)
   }
 
-  change_at_nine(edit kitchen, it => it.set_hours(rye, Hours { from: 360, to: 600, cleanup: 10 }))
-  expect ticked_by(rye, kitchen) == "09:50 Mixer allergen, 09:56 Mixer deep"
-  change_at_nine(edit kitchen, it => it.cancel(crumb))
-  expect ticked_by(rye, kitchen).ends_with("Mixer deep")
+  change(edit kitchen, at(9), it => it.set_hours(ryes_shift, Hours {
+    from: 360,
+    to: 600,
+    cleanup: 10,
+  }))
+
+  expect ticked_by(ryes_shift, kitchen) == "09:50 Mixer allergen, 09:56 Mixer deep"
+  change(edit kitchen, at(9), it => it.cancel(crumbs_shift))
+  expect ticked_by(ryes_shift, kitchen).ends_with("Mixer deep")
 }
 
 test "a deep clean stays with the last to tick it, when an earlier owner marks its thing again" {
-  var kitchen = helpers.bakery()
-  mixing = copy kitchen.shifts.get(rye)?.booking else panic("it's booked")
-  kitchen.set_hours(owl, Hours { from: 1020, to: 1200, cleanup: 60 })
-  tick(edit kitchen, rye, 2, :deep)
-  change_at_nine(edit kitchen, it => it.rebook(rye, Booking {
+  var kitchen = bakery()
+  mixing = copy kitchen.shifts.get(ryes_shift)?.booking else panic("it's booked")
+  kitchen.set_hours(owls_shift, Hours { from: 1020, to: 1200, cleanup: 60 })
+  tick(edit kitchen, ryes_shift, 2, :deep)
+  change(edit kitchen, at(9), it => it.rebook(ryes_shift, Booking {
     ..mixing,
     marks: [Mark { item: 5 }],
   }))
 
-  tick(edit kitchen, owl, 2, :deep)
-  change_at_nine(edit kitchen, it => it.rebook(rye, mixing))
-  expect ticked_by(owl, kitchen) == "19:23 Mixer deep" and ticked_by(rye, kitchen) == ""
+  tick(edit kitchen, owls_shift, 2, :deep)
+  change(edit kitchen, at(9), it => it.rebook(ryes_shift, mixing))
+  expect ticked_by(owls_shift, kitchen) == "19:23 Mixer deep"
+    and ticked_by(ryes_shift, kitchen) == ""
 }
 
 fn excuses(kitchen: Kitchen) -> List<Text> {
@@ -332,34 +329,31 @@ test "a finished shift's overflow is still put down to time once its duty is sho
 
 test "a deep clean that a correction squeezes out moves to nobody else, and says why" {
   var kitchen = bakery_at(12)
-  kitchen.set_hours(owl, Hours { from: 1020, to: 1200, cleanup: 60 })
-  kitchen.set_hours(rye, Hours { from: 360, to: 600, cleanup: 20 })
-  settle(edit kitchen, o_clock(12))
+  kitchen.set_hours(owls_shift, Hours { from: 1020, to: 1200, cleanup: 60 })
+  kitchen.set_hours(ryes_shift, Hours { from: 360, to: 600, cleanup: 20 })
+  settle(edit kitchen, at(12))
   expect excuses(kitchen) == ["Nobody who can take it has enough cleaning time left."]
-  settle(edit kitchen, o_clock(20))
+  settle(edit kitchen, at(20))
   expect excuses(kitchen) == ["Each shift that used it is over, or has begun its cleaning."]
 }
 
 // The version that saved it had already rewritten Crumb's list, when Owl canceled.
 test "a kitchen that was saved with no finished checklists opens with those that it showed" {
-  var older = helpers.bakery()
-  older.lock_deep_cleans(rye, [2])
-  older.lock_deep_cleans(crumb, some([]))
-  older.cancel(owl)
+  var older = bakery()
+  older.lock_deep_cleans(ryes_shift, [2])
+  older.lock_deep_cleans(crumbs_shift, some([]))
+  older.cancel(owls_shift)
   saved = json.encode(older)
   expect not saved.contains("finished")
 
   kitchen = json.decode<Kitchen>(saved)
-  expect jobs_of(kitchen, rye, 16) == ryes_list
-  expect jobs_of(kitchen, crumb, 16)
+  expect jobs_of(kitchen, ryes_shift, 16) == ryes_list
+  expect jobs_of(kitchen, crumbs_shift, 16)
     == "12:45 Mixer closing, 12:49 Guard closing, 12:56 Whisk closing, unassigned Floor closing"
 }
 
-type Few = Int where 0 <= it <= 2
-type Pick = Int where 0 <= it <= 7
-
 // A booking in the bakery that was planned by hand, on Monday, on Tuesday or a week earlier.
-type Wish { tenant: Few, day: Few, from: Pick, length: Few, cleanup: Pick, item: Pick }
+type Wish { tenant: Few, day: Few, from: UpTo7, length: Few, cleanup: UpTo7, item: UpTo7 }
 
 fn Wish.hours(self) -> Hours {
   Hours {
@@ -378,9 +372,9 @@ const last_week = Date { year: 2027, month: 2, day: 22 }
 
 type Change =
   | book(Wish)
-  | rebook(Pick, Wish)
-  | drag(Pick, Wish)
-  | cancel(Pick)
+  | rebook(UpTo7, Wish)
+  | drag(UpTo7, Wish)
+  | cancel(UpTo7)
   | copy_week(is_forward: Bool)
   | switch_allergens(Few)
   | remove_tenant(Few)
@@ -480,11 +474,11 @@ test "whatever changes and whenever, a finished checklist stays, and no duty is 
   events: List<Event>,
   is_rye_rushed: Bool,
 ) {
-  var kitchen = helpers.bakery(), now = Now { day: march(1), time: 540 }
+  var kitchen = bakery(), now = Now { day: march(1), time: 540 }
 
   // That leaves the deep clean for whoever first has time.
   if is_rye_rushed {
-    kitchen.set_hours(rye, Hours { from: 360, to: 600, cleanup: 20 })
+    kitchen.set_hours(ryes_shift, Hours { from: 360, to: 600, cleanup: 20 })
   }
 
   var last_open = shown(kitchen)
@@ -501,7 +495,7 @@ test "whatever changes and whenever, a finished checklist stays, and no duty is 
   }
 }
 
-type Act = change(Change) | tick_all(Few) | switch_tick(Few, Pick) | toggle_booked(Few) | wait
+type Act = change(Change) | tick_all(Few) | switch_tick(Few, UpTo7) | toggle_booked(Few) | wait
 
 // Returns the ids of the shifts whose ticks it changed.
 fn Act.make(self, edit kitchen: Kitchen, edit now: Now) -> List<Int> {
@@ -518,7 +512,7 @@ fn Act.make(self, edit kitchen: Kitchen, edit now: Now) -> List<Int> {
       switched.push(chore)
     }
     :toggle_booked(at) => {
-      wanted = copy helpers.bakery().shifts.values()[at].booking
+      wanted = copy bakery().shifts.values()[at].booking
       found = kitchen.shifts.values().first_where(it => it.booking == wanted)?.id
       kitchen = changed(kitchen, now, it => if found is some(id) {
         it.cancel(id)
@@ -551,10 +545,10 @@ fn Act.make(self, edit kitchen: Kitchen, edit now: Now) -> List<Int> {
 
 test "whatever others change, a ticked job that's still due stays ticked with its owner" (
   acts: List<Act>,
-  ryes_cleanup: Pick,
+  ryes_cleanup: UpTo7,
 ) {
-  var kitchen = helpers.bakery(), now = o_clock(5)
-  kitchen.set_hours(rye, Hours { from: 360, to: 600, cleanup: 6 + 5 * ryes_cleanup })
+  var kitchen = bakery(), now = at(5)
+  kitchen.set_hours(ryes_shift, Hours { from: 360, to: 600, cleanup: 6 + 5 * ryes_cleanup })
   for act in acts {
     done = for_week(kitchen, march(1)).chores().filter(chore => chore.is_done())
     switched = act.make(edit kitchen, edit now)
@@ -591,11 +585,11 @@ test "ticking any of the sample's deep cleans moves nobody else's" {
 // `edited` is the id of the shift that the form is for, and any other id books a new one.
 test "whatever a form holds and whenever, it foretells the jobs that saving it gives" (
   wish: Wish,
-  edited: Pick,
-  hours_later: Pick,
+  edited: UpTo7,
+  hours_later: UpTo7,
 ) {
-  var kitchen = helpers.bakery(), now = o_clock(6 + 2 * hours_later)
-  kitchen.set_hours(rye, Hours { from: 360, to: 600, cleanup: 20 })
+  var kitchen = bakery(), now = at(6 + 2 * hours_later)
+  kitchen.set_hours(ryes_shift, Hours { from: 360, to: 600, cleanup: 20 })
   settle(edit kitchen, now)
 
   // A form that's for a shift mostly keeps its tenant and its day.

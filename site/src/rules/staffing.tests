@@ -1,7 +1,7 @@
 // Compares the jobs that staff are given with a plain model, which tries every minute in turn, and
 // then draws runs of changes as the clock goes on.
 import time { Date }
-import ../helpers { after_undo, bakery, march }
+import ../helpers { Few, UpTo4, after_undo, bakery, march }
 import ./bills
 import ./changes
 import ./chores { total_minutes }
@@ -16,11 +16,8 @@ import ./report
 import ./settling
 import ./warnings
 
-type Few = Int where 0 <= it <= 2
-type Pick = Int where 0 <= it <= 4
-
 // Tenants 1 to 3 are the bakery's, and 4 and 5 are staff. All come in the first hours of a day.
-type Wish { person: Pick, day: Few, from: Pick, length: Few, cleanup: Few, item: Few }
+type Wish { person: UpTo4, day: Few, from: UpTo4, length: Few, cleanup: Few, item: Few }
 type Wishes = List<Wish> where it.size <= 14
 
 // These pick the jobs that are let go.
@@ -128,7 +125,7 @@ test "staff get just what a plain model gives them, and tenants what they'd have
   for id in [4, 5] { without_staff.remove_tenant(id) }
 
   // Nothing is let go in the kitchen without staff, so tenants are compared with that too.
-  spare = both_weeks(without_staff).flat_map(week => week.unassigned())
+  spare = both_plans(without_staff).flat_map(week => week.unassigned())
   chosen = choices.filter_map(line => spare.get(line))
   kitchen.set_let_go(chosen.map(it => it.job_id()), true)
   let_go = chosen.map(it => it.id())
@@ -174,25 +171,25 @@ type Act =
   | cancel(Line)
   | switch_tick(Line)
   | switch_let_go(Line)
-  | set_minutes(Pick)
+  | set_minutes(UpTo4)
   | undo_or_redo
 
 type Event { minutes_later: Line, act: Act }
 type Events = List<Event> where it.size <= 16
 
 // Most of a run is on the Sunday, where its clock is.
-fn Wish.near_now(self, person: Pick) -> Wish {
+fn Wish.near_now(self, person: UpTo4) -> Wish {
   Wish { ..self, person, day: if @day == 2 and @item == 0 { 2 } else { 1 } }
 }
 
-fn both_weeks(kitchen: Kitchen) -> List<plan.Plan> {
+fn both_plans(kitchen: Kitchen) -> List<plan.Plan> {
   mondays.map(monday => plan.for_week(kitchen, march(monday)))
 }
 
-fn staffed_in(kitchen: Kitchen) -> List<Chore> { both_weeks(kitchen).flat_map(it => it.staffed()) }
+fn staffed_in(kitchen: Kitchen) -> List<Chore> { both_plans(kitchen).flat_map(it => it.staffed()) }
 
 fn unassigned_in(kitchen: Kitchen) -> List<Chore> {
-  both_weeks(kitchen).flat_map(it => it.unassigned())
+  both_plans(kitchen).flat_map(it => it.unassigned())
 }
 
 fn Act.make(self, edit kitchen: Kitchen) {
@@ -233,12 +230,12 @@ fn name_of(chore: Chore) -> Text {
   "{job.monday} {job.shift else 0} {job.thing} {job.occasion.name}"
 }
 
-fn shown(kitchen: Kitchen) -> List<(Text, Int, Int, Bool)> {
-  lines_of(both_weeks(kitchen).flat_map(week => week.chores()))
+fn all_lines(kitchen: Kitchen) -> List<(Text, Int, Int, Bool)> {
+  lines_of(both_plans(kitchen).flat_map(week => week.chores()))
 }
 
 fn tenants_lines(kitchen: Kitchen) -> List<(Text, Int, Int, Bool)> {
-  chores = both_weeks(kitchen).flat_map(week => week.chores())
+  chores = both_plans(kitchen).flat_map(week => week.chores())
   lines_of(chores.filter(it => it.slot is not none and not it.is_with_staff()))
 }
 
@@ -269,7 +266,7 @@ fn expect_what_must_hold(kitchen: Kitchen) {
     }
   }
 
-  weeks = both_weeks(kitchen)
+  weeks = both_plans(kitchen)
   on_lists = weeks.flat_map(week => week.stays.flat_map(stay => week.checklist(stay)))
   expect lines_of(on_lists.filter(it => it.is_with_staff())) == lines_of(staffed)
   for week in weeks {
@@ -279,12 +276,12 @@ fn expect_what_must_hold(kitchen: Kitchen) {
     }
 
     for stay in week.stays {
-      for thing in week.entries { expect_nothing_lost(week, stay, thing, chores) }
+      for thing in week.entries { expect_each_due_listed(week, stay, thing, chores) }
     }
   }
 }
 
-fn expect_nothing_lost(week: plan.Plan, stay: Stay, thing: Entry, chores: [Chore]) {
+fn expect_each_due_listed(week: plan.Plan, stay: Stay, thing: Entry, chores: [Chore]) {
   own = chores.filter(it => it.cause.at == stay.at and it.thing.id == thing.id)
   for due in jobs.occasions_on_leaving(week.visits, stay.at, thing) {
     if thing.rules.duty(due) is none { continue }
@@ -299,10 +296,10 @@ fn expect_nothing_lost(week: plan.Plan, stay: Stay, thing: Entry, chores: [Chore
 
 // After a change to the bookings, what had begun or was ticked is still there if it can be, and
 // nothing else is in the past.
-fn expect_past_kept(before: Kitchen, after: Kitchen, now: Now) {
+fn expect_begun_kept(before: Kitchen, after: Kitchen, now: Now) {
   minute = model_minute(now.day, now.time)
   (had, has) = (staffed_in(before), staffed_in(after))
-  all = both_weeks(after).flat_map(week => week.chores())
+  all = both_plans(after).flat_map(week => week.chores())
   for chore in had {
     is_due = all.any(it => name_of(it) == name_of(chore))
     if could_stand(chore, after) and (span_of(chore).0 < minute or (chore.is_done() and is_due)) {
@@ -338,14 +335,14 @@ test "whatever changes and whenever, staff's jobs are safe, and those that have 
     // Time moves nothing, and it makes no difference how often the page has looked at the clock.
     settling.settle(edit kitchen, now)
     var watched = copy kitchen
-    showed = shown(kitchen)
+    showed = all_lines(kitchen)
     for _ in 0..event.minutes_later {
       now.time += 1
       settling.settle(edit watched, now)
     }
 
     settling.settle(edit kitchen, now)
-    expect shown(kitchen) == showed and watched == kitchen
+    expect all_lines(kitchen) == showed and watched == kitchen
 
     before = copy kitchen
     kitchen = if event.act is :undo_or_redo {
@@ -360,20 +357,20 @@ test "whatever changes and whenever, staff's jobs are safe, and those that have 
       :set_minutes(_) => has_edited = true
       :undo_or_redo => {}
       :switch_tick(line) => if staffed_in(before).get(line) is some(chore) and not chore.is_done() {
-        expect shown(kitchen) == showed
+        expect all_lines(kitchen) == showed
       }
-      else => if not has_edited { expect_past_kept(before, kitchen, now) }
+      else => if not has_edited { expect_begun_kept(before, kitchen, now) }
     }
 
     if event.act is :book_staff(_) | :switch_let_go(_) {
       expect tenants_lines(kitchen) == tenants_lines(before)
-      expect both_weeks(kitchen)[1].carried_on == both_weeks(before)[1].carried_on
+      expect both_plans(kitchen)[1].carried_on == both_plans(before)[1].carried_on
     }
 
     // Undoing it at once puts everything back.
     if event.act is not :undo_or_redo {
       undone = after_undo(before, kitchen, now)
-      expect shown(undone) == showed and undone.let_go == before.let_go
+      expect all_lines(undone) == showed and undone.let_go == before.let_go
     }
   }
 }

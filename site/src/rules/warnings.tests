@@ -1,6 +1,6 @@
 // Compares allergen washes and their warnings with a plain model of the bookings.
 import time { Date }
-import ../helpers { bakery, booking, march }
+import ../helpers { Few, UpTo3, bakery, booking, march }
 import ./changes
 import ./hours { Now }
 import ./kitchen { Kitchen, Shift, Tenant }
@@ -8,11 +8,8 @@ import ./marks { Mark }
 import ./report { Report }
 import ./settling
 
-type Few = Int where 0 <= it <= 2
-type Pick = Int where 0 <= it <= 3
-
 // Tenants 2 and 4 are allergen-free.
-type Wish { tenant: Pick, day: Pick, from: Few, length: Few, cleanup: Few, item: Few }
+type Wish { tenant: UpTo3, day: UpTo3, from: Few, length: Few, cleanup: Few, item: Few }
 type Wishes = List<Wish> where it.size <= 10
 
 const days = [6, 7, 8, 23]
@@ -70,8 +67,8 @@ fn tick_washes(edit kitchen: Kitchen, things: [Int]) {
 test "each wash that an allergen-free tenant needs is ticked or still to come, or they hear" (
   early: Wishes,
   late: Wishes,
-  today: Pick,
-  ticked: (Pick, Pick),
+  today: UpTo3,
+  ticked: (UpTo3, UpTo3),
 ) {
   var kitchen = bakery()
   kitchen.put_tenant(Tenant { id: 4, name: "Oat", is_allergen_free: true })

@@ -1,3 +1,4 @@
+import ../helpers { Few }
 import ./duties { Duty, Rule, Rules }
 import ./hours { Hours }
 import ./outline { Item }
@@ -8,7 +9,7 @@ fn thing(id: Int, rules: Rules) -> Entry {
   Entry { id, item: Item { id, kind: :machine, name: "Oven" }, path: [id], rules }
 }
 
-fn visit(
+fn visit_on(
   tenant: Int,
   day: Int,
   from: Int,
@@ -36,28 +37,28 @@ test "when time is short, a handover comes before closing, and closing before a 
     thing(0, Rules { closing: taking(10), deep: taking(10) }),
     thing(1, Rules { handover: taking(10) }),
   ]
-  visits = [visit(1, 0, 6, 9, cleanup: 10), visit(2, 0, 9, 12, uses: [1])]
+  visits = [visit_on(1, 0, 6, 9, cleanup: 10), visit_on(2, 0, 9, 12, uses: [1])]
   expect owners(afresh(entries, visits, Ledger()), visits)
     == ["handover 1: 1", "closing 0: nobody", "deep 0: nobody"]
 }
 
 test "an end-of-day job that doesn't fit isn't passed to an earlier user" {
-  visits = [visit(1, 0, 6, 9), visit(2, 0, 9, 12, cleanup: 9)]
+  visits = [visit_on(1, 0, 6, 9), visit_on(2, 0, 9, 12, cleanup: 9)]
   expect owners(afresh([thing(0, Rules { closing: taking(10) })], visits, Ledger()), visits)
     == ["closing 0: nobody"]
 }
 
 test "a deep clean goes to the heaviest user with time, and isn't due if the thing is unused" {
   entries = [thing(0, Rules { deep: taking(30) }), thing(3, Rules { deep: taking(30) })]
-  roomy = [visit(1, 0, 6, 10), visit(2, 1, 6, 9), visit(2, 2, 6, 9)]
+  roomy = [visit_on(1, 0, 6, 10), visit_on(2, 1, 6, 9), visit_on(2, 2, 6, 9)]
   expect owners(afresh(entries, roomy, Ledger()), roomy) == ["deep 0: 2"]
-  tight = [visit(1, 0, 6, 10), visit(2, 1, 6, 16, cleanup: 29)]
+  tight = [visit_on(1, 0, 6, 10), visit_on(2, 1, 6, 16, cleanup: 29)]
   expect owners(afresh(entries, tight, Ledger()), tight) == ["deep 0: 1"]
 }
 
 test "someone with a quarter of the use does a quarter of the deep cleans, over the weeks" {
   entries = [thing(0, Rules { deep: taking(40) })]
-  visits = [visit(1, 0, 6, 15), visit(2, 1, 6, 9)]
+  visits = [visit_on(1, 0, 6, 15), visit_on(2, 1, 6, 9)]
   var ledger = Ledger(), turns = List<Text>()
   for _ in 0..8 {
     rota = afresh(entries, visits, ledger)
@@ -71,16 +72,15 @@ test "someone with a quarter of the use does a quarter of the deep cleans, over 
 
 test "a shift whose deep cleans are locked keeps those, and takes no more" {
   entries = [thing(0, Rules { deep: taking(10) }), thing(1, Rules { deep: taking(10) })]
-  light = Visit { ..visit(1, 0, 6, 7), locked_deep_cleans: [1] }
-  heavy = Visit { ..visit(2, 1, 6, 20), locked_deep_cleans: [] }
+  light = Visit { ..visit_on(1, 0, 6, 7), locked_deep_cleans: [1] }
+  heavy = Visit { ..visit_on(2, 1, 6, 20), locked_deep_cleans: [] }
   expect owners(afresh(entries, [light, heavy], Ledger()), [light, heavy])
     == ["deep 0: nobody", "deep 1: 1"]
 }
 
-type Few = Int where 0 <= it <= 2
 type Hour = Int where 0 <= it <= 5
 
-type Booking {
+type Wish {
   tenant: Few,
   day: Few,
   from: Hour,
@@ -90,9 +90,9 @@ type Booking {
   has_begun: Bool,
 }
 
-fn Booking.visit(self) -> Visit {
+fn Wish.visit(self) -> Visit {
   uses = [0, 1, 2].filter(id => id != @skips)
-  visit(@tenant, @day, @from, @from + @length + 1, cleanup: @cleanup * 8, uses: uses)
+  visit_on(@tenant, @day, @from, @from + @length + 1, cleanup: @cleanup * 8, uses: uses)
 }
 
 fn three_things() -> List<Entry> {
@@ -103,12 +103,12 @@ fn three_things() -> List<Entry> {
   }))
 }
 
-test "locking some shifts' deep cleans changes nobody's jobs" (bookings: List<Booking>) {
-  var visits = bookings.map(booking => booking.visit()), sharing = Sharing {}
+test "locking some shifts' deep cleans changes nobody's jobs" (wishes: List<Wish>) {
+  var visits = wishes.map(wish => wish.visit()), sharing = Sharing {}
   before = assign(three_things(), visits, Ledger(), edit sharing)
-  for at, booking in bookings {
+  for at, wish in wishes {
     owned = before.assignments.filter(it => it.owner == at and it.job.occasion == :deep)
-    if booking.has_begun {
+    if wish.has_begun {
       visits[at].locked_deep_cleans = owned.map(it => Int(it.job.thing))
     }
   }
@@ -118,13 +118,13 @@ test "locking some shifts' deep cleans changes nobody's jobs" (bookings: List<Bo
     == before.assignments.map(it => (it.job.thing, it.owner))
 }
 
-test "finishing some shifts changes nobody's jobs" (bookings: List<Booking>) {
-  var visits = bookings.map(booking => booking.visit()), sharing = Sharing {}
+test "finishing some shifts changes nobody's jobs" (wishes: List<Wish>) {
+  var visits = wishes.map(wish => wish.visit()), sharing = Sharing {}
   before = assign(three_things(), visits, Ledger(), edit sharing)
-  for at, booking in bookings {
+  for at, wish in wishes {
     owned = before.assignments.filter(it => it.owner == at).map(it => it.job)
     lines = owned.map(it => jobs.Line { thing: it.thing, occasion: it.occasion, duty: it.duty })
-    if booking.has_begun { visits[at].finished = lines }
+    if wish.has_begun { visits[at].finished = lines }
   }
 
   after = assign(three_things(), visits, Ledger(), edit sharing)
@@ -133,16 +133,16 @@ test "finishing some shifts changes nobody's jobs" (bookings: List<Booking>) {
 }
 
 test "each thing is closed once on each day that it's used, and the ledger balances" (
-  bookings: List<Booking>,
+  wishes: List<Wish>,
 ) {
-  visits = bookings.map(booking => booking.visit())
+  visits = wishes.map(wish => wish.visit())
   rota = afresh(three_things(), visits, Ledger())
   for day in 0..3 {
     for id in 0..3 {
       closings = rota.assignments.count(
         it => it.job.occasion == :closing and it.job.thing == id and visits[it.job.cause].day == day
       )
-      expect closings == min(1, bookings.count(it => it.day == day and it.skips != id))
+      expect closings == min(1, wishes.count(it => it.day == day and it.skips != id))
     }
   }
 

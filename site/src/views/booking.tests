@@ -4,7 +4,7 @@ import ../rules/hours { Hours }
 
 with test_tabs
 
-const owls_shift = "Change the shift of Owl, 17:00–20:00"
+const owls_bar = "Change the shift of Owl, 17:00–20:00"
 
 fn outlook(tab: BrowserTab) -> Text { tab.texts(css(".outlook")).join("") }
 
@@ -31,7 +31,7 @@ test "a later booking takes over the end-of-day jobs for what it uses" {
 
 test "the form warns of overflow before it's saved" {
   tab = open_bakery("tonight")
-  tab.click(owls_shift)
+  tab.click(owls_bar)
   expect outlook(tab)
     == "2 jobs, taking 11 min. Another 10 min won't fit, and will be reported to the manager."
   tab.type("Minutes kept for cleaning", "21")
@@ -77,30 +77,30 @@ test "each mistake is explained, and can't be saved" {
 
 test "a canceled change is forgotten, and a removed shift comes back with Undo" {
   tab = open_bakery("tonight")
-  tab.click(owls_shift)
+  tab.click(owls_bar)
   tab.type("Until", "23:00")
   tab.click("Cancel")
-  tab.click(owls_shift)
+  tab.click(owls_bar)
   expect tab.value("Until") == "1200"
   tab.click("Remove")
   expect tab.texts(css(".closer")) == ["Crumb", "Crumb", "Crumb", "Rye", "Unassigned"]
   tab.click("Undo")
-  expect tab.is_visible(owls_shift)
+  expect tab.is_visible(owls_bar)
 }
 
 test "a shift that's moved to another day is followed there" {
   tab = open_bakery("tonight")
-  tab.click(owls_shift)
+  tab.click(owls_bar)
   tab.type("Day", "2027-03-11")
   tab.click("Save")
-  expect tab.texts(css("h1")) == ["Thursday, Mar 11"] and tab.is_visible(owls_shift)
+  expect tab.texts(css("h1")) == ["Thursday, Mar 11"] and tab.is_visible(owls_bar)
 }
 
 test "a shift that another tab has removed can't be saved" {
   tab = open_bakery("tonight")
-  tab.click(owls_shift)
+  tab.click(owls_bar)
   other = open_tab("/")
-  other.click(owls_shift)
+  other.click(owls_bar)
   other.click("Remove")
   expect outlook(tab) == "That has been removed meanwhile." and tab.is_disabled("Save")
 }

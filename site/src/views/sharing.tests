@@ -27,8 +27,8 @@ test "the accounts show each tenant's share of the deep cleans" {
 test "next week it goes to whoever is furthest behind" {
   var kitchen = bakery()
   kitchen.repeat_week(march(1), march(8))
-  owl = kitchen.week(march(8))[2]
-  kitchen.set_hours(owl.id, hours.Hours { ..owl.booking.hours, cleanup: 41 })
+  owls = kitchen.week(march(8))[2]
+  kitchen.set_hours(owls.id, hours.Hours { ..owls.booking.hours, cleanup: 41 })
   tab = open_kitchen(kitchen, "deep")
   tab.click("Next week")
   expect tab.texts(css(".cleans td"))[3..5] == ["Owl", "Mon 19:23"]
