@@ -10,11 +10,14 @@ import json
 import test_tabs { BrowserTab, css, open_tab, role, wait }
 import time { Date }
 import ./rules/changes
+import ./rules/chores { Chore }
 import ./rules/duties { Duty, Rule, Rules }
 import ./rules/hours { Hours, Now }
 import ./rules/kitchen { Booking, Kitchen, Refusal, Tenant }
 import ./rules/marks { Mark }
 import ./rules/outline { Item }
+import ./rules/plan
+import ./rules/settling
 
 fn duty(task: Str, minutes: Int) -> Rule { :set(Duty { task, minutes }) }
 
@@ -95,6 +98,27 @@ pub fn bakery() -> Kitchen {
   kitchen.book(booking(2, 1, 11, 13, 15, [Mark { item: 2 }]))
   kitchen.book(booking(1, 2, 6, 8, 30, [Mark { item: 5 }]))
   kitchen
+}
+
+pub fn bakery_at(hour: Int) -> Kitchen {
+  var kitchen = bakery()
+  settling.settle(edit kitchen, at(hour))
+  kitchen
+}
+
+// Returns the jobs that show beside a shift, at an hour on Monday.
+pub fn jobs_at(take kitchen: Kitchen, id: Int, hour: Int) -> Text {
+  settling.settle(edit kitchen, at(hour))
+  timed_jobs(plan.for_week(kitchen, march(1)).chores().filter(chore => chore.stay().shift.id == id))
+}
+
+pub fn timed_jobs(chores: [Chore]) -> Text {
+  chores
+    .map(it => {
+      start = it.slot.map(slot => hours.clock(slot.start)) else "unassigned"
+      "{start} {it.thing.item.name} {it.job.occasion.name}"
+    })
+    .join(", ")
 }
 
 // Makes a change as the page does.

@@ -1,9 +1,8 @@
 // Plans change during the day, in the sample kitchen. A test's clock starts at 09:00 on a Monday.
 import test_tabs { BrowserTab, css, open_tab, wait }
 import ../helpers {
-  add_item, alarm_number, book, checklist, crumb, fig, jobs_to_chase, open_shift, owl, pick_item,
-  remove_shift, rye, show, show_day, summary, tamal, texts_on, things_with, tick_every_line, totals,
-  warnings_for,
+  alarm_number, book, checklist, crumb, fig, jobs_to_chase, open_shift, owl, remove_shift, rye,
+  show, summary, tamal, texts_on, things_with, tick_every_line, totals,
 }
 
 with test_tabs
@@ -168,130 +167,6 @@ test "removing a tenant leaves the others' past checklists as they were" {
   expect not tab.is_visible("Not ticked off")
 }
 
-test "sharing an automatic sink with an allergen-free tenant is a clash, but a floor isn't" {
-  tenant = each(crumb, fig)
-  tab = open_tab("/?screen=kitchen")
-  add_item(tab, "Hot kitchen", "Surface", "Sink")
-  pick_item(tab, "Sink")
-  tab.click("Automatic for anyone who uses Hot kitchen")
-  show_day(tab, 3)
-  book(tab, tenant, "16:00", "18:00", 45, ["Slicer"])
-  clash = texts_on(tab, "manager", ".clash :is(h3, p)")
-  if tenant == fig {
-    expect clash.is_empty()
-  } else {
-    expect clash == [
-      "Mama Tamal Wednesday, Mar 3, 14:30–19:00",
-      "Clear Crumb Wednesday, Mar 3, 16:00–18:00",
-      "Both use Sink, so there's no gap to clean in.",
-    ]
-  }
-}
-
-// Returns the kinds of job that a tenant has for one thing.
-fn kinds(tab: BrowserTab, tenant: Str, thing: Str) -> List<Text> {
-  all = texts_on(tab, "checklists", ".docket[aria-label^='{tenant}'] li :is(strong, .occasion)")
-  all.chunks(2).filter(line => line[0] == thing).map(line => line[1])
-}
-
-fn whisks_story(tab: BrowserTab) -> List<Text> {
-  show(tab, "tonight")
-  tab.click(css(".name", text: "Whisk"))
-  tab.texts(css(".story li :is(.why, .task > small)"))
-}
-
-test "the whisk is washed overnight for Clear Crumb, even for next week" {
-  set_time_limit(120s)
-  tab = open_tab("/")
-  for (day, next) in [(2, "Wednesday, Mar 3"), (4, "Friday, Mar 5"), (7, "Monday, Mar 8")] {
-    show_day(tab, day)
-    expect kinds(tab, tamal, "Whisk") == ["Allergen wash", "End of day"]
-    expect whisks_story(tab)
-      == ["Last to use it. Clear Crumb comes next, on {next}, and is allergen-free."]
-  }
-
-  expect totals(tab) == "214 jobs due: 212 with an owner, 2 unassigned"
-  tab.click("Next week")
-  expect totals(tab).starts_with("213 jobs due")
-  expect whisks_story(tab) == ["Last to use it."]
-  tab.click("Previous week")
-  tab.click("Previous week")
-  expect whisks_story(tab)
-    == ["Last to use it. Clear Crumb comes next, on Monday, Mar 1, and is allergen-free."]
-}
-
-test "when time is short, an overnight wash stays and an end-of-day job is overflow" {
-  tab = open_tab("/")
-  show_day(tab, 2)
-  expect summary(tab, tamal)[0].starts_with("Start at 18:17")
-  open_shift(tab, tamal)
-  tab.type("Minutes kept for cleaning", "60")
-  tab.click("Save")
-  expect things_with(tab, tamal, "allergen") == ["Whisk"]
-  expect jobs_to_chase(tab) == ["Kitchen floor (End of day)"]
-}
-
-test "an overnight wash falls to the last user, however many days before" {
-  tab = open_tab("/")
-  for day in [2, 3] { remove_shift(tab, rye, weekday: day) }
-  expect things_with(tab, owl, "allergen") == ["Deck oven"]
-  show_day(tab, 2)
-  expect things_with(tab, tamal, "allergen")
-    == ["Spiral mixer", "Mixer guard", "Mixer bowl", "Whisk"]
-  expect totals(tab).starts_with("202 jobs due")
-}
-
-test "an allergen-free tenant is warned of the washes that fell due after the last user had left" {
-  tab = open_tab("/")
-  before = checklist(tab, fig)
-  wait(7h)
-  show_day(tab, 2)
-  book(tab, crumb, "06:00", "08:00", 45, ["Slicer"])
-  unwashed = ["Slicer", "Slicer blade"].map(
-    thing => "{thing} has had no allergen wash since Fig & Fennel used it on Monday, Mar 1."
-  )
-  expect warnings_for(tab, crumb) == unwashed and tab.count(css(".unwashed")) == 2
-  tab.set_printing(true)
-  expect unwashed.all(it => tab.is_visible(it)) and not tab.is_visible("Print these checklists")
-  tab.set_printing(false)
-  tab.click("Copy the checklist for {crumb}")
-  expect (tab.copied() else "").lines()[1..3].join("|")
-    == unwashed.map(it => "Warning: {it}").join("|")
-
-  show_day(tab, 1)
-  expect checklist(tab, fig) == before and before.size == 8 and before[0].starts_with("13:17")
-  expect jobs_to_chase(tab) == ["Slicer (Allergen wash), Slicer blade (Allergen wash)"]
-  expect totals(tab) == "218 jobs due: 214 with an owner, 4 unassigned"
-  expect tab.count(css(".unwashed")) == 0
-}
-
-test "there's no warning if they book while the last user is still in" {
-  tab = open_tab("/")
-  show_day(tab, 2)
-  book(tab, crumb, "06:00", "08:00", 45, ["Slicer"])
-  expect warnings_for(tab, crumb).is_empty()
-  show_day(tab, 1)
-  expect things_with(tab, fig, "allergen") == ["Slicer", "Slicer blade"]
-  expect summary(tab, fig)[0].starts_with("Start at 13:09")
-}
-
-test "last week's unassigned wash is a warning in this week, but is counted only in its own" {
-  tab = open_tab("/")
-  remove_shift(tab, fig)
-  book(tab, crumb, "18:00", "20:00", 45, ["Steel bench"])
-  warning = "Steel bench has had no allergen wash since Mama Tamal used it on Sunday, Feb 28."
-  expect warnings_for(tab, "{crumb}, 18:00") == [warning] and tab.count(css(".unwashed")) == 1
-  expect totals(tab) == "208 jobs due: 206 with an owner, 2 unassigned"
-  expect tab.texts(css(".unwashed :is(h3, li)"))
-    == ["Clear Crumb Monday, Mar 1, 18:00–20:00", warning]
-  expect alarm_number(tab) == "3"
-
-  tab.click("Previous week")
-  expect totals(tab) == "215 jobs due: 212 with an owner, 3 unassigned"
-  expect tab.texts(css(".note li:has(.occasion-allergen) strong")) == ["Steel bench"]
-  expect tab.count(css(".unwashed")) == 0
-}
-
 test "a deep clean that's been done stays when another tenant cancels, until it's unticked" {
   set_time_limit(120s)
   tab = open_tab("/?screen=checklists")
@@ -311,55 +186,4 @@ test "a deep clean that's been done stays when another tenant cancels, until it'
   tab.click(deep_clean)
   expect not things_with(tab, fig, "deep").has("Kitchen floor")
   expect things_with(tab, fig, "closing").size == 8
-}
-
-fn move(tab: BrowserTab, item: Str, place: Str) {
-  pick_item(tab, item)
-  tab.type("Inside", place)
-}
-
-// Returns which of these things a tenant's form shows as used.
-fn used(tab: BrowserTab, tenant: Str, names: [Str]) -> List<Text> {
-  open_shift(tab, tenant)
-  marked = tab.texts(css(".branch:not([aria-checked=false])"))
-  tab.click("Cancel")
-  marked.filter(name => names.has(name))
-}
-
-test "a mixer that's moved keeps its users, and Undo puts everything back" {
-  set_time_limit(120s)
-  tab = open_tab("/?screen=manager")
-  wait(7h)
-  tab.click("Download a copy")
-  if each(true, false) {
-    move(tab, "Spiral mixer", "Bakehouse › Shaping station")
-  } else {
-    show(tab, "kitchen")
-    tab.drag(css(".rows .name", text: "Spiral mixer"), css(".rows .name", text: "Shaping station"))
-  }
-
-  expect tab.texts(css(".rows .name"))[1..3] == ["Mixing station", "Shaping station"]
-  expect totals(tab) == "214 jobs due: 212 with an owner, 2 unassigned"
-  expect things_with(tab, rye, "allergen")
-    == ["Spiral mixer", "Mixer guard", "Mixer bowl", "Deck oven"]
-  for (day, tenant) in [(1, crumb), (2, tamal)] {
-    show_day(tab, day)
-    expect used(tab, tenant, ["Spiral mixer", "Whisk", "Dough hook", "Maple bench"])
-      == ["Spiral mixer", "Whisk"]
-  }
-
-  tab.click("Undo")
-  show(tab, "manager")
-  tab.click("Download a copy")
-  expect tab.downloads()[1].text() == tab.downloads()[0].text()
-}
-
-test "a slicer that's moved gets its new station's duties, but not its users" {
-  tab = open_tab("/")
-  move(tab, "Slicer", "Hot kitchen › Stove line")
-  expect totals(tab).starts_with("216 jobs due")
-  show_day(tab, 2)
-  expect used(tab, tamal, ["Range", "Slicer", "Slicer blade · automatic"]) == ["Range"]
-  expect texts_on(tab, "deep", ".cleans .thing strong").filter(it => it.starts_with("Slicer"))
-    == ["Slicer", "Slicer blade"]
 }

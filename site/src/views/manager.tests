@@ -1,6 +1,9 @@
 import json
 import test_tabs { BrowserTab, css, open_tab, wait }
-import ../helpers { alarm_number, bakery, booking, checklist, march, open_bakery, open_kitchen }
+import ../helpers {
+  add_item, alarm_number, bakery, book, booking, checklist, crumb, fig, march, open_bakery,
+  open_kitchen, pick_item, show_day, texts_on,
+}
 import ../rules/hours { Hours, Now }
 import ../rules/kitchen { Booking, Tenant }
 import ../rules/marks { Mark }
@@ -162,4 +165,24 @@ test "making room for what's unassigned makes room for what staff took, too" {
   tab.click("Start cleaning at 19:39")
   expect tab.is_visible("12 jobs due: 12 with an owner, 0 unassigned")
   expect tab.count(css(".bills")) == 0
+}
+
+test "sharing an automatic sink with an allergen-free tenant is a clash, but a floor isn't" {
+  tenant = each(crumb, fig)
+  tab = open_tab("/?screen=kitchen")
+  add_item(tab, "Hot kitchen", "Surface", "Sink")
+  pick_item(tab, "Sink")
+  tab.click("Automatic for anyone who uses Hot kitchen")
+  show_day(tab, 3)
+  book(tab, tenant, "16:00", "18:00", 45, ["Slicer"])
+  clash = texts_on(tab, "manager", ".clash :is(h3, p)")
+  if tenant == fig {
+    expect clash.is_empty()
+  } else {
+    expect clash == [
+      "Mama Tamal Wednesday, Mar 3, 14:30–19:00",
+      "Clear Crumb Wednesday, Mar 3, 16:00–18:00",
+      "Both use Sink, so there's no gap to clean in.",
+    ]
+  }
 }

@@ -1,9 +1,9 @@
-// Allergen washes that a tenant leaves unticked, in the sample kitchen. It's Monday, March 1, at
-// 09:00.
+// The warnings of allergen washes that are unticked or unassigned, in the sample kitchen. It's
+// Monday, March 1, at 09:00.
 import test_tabs { BrowserTab, css, open_tab, wait }
 import ../helpers {
-  add_staff, alarm_number, book, change_hours, checklist, crumb, owl, reopened_after, show_day,
-  texts_on, totals, warnings_for,
+  add_staff, alarm_number, book, change_hours, checklist, crumb, fig, jobs_to_chase, owl,
+  remove_shift, reopened_after, show_day, summary, texts_on, things_with, totals, warnings_for,
 }
 
 with test_tabs
@@ -82,4 +82,55 @@ test "last week's unticked wash is a warning in this week's report, and counts b
   tab.click("Back to today")
   expect warnings_for(tab, crumb).is_empty()
   expect texts_on(tab, "manager", ".unwashed").is_empty() and alarm_number(tab) == "2"
+}
+
+test "an allergen-free tenant is warned of the washes that fell due after the last user had left" {
+  tab = open_tab("/")
+  before = checklist(tab, fig)
+  wait(7h)
+  show_day(tab, 2)
+  book(tab, crumb, "06:00", "08:00", 45, ["Slicer"])
+  unwashed = ["Slicer", "Slicer blade"].map(
+    thing => "{thing} has had no allergen wash since Fig & Fennel used it on Monday, Mar 1."
+  )
+  expect warnings_for(tab, crumb) == unwashed and tab.count(css(".unwashed")) == 2
+  tab.set_printing(true)
+  expect unwashed.all(it => tab.is_visible(it)) and not tab.is_visible("Print these checklists")
+  tab.set_printing(false)
+  tab.click("Copy the checklist for {crumb}")
+  expect (tab.copied() else "").lines()[1..3].join("|")
+    == unwashed.map(it => "Warning: {it}").join("|")
+
+  show_day(tab, 1)
+  expect checklist(tab, fig) == before and before.size == 8 and before[0].starts_with("13:17")
+  expect jobs_to_chase(tab) == ["Slicer (Allergen wash), Slicer blade (Allergen wash)"]
+  expect totals(tab) == "218 jobs due: 214 with an owner, 4 unassigned"
+  expect tab.count(css(".unwashed")) == 0
+}
+
+test "there's no warning if they book while the last user is still in" {
+  tab = open_tab("/")
+  show_day(tab, 2)
+  book(tab, crumb, "06:00", "08:00", 45, ["Slicer"])
+  expect warnings_for(tab, crumb).is_empty()
+  show_day(tab, 1)
+  expect things_with(tab, fig, "allergen") == ["Slicer", "Slicer blade"]
+  expect summary(tab, fig)[0].starts_with("Start at 13:09")
+}
+
+test "last week's unassigned wash is a warning in this week, but is counted only in its own" {
+  tab = open_tab("/")
+  remove_shift(tab, fig)
+  book(tab, crumb, "18:00", "20:00", 45, ["Steel bench"])
+  warning = "Steel bench has had no allergen wash since Mama Tamal used it on Sunday, Feb 28."
+  expect warnings_for(tab, "{crumb}, 18:00") == [warning] and tab.count(css(".unwashed")) == 1
+  expect totals(tab) == "208 jobs due: 206 with an owner, 2 unassigned"
+  expect tab.texts(css(".unwashed :is(h3, li)"))
+    == ["Clear Crumb Monday, Mar 1, 18:00–20:00", warning]
+  expect alarm_number(tab) == "3"
+
+  tab.click("Previous week")
+  expect totals(tab) == "215 jobs due: 212 with an owner, 3 unassigned"
+  expect tab.texts(css(".note li:has(.occasion-allergen) strong")) == ["Steel bench"]
+  expect tab.count(css(".unwashed")) == 0
 }
