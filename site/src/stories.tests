@@ -1,6 +1,6 @@
 // Whole stories in the sample kitchen, each of which crosses several rules and screens. A test's
 // clock starts at 09:00 on Monday, March 1.
-import test_tabs { BrowserTab, css, open_tab, role }
+import test_tabs { BrowserTab, css, open_tab, role, wait }
 import ./helpers {
   add_item, add_staff, alarm_number, bills, book, book_staff, change_hours, checklist, crumb,
   keep_for_cleaning, open_shift, owl, pick_item, remove_shift, reopened_after, rye, set_minutes,
@@ -8,6 +8,26 @@ import ./helpers {
 }
 
 with test_tabs
+
+test "the README's example works on whatever day the page is opened" {
+  set_time_limit(120s)
+  wait(24h * each(0..7))
+  tab = open_tab("/")
+  tab.click(css(".day small", text: "Mon"))
+  tab.click(css(".name", text: "Mixer guard"))
+  expect tab.texts(css(".story li :is(h3, .why, .occasion)")) == [
+    "{rye} 05:00–10:30",
+    "{crumb} comes next, at 11:00, and is allergen-free.",
+    "Allergen wash",
+    "{crumb} 11:00–15:00",
+    "{owl} comes next, at 17:00.",
+    "Between users",
+    "{owl} 17:00–22:00",
+    "Last to use it.",
+    "End of day",
+  ]
+  expect things_with(tab, owl, "closing").has("Mixer guard")
+}
 
 const washed_for_crumb: List<Text> = ["Spiral mixer", "Mixer guard", "Mixer bowl", "Deck oven"]
 
