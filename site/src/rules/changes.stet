@@ -33,8 +33,8 @@ fn forget_lost_choices(edit after: Kitchen, before: Kitchen) {
   after.set_let_go(lost, false)
 }
 
-// Returns what's saved when Undo or Redo brings back a version. What has happened since it was put
-// aside still has, so it takes the finished checklists and the begun staff jobs of `present`.
+// Returns what's saved when Undo or Redo brings back a version. Work that's been done can't be
+// undone, so it takes the finished checklists and the begun staff jobs of `present`.
 pub fn restored(take version: Kitchen, present: Kitchen, now: Now) -> Kitchen {
   version.keep_finished(present)
   logbooks.keep_begun(edit version, present, now)

@@ -65,7 +65,7 @@ pub data Shift {
   key id: Int,
   booking: Booking,
   done: List<Tick> = [],
-  // Once it's over or has a tick, its deep cleans are locked: it has these things', and no others.
+  // Once it's over or has a tick, these are the only things that it deep cleans.
   locked_deep_cleans: List<Int>? = none,
   finished: Finished? = none,
   // Only a staff shift has one, which takes the place of its ticks and its finished checklist.

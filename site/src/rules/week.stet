@@ -71,6 +71,7 @@ spec fn still_counting(queue: [Job], entries: [Entry], uncounted: Set<Int>) -> I
   )
 }
 
+// This is why the sharing ends: with one more thing uncounted, fewer of the queue's jobs count.
 proof fn fewer_count(queue: [Job], stopped: Job, entries: [Entry], was: Set<Int>, now: Set<Int>) {
   require every id in was { now.has(id) }
   require stopped.occasion == :deep
