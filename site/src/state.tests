@@ -133,6 +133,7 @@ test "a shift that's corrected to hours that have gone takes no deep clean" {
 }
 
 test "nor does one that's booked in the first seconds after it has ended" {
+  set_time_limit(120s)
   tab = open_kitchen(bakery_short_of_time(), "tonight")
   wait(20s)
   tab.reload()

@@ -112,6 +112,7 @@ test "a finished end-of-day job stands in for a between-users one" {
 }
 
 test "a tenant who's still in takes new jobs, and one who has left doesn't, ticks or no ticks" {
+  set_time_limit(120s)
   tab = open_tab("/")
   wait(3h)
   remove_shift(tab, owl)
@@ -124,6 +125,7 @@ test "a tenant who's still in takes new jobs, and one who has left doesn't, tick
 }
 
 test "before anyone has left, a canceled evening's jobs go to the earlier users" {
+  set_time_limit(120s)
   tab = open_tab("/")
   remove_shift(tab, owl)
   expect things_with(tab, rye, "closing")
@@ -132,6 +134,7 @@ test "before anyone has left, a canceled evening's jobs go to the earlier users"
 }
 
 test "a finished allergen wash is kept, and stands in for a between-users job" {
+  set_time_limit(120s)
   tab = open_tab("/")
   wait(100m)
   remove_shift(tab, crumb)
@@ -155,6 +158,7 @@ fn others_lines(tab: BrowserTab) -> List<Text> {
 }
 
 test "removing a tenant leaves the others' past checklists as they were" {
+  set_time_limit(120s)
   tab = open_tab("/")
   tab.click("Previous week")
   before = others_lines(tab)

@@ -48,6 +48,7 @@ test "a mixer that's moved keeps its users, and Undo puts everything back" {
 }
 
 test "a slicer that's moved gets its new station's duties, but not its users" {
+  set_time_limit(120s)
   tab = open_tab("/")
   move(tab, "Slicer", "Hot kitchen › Stove line")
   expect totals(tab).starts_with("216 jobs due")

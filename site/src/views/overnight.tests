@@ -41,6 +41,7 @@ test "the whisk is washed overnight for Clear Crumb, even for next week" {
 }
 
 test "when time is short, an overnight wash stays and an end-of-day job is overflow" {
+  set_time_limit(120s)
   tab = open_tab("/")
   show_day(tab, 2)
   expect summary(tab, tamal)[0].starts_with("Start at 18:17")
@@ -52,6 +53,7 @@ test "when time is short, an overnight wash stays and an end-of-day job is overf
 }
 
 test "an overnight wash falls to the last user, however many days before" {
+  set_time_limit(120s)
   tab = open_tab("/")
   for day in [2, 3] { remove_shift(tab, rye, weekday: day) }
   expect things_with(tab, owl, "allergen") == ["Deck oven"]

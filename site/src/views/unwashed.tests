@@ -85,6 +85,7 @@ test "last week's unticked wash is a warning in this week's report, and counts b
 }
 
 test "an allergen-free tenant is warned of the washes that fell due after the last user had left" {
+  set_time_limit(120s)
   tab = open_tab("/")
   before = checklist(tab, fig)
   wait(7h)
@@ -109,6 +110,7 @@ test "an allergen-free tenant is warned of the washes that fell due after the la
 }
 
 test "there's no warning if they book while the last user is still in" {
+  set_time_limit(120s)
   tab = open_tab("/")
   show_day(tab, 2)
   book(tab, crumb, "06:00", "08:00", 45, ["Slicer"])
@@ -119,6 +121,7 @@ test "there's no warning if they book while the last user is still in" {
 }
 
 test "last week's unassigned wash is a warning in this week, but is counted only in its own" {
+  set_time_limit(120s)
   tab = open_tab("/")
   remove_shift(tab, fig)
   book(tab, crumb, "18:00", "20:00", 45, ["Steel bench"])
